@@ -1,0 +1,37 @@
+# Notes
+
+## Open questions about the spec
+- **When is someone five?** Only a birth year is known, so they count from the year in which they turn five. Someone born in 1940 can witness 1945, even if their birthday was in December.
+- **Does the family keep the old words while an edit waits for approval?** No. An edit takes the answer out of the family book at once, since it may be meant to take something back.
+- **Is a question answered once the interviewer has written something?** No, only once the teller has approved it. Otherwise the list of open questions would give away that a private answer exists.
+- **Is a visit to one person, or to a household?** To one person.
+- **Does a village count as the region that it's in?** No. Two places are the same if their names are, or if an organizer says that they are.
+
+## Rules that must always hold
+Who may see and do what:
+- **A visitor** can only sign in or create an account.
+- **Someone with an account** can start a family, or ask to join one by its link. Until they're let in, they see only its name. They belong to one family at a time.
+- **A relative** sees their family's people, questions, planned visits and book, and nothing of any other family. They can post questions, say where they've lived, and volunteer.
+- **A volunteer** is a relative who can also plan a visit, and write down the answers as its interviewer.
+- **A teller** is the relative whose answer it is. They can correct it, ask for a change, approve it, take their approval back, or delete it.
+- **An organizer** is a relative who also lets people in, removes them, makes other organizers, and tidies questions and place names. They see no more of a private answer than anyone else does.
+- **The site's staff and admins** look after accounts. That shows them nothing of any family.
+
+Witnesses and visits:
+- Someone is a witness only if, in one and the same year of the question's, they lived in its place and were at least five.
+- No visit would cover more unanswered questions than the one that's suggested.
+- Only a volunteer plans a visit, in their own name, and never to themselves.
+- Two volunteers never have a visit planned to the same relative.
+
+Answers:
+- An answer is only taken from a witness, by the volunteer who is visiting them.
+- Until its teller approves an answer, nobody but the teller and the interviewer can read it, change it, or tell that it exists.
+- Only the teller approves an answer, and only in the words that they were shown.
+- The family book has only words that their teller approved. Any edit needs fresh approval.
+- A question isn't changed while it has an approved answer.
+
+The family:
+- Nobody gets into a family unless they ask and an organizer lets them in.
+- A family that has anyone in it has an organizer.
+- Only you can say when you were born, where you lived, what you don't remember, and whether you volunteer.
+- A question is posted in its author's own name, and only they or an organizer can change it.
