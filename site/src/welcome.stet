@@ -1,0 +1,18 @@
+// What a visitor sees: what the app is for, and the form to sign in.
+import icons { Icon }
+import ./sign_in { SignInForm }
+
+pub view Welcome() {
+  <main class="welcome">
+    <div class="stack">
+      <p class="eyebrow"><Icon name={icons.book_heart}/>"Who Would Remember That"</p>
+      <h1>"Every family story has a gap. Somebody was there."</h1>
+      <ol>
+        <li><strong>"Ask."</strong>" Post what you want to know, with a place and some years."</li>
+        <li><strong>"Visit."</strong>" See who lived there, and was old enough to remember."</li>
+        <li><strong>"Keep."</strong>" Write down their answer. It's shared once they approve."</li>
+      </ol>
+    </div>
+    <SignInForm/>
+  </main>
+}

@@ -1,0 +1,24 @@
+// The rules that `State.rules` lists. Each says whether a change that `user_id` made, from `before`
+// to `after`, has kept it.
+part of state
+
+// ## The family
+
+fn organizers_change_families(before: State, after: State, user_id: Str) -> Bool {
+  after.families.all_changes(before.families, (id, old_family, _) => {
+    old_family is none or before.standing(id, user_id) == :organizer
+  })
+}
+
+fn joining_takes_consent(before: State, after: State, user_id: Str) -> Bool {
+  after.relatives.all_changes(before.relatives, ((family_id, person_id), _, _) => {
+    was = before.standing(family_id, person_id)
+    now = after.standing(family_id, person_id)
+    if now == was { return true }
+    if person_id == user_id {
+      not now.is_in() or not before.families.has(family_id)
+    } else {
+      before.standing(family_id, user_id) == :organizer and was != :left
+    }
+  })
+}
