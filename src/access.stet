@@ -4,6 +4,8 @@ import calls
 import server/backend { User }
 import ./state { Family, Relative, State }
 
+// ## Getting in
+
 // The user's place in the family that they're in, or are waiting for.
 pub data Membership { family_id: Text, family_name: Text, relative: Relative }
 
@@ -20,4 +22,86 @@ pub fn check_has_no_family(db: State, user: User) {
   if membership(db, user) is some(current) {
     fail calls.invalid("You're already with {current.family_name}. Leave that family first.")
   }
+}
+
+// Whoever has a family's link may see its name, and ask to join.
+pub fn name_behind_link(db: State, family_id: Str) -> Text {
+  if db.relatives.count_by(it => it.organizers, family_id) == 0 {
+    fail calls.not_found("That link doesn't lead to a family. Ask for a new one.")
+  }
+
+  family_of(db, family_id).name
+}
+
+// Someone who has been let into a family. Only this module can make one, so a query can't skip the
+// check, or ask about another family.
+pub check Viewer { pub readonly family_id: Text, pub readonly id: Text, is_organizer: Bool }
+
+pub fn viewer(db: State, user: User) -> Viewer {
+  claim if succeeds {
+    result.id == user.id and db.standing(result.family_id, user.id).is_in()
+  }
+
+  Membership { family_id, family_name, relative } =
+    membership(db, user) else fail calls.forbidden("Start a family, or ask to join one, first.")
+  if not relative.standing.is_in() {
+    fail calls.forbidden("You're still waiting to be let into {family_name}.")
+  }
+
+  Viewer { family_id, id: user.id, is_organizer: relative.standing == :organizer }
+}
+
+// The key of one of the family's rows.
+pub fn Viewer.key(self, id: Str) -> (Text, Text) { (@family_id, id) }
+
+pub fn Viewer.may_organize(self) -> Bool { @is_organizer }
+
+fn Viewer.check_organizes(self) {
+  if not @is_organizer {
+    fail calls.forbidden("Only the family's organizers can do that.")
+  }
+}
+
+// ## People
+
+// Everyone who is in the family, by id.
+pub fn relatives(db: State, viewer: Viewer) -> Map<Text, Relative> {
+  relatives_where(db, viewer, relative => relative.standing.is_in())
+}
+
+// Those who have asked to join, by id. Only organizers see them.
+pub fn newcomers(db: State, viewer: Viewer) -> Map<Text, Relative> {
+  relatives_where(db, viewer, relative => viewer.is_organizer and relative.standing == :waiting)
+}
+
+fn relatives_where(db: State, viewer: Viewer, wanted: fn(Relative) -> Bool) -> Map<Text, Relative> {
+  var found = Map<Text, Relative>()
+  for row in db.relatives.all().under(viewer.family_id) {
+    relative = row.value()
+    if wanted(relative) { found[row.key().1] = relative }
+  }
+
+  found
+}
+
+// Someone whom an organizer wants to let in, promote, demote or remove.
+pub fn relative_to_manage(db: State, viewer: Viewer, id: Str) -> Relative {
+  viewer.check_organizes()
+  if id == viewer.id {
+    fail calls.forbidden("Ask another organizer to change your own role.")
+  }
+
+  if db.relatives.get(viewer.key(id)) is some(found) and found.standing != :left { return found }
+  fail calls.not_found("They're no longer in the family, or asking to join it.")
+}
+
+pub fn membership_to_end(db: State, user: User) -> Membership {
+  own = membership(db, user) else fail calls.not_found("You aren't in a family.")
+  is_only_organizer = own.relative.standing == :organizer
+    and db.relatives.count_by(it => it.organizers, own.family_id) == 1
+  if is_only_organizer and db.relatives.count_by(it => it.members, own.family_id) > 0 {
+    fail calls.invalid("Make someone else an organizer before you leave.")
+  }
+
+  own
 }

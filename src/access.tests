@@ -2,16 +2,20 @@ import server/access_test { Customer }
 import server/scenarios { anonymous }
 import server/two_worlds
 import ./account { joined, signed_in }
+import ./family { founder, let_in, seat_of }
 import ./main { play }
 import ./people { invited }
 
-// This fails if a user can see or change what's another's, or use what's only for staff. It finds
-// each export by itself, and whatever is meant to be shared is listed here.
-test "each route keeps users apart" with scenarios {
+// This fails if one family can see or change what's another's, or use what's only for staff. It
+// finds each export by itself, and whatever is meant to be shared is listed here.
+test "each route keeps families apart" with scenarios {
   set_time_limit(5m)
-  access_test.run(play, set_up_users, [
+  access_test.run(play, set_up_family, [
     :shared("/_calls/account/join"),
     :shared("/_calls/reset/*"),
+    // A family's link works for whoever has it.
+    :shared("/_calls/family/name_behind_link"),
+    :shared("/_calls/family/ask_to_join"),
   ])
 }
 
@@ -37,18 +41,21 @@ const only_for_admins = """
   /_calls/people/set_disabled
   """
 
-// This is called for each of two users, on one server. If the test can't make an export work, it
+// This is called for each of two families, on one server. If the test can't make an export work, it
 // prints a line to add here, and a release waits for that.
-fn set_up_users(name: Str) -> Customer {
-  (user, signed_out, admin) = (joined(name), joined("old-{name}"), signed_in("admin"))
+fn set_up_family(name: Str) -> Customer {
+  organizer = founder(name, "The {name}s")
+  (teller, removed) = (let_in(organizer, "aunt-{name}"), let_in(organizer, "gone-{name}"))
+
+  (signed_out, admin) = (joined("old-{name}"), signed_in("admin"))
   expect signed_out.post("/_calls/sign_out", "").status() == 204
-  ((clerk, _), (leaver, leaver_id)) =
-    (invited("clerk-{name}", :staff), invited("left-{name}", :staff))
+  (clerk, _) = invited("clerk-{name}", :staff)
+  removal = organizer.new_call(Server.family.set_standing(seat_of(removed), :left))
   Customer {
-    people: [user],
-    staff: [copy admin, copy clerk],  // They may see every user's data.
+    people: [organizer, teller],
+    staff: [admin, copy clerk],
     staff_only: ["/_calls/people/*"],
     refused: [(signed_out, "/_calls/account/my_name"), (clerk, only_for_admins)],
-    leavers: [(leaver, admin.new_call(Server.people.set_disabled(leaver_id, true)))],
+    leavers: [(removed, removal)],
   }
 }

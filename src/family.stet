@@ -1,4 +1,5 @@
 // Starting a family, and who is in it.
+import calls { Seen }
 import server/backend { Tx, User }
 import ./access
 import ./account
@@ -26,4 +27,64 @@ export mutation start(user: User, edit db: State, edit tx: Tx, name: FamilyName)
   id = tx.new_id()
   db.families.insert(id, Family { name })
   db.relatives.insert((id, user.id), Relative { standing: :organizer })
+}
+
+export query name_behind_link(_user: User, db: State, family_id: Text) -> Text {
+  access.name_behind_link(db, family_id)
+}
+
+export mutation ask_to_join(user: User, edit db: State, edit tx: Tx, family_id: Text) {
+  _ = access.name_behind_link(db, family_id)
+  access.check_has_no_family(db, user)
+  email = tx.members.get(user.id)?.name else ""
+
+  // Someone who comes back finds their details as they left them.
+  earlier = db.relatives.get((family_id, user.id)) else Relative { standing: :left }
+  db.relatives.put((family_id, user.id), Relative { ..earlier, standing: :waiting, email })
+}
+
+// This also takes back a request to join.
+export mutation leave(user: User, edit db: State) {
+  own = access.membership_to_end(db, user)
+  db.relatives.put((own.family_id, user.id), Relative { ..own.relative, standing: :left })
+}
+
+// Someone's standing as an organizer saw it. Another may have let them in since, and a stale "Turn
+// away" mustn't then remove them.
+pub data Seat { key id: Text, standing: Standing }
+
+pub data Person { seat: Seat, name: Text, is_me: Bool }
+pub data Newcomer { seat: Seat, name: Text, email: Text }
+
+pub data Roster {
+  family_id: Text,
+  may_organize: Bool,
+  people: List<Person>,
+  newcomers: List<Newcomer>,
+}
+
+export query roster(user: User, db: State) -> Roster {
+  viewer = access.viewer(db, user)
+  people = access.relatives(db, viewer).map((id, relative) => Person {
+    seat: Seat { id, standing: relative.standing },
+    name: account.name_of(db, id),
+    is_me: id == viewer.id,
+  })
+
+  newcomers = access.newcomers(db, viewer).map((id, relative) => Newcomer {
+    seat: Seat { id, standing: relative.standing },
+    name: account.name_of(db, id),
+    email: relative.email,
+  })
+
+  Roster { family_id: viewer.family_id, may_organize: viewer.may_organize(), people, newcomers }
+}
+
+export mutation set_standing(user: User, edit db: State, seen: Seen<Seat>, standing: Standing) {
+  viewer = access.viewer(db, user)
+  id = seen.value.id
+  relative = access.relative_to_manage(db, viewer, id)
+  seen.check_unchanged(Seat { id, standing: relative.standing })
+  if standing == :waiting { fail calls.invalid("Let them in, or turn them away.") }
+  db.relatives.put(viewer.key(id), Relative { ..relative, standing })
 }

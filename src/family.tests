@@ -1,9 +1,37 @@
 import test_tabs { css, open_tab }
-import server/scenarios
+import server/scenarios { TestClient, anonymous, wait }
 import ./account { join_by_form, joined }
 import ./main { play }
 
-test "a newcomer starts a family, and is its organizer" with scenarios, test_tabs {
+// Returns the organizer of a new family.
+pub fn founder(name: Str, family_name: Str = "The Lewins") -> TestClient {
+  organizer = joined(name)
+  organizer.send(Server.family.start(family_name))
+  organizer
+}
+
+// Returns someone new, who is waiting for `organizer` to let them in.
+fn asking(organizer: TestClient, name: Str) -> TestClient {
+  newcomer = joined(name)
+  newcomer.send(Server.family.ask_to_join(organizer.send(Server.family.roster()).family_id))
+  newcomer
+}
+
+// Returns someone new, whom `organizer` has let in.
+pub fn let_in(organizer: TestClient, name: Str) -> TestClient {
+  newcomer = asking(organizer, name)
+  organizer.send(Server.family.set_standing(seat_of(newcomer), :member))
+  newcomer
+}
+
+pub fn id_of(person: TestClient) -> Text { copy person.send(Server.family.me()).id }
+
+pub fn seat_of(person: TestClient) -> Seen<Seat> {
+  me = person.send(Server.family.me())
+  Seen.of(Seat { id: me.id, standing: me.standing })
+}
+
+test "a newcomer starts a family" with scenarios, test_tabs {
   play(() => {
     tab = open_tab("/")
     join_by_form(tab, "Sam")
@@ -13,12 +41,103 @@ test "a newcomer starts a family, and is its organizer" with scenarios, test_tab
   })
 }
 
+test "a relative follows the link, and waits to be let in" with scenarios, test_tabs {
+  play(() => {
+    sam = founder("Sam")
+    (sams_tab, family_id) = (sam.open_tab("/family"), sam.send(Server.family.roster()).family_id)
+    expect sams_tab.value("Invitation link").ends_with("/join/{family_id}")
+
+    rosas_tab = open_tab("/join/{family_id}", browser: "Rosa's")
+    join_by_form(rosas_tab, "Rosa")
+    rosas_tab.click("Ask to join")
+    expect rosas_tab.is_visible("You've asked to join The Lewins")
+
+    wait(5s)
+    expect sams_tab.has_text(css(".newcomers"), "Rosa@example.com")
+    sams_tab.click("Let Rosa in")
+    expect sams_tab.texts(css(".people strong")) == ["Sam", "Rosa"]
+    wait(5s)
+    expect rosas_tab.texts(css("h1")) == ["The Lewins"]
+  })
+}
+
 test "nobody is in two families at once" with scenarios {
   play(() => {
-    sam = joined("Sam")
-    sam.send(Server.family.start("The Lewins"))
-    expect sam.send(Server.family.me()).standing == :organizer
-    expect sam.send(Server.family.start("The Parks")) fails e
-      and e.message == "You're already with The Lewins. Leave that family first."
+    (sam, pat) = (founder("Sam"), founder("Pat", "The Parks"))
+    refusal = "You're already with The Lewins. Leave that family first."
+    expect sam.send(Server.family.start("The Others")) fails e and e.message == refusal
+    parks = pat.send(Server.family.roster()).family_id
+    expect sam.send(Server.family.ask_to_join(parks)) fails e and e.message == refusal
+
+    sam.send(Server.family.leave())
+    sam.send(Server.family.ask_to_join(parks))
+    expect sam.send(Server.family.me()).family_name == "The Parks"
+  })
+}
+
+test "only those who are let in see the family, and only organizers its newcomers" with scenarios {
+  play(() => {
+    sam = founder("Sam")
+    (rosa, will) = (let_in(sam, "Rosa"), asking(sam, "Will"))
+    expect rosa.send(Server.family.roster()).newcomers.is_empty()
+    expect anonymous().send(Server.family.roster()) fails e and e.kind is :signed_out
+    expect will.send(Server.family.roster()) fails e
+      and e.message == "You're still waiting to be let into The Lewins."
+    for caller in [copy rosa, copy will] {
+      expect caller.send(Server.family.set_standing(seat_of(will), :member)) fails e
+        and e.kind is :forbidden
+    }
+  })
+}
+
+test "turning someone away doesn't remove them if they've just been let in" with scenarios {
+  play(() => {
+    sam = founder("Sam")
+    will = asking(sam, "Will")
+    while_waiting = seat_of(will)
+    sam.send(Server.family.set_standing(while_waiting, :member))
+    expect sam.send(Server.family.set_standing(while_waiting, :left)) fails e
+      and e.message.contains("changed since you saw it")
+  })
+}
+
+test "the only organizer hands over before leaving" with scenarios, test_tabs {
+  play(() => {
+    sam = founder("Sam")
+    maya = let_in(sam, "Maya")
+    expect sam.send(Server.family.leave()) fails e
+      and e.message == "Make someone else an organizer before you leave."
+    expect sam.send(Server.family.set_standing(seat_of(sam), :member)) fails e
+      and e.kind is :forbidden
+
+    tab = sam.open_tab("/family")
+    tab.click("Manage Maya")
+    tab.click("Make an organizer")
+    tab.click("Leave")
+    tab.click("Leave the family")
+    expect tab.is_visible("Start our family")
+    expect maya.send(Server.family.roster()).people.map(person => copy person.name) == ["Maya"]
+  })
+}
+
+test "someone who is removed has to be let in again" with scenarios, test_tabs {
+  play(() => {
+    sam = founder("Sam")
+    (maya, tab) = (let_in(sam, "Maya"), sam.open_tab("/family"))
+    tab.click("Manage Maya")
+    tab.click("Remove from the family")
+    tab.click("Remove")
+    maya.send(Server.family.ask_to_join(sam.send(Server.family.roster()).family_id))
+    expect maya.send(Server.family.roster()) fails e and e.kind is :forbidden
+  })
+}
+
+test "a link leads nowhere once everyone has left" with scenarios {
+  play(() => {
+    sam = founder("Sam")
+    family_id = sam.send(Server.family.roster()).family_id
+    sam.send(Server.family.leave())
+    expect joined("Rosa").send(Server.family.ask_to_join(each(copy family_id, "made-up"))) fails e
+      and e.kind is :not_found
   })
 }

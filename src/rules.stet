@@ -22,3 +22,10 @@ fn joining_takes_consent(before: State, after: State, user_id: Str) -> Bool {
     }
   })
 }
+
+fn has_an_organizer(before: State, after: State) -> Bool {
+  after.relatives.all_changes(before.relatives, ((family_id, _), _, _) => {
+    after.relatives.count_by(it => it.organizers, family_id) > 0
+      or after.relatives.count_by(it => it.members, family_id) == 0
+  })
+}

@@ -21,17 +21,23 @@ pub type Standing = waiting | member | organizer | left
 
 pub fn Standing.is_in(self) -> Bool { self is :member | :organizer }
 
-pub data Relative { standing: Standing }
+// `email` lets an organizer tell who is really asking to join.
+pub data Relative { standing: Standing, email: Text = "" }
 
 // The family's id, and then the person's.
 pub type RelativeKey = (Text, Text)
 
-// `current` finds the one family that a person is in, or is waiting for.
-pub data RelativeIndexes { current: store.Index<Text> }
+pub data RelativeIndexes {
+  current: store.Index<Text>,     // Finds the one family that a person is in, or is waiting for.
+  organizers: store.Index<Text>,  // by family
+  members: store.Index<Text>,     // by family
+}
 
 pub RelativeIndexes is store.Indexes<RelativeKey, Relative> {
   fn add_keys(edit self, key: RelativeKey, relative: Relative) {
     if relative.standing != :left { @current.add_unique(key.1) }
+    if relative.standing == :organizer { @organizers.add(key.0) }
+    if relative.standing == :member { @members.add(key.0) }
   }
 }
 
@@ -86,6 +92,8 @@ pub State is saved_state.Stored {
       joining_takes_consent(before, after, user_id),
     )
     proved require kept_consent
+
+    tx.guard_rule("a family with anyone in it has an organizer", has_an_organizer(before, after))
   }
 }
 

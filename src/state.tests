@@ -49,3 +49,11 @@ test "nobody gets in unless they ask and are let in" {
   expect not is_allowed("rosa", db => set_standing(edit db, "rosa", :organizer))
   expect not is_allowed("rosa", db => set_standing(edit db, "maya", :left))
 }
+
+test "a family with anyone in it has an organizer" {
+  expect not is_allowed("sam", db => set_standing(edit db, "sam", each(:left, :waiting)))
+  expect is_allowed("sam", db => {
+    set_standing(edit db, "maya", :organizer)
+    set_standing(edit db, "sam", :left)
+  })
+}

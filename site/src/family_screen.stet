@@ -1,0 +1,132 @@
+// Who is in the family, and who is asking to join.
+import avatar { Avatar }
+import browser
+import calls
+import icons { Icon }
+import router
+import widgets/dialog
+import widgets/menus
+import widgets/toasts
+import ../../src/family { Newcomer, Person }
+import ./layout { Shell }
+
+view FamilyScreen() at "/family" in Shell {
+  live roster = await Server.family.roster()
+
+  <title>"Family"</title>
+  <h1>"Family"</h1>
+  if not @roster.newcomers.is_empty() {
+    <section>
+      <h2>"Asking to join"</h2>
+      <ul class="list newcomers">
+        for newcomer in @roster.newcomers key newcomer.seat.id {
+          <NewcomerRow newcomer={newcomer}/>
+        }
+      </ul>
+    </section>
+  }
+  <div class="columns">
+    <section class="wide">
+      <h2>{@roster.people.size.with_noun("relative", "relatives")}</h2>
+      <ul class="list people">
+        for person in @roster.people key person.seat.id {
+          <PersonRow person={person} may_organize={@roster.may_organize}/>
+        }
+      </ul>
+    </section>
+    <Invitation family_id={@roster.family_id}/>
+  </div>
+}
+
+view NewcomerRow(newcomer: Newcomer) {
+  live decision = calls.deciding_on(newcomer.seat)
+
+  <li tabindex="-1">
+    <Avatar name={newcomer.name}/>
+    <div>{newcomer.name}<small>{newcomer.email}</small></div>
+    <button
+      aria-label="Turn {newcomer.name} away"
+      on.click={await Server.family.set_standing(@decision.seen, :left)}
+    >
+      "Turn away"
+    </button>
+    <button
+      class="primary"
+      aria-label="Let {newcomer.name} in"
+      on.click={await Server.family.set_standing(@decision.seen, :member)}
+    >
+      "Let in"
+    </button>
+  </li>
+}
+
+view PersonRow(person: Person, may_organize: Bool) {
+  <li tabindex="-1">
+    <Avatar name={person.name}/>
+    <div><strong>{person.name}</strong></div>
+    if person.seat.standing == :organizer { <span class="badge">"Organizer"</span> }
+    if person.is_me {
+      <button class="ghost small" on.click={await leave()}>"Leave"</button>
+    } else if may_organize {
+      <PersonMenu person={person}/>
+    }
+  </li>
+}
+
+fn leave() {
+  detail = "Your planned visits are called off. Answers that you've approved stay in the book."
+  if await dialog.confirm("Leave this family?", detail, "Leave the family", is_destructive: true) {
+    await Server.family.leave()
+    router.push("/")
+  }
+}
+
+view PersonMenu(person: Person) {
+  live decision = calls.deciding_on(person.seat)
+
+  fn remove() {
+    detail = "They'll no longer see anything here. Answers that they've approved stay in the book."
+    if await dialog.confirm("Remove {person.name}?", detail, "Remove", is_destructive: true) {
+      await Server.family.set_standing(@decision.seen, :left)
+    }
+  }
+
+  <menus.Menu class="ghost icon" aria-label="Manage {person.name}">
+    view label() { <Icon name={icons.ellipsis}/> }
+    if person.seat.standing == :organizer {
+      <menus.MenuItem on.click={await Server.family.set_standing(@decision.seen, :member)}>
+        "No longer an organizer"
+      </menus.MenuItem>
+    } else {
+      <menus.MenuItem on.click={await Server.family.set_standing(@decision.seen, :organizer)}>
+        "Make an organizer"
+      </menus.MenuItem>
+    }
+    <menus.MenuItem on.click={await remove()}>"Remove from the family"</menus.MenuItem>
+  </menus.Menu>
+}
+
+view Invitation(family_id: Str) {
+  var origin = ""
+
+  task find_origin { @origin = browser.window.location.origin }
+
+  live link = "{@origin}/join/{family_id}"
+
+  fn copy_link() {
+    if await Clipboard.write(@link) {
+      toasts.show("The link is copied.", kind: :success)
+    } else {
+      toasts.show("Your browser wouldn't copy it. Select the link, and copy it yourself.")
+    }
+  }
+
+  <section class="stack">
+    <h2>"Invite a relative"</h2>
+    <p class="muted">"Send them this link. They'll see nothing until an organizer lets them in."</p>
+    <div class="input">
+      <input aria-label="Invitation link" readonly value={@link}/>
+      <button on.click={await copy_link()}>"Copy"</button>
+    </div>
+  </section>
+}
