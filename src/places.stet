@@ -1,0 +1,24 @@
+// Telling whether two people mean the same place.
+import unicode
+
+pub type PlaceName = Text
+  where not it.is_blank() and it.char_count() <= 80, "Enter a place, in up to 80 characters."
+
+// `key` leaves out what people type differently without meaning anything by it: capitals and spaces.
+pub data Place { name: Text, key: Text }
+
+pub fn named(typed: Str) -> Place {
+  name = unicode.words(typed).list().join(" ")
+  Place { name, key: unicode.name_key(name) }
+}
+
+// What a family knows about places that have more than one name, as Lviv was once Lwów and Lemberg.
+// It maps the key of each other name to the place's main name.
+pub data Atlas { main_names: Map<Text, Place> = Map() }
+
+// Two places are the same if they have the same main key.
+pub fn Atlas.main_key(self, place: Place) -> Text {
+  claim result == (@main_names.get(place.key)?.key else place.key)
+
+  @main_names.get(place.key)?.key else place.key
+}
