@@ -20,6 +20,14 @@
   text-transform: uppercase;
 }
 
+.place-and-years { display: grid; grid-template-columns: 1fr 7.5rem 7.5rem; gap: 1rem }
+.notice { max-width: 34rem; margin: 3rem auto; justify-items: start; align-items: start }
+
+@media (max-width: 40rem) {
+  .place-and-years { grid-template-columns: 1fr 1fr }
+  .place-and-years > :first-child { grid-column: 1 / -1 }
+}
+
 /* Signing in */
 
 .sign-in { width: 100%; max-width: 24rem; margin-inline: auto }

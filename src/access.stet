@@ -54,6 +54,8 @@ pub fn viewer(db: State, user: User) -> Viewer {
 // The key of one of the family's rows.
 pub fn Viewer.key(self, id: Str) -> (Text, Text) { (@family_id, id) }
 
+pub fn Viewer.own_key(self) -> (Text, Text) { @key(@id) }
+
 pub fn Viewer.may_organize(self) -> Bool { @is_organizer }
 
 fn Viewer.check_organizes(self) {
@@ -63,6 +65,10 @@ fn Viewer.check_organizes(self) {
 }
 
 // ## People
+
+pub fn own_row(db: State, viewer: Viewer) -> Relative {
+  db.relatives.get(viewer.own_key()) else panic("a viewer is in their family")
+}
 
 // Everyone who is in the family, by id.
 pub fn relatives(db: State, viewer: Viewer) -> Map<Text, Relative> {

@@ -3,6 +3,7 @@ import server/scenarios { anonymous }
 import server/two_worlds
 import ./account { joined, signed_in }
 import ./family { founder, let_in, seat_of }
+import ./lives { lived, was_born }
 import ./main { play }
 import ./people { invited }
 
@@ -46,6 +47,11 @@ const only_for_admins = """
 fn set_up_family(name: Str) -> Customer {
   organizer = founder(name, "The {name}s")
   (teller, removed) = (let_in(organizer, "aunt-{name}"), let_in(organizer, "gone-{name}"))
+  let_in(organizer, "left-{name}").send(Server.family.leave())
+  for person in [copy organizer, copy teller] {
+    was_born(person, 1940, "Child of {name}")
+    lived(person, "Port {name}", 1940)
+  }
 
   (signed_out, admin) = (joined("old-{name}"), signed_in("admin"))
   expect signed_out.post("/_calls/sign_out", "").status() == 204

@@ -4,11 +4,13 @@ import unicode
 pub type PlaceName = Text
   where not it.is_blank() and it.char_count() <= 80, "Enter a place, in up to 80 characters."
 
-// `key` leaves out what people type differently without meaning anything by it: capitals and spaces.
-pub data Place { name: Text, key: Text }
+// `key` leaves out what people type differently without meaning anything by it: capitals and
+// spaces.
+pub data Place { name: PlaceName, key: Text }
 
-pub fn named(typed: Str) -> Place {
-  name = unicode.words(typed).list().join(" ")
+pub fn named(typed: PlaceName) -> Place {
+  tidied = unicode.words(typed).list().join(" ")
+  name = PlaceName.of(tidied) else panic("tidying keeps every word, and adds nothing")
   Place { name, key: unicode.name_key(name) }
 }
 

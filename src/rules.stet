@@ -29,3 +29,11 @@ fn has_an_organizer(before: State, after: State) -> Bool {
       or after.relatives.count_by(it => it.members, family_id) == 0
   })
 }
+
+fn lives_are_own(before: State, after: State, user_id: Str) -> Bool {
+  after.relatives.all_changes(before.relatives, ((_, person_id), old_row, new_row) => {
+    if person_id == user_id { return true }
+    (some(was), some(now)) = (old_row, new_row) else return false
+    now.life == was.life and now.relation == was.relation and now.is_volunteer == was.is_volunteer
+  })
+}

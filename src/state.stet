@@ -6,6 +6,7 @@ import server/members
 import server/saved_state
 import server/store
 import ./roles { Role }
+import ./witness { Life }
 
 // A form shows the message that follows each `where`.
 pub type UserName = Text
@@ -21,8 +22,15 @@ pub type Standing = waiting | member | organizer | left
 
 pub fn Standing.is_in(self) -> Bool { self is :member | :organizer }
 
-// `email` lets an organizer tell who is really asking to join.
-pub data Relative { standing: Standing, email: Text = "" }
+pub type Relation = Text where it.char_count() <= 80, "Keep this to 80 characters."
+
+pub data Relative {
+  standing: Standing,
+  email: Text = "",         // This lets an organizer tell who is really asking to join.
+  relation: Relation = "",  // such as "Grandma's younger sister"
+  life: Life? = none,
+  is_volunteer: Bool = false,
+}
 
 // The family's id, and then the person's.
 pub type RelativeKey = (Text, Text)
@@ -92,6 +100,10 @@ pub State is saved_state.Stored {
       joining_takes_consent(before, after, user_id),
     )
     proved require kept_consent
+
+    kept_lives =
+      tx.keeps_rule("only you can describe your life", lives_are_own(before, after, user_id))
+    proved require kept_lives
 
     tx.guard_rule("a family with anyone in it has an organizer", has_an_organizer(before, after))
   }

@@ -57,3 +57,13 @@ test "a family with anyone in it has an organizer" {
     set_standing(edit db, "sam", :left)
   })
 }
+
+test "only you can describe your life" {
+  described = each(
+    Relative { standing: :member, life: Life { birth_year: 1990 } },
+    Relative { standing: :member, is_volunteer: true },
+    Relative { standing: :member, relation: "The black sheep" },
+  )
+  expect is_allowed("maya", db => db.relatives.put(("lewins", "maya"), described))
+  expect not is_allowed(each("sam", "rosa"), db => db.relatives.put(("lewins", "maya"), described))
+}

@@ -1,10 +1,10 @@
-import ./places
+import ./places { PlaceName }
 
-fn home(place: Str, moved_in: Year, moved_out: Year?) -> Home {
+fn home(place: PlaceName, moved_in: Year, moved_out: Year?) -> Home {
   Home { id: "", place: places.named(place), moved_in, moved_out }
 }
 
-fn first_year(life: Life, place: Str, first: Year, last: Year) -> Int? {
+fn first_year(life: Life, place: PlaceName, first: Year, last: Year) -> Int? {
   event = Event { place: places.named(place), first_year: first, last_year: last }
   first_year_witnessed(Atlas {}, life, event)
 }

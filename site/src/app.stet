@@ -6,6 +6,7 @@ import ./account_screen
 import ./family_screen
 import ./home_screen
 import ./joining
+import ./life_screen
 import ./people_screen
 import ./reset_screens
 import ./welcome { Welcome }

@@ -35,6 +35,7 @@ pub view Shell(children: view()) in Layout {
         <nav>
           <NavLink section="" icon={icons.house} label="Home"/>
           <NavLink section="family" icon={icons.users} label="Family"/>
+          <NavLink section="life" icon={icons.map_pinned} label="My life"/>
         </nav>
       }
       <div class="row end">
