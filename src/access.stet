@@ -2,7 +2,8 @@
 // test the user themselves.
 import calls
 import server/backend { User }
-import ./state { Family, Relative, State }
+import ./circle { Circle }
+import ./state { Family, Question, Relative, State }
 
 // ## Getting in
 
@@ -110,4 +111,27 @@ pub fn membership_to_end(db: State, user: User) -> Membership {
   }
 
   own
+}
+
+// ## Questions
+
+pub fn circle(db: State, viewer: Viewer) -> Circle {
+  family_id = viewer.family_id
+  var questions = Map<Text, Question>()
+  for row in db.questions.all().under(family_id) { questions[row.key().1] = row.value() }
+  Circle { atlas: family_of(db, family_id).atlas, relatives: relatives(db, viewer), questions }
+}
+
+pub fn question(db: State, viewer: Viewer, id: Str) -> Question {
+  db.questions.get(viewer.key(id)) else fail calls.not_found("Your family has no such question.")
+}
+
+pub fn may_change_question(viewer: Viewer, saved: Question) -> Bool {
+  viewer.is_organizer or saved.author_id == viewer.id
+}
+
+pub fn question_to_change(db: State, viewer: Viewer, id: Str) -> Question {
+  saved = question(db, viewer, id)
+  if may_change_question(viewer, saved) { return saved }
+  fail calls.forbidden("Only whoever asked a question, or an organizer, can change it.")
 }

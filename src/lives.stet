@@ -24,10 +24,13 @@ fn about_of(relative: Relative) -> About? {
   About { birth_year: (try relative.life).birth_year, relation: relative.relation }
 }
 
-fn shown(home: Home) -> OwnHome {
-  stay = Stay { place: home.place.name, moved_in: home.moved_in, moved_out: home.moved_out }
-  OwnHome { id: home.id, stay }
+fn stay_of(home: Home) -> Stay {
+  Stay { place: home.place.name, moved_in: home.moved_in, moved_out: home.moved_out }
 }
+
+pub fn stays_of(homes: [Home]) -> List<Stay> { homes.map(stay_of).sorted_by(stay => stay.moved_in) }
+
+fn shown(home: Home) -> OwnHome { OwnHome { id: home.id, stay: stay_of(home) } }
 
 export query mine(user: User, db: State) -> OwnLife {
   me = access.own_row(db, access.viewer(db, user))
@@ -84,10 +87,10 @@ export mutation change_home(
   viewer = access.viewer(db, user)
   var life = own_life(db, viewer)
   at = position_of(life, id)
-  home = checked_home(now, life, id, change.over(shown(life.homes[at]).stay))
+  home = checked_home(now, life, id, change.over(stay_of(life.homes[at])))
   life.homes[at] = home
   save_life(edit db, viewer, life)
-  shown(home).stay
+  stay_of(home)
 }
 
 export mutation remove_home(user: User, edit db: State, seen: Seen<OwnHome>) {

@@ -37,3 +37,15 @@ fn lives_are_own(before: State, after: State, user_id: Str) -> Bool {
     now.life == was.life and now.relation == was.relation and now.is_volunteer == was.is_volunteer
   })
 }
+
+// ## Questions
+
+fn questions_are_their_authors(before: State, after: State, user_id: Str) -> Bool {
+  after.questions.all_changes(before.questions, ((family_id, _), old_row, new_row) => {
+    question = new_row else return false
+    standing = before.standing(family_id, user_id)
+    author_id = old_row?.author_id else user_id
+    question.author_id == author_id
+      and (standing == :organizer or (standing == :member and author_id == user_id))
+  })
+}

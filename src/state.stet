@@ -5,8 +5,9 @@ part rules
 import server/members
 import server/saved_state
 import server/store
+import ./places { Atlas }
 import ./roles { Role }
-import ./witness { Life }
+import ./witness { Event, Life }
 
 // A form shows the message that follows each `where`.
 pub type UserName = Text
@@ -15,7 +16,7 @@ pub type UserName = Text
 pub type FamilyName = Text
   where not it.is_blank() and it.char_count() <= 60, "Enter a name of up to 60 characters."
 
-pub data Family { name: FamilyName }
+pub data Family { name: FamilyName, atlas: Atlas = Atlas {} }
 
 // Someone who has left keeps their row, since the family book may still quote them.
 pub type Standing = waiting | member | organizer | left
@@ -49,12 +50,23 @@ pub RelativeIndexes is store.Indexes<RelativeKey, Relative> {
   }
 }
 
+pub type QuestionText = Text
+  where not it.is_blank() and it.char_count() <= 300, "Enter a question of up to 300 characters."
+
+pub type Background = Text where it.char_count() <= 5_000, "Keep this to 5,000 characters."
+
+// What's being asked. `background` is the story as far as it's known.
+pub data Topic { text: QuestionText, background: Background, event: Event }
+
+pub data Question { author_id: Text, topic: Topic, is_set_aside: Bool = false }
+
 pub type State {
   // By user id. Show these to others, and not email addresses.
   pub names: store.Table<Text, UserName> = store.Table(),
   pub families: store.Table<Text, Family> = store.Table(),  // by id
   pub relatives: store.Table<RelativeKey, Relative, store.InMemory, RelativeIndexes> =
     store.Table(),
+  pub questions: store.Table<(Text, Text), Question> = store.Table(),  // by family and id
 }
 
 pub State is store.Tables
@@ -80,7 +92,7 @@ pub State is saved_state.Stored {
   // nothing is saved. Each `proved require` has `stet prove` show that no mutation breaks one.
   fn rules(before: State, after: State, edit tx: saved_state.Tx) {
     // A new table won't compile until it's listed here, as a reminder to give it a rule.
-    State { names, families: _, relatives: _ } = after
+    State { names, families: _, relatives: _, questions: _ } = after
     user_id = copy tx.user_id
 
     only_own_name = names.all_changes(before.names, (id, _, _) => id == user_id)
@@ -106,6 +118,12 @@ pub State is saved_state.Stored {
     proved require kept_lives
 
     tx.guard_rule("a family with anyone in it has an organizer", has_an_organizer(before, after))
+
+    kept_authors = tx.keeps_rule(
+      "only its author or an organizer changes a question",
+      questions_are_their_authors(before, after, user_id),
+    )
+    proved require kept_authors
   }
 }
 

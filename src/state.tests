@@ -12,7 +12,13 @@ fn sample_state() -> State {
   set_standing(edit sample, "rosa", :member)
   set_standing(edit sample, "maya", :member)
   set_standing(edit sample, "will", :waiting)
+  sample.questions.insert(("lewins", "shop"), question_by("maya"))
   sample
+}
+
+fn question_by(author_id: Str, text: QuestionText = "Why did the shop close?") -> Question {
+  event = Event { place: places.named("Leeds"), first_year: 1960, last_year: 1962 }
+  Question { author_id, topic: Topic { text, background: "", event } }
 }
 
 fn set_standing(edit db: State, id: Str, standing: Standing) {
@@ -66,4 +72,17 @@ test "only you can describe your life" {
   )
   expect is_allowed("maya", db => db.relatives.put(("lewins", "maya"), described))
   expect not is_allowed(each("sam", "rosa"), db => db.relatives.put(("lewins", "maya"), described))
+}
+
+test "only its author or an organizer changes a question" {
+  expect is_allowed("rosa", db => db.questions.put(("lewins", "new"), question_by("rosa")))
+  expect not is_allowed("sam", db => db.questions.put(("lewins", "new"), question_by("rosa")))
+  expect not is_allowed("will", db => db.questions.put(("lewins", "new"), question_by("will")))
+
+  shop = ("lewins", "shop")
+  reworded = question_by("maya", "When?")
+  expect is_allowed(each("maya", "sam"), db => db.questions.put(shop, reworded))
+  expect not is_allowed(each("rosa", "pat"), db => db.questions.put(shop, reworded))
+  expect not is_allowed("sam", db => db.questions.put(shop, question_by("sam")))
+  expect not is_allowed("maya", db => db.questions.remove(shop))
 }

@@ -63,3 +63,19 @@ pub fn is_witness(atlas: Atlas, life: Life, event: Event) -> Bool {
 pub fn is_at(atlas: Atlas, home: Home, event: Event) -> Bool {
   atlas.main_key(home.place) == atlas.main_key(event.place)
 }
+
+// Why someone who has lived in an event's place is or isn't a witness.
+pub type Verdict = witness(first_year: Int) | too_young | other_years
+
+pub fn verdict(atlas: Atlas, life: Life, event: Event) -> Verdict {
+  claim (result is :witness(_)) == is_witness(atlas, life, event)
+
+  if first_year_witnessed(atlas, life, event) is some(year) { return :witness(year) }
+  was_there = life.homes.any(home => {
+    is_at(atlas, home, event)
+      and home.moved_in <= event.last_year
+      and event.first_year <= (home.moved_out else event.first_year)
+  })
+
+  if was_there { :too_young } else { :other_years }
+}

@@ -1,0 +1,28 @@
+// Everything that a whole family may see, and what follows from it. access.circle reads it.
+import ./places { Atlas }
+import ./state { Question, Relative }
+import ./witness
+
+pub data Circle {
+  atlas: Atlas,
+  relatives: Map<Text, Relative>,  // those who are in the family, by id
+  questions: Map<Text, Question>,  // by id, in the order that they were asked
+}
+
+pub type Status = open | set_aside
+
+pub fn Circle.status(self, question: Question) -> Status {
+  if question.is_set_aside { :set_aside } else { :open }
+}
+
+// The ids of the relatives who were there, and old enough to remember.
+pub fn Circle.witnesses(self, question: Question) -> List<Text> {
+  var found = List<Text>()
+  for id, relative in @relatives {
+    if relative.life is some(life) and witness.is_witness(@atlas, life, question.topic.event) {
+      found.push(id)
+    }
+  }
+
+  found
+}

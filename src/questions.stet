@@ -1,0 +1,150 @@
+// Posting questions, and finding who could answer each.
+import calls { Edit }
+import server/backend { Now, Tx, User }
+import ./access
+import ./account
+import ./circle { Circle }
+import ./lives { Stay }
+import ./places { PlaceName }
+import ./state { Background, Question, QuestionText, State, Topic }
+import ./today
+import ./witness { Event, Year }
+
+pub type Status = circle.Status
+pub type Verdict = witness.Verdict
+
+// Every screen matches all of a family's questions, so there's a limit on the work that takes.
+const max_questions = 2_000
+
+// A question as it's typed and shown. `last_year` is none if it's about a single year.
+pub data Asking {
+  text: QuestionText,
+  background: Background = "",
+  place: PlaceName,
+  first_year: Year,
+  last_year: Year?,
+}
+
+pub fn asking_of(topic: Topic) -> Asking {
+  Event { place, first_year, last_year } = topic.event
+  Asking {
+    text: topic.text,
+    background: topic.background,
+    place: place.name,
+    first_year,
+    last_year: if last_year == first_year { none } else { last_year },
+  }
+}
+
+fn checked_topic(now: Moment, asking: Asking) -> Topic {
+  Asking { text, background, place, first_year, .. } = asking
+  last_year = asking.last_year else first_year
+  today.check_has_begun(now, first_year, "first_year")
+  today.check_has_begun(now, last_year, "last_year")
+  if last_year < first_year {
+    fail calls.invalid("That's before the first year.", field: "last_year")
+  }
+
+  Topic { text, background, event: Event { place: places.named(place), first_year, last_year } }
+}
+
+// ## Reading
+
+pub data Listed { key id: Text, asking: Asking, status: Status, witnesses: List<Text> }
+
+// Gives the newest first.
+export query list(user: User, db: State) -> List<Listed> {
+  family = access.circle(db, access.viewer(db, user))
+  oldest_first = family.questions.map((id, question) => Listed {
+    id,
+    asking: asking_of(question.topic),
+    status: family.status(question),
+    witnesses: family.witnesses(question).map(witness_id => account.name_of(db, witness_id)),
+  })
+
+  oldest_first.reversed()
+}
+
+// A relative who has lived in the question's place at some time, and whether that makes them a
+// witness.
+pub data Resident { key id: Text, name: Text, birth_year: Int, stays: List<Stay>, verdict: Verdict }
+
+pub data Detail {
+  asking: Asking,
+  author: Text,
+  status: Status,
+  may_change: Bool,
+  residents: List<Resident>,
+  this_year: Int,
+}
+
+export query one(user: User, now: Now, db: State, id: Text) -> Detail {
+  viewer = access.viewer(db, user)
+  question = access.question(db, viewer, id)
+  family = access.circle(db, viewer)
+  Detail {
+    asking: asking_of(question.topic),
+    author: account.name_of(db, question.author_id),
+    status: family.status(question),
+    may_change: access.may_change_question(viewer, question),
+    residents: residents(db, family, question.topic.event),
+    this_year: today.latest_year(now),
+  }
+}
+
+// Gives the witnesses first, and the eldest first among them.
+fn residents(db: State, family: Circle, event: Event) -> List<Resident> {
+  var found = List<Resident>()
+  for id, relative in family.relatives {
+    life = relative.life else continue
+    homes = life.homes.filter(home => witness.is_at(family.atlas, home, event))
+    if homes.is_empty() { continue }
+    found.push(Resident {
+      id,
+      name: account.name_of(db, id),
+      birth_year: life.birth_year,
+      stays: lives.stays_of(homes),
+      verdict: witness.verdict(family.atlas, life, event),
+    })
+  }
+
+  found.sorted_by(resident => (resident.verdict is not :witness(_), resident.birth_year))
+}
+
+// ## Writing
+
+export mutation ask(user: User, now: Now, edit db: State, edit tx: Tx, asking: Asking) -> Text {
+  viewer = access.viewer(db, user)
+  if db.questions.count_under(viewer.family_id) >= max_questions {
+    fail calls.invalid("A family can have up to {max_questions.with_commas()} questions.")
+  }
+
+  id = tx.new_id()
+  db.questions.insert(viewer.key(id), Question {
+    author_id: user.id,
+    topic: checked_topic(now, asking),
+  })
+
+  id
+}
+
+export mutation change(
+  user: User,
+  now: Now,
+  edit db: State,
+  id: Text,
+  asking: Edit<Asking>,
+) -> Asking {
+  viewer = access.viewer(db, user)
+  question = access.question_to_change(db, viewer, id)
+  topic = checked_topic(now, asking.over(asking_of(question.topic)))
+  db.questions.put(viewer.key(id), Question { ..question, topic })
+  asking_of(topic)
+}
+
+// A question is never deleted, since that would take with it answers that its author can't see.
+export mutation set_aside(user: User, edit db: State, id: Text, is_set_aside: Bool) {
+  viewer = access.viewer(db, user)
+  question = access.question_to_change(db, viewer, id)
+  db.questions.put(viewer.key(id), Question { ..question, is_set_aside })
+}
