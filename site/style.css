@@ -5,9 +5,13 @@
 
 :root {
   --font-size: 17px;
+  --spacing: 4.5px;
   --font-heading: "Iowan Old Style", "Palatino Linotype", Palatino, Charter, Georgia, serif;
   --background: light-dark(#fbf7f0, #191512);
 }
+
+h1, h2, h3 { font-family: var(--font-heading); letter-spacing: -.01em; overflow-wrap: anywhere }
+h2 { font-size: 1.35rem }
 
 .eyebrow {
   display: flex;
@@ -26,6 +30,48 @@
 @media (max-width: 40rem) {
   .place-and-years { grid-template-columns: 1fr 1fr }
   .place-and-years > :first-child { grid-column: 1 / -1 }
+}
+
+/* Questions */
+.reading { max-width: 46rem }
+dialog.roomy { width: 44rem }
+.search { width: 17rem }
+.prose { max-width: 42rem; font: 1.12rem/1.6 var(--font-heading); white-space: pre-line; overflow-wrap: anywhere }
+.background { border-inline-start: 3px solid var(--primary); font-style: italic }
+.where-and-when { display: inline-flex; gap: .3em; align-items: center; color: var(--primary-text); font-size: .9rem; font-weight: 600 }
+.where-and-when svg { width: 1em; height: 1em }
+
+.cards { display: grid; grid-template-columns: repeat(auto-fill, minmax(min(100%, 19rem), 1fr)); gap: 1rem; padding: 0; list-style: none }
+.cards > li { position: relative; display: flex; flex-direction: column; gap: .4rem; margin: 0 }
+.cards > li:has(h2 a):hover { border-color: var(--primary) }
+.cards h2 { margin: 0; font-size: 1.25rem; line-height: 1.3 }
+.cards h2 a { color: inherit; text-decoration: none }
+.cards h2 a::after { content: ""; position: absolute; inset: 0 }
+.cards .witnesses { margin: auto 0 0; padding-top: .5rem; font-size: .9rem }
+
+/* Charts of years. Each row has a name, and then a track that its spans are placed along. */
+.timeline { --names: 14rem; --stay: light-dark(#b3a79b, #6f645a) }
+.axis { position: relative; height: 1.6rem; margin-inline-start: var(--names); color: var(--muted-foreground); font-size: .78rem }
+.axis span { position: absolute; padding-inline-start: .25rem; border-inline-start: 1px solid var(--border) }
+.lifeline { display: grid; grid-template-columns: var(--names) 1fr; border-top: 1px solid var(--border) }
+.lifeline > p { margin: 0; padding: .55rem .75rem .55rem 0; line-height: 1.3 }
+.lifeline small { display: block; color: var(--muted-foreground) }
+.lifeline.witness, .legend { --stay: var(--primary) }
+.track { position: relative; min-height: 2.6rem }
+.track > * { position: absolute; top: calc(50% - .75rem); height: 1.5rem }
+.track > .asked-years { top: 0; height: 100% }
+.asked-years { background: light-dark(#f7e3ac, #4d3f17) }
+.stay { border-radius: .3rem; background: var(--stay) }
+.infancy { background: repeating-linear-gradient(135deg, var(--card) 0 3px, transparent 3px 6px) }
+.legend { display: flex; flex-wrap: wrap; gap: .3rem 1.25rem; max-width: none; margin: 0; padding-top: .75rem; border-top: 1px solid var(--border); color: var(--muted-foreground); font-size: .82rem }
+.legend i { display: inline-block; width: 1.4rem; height: .8rem; margin-inline-end: .4rem; border-radius: .2rem; vertical-align: -.1rem }
+.legend .infancy { background-color: var(--stay) }
+
+@media (max-width: 40rem) {
+  .search { width: 100% }
+  .timeline { --names: 0rem }
+  .lifeline { grid-template-columns: 1fr }
+  .axis span:nth-child(even) { display: none }
 }
 
 /* Signing in */

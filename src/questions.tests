@@ -1,3 +1,4 @@
+import test_tabs { BrowserTab, css }
 import server/scenarios { TestClient, kill, start }
 import ./family { founder, let_in }
 import ./lewins { asked, lewins }
@@ -72,5 +73,88 @@ test "a question is posted once, even if it's sent again after a restart" with s
     start([])
     _ = asked(same_call, "Why?", "Hull", 1950, 1951)
     expect sam.send(Server.questions.list()).size == 1
+  })
+}
+
+// ## Through the page
+
+test "a question is asked, edited, set aside and reopened" with scenarios, test_tabs {
+  play(() => {
+    tab = founder("Sam").open_tab("/questions")
+    expect tab.has_text(css(".empty"), "Think of a story")
+    tab.click("Ask a question")
+    tab.type("What do you want to know?", "Who had the shop?")
+    tab.type("Where it happened", "Hull")
+    tab.type("From", "1950")
+    tab.click("Find who was there")
+    expect tab.is_visible("Hull, 1950") and tab.has_text(css(".alert"), "Nobody in the family")
+
+    tab.click("Edit")
+    tab.type("To", "1953")
+    tab.click("Save")
+    expect tab.is_visible("Hull, 1950–1953")
+    tab.click("Set aside")
+    tab.click("Questions")
+    expect tab.is_visible("Unanswered (0)")
+    tab.click("Set aside (1)")
+    tab.click("Who had the shop?")
+    tab.click("Reopen")
+    expect tab.texts(css(".badge")) == ["Unanswered"]
+  })
+}
+
+test "the list names each question's witnesses, and can be searched" with scenarios, test_tabs {
+  play(() => {
+    tab = lewins().maya.open_tab("/questions")
+    expect tab.is_visible("Unanswered (7)")
+    expect tab.texts(css(".witnesses"))[..4] == [
+      "No witness yet",
+      "Ida could have seen it",
+      "Leo and Ida could have seen it",
+      "Rosa, Leo and Ida could have seen it",
+    ]
+
+    tab.type("Search", "krakow")
+    expect tab.is_visible("Unanswered (2)")
+    expect tab.texts(css(".cards h2"))
+      == ["Why did the family leave?", "What happened to the piano?"]
+  })
+}
+
+test "a question says why each resident is or isn't a witness" with scenarios, test_tabs {
+  play(() => {
+    family = lewins()
+    tab = family.maya.open_tab("/questions/{family.asked.lodger}")
+    expect tab.texts(css(".lifeline strong")) == ["Rosa", "Leo", "Ida", "Sam"]
+    expect tab.texts(css(".witness strong")) == ["Rosa"]
+    expect tab.texts(css(".lifeline small")) == [
+      "There in 1950, aged 14",
+      "Only there since 1957",
+      "Too young, born in 1949",
+      "Only there since 1998",
+    ]
+    expect not tab.is_visible("Edit")
+  })
+}
+
+// Returns where a span of a chart starts, and how wide it is.
+pub fn placement(tab: BrowserTab, selector: Str) -> Text {
+  tab.attribute(css(selector), "style") else ""
+}
+
+test "a question's chart puts each stay at its years" with scenarios, test_tabs {
+  play(() => {
+    sam = founder("Sam")
+    was_born(sam, 1946)
+    lived(sam, "Hull", 1947, 1956)
+
+    // The chart runs from 1940 through 1964, so each year is 4% of it.
+    tab = sam.open_tab("/questions/{asked(sam, "Who had the shop?", "Hull", 1950, 1954)}")
+    expect tab.texts(css(".axis span")) == ["1940", "1945", "1950", "1955", "1960"]
+    expect placement(tab, ".axis span:nth-child(3)") == "left: 40%;"
+    expect placement(tab, ".track .asked-years") == "left: 40%; width: 20%;"
+    expect placement(tab, ".track .stay") == "left: 28%; width: 40%;"
+    expect placement(tab, ".track .infancy") == "left: 24%; width: 20%;"
+    expect tab.is_visible("There in 1951, aged 5")
   })
 }

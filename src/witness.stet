@@ -1,8 +1,7 @@
 // Who could have witnessed an event. Every year here is a whole calendar year, and a range of them
 // includes both its ends.
+import ../share/ages { youngest_witness }
 import ./places { Atlas, Place }
-
-pub const youngest_witness = 5
 
 pub type Year = Int where 1000 <= it <= 9999, "Enter a year with four digits, such as 1952."
 

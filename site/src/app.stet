@@ -8,6 +8,8 @@ import ./home_screen
 import ./joining
 import ./life_screen
 import ./people_screen
+import ./question_screen
+import ./questions_screen
 import ./reset_screens
 import ./welcome { Welcome }
 

@@ -1,5 +1,6 @@
 // What the screens share.
 import avatar { Avatar }
+import drafts
 import icons { Icon }
 import router
 import widgets/dialog
@@ -15,6 +16,7 @@ pub view Layout(children: view()) {
   // An invisible screen keeps its typing and its scroll position.
   <div class.signed-out={Server.session_ended}>children()</div>
   <dialog.ConfirmDialog/>
+  <drafts.UnsavedDrafts/>
   <toasts.ToastList/>
 
   // The last title wins, and the screen's may be private.
@@ -34,6 +36,7 @@ pub view Shell(children: view()) in Layout {
       if @me.standing is :member | :organizer {
         <nav>
           <NavLink section="" icon={icons.house} label="Home"/>
+          <NavLink section="questions" icon={icons.message_circle_question_mark} label="Questions"/>
           <NavLink section="family" icon={icons.users} label="Family"/>
           <NavLink section="life" icon={icons.map_pinned} label="My life"/>
         </nav>

@@ -123,7 +123,7 @@ view HomeRow(home: OwnHome) {
 view HomeEditor(home: OwnHome, on.close) {
   var draft = Draft.of(home.stay)
 
-  <dialog.Dialog aria-label="Change a place" on.close={on.close()}>
+  <dialog.Dialog class="roomy" aria-label="Change a place" on.close={on.close()}>
     <form
       edits={edit @draft}
       key={home.id}
