@@ -1,0 +1,85 @@
+// Choosing whom to visit.
+
+// An unanswered question, and the ids of the relatives who could be asked it.
+pub data Gap { question_id: Text, tellers: Set<Text> }
+
+// A visit, and the gaps that it would cover which no earlier one does.
+pub data Stop { teller_id: Text, gaps: List<Gap> }
+
+pub fn coverage(teller_id: Str, gaps: [Gap]) -> Int {
+  gaps.count(gap => gap.tellers.has(teller_id))
+}
+
+fn covered_by(teller_id: Str, gaps: [Gap]) -> List<Gap> {
+  claim result.size == coverage(teller_id, gaps)
+
+  gaps.filter(gap => gap.tellers.has(teller_id))
+}
+
+// Returns the position of the teller who covers the most gaps, or none if nobody covers any. A tie
+// goes to whoever is listed first.
+fn best_teller(tellers: [Text], gaps: [Gap]) -> Size? {
+  claim (result is none) == every teller in tellers { coverage(teller, gaps) == 0 }
+  claim if result is some(best) {
+    best < tellers.size
+      and coverage(tellers[best], gaps) > 0
+      and (every teller in tellers { coverage(teller, gaps) <= coverage(tellers[best], gaps) })
+      and every i in 0..best { coverage(tellers[i], gaps) < coverage(tellers[best], gaps) }
+  }
+
+  var best: Size? = none, most = 0
+  for i, teller in tellers {
+    invariant every earlier in 0..i { coverage(tellers[earlier], gaps) <= most }
+    invariant match best {
+      none => most == 0
+      some(at) => at < i
+        and coverage(tellers[at], gaps) == most
+        and most > 0
+        and every earlier in 0..at { coverage(tellers[earlier], gaps) < most }
+    }
+
+    covered = coverage(teller, gaps)
+    if covered > most { (best, most) = (some(i), covered) }
+  }
+
+  best
+}
+
+// Returns the visit that covers the most gaps, then the one that covers the most of those that are
+// left, and so on until none that's left can be covered.
+pub fn suggest(tellers: [Text], gaps: [Gap]) -> List<Stop> {
+  claim starts_with_the_best(result, tellers, gaps)
+  claim every stop in result { is_worthwhile(stop, tellers, gaps) }
+
+  var stops = List<Stop>(), left: List<Gap> = copy gaps
+  while best_teller(tellers, left) is some(best) {
+    invariant if stops.is_empty() {
+      identical(left[..], gaps)
+    } else {
+      starts_with_the_best(stops, tellers, gaps)
+    }
+
+    invariant every stop in stops { is_worthwhile(stop, tellers, gaps) }
+    invariant every gap in left { gaps.has(gap) }
+
+    teller_id = tellers[best]
+    stops.push(Stop { teller_id, gaps: covered_by(teller_id, left) })
+    left = left.filter(gap => not gap.tellers.has(teller_id))
+  }
+
+  stops
+}
+
+// No visit would cover more gaps than the first does.
+spec fn starts_with_the_best(stops: [Stop], tellers: [Text], gaps: [Gap]) -> Bool {
+  most = stops.first()?.gaps.size else 0
+  (every teller in tellers { coverage(teller, gaps) <= most })
+    and (stops.is_empty() or coverage(stops[0].teller_id, gaps) == most)
+}
+
+// Nobody is sent on a wasted visit, or with a question for the wrong person.
+spec fn is_worthwhile(stop: Stop, tellers: [Text], gaps: [Gap]) -> Bool {
+  tellers.has(stop.teller_id)
+    and not stop.gaps.is_empty()
+    and every gap in stop.gaps { gaps.has(gap) and gap.tellers.has(stop.teller_id) }
+}
