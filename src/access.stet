@@ -2,8 +2,9 @@
 // test the user themselves.
 import calls
 import server/backend { User }
+import ./account
 import ./circle { Circle }
-import ./state { Family, Question, Relative, State }
+import ./state { Family, Question, Relative, State, Visit }
 
 // ## Getting in
 
@@ -71,6 +72,11 @@ pub fn own_row(db: State, viewer: Viewer) -> Relative {
   db.relatives.get(viewer.own_key()) else panic("a viewer is in their family")
 }
 
+pub fn relative(db: State, viewer: Viewer, id: Str) -> Relative {
+  if db.relatives.get(viewer.key(id)) is some(found) and found.standing.is_in() { return found }
+  fail calls.not_found("There's no such person in your family.")
+}
+
 // Everyone who is in the family, by id.
 pub fn relatives(db: State, viewer: Viewer) -> Map<Text, Relative> {
   relatives_where(db, viewer, relative => relative.standing.is_in())
@@ -119,7 +125,14 @@ pub fn circle(db: State, viewer: Viewer) -> Circle {
   family_id = viewer.family_id
   var questions = Map<Text, Question>()
   for row in db.questions.all().under(family_id) { questions[row.key().1] = row.value() }
-  Circle { atlas: family_of(db, family_id).atlas, relatives: relatives(db, viewer), questions }
+  var visits = Map<Text, Visit>()
+  for row in db.visits.all().under(family_id) { visits[row.key().1] = row.value() }
+  Circle {
+    atlas: family_of(db, family_id).atlas,
+    relatives: relatives(db, viewer),
+    questions,
+    visits,
+  }
 }
 
 pub fn question(db: State, viewer: Viewer, id: Str) -> Question {
@@ -134,4 +147,39 @@ pub fn question_to_change(db: State, viewer: Viewer, id: Str) -> Question {
   saved = question(db, viewer, id)
   if may_change_question(viewer, saved) { return saved }
   fail calls.forbidden("Only whoever asked a question, or an organizer, can change it.")
+}
+
+// ## Visits
+
+// Returns why the viewer can't plan a visit to this relative, or none if they can.
+pub fn visit_refusal(db: State, viewer: Viewer, teller_id: Str) -> Text? {
+  if teller_id == viewer.id { return "You can't interview yourself." }
+  if db.visits.get(viewer.key(teller_id)) is some(visit) {
+    return "{account.name_of(db, visit.interviewer_id)} is already planning to visit them."
+  }
+
+  if not own_row(db, viewer).is_volunteer {
+    return "Only volunteers plan visits. You can volunteer under My life."
+  }
+
+  none
+}
+
+pub fn own_visit(db: State, viewer: Viewer, teller_id: Str) -> Visit {
+  if db.visits.get(viewer.key(teller_id)) is some(visit) and visit.interviewer_id == viewer.id {
+    return visit
+  }
+
+  fail calls.forbidden("You have no visit to them planned. It may have been called off.")
+}
+
+pub fn may_end_visit(viewer: Viewer, teller_id: Str, visit: Visit) -> Bool {
+  viewer.is_organizer or viewer.id == teller_id or viewer.id == visit.interviewer_id
+}
+
+pub fn visit_to_end(db: State, viewer: Viewer, teller_id: Str) -> Visit {
+  visit =
+    db.visits.get(viewer.key(teller_id)) else fail calls.not_found("That visit has already ended.")
+  if may_end_visit(viewer, teller_id, visit) { return visit }
+  fail calls.forbidden("Only those who are meeting, or an organizer, can call a visit off.")
 }

@@ -3,9 +3,11 @@ import server/scenarios { anonymous }
 import server/two_worlds
 import ./account { joined, signed_in }
 import ./family { founder, let_in, seat_of }
+import ./lewins { asked }
 import ./lives { lived, was_born }
 import ./main { play }
 import ./people { invited }
+import ./visits { plan_visit }
 
 // This fails if one family can see or change what's another's, or use what's only for staff. It
 // finds each export by itself, and whatever is meant to be shared is listed here.
@@ -52,6 +54,10 @@ fn set_up_family(name: Str) -> Customer {
     was_born(person, 1940, "Child of {name}")
     lived(person, "Port {name}", 1940)
   }
+
+  _ = asked(organizer, "Who was {name}?", "Port {name}", 1950, 1951)
+  organizer.send(Server.lives.set_volunteering(true))
+  plan_visit(organizer, teller, "2027-06-01")
 
   (signed_out, admin) = (joined("old-{name}"), signed_in("admin"))
   expect signed_out.post("/_calls/sign_out", "").status() == 204

@@ -1,12 +1,13 @@
 // Everything that a whole family may see, and what follows from it. access.circle reads it.
 import ./places { Atlas }
-import ./state { Question, Relative }
+import ./state { Question, Relative, Visit }
 import ./witness
 
 pub data Circle {
   atlas: Atlas,
   relatives: Map<Text, Relative>,  // those who are in the family, by id
   questions: Map<Text, Question>,  // by id, in the order that they were asked
+  visits: Map<Text, Visit>,        // by the teller's id
 }
 
 pub type Status = open | set_aside
@@ -25,4 +26,11 @@ pub fn Circle.witnesses(self, question: Question) -> List<Text> {
   }
 
   found
+}
+
+// Returns their age in the first of the question's years that they saw, or none if they aren't a
+// witness.
+pub fn Circle.age_as_witness(self, relative: Relative, question: Question) -> Int? {
+  life = try relative.life
+  (try witness.first_year_witnessed(@atlas, life, question.topic.event)) - life.birth_year
 }

@@ -4,6 +4,7 @@ import server/backend { Tx, User }
 import ./access
 import ./account
 import ./state { Family, Relative, State }
+import ./visits
 
 pub type FamilyName = state.FamilyName
 pub type Standing = state.Standing
@@ -47,6 +48,7 @@ export mutation ask_to_join(user: User, edit db: State, edit tx: Tx, family_id: 
 export mutation leave(user: User, edit db: State) {
   own = access.membership_to_end(db, user)
   db.relatives.put((own.family_id, user.id), Relative { ..own.relative, standing: :left })
+  visits.call_off_all(edit db, own.family_id, user.id)
 }
 
 // Someone's standing as an organizer saw it. Another may have let them in since, and a stale "Turn
@@ -87,4 +89,5 @@ export mutation set_standing(user: User, edit db: State, seen: Seen<Seat>, stand
   seen.check_unchanged(Seat { id, standing: relative.standing })
   if standing == :waiting { fail calls.invalid("Let them in, or turn them away.") }
   db.relatives.put(viewer.key(id), Relative { ..relative, standing })
+  if standing == :left { visits.call_off_all(edit db, viewer.family_id, id) }
 }

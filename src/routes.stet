@@ -10,6 +10,7 @@ import ./place_names
 import ./questions
 import ./reset
 import ./state { database }
+import ./visits
 
 // To keep one user from filling the server, add `calls_per_tenant` (`stet doc OVERLOAD`).
 pub fn config() -> http.Config {
@@ -27,6 +28,7 @@ pub fn add(edit router: backend.Router) {
   place_names.add_routes(edit router)
   questions.add_routes(edit router)
   reset.add_routes(edit router)
+  visits.add_routes(edit router)
   backend.add_sign_out(edit router, database)
   router.background(() => account_mail.send_codes(database))
   router.background(() => account_mail.send_links(database))

@@ -49,3 +49,21 @@ fn questions_are_their_authors(before: State, after: State, user_id: Str) -> Boo
       and (standing == :organizer or (standing == :member and author_id == user_id))
   })
 }
+
+// ## Visits
+
+fn visits_are_their_volunteers(before: State, after: State, user_id: Str) -> Bool {
+  after.visits.all_changes(before.visits, ((family_id, teller_id), old_row, new_row) => {
+    match (old_row, new_row) {
+      (none, some(visit)) => visit.interviewer_id == user_id
+        and teller_id != user_id
+        and before.standing(family_id, user_id).is_in()
+        and before.standing(family_id, teller_id).is_in()
+        and before.relatives.get((family_id, user_id))?.is_volunteer == true
+      (some(was), some(now)) => was.interviewer_id == user_id and now.interviewer_id == user_id
+      (_, none) => old_row?.interviewer_id == user_id
+        or teller_id == user_id
+        or before.standing(family_id, user_id) == :organizer
+    }
+  })
+}

@@ -2,6 +2,7 @@
 // the reply is sent. rules.stet says how they may change, and access.stet who may see them.
 part rules
 
+import time
 import server/members
 import server/saved_state
 import server/store
@@ -60,6 +61,9 @@ pub data Topic { text: QuestionText, background: Background, event: Event }
 
 pub data Question { author_id: Text, topic: Topic, is_set_aside: Bool = false }
 
+// `date` is none until the two have agreed on one.
+pub data Visit { interviewer_id: Text, date: time.Date? }
+
 pub type State {
   // By user id. Show these to others, and not email addresses.
   pub names: store.Table<Text, UserName> = store.Table(),
@@ -67,6 +71,9 @@ pub type State {
   pub relatives: store.Table<RelativeKey, Relative, store.InMemory, RelativeIndexes> =
     store.Table(),
   pub questions: store.Table<(Text, Text), Question> = store.Table(),  // by family and id
+
+  // By family and teller, so there's no room for two visits to one relative.
+  pub visits: store.Table<(Text, Text), Visit> = store.Table(),
 }
 
 pub State is store.Tables
@@ -92,7 +99,7 @@ pub State is saved_state.Stored {
   // nothing is saved. Each `proved require` has `stet prove` show that no mutation breaks one.
   fn rules(before: State, after: State, edit tx: saved_state.Tx) {
     // A new table won't compile until it's listed here, as a reminder to give it a rule.
-    State { names, families: _, relatives: _, questions: _ } = after
+    State { names, families: _, relatives: _, questions: _, visits: _ } = after
     user_id = copy tx.user_id
 
     only_own_name = names.all_changes(before.names, (id, _, _) => id == user_id)
@@ -124,6 +131,12 @@ pub State is saved_state.Stored {
       questions_are_their_authors(before, after, user_id),
     )
     proved require kept_authors
+
+    kept_visits = tx.keeps_rule(
+      "a volunteer plans their own visit, which only those concerned can change",
+      visits_are_their_volunteers(before, after, user_id),
+    )
+    proved require kept_visits
   }
 }
 

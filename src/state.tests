@@ -1,8 +1,8 @@
 // These tests break each rule in rules.stet on purpose. The mutations never do, so nothing else
 // would notice if a rule were weakened or removed.
 
-// Sam organizes the Lewins, Rosa and Maya are in the family, and Will is waiting. Pat organizes the
-// Parks.
+// Sam organizes the Lewins. Rosa, Leo and Maya are in the family, and Will is waiting. Maya has
+// asked a question, and is visiting Rosa. Pat organizes the Parks.
 fn sample_state() -> State {
   var sample = State {}
   sample.families.insert("lewins", Family { name: "The Lewins" })
@@ -13,7 +13,17 @@ fn sample_state() -> State {
   set_standing(edit sample, "maya", :member)
   set_standing(edit sample, "will", :waiting)
   sample.questions.insert(("lewins", "shop"), question_by("maya"))
+  for id in ["sam", "maya", "will"] {
+    _ = sample.relatives.update(("lewins", id), relative => { relative.is_volunteer = true })
+  }
+
+  set_standing(edit sample, "leo", :member)
+  set_visit(edit sample, "rosa", "maya")
   sample
+}
+
+fn set_visit(edit db: State, teller_id: Str, interviewer_id: Str, day: Str = "") {
+  db.visits.put(("lewins", teller_id), Visit { interviewer_id, date: time.Date.parse(day) })
 }
 
 fn question_by(author_id: Str, text: QuestionText = "Why did the shop close?") -> Question {
@@ -70,8 +80,8 @@ test "only you can describe your life" {
     Relative { standing: :member, is_volunteer: true },
     Relative { standing: :member, relation: "The black sheep" },
   )
-  expect is_allowed("maya", db => db.relatives.put(("lewins", "maya"), described))
-  expect not is_allowed(each("sam", "rosa"), db => db.relatives.put(("lewins", "maya"), described))
+  expect is_allowed("leo", db => db.relatives.put(("lewins", "leo"), described))
+  expect not is_allowed(each("sam", "rosa"), db => db.relatives.put(("lewins", "leo"), described))
 }
 
 test "only its author or an organizer changes a question" {
@@ -85,4 +95,19 @@ test "only its author or an organizer changes a question" {
   expect not is_allowed(each("rosa", "pat"), db => db.questions.put(shop, reworded))
   expect not is_allowed("sam", db => db.questions.put(shop, question_by("sam")))
   expect not is_allowed("maya", db => db.questions.remove(shop))
+}
+
+test "a volunteer plans their own visit, which only those concerned can change" {
+  expect is_allowed("maya", db => set_visit(edit db, "leo", "maya"))
+  expect not is_allowed("sam", db => set_visit(edit db, "leo", "maya"))
+  expect not is_allowed("rosa", db => set_visit(edit db, "leo", "rosa"))
+  expect not is_allowed("will", db => set_visit(edit db, "leo", "will"))
+  for teller_id in ["maya", "will", "pat"] {
+    expect not is_allowed("maya", db => set_visit(edit db, teller_id, "maya"))
+  }
+
+  expect is_allowed("maya", db => set_visit(edit db, "rosa", "maya", "2027-03-14"))
+  expect not is_allowed("sam", db => set_visit(edit db, "rosa", "sam"))
+  expect is_allowed(each("maya", "rosa", "sam"), db => db.visits.remove(("lewins", "rosa")))
+  expect not is_allowed("leo", db => db.visits.remove(("lewins", "rosa")))
 }

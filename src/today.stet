@@ -10,3 +10,5 @@ pub fn check_has_begun(now: Moment, year: Int, field: Str) {
     fail calls.invalid("{year} hasn't happened yet.", field: field)
   }
 }
+
+pub fn has_passed(now: Moment, day: time.Date) -> Bool { day < time.date(now - 12h) }

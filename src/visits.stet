@@ -1,0 +1,124 @@
+// Planning a visit to a relative, and what there is to ask them.
+import calls { Edit, Seen }
+import time
+import server/backend { Now, User }
+import ./access { Viewer }
+import ./account
+import ./questions { Asking }
+import ./state { Relative, State, Visit }
+import ./today
+
+// `lives_in` is none unless they've listed a place where they still live.
+pub data Teller { id: Text, name: Text, relation: Text, birth_year: Int?, lives_in: Text? }
+
+pub fn teller_of(db: State, id: Str, relative: Relative) -> Teller {
+  homes = relative.life?.homes else []
+  latest = homes.filter(home => home.moved_out is none).max_by(home => home.moved_in)
+  Teller {
+    id,
+    name: account.name_of(db, id),
+    relation: relative.relation,
+    birth_year: relative.life.map(life => Int(life.birth_year)),
+    lives_in: latest.map(home => Text(home.place.name)),
+  }
+}
+
+// A visit as someone saw it when they chose to end it.
+pub data Plan { key teller_id: Text, interviewer_id: Text, date: time.Date? }
+
+pub data Planned {
+  plan: Plan,
+  teller: Text,
+  interviewer: Text,
+  is_overdue: Bool,
+  is_mine: Bool,
+  may_end: Bool,
+}
+
+fn plan_of(teller_id: Str, visit: Visit) -> Plan {
+  Plan { teller_id, interviewer_id: visit.interviewer_id, date: visit.date }
+}
+
+pub fn planned(db: State, viewer: Viewer, now: Moment, teller_id: Str, visit: Visit) -> Planned {
+  Planned {
+    plan: plan_of(teller_id, visit),
+    teller: account.name_of(db, teller_id),
+    interviewer: account.name_of(db, visit.interviewer_id),
+    is_overdue: visit.date is some(date) and today.has_passed(now, date),
+    is_mine: visit.interviewer_id == viewer.id,
+    may_end: access.may_end_visit(viewer, teller_id, visit),
+  }
+}
+
+// A question that the teller witnessed. `age` is theirs in the first of its years that they saw.
+pub data Prompt { key question_id: Text, asking: Asking, age: Int }
+
+// `refusal` says why the viewer can't plan a visit, if they can't.
+pub data Sheet { teller: Teller, visit: Planned?, refusal: Text?, prompts: List<Prompt> }
+
+export query sheet(user: User, now: Now, db: State, teller_id: Text) -> Sheet {
+  viewer = access.viewer(db, user)
+  teller = access.relative(db, viewer, teller_id)
+  family = access.circle(db, viewer)
+
+  var prompts = List<Prompt>()
+  for question_id, question in family.questions {
+    age = family.age_as_witness(teller, question) else continue
+    if question.is_set_aside { continue }
+    prompts.push(Prompt { question_id, asking: questions.asking_of(question.topic), age })
+  }
+
+  Sheet {
+    teller: teller_of(db, teller_id, teller),
+    visit: family.visits.get(teller_id).map(visit => planned(db, viewer, now, teller_id, visit)),
+    refusal: access.visit_refusal(db, viewer, teller_id),
+    prompts: prompts.sorted_by(prompt => prompt.age),
+  }
+}
+
+export mutation plan(user: User, now: Now, edit db: State, teller_id: Text, date: time.Date?) {
+  viewer = access.viewer(db, user)
+  _ = access.relative(db, viewer, teller_id)
+  if access.visit_refusal(db, viewer, teller_id) is some(reason) { fail calls.forbidden(reason) }
+  check_date(now, date)
+  db.visits.insert(viewer.key(teller_id), Visit { interviewer_id: user.id, date })
+}
+
+pub data Timing { date: time.Date? }
+
+export mutation move(
+  user: User,
+  now: Now,
+  edit db: State,
+  teller_id: Text,
+  timing: Edit<Timing>,
+) -> Timing {
+  viewer = access.viewer(db, user)
+  visit = access.own_visit(db, viewer, teller_id)
+  Timing { date } = timing.over(Timing { date: visit.date })
+  check_date(now, date)
+  db.visits.put(viewer.key(teller_id), Visit { ..visit, date })
+  Timing { date }
+}
+
+fn check_date(now: Moment, date: time.Date?) {
+  if date is some(day) and today.has_passed(now, day) {
+    fail calls.invalid("That day has already passed.", field: "date")
+  }
+}
+
+// Finishes a visit or calls it off, which frees the teller for another. Its answers stay.
+export mutation end(user: User, edit db: State, seen: Seen<Plan>) {
+  viewer = access.viewer(db, user)
+  teller_id = seen.value.teller_id
+  seen.check_unchanged(plan_of(teller_id, access.visit_to_end(db, viewer, teller_id)))
+  db.visits.remove(viewer.key(teller_id))
+}
+
+// For someone who is leaving the family, whether they were to visit or be visited.
+pub fn call_off_all(edit db: State, family_id: Str, person_id: Str) {
+  for key in db.visits.keys_in(:under(family_id)) {
+    visit = db.visits.get(key) else continue
+    if key.1 == person_id or visit.interviewer_id == person_id { db.visits.remove(key) }
+  }
+}

@@ -1,0 +1,100 @@
+import tasks
+import server/scenarios { TestClient }
+import ./family { id_of, seat_of }
+import ./lewins { lewins }
+import ./main { play }
+
+pub fn plan_visit(volunteer: TestClient, teller: TestClient, day: Str = "") {
+  volunteer.send(Server.visits.plan(id_of(teller), time.Date.parse(day)))
+}
+
+fn visit_to(teller: TestClient) -> Planned? {
+  copy teller.send(Server.visits.sheet(id_of(teller))).visit
+}
+
+fn seen_plan(teller: TestClient) -> Seen<Plan> {
+  Seen.of((visit_to(teller) else panic("no visit is planned")).plan)
+}
+
+test "a relative's sheet has what they witnessed, in the order of their life" with scenarios {
+  play(() => {
+    family = lewins()
+    family.sam.send(Server.questions.set_aside(family.asked.wedding, true))
+    sheet = family.maya.send(Server.visits.sheet(id_of(family.leo)))
+    expect sheet.teller.lives_in == "Leeds"
+    expect sheet.prompts.map(prompt => "{prompt.age}: {prompt.asking.text}")
+      == ["6: Why did the family leave?", "25: Why did the shop close?"]
+  })
+}
+
+test "only a volunteer plans a visit, and not to themselves" with scenarios {
+  play(() => {
+    family = lewins()
+    expect plan_visit(family.leo, family.rosa) fails e and e.message.starts_with("Only volunteers")
+    expect plan_visit(family.sam, family.sam) fails e
+      and e.message == "You can't interview yourself."
+    expect family.sam.send(Server.visits.plan("nobody", none)) fails e and e.kind is :not_found
+  })
+}
+
+test "of two volunteers who plan the same visit at once, just one gets it" with scenarios {
+  play(() => {
+    family = lewins()
+    planning = Server.visits.plan(id_of(family.rosa), none)
+    replies =
+      tasks.map([copy family.sam, copy family.maya], volunteer => volunteer.post_call(planning))
+    expect replies.count(reply => reply.contains("is already planning to visit")) == 1
+    winner = if replies[0].status() == 403 { "Maya" } else { "Sam" }
+    expect visit_to(family.rosa)?.interviewer == winner
+  })
+}
+
+test "a visit can't be put on a day that's past, but stays once its day has gone" with scenarios {
+  play(() => {
+    family = lewins()
+
+    // It's 09:00 UTC on March 1, so it's still February 28 in Hawaii.
+    expect plan_visit(family.sam, family.rosa, "2027-02-27") fails e
+      and e.message == "That day has already passed."
+    plan_visit(family.sam, family.rosa, "2027-02-28")
+    expect visit_to(family.rosa)?.is_overdue == false
+    scenarios.wait(4h)
+    expect visit_to(family.rosa)?.is_overdue == true
+  })
+}
+
+test "its interviewer moves a visit, and its teller or an organizer can end it too" with scenarios {
+  play(() => {
+    family = lewins()
+    plan_visit(family.maya, family.rosa)
+    undated = seen_plan(family.rosa)
+    change = Edit.of(Timing { date: none }, Timing { date: time.Date.parse("2027-03-14") })
+    moving = Server.visits.move(id_of(family.rosa), change)
+    expect family.sam.send(moving) fails e and e.kind is :forbidden
+    _ = family.maya.send(moving)
+
+    expect family.rosa.send(Server.visits.end(undated)) fails e and e.kind is :invalid
+    expect family.leo.send(Server.visits.end(seen_plan(family.rosa))) fails e
+      and e.kind is :forbidden
+    for ender in [copy family.maya, copy family.rosa, copy family.sam] {
+      ender.send(Server.visits.end(seen_plan(family.rosa)))
+      plan_visit(family.maya, family.rosa)
+    }
+  })
+}
+
+test "someone's visits are called off when they leave or are removed" with scenarios {
+  play(() => {
+    family = lewins()
+    plan_visit(family.maya, family.rosa)
+    plan_visit(family.sam, family.leo)
+    plan_visit(family.sam, family.ida)
+    family.maya.send(Server.family.leave())
+    expect visit_to(family.rosa) is none
+
+    family.sam.send(Server.family.set_standing(seat_of(family.leo), :left))
+    family.leo.send(Server.family.ask_to_join(family.sam.send(Server.family.roster()).family_id))
+    family.sam.send(Server.family.set_standing(seat_of(family.leo), :member))
+    expect visit_to(family.leo) is none and visit_to(family.ida) is not none
+  })
+}
