@@ -49,6 +49,33 @@ dialog.roomy { width: 44rem }
 .cards h2 a::after { content: ""; position: absolute; inset: 0 }
 .cards .witnesses { margin: auto 0 0; padding-top: .5rem; font-size: .9rem }
 
+/* The first screen, and visits */
+.with-aside { display: grid; grid-template-columns: minmax(0, 1fr) 21rem; gap: 1.25rem; align-items: start }
+.reminder { display: flex; flex-wrap: wrap; gap: .5rem 1rem; align-items: center; justify-content: space-between; padding: .75rem 1.25rem; border-radius: var(--radius); background: light-dark(#f9ebc6, #3a3016) }
+.reminder p { margin: 0 }
+.person { display: flex; flex-wrap: wrap; gap: .75rem 1rem; align-items: center }
+.person > div { flex: 1 1 12rem }
+.person :is(h1, h2, p) { margin: 0 }
+.person .avatar { width: 3.25rem; height: 3.25rem; font-size: 1.2rem }
+.best-visit { border-top: 4px solid var(--primary) }
+.best-visit h2 { font-size: 2rem }
+.later-visit .eyebrow { color: var(--muted-foreground) }
+.coverage { font: 1.25rem var(--font-heading) }
+.covered { padding: 0; list-style: none }
+.covered li { display: flex; flex-wrap: wrap; gap: 0 1rem; justify-content: space-between; max-width: none; margin: 0; padding-block: .5rem; border-top: 1px solid var(--border) }
+.covered a, article h2 a { color: inherit; text-decoration: none }
+.covered a:hover, article h2 a:hover { text-decoration: underline }
+.tally { display: grid; gap: .4rem }
+.tally > div { display: flex; gap: 1rem; align-items: baseline; justify-content: space-between }
+.tally dt { color: var(--muted-foreground); font-weight: normal }
+.tally dd { margin: 0; font: 600 1.6rem var(--font-heading) }
+.prompt { --gap: .6rem }
+
+@media (max-width: 56rem) {
+  .with-aside { grid-template-columns: minmax(0, 1fr) }
+  .planning { order: -1 }
+}
+
 /* Charts of years. Each row has a name, and then a track that its spans are placed along. */
 .timeline { --names: 14rem; --stay: light-dark(#b3a79b, #6f645a) }
 .axis { position: relative; height: 1.6rem; margin-inline-start: var(--names); color: var(--muted-foreground); font-size: .78rem }

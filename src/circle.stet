@@ -1,4 +1,5 @@
 // Everything that a whole family may see, and what follows from it. access.circle reads it.
+import ./itinerary { Gap }
 import ./places { Atlas }
 import ./state { Question, Relative, Visit }
 import ./witness
@@ -33,4 +34,21 @@ pub fn Circle.witnesses(self, question: Question) -> List<Text> {
 pub fn Circle.age_as_witness(self, relative: Relative, question: Question) -> Int? {
   life = try relative.life
   (try witness.first_year_witnessed(@atlas, life, question.topic.event)) - life.birth_year
+}
+
+// The unanswered questions, each with those who could be asked it.
+pub fn Circle.gaps(self) -> List<Gap> {
+  var gaps = List<Gap>()
+  for question_id, question in @questions {
+    if @status(question) != :open { continue }
+    gaps.push(Gap { question_id, tellers: Set.of(@witnesses(question)) })
+  }
+
+  gaps
+}
+
+// The relatives' ids. If two visits are as good as each other, the elder's is the one not to put
+// off.
+pub fn Circle.eldest_first(self) -> List<Text> {
+  @relatives.keys().sorted_by(id => @relatives.get(id)?.life?.birth_year else 9999)
 }

@@ -5,6 +5,7 @@ import ./account
 import ./account_mail
 import ./family
 import ./lives
+import ./overview
 import ./people
 import ./place_names
 import ./questions
@@ -24,6 +25,7 @@ pub fn add(edit router: backend.Router) {
   account.add_routes(edit router)
   family.add_routes(edit router)
   lives.add_routes(edit router)
+  overview.add_routes(edit router)
   people.add_routes(edit router)
   place_names.add_routes(edit router)
   questions.add_routes(edit router)

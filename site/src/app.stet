@@ -11,6 +11,7 @@ import ./people_screen
 import ./question_screen
 import ./questions_screen
 import ./reset_screens
+import ./visit_screen
 import ./welcome { Welcome }
 
 const config = site.Config {}

@@ -1,5 +1,7 @@
 // Phrases that several screens use.
+import locale
 import ../../src/questions { Asking, Status }
+import ../../src/visits { Planned, Teller }
 
 pub fn years(first: Int, last: Int) -> Text {
   if first == last { "{first}" } else { "{first}–{last}" }
@@ -22,4 +24,21 @@ pub fn all_of(items: [Text]) -> Text {
 pub table status(of: Status) -> Str {
   :open      => "Unanswered"
   :set_aside => "Set aside"
+}
+
+pub fn about(teller: Teller) -> Text {
+  var facts = List<Text>()
+  if not teller.relation.is_blank() { facts.push(teller.relation) }
+  if teller.birth_year is some(year) { facts.push("Born in {year}") }
+  if teller.lives_in is some(place) { facts.push("Lives in {place}") }
+  facts.join(" · ")
+}
+
+pub fn who_visits(visit: Planned) -> Text {
+  "{if visit.is_mine { "You're" } else { "{visit.interviewer} is" }} visiting {visit.teller}"
+}
+
+pub fn visit_day(visit: Planned) -> Text {
+  day = visit.plan.date else return "No day yet"
+  "{if visit.is_overdue { "Was planned for" } else { "On" }} {locale.date(day, :long)}"
 }

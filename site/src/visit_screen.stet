@@ -1,0 +1,98 @@
+// A visit to one relative: planning it, and the questions to take along.
+import avatar { Avatar }
+import calls
+import editing { Draft }
+import router
+import widgets/dialog
+import ../../src/visits { Planned, Prompt, Sheet, Timing }
+import ./layout { Field, Shell }
+import ./question_parts { WhereAndWhen }
+import ./wording
+
+view VisitScreen(teller_id: Text) at "/visits/{teller_id}" in Shell {
+  live sheet = await Server.visits.sheet(teller_id)
+  live teller = @sheet.teller
+
+  <title>"Questions for {@teller.name}"</title>
+  <div class="person">
+    <Avatar name={@teller.name}/>
+    <div><h1>"Questions for {@teller.name}"</h1><p class="muted">{wording.about(@teller)}</p></div>
+  </div>
+  <div class="with-aside">
+    <div class="stack">
+      if @sheet.prompts.is_empty() {
+        <p class="empty">"{@teller.name} isn't a witness to any of the family's questions yet."</p>
+      }
+      for prompt in @sheet.prompts { <PromptCard prompt={prompt}/> }
+    </div>
+    <aside class="card stack planning">
+      if @sheet.visit is some(visit) {
+        <PlannedVisit visit={visit}/>
+      } else {
+        <Planning sheet={@sheet}/>
+      }
+    </aside>
+  </div>
+}
+
+view PromptCard(prompt: Prompt) {
+  <article class="card stack prompt">
+    <p class="row">
+      <WhereAndWhen asking={prompt.asking}/><span class="muted age">"Aged {prompt.age}"</span>
+    </p>
+    <h2><a href="/questions/{prompt.question_id}">{prompt.asking.text}</a></h2>
+    if not prompt.asking.background.is_blank() {
+      <blockquote class="prose background">{prompt.asking.background}</blockquote>
+    }
+  </article>
+}
+
+view Planning(sheet: Sheet) {
+  <h2>"No visit is planned"</h2>
+  if sheet.refusal is some(reason) {
+    <p class="muted">{reason}</p>
+  } else {
+    <form on.submit={await Server.visits.plan(sheet.teller.id, form)}>
+      <p class="muted">"Say that you'll go, and you can write down the answers here."</p>
+      <Field label="Day, if you've agreed on one" name="date" type="date"/>
+      <button class="primary">"I'll make this visit"</button>
+    </form>
+  }
+}
+
+view PlannedVisit(visit: Planned) {
+  live decision = calls.deciding_on(visit.plan)
+
+  fn end(title: Str, accept: Str) {
+    detail = "Answers that have been saved are kept. Another volunteer can then plan a visit."
+    if await dialog.confirm(title, detail, accept, decline: "Not yet") {
+      await Server.visits.end(@decision.seen)
+      router.push("/")
+    }
+  }
+
+  <h2>{wording.who_visits(visit)}</h2>
+  <p class.warning={visit.is_overdue}>{wording.visit_day(visit)}</p>
+  if visit.is_mine {
+    <DayForm visit={visit}/>
+    <button on.click={await end("End this visit?", "End it")}>"End the visit"</button>
+  } else if visit.may_end {
+    <button on.click={await end("Call off this visit?", "Call it off")}>
+      "Call off the visit"
+    </button>
+  }
+}
+
+view DayForm(visit: Planned) {
+  var draft = Draft.of(Timing { date: visit.plan.date })
+
+  <form
+    class="row day"
+    edits={edit @draft}
+    key={visit.plan.teller_id}
+    on.submit={await Server.visits.move(visit.plan.teller_id, form)}
+  >
+    <div><input type="date" aria-label="Day" value={edit @draft.date}/></div>
+    <button>"Set the day"</button>
+  </form>
+}

@@ -1,0 +1,57 @@
+// The first screen: how far the family has got, and whom to visit next.
+import time
+import server/backend { Now, User }
+import ./access { Viewer }
+import ./itinerary { Stop }
+import ./questions { Asking }
+import ./state { State }
+import ./visits { Planned, Teller }
+
+pub data Covered { key id: Text, asking: Asking }
+
+// `covers` leaves out the questions that an earlier suggestion covers.
+pub data Suggestion { teller: Teller, covers: List<Covered>, visit: Planned?, may_plan: Bool }
+
+pub data Overview {
+  unanswered: Int,
+  nobody_to_ask: Int,
+  suggestions: List<Suggestion>,
+  planned: List<Planned>,
+  has_homes: Bool,
+  newcomers: Int,
+}
+
+// Returns none until the user has been let into a family.
+export query today(user: User, now: Now, db: State) -> Overview? {
+  if access.membership(db, user)?.relative.standing.is_in() != true { return none }
+  viewer = access.viewer(db, user)
+  family = access.circle(db, viewer)
+  gaps = family.gaps()
+  planned =
+    family.visits.map((teller_id, visit) => visits.planned(db, viewer, now, teller_id, visit))
+  stops = itinerary.suggest(family.eldest_first(), gaps)
+
+  Overview {
+    unanswered: gaps.size,
+    nobody_to_ask: gaps.count(gap => gap.tellers.size == 0),
+    suggestions: stops.map(stop => suggestion(db, viewer, planned, stop)),
+    planned: planned.sorted_by(
+      visit => (visit.plan.date is none, visit.plan.date else time.date(now))
+    ),
+    has_homes: access.own_row(db, viewer).life is some(life) and not life.homes.is_empty(),
+    newcomers: access.newcomers(db, viewer).size,
+  }
+}
+
+fn suggestion(db: State, viewer: Viewer, planned: [Planned], stop: Stop) -> Suggestion {
+  teller_id = stop.teller_id
+  Suggestion {
+    teller: visits.teller_of(db, teller_id, access.relative(db, viewer, teller_id)),
+    covers: stop.gaps.map(gap => Covered {
+      id: gap.question_id,
+      asking: questions.asking_of(access.question(db, viewer, gap.question_id).topic),
+    }),
+    visit: planned.first_where(visit => visit.plan.teller_id == teller_id),
+    may_plan: access.visit_refusal(db, viewer, teller_id) is none,
+  }
+}

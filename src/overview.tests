@@ -1,0 +1,110 @@
+import tasks
+import test_tabs { BrowserTab, css, wait }
+import server/scenarios
+import ./account { joined }
+import ./family { founder, id_of }
+import ./lewins { asked, lewins }
+import ./main { play }
+import ./visits { plan_visit }
+
+// The names on the first screen, in the order that it suggests visiting them.
+pub fn suggested(tab: BrowserTab) -> List<Text> { tab.texts(css("article h2")) }
+
+test "the best visit comes first, and later ones cover what's left" with scenarios, test_tabs {
+  play(() => {
+    tab = lewins().maya.open_tab("/")
+
+    // Leo and Ida could each answer three, but after Rosa, Ida adds two and Leo only one.
+    expect suggested(tab) == ["Rosa", "Ida"]
+    expect tab.texts(css(".coverage")) == ["Could answer 4 of 7 unanswered questions"]
+    expect tab.is_visible("Grandma's older sister · Born in 1936 · Lives in Brighton")
+    expect tab.texts(css(".best-visit li a")) == [
+      "What happened to the piano?",
+      "Why did the family leave?",
+      "Who was the lodger in the attic?",
+      "Who sang at Grandma's wedding?",
+    ]
+    expect tab.is_visible("After that, 2 more")
+    expect tab.texts(css(".later-visit li a"))
+      == ["Why did the shop close?", "Who kept Grandpa's letters?"]
+    expect tab.texts(css(".tally dd")) == ["7", "1"]
+  })
+}
+
+test "a question that's set aside isn't counted, and a tie goes to the eldest"
+    with scenarios, test_tabs {
+  play(() => {
+    family = lewins()
+    family.sam.send(Server.questions.set_aside(family.asked.piano, true))
+    tab = family.maya.open_tab("/")
+    expect suggested(tab) == ["Rosa", "Ida"] and tab.is_visible("3 of 6")
+
+    family.sam.send(Server.questions.set_aside(family.asked.lodger, true))
+    wait(5s)
+    expect suggested(tab) == ["Leo", "Ida"] and tab.is_visible("3 of 5")
+  })
+}
+
+test "a long list of questions is cut short, with a count of the rest" with scenarios, test_tabs {
+  play(() => {
+    family = lewins()
+    for number in 1..=4 {
+      _ = asked(family.sam, "Number {number}?", "Brighton", 1970, 1970)
+    }
+
+    tab = family.maya.open_tab("/")
+    expect tab.is_visible("8 of 11") and tab.count(css(".best-visit li a")) == 6
+    expect tab.is_visible("and 2 more")
+  })
+}
+
+test "a new family is told what to do next" with scenarios, test_tabs {
+  play(() => {
+    sam = founder("Sam")
+    tab = sam.open_tab("/")
+    expect tab.is_visible("What have you always wondered?") and tab.is_visible("Fill in my life")
+    _ = asked(sam, "Who had the shop?", "Hull", 1950, 1950)
+    joined("Will").send(Server.family.ask_to_join(sam.send(Server.family.roster()).family_id))
+    wait(5s)
+    expect tab.is_visible("There's nobody to ask yet")
+    expect tab.is_visible("1 person is asking to join.")
+  })
+}
+
+test "a volunteer plans the suggested visit, moves it and ends it" with scenarios, test_tabs {
+  play(() => {
+    family = lewins()
+    plan_visit(family.sam, family.leo)
+    plan_visit(family.sam, family.ida, "2027-03-20")
+    tab = family.maya.open_tab("/")
+    tab.click("Plan a visit to Rosa")
+    expect tab.texts(css(".age")) == ["Aged 7", "Aged 11", "Aged 14", "Aged 25"]
+    tab.click("I'll make this visit")
+    tab.type("Day", "2027-02-01")
+    tab.click("Set the day")
+    expect tab.is_visible("That day has already passed.")
+    tab.type("Day", "2027-04-02")
+    tab.click("Set the day")
+
+    rosas_tab = family.rosa.open_tab("/")
+    expect rosas_tab.texts(css(".planned a"))
+      == ["Sam is visiting Ida", "Maya is visiting Rosa", "Sam is visiting Leo"]
+    expect rosas_tab.texts(css(".planned small"))
+      == ["On March 20, 2027", "On April 2, 2027", "No day yet"]
+
+    tab.click("End the visit")
+    tab.click("End it")
+    expect tab.is_visible("Plan a visit to Rosa")
+  })
+}
+
+test "a volunteer who is beaten to a visit is told who is going" with scenarios, test_tabs {
+  play(() => {
+    family = lewins()
+    tab = family.maya.open_tab("/visits/{id_of(family.rosa)}")
+    tab.set_network(:late_request(1s))
+    tasks.all(() => tab.click("I'll make this visit"), () => plan_visit(family.sam, family.rosa))
+    wait(5s)
+    expect tab.screen().contains("Sam is already planning to visit them.")
+  })
+}
