@@ -2,9 +2,10 @@
 // test the user themselves.
 import calls
 import server/backend { User }
+import server/private_rows
 import ./account
 import ./circle { Circle }
-import ./state { Family, Question, Relative, State, Visit }
+import ./state { Answer, AnswerKey, Family, Question, Relative, State, Visit }
 
 // ## Getting in
 
@@ -182,4 +183,47 @@ pub fn visit_to_end(db: State, viewer: Viewer, teller_id: Str) -> Visit {
     db.visits.get(viewer.key(teller_id)) else fail calls.not_found("That visit has already ended.")
   if may_end_visit(viewer, teller_id, visit) { return visit }
   fail calls.forbidden("Only those who are meeting, or an organizer, can call a visit off.")
+}
+
+// ## Answers
+
+pub data AnswerId { question_id: Text, teller_id: Text, interviewer_id: Text }
+
+pub fn Viewer.answer_key(self, id: AnswerId) -> AnswerKey {
+  (@family_id, id.question_id, id.teller_id, id.interviewer_id)
+}
+
+pub fn own_answer_ids(db: State, viewer: Viewer) -> List<AnswerId> {
+  keys = db.answers.all_with_key(it => it.party, viewer.own_key()).keys()
+  keys.map(key => AnswerId { question_id: key.1, teller_id: key.2, interviewer_id: key.3 })
+}
+
+// This is the only way to look inside a saved answer, as main.stet claims. Anyone but its two
+// people gets none, whether or not there is one.
+pub fn find_answer(db: State, viewer: Viewer, id: AnswerId) -> Answer? {
+  claim if result is not none { viewer.id == id.teller_id or viewer.id == id.interviewer_id }
+
+  if viewer.id != id.teller_id and viewer.id != id.interviewer_id { return none }
+  stored = try db.answers.get(viewer.answer_key(id))
+  stored.read(private_rows.read_as(stored.owner))
+}
+
+pub type AnswerAction = change | discard
+
+// Returns why one of an answer's two people may not do `action` to it, or none if they may. The
+// page asks this too, so it offers only what the server would allow.
+pub fn answer_refusal(db: State, viewer: Viewer, id: AnswerId, action: AnswerAction) -> Str? {
+  if viewer.id == id.teller_id { return none }
+  match action {
+    :change if not db.standing(viewer.family_id, id.teller_id).is_in() =>
+      "Its teller has left the family, so nobody could approve a change."
+    else => none
+  }
+}
+
+pub fn answer(db: State, viewer: Viewer, id: AnswerId, action: AnswerAction) -> Answer {
+  saved = find_answer(db, viewer, id)
+    else fail calls.not_found("You have no such answer. It may have been deleted.")
+  if answer_refusal(db, viewer, id, action) is some(reason) { fail calls.forbidden(reason) }
+  saved
 }

@@ -67,3 +67,22 @@ fn visits_are_their_volunteers(before: State, after: State, user_id: Str) -> Boo
     }
   })
 }
+
+// ## Answers
+
+fn answers_stay_with_the_two(before: State, after: State, user_id: Str) -> Bool {
+  after.answers.all_changes(before.answers, ((family_id, _, teller_id, interviewer_id), _, _) => {
+    (user_id == teller_id or user_id == interviewer_id)
+      and before.standing(family_id, user_id).is_in()
+  })
+}
+
+fn answers_come_from_witnesses(before: State, after: State, user_id: Str) -> Bool {
+  after.answers.all_changes(before.answers, (key, old_row, _) => {
+    if old_row is not none { return true }
+    (family_id, question_id, teller_id, interviewer_id) = key
+    interviewer_id == user_id
+      and before.visits.get((family_id, teller_id))?.interviewer_id == user_id
+      and before.is_witness(family_id, teller_id, question_id)
+  })
+}

@@ -4,6 +4,7 @@ part rules
 
 import time
 import server/members
+import server/private_rows { Private }
 import server/saved_state
 import server/store
 import ./places { Atlas }
@@ -64,6 +65,28 @@ pub data Question { author_id: Text, topic: Topic, is_set_aside: Bool = false }
 // `date` is none until the two have agreed on one.
 pub data Visit { interviewer_id: Text, date: time.Date? }
 
+pub type Words = Text
+  where not it.is_blank() and it.char_count() <= 20_000,
+    "Write an answer of up to 20,000 characters."
+
+// What a teller said, as it now stands. Only they and their interviewer may see it.
+pub data Answer { words: Words }
+
+// The ids of the family, the question, the teller and the interviewer. An id of its own would come
+// from a counter, whose gaps would give away how many answers there are.
+pub type AnswerKey = (Text, Text, Text, Text)
+
+// `party` finds an answer by its family and either of its two people.
+pub data AnswerIndexes { party: store.Index<RelativeKey> }
+
+pub AnswerIndexes is store.Indexes<AnswerKey, Private<Answer>> {
+  fn add_keys(edit self, key: AnswerKey, _answer: Private<Answer>) {
+    (family_id, _, teller_id, interviewer_id) = key
+    @party.add((family_id, teller_id))
+    @party.add((family_id, interviewer_id))
+  }
+}
+
 pub type State {
   // By user id. Show these to others, and not email addresses.
   pub names: store.Table<Text, UserName> = store.Table(),
@@ -74,6 +97,8 @@ pub type State {
 
   // By family and teller, so there's no room for two visits to one relative.
   pub visits: store.Table<(Text, Text), Visit> = store.Table(),
+  pub answers: store.Table<AnswerKey, Private<Answer>, store.InMemory, AnswerIndexes> =
+    store.Table(),
 }
 
 pub State is store.Tables
@@ -99,7 +124,7 @@ pub State is saved_state.Stored {
   // nothing is saved. Each `proved require` has `stet prove` show that no mutation breaks one.
   fn rules(before: State, after: State, edit tx: saved_state.Tx) {
     // A new table won't compile until it's listed here, as a reminder to give it a rule.
-    State { names, families: _, relatives: _, questions: _, visits: _ } = after
+    State { names, families: _, relatives: _, questions: _, visits: _, answers: _ } = after
     user_id = copy tx.user_id
 
     only_own_name = names.all_changes(before.names, (id, _, _) => id == user_id)
@@ -137,6 +162,18 @@ pub State is saved_state.Stored {
       visits_are_their_volunteers(before, after, user_id),
     )
     proved require kept_visits
+
+    kept_parties = tx.keeps_rule(
+      "only its teller and its interviewer change an answer",
+      answers_stay_with_the_two(before, after, user_id),
+    )
+    proved require kept_parties
+
+    kept_witnesses = tx.keeps_rule(
+      "an answer is only taken from a witness, by whoever is visiting them",
+      answers_come_from_witnesses(before, after, user_id),
+    )
+    proved require kept_witnesses
   }
 }
 
@@ -146,4 +183,11 @@ pub fn State.standing(self, family_id: Str, person_id: Str) -> Standing {
   claim result == (@relatives.row((family_id, person_id))?.standing else :left)
 
   @relatives.get((family_id, person_id))?.standing else :left
+}
+
+pub fn State.is_witness(self, family_id: Str, person_id: Str, question_id: Str) -> Bool {
+  family = @families.get(family_id) else return false
+  life = @relatives.get((family_id, person_id))?.life else return false
+  question = @questions.get((family_id, question_id)) else return false
+  witness.is_witness(family.atlas, life, question.topic.event)
 }

@@ -2,7 +2,7 @@
 // would notice if a rule were weakened or removed.
 
 // Sam organizes the Lewins. Rosa, Leo and Maya are in the family, and Will is waiting. Maya has
-// asked a question, and is visiting Rosa. Pat organizes the Parks.
+// asked a question, and is visiting Rosa, who witnessed it. Pat organizes the Parks.
 fn sample_state() -> State {
   var sample = State {}
   sample.families.insert("lewins", Family { name: "The Lewins" })
@@ -19,7 +19,16 @@ fn sample_state() -> State {
 
   set_standing(edit sample, "leo", :member)
   set_visit(edit sample, "rosa", "maya")
+  home = witness.Home { id: "", place: places.named("Leeds"), moved_in: 1950, moved_out: none }
+  life = Life { birth_year: 1950, homes: [home] }
+  sample.relatives.put(("lewins", "rosa"), Relative { standing: :member, life })
   sample
+}
+
+const rosas_answer: AnswerKey = ("lewins", "shop", "rosa", "maya")
+
+fn set_answer(edit db: State, words: Words, key: AnswerKey = rosas_answer) {
+  db.answers.put(key, Private(key.2, Answer { words }))
 }
 
 fn set_visit(edit db: State, teller_id: Str, interviewer_id: Str, day: Str = "") {
@@ -38,7 +47,10 @@ fn set_standing(edit db: State, id: Str, standing: Standing) {
 
 // Returns whether the rules let `user_id` make this edit to the sample.
 fn is_allowed(user_id: Str, role: Int = 0, make_edit: fn(edit State)) -> Bool {
-  before = sample_state()
+  is_allowed_from(sample_state(), user_id, role, make_edit)
+}
+
+fn is_allowed_from(before: State, user_id: Str, role: Int = 0, make_edit: fn(edit State)) -> Bool {
   var after = copy before, tx = saved_state.fake_tx(user_id, Moment.epoch(), role)
   make_edit(edit after)
   saved_state.run_rules(before, after, edit tx)
@@ -110,4 +122,38 @@ test "a volunteer plans their own visit, which only those concerned can change" 
   expect not is_allowed("sam", db => set_visit(edit db, "rosa", "sam"))
   expect is_allowed(each("maya", "rosa", "sam"), db => db.visits.remove(("lewins", "rosa")))
   expect not is_allowed("leo", db => db.visits.remove(("lewins", "rosa")))
+}
+
+fn with_answer() -> State {
+  var sample = sample_state()
+  set_answer(edit sample, "The rent.")
+  sample
+}
+
+test "only its teller and its interviewer change an answer" {
+  expect is_allowed_from(with_answer(), each("rosa", "maya"), db => set_answer(edit db, "A fire."))
+  expect not is_allowed_from(with_answer(), "sam", db => set_answer(edit db, "A fire."))
+  expect not is_allowed_from(with_answer(), "sam", db => db.answers.remove(rosas_answer))
+
+  var without_maya = with_answer()
+  set_standing(edit without_maya, "maya", :left)
+  expect not is_allowed_from(without_maya, "maya", db => set_answer(edit db, "A fire."))
+}
+
+test "an answer is only taken from a witness, by whoever is visiting them" {
+  expect is_allowed("maya", db => set_answer(edit db, "The rent."))
+  expect not is_allowed("rosa", db => set_answer(edit db, "The rent."))
+  expect not is_allowed(
+    "sam",
+    db => set_answer(edit db, "The rent.", ("lewins", "shop", "rosa", "sam")),
+  )
+
+  var visiting_leo = sample_state()
+  set_visit(edit visiting_leo, "leo", "maya")
+  leos_answer = ("lewins", "shop", "leo", "maya")
+  expect not is_allowed_from(
+    visiting_leo,
+    "maya",
+    db => set_answer(edit db, "The rent.", leos_answer),
+  )
 }

@@ -12,7 +12,7 @@ fn visit_to(teller: TestClient) -> Planned? {
   copy teller.send(Server.visits.sheet(id_of(teller))).visit
 }
 
-fn seen_plan(teller: TestClient) -> Seen<Plan> {
+pub fn seen_plan(teller: TestClient) -> Seen<Plan> {
   Seen.of((visit_to(teller) else panic("no visit is planned")).plan)
 }
 
