@@ -4,7 +4,7 @@ import calls
 import server/backend { User }
 import server/private_rows
 import ./account
-import ./circle { Circle }
+import ./circle { Circle, Told }
 import ./state { Answer, AnswerKey, Family, Question, Relative, State, Visit }
 
 // ## Getting in
@@ -128,11 +128,19 @@ pub fn circle(db: State, viewer: Viewer) -> Circle {
   for row in db.questions.all().under(family_id) { questions[row.key().1] = row.value() }
   var visits = Map<Text, Visit>()
   for row in db.visits.all().under(family_id) { visits[row.key().1] = row.value() }
+  var stories = Map<Text, List<Told>>()
+  for row in db.stories.all().under(family_id) {
+    (_, question_id, teller_id, interviewer_id) = row.key()
+    told = Told { teller_id, interviewer_id, story: row.value() }
+    stories.get_or_insert(question_id, []).push(told)
+  }
+
   Circle {
     atlas: family_of(db, family_id).atlas,
     relatives: relatives(db, viewer),
     questions,
     visits,
+    stories,
   }
 }
 
@@ -198,7 +206,7 @@ pub fn own_answer_ids(db: State, viewer: Viewer) -> List<AnswerId> {
   keys.map(key => AnswerId { question_id: key.1, teller_id: key.2, interviewer_id: key.3 })
 }
 
-// This is the only way to look inside a saved answer, as main.stet claims. Anyone but its two
+// This is a query's only way to look inside a saved answer, as main.stet claims. Anyone but its two
 // people gets none, whether or not there is one.
 pub fn find_answer(db: State, viewer: Viewer, id: AnswerId) -> Answer? {
   claim if result is not none { viewer.id == id.teller_id or viewer.id == id.interviewer_id }
@@ -208,13 +216,27 @@ pub fn find_answer(db: State, viewer: Viewer, id: AnswerId) -> Answer? {
   stored.read(private_rows.read_as(stored.owner))
 }
 
-pub type AnswerAction = change | discard
+pub fn is_approved(db: State, viewer: Viewer, id: AnswerId) -> Bool {
+  db.stories.has(viewer.answer_key(id))
+}
+
+// To decide is to approve, to take an approval back, or to ask for a change.
+pub type AnswerAction = change | discard | decide
 
 // Returns why one of an answer's two people may not do `action` to it, or none if they may. The
 // page asks this too, so it offers only what the server would allow.
-pub fn answer_refusal(db: State, viewer: Viewer, id: AnswerId, action: AnswerAction) -> Str? {
+pub fn answer_refusal(
+  db: State,
+  viewer: Viewer,
+  id: AnswerId,
+  saved: Answer,
+  action: AnswerAction,
+) -> Str? {
   if viewer.id == id.teller_id { return none }
   match action {
+    :decide => "Only the person who told it can decide that."
+    :discard if saved.last_approved is not none =>
+      "Once an answer has been approved, only its teller can delete it."
     :change if not db.standing(viewer.family_id, id.teller_id).is_in() =>
       "Its teller has left the family, so nobody could approve a change."
     else => none
@@ -224,6 +246,6 @@ pub fn answer_refusal(db: State, viewer: Viewer, id: AnswerId, action: AnswerAct
 pub fn answer(db: State, viewer: Viewer, id: AnswerId, action: AnswerAction) -> Answer {
   saved = find_answer(db, viewer, id)
     else fail calls.not_found("You have no such answer. It may have been deleted.")
-  if answer_refusal(db, viewer, id, action) is some(reason) { fail calls.forbidden(reason) }
+  if answer_refusal(db, viewer, id, saved, action) is some(reason) { fail calls.forbidden(reason) }
   saved
 }

@@ -1,18 +1,23 @@
-// Writing down an answer, which stays between its teller and its interviewer.
+// Writing down an answer, which stays between its teller and its interviewer until the teller
+// approves it.
 import calls { Edit, Seen }
-import server/backend { User }
+import server/backend { Now, User }
 import server/private_rows { Private }
 import ./access { AnswerId, Viewer }
 import ./account
 import ./questions { Asking }
-import ./state { Answer, State, Words }
+import ./state { Answer, Request, State, Story, Words }
 
 // An answer as someone saw it when they decided about it. The question is part of that, since "Yes,
 // he did" means something else under another.
 pub data Wording { key id: AnswerId, asking: Asking, words: Words }
 
+pub type Stage = awaiting_approval | change_requested(Request) | approved
+
 pub data Shown {
   wording: Wording,
+  stage: Stage,
+  last_approved: Words?,
   teller: Text,
   interviewer: Text,
   is_teller: Bool,
@@ -25,16 +30,23 @@ fn wording_of(db: State, viewer: Viewer, id: AnswerId, answer: Answer) -> Wordin
   Wording { id, asking, words: answer.words }
 }
 
+fn stage_of(db: State, viewer: Viewer, id: AnswerId, answer: Answer) -> Stage {
+  if access.is_approved(db, viewer, id) { return :approved }
+  if answer.request is some(request) { :change_requested(request) } else { :awaiting_approval }
+}
+
 // Returns none if there's no such answer, or if it's between two other people.
 pub fn shown(db: State, viewer: Viewer, id: AnswerId) -> Shown? {
   answer = try access.find_answer(db, viewer, id)
   Shown {
     wording: wording_of(db, viewer, id, answer),
+    stage: stage_of(db, viewer, id, answer),
+    last_approved: answer.last_approved,
     teller: account.name_of(db, id.teller_id),
     interviewer: account.name_of(db, id.interviewer_id),
     is_teller: id.teller_id == viewer.id,
-    may_edit: access.answer_refusal(db, viewer, id, :change) is none,
-    may_discard: access.answer_refusal(db, viewer, id, :discard) is none,
+    may_edit: access.answer_refusal(db, viewer, id, answer, :change) is none,
+    may_discard: access.answer_refusal(db, viewer, id, answer, :discard) is none,
   }
 }
 
@@ -66,15 +78,51 @@ export mutation revise(user: User, edit db: State, id: AnswerId, change: Edit<Wo
   viewer = access.viewer(db, user)
   answer = access.answer(db, viewer, id, :change)
   words = change.over(answer.words)
-  if words != answer.words { save(edit db, viewer, id, Answer { words }) }
+  if words != answer.words {
+    save(edit db, viewer, id, Answer { ..answer, words, request: none })
+  }
+
   words
+}
+
+export mutation approve(user: User, now: Now, edit db: State, seen: Seen<Wording>) {
+  viewer = access.viewer(db, user)
+  id = seen.value.id
+  answer = as_seen(db, viewer, seen, :decide)
+  check_is_witness(db, viewer, id)
+  save(edit db, viewer, id, Answer { ..answer, request: none, last_approved: answer.words })
+  db.stories.put(viewer.answer_key(id), Story { words: answer.words, approved_at: now })
+}
+
+// Taking words back is always safe, so this doesn't ask whether they're the ones that were shown.
+export mutation make_private(user: User, edit db: State, id: AnswerId) {
+  viewer = access.viewer(db, user)
+  _ = access.answer(db, viewer, id, :decide)
+  db.stories.remove(viewer.answer_key(id))
+}
+
+// Whoever wants an answer changed doesn't approve of it, so this takes it out of the book too.
+export mutation request_change(user: User, edit db: State, seen: Seen<Wording>, request: Request) {
+  viewer = access.viewer(db, user)
+  id = seen.value.id
+  save(edit db, viewer, id, Answer { ..as_seen(db, viewer, seen, :decide), request })
 }
 
 export mutation discard(user: User, edit db: State, seen: Seen<Wording>) {
   viewer = access.viewer(db, user)
-  id = seen.value.id
-  seen.check_unchanged(wording_of(db, viewer, id, access.answer(db, viewer, id, :discard)))
-  db.answers.remove(viewer.answer_key(id))
+  _ = as_seen(db, viewer, seen, :discard)
+  key = viewer.answer_key(seen.value.id)
+  db.answers.remove(key)
+  db.stories.remove(key)
+}
+
+// Returns the answer, if the viewer may do `action` to it and it's still as they saw it.
+fn as_seen(db: State, viewer: Viewer, seen: Seen<Wording>, action: access.AnswerAction) -> Answer {
+  claim if succeeds { result.words == seen.value.words }
+
+  answer = access.answer(db, viewer, seen.value.id, action)
+  seen.check_unchanged(wording_of(db, viewer, seen.value.id, answer))
+  answer
 }
 
 fn check_is_witness(db: State, viewer: Viewer, id: AnswerId) {
@@ -87,6 +135,9 @@ fn check_is_witness(db: State, viewer: Viewer, id: AnswerId) {
   }
 }
 
+// Whatever is saved is unapproved.
 fn save(edit db: State, viewer: Viewer, id: AnswerId, answer: Answer) {
-  db.answers.put(viewer.answer_key(id), Private(id.teller_id, answer))
+  key = viewer.answer_key(id)
+  db.answers.put(key, Private(id.teller_id, answer))
+  db.stories.remove(key)
 }

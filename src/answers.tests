@@ -1,7 +1,10 @@
-import server/scenarios { TestClient }
+import tasks
+import server/scenarios { TestClient, kill, start }
 import ./family { founder, id_of, seat_of }
 import ./lewins { Lewins, lewins }
+import ./lives { lived }
 import ./main { play }
+import ./questions { Detail }
 import ./visits { plan_visit, seen_plan }
 
 // Maya visits Rosa, and writes down what happened to the piano.
@@ -86,5 +89,134 @@ test "an interviewer who is removed can no longer read the answer" with scenario
     family.maya.send(Server.family.start("The Others"))
     expect family.maya.send(Server.answers.mine()).is_empty()
     expect first_answer(family.rosa).interviewer == "Maya"
+  })
+}
+
+// ## Approval
+
+pub fn approve_first(teller: TestClient) {
+  teller.send(Server.answers.approve(seen_answer(teller)))
+}
+
+fn is_answered(family: Lewins) -> Bool {
+  family.leo.send(Server.questions.one(family.asked.piano)).status == :answered
+}
+
+test "a question is answered once the teller approves, and nobody else can" with scenarios {
+  play(() => {
+    family = after_the_interview()
+    approving = Server.answers.approve(seen_answer(family.rosa))
+    expect family.maya.send(approving) fails e
+      and e.message == "Only the person who told it can decide that."
+    expect family.sam.send(approving) fails e and e.kind is :not_found
+    expect not is_answered(family)
+
+    family.rosa.send(approving)
+    kill()
+    start([])
+    expect is_answered(family) and first_answer(family.maya).stage == :approved
+  })
+}
+
+test "an edit by either of them needs fresh approval, even if it's undone" with scenarios {
+  play(() => {
+    family = after_the_interview()
+    for editor in [copy family.maya, copy family.rosa] {
+      approve_first(family.rosa)
+      reword(editor, "Papa sold it.")
+      expect is_answered(family)  // That changed nothing.
+      reword(editor, "Mama sold it.")
+      expect not is_answered(family)
+      reword(editor, "Papa sold it.")
+      expect not is_answered(family) and first_answer(editor).stage == :awaiting_approval
+    }
+  })
+}
+
+test "a teller doesn't approve words or a question that they haven't seen" with scenarios {
+  play(() => {
+    family = after_the_interview()
+    before_the_edit = seen_answer(family.rosa)
+    reword(family.maya, "Papa gambled it away.")
+    expect family.rosa.send(Server.answers.approve(before_the_edit)) fails e and e.kind is :invalid
+
+    before_the_rewording = seen_answer(family.rosa)
+    asking = before_the_rewording.value.asking
+    change = Edit.of(asking, Asking { ..asking, text: "What happened to the house?" })
+    _ = family.sam.send(Server.questions.change(family.asked.piano, change))
+    expect family.rosa.send(Server.answers.approve(before_the_rewording)) fails e
+      and e.kind is :invalid
+    expect not is_answered(family)
+  })
+}
+
+test "an edit and an approval at the same time never share the new words" with scenarios {
+  simulate(only: [], () => play(() => {
+    family = after_the_interview()
+    seen = seen_answer(family.rosa)
+    editing = Server.answers.revise(seen.value.id, Edit.of(seen.value.words, "Mama sold it."))
+    _ = tasks.all(
+      () => family.rosa.post_call(Server.answers.approve(seen)),
+      () => family.maya.post_call(editing),
+    )
+    expect first_answer(family.rosa).wording.words == "Mama sold it." and not is_answered(family)
+  }))
+}
+
+test "a teller can take back an approval, or delete what was approved" with scenarios {
+  play(() => {
+    family = after_the_interview()
+    approve_first(family.rosa)
+    seen = seen_answer(family.rosa)
+    expect family.maya.send(Server.answers.make_private(seen.value.id)) fails e
+      and e.kind is :forbidden
+    expect family.maya.send(Server.answers.request_change(seen, "No.")) fails e
+      and e.kind is :forbidden
+    expect family.maya.send(Server.answers.discard(seen)) fails e and e.kind is :forbidden
+
+    family.rosa.send(Server.answers.make_private(seen.value.id))
+    expect not is_answered(family)
+    approve_first(family.rosa)
+    family.rosa.send(Server.answers.request_change(seen, "Leave Papa out."))
+    expect not is_answered(family)
+    approve_first(family.rosa)
+    family.rosa.send(Server.answers.discard(seen))
+    expect not is_answered(family) and family.maya.send(Server.answers.mine()).is_empty()
+  })
+}
+
+test "an answered question stays as it is" with scenarios {
+  play(() => {
+    family = after_the_interview()
+    approve_first(family.rosa)
+    id = family.asked.piano
+    Detail { asking, may_change, .. } = family.sam.send(Server.questions.one(id))
+    change = Edit.of(asking, Asking { ..asking, text: "What happened to the house?" })
+    expect not may_change
+    expect family.sam.send(Server.questions.change(id, change)) fails e
+      and e.message.starts_with("This has been answered")
+    expect family.sam.send(Server.questions.set_aside(id, true)) fails e and e.kind is :invalid
+  })
+}
+
+test "someone who turns out not to have been there can't approve" with scenarios {
+  play(() => {
+    family = after_the_interview()
+    first_home = copy family.rosa.send(Server.lives.mine()).homes[0]
+    family.rosa.send(Server.lives.remove_home(Seen.of(first_home)))
+    expect approve_first(family.rosa) fails e and e.message.ends_with("isn't a witness to this.")
+    lived(family.rosa, "Kraków", 1945, 1945)
+    approve_first(family.rosa)
+  })
+}
+
+test "once its teller has left, an approved answer stays as they approved it" with scenarios {
+  play(() => {
+    family = after_the_interview()
+    approve_first(family.rosa)
+    family.rosa.send(Server.family.leave())
+    expect not first_answer(family.maya).may_edit
+    expect reword(family.maya, "Mama sold it.") fails e and e.kind is :forbidden
+    expect is_answered(family)
   })
 }

@@ -1,20 +1,23 @@
 // Everything that a whole family may see, and what follows from it. access.circle reads it.
 import ./itinerary { Gap }
 import ./places { Atlas }
-import ./state { Question, Relative, Visit }
+import ./state { Question, Relative, Story, Visit }
 import ./witness
+
+pub data Told { teller_id: Text, interviewer_id: Text, story: Story }
 
 pub data Circle {
   atlas: Atlas,
   relatives: Map<Text, Relative>,  // those who are in the family, by id
   questions: Map<Text, Question>,  // by id, in the order that they were asked
   visits: Map<Text, Visit>,        // by the teller's id
+  stories: Map<Text, List<Told>>,  // by the question's id, for those that have any
 }
 
-pub type Status = open | set_aside
+pub type Status = open | answered | set_aside
 
-pub fn Circle.status(self, question: Question) -> Status {
-  if question.is_set_aside { :set_aside } else { :open }
+pub fn Circle.status(self, id: Str, question: Question) -> Status {
+  if @stories.has(id) { :answered } else if question.is_set_aside { :set_aside } else { :open }
 }
 
 // The ids of the relatives who were there, and old enough to remember.
@@ -40,7 +43,7 @@ pub fn Circle.age_as_witness(self, relative: Relative, question: Question) -> In
 pub fn Circle.gaps(self) -> List<Gap> {
   var gaps = List<Gap>()
   for question_id, question in @questions {
-    if @status(question) != :open { continue }
+    if @status(question_id, question) != :open { continue }
     gaps.push(Gap { question_id, tellers: Set.of(@witnesses(question)) })
   }
 

@@ -17,8 +17,9 @@ import ./people
 import ./routes
 import ./state { database }
 
-// Only access.find_answer can look inside a saved answer. This doesn't cover a copy of its words.
-claim never uses private_rows.read_as except [access.find_answer]
+// Only access.find_answer and the rules can look inside a saved answer. This doesn't cover a copy
+// of its words.
+claim never uses private_rows.read_as except [access.find_answer, state.State.rules]
 
 fn main() {
   system.private_file_modes()  // so that this machine's other users can't read what it saves

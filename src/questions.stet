@@ -58,7 +58,7 @@ export query list(user: User, db: State) -> List<Listed> {
   oldest_first = family.questions.map((id, question) => Listed {
     id,
     asking: asking_of(question.topic),
-    status: family.status(question),
+    status: family.status(id, question),
     witnesses: family.witnesses(question).map(witness_id => account.name_of(db, witness_id)),
   })
 
@@ -85,8 +85,8 @@ export query one(user: User, now: Now, db: State, id: Text) -> Detail {
   Detail {
     asking: asking_of(question.topic),
     author: account.name_of(db, question.author_id),
-    status: family.status(question),
-    may_change: access.may_change_question(viewer, question),
+    status: family.status(id, question),
+    may_change: access.may_change_question(viewer, question) and not family.stories.has(id),
     residents: residents(db, family, question.topic.event),
     this_year: today.latest_year(now),
   }
@@ -138,6 +138,7 @@ export mutation change(
   viewer = access.viewer(db, user)
   question = access.question_to_change(db, viewer, id)
   topic = checked_topic(now, asking.over(asking_of(question.topic)))
+  check_is_unanswered(db, viewer, id)
   db.questions.put(viewer.key(id), Question { ..question, topic })
   asking_of(topic)
 }
@@ -146,5 +147,13 @@ export mutation change(
 export mutation set_aside(user: User, edit db: State, id: Text, is_set_aside: Bool) {
   viewer = access.viewer(db, user)
   question = access.question_to_change(db, viewer, id)
+  check_is_unanswered(db, viewer, id)
   db.questions.put(viewer.key(id), Question { ..question, is_set_aside })
+}
+
+// A teller approves an answer to one question, so it mustn't end up under another.
+fn check_is_unanswered(db: State, viewer: access.Viewer, id: Str) {
+  if db.stories.count_under(viewer.key(id)) > 0 {
+    fail calls.invalid("This has been answered, so it stays as it is. Ask a new question instead.")
+  }
 }

@@ -86,3 +86,32 @@ fn answers_come_from_witnesses(before: State, after: State, user_id: Str) -> Boo
       and before.is_witness(family_id, teller_id, question_id)
   })
 }
+
+fn tellers_approve(before: State, after: State, user_id: Str) -> Bool {
+  after.stories.all_changes(before.stories, (key, _, new_row) => {
+    (family_id, question_id, teller_id, interviewer_id) = key
+    story = new_row else return user_id == teller_id or user_id == interviewer_id
+    user_id == teller_id
+      and before.is_witness(family_id, teller_id, question_id)
+      and words_of(before, key) == story.words
+  })
+}
+
+fn edits_undo_approval(before: State, after: State) -> Bool {
+  after.answers.all_changes(before.answers, (key, _, _) => {
+    story = after.stories.get(key) else return true
+    words_of(after, key) == story.words
+  })
+}
+
+// Nothing but the rules may call this, as main.stet claims.
+fn words_of(db: State, key: AnswerKey) -> Words? {
+  stored = try db.answers.get(key)
+  stored.read(private_rows.read_as(stored.owner))?.words
+}
+
+fn answered_questions_stay(before: State, after: State) -> Bool {
+  after.questions.all_changes(before.questions, (key, old_row, new_row) => {
+    old_row is none or old_row?.topic == new_row?.topic or after.stories.count_under(key) == 0
+  })
+}

@@ -69,8 +69,20 @@ pub type Words = Text
   where not it.is_blank() and it.char_count() <= 20_000,
     "Write an answer of up to 20,000 characters."
 
+pub type Request = Text
+  where not it.is_blank() and it.char_count() <= 1_000,
+    "Say what to change, in up to 1,000 characters."
+
 // What a teller said, as it now stands. Only they and their interviewer may see it.
-pub data Answer { words: Words }
+pub data Answer {
+  words: Words,
+  request: Request? = none,      // a change that the teller has asked for
+  last_approved: Words? = none,  // so that the teller can see what has changed since
+}
+
+// An answer's approval, which the whole family may see. It has its own copy of the words, so
+// nothing that's shown to the family has to come from the table of answers.
+pub data Story { words: Words, approved_at: Moment }
 
 // The ids of the family, the question, the teller and the interviewer. An id of its own would come
 // from a counter, whose gaps would give away how many answers there are.
@@ -99,6 +111,7 @@ pub type State {
   pub visits: store.Table<(Text, Text), Visit> = store.Table(),
   pub answers: store.Table<AnswerKey, Private<Answer>, store.InMemory, AnswerIndexes> =
     store.Table(),
+  pub stories: store.Table<AnswerKey, Story> = store.Table(),
 }
 
 pub State is store.Tables
@@ -124,7 +137,8 @@ pub State is saved_state.Stored {
   // nothing is saved. Each `proved require` has `stet prove` show that no mutation breaks one.
   fn rules(before: State, after: State, edit tx: saved_state.Tx) {
     // A new table won't compile until it's listed here, as a reminder to give it a rule.
-    State { names, families: _, relatives: _, questions: _, visits: _, answers: _ } = after
+    State { names, families: _, relatives: _, questions: _, visits: _, answers: _, stories: _ } =
+      after
     user_id = copy tx.user_id
 
     only_own_name = names.all_changes(before.names, (id, _, _) => id == user_id)
@@ -174,6 +188,21 @@ pub State is saved_state.Stored {
       answers_come_from_witnesses(before, after, user_id),
     )
     proved require kept_witnesses
+
+    kept_approvals = tx.keeps_rule(
+      "only the teller approves an answer, as it stood",
+      tellers_approve(before, after, user_id),
+    )
+    proved require kept_approvals
+
+    kept_book = tx.keeps_rule("any edit needs fresh approval", edits_undo_approval(before, after))
+    proved require kept_book
+
+    kept_topics = tx.keeps_rule(
+      "a question isn't changed while it has an approved answer",
+      answered_questions_stay(before, after),
+    )
+    proved require kept_topics
   }
 }
 

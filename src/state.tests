@@ -157,3 +157,58 @@ test "an answer is only taken from a witness, by whoever is visiting them" {
     db => set_answer(edit db, "The rent.", leos_answer),
   )
 }
+
+fn set_story(edit db: State, words: Words) {
+  db.stories.put(rosas_answer, Story { words, approved_at: Moment.epoch() })
+}
+
+fn with_story() -> State {
+  var sample = with_answer()
+  set_story(edit sample, "The rent.")
+  sample
+}
+
+test "only the teller approves an answer, as it stood" {
+  expect is_allowed_from(with_answer(), "rosa", db => set_story(edit db, "The rent."))
+  expect not is_allowed_from(
+    with_answer(),
+    each("maya", "sam"),
+    db => set_story(edit db, "The rent."),
+  )
+  expect not is_allowed_from(with_answer(), "rosa", db => set_story(edit db, "A fire."))
+  expect not is_allowed("rosa", db => set_story(edit db, "The rent."))
+  expect not is_allowed_from(with_story(), "sam", db => db.stories.remove(rosas_answer))
+
+  var no_witness = with_answer()
+  no_witness.relatives.put(("lewins", "rosa"), Relative { standing: :member })
+  expect not is_allowed_from(no_witness, "rosa", db => set_story(edit db, "The rent."))
+}
+
+test "any edit needs fresh approval" {
+  editor = each("rosa", "maya")
+  expect not is_allowed_from(with_story(), editor, db => set_answer(edit db, "A fire."))
+  expect not is_allowed_from(with_story(), editor, db => db.answers.remove(rosas_answer))
+  expect not is_allowed_from(with_story(), editor, db => {
+    set_answer(edit db, "A fire.")
+    set_story(edit db, "A fire.")
+  })
+
+  expect is_allowed_from(with_story(), editor, db => {
+    set_answer(edit db, "A fire.")
+    db.stories.remove(rosas_answer)
+  })
+}
+
+test "a question isn't changed while it has an approved answer" {
+  reworded = question_by("maya", "Who robbed the shop?")
+  expect is_allowed_from(
+    with_answer(),
+    "maya",
+    db => db.questions.put(("lewins", "shop"), reworded),
+  )
+  expect not is_allowed_from(
+    with_story(),
+    "maya",
+    db => db.questions.put(("lewins", "shop"), reworded),
+  )
+}

@@ -23,6 +23,7 @@ pub fn all_of(items: [Text]) -> Text {
 
 pub table status(of: Status) -> Str {
   :open      => "Unanswered"
+  :answered  => "Answered"
   :set_aside => "Set aside"
 }
 
