@@ -76,6 +76,14 @@ dialog.roomy { width: 44rem }
   .planning { order: -1 }
 }
 
+/* Answers */
+.count { min-width: 1.35rem; padding-inline: .3rem; border-radius: 1rem; background: var(--primary); color: var(--primary-foreground); font-size: .78rem; font-weight: 600; line-height: 1.35rem; text-align: center }
+.my-turn { border-inline-start: 4px solid var(--primary) }
+.privacy { display: flex; gap: .45em; font-size: .9rem }
+.privacy svg { flex: none; margin-top: .2em }
+.words { font-size: 1.2rem }
+textarea.prose { width: 100%; max-width: none; min-height: 6rem; white-space: pre-wrap }
+
 /* Charts of years. Each row has a name, and then a track that its spans are placed along. */
 .timeline { --names: 14rem; --stay: light-dark(#b3a79b, #6f645a) }
 .axis { position: relative; height: 1.6rem; margin-inline-start: var(--names); color: var(--muted-foreground); font-size: .78rem }

@@ -12,7 +12,7 @@ import ./state { Answer, Request, State, Story, Words }
 // he did" means something else under another.
 pub data Wording { key id: AnswerId, asking: Asking, words: Words }
 
-pub type Stage = awaiting_approval | change_requested(Request) | approved
+pub type Stage = awaiting_approval | change_requested(Request) | kept_private | approved
 
 pub data Shown {
   wording: Wording,
@@ -21,6 +21,7 @@ pub data Shown {
   teller: Text,
   interviewer: Text,
   is_teller: Bool,
+  is_my_turn: Bool,
   may_edit: Bool,
   may_discard: Bool,
 }
@@ -32,28 +33,48 @@ fn wording_of(db: State, viewer: Viewer, id: AnswerId, answer: Answer) -> Wordin
 
 fn stage_of(db: State, viewer: Viewer, id: AnswerId, answer: Answer) -> Stage {
   if access.is_approved(db, viewer, id) { return :approved }
-  if answer.request is some(request) { :change_requested(request) } else { :awaiting_approval }
+  match answer.objection {
+    none => :awaiting_approval
+    some(:change_requested(request)) => :change_requested(request)
+    some(:kept_private) => :kept_private
+  }
 }
 
 // Returns none if there's no such answer, or if it's between two other people.
 pub fn shown(db: State, viewer: Viewer, id: AnswerId) -> Shown? {
   answer = try access.find_answer(db, viewer, id)
+  stage = stage_of(db, viewer, id, answer)
+  is_teller = id.teller_id == viewer.id
+  may_edit = access.answer_refusal(db, viewer, id, answer, :change) is none
   Shown {
     wording: wording_of(db, viewer, id, answer),
-    stage: stage_of(db, viewer, id, answer),
+    stage,
     last_approved: answer.last_approved,
     teller: account.name_of(db, id.teller_id),
     interviewer: account.name_of(db, id.interviewer_id),
-    is_teller: id.teller_id == viewer.id,
-    may_edit: access.answer_refusal(db, viewer, id, answer, :change) is none,
+    is_teller,
+    is_my_turn: if is_teller {
+      stage == :awaiting_approval
+    } else {
+      may_edit and stage is :change_requested(_)
+    },
+    may_edit,
     may_discard: access.answer_refusal(db, viewer, id, answer, :discard) is none,
   }
 }
 
-// The answers that the user has given or written down.
-export query mine(user: User, db: State) -> List<Shown> {
-  viewer = access.viewer(db, user)
+fn own_answers(db: State, viewer: Viewer) -> List<Shown> {
   access.own_answer_ids(db, viewer).filter_map(id => shown(db, viewer, id))
+}
+
+pub fn count_waiting_for(db: State, viewer: Viewer) -> Int {
+  own_answers(db, viewer).count(answer => answer.is_my_turn)
+}
+
+// The answers that the user has given or written down, beginning with those that wait for them.
+export query mine(user: User, db: State) -> List<Shown> {
+  answers = own_answers(db, access.viewer(db, user))
+  answers.sorted_by(answer => (not answer.is_my_turn, answer.stage == :approved))
 }
 
 export mutation write(
@@ -79,7 +100,7 @@ export mutation revise(user: User, edit db: State, id: AnswerId, change: Edit<Wo
   answer = access.answer(db, viewer, id, :change)
   words = change.over(answer.words)
   if words != answer.words {
-    save(edit db, viewer, id, Answer { ..answer, words, request: none })
+    save(edit db, viewer, id, Answer { ..answer, words, objection: none })
   }
 
   words
@@ -90,22 +111,22 @@ export mutation approve(user: User, now: Now, edit db: State, seen: Seen<Wording
   id = seen.value.id
   answer = as_seen(db, viewer, seen, :decide)
   check_is_witness(db, viewer, id)
-  save(edit db, viewer, id, Answer { ..answer, request: none, last_approved: answer.words })
+  save(edit db, viewer, id, Answer { ..answer, objection: none, last_approved: answer.words })
   db.stories.put(viewer.answer_key(id), Story { words: answer.words, approved_at: now })
 }
 
 // Taking words back is always safe, so this doesn't ask whether they're the ones that were shown.
 export mutation make_private(user: User, edit db: State, id: AnswerId) {
   viewer = access.viewer(db, user)
-  _ = access.answer(db, viewer, id, :decide)
-  db.stories.remove(viewer.answer_key(id))
+  answer = access.answer(db, viewer, id, :decide)
+  save(edit db, viewer, id, Answer { ..answer, objection: :kept_private })
 }
 
 // Whoever wants an answer changed doesn't approve of it, so this takes it out of the book too.
 export mutation request_change(user: User, edit db: State, seen: Seen<Wording>, request: Request) {
   viewer = access.viewer(db, user)
-  id = seen.value.id
-  save(edit db, viewer, id, Answer { ..as_seen(db, viewer, seen, :decide), request })
+  answer = as_seen(db, viewer, seen, :decide)
+  save(edit db, viewer, seen.value.id, Answer { ..answer, objection: :change_requested(request) })
 }
 
 export mutation discard(user: User, edit db: State, seen: Seen<Wording>) {

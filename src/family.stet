@@ -3,6 +3,7 @@ import calls { Seen }
 import server/backend { Tx, User }
 import ./access
 import ./account
+import ./answers
 import ./state { Family, Relative, State }
 import ./visits
 
@@ -11,15 +12,21 @@ pub type Standing = state.Standing
 
 // What the frame around every screen shows. `family_name` is none until they start or ask to join
 // one.
-pub data Me { id: Text, name: Text, family_name: Text?, standing: Standing }
+pub data Me { id: Text, name: Text, family_name: Text?, standing: Standing, waiting_answers: Int }
 
 export query me(user: User, db: State) -> Me {
   membership = access.membership(db, user)
+  standing = membership?.relative.standing else :left
   Me {
     id: user.id,
     name: account.name_of(db, user.id),
     family_name: membership?.family_name,
-    standing: membership?.relative.standing else :left,
+    standing,
+    waiting_answers: if standing.is_in() {
+      answers.count_waiting_for(db, access.viewer(db, user))
+    } else {
+      0
+    },
   }
 }
 

@@ -73,10 +73,13 @@ pub type Request = Text
   where not it.is_blank() and it.char_count() <= 1_000,
     "Say what to change, in up to 1,000 characters."
 
+// Why a teller who has read an answer isn't approving it.
+pub type Objection = change_requested(Request) | kept_private
+
 // What a teller said, as it now stands. Only they and their interviewer may see it.
 pub data Answer {
   words: Words,
-  request: Request? = none,      // a change that the teller has asked for
+  objection: Objection? = none,
   last_approved: Words? = none,  // so that the teller can see what has changed since
 }
 

@@ -2,8 +2,9 @@
 import calls { Edit, Seen }
 import time
 import server/backend { Now, User }
-import ./access { Viewer }
+import ./access { AnswerId, Viewer }
 import ./account
+import ./answers { Shown }
 import ./questions { Asking }
 import ./state { Relative, State, Visit }
 import ./today
@@ -51,7 +52,14 @@ pub fn planned(db: State, viewer: Viewer, now: Moment, teller_id: Str, visit: Vi
 }
 
 // A question that the teller witnessed. `age` is theirs in the first of its years that they saw.
-pub data Prompt { key question_id: Text, asking: Asking, age: Int }
+// `answer` is the one that the viewer has written down, if they have.
+pub data Prompt {
+  key question_id: Text,
+  asking: Asking,
+  age: Int,
+  is_answered: Bool,
+  answer: Shown?,
+}
 
 // `refusal` says why the viewer can't plan a visit, if they can't.
 pub data Sheet { teller: Teller, visit: Planned?, refusal: Text?, prompts: List<Prompt> }
@@ -64,15 +72,26 @@ export query sheet(user: User, now: Now, db: State, teller_id: Text) -> Sheet {
   var prompts = List<Prompt>()
   for question_id, question in family.questions {
     age = family.age_as_witness(teller, question) else continue
-    if question.is_set_aside { continue }
-    prompts.push(Prompt { question_id, asking: questions.asking_of(question.topic), age })
+    status = family.status(question_id, question)
+    if status == :set_aside { continue }
+    prompts.push(Prompt {
+      question_id,
+      asking: questions.asking_of(question.topic),
+      age,
+      is_answered: status == :answered,
+      answer: answers.shown(db, viewer, AnswerId {
+        question_id,
+        teller_id,
+        interviewer_id: viewer.id,
+      }),
+    })
   }
 
   Sheet {
     teller: teller_of(db, teller_id, teller),
     visit: family.visits.get(teller_id).map(visit => planned(db, viewer, now, teller_id, visit)),
     refusal: access.visit_refusal(db, viewer, teller_id),
-    prompts: prompts.sorted_by(prompt => prompt.age),
+    prompts: prompts.sorted_by(prompt => (prompt.is_answered, prompt.age)),
   }
 }
 

@@ -3,6 +3,7 @@ import calls { CallError }
 import site
 import ./layout { Layout }
 import ./account_screen
+import ./answers_screen
 import ./family_screen
 import ./home_screen
 import ./joining
@@ -14,7 +15,8 @@ import ./reset_screens
 import ./visit_screen
 import ./welcome { Welcome }
 
-const config = site.Config {}
+// Relatives often share a tablet, so a half-written answer mustn't stay on it after a sign-out.
+const config = site.Config { erase_unsent_at_sign_out: true }
 
 // This takes a screen's place if there's no such address, or if a query that the screen awaits is
 // refused.

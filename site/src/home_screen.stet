@@ -12,17 +12,26 @@ view HomeScreen() at "/" in Shell {
   live today = await Server.overview.today()
 
   match (@me.family_name, @today) {
-    (some(name), some(overview)) => <FamilyHome name={name} overview={overview}/>
+    (some(name), some(overview)) => <FamilyHome
+      name={name}
+      overview={overview}
+      waiting_answers={@me.waiting_answers}
+    />
     (some(name), none) => <Waiting family_name={name}/>
     (none, _) => <StartFamily/>
   }
 }
 
-view FamilyHome(name: Str, overview: Overview) {
+view FamilyHome(name: Str, overview: Overview, waiting_answers: Int) {
   <header>
     <h1>{name}</h1>
     <a class="button" href="/ask"><Icon name={icons.plus}/>"Ask a question"</a>
   </header>
+  if waiting_answers > 0 {
+    <Reminder href="/answers" action="Read now">
+      "{waiting_answers.with_noun("answer is", "answers are")} waiting for you."
+    </Reminder>
+  }
   if overview.newcomers > 0 {
     <Reminder href="/family" action="See who">
       "{overview.newcomers.with_noun("person is", "people are")} asking to join."

@@ -37,6 +37,12 @@ pub view Shell(children: view()) in Layout {
         <nav>
           <NavLink section="" icon={icons.house} label="Home"/>
           <NavLink section="questions" icon={icons.message_circle_question_mark} label="Questions"/>
+          <NavLink
+            section="answers"
+            icon={icons.feather}
+            label="Answers"
+            count={@me.waiting_answers}
+          />
           <NavLink section="family" icon={icons.users} label="Family"/>
           <NavLink section="life" icon={icons.map_pinned} label="My life"/>
         </nav>
@@ -50,11 +56,14 @@ pub view Shell(children: view()) in Layout {
   </div>
 }
 
-view NavLink(section: Str, icon: icons.Drawing, label: Str) {
+view NavLink(section: Str, icon: icons.Drawing, label: Str, count: Int = 0) {
   live is_current = (router.segments().first() else "") == section
 
   <a href="/{section}" aria-current={if @is_current { "page" }}>
     <Icon name={icon}/>{label}
+    if count > 0 {
+      <span class="count">"{count}"<span class="sr-only">" waiting"</span></span>
+    }
   </a>
 }
 

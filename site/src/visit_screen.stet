@@ -1,13 +1,17 @@
 // A visit to one relative: planning it, and the questions to take along.
 import avatar { Avatar }
 import calls
+import drafts
 import editing { Draft }
 import router
 import widgets/dialog
-import ../../src/visits { Planned, Prompt, Sheet, Timing }
+import ../../src/state { Words }
+import ../../src/visits { Planned, Prompt, Sheet, Teller, Timing }
+import ./answer_card { AnswerBody }
 import ./layout { Field, Shell }
 import ./question_parts { WhereAndWhen }
 import ./wording
+import ../../src/answers
 
 view VisitScreen(teller_id: Text) at "/visits/{teller_id}" in Shell {
   live sheet = await Server.visits.sheet(teller_id)
@@ -23,7 +27,13 @@ view VisitScreen(teller_id: Text) at "/visits/{teller_id}" in Shell {
       if @sheet.prompts.is_empty() {
         <p class="empty">"{@teller.name} isn't a witness to any of the family's questions yet."</p>
       }
-      for prompt in @sheet.prompts { <PromptCard prompt={prompt}/> }
+      for prompt in @sheet.prompts {
+        <PromptCard
+          prompt={prompt}
+          teller={@teller}
+          is_interviewer={@sheet.visit?.is_mine == true}
+        />
+      }
     </div>
     <aside class="card stack planning">
       if @sheet.visit is some(visit) {
@@ -35,16 +45,44 @@ view VisitScreen(teller_id: Text) at "/visits/{teller_id}" in Shell {
   </div>
 }
 
-view PromptCard(prompt: Prompt) {
+view PromptCard(prompt: Prompt, teller: Teller, is_interviewer: Bool) {
   <article class="card stack prompt">
     <p class="row">
       <WhereAndWhen asking={prompt.asking}/><span class="muted age">"Aged {prompt.age}"</span>
+      if prompt.is_answered { <span class="badge success end">"Answered"</span> }
     </p>
     <h2><a href="/questions/{prompt.question_id}">{prompt.asking.text}</a></h2>
     if not prompt.asking.background.is_blank() {
       <blockquote class="prose background">{prompt.asking.background}</blockquote>
     }
+    if prompt.answer is some(answer) {
+      <AnswerBody answer={answer}/>
+    } else if is_interviewer {
+      <AnswerForm question_id={prompt.question_id} teller={teller}/>
+    }
   </article>
+}
+
+view AnswerForm(question_id: Text, teller: Teller) {
+  var draft = Draft<Words>.blank()
+
+  <form
+    edits={edit @draft}
+    key={question_id}
+    on.submit={await Server.answers.write(teller.id, question_id, form)}
+  >
+    <div>
+      <textarea
+        class="prose"
+        aria-label="What {teller.name} said"
+        placeholder="What {teller.name} said, in their own words"
+        value={edit @draft}
+        required
+      ></textarea>
+    </div>
+    <drafts.Autosave name="answer {question_id}"/>
+    <button>"Save for {teller.name} to approve"</button>
+  </form>
 }
 
 view Planning(sheet: Sheet) {

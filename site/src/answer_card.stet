@@ -1,0 +1,161 @@
+// An answer as its teller or its interviewer sees it, with what each may do to it.
+import calls
+import drafts
+import editing { Draft }
+import icons { Icon }
+import extra/diff_view
+import extra/prose_diff
+import widgets/dialog
+import widgets/toasts
+import ../../src/answers { Shown, Wording }
+
+pub view AnswerBody(answer: Shown) {
+  var is_editing = false
+
+  <Privacy answer={answer}/>
+  if answer.stage is :change_requested(request) {
+    <p class="alert warning request">
+      "{if answer.is_teller { "You" } else { answer.teller }} asked for a change: {request}"
+    </p>
+  }
+  if @is_editing {
+    <AnswerEditor answer={answer} on.close={@is_editing = false}/>
+  } else {
+    <p class="prose words">{answer.wording.words}</p>
+    if answer.last_approved is some(earlier) and earlier != answer.wording.words {
+      <details>
+        <summary>"What has changed since it was approved"</summary>
+        <diff_view.Prose
+          before={prose_diff.from_text(earlier)}
+          after={prose_diff.from_text(answer.wording.words)}
+        />
+      </details>
+    }
+    <AnswerButtons answer={answer} on.edit={@is_editing = true}/>
+  }
+}
+
+view Privacy(answer: Shown) {
+  live other = if answer.is_teller { answer.interviewer } else { answer.teller }
+
+  if answer.stage == :approved {
+    <p class="privacy success"><Icon name={icons.book_open}/>"Approved, and in the family book."</p>
+  } else {
+    <p class="privacy muted">
+      <Icon name={icons.lock}/>"{progress(answer)} Only you and {@other} can see it."
+    </p>
+  }
+}
+
+fn progress(answer: Shown) -> Text {
+  match (answer.stage, answer.is_teller) {
+    (:awaiting_approval, true) => "Waiting for your approval."
+    (:awaiting_approval, false) => "Waiting for {answer.teller} to approve."
+    (:kept_private, true) => "You're keeping this private."
+    (:kept_private, false) => "{answer.teller} is keeping this private."
+    else => "Not approved."
+  }
+}
+
+view AnswerButtons(answer: Shown, on.edit) {
+  live decision = calls.deciding_on(answer.wording)
+  var is_requesting = false
+
+  fn approve() {
+    await Server.answers.approve(@decision.seen)
+    toasts.show("Thank you. It's in the family book.", kind: :success)
+  }
+
+  fn discard() {
+    detail = "It will be gone for both of you, and can't be brought back."
+    if await dialog.confirm("Delete this answer?", detail, "Delete it", is_destructive: true) {
+      await Server.answers.discard(@decision.seen)
+    }
+  }
+
+  <div class="row answer-buttons">
+    if answer.is_teller and answer.stage != :approved {
+      <button class="primary" on.click={await approve()}>"Approve and share"</button>
+    }
+    if answer.may_edit { <button on.click={on.edit()}>"Edit"</button> }
+    if answer.is_teller and answer.stage != :approved {
+      <button on.click={@is_requesting = true}>"Ask for a change"</button>
+    }
+    if answer.is_teller and answer.stage != :kept_private {
+      <button on.click={await Server.answers.make_private(answer.wording.id)}>
+        if answer.stage == :approved { "Take it out of the book" } else { "Keep it private" }
+      </button>
+    }
+    if answer.may_discard {
+      <button class="ghost end" on.click={await discard()}>"Delete"</button>
+    }
+  </div>
+  if @is_requesting {
+    <RequestForm answer={answer} on.close={@is_requesting = false}/>
+  }
+}
+
+view RequestForm(answer: Shown, on.close) {
+  live decision = calls.deciding_on(answer.wording)
+
+  <form
+    on.submit={
+      await Server.answers.request_change(@decision.seen, form)
+      on.close()
+    }
+  >
+    <div>
+      <label>
+        "What should {answer.interviewer} change?"
+        <textarea name="request" required autofocus></textarea>
+      </label>
+    </div>
+    <div class="row">
+      <button>"Send"</button>
+      <button type="button" class="ghost" on.click={on.close()}>"Cancel"</button>
+    </div>
+  </form>
+}
+
+view AnswerEditor(answer: Shown, on.close) {
+  var draft = Draft.of(answer.wording.words)
+  live id = answer.wording.id
+
+  <form
+    edits={edit @draft}
+    key={@id}
+    on.submit={
+      await Server.answers.revise(@id, form)
+      on.close()
+    }
+  >
+    <div>
+      <textarea
+        class="prose"
+        aria-label="The answer"
+        value={edit @draft}
+        required
+        autofocus
+      ></textarea>
+    </div>
+    <drafts.Autosave name="edit {@id.question_id} {@id.teller_id} {@id.interviewer_id}"/>
+    if answer.stage == :approved {
+      <p class="alert warning">
+        "Saving a change takes this out of the family book until it's approved again."
+      </p>
+    }
+    <div class="row">
+      <button class="primary">"Save the change"</button>
+      <button
+        type="button"
+        class="ghost"
+        on.click={
+          form.reset()
+          on.close()
+        }
+      >
+        "Cancel"
+      </button>
+    </div>
+  </form>
+}

@@ -1,0 +1,39 @@
+// The answers that this relative has given or written down.
+import ../../src/answers { Shown }
+import ./answer_card { AnswerBody }
+import ./layout { Shell }
+import ./question_parts { WhereAndWhen }
+
+view AnswersScreen() at "/answers" in Shell {
+  live everything = await Server.answers.mine()
+
+  <title>"My answers"</title>
+  <hgroup>
+    <h1>"My answers"</h1>
+    <p>"An answer stays between its teller and its interviewer until the teller approves it."</p>
+  </hgroup>
+  if @everything.is_empty() {
+    <p class="empty">"Answers that you give, or write down on a visit, will be here."</p>
+  }
+  <div class="stack reading">
+    for answer in @everything key answer.wording.id { <AnswerCard answer={answer}/> }
+  </div>
+}
+
+view AnswerCard(answer: Shown) {
+  live asking = answer.wording.asking
+
+  <article class="card stack prompt" class.my-turn={answer.is_my_turn} tabindex="-1">
+    <p class="row">
+      <WhereAndWhen asking={@asking}/>
+      <span class="muted">
+        if answer.is_teller { "You told {answer.interviewer}" } else { "{answer.teller} told you" }
+      </span>
+    </p>
+    <h2><a href="/questions/{answer.wording.id.question_id}">{@asking.text}</a></h2>
+    if not @asking.background.is_blank() {
+      <blockquote class="prose background">{@asking.background}</blockquote>
+    }
+    <AnswerBody answer={answer}/>
+  </article>
+}

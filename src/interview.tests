@@ -1,0 +1,129 @@
+// An interview and its approval, as the two people see them on their screens.
+import test_tabs { BrowserTab, css, wait }
+import server/scenarios
+import ./answers { after_the_interview, approve_first, first_answer, reword }
+import ./family { id_of }
+import ./lewins { lewins }
+import ./main { play }
+import ./overview { suggested }
+import ./visits { plan_visit }
+
+fn write_first(tab: BrowserTab, words: Str) {
+  tab.type(css(".prompt:first-child textarea"), words)
+  tab.click(css(".prompt:first-child button"))
+}
+
+test "an answer is written, corrected on request, and approved" with scenarios, test_tabs {
+  play(() => {
+    family = lewins()
+    plan_visit(family.maya, family.rosa)
+    maya = family.maya.open_tab("/visits/{id_of(family.rosa)}")
+    write_first(maya, "Papa sold it.")
+    expect maya.is_visible("Waiting for Rosa to approve. Only you and Rosa can see it.")
+    expect not maya.is_visible("Approve and share") and maya.count(css(".count")) == 0
+
+    rosa = family.rosa.open_tab("/")
+    expect rosa.is_visible("1 answer is waiting for you.")
+    rosa.click("Read now")
+    rosa.click("Ask for a change")
+    rosa.type("What should Maya change?", "It was Mama.")
+    rosa.click("Send")
+    expect rosa.count(css(".count")) == 0
+
+    wait(5s)
+    expect maya.is_visible("Rosa asked for a change: It was Mama.")
+    expect maya.texts(css(".count")) == ["1 waiting"]
+    maya.click("Edit")
+    maya.type("The answer", "Mama sold it.")
+    maya.click("Save the change")
+
+    rosa.reload()
+    expect rosa.texts(css(".words")) == ["Mama sold it."] and rosa.count(css(".request")) == 0
+    rosa.click("Approve and share")
+    expect rosa.is_visible("Approved, and in the family book.")
+  })
+}
+
+test "the suggestion moves on once an answer is approved, and not before"
+    with scenarios, test_tabs {
+  play(() => {
+    family = after_the_interview()
+    family.maya.send(Server.answers.write(id_of(family.rosa), family.asked.lodger, "Mr. Pike."))
+    tab = family.sam.open_tab("/")
+    expect suggested(tab) == ["Rosa", "Ida"] and tab.is_visible("4 of 7")
+
+    for _ in 0..2 { approve_first(family.rosa) }
+    wait(5s)
+    expect suggested(tab) == ["Leo", "Ida"] and tab.is_visible("3 of 5")
+  })
+}
+
+test "an answer is saved once, even if the reply is lost" with scenarios, test_tabs {
+  play(() => {
+    family = lewins()
+    plan_visit(family.maya, family.rosa)
+    tab = family.maya.open_tab("/visits/{id_of(family.rosa)}")
+    tab.set_network(:lost_reply(1))
+    write_first(tab, "Papa sold it.")
+    wait(1m)
+    expect tab.texts(css(".words")) == ["Papa sold it."]
+    expect not tab.screen().contains("already written")
+  })
+}
+
+test "notes that aren't saved yet come back after a reload" with scenarios, test_tabs {
+  play(() => {
+    family = lewins()
+    plan_visit(family.maya, family.rosa)
+    tab = family.maya.open_tab("/visits/{id_of(family.rosa)}")
+    tab.type(css(".prompt:first-child textarea"), "Papa so")
+    wait(2s)
+    tab.reload()
+    expect tab.value(css(".prompt:first-child textarea")) == "Papa so"
+  })
+}
+
+test "Approve is refused once if the words changed under the teller" with scenarios, test_tabs {
+  play(() => {
+    family = after_the_interview()
+    tab = family.rosa.open_tab("/answers")
+    tab.hide()
+    reword(family.maya, "Papa gambled it away.")
+    tab.show()
+    tab.click("Approve and share")
+    expect tab.screen().contains("has changed since")
+    expect first_answer(family.rosa).stage == :awaiting_approval
+  })
+}
+
+test "the teller is shown what changed since they approved" with scenarios, test_tabs {
+  play(() => {
+    family = after_the_interview()
+    approve_first(family.rosa)
+    maya = family.maya.open_tab("/answers")
+    expect not maya.is_visible("Delete")
+    maya.click("Edit")
+    expect maya.has_text(css(".alert"), "takes this out of the family book")
+    maya.type("The answer", "Mama sold it.")
+    maya.click("Save the change")
+
+    rosa = family.rosa.open_tab("/answers")
+    rosa.click(css("summary"))
+    expect rosa.texts(css("del")) == ["Papa"] and rosa.texts(css("ins")) == ["Mama"]
+  })
+}
+
+test "a teller who keeps an answer private is no longer reminded of it" with scenarios, test_tabs {
+  play(() => {
+    family = after_the_interview()
+    tab = family.rosa.open_tab("/answers")
+    tab.click("Keep it private")
+    expect tab.count(css(".count")) == 0 and first_answer(family.maya).stage == :kept_private
+    tab.click("Approve and share")
+    tab.click("Take it out of the book")
+    expect tab.is_visible("You're keeping this private. Only you and Maya can see it.")
+    tab.click("Delete")
+    tab.click("Delete it")
+    expect tab.count(css(".words")) == 0 and tab.count(css(".empty")) == 1
+  })
+}
