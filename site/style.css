@@ -84,6 +84,25 @@ dialog.roomy { width: 44rem }
 .words { font-size: 1.2rem }
 textarea.prose { width: 100%; max-width: none; min-height: 6rem; white-space: pre-wrap }
 
+/* The book */
+.book { padding: clamp(1.25rem, 5vw, 3.5rem) }
+.chapter { display: grid; grid-template-columns: 10rem minmax(0, 1fr); gap: .5rem 2rem }
+.chapter + .chapter { margin-top: 2.25rem; padding-top: 2.25rem; border-top: 1px solid var(--border) }
+.chapter h2 { font-size: 1.65rem; line-height: 1.2 }
+.when { display: grid; align-content: start; margin: 0; color: var(--muted-foreground) }
+.when strong { color: var(--primary-text); font: 600 1.65rem/1.2 var(--font-heading) }
+.entry { display: grid; gap: .4rem; margin: 0 }
+.entry > * { margin: 0 }
+
+@media (max-width: 44rem) {
+  .chapter { grid-template-columns: minmax(0, 1fr) }
+}
+
+@media print {
+  .screen-only { display: none }
+  .book { padding: 0; border: 0; break-inside: auto }
+}
+
 /* Charts of years. Each row has a name, and then a track that its spans are placed along. */
 .timeline { --names: 14rem; --stay: light-dark(#b3a79b, #6f645a) }
 .axis { position: relative; height: 1.6rem; margin-inline-start: var(--names); color: var(--muted-foreground); font-size: .78rem }

@@ -13,6 +13,7 @@ pub data Covered { key id: Text, asking: Asking }
 pub data Suggestion { teller: Teller, covers: List<Covered>, visit: Planned?, may_plan: Bool }
 
 pub data Overview {
+  answered: Int,
   unanswered: Int,
   nobody_to_ask: Int,
   suggestions: List<Suggestion>,
@@ -32,6 +33,7 @@ export query today(user: User, now: Now, db: State) -> Overview? {
   stops = itinerary.suggest(family.eldest_first(), gaps)
 
   Overview {
+    answered: family.stories.size,
     unanswered: gaps.size,
     nobody_to_ask: gaps.count(gap => gap.tellers.size == 0),
     suggestions: stops.map(stop => suggestion(db, viewer, planned, stop)),

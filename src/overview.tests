@@ -27,7 +27,7 @@ test "the best visit comes first, and later ones cover what's left" with scenari
     expect tab.is_visible("After that, 2 more")
     expect tab.texts(css(".later-visit li a"))
       == ["Why did the shop close?", "Who kept Grandpa's letters?"]
-    expect tab.texts(css(".tally dd")) == ["7", "1"]
+    expect tab.texts(css(".tally dd")) == ["0", "7", "1"]
   })
 }
 

@@ -3,6 +3,7 @@ import calls { Edit }
 import server/backend { Now, Tx, User }
 import ./access
 import ./account
+import ./book { Entry }
 import ./circle { Circle }
 import ./lives { Stay }
 import ./places { PlaceName }
@@ -50,7 +51,13 @@ fn checked_topic(now: Moment, asking: Asking) -> Topic {
 
 // ## Reading
 
-pub data Listed { key id: Text, asking: Asking, status: Status, witnesses: List<Text> }
+pub data Listed {
+  key id: Text,
+  asking: Asking,
+  status: Status,
+  witnesses: List<Text>,
+  told_by: List<Text>,
+}
 
 // Gives the newest first.
 export query list(user: User, db: State) -> List<Listed> {
@@ -60,6 +67,7 @@ export query list(user: User, db: State) -> List<Listed> {
     asking: asking_of(question.topic),
     status: family.status(id, question),
     witnesses: family.witnesses(question).map(witness_id => account.name_of(db, witness_id)),
+    told_by: book.entries(db, family, id).map(entry => copy entry.teller),
   })
 
   oldest_first.reversed()
@@ -74,6 +82,7 @@ pub data Detail {
   author: Text,
   status: Status,
   may_change: Bool,
+  entries: List<Entry>,
   residents: List<Resident>,
   this_year: Int,
 }
@@ -87,6 +96,7 @@ export query one(user: User, now: Now, db: State, id: Text) -> Detail {
     author: account.name_of(db, question.author_id),
     status: family.status(id, question),
     may_change: access.may_change_question(viewer, question) and not family.stories.has(id),
+    entries: book.entries(db, family, id),
     residents: residents(db, family, question.topic.event),
     this_year: today.latest_year(now),
   }

@@ -4,6 +4,7 @@ import server/http
 import ./account
 import ./account_mail
 import ./answers
+import ./book
 import ./family
 import ./lives
 import ./overview
@@ -25,6 +26,7 @@ pub fn config() -> http.Config {
 pub fn add(edit router: backend.Router) {
   account.add_routes(edit router)
   answers.add_routes(edit router)
+  book.add_routes(edit router)
   family.add_routes(edit router)
   lives.add_routes(edit router)
   overview.add_routes(edit router)

@@ -2,7 +2,7 @@
 import ../../src/answers { Shown }
 import ./answer_card { AnswerBody }
 import ./layout { Shell }
-import ./question_parts { WhereAndWhen }
+import ./question_parts { Background, WhereAndWhen }
 
 view AnswersScreen() at "/answers" in Shell {
   live everything = await Server.answers.mine()
@@ -31,9 +31,7 @@ view AnswerCard(answer: Shown) {
       </span>
     </p>
     <h2><a href="/questions/{answer.wording.id.question_id}">{@asking.text}</a></h2>
-    if not @asking.background.is_blank() {
-      <blockquote class="prose background">{@asking.background}</blockquote>
-    }
+    <Background asking={@asking}/>
     <AnswerBody answer={answer}/>
   </article>
 }

@@ -4,6 +4,7 @@ import site
 import ./layout { Layout }
 import ./account_screen
 import ./answers_screen
+import ./book_screen
 import ./family_screen
 import ./home_screen
 import ./joining

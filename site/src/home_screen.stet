@@ -46,7 +46,8 @@ view FamilyHome(name: Str, overview: Overview, waiting_answers: Int) {
     <Suggestions overview={overview}/>
     <aside class="stack">
       <dl class="card tally">
-        <div><dt>"Unanswered"</dt><dd>"{overview.unanswered}"</dd></div>
+        <div><dt>"Questions answered"</dt><dd>"{overview.answered}"</dd></div>
+        <div><dt>"Still unanswered"</dt><dd>"{overview.unanswered}"</dd></div>
         <div><dt>"Of those, with nobody to ask"</dt><dd>"{overview.nobody_to_ask}"</dd></div>
       </dl>
       <PlannedVisits overview={overview}/>

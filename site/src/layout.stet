@@ -35,16 +35,17 @@ pub view Shell(children: view()) in Layout {
       <a class="brand" href="/"><Icon name={icons.book_heart}/>"Who Would Remember That"</a>
       if @me.standing is :member | :organizer {
         <nav>
-          <NavLink section="" icon={icons.house} label="Home"/>
-          <NavLink section="questions" icon={icons.message_circle_question_mark} label="Questions"/>
+          <NavLink href="/" icon={icons.house} label="Home"/>
+          <NavLink href="/questions" icon={icons.message_circle_question_mark} label="Questions"/>
           <NavLink
-            section="answers"
+            href="/answers"
             icon={icons.feather}
             label="Answers"
             count={@me.waiting_answers}
           />
-          <NavLink section="family" icon={icons.users} label="Family"/>
-          <NavLink section="life" icon={icons.map_pinned} label="My life"/>
+          <NavLink href="/book" icon={icons.book_open} label="Book"/>
+          <NavLink href="/family" icon={icons.users} label="Family"/>
+          <NavLink href="/life" icon={icons.map_pinned} label="My life"/>
         </nav>
       }
       <div class="row end">
@@ -56,10 +57,10 @@ pub view Shell(children: view()) in Layout {
   </div>
 }
 
-view NavLink(section: Str, icon: icons.Drawing, label: Str, count: Int = 0) {
-  live is_current = (router.segments().first() else "") == section
+view NavLink(href: Href, icon: icons.Drawing, label: Str, count: Int = 0) {
+  live is_current = "/{router.segments().first() else ""}" == "{href}"
 
-  <a href="/{section}" aria-current={if @is_current { "page" }}>
+  <a href={href} aria-current={if @is_current { "page" }}>
     <Icon name={icon}/>{label}
     if count > 0 {
       <span class="count">"{count}"<span class="sr-only">" waiting"</span></span>

@@ -10,6 +10,12 @@ pub view WhereAndWhen(asking: Asking) {
   <span class="where-and-when"><Icon name={icons.map_pin}/>{wording.where_and_when(asking)}</span>
 }
 
+pub view Background(asking: Asking) {
+  if not asking.background.is_blank() {
+    <blockquote class="prose background">{asking.background}</blockquote>
+  }
+}
+
 pub view AskingFields(edit asking: Draft<Asking>) {
   <Field
     label="What do you want to know?"

@@ -2,8 +2,9 @@
 import editing { Draft }
 import widgets/dialog
 import ../../src/questions { Asking, Detail }
+import ./book_screen { Entries }
 import ./layout { Shell }
-import ./question_parts { AskingFields, WhereAndWhen }
+import ./question_parts { AskingFields, Background, WhereAndWhen }
 import ./residents { Residents }
 import ./wording
 
@@ -23,8 +24,9 @@ view QuestionScreen(id: Text) at "/questions/{id}" in Shell {
     </hgroup>
     if @question.may_change { <AuthorButtons id={id} question={@question}/> }
   </header>
-  if not @asking.background.is_blank() {
-    <blockquote class="prose background">{@asking.background}</blockquote>
+  <Background asking={@asking}/>
+  if not @question.entries.is_empty() {
+    <div class="card stack"><Entries entries={@question.entries}/></div>
   }
   <h2>"Who would remember that?"</h2>
   if not @question.residents.any(resident => resident.verdict is :witness(_)) {

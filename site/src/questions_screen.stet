@@ -63,7 +63,9 @@ view QuestionCard(question: Listed) {
   <li class="card">
     <WhereAndWhen asking={question.asking}/>
     <h2><a href="/questions/{question.id}">{question.asking.text}</a></h2>
-    if question.witnesses.is_empty() {
+    if question.status == :answered {
+      <p class="witnesses success">"Told by {wording.all_of(question.told_by)}"</p>
+    } else if question.witnesses.is_empty() {
       <p class="witnesses warning">"No witness yet"</p>
     } else {
       <p class="witnesses muted">"{wording.all_of(question.witnesses)} could have seen it"</p>

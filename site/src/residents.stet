@@ -19,7 +19,10 @@ pub view Residents(question: Detail) {
     <Axis scale={@scale}/>
     for resident in question.residents {
       <div class="lifeline" class.witness={resident.verdict is :witness(_)}>
-        <p><strong>{resident.name}</strong><small>{explanation(resident)}</small></p>
+        <p>
+          <strong><a href="/visits/{resident.id}">{resident.name}</a></strong>
+          <small>{explanation(resident)}</small>
+        </p>
         <div class="track" aria-hidden="true">
           <Span class="asked-years" scale={@scale} first={@first_year} last={@last_year}/>
           for i, stay in resident.stays key i {

@@ -9,7 +9,7 @@ import ../../src/state { Words }
 import ../../src/visits { Planned, Prompt, Sheet, Teller, Timing }
 import ./answer_card { AnswerBody }
 import ./layout { Field, Shell }
-import ./question_parts { WhereAndWhen }
+import ./question_parts { Background, WhereAndWhen }
 import ./wording
 import ../../src/answers
 
@@ -52,9 +52,7 @@ view PromptCard(prompt: Prompt, teller: Teller, is_interviewer: Bool) {
       if prompt.is_answered { <span class="badge success end">"Answered"</span> }
     </p>
     <h2><a href="/questions/{prompt.question_id}">{prompt.asking.text}</a></h2>
-    if not prompt.asking.background.is_blank() {
-      <blockquote class="prose background">{prompt.asking.background}</blockquote>
-    }
+    <Background asking={prompt.asking}/>
     if prompt.answer is some(answer) {
       <AnswerBody answer={answer}/>
     } else if is_interviewer {

@@ -1,0 +1,61 @@
+import test_tabs { css, wait }
+import server/scenarios { TestClient }
+import ./answers { after_the_interview, approve_first, reword }
+import ./family { id_of }
+import ./lewins { asked }
+import ./main { play }
+import ./state { Words }
+import ./visits { plan_visit }
+
+fn tell(interviewer: TestClient, teller: TestClient, question_id: Str, words: Words) {
+  interviewer.send(Server.answers.write(id_of(teller), question_id, words))
+  approve_first(teller)
+}
+
+test "the book has just the approved answers, in the order of events" with scenarios, test_tabs {
+  play(() => {
+    family = after_the_interview()
+    approve_first(family.rosa)
+    plan_visit(family.sam, family.leo)
+    tell(family.sam, family.leo, family.asked.wedding, "Uncle Max sang.")
+    tell(family.maya, family.rosa, family.asked.wedding, "Nobody sang.")
+    tell(
+      family.sam,
+      family.leo,
+      asked(family.sam, "And the dog?", "Kraków", 1946, 1946),
+      "It ran off.",
+    )
+    family.maya.send(Server.answers.write(id_of(family.rosa), family.asked.lodger, "A secret."))
+
+    tab = family.ida.open_tab("/book")
+    expect tab.is_visible("4 answers, in words that their tellers approved.")
+    expect tab.texts(css(".when strong")) == ["1943–1945", "1946", "1961"]
+    expect tab.texts(css(".words"))
+      == ["Papa sold it.", "It ran off.", "Uncle Max sang.", "Nobody sang."]
+    expect tab.texts(css("figcaption"))[2..]
+      == ["Leo, to Sam. Approved March 1, 2027.", "Rosa, to Maya. Approved March 1, 2027."]
+
+    tab.click("Who sang at Grandma's wedding?")
+    expect tab.texts(css(".words")) == ["Uncle Max sang.", "Nobody sang."]
+    tab.click("Questions")
+    expect tab.is_visible("Unanswered (5)")
+    tab.click("Answered (3)")
+    expect tab.texts(css(".witnesses")) == ["Told by Leo", "Told by Leo and Rosa", "Told by Rosa"]
+    tab.click("Home")
+    expect tab.texts(css(".tally dd")) == ["3", "5", "1"]
+  })
+}
+
+test "an edit takes an answer out of a book that's open" with scenarios, test_tabs {
+  play(() => {
+    family = after_the_interview()
+    tab = family.ida.open_tab("/book")
+    expect tab.is_visible("The book begins when a relative approves their first answer.")
+    approve_first(family.rosa)
+    wait(5s)
+    expect tab.texts(css(".words")) == ["Papa sold it."]
+    reword(family.maya, "Mama sold it.")
+    wait(5s)
+    expect not tab.screen().contains("sold it")
+  })
+}
