@@ -8,6 +8,8 @@
   --spacing: 4.5px;
   --font-heading: "Iowan Old Style", "Palatino Linotype", Palatino, Charter, Georgia, serif;
   --background: light-dark(#fbf7f0, #191512);
+  --highlight: light-dark(#f8e7b8, #453914);
+  --faded: light-dark(#b3a79b, #6f645a);
 }
 
 h1, h2, h3 { font-family: var(--font-heading); letter-spacing: -.01em; overflow-wrap: anywhere }
@@ -51,7 +53,7 @@ dialog.roomy { width: 44rem }
 
 /* The first screen, and visits */
 .with-aside { display: grid; grid-template-columns: minmax(0, 1fr) 21rem; gap: 1.25rem; align-items: start }
-.reminder { display: flex; flex-wrap: wrap; gap: .5rem 1rem; align-items: center; justify-content: space-between; padding: .75rem 1.25rem; border-radius: var(--radius); background: light-dark(#f9ebc6, #3a3016) }
+.reminder { display: flex; flex-wrap: wrap; gap: .5rem 1rem; align-items: center; justify-content: space-between; padding: .75rem 1.25rem; border-radius: var(--radius); background: var(--highlight) }
 .reminder p { margin: 0 }
 .person { display: flex; flex-wrap: wrap; gap: .75rem 1rem; align-items: center }
 .person > div { flex: 1 1 12rem }
@@ -104,7 +106,7 @@ textarea.prose { width: 100%; max-width: none; min-height: 6rem; white-space: pr
 }
 
 /* Charts of years. Each row has a name, and then a track that its spans are placed along. */
-.timeline { --names: 14rem; --stay: light-dark(#b3a79b, #6f645a) }
+.timeline { --names: 14rem; --stay: var(--faded) }
 .axis { position: relative; height: 1.6rem; margin-inline-start: var(--names); color: var(--muted-foreground); font-size: .78rem }
 .axis span { position: absolute; padding-inline-start: .25rem; border-inline-start: 1px solid var(--border) }
 .lifeline { display: grid; grid-template-columns: var(--names) 1fr; border-top: 1px solid var(--border) }
@@ -114,7 +116,7 @@ textarea.prose { width: 100%; max-width: none; min-height: 6rem; white-space: pr
 .track { position: relative; min-height: 2.6rem }
 .track > * { position: absolute; top: calc(50% - .75rem); height: 1.5rem }
 .track > .asked-years { top: 0; height: 100% }
-.asked-years { background: light-dark(#f7e3ac, #4d3f17) }
+.asked-years { background: var(--highlight) }
 .stay { border-radius: .3rem; background: var(--stay) }
 .infancy { background: repeating-linear-gradient(135deg, var(--card) 0 3px, transparent 3px 6px) }
 .legend { display: flex; flex-wrap: wrap; gap: .3rem 1.25rem; max-width: none; margin: 0; padding-top: .75rem; border-top: 1px solid var(--border); color: var(--muted-foreground); font-size: .82rem }

@@ -15,6 +15,7 @@ import server/saved_state
 import ./access
 import ./people
 import ./routes
+import ./secrecy
 import ./state { database }
 
 // Only access.find_answer and the rules can look inside a saved answer. This doesn't cover a copy
