@@ -124,24 +124,22 @@ pub fn membership_to_end(db: State, user: User) -> Membership {
 
 pub fn circle(db: State, viewer: Viewer) -> Circle {
   family_id = viewer.family_id
-  var questions = Map<Text, Question>()
-  for row in db.questions.all().under(family_id) { questions[row.key().1] = row.value() }
-  var visits = Map<Text, Visit>()
-  for row in db.visits.all().under(family_id) { visits[row.key().1] = row.value() }
-  var stories = Map<Text, List<Told>>()
+  var family = Circle { atlas: family_of(db, family_id).atlas, relatives: relatives(db, viewer) }
+  for row in db.questions.all().under(family_id) { family.questions[row.key().1] = row.value() }
+  for row in db.visits.all().under(family_id) { family.visits[row.key().1] = row.value() }
   for row in db.stories.all().under(family_id) {
     (_, question_id, teller_id, interviewer_id) = row.key()
     told = Told { teller_id, interviewer_id, story: row.value() }
-    stories.get_or_insert(question_id, []).push(told)
+    family.stories.get_or_insert(question_id, []).push(told)
   }
 
-  Circle {
-    atlas: family_of(db, family_id).atlas,
-    relatives: relatives(db, viewer),
-    questions,
-    visits,
-    stories,
+  for row in db.forgotten.all().under(family_id) {
+    (_, person_id, question_id) = row.key()
+    is_current = family.questions.get(question_id)?.topic == row.value()
+    if is_current { _ = family.forgotten.add((person_id, question_id)) }
   }
+
+  family
 }
 
 pub fn question(db: State, viewer: Viewer, id: Str) -> Question {
@@ -167,11 +165,21 @@ pub fn visit_refusal(db: State, viewer: Viewer, teller_id: Str) -> Text? {
     return "{account.name_of(db, visit.interviewer_id)} is already planning to visit them."
   }
 
+  if db.relatives.get(viewer.key(teller_id))?.takes_visits != true {
+    return "They aren't able to have visits."
+  }
+
   if not own_row(db, viewer).is_volunteer {
     return "Only volunteers plan visits. You can volunteer under My life."
   }
 
   none
+}
+
+// Someone whose visits the viewer wants to stop, or to start again.
+pub fn relative_to_rest(db: State, viewer: Viewer, id: Str) -> Relative {
+  if id != viewer.id { viewer.check_organizes() }
+  relative(db, viewer, id)
 }
 
 pub fn own_visit(db: State, viewer: Viewer, teller_id: Str) -> Visit {

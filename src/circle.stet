@@ -8,10 +8,11 @@ pub data Told { teller_id: Text, interviewer_id: Text, story: Story }
 
 pub data Circle {
   atlas: Atlas,
-  relatives: Map<Text, Relative>,  // those who are in the family, by id
-  questions: Map<Text, Question>,  // by id, in the order that they were asked
-  visits: Map<Text, Visit>,        // by the teller's id
-  stories: Map<Text, List<Told>>,  // by the question's id, for those that have any
+  relatives: Map<Text, Relative>,          // those who are in the family, by id
+  questions: Map<Text, Question> = Map(),  // by id, in the order that they were asked
+  visits: Map<Text, Visit> = Map(),        // by the teller's id
+  stories: Map<Text, List<Told>> = Map(),  // by the question's id, for those that have any
+  forgotten: Set<(Text, Text)> = Set(),    // each a witness's id and a question's
 }
 
 pub type Status = open | answered | set_aside
@@ -39,12 +40,21 @@ pub fn Circle.age_as_witness(self, relative: Relative, question: Question) -> In
   (try witness.first_year_witnessed(@atlas, life, question.topic.event)) - life.birth_year
 }
 
+pub fn Circle.has_forgotten(self, witness_id: Str, question_id: Str) -> Bool {
+  @forgotten.has((witness_id, question_id))
+}
+
+fn Circle.can_be_asked(self, witness_id: Str, question_id: Str) -> Bool {
+  @relatives.get(witness_id)?.takes_visits == true and not @has_forgotten(witness_id, question_id)
+}
+
 // The unanswered questions, each with those who could be asked it.
 pub fn Circle.gaps(self) -> List<Gap> {
   var gaps = List<Gap>()
   for question_id, question in @questions {
     if @status(question_id, question) != :open { continue }
-    gaps.push(Gap { question_id, tellers: Set.of(@witnesses(question)) })
+    tellers = @witnesses(question).filter(id => @can_be_asked(id, question_id))
+    gaps.push(Gap { question_id, tellers: Set.of(tellers) })
   }
 
   gaps

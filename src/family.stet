@@ -62,7 +62,7 @@ export mutation leave(user: User, edit db: State) {
 // away" mustn't then remove them.
 pub data Seat { key id: Text, standing: Standing }
 
-pub data Person { seat: Seat, name: Text, is_me: Bool }
+pub data Person { seat: Seat, name: Text, is_me: Bool, takes_visits: Bool }
 pub data Newcomer { seat: Seat, name: Text, email: Text }
 
 pub data Roster {
@@ -78,6 +78,7 @@ export query roster(user: User, db: State) -> Roster {
     seat: Seat { id, standing: relative.standing },
     name: account.name_of(db, id),
     is_me: id == viewer.id,
+    takes_visits: relative.takes_visits,
   })
 
   newcomers = access.newcomers(db, viewer).map((id, relative) => Newcomer {

@@ -18,7 +18,13 @@ pub data About { birth_year: Year, relation: Relation = "" }
 pub data Stay { place: PlaceName, moved_in: Year, moved_out: Year? }
 pub data OwnHome { key id: Text, stay: Stay }
 
-pub data OwnLife { about: About?, homes: List<OwnHome>, is_volunteer: Bool }
+pub data OwnLife {
+  id: Text,
+  about: About?,
+  homes: List<OwnHome>,
+  is_volunteer: Bool,
+  takes_visits: Bool,
+}
 
 fn about_of(relative: Relative) -> About? {
   About { birth_year: (try relative.life).birth_year, relation: relative.relation }
@@ -36,9 +42,11 @@ export query mine(user: User, db: State) -> OwnLife {
   me = access.own_row(db, access.viewer(db, user))
   homes = me.life?.homes else []
   OwnLife {
+    id: user.id,
     about: about_of(me),
     homes: homes.sorted_by(home => home.moved_in).map(shown),
     is_volunteer: me.is_volunteer,
+    takes_visits: me.takes_visits,
   }
 }
 
@@ -105,6 +113,14 @@ export mutation remove_home(user: User, edit db: State, seen: Seen<OwnHome>) {
 export mutation set_volunteering(user: User, edit db: State, is_volunteer: Bool) {
   viewer = access.viewer(db, user)
   db.relatives.put(viewer.own_key(), Relative { ..access.own_row(db, viewer), is_volunteer })
+}
+
+// They're still a witness, but the question no longer counts toward a visit to them.
+export mutation set_forgotten(user: User, edit db: State, question_id: Text, is_forgotten: Bool) {
+  viewer = access.viewer(db, user)
+  topic = access.question(db, viewer, question_id).topic
+  key = (viewer.family_id, viewer.id, question_id)
+  if is_forgotten { db.forgotten.put(key, topic) } else { db.forgotten.remove(key) }
 }
 
 fn own_life(db: State, viewer: access.Viewer) -> Life {

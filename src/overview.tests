@@ -1,3 +1,4 @@
+import calls { Edit }
 import tasks
 import test_tabs { BrowserTab, css, wait }
 import server/scenarios
@@ -5,7 +6,9 @@ import ./account { joined }
 import ./family { founder, id_of }
 import ./lewins { asked, lewins }
 import ./main { play }
+import ./questions { Asking }
 import ./visits { plan_visit }
+import ./lives
 
 // The names on the first screen, in the order that it suggests visiting them.
 pub fn suggested(tab: BrowserTab) -> List<Text> { tab.texts(css("article h2")) }
@@ -106,5 +109,50 @@ test "a volunteer who is beaten to a visit is told who is going" with scenarios,
     tasks.all(() => tab.click("I'll make this visit"), () => plan_visit(family.sam, family.rosa))
     wait(5s)
     expect tab.screen().contains("Sam is already planning to visit them.")
+  })
+}
+
+test "what a witness doesn't remember stops counting, until it's reworded"
+    with scenarios, test_tabs {
+  play(() => {
+    family = lewins()
+    (rosa, home) = (family.rosa.open_tab("/life"), family.maya.open_tab("/"))
+    rosa.click("Questions that you could answer")
+    rosa.click(css(".prompt:first-child button", text: "I don't remember this"))
+    wait(5s)
+    expect home.is_visible("3 of 7") and home.texts(css(".tally dd")) == ["0", "7", "2"]
+    rosa.click("What happened to the piano?")
+    expect rosa.is_visible("There in 1943, but doesn't remember")
+
+    asking = family.sam.send(Server.questions.one(family.asked.piano)).asking
+    change = Edit.of(asking, Asking { ..asking, background: "It was a black Bechstein." })
+    _ = family.sam.send(Server.questions.change(family.asked.piano, change))
+    wait(5s)
+    expect home.is_visible("4 of 7")
+
+    family.rosa.send(Server.lives.set_forgotten(family.asked.piano, true))
+    family.rosa.send(Server.lives.set_forgotten(family.asked.piano, false))
+    wait(5s)
+    expect home.is_visible("4 of 7")
+  })
+}
+
+test "someone who can't have visits isn't suggested, or visited" with scenarios, test_tabs {
+  play(() => {
+    family = lewins()
+    stopping = Server.visits.set_takes_visits(id_of(family.rosa), false)
+    expect family.maya.send(stopping) fails e and e.kind is :forbidden
+
+    sam = family.sam.open_tab("/family")
+    sam.click("Manage Rosa")
+    sam.click("Can't have visits")
+    sam.click("Home")
+    expect suggested(sam) == ["Leo", "Ida"] and sam.texts(css(".tally dd")) == ["0", "7", "3"]
+    expect plan_visit(family.sam, family.rosa) fails e
+      and e.message == "They aren't able to have visits."
+
+    family.rosa.open_tab("/life").click("I'm happy to be interviewed")
+    wait(5s)
+    expect suggested(sam) == ["Rosa", "Ida"]
   })
 }

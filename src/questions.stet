@@ -75,7 +75,14 @@ export query list(user: User, db: State) -> List<Listed> {
 
 // A relative who has lived in the question's place at some time, and whether that makes them a
 // witness.
-pub data Resident { key id: Text, name: Text, birth_year: Int, stays: List<Stay>, verdict: Verdict }
+pub data Resident {
+  key id: Text,
+  name: Text,
+  birth_year: Int,
+  stays: List<Stay>,
+  verdict: Verdict,
+  has_forgotten: Bool,
+}
 
 pub data Detail {
   asking: Asking,
@@ -97,13 +104,13 @@ export query one(user: User, now: Now, db: State, id: Text) -> Detail {
     status: family.status(id, question),
     may_change: access.may_change_question(viewer, question) and not family.stories.has(id),
     entries: book.entries(db, family, id),
-    residents: residents(db, family, question.topic.event),
+    residents: residents(db, family, id, question.topic.event),
     this_year: today.latest_year(now),
   }
 }
 
 // Gives the witnesses first, and the eldest first among them.
-fn residents(db: State, family: Circle, event: Event) -> List<Resident> {
+fn residents(db: State, family: Circle, question_id: Str, event: Event) -> List<Resident> {
   var found = List<Resident>()
   for id, relative in family.relatives {
     life = relative.life else continue
@@ -115,6 +122,7 @@ fn residents(db: State, family: Circle, event: Event) -> List<Resident> {
       birth_year: life.birth_year,
       stays: lives.stays_of(homes),
       verdict: witness.verdict(family.atlas, life, event),
+      has_forgotten: family.has_forgotten(id, question_id),
     })
   }
 

@@ -31,11 +31,21 @@ fn has_an_organizer(before: State, after: State) -> Bool {
 }
 
 fn lives_are_own(before: State, after: State, user_id: Str) -> Bool {
-  after.relatives.all_changes(before.relatives, ((_, person_id), old_row, new_row) => {
-    if person_id == user_id { return true }
-    (some(was), some(now)) = (old_row, new_row) else return false
-    now.life == was.life and now.relation == was.relation and now.is_volunteer == was.is_volunteer
-  })
+  only_own_memory =
+    after.forgotten.all_changes(before.forgotten, ((_, person_id, _), _, _) => person_id == user_id)
+
+  only_own_memory
+    and after.relatives.all_changes(
+      before.relatives,
+      ((family_id, person_id), old_row, new_row) => {
+        if person_id == user_id { return true }
+        (some(was), some(now)) = (old_row, new_row) else return false
+
+        // An organizer can stop the visits to someone who is ill, or has died.
+        before.standing(family_id, user_id) == :organizer
+          and now == Relative { ..was, standing: now.standing, takes_visits: now.takes_visits }
+      },
+    )
 }
 
 // ## Questions

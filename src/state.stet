@@ -33,6 +33,7 @@ pub data Relative {
   relation: Relation = "",  // such as "Grandma's younger sister"
   life: Life? = none,
   is_volunteer: Bool = false,
+  takes_visits: Bool = true,
 }
 
 // The family's id, and then the person's.
@@ -115,6 +116,10 @@ pub type State {
   pub answers: store.Table<AnswerKey, Private<Answer>, store.InMemory, AnswerIndexes> =
     store.Table(),
   pub stories: store.Table<AnswerKey, Story> = store.Table(),
+
+  // What a witness has said that they don't remember, by family, witness and question. It lapses if
+  // the question is changed, since new words may jog their memory.
+  pub forgotten: store.Table<(Text, Text, Text), Topic> = store.Table(),
 }
 
 pub State is store.Tables
@@ -140,8 +145,17 @@ pub State is saved_state.Stored {
   // nothing is saved. Each `proved require` has `stet prove` show that no mutation breaks one.
   fn rules(before: State, after: State, edit tx: saved_state.Tx) {
     // A new table won't compile until it's listed here, as a reminder to give it a rule.
-    State { names, families: _, relatives: _, questions: _, visits: _, answers: _, stories: _ } =
-      after
+    State {
+      names,
+      families: _,
+      relatives: _,
+      questions: _,
+      visits: _,
+      answers: _,
+      stories: _,
+      forgotten: _,
+    } = after
+
     user_id = copy tx.user_id
 
     only_own_name = names.all_changes(before.names, (id, _, _) => id == user_id)

@@ -94,6 +94,14 @@ test "only you can describe your life" {
   )
   expect is_allowed("leo", db => db.relatives.put(("lewins", "leo"), described))
   expect not is_allowed(each("sam", "rosa"), db => db.relatives.put(("lewins", "leo"), described))
+
+  resting = Relative { standing: :member, takes_visits: false }
+  expect is_allowed("sam", db => db.relatives.put(("lewins", "leo"), resting))
+  expect not is_allowed("rosa", db => db.relatives.put(("lewins", "leo"), resting))
+
+  topic = question_by("maya").topic
+  expect is_allowed("rosa", db => db.forgotten.put(("lewins", "rosa", "shop"), topic))
+  expect not is_allowed("maya", db => db.forgotten.put(("lewins", "rosa", "shop"), topic))
 }
 
 test "only its author or an organizer changes a question" {

@@ -58,11 +58,18 @@ pub data Prompt {
   asking: Asking,
   age: Int,
   is_answered: Bool,
+  is_forgotten: Bool,
   answer: Shown?,
 }
 
 // `refusal` says why the viewer can't plan a visit, if they can't.
-pub data Sheet { teller: Teller, visit: Planned?, refusal: Text?, prompts: List<Prompt> }
+pub data Sheet {
+  teller: Teller,
+  is_own: Bool,
+  visit: Planned?,
+  refusal: Text?,
+  prompts: List<Prompt>,
+}
 
 export query sheet(user: User, now: Now, db: State, teller_id: Text) -> Sheet {
   viewer = access.viewer(db, user)
@@ -79,6 +86,7 @@ export query sheet(user: User, now: Now, db: State, teller_id: Text) -> Sheet {
       asking: questions.asking_of(question.topic),
       age,
       is_answered: status == :answered,
+      is_forgotten: family.has_forgotten(teller_id, question_id),
       answer: answers.shown(db, viewer, AnswerId {
         question_id,
         teller_id,
@@ -89,6 +97,7 @@ export query sheet(user: User, now: Now, db: State, teller_id: Text) -> Sheet {
 
   Sheet {
     teller: teller_of(db, teller_id, teller),
+    is_own: teller_id == viewer.id,
     visit: family.visits.get(teller_id).map(visit => planned(db, viewer, now, teller_id, visit)),
     refusal: access.visit_refusal(db, viewer, teller_id),
     prompts: prompts.sorted_by(prompt => (prompt.is_answered, prompt.age)),
@@ -140,4 +149,10 @@ pub fn call_off_all(edit db: State, family_id: Str, person_id: Str) {
     visit = db.visits.get(key) else continue
     if key.1 == person_id or visit.interviewer_id == person_id { db.visits.remove(key) }
   }
+}
+
+export mutation set_takes_visits(user: User, edit db: State, person_id: Text, takes_visits: Bool) {
+  viewer = access.viewer(db, user)
+  relative = access.relative_to_rest(db, viewer, person_id)
+  db.relatives.put(viewer.key(person_id), Relative { ..relative, takes_visits })
 }

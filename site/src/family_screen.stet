@@ -9,6 +9,7 @@ import widgets/menus
 import widgets/toasts
 import ../../src/family { Newcomer, Person }
 import ./layout { Shell }
+import ../../src/visits
 
 view FamilyScreen() at "/family" in Shell {
   live roster = await Server.family.roster()
@@ -64,6 +65,7 @@ view PersonRow(person: Person, may_organize: Bool) {
   <li tabindex="-1">
     <Avatar name={person.name}/>
     <div><strong>{person.name}</strong></div>
+    if not person.takes_visits { <span class="badge warning">"No visits"</span> }
     if person.seat.standing == :organizer { <span class="badge">"Organizer"</span> }
     if person.is_me {
       <button class="ghost small" on.click={await leave()}>"Leave"</button>
@@ -102,6 +104,11 @@ view PersonMenu(person: Person) {
         "Make an organizer"
       </menus.MenuItem>
     }
+    <menus.MenuItem
+      on.click={await Server.visits.set_takes_visits(person.seat.id, not person.takes_visits)}
+    >
+      if person.takes_visits { "Can't have visits" } else { "Can have visits again" }
+    </menus.MenuItem>
     <menus.MenuItem on.click={await remove()}>"Remove from the family"</menus.MenuItem>
   </menus.Menu>
 }

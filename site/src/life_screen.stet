@@ -7,6 +7,7 @@ import ../../src/lives { About, OwnHome, OwnLife, Stay }
 import ./place_field { PlaceField }
 import ./layout { Field, Shell }
 import ./wording
+import ../../src/visits
 
 view LifeScreen() at "/life" in Shell {
   live life = await Server.lives.mine()
@@ -60,6 +61,8 @@ view AboutForm(about: About?) {
 view Helping(life: OwnLife) {
   live is_volunteer =
     Server.lives.set_volunteering.pending.last()?.args.is_volunteer else life.is_volunteer
+  live takes_visits =
+    Server.visits.set_takes_visits.pending_for(life.id)?.takes_visits else life.takes_visits
 
   <div class="card stack">
     <h2>"Visits"</h2>
@@ -72,6 +75,16 @@ view Helping(life: OwnLife) {
       />
       "I volunteer to interview relatives"
     </label>
+    <label>
+      <input
+        type="checkbox"
+        role="switch"
+        checked={@takes_visits}
+        on.change={Server.visits.set_takes_visits(life.id, checked)}
+      />
+      "I'm happy to be interviewed"
+    </label>
+    <a href="/visits/{life.id}">"Questions that you could answer"</a>
   </div>
 }
 

@@ -43,6 +43,7 @@ pub view Residents(question: Detail) {
 
 fn explanation(resident: Resident) -> Text {
   match resident.verdict {
+    :witness(year) if resident.has_forgotten => "There in {year}, but doesn't remember"
     :witness(year) => "There in {year}, aged {year - resident.birth_year}"
     :too_young => "Too young, born in {resident.birth_year}"
     :other_years => {

@@ -12,6 +12,7 @@ import ./layout { Field, Shell }
 import ./question_parts { Background, WhereAndWhen }
 import ./wording
 import ../../src/answers
+import ../../src/lives
 
 view VisitScreen(teller_id: Text) at "/visits/{teller_id}" in Shell {
   live sheet = await Server.visits.sheet(teller_id)
@@ -28,11 +29,7 @@ view VisitScreen(teller_id: Text) at "/visits/{teller_id}" in Shell {
         <p class="empty">"{@teller.name} isn't a witness to any of the family's questions yet."</p>
       }
       for prompt in @sheet.prompts {
-        <PromptCard
-          prompt={prompt}
-          teller={@teller}
-          is_interviewer={@sheet.visit?.is_mine == true}
-        />
+        <PromptCard prompt={prompt} sheet={@sheet}/>
       }
     </div>
     <aside class="card stack planning">
@@ -45,18 +42,31 @@ view VisitScreen(teller_id: Text) at "/visits/{teller_id}" in Shell {
   </div>
 }
 
-view PromptCard(prompt: Prompt, teller: Teller, is_interviewer: Bool) {
+view PromptCard(prompt: Prompt, sheet: Sheet) {
   <article class="card stack prompt">
     <p class="row">
       <WhereAndWhen asking={prompt.asking}/><span class="muted age">"Aged {prompt.age}"</span>
-      if prompt.is_answered { <span class="badge success end">"Answered"</span> }
+      if prompt.is_answered {
+        <span class="badge success end">"Answered"</span>
+      } else if prompt.is_forgotten {
+        <span class="badge end">"Doesn't remember"</span>
+      }
     </p>
     <h2><a href="/questions/{prompt.question_id}">{prompt.asking.text}</a></h2>
     <Background asking={prompt.asking}/>
     if prompt.answer is some(answer) {
       <AnswerBody answer={answer}/>
-    } else if is_interviewer {
-      <AnswerForm question_id={prompt.question_id} teller={teller}/>
+    } else if sheet.visit?.is_mine == true {
+      <AnswerForm question_id={prompt.question_id} teller={sheet.teller}/>
+    }
+    if sheet.is_own and not prompt.is_answered {
+      <div>
+        <button
+          on.click={await Server.lives.set_forgotten(prompt.question_id, not prompt.is_forgotten)}
+        >
+          if prompt.is_forgotten { "It's come back to me" } else { "I don't remember this" }
+        </button>
+      </div>
     }
   </article>
 }
