@@ -51,6 +51,8 @@ dialog.roomy { width: 44rem }
 .cards h2 a::after { content: ""; position: absolute; inset: 0 }
 .cards .witnesses { margin: auto 0 0; padding-top: .5rem; font-size: .9rem }
 
+.link-places select { width: 14rem }
+
 /* The first screen, and visits */
 .with-aside { display: grid; grid-template-columns: minmax(0, 1fr) 21rem; gap: 1.25rem; align-items: start }
 .reminder { display: flex; flex-wrap: wrap; gap: .5rem 1rem; align-items: center; justify-content: space-between; padding: .75rem 1.25rem; border-radius: var(--radius); background: var(--highlight) }

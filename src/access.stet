@@ -67,6 +67,11 @@ fn Viewer.check_organizes(self) {
   }
 }
 
+pub fn family_to_change(db: State, viewer: Viewer) -> Family {
+  viewer.check_organizes()
+  family_of(db, viewer.family_id)
+}
+
 // ## People
 
 pub fn own_row(db: State, viewer: Viewer) -> Relative {

@@ -12,6 +12,7 @@ import ./main { play }
 import ./people { invited }
 import ./questions { Asking }
 import ./visits { Timing, plan_visit, seen_plan }
+import ./place_names
 
 // This fails if one family can see or change what's another's, or use what's only for staff. It
 // finds each export by itself, and whatever is meant to be shared is listed here.
@@ -123,6 +124,8 @@ fn set_up_family(name: Str) -> Customer {
     lived(person, "Port {name}", 1940, 1990)
   }
 
+  lived(teller, "Old {name}", 1990)
+  organizer.send(Server.place_names.link("Old {name}", "Port {name}"))
   interview(organizer, teller, name)
   removal = organizer.new_call(Server.family.set_standing(seat_of(removed), :left))
   Customer {

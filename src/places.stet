@@ -24,3 +24,19 @@ pub fn Atlas.main_key(self, place: Place) -> Text {
 
   @main_names.get(place.key)?.key else place.key
 }
+
+pub fn Atlas.main_name(self, place: Place) -> Place? { @main_names.get(place.key) }
+
+// Makes `other`, and any names that it has, count as `main`.
+pub fn Atlas.link(edit self, other: Place, main: Place) {
+  require not @main_names.has(other.key) and @main_key(main) != other.key
+
+  target = copy (@main_name(main) else main)
+  for _, edit name in @main_names {
+    if name.key == other.key { name = target }
+  }
+
+  @main_names[other.key] = target
+}
+
+pub fn Atlas.separate(edit self, other: Place) { @main_names.swap_remove(other.key) }

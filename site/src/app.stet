@@ -10,6 +10,7 @@ import ./home_screen
 import ./joining
 import ./life_screen
 import ./people_screen
+import ./places_screen
 import ./question_screen
 import ./questions_screen
 import ./reset_screens

@@ -15,7 +15,10 @@ view FamilyScreen() at "/family" in Shell {
   live roster = await Server.family.roster()
 
   <title>"Family"</title>
-  <h1>"Family"</h1>
+  <header>
+    <h1>"Family"</h1>
+    <a class="button" href="/places"><Icon name={icons.map_pin}/>"Places"</a>
+  </header>
   if not @roster.newcomers.is_empty() {
     <section>
       <h2>"Asking to join"</h2>

@@ -31,7 +31,11 @@ view QuestionScreen(id: Text) at "/questions/{id}" in Shell {
   <h2>"Who would remember that?"</h2>
   if not @question.residents.any(resident => resident.verdict is :witness(_)) {
     <p class="alert warning">
-      "Nobody in the family is a witness yet. Check how the place is spelled, widen the years, or invite a relative who lived in {@asking.place}."
+      <span>
+        "Nobody in the family is a witness yet. Widen the years, invite a relative who lived in {@asking.place}, or see whether it's among "
+        <a href="/places">"the family's places"</a>
+        " under another name."
+      </span>
     </p>
   }
   if not @question.residents.is_empty() { <Residents question={@question}/> }

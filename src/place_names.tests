@@ -1,0 +1,47 @@
+import test_tabs { css }
+import server/scenarios
+import ./lewins { asked, lewins }
+import ./main { play }
+import ./questions
+
+test "an organizer says that two names are one place, and takes it back" with scenarios, test_tabs {
+  play(() => {
+    family = lewins()
+    id = asked(family.maya, "Who had the bakery?", "Cracow", 1950, 1950)
+    _ = asked(family.maya, "Who had the mill?", "LEEDS", 1950, 1950)
+    tab = family.sam.open_tab("/places")
+    expect tab.texts(css("tbody td:first-child"))
+      == ["Brighton", "Cracow", "Kraków", "Leeds", "Tarnów", "Toronto"]
+    expect tab.texts(css("tbody td:nth-child(3)")) == ["1", "0", "2", "4", "0", "1"]
+    expect tab.texts(css("tbody td:nth-child(4)")) == ["0", "1", "2", "4", "1", "1"]
+
+    tab.type("The other name", "Cracow")
+    tab.type("The main name", "Kraków")
+    tab.click("Count them as one")
+    expect tab.texts(css("tbody td:nth-child(3)")) == ["1", "2", "2", "4", "0", "1"]
+    expect family.maya.send(Server.questions.one(id)).residents.map(it => it.verdict)
+      == [:witness(1950), :other_years]
+
+    tab.click("Separate Cracow from Kraków")
+    expect family.maya.send(Server.questions.one(id)).residents.is_empty()
+  })
+}
+
+test "only an organizer links names, and only ones that are apart" with scenarios {
+  play(() => {
+    family = lewins()
+    linking = Server.place_names.link("Tarnów", "Kraków")
+    expect not family.maya.send(Server.place_names.gazetteer()).may_link
+    expect family.maya.send(linking) fails e and e.kind is :forbidden
+    family.sam.send(linking)
+    expect family.maya.send(Server.place_names.separate("Tarnów")) fails e and e.kind is :forbidden
+
+    for (other, main, reason) in [
+      ("Kraków", "Tarnów", "Those already count as one place."),
+      ("Tarnów", "Leeds", "Tarnów is already another name for Kraków. Separate those first."),
+      ("Atlantis", "Leeds", "Nobody has mentioned Atlantis."),
+    ] {
+      expect family.sam.send(Server.place_names.link(other, main)) fails e and e.message == reason
+    }
+  })
+}
