@@ -120,7 +120,17 @@ textarea.prose { width: 100%; max-width: none; min-height: 6rem; white-space: pr
 .track > .asked-years { top: 0; height: 100% }
 .asked-years { background: var(--highlight) }
 .stay { border-radius: .3rem; background: var(--stay) }
-.infancy { background: repeating-linear-gradient(135deg, var(--card) 0 3px, transparent 3px 6px) }
+.stay span { position: relative; z-index: 1; display: block; overflow: hidden; padding-inline: .45rem; font-size: .8rem; line-height: 1.5rem; text-overflow: ellipsis; white-space: nowrap }
+.stay[role=img] { background: color-mix(in oklab, oklch(65% .14 var(--hue)) 42%, var(--card)); box-shadow: -2px 0 var(--card) }
+.place-0 { --hue: 40 }
+.place-1 { --hue: 230 }
+.place-2 { --hue: 140 }
+.place-3 { --hue: 310 }
+.place-4 { --hue: 90 }
+.place-5 { --hue: 190 }
+.place-6 { --hue: 0 }
+.place-7 { --hue: 270 }
+.infancy { pointer-events: none; background: repeating-linear-gradient(135deg, var(--card) 0 3px, transparent 3px 6px) }
 .legend { display: flex; flex-wrap: wrap; gap: .3rem 1.25rem; max-width: none; margin: 0; padding-top: .75rem; border-top: 1px solid var(--border); color: var(--muted-foreground); font-size: .82rem }
 .legend i { display: inline-block; width: 1.4rem; height: .8rem; margin-inline-end: .4rem; border-radius: .2rem; vertical-align: -.1rem }
 .legend .infancy { background-color: var(--stay) }

@@ -5,7 +5,7 @@ import ./access
 import ./account
 import ./answers
 import ./state { Family, Relative, State }
-import ./visits
+import ./visits { Teller }
 
 pub type FamilyName = state.FamilyName
 pub type Standing = state.Standing
@@ -62,7 +62,7 @@ export mutation leave(user: User, edit db: State) {
 // away" mustn't then remove them.
 pub data Seat { key id: Text, standing: Standing }
 
-pub data Person { seat: Seat, name: Text, is_me: Bool, takes_visits: Bool }
+pub data Person { seat: Seat, teller: Teller, is_me: Bool, is_volunteer: Bool, takes_visits: Bool }
 pub data Newcomer { seat: Seat, name: Text, email: Text }
 
 pub data Roster {
@@ -76,8 +76,9 @@ export query roster(user: User, db: State) -> Roster {
   viewer = access.viewer(db, user)
   people = access.relatives(db, viewer).map((id, relative) => Person {
     seat: Seat { id, standing: relative.standing },
-    name: account.name_of(db, id),
+    teller: visits.teller_of(db, id, relative),
     is_me: id == viewer.id,
+    is_volunteer: relative.is_volunteer,
     takes_visits: relative.takes_visits,
   })
 

@@ -116,7 +116,8 @@ test "the only organizer hands over before leaving" with scenarios, test_tabs {
     tab.click("Leave")
     tab.click("Leave the family")
     expect tab.is_visible("Start our family")
-    expect maya.send(Server.family.roster()).people.map(person => copy person.name) == ["Maya"]
+    expect maya.send(Server.family.roster()).people.map(person => copy person.teller.name)
+      == ["Maya"]
   })
 }
 

@@ -30,7 +30,7 @@ fn about_of(relative: Relative) -> About? {
   About { birth_year: (try relative.life).birth_year, relation: relative.relation }
 }
 
-fn stay_of(home: Home) -> Stay {
+pub fn stay_of(home: Home) -> Stay {
   Stay { place: home.place.name, moved_in: home.moved_in, moved_out: home.moved_out }
 }
 

@@ -8,11 +8,15 @@ import widgets/dialog
 import widgets/menus
 import widgets/toasts
 import ../../src/family { Newcomer, Person }
+import ../../src/lifelines
+import ./family_timeline { FamilyTimeline }
 import ./layout { Shell }
+import ./wording
 import ../../src/visits
 
 view FamilyScreen() at "/family" in Shell {
   live roster = await Server.family.roster()
+  live lives = await Server.lifelines.everyone()
 
   <title>"Family"</title>
   <header>
@@ -20,24 +24,25 @@ view FamilyScreen() at "/family" in Shell {
     <a class="button" href="/places"><Icon name={icons.map_pin}/>"Places"</a>
   </header>
   if not @roster.newcomers.is_empty() {
-    <section>
+    <div class="card my-turn">
       <h2>"Asking to join"</h2>
       <ul class="list newcomers">
         for newcomer in @roster.newcomers key newcomer.seat.id {
           <NewcomerRow newcomer={newcomer}/>
         }
       </ul>
-    </section>
+    </div>
   }
-  <div class="columns">
-    <section class="wide">
+  <FamilyTimeline lifelines={@lives}/>
+  <div class="with-aside">
+    <div class="card">
       <h2>{@roster.people.size.with_noun("relative", "relatives")}</h2>
       <ul class="list people">
         for person in @roster.people key person.seat.id {
           <PersonRow person={person} may_organize={@roster.may_organize}/>
         }
       </ul>
-    </section>
+    </div>
     <Invitation family_id={@roster.family_id}/>
   </div>
 }
@@ -66,8 +71,12 @@ view NewcomerRow(newcomer: Newcomer) {
 
 view PersonRow(person: Person, may_organize: Bool) {
   <li tabindex="-1">
-    <Avatar name={person.name}/>
-    <div><strong>{person.name}</strong></div>
+    <Avatar name={person.teller.name}/>
+    <div>
+      <strong><a href="/visits/{person.seat.id}">{person.teller.name}</a></strong>
+      <small>{wording.about(person.teller)}</small>
+    </div>
+    if person.is_volunteer { <span class="badge success">"Volunteer"</span> }
     if not person.takes_visits { <span class="badge warning">"No visits"</span> }
     if person.seat.standing == :organizer { <span class="badge">"Organizer"</span> }
     if person.is_me {
@@ -91,12 +100,17 @@ view PersonMenu(person: Person) {
 
   fn remove() {
     detail = "They'll no longer see anything here. Answers that they've approved stay in the book."
-    if await dialog.confirm("Remove {person.name}?", detail, "Remove", is_destructive: true) {
+    if await dialog.confirm(
+      "Remove {person.teller.name}?",
+      detail,
+      "Remove",
+      is_destructive: true,
+    ) {
       await Server.family.set_standing(@decision.seen, :left)
     }
   }
 
-  <menus.Menu class="ghost icon" aria-label="Manage {person.name}">
+  <menus.Menu class="ghost icon" aria-label="Manage {person.teller.name}">
     view label() { <Icon name={icons.ellipsis}/> }
     if person.seat.standing == :organizer {
       <menus.MenuItem on.click={await Server.family.set_standing(@decision.seen, :member)}>
@@ -131,12 +145,12 @@ view Invitation(family_id: Str) {
     }
   }
 
-  <section class="stack">
+  <aside class="card stack">
     <h2>"Invite a relative"</h2>
     <p class="muted">"Send them this link. They'll see nothing until an organizer lets them in."</p>
     <div class="input">
       <input aria-label="Invitation link" readonly value={@link}/>
       <button on.click={await copy_link()}>"Copy"</button>
     </div>
-  </section>
+  </aside>
 }

@@ -1,0 +1,35 @@
+import test_tabs { css }
+import server/scenarios
+import ./family { founder }
+import ./lewins { lewins }
+import ./lives { lived, was_born }
+import ./main { play }
+import ./questions { placement }
+
+test "the chart has everyone's homes, eldest first, with a color for each place"
+    with scenarios, test_tabs {
+  play(() => {
+    tab = lewins().maya.open_tab("/family")
+    expect tab.texts(css(".lifeline strong")) == ["Rosa", "Leo", "Ida", "Sam"]
+    expect tab.texts(css(".stay"))
+      == ["Kraków", "Leeds", "Brighton", "Kraków", "Leeds", "Leeds", "Toronto", "Leeds"]
+    expect tab.texts(css(".place-1")) == ["Leeds", "Leeds", "Leeds", "Leeds"]
+    expect tab.count(css(".people .badge", text: "Volunteer")) == 2
+  })
+}
+
+test "the chart runs from the eldest's decade to this year" with scenarios, test_tabs {
+  play(() => {
+    sam = founder("Sam")
+    tab = sam.open_tab("/family")
+    expect tab.count(css(".timeline")) == 0
+
+    // The chart runs from 2020 through 2027, so each year is 12.5% of it.
+    was_born(sam, 2021)
+    lived(sam, "York", 2024)
+    lived(sam, "Hull", 2021, 2022)
+    tab.reload()
+    expect placement(tab, "[title='Hull, 2021–2022']") == "left: 12.5%; width: 25%;"
+    expect placement(tab, "[title='York, since 2024']") == "left: 50%; width: 50%;"
+  })
+}
