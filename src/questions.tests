@@ -86,7 +86,7 @@ test "a question is asked, edited, set aside and reopened" with scenarios, test_
     tab.type("What do you want to know?", "Who had the shop?")
     tab.type("Where it happened", "Hull")
     tab.type("From", "1950")
-    tab.click("Find who was there")
+    tab.click("Post the question")
     expect tab.is_visible("Hull, 1950") and tab.has_text(css(".alert"), "Nobody in the family")
 
     tab.click("Edit")

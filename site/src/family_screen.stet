@@ -53,19 +53,21 @@ view NewcomerRow(newcomer: Newcomer) {
   <li tabindex="-1">
     <Avatar name={newcomer.name}/>
     <div>{newcomer.name}<small>{newcomer.email}</small></div>
-    <button
-      aria-label="Turn {newcomer.name} away"
-      on.click={await Server.family.set_standing(@decision.seen, :left)}
-    >
-      "Turn away"
-    </button>
-    <button
-      class="primary"
-      aria-label="Let {newcomer.name} in"
-      on.click={await Server.family.set_standing(@decision.seen, :member)}
-    >
-      "Let in"
-    </button>
+    <span class="buttons">
+      <button
+        aria-label="Turn {newcomer.name} away"
+        on.click={await Server.family.set_standing(@decision.seen, :left)}
+      >
+        "Turn away"
+      </button>
+      <button
+        class="primary"
+        aria-label="Let {newcomer.name} in"
+        on.click={await Server.family.set_standing(@decision.seen, :member)}
+      >
+        "Let in"
+      </button>
+    </span>
   </li>
 }
 
@@ -74,11 +76,11 @@ view PersonRow(person: Person, may_organize: Bool) {
     <Avatar name={person.teller.name}/>
     <div>
       <strong><a href="/visits/{person.seat.id}">{person.teller.name}</a></strong>
+      if person.seat.standing == :organizer { <span class="badge">"Organizer"</span> }
+      if person.is_volunteer { <span class="badge success">"Volunteer"</span> }
+      if not person.takes_visits { <span class="badge warning">"No visits"</span> }
       <small>{wording.about(person.teller)}</small>
     </div>
-    if person.is_volunteer { <span class="badge success">"Volunteer"</span> }
-    if not person.takes_visits { <span class="badge warning">"No visits"</span> }
-    if person.seat.standing == :organizer { <span class="badge">"Organizer"</span> }
     if person.is_me {
       <button class="ghost small" on.click={await leave()}>"Leave"</button>
     } else if may_organize {

@@ -32,7 +32,9 @@ pub view Shell(children: view()) in Layout {
 
   <div class="shell">
     <header>
-      <a class="brand" href="/"><Icon name={icons.book_heart}/>"Who Would Remember That"</a>
+      <a class="brand" href="/" aria-label="Who Would Remember That">
+        <Icon name={icons.book_heart}/><span>"Who Would Remember That"</span>
+      </a>
       if @me.standing is :member | :organizer {
         <nav>
           <NavLink href="/" icon={icons.house} label="Home"/>

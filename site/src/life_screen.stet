@@ -19,12 +19,12 @@ view LifeScreen() at "/life" in Shell {
       "This is how your family finds out which questions you could answer. They can all see it."
     </p>
   </hgroup>
-  <div class="columns">
+  <div class="with-aside aside-first">
     <div class="stack">
       <AboutForm about={@life.about}/>
       <Helping life={@life}/>
     </div>
-    <div class="card stack wide">
+    <div class="card stack">
       <h2>"Where you've lived"</h2>
       if @life.about is none {
         <p class="empty">"First save the year that you were born."</p>
@@ -125,10 +125,12 @@ view HomeRow(home: OwnHome) {
 
   <li tabindex="-1">
     <div><strong>{home.stay.place}</strong><small>{@period}</small></div>
-    <button class="ghost" aria-label="Change {@label}" on.click={@is_editing = true}>
-      "Change"
-    </button>
-    <button class="ghost" aria-label="Remove {@label}" on.click={await remove()}>"Remove"</button>
+    <span class="buttons">
+      <button class="ghost" aria-label="Change {@label}" on.click={@is_editing = true}>
+        "Change"
+      </button>
+      <button class="ghost" aria-label="Remove {@label}" on.click={await remove()}>"Remove"</button>
+    </span>
     if @is_editing { <HomeEditor home={home} on.close={@is_editing = false}/> }
   </li>
 }

@@ -95,6 +95,6 @@ view AskScreen() at "/ask" in Shell {
   >
     <AskingFields asking={edit @draft}/>
     <drafts.Autosave name="question"/>
-    <footer><button class="primary">"Find who was there"</button></footer>
+    <footer><button class="primary">"Post the question"</button></footer>
   </form>
 }

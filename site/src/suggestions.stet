@@ -64,7 +64,7 @@ view Visited(suggestion: Suggestion, is_best: Bool) {
     </a>
   </div>
   if suggestion.visit is some(visit) {
-    <p class="status success">"{wording.who_visits(visit)}. {wording.visit_day(visit)}."</p>
+    <p class="status success">"{wording.who_visits(visit)} · {wording.visit_day(visit)}"</p>
   }
 }
 

@@ -95,7 +95,9 @@ view AnswerForm(question_id: Text, teller: Teller) {
 
 view Planning(sheet: Sheet) {
   <h2>"No visit is planned"</h2>
-  if sheet.refusal is some(reason) {
+  if sheet.is_own {
+    <p class="muted">"When a volunteer plans to come and see you, it will show here."</p>
+  } else if sheet.refusal is some(reason) {
     <p class="muted">{reason}</p>
   } else {
     <form on.submit={await Server.visits.plan(sheet.teller.id, form)}>
