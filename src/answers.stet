@@ -88,6 +88,11 @@ export mutation write(
   _ = access.own_visit(db, viewer, teller_id)
   id = AnswerId { question_id, teller_id, interviewer_id: viewer.id }
   check_is_witness(db, viewer, id)
+  if access.question(db, viewer, question_id).is_set_aside
+      and not db.is_answered(viewer.key(question_id)) {
+    fail calls.invalid("That question has been set aside. Ask whoever posted it to reopen it.")
+  }
+
   if access.find_answer(db, viewer, id) is not none {
     fail calls.invalid("You've already written down this answer. Edit that one instead.")
   }

@@ -66,6 +66,20 @@ test "an answer is taken once, from a witness, by whoever is visiting them" with
   })
 }
 
+test "a question that's set aside takes no new answer, but keeps those it has" with scenarios {
+  play(() => {
+    family = after_the_interview()
+    for id in [copy family.asked.piano, copy family.asked.lodger] {
+      family.sam.send(Server.questions.set_aside(id, true))
+    }
+
+    writing = Server.answers.write(id_of(family.rosa), family.asked.lodger, "Mr. Pike.")
+    expect family.maya.send(writing) fails e and e.message.contains("has been set aside")
+    approve_first(family.rosa)
+    expect is_answered(family)
+  })
+}
+
 test "a save from an old screen doesn't undo the other's correction" with scenarios {
   play(() => {
     family = after_the_interview()

@@ -116,6 +116,9 @@ test "the only organizer hands over before leaving" with scenarios, test_tabs {
     tab.click("Leave")
     tab.click("Leave the family")
     expect tab.is_visible("Start our family")
+    mayas_tab = maya.open_tab("/family")
+    mayas_tab.click("Leave")
+    expect mayas_tab.has_text(css("dialog"), "You're the only one here")
     expect maya.send(Server.family.roster()).people.map(person => copy person.teller.name)
       == ["Maya"]
   })

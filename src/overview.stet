@@ -18,7 +18,7 @@ pub data Overview {
   nobody_to_ask: Int,
   suggestions: List<Suggestion>,
   planned: List<Planned>,
-  has_homes: Bool,
+  takes_part: Bool,  // whether the user has listed a home or volunteered
   newcomers: Int,
 }
 
@@ -27,6 +27,7 @@ export query today(user: User, now: Now, db: State) -> Overview? {
   if access.membership(db, user)?.relative.standing.is_in() != true { return none }
   viewer = access.viewer(db, user)
   family = access.circle(db, viewer)
+  me = access.own_row(db, viewer)
   gaps = family.gaps()
   planned =
     family.visits.map((teller_id, visit) => visits.planned(db, viewer, now, teller_id, visit))
@@ -40,7 +41,7 @@ export query today(user: User, now: Now, db: State) -> Overview? {
     planned: planned.sorted_by(
       visit => (visit.plan.date is none, visit.plan.date else time.date(now))
     ),
-    has_homes: access.own_row(db, viewer).life is some(life) and not life.homes.is_empty(),
+    takes_part: me.is_volunteer or (me.life is some(life) and not life.homes.is_empty()),
     newcomers: access.newcomers(db, viewer).size,
   }
 }

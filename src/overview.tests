@@ -31,6 +31,7 @@ test "the best visit comes first, and later ones cover what's left" with scenari
     expect tab.texts(css(".later-visit li a"))
       == ["Why did the shop close?", "Who kept Grandpa's letters?"]
     expect tab.texts(css(".tally dd")) == ["0", "7", "1"]
+    expect not tab.is_visible("Fill in my life")  // Maya has no homes, but has volunteered.
   })
 }
 

@@ -171,7 +171,7 @@ export mutation set_aside(user: User, edit db: State, id: Text, is_set_aside: Bo
 
 // A teller approves an answer to one question, so it mustn't end up under another.
 fn check_is_unanswered(db: State, viewer: access.Viewer, id: Str) {
-  if db.stories.count_under(viewer.key(id)) > 0 {
+  if db.is_answered(viewer.key(id)) {
     fail calls.invalid("This has been answered, so it stays as it is. Ask a new question instead.")
   }
 }

@@ -237,3 +237,7 @@ pub fn State.is_witness(self, family_id: Str, person_id: Str, question_id: Str) 
   question = @questions.get((family_id, question_id)) else return false
   witness.is_witness(family.atlas, life, question.topic.event)
 }
+
+pub fn State.is_answered(self, question_key: (Text, Text)) -> Bool {
+  @stories.count_under(question_key) > 0
+}

@@ -7,7 +7,7 @@ import router
 import widgets/dialog
 import widgets/menus
 import widgets/toasts
-import ../../src/family { Newcomer, Person }
+import ../../src/family { Newcomer, Person, Roster }
 import ../../src/lifelines
 import ./family_timeline { FamilyTimeline }
 import ./layout { Shell }
@@ -39,7 +39,7 @@ view FamilyScreen() at "/family" in Shell {
       <h2>{@roster.people.size.with_noun("relative", "relatives")}</h2>
       <ul class="list people">
         for person in @roster.people key person.seat.id {
-          <PersonRow person={person} may_organize={@roster.may_organize}/>
+          <PersonRow person={person} roster={@roster}/>
         }
       </ul>
     </div>
@@ -71,7 +71,7 @@ view NewcomerRow(newcomer: Newcomer) {
   </li>
 }
 
-view PersonRow(person: Person, may_organize: Bool) {
+view PersonRow(person: Person, roster: Roster) {
   <li tabindex="-1">
     <Avatar name={person.teller.name}/>
     <div>
@@ -82,15 +82,22 @@ view PersonRow(person: Person, may_organize: Bool) {
       <small>{wording.about(person.teller)}</small>
     </div>
     if person.is_me {
-      <button class="ghost small" on.click={await leave()}>"Leave"</button>
-    } else if may_organize {
+      <button class="ghost small" on.click={await leave(is_last: roster.people.size == 1)}>
+        "Leave"
+      </button>
+    } else if roster.may_organize {
       <PersonMenu person={person}/>
     }
   </li>
 }
 
-fn leave() {
-  detail = "Your planned visits are called off. Answers that you've approved stay in the book."
+fn leave(is_last: Bool) {
+  detail = if is_last {
+    "You're the only one here, so nobody will ever see its questions or its book again."
+  } else {
+    "Your planned visits are called off. Answers that you've approved stay in the book, unless you take them out first."
+  }
+
   if await dialog.confirm("Leave this family?", detail, "Leave the family", is_destructive: true) {
     await Server.family.leave()
     router.push("/")

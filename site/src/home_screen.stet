@@ -37,7 +37,7 @@ view FamilyHome(name: Str, overview: Overview, waiting_answers: Int) {
       "{overview.newcomers.with_noun("person is", "people are")} asking to join."
     </Reminder>
   }
-  if not overview.has_homes {
+  if not overview.takes_part {
     <Reminder href="/life" action="Fill in my life">
       "Say where you've lived, or volunteer to interview those who were there."
     </Reminder>
