@@ -1,0 +1,152 @@
+#!/usr/bin/env python3
+"""Fills the built server with a family that has as many questions as are allowed, and compares its
+witnesses and suggested visits with a plain model that goes through every year."""
+import json
+import os
+import random
+import re
+import subprocess
+import time
+import urllib.error
+import urllib.request
+import uuid
+
+URL = os.environ["URL"]
+RELATIVES, HOMES, QUESTIONS, LAST_YEAR = 20, 12, 2000, 2020
+PLACES = [f"Town {number}" for number in range(15)]
+chance = random.Random(1)
+
+
+class Person:
+    def __init__(self, name):
+        self.name, self.cookie, self.homes = name, "", []
+
+    def call(self, export, **arguments):
+        headers = {
+            "content-type": "application/json",
+            "origin": URL,
+            "cookie": self.cookie,
+            "idempotency-key": str(uuid.uuid4()),
+        }
+        request = urllib.request.Request(f"{URL}/_calls/{export}", json.dumps(arguments).encode(), headers)
+        try:
+            reply = urllib.request.urlopen(request, timeout=30)
+        except urllib.error.HTTPError as refusal:
+            raise Refused(f"{export}: {refusal.code} {refusal.read().decode()}") from None
+        if cookies := reply.headers.get_all("set-cookie"):
+            self.cookie = "; ".join(cookie.split(";")[0] for cookie in cookies)
+        return json.loads(reply.read() or "null")
+
+    def witnessed(self, question):
+        return any(
+            year - self.birth_year >= 5 and place == question["place"] and moved_in <= year <= moved_out
+            for year in range(question["first_year"], question["last_year"] + 1)
+            for place, moved_in, moved_out in self.homes
+        )
+
+
+class Refused(Exception):
+    pass
+
+
+def eventually(attempt):
+    for _ in range(300):
+        try:
+            if result := attempt():
+                return result
+        except OSError:
+            pass
+        time.sleep(0.1)
+    raise TimeoutError("the server didn't get there in 30 seconds")
+
+
+def mailed_code(email):
+    with open("server.log") as log:
+        return re.search(rf'to "{re.escape(email)}".*?mail: +(\w+-\w+-\w+)\n', log.read(), re.S)
+
+
+def join(name):
+    person, email = Person(name), f"{name}@example.com"
+    details = dict(name=name, email=email, password="a-password")
+    person.call("account/join", **details)
+    person.call("account/join", **details, code=eventually(lambda: mailed_code(email))[1])
+    return person
+
+
+def add_relative(organizer, family_id, number):
+    person = join(f"relative{number}")
+    person.call("family/ask_to_join", family_id=family_id)
+    seat = organizer.call("family/roster")["newcomers"][0]["seat"]
+    organizer.call("family/set_standing", seen=seat, standing="member")
+
+    # No two are the same age, so that the model needn't break a tie between them.
+    person.birth_year = 1925 + 2 * number
+    person.call("lives/set_about", change={"was": None, "now": {"birth_year": person.birth_year}})
+    moves = [person.birth_year] + sorted(chance.sample(range(person.birth_year, LAST_YEAR), HOMES))
+    for moved_in, moved_out in zip(moves, moves[1:]):
+        place = chance.choice(PLACES)
+        person.homes.append((place, moved_in, moved_out))
+        person.call("lives/add_home", stay=dict(place=place, moved_in=moved_in, moved_out=moved_out))
+    return person
+
+
+def made_up_question(number):
+    first_year = chance.randrange(1920, LAST_YEAR - 5)
+    return dict(
+        text=f"Question {number}?",
+        background="So the story goes. " * 20,
+        place=chance.choice(PLACES),
+        first_year=first_year,
+        last_year=first_year + chance.randrange(5),
+    )
+
+
+def best_visits(eldest_first, witnesses):
+    left = dict(witnesses)
+    while any(left.values()):
+        name = max(eldest_first, key=lambda name: sum(name in names for names in left.values()))
+        yield name, [text for text, names in left.items() if name in names]
+        left = {text: names for text, names in left.items() if name not in names}
+
+
+def timed(person, export):
+    start = time.monotonic()
+    result = person.call(export)
+    print(f"{export} took {(time.monotonic() - start) * 1000:.0f} ms")
+    return result
+
+
+def check():
+    eventually(lambda: urllib.request.urlopen(f"{URL}/healthz"))
+    organizer = join("organizer")
+    organizer.call("family/start", name="The Manys")
+    family_id = organizer.call("family/roster")["family_id"]
+    relatives = [add_relative(organizer, family_id, number) for number in range(RELATIVES)]
+    questions = [made_up_question(number) for number in range(QUESTIONS)]
+    for number, question in enumerate(questions):
+        relatives[number % RELATIVES].call("questions/ask", asking=question)
+    try:
+        organizer.call("questions/ask", asking=made_up_question(QUESTIONS))
+        raise AssertionError("there's no limit on questions")
+    except Refused as refusal:
+        assert "up to 2,000 questions" in str(refusal), refusal
+
+    witnesses = {it["text"]: {person.name for person in relatives if person.witnessed(it)} for it in questions}
+    listed = timed(organizer, "questions/list")
+    assert {it["asking"]["text"]: set(it["witnesses"]) for it in listed} == witnesses
+
+    suggested = [
+        (visit["teller"]["name"], [it["asking"]["text"] for it in visit["covers"]])
+        for visit in timed(organizer, "overview/today")["suggestions"]
+    ]
+    assert len(suggested) > 1
+    assert suggested == list(best_visits([person.name for person in relatives], witnesses))
+
+
+with open("server.log", "w") as log:
+    server = subprocess.Popen([os.environ["PROGRAM"]], stdout=log, stderr=log, env={**os.environ, "SMTP": "log"})
+try:
+    check()
+finally:
+    server.terminate()
+    server.wait()
