@@ -23,6 +23,12 @@ pub fn Circle.status(self, id: Str, question: Question) -> Status {
 
 // The ids of the relatives who were there, and old enough to remember.
 pub fn Circle.witnesses(self, question: Question) -> List<Text> {
+  claim every id: Text {
+    result.has(id)
+      == (@relatives.get(id)?.life is some(life)
+        and witness.is_witness(@atlas, life, question.topic.event))
+  }
+
   var found = List<Text>()
   for id, relative in @relatives {
     if relative.life is some(life) and witness.is_witness(@atlas, life, question.topic.event) {

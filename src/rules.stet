@@ -25,9 +25,14 @@ fn joining_takes_consent(before: State, after: State, user_id: Str) -> Bool {
 
 fn has_an_organizer(before: State, after: State) -> Bool {
   after.relatives.all_changes(before.relatives, ((family_id, _), _, _) => {
-    after.relatives.count_by(it => it.organizers, family_id) > 0
-      or after.relatives.count_by(it => it.members, family_id) == 0
+    is_organized(after, family_id) or not is_organized(before, family_id)
   })
+}
+
+// This is true of a family that's about to be started, and the rule above keeps it so.
+fn is_organized(db: State, family_id: Str) -> Bool {
+  db.relatives.count_by(it => it.organizers, family_id) > 0
+    or db.relatives.count_by(it => it.members, family_id) == 0
 }
 
 fn lives_are_own(before: State, after: State, user_id: Str) -> Bool {

@@ -180,7 +180,9 @@ pub State is saved_state.Stored {
       tx.keeps_rule("only you can describe your life", lives_are_own(before, after, user_id))
     proved require kept_lives
 
-    tx.guard_rule("a family with anyone in it has an organizer", has_an_organizer(before, after))
+    kept_organizer =
+      tx.keeps_rule("a family with anyone in it has an organizer", has_an_organizer(before, after))
+    proved require kept_organizer
 
     kept_authors = tx.keeps_rule(
       "only its author or an organizer changes a question",
