@@ -84,6 +84,9 @@ test "nobody else can tell that an unapproved answer exists" with scenarios {
     sam.send(Server.visits.end(seen_plan(rosa)))
     plan_visit(sam, rosa)
     sam.send(Server.answers.write(teller_id, question_id, "A teacher."))
+
+    // If Sam's answer stayed, it would hide a leak that only says whether there's any.
+    sam.send(Server.answers.discard(seen_answer(sam)))
   })
 }
 

@@ -98,6 +98,8 @@ test "turning someone away doesn't remove them if they've just been let in" with
     sam.send(Server.family.set_standing(while_waiting, :member))
     expect sam.send(Server.family.set_standing(while_waiting, :left)) fails e
       and e.message.contains("changed since you saw it")
+    expect sam.send(Server.family.set_standing(seat_of(will), :waiting)) fails e
+      and e.kind is :invalid
   })
 }
 

@@ -127,3 +127,25 @@ test "a teller who keeps an answer private is no longer reminded of it" with sce
     expect tab.count(css(".words")) == 0 and tab.count(css(".empty")) == 1
   })
 }
+
+test "what's still to do comes first, on a visit and among one's answers"
+    with scenarios, test_tabs {
+  play(() => {
+    family = after_the_interview()
+    approve_first(family.rosa)
+    rosa_id = id_of(family.rosa)
+    family.maya.send(Server.answers.write(rosa_id, family.asked.leaving, "To find work."))
+    family.rosa.send(Server.answers.make_private(first_answer(family.rosa).wording.id))
+    family.maya.send(Server.answers.write(rosa_id, family.asked.wedding, "Max."))
+
+    rosa = family.rosa.open_tab("/answers")
+    expect rosa.texts(css(".words")) == ["Max.", "To find work.", "Papa sold it."]
+    expect rosa.count(css("span", text: "You told Maya")) == 3
+    expect family.maya.open_tab("/answers").count(css("span", text: "Rosa told you")) == 3
+
+    sam = family.sam.open_tab("/visits/{rosa_id}")
+    expect sam.texts(css(".age")) == ["Aged 11", "Aged 14", "Aged 25", "Aged 7"]
+    expect sam.texts(css(".prompt .badge")) == ["Answered"]
+    expect sam.count(css(".words")) == 0 and sam.count(css("textarea")) == 0
+  })
+}

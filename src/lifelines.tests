@@ -5,16 +5,22 @@ import ./lewins { lewins }
 import ./lives { lived, was_born }
 import ./main { play }
 import ./questions { placement }
+import ./place_names
 
 test "the chart has everyone's homes, eldest first, with a color for each place"
     with scenarios, test_tabs {
   play(() => {
-    tab = lewins().maya.open_tab("/family")
+    family = lewins()
+    tab = family.maya.open_tab("/family")
     expect tab.texts(css(".lifeline strong")) == ["Rosa", "Leo", "Ida", "Sam"]
     expect tab.texts(css(".stay"))
       == ["Kraków", "Leeds", "Brighton", "Kraków", "Leeds", "Leeds", "Toronto", "Leeds"]
     expect tab.texts(css(".place-1")) == ["Leeds", "Leeds", "Leeds", "Leeds"]
     expect tab.count(css(".people .badge", text: "Volunteer")) == 2
+
+    family.sam.send(Server.place_names.link("Brighton", "Leeds"))
+    tab.reload()
+    expect tab.texts(css(".place-1")) == ["Leeds", "Brighton", "Leeds", "Leeds", "Leeds"]
   })
 }
 

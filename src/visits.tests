@@ -1,7 +1,9 @@
 import tasks
+import test_tabs { css }
 import server/scenarios { TestClient }
 import ./family { id_of, seat_of }
 import ./lewins { lewins }
+import ./lives { lived }
 import ./main { play }
 
 pub fn plan_visit(volunteer: TestClient, teller: TestClient, day: Str = "") {
@@ -20,6 +22,7 @@ test "a relative's sheet has what they witnessed, in the order of their life" wi
   play(() => {
     family = lewins()
     family.sam.send(Server.questions.set_aside(family.asked.wedding, true))
+    lived(family.leo, "Hull", 1990, 1991)
     sheet = family.maya.send(Server.visits.sheet(id_of(family.leo)))
     expect sheet.teller.lives_in == "Leeds"
     expect sheet.prompts.map(prompt => "{prompt.age}: {prompt.asking.text}")
@@ -49,7 +52,8 @@ test "of two volunteers who plan the same visit at once, just one gets it" with 
   })
 }
 
-test "a visit can't be put on a day that's past, but stays once its day has gone" with scenarios {
+test "a visit can't be put on a day that's past, but stays once its day has gone"
+    with scenarios, test_tabs {
   play(() => {
     family = lewins()
 
@@ -59,7 +63,8 @@ test "a visit can't be put on a day that's past, but stays once its day has gone
     plan_visit(family.sam, family.rosa, "2027-02-28")
     expect visit_to(family.rosa)?.is_overdue == false
     scenarios.wait(4h)
-    expect visit_to(family.rosa)?.is_overdue == true
+    expect family.maya.open_tab("/").texts(css(".planned small"))
+      == ["Was planned for February 28, 2027"]
   })
 }
 
