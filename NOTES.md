@@ -5,6 +5,8 @@
 - **Does the family keep the old words while an edit waits for approval?** No. An edit takes the answer out of the family book at once, since it may be meant to take something back.
 - **Is a question answered once the interviewer has written something?** No, only once the teller has approved it. Otherwise the list of open questions would give away that a private answer exists.
 - **Is a visit to one person, or to a household?** To one person.
+- **What becomes of someone's answers when they leave, or are removed?** Those that they approved stay in the book, and nobody can edit them. They'd have to be let in again to take one out.
+- **Can someone take part without an account?** No, since only a teller can approve. Nobody can enter a life or approve on another's behalf.
 - **Does a village count as the region that it's in?** No. Two places are the same if their names are, or if an organizer says that they are.
 
 ## Rules that must always hold
@@ -19,12 +21,12 @@ Who may see and do what:
 
 Witnesses and visits:
 - Someone is a witness only if, in one and the same year of the question's, they lived in its place and were at least five.
-- No visit would cover more unanswered questions than the one that's suggested.
+- No visit would cover more unanswered questions than the first that's suggested.
 - Only a volunteer plans a visit, in their own name, and never to themselves.
 - Two volunteers never have a visit planned to the same relative.
 
 Answers:
-- An answer is only taken from a witness, by the volunteer who is visiting them.
+- An answer is only taken from a witness, by whoever is visiting them.
 - Until its teller approves an answer, nobody but the teller and the interviewer can read it, change it, or tell that it exists.
 - Only the teller approves an answer, and only in the words that they were shown.
 - The family book has only words that their teller approved. Any edit needs fresh approval.
@@ -35,3 +37,19 @@ The family:
 - A family that has anyone in it has an organizer.
 - Only you can say when you were born, where you lived, what you don't remember, and whether you volunteer.
 - A question is posted in its author's own name, and only they or an organizer can change it.
+
+## Other rules that a user would notice
+- The years of moving in and out both count as years in that place. A home with no last year is where they still live.
+- Capitals and spaces make no difference to a place's name, but accents do.
+- No year can be in the future, no home can come before its owner's birth, and nobody is over 125. A year or a day is only future or past once it's so in every time zone.
+- Of two visits that cover as much, the one to the elder relative is suggested. Each later suggestion covers the most of what's left. Planning a visit doesn't change the suggestions.
+- A witness can say that they don't remember something. The family can see that, and the question then doesn't count toward a visit to them, until it's changed.
+- A relative, or an organizer, can say that they can't have visits. They're still a witness, but aren't suggested, and no new visit to them can be planned.
+- A visit needn't have a day, and can't be put on one that has passed. It lasts until its interviewer, its teller or an organizer ends it, or either of the two leaves the family. Its answers stay.
+- A question can have several answers, but only one from each teller to each interviewer.
+- A teller has to be a witness when they approve, too. An approved answer stays if they later change where they lived.
+- An interviewer can delete an answer only if it has never been approved.
+- A question is never deleted, only set aside. It then isn't suggested and takes no new answers, but one that's already written can still be approved.
+- The only organizer has to hand over before leaving. If nobody else is in the family they can leave, and its link stops working.
+- Signing out erases any typing that wasn't saved from the device.
+- A family can have 2,000 questions, and a relative 100 homes. An answer can have 20,000 characters.
