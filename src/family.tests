@@ -48,6 +48,7 @@ test "a relative follows the link, and waits to be let in" with scenarios, test_
     expect sams_tab.value("Invitation link").ends_with("/join/{family_id}")
 
     rosas_tab = open_tab("/join/{family_id}", browser: "Rosa's")
+    expect rosas_tab.has_text(css(".reminder"), "A relative has invited you.")
     join_by_form(rosas_tab, "Rosa")
     rosas_tab.click("Ask to join")
     expect rosas_tab.is_visible("You've asked to join The Lewins")

@@ -1,5 +1,6 @@
 // What a visitor sees: what the app is for, and the form to sign in.
 import icons { Icon }
+import router
 import ./sign_in { SignInForm }
 
 pub view Welcome() {
@@ -7,6 +8,11 @@ pub view Welcome() {
     <div class="stack">
       <p class="eyebrow"><Icon name={icons.book_heart}/>"Who Would Remember That"</p>
       <h1>"Every family story has a gap. Somebody was there."</h1>
+      if router.segments().first() == "join" {
+        <p class="reminder">
+          "A relative has invited you. Choose “Create an account”, or sign in if you have one."
+        </p>
+      }
       <ol>
         <li><strong>"Ask."</strong>" Post what you want to know, with a place and some years."</li>
         <li><strong>"Visit."</strong>" See who lived there, and was old enough to remember."</li>
