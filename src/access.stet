@@ -223,6 +223,10 @@ pub fn own_answer_ids(db: State, viewer: Viewer) -> List<AnswerId> {
 // people gets none, whether or not there is one.
 pub fn find_answer(db: State, viewer: Viewer, id: AnswerId) -> Answer? {
   claim if result is not none { viewer.id == id.teller_id or viewer.id == id.interviewer_id }
+  claim if result is some(found) {
+    db.answers.row((viewer.family_id, id.question_id, id.teller_id, id.interviewer_id)) is some(row)
+      and row.read(private_rows.read_as(row.owner)) == found
+  }
 
   if viewer.id != id.teller_id and viewer.id != id.interviewer_id { return none }
   stored = try db.answers.get(viewer.answer_key(id))

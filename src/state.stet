@@ -234,6 +234,13 @@ pub fn State.standing(self, family_id: Str, person_id: Str) -> Standing {
 }
 
 pub fn State.is_witness(self, family_id: Str, person_id: Str, question_id: Str) -> Bool {
+  // The rules and the code both call this too.
+  claim result
+    == (@families.row(family_id) is some(theirs)
+      and @relatives.row((family_id, person_id))?.life is some(lived)
+      and @questions.row((family_id, question_id)) is some(asked)
+      and witness.is_witness(theirs.atlas, lived, asked.topic.event))
+
   family = @families.get(family_id) else return false
   life = @relatives.get((family_id, person_id))?.life else return false
   question = @questions.get((family_id, question_id)) else return false
