@@ -40,7 +40,8 @@ The family:
 
 ## Other rules that a user would notice
 - The years of moving in and out both count as years in that place. A home with no last year is where they still live.
-- Capitals and spaces make no difference to a place's name, but accents do.
+- Capitals and extra spaces make no difference to a place's name, but accents do.
+- Linking a place's name brings its other names along, and separating a name frees just that one.
 - No year can be in the future, no home can come before its owner's birth, and nobody is over 125. A year or a day is only future or past once it's so in every time zone.
 - Of two visits that cover as much, the one to the elder relative is suggested. Each later suggestion covers the most of what's left. Planning a visit doesn't change the suggestions.
 - A witness can say that they don't remember something. The family can see that, and the question then doesn't count toward a visit to them, until it's changed.

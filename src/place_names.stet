@@ -5,7 +5,7 @@ import text_search
 import server/backend { User }
 import ./access
 import ./circle { Circle }
-import ./places { Place, PlaceName }
+import ./places { Atlas, Place, PlaceName }
 import ./state { State }
 
 // The names to offer while someone types one, so that they spell it as the others have.
@@ -68,6 +68,10 @@ fn count_questions(family: Circle) -> Map<Text, Int> {
 
 // Nobody's home or question is rewritten, so a wrong link can be undone.
 export mutation link(user: User, edit db: State, other: PlaceName, main: PlaceName) {
+  claim if succeeds {
+    own_atlas(db, user) is some(atlas) and atlas.are_one(places.named(other), places.named(main))
+  }
+
   viewer = access.viewer(db, user)
   var family = access.family_to_change(db, viewer)
   everywhere = mentioned(access.circle(db, viewer))
@@ -85,10 +89,19 @@ export mutation link(user: User, edit db: State, other: PlaceName, main: PlaceNa
 }
 
 export mutation separate(user: User, edit db: State, other: PlaceName) {
+  claim if succeeds {
+    own_atlas(db, user) is some(atlas) and atlas.main_name(places.named(other)) is none
+  }
+
   viewer = access.viewer(db, user)
   var family = access.family_to_change(db, viewer)
   family.atlas.separate(places.named(other))
   db.families.put(viewer.family_id, family)
+}
+
+spec fn own_atlas(db: State, user: User) -> Atlas? {
+  own = try access.membership(db, user)
+  db.families.row(own.family_id)?.atlas
 }
 
 fn find(everywhere: [Place], name: PlaceName) -> Place {

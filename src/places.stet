@@ -1,5 +1,6 @@
 // Telling whether two people mean the same place.
 import unicode
+import server/store
 
 pub type PlaceName = Text
   where not it.is_blank() and it.char_count() <= 80, "Enter a place, in up to 80 characters."
@@ -16,7 +17,13 @@ pub fn named(typed: PlaceName) -> Place {
 
 // What a family knows about places that have more than one name, as Lviv was once Lwów and Lemberg.
 // It maps the key of each other name to the place's main name.
-pub data Atlas { main_names: Map<Text, Place> = Map() }
+pub type Atlas { pub readonly main_names: Map<Text, Place> = Map() }
+  // No main name is another name too, or two names could be linked and still count as apart.
+  claim every _, main in @main_names { not @main_names.has(main.key) }
+
+pub Atlas is store.Row
+
+pub fn Atlas.new() -> Atlas { Atlas {} }
 
 // Two places are the same if they have the same main key.
 pub fn Atlas.main_key(self, place: Place) -> Text {
@@ -25,11 +32,25 @@ pub fn Atlas.main_key(self, place: Place) -> Text {
   @main_names.get(place.key)?.key else place.key
 }
 
+pub spec fn Atlas.are_one(self, a: Place, b: Place) -> Bool { @main_key(a) == @main_key(b) }
+
 pub fn Atlas.main_name(self, place: Place) -> Place? { @main_names.get(place.key) }
 
 // Makes `other`, and any names that it has, count as `main`.
 pub fn Atlas.link(edit self, other: Place, main: Place) {
   require not @main_names.has(other.key) and @main_key(main) != other.key
+
+  // The two places become one, under the main name. No others are joined, and none come apart.
+  claim every a: Place {
+    every b: Place {
+      @are_one(a, b)
+        == ((old self).are_one(a, b)
+          or ((old self).are_one(a, other) and (old self).are_one(b, main))
+          or ((old self).are_one(a, main) and (old self).are_one(b, other)))
+    }
+  }
+
+  claim @main_key(other) == old @main_key(main)
 
   target = copy (@main_name(main) else main)
   for _, edit name in @main_names {
@@ -39,4 +60,17 @@ pub fn Atlas.link(edit self, other: Place, main: Place) {
   @main_names[other.key] = target
 }
 
-pub fn Atlas.separate(edit self, other: Place) { @main_names.swap_remove(other.key) }
+// Makes `other` a place of its own again. It does nothing to a main name.
+pub fn Atlas.separate(edit self, other: Place) {
+  claim if (old @main_names).has(other.key) {
+    every place: Place { @are_one(place, other) == (place.key == other.key) }
+  } else {
+    @main_names == old @main_names
+  }
+
+  claim every place: Place {
+    place.key == other.key or @main_key(place) == old @main_key(place)
+  }
+
+  @main_names.swap_remove(other.key)
+}

@@ -6,10 +6,21 @@ test "unusual spaces are tidied too" {
   expect named("\u{a0}New\u{3000}York\n") == Place { name: "New York", key: "new york" }
 }
 
+fn are_spelled_alike(a: PlaceName, b: PlaceName) -> Bool { named(a).key == named(b).key }
+
+test are_spelled_alike {
+  "ŁÓDŹ", "Łódź"              => true
+  " Nowy  Sącz ", "Nowy Sącz" => true
+  "Krako\u{301}w", "Kraków"   => true
+  "Krakow", "Kraków"          => false
+  "York", "New York"          => false
+  "Newport", "New Port"       => false
+}
+
 test "linking a place brings its other names along, and separating frees just one" {
   (lviv, lwow, lemberg) = (named("Lviv"), named("Lwów"), named("Lemberg"))
   (leopolis, leeds) = (named("Leopolis"), named("Leeds"))
-  var atlas = Atlas {}
+  var atlas = Atlas()
   atlas.link(lemberg, lwow)
   atlas.link(lwow, lviv)
   atlas.link(leopolis, lemberg)

@@ -18,7 +18,7 @@ pub type UserName = Text
 pub type FamilyName = Text
   where not it.is_blank() and it.char_count() <= 60, "Enter a name of up to 60 characters."
 
-pub data Family { name: FamilyName, atlas: Atlas = Atlas {} }
+pub data Family { name: FamilyName, atlas: Atlas = Atlas() }
 
 // Someone who has left keeps their row, since the family book may still quote them.
 pub type Standing = waiting | member | organizer | left

@@ -6,7 +6,7 @@ fn home(place: PlaceName, moved_in: Year, moved_out: Year?) -> Home {
 
 fn first_year(life: Life, place: PlaceName, first: Year, last: Year) -> Int? {
   event = Event { place: places.named(place), first_year: first, last_year: last }
-  first_year_witnessed(Atlas {}, life, event)
+  first_year_witnessed(Atlas(), life, event)
 }
 
 test "someone counts from the year in which they turn five" {
