@@ -102,13 +102,42 @@ fn answers_come_from_witnesses(before: State, after: State, user_id: Str) -> Boo
   })
 }
 
+fn interviewers_only_reword(before: State, after: State, user_id: Str) -> Bool {
+  after.answers.all_changes(before.answers, (key, _, _) => {
+    (family_id, _, teller_id, _) = key
+    if user_id == teller_id { return true }
+    match (answer_at(before, key), answer_at(after, key)) {
+      (was, none) => was?.last_approved is none
+      (none, some(now)) => now.objection is none
+      (some(was), some(now)) => now.words != was.words
+        and now.objection is none
+        and before.standing(family_id, teller_id).is_in()
+    }
+  })
+}
+
 fn tellers_approve(before: State, after: State, user_id: Str) -> Bool {
   after.stories.all_changes(before.stories, (key, _, new_row) => {
-    (family_id, question_id, teller_id, interviewer_id) = key
-    story = new_row else return user_id == teller_id or user_id == interviewer_id
+    (family_id, question_id, teller_id, _) = key
+    story =
+      new_row else return user_id == teller_id or words_of(after, key) != words_of(before, key)
     user_id == teller_id
       and before.is_witness(family_id, teller_id, question_id)
       and words_of(before, key) == story.words
+  })
+}
+
+// `last_approved` is what keeps an interviewer from deleting an answer, so every approval has to
+// set it, and nothing else may.
+fn approvals_are_remembered(before: State, after: State) -> Bool {
+  each_is_noted = after.stories.all_changes(before.stories, (key, _, new_row) => {
+    new_row is none or answer_at(after, key)?.last_approved == new_row?.words
+  })
+
+  each_is_noted and after.answers.all_changes(before.answers, (key, _, _) => {
+    now = answer_at(after, key) else return true
+    now.last_approved == answer_at(before, key)?.last_approved
+      or (after.stories.get(key) is some(story) and now.last_approved == story.words)
   })
 }
 
@@ -120,10 +149,12 @@ fn edits_undo_approval(before: State, after: State) -> Bool {
 }
 
 // Nothing but the rules may call this, as main.stet claims.
-fn words_of(db: State, key: AnswerKey) -> Words? {
+fn answer_at(db: State, key: AnswerKey) -> Answer? {
   stored = try db.answers.get(key)
-  stored.read(private_rows.read_as(stored.owner))?.words
+  stored.read(private_rows.read_as(stored.owner))
 }
+
+fn words_of(db: State, key: AnswerKey) -> Words? { answer_at(db, key)?.words }
 
 fn answered_questions_stay(before: State, after: State) -> Bool {
   after.questions.all_changes(before.questions, (key, old_row, new_row) => {

@@ -208,11 +208,23 @@ pub State is saved_state.Stored {
     )
     proved require kept_witnesses
 
+    kept_limits = tx.keeps_rule(
+      "an interviewer only rewords an answer, or deletes one that was never approved",
+      interviewers_only_reword(before, after, user_id),
+    )
+    proved require kept_limits
+
     kept_approvals = tx.keeps_rule(
-      "only the teller approves an answer, as it stood",
+      "only the teller approves an answer, as it stood, or takes that back",
       tellers_approve(before, after, user_id),
     )
     proved require kept_approvals
+
+    kept_memory = tx.keeps_rule(
+      "an answer remembers the words that were last approved",
+      approvals_are_remembered(before, after),
+    )
+    proved require kept_memory
 
     kept_book = tx.keeps_rule("any edit needs fresh approval", edits_undo_approval(before, after))
     proved require kept_book

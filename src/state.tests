@@ -28,7 +28,12 @@ fn sample_state() -> State {
 const rosas_answer: AnswerKey = ("lewins", "shop", "rosa", "maya")
 
 fn set_answer(edit db: State, words: Words, key: AnswerKey = rosas_answer) {
-  db.answers.put(key, Private(key.2, Answer { words }))
+  last_approved = answer_at(db, key)?.last_approved
+  db.answers.put(key, Private(key.2, Answer { words, last_approved }))
+}
+
+fn put_answer(edit db: State, answer: Answer) {
+  db.answers.put(rosas_answer, Private("rosa", answer))
 }
 
 fn set_visit(edit db: State, teller_id: Str, interviewer_id: Str, day: Str = "") {
@@ -166,8 +171,16 @@ test "an answer is only taken from a witness, by whoever is visiting them" {
   )
 }
 
-fn set_story(edit db: State, words: Words) {
+fn put_story(edit db: State, words: Words) {
   db.stories.put(rosas_answer, Story { words, approved_at: Moment.epoch() })
+}
+
+// Puts these words in the book, and notes that in the answer, if there is one.
+fn set_story(edit db: State, words: Words) {
+  put_story(edit db, words)
+  if answer_at(db, rosas_answer) is some(answer) {
+    put_answer(edit db, Answer { ..answer, last_approved: words })
+  }
 }
 
 fn with_story() -> State {
@@ -190,6 +203,69 @@ test "only the teller approves an answer, as it stood" {
   var no_witness = with_answer()
   no_witness.relatives.put(("lewins", "rosa"), Relative { standing: :member })
   expect not is_allowed_from(no_witness, "rosa", db => set_story(edit db, "The rent."))
+}
+
+test "words that were once approved only go back in by the teller, and if they still stand" {
+  expect is_allowed_from(once_approved(), "rosa", db => put_story(edit db, "The rent."))
+  expect not is_allowed_from(once_approved(), "maya", db => put_story(edit db, "The rent."))
+
+  var edited = once_approved()
+  set_answer(edit edited, "A fire.")
+  expect not is_allowed_from(edited, "rosa", db => put_story(edit db, "The rent."))
+}
+
+test "only the teller takes an answer out of the book without an edit" {
+  expect is_allowed_from(with_story(), "rosa", db => db.stories.remove(rosas_answer))
+  expect not is_allowed_from(with_story(), "maya", db => db.stories.remove(rosas_answer))
+}
+
+// Rosa approved "The rent.", and then took that back.
+fn once_approved() -> State {
+  var sample = with_story()
+  sample.stories.remove(rosas_answer)
+  sample
+}
+
+fn delete_answer(edit db: State) {
+  db.answers.remove(rosas_answer)
+  db.stories.remove(rosas_answer)
+}
+
+test "an interviewer only deletes an answer that was never approved" {
+  expect is_allowed_from(with_answer(), "maya", db => delete_answer(edit db))
+  for approved in [with_story(), once_approved()] {
+    expect is_allowed_from(approved, "rosa", db => delete_answer(edit db))
+    expect not is_allowed_from(approved, "maya", db => delete_answer(edit db))
+  }
+}
+
+test "an interviewer can't edit an answer whose teller has left" {
+  var without_rosa = once_approved()
+  expect is_allowed_from(without_rosa, "maya", db => set_answer(edit db, "A fire."))
+  set_standing(edit without_rosa, "rosa", each(:left, :waiting))
+  expect not is_allowed_from(without_rosa, "maya", db => set_answer(edit db, "A fire."))
+}
+
+test "an interviewer can't object for the teller, or clear an objection without an edit" {
+  withheld = Answer { words: "A fire.", objection: :kept_private }
+  expect is_allowed_from(with_answer(), "rosa", db => put_answer(edit db, withheld))
+  expect not is_allowed_from(with_answer(), "maya", db => put_answer(edit db, withheld))
+  expect not is_allowed("maya", db => put_answer(edit db, withheld))
+
+  var objected = sample_state()
+  put_answer(edit objected, withheld)
+  expect is_allowed_from(objected, "maya", db => set_answer(edit db, "A flood."))
+  expect not is_allowed_from(objected, "maya", db => set_answer(edit db, "A fire."))
+}
+
+test "an answer remembers the words that were last approved" {
+  expect not is_allowed_from(with_answer(), "rosa", db => put_story(edit db, "The rent."))
+
+  editor = each("rosa", "maya")
+  (forgetful, boastful) =
+    (Answer { words: "A fire." }, Answer { words: "A fire.", last_approved: "A fire." })
+  expect not is_allowed_from(once_approved(), editor, db => put_answer(edit db, forgetful))
+  expect not is_allowed_from(with_answer(), editor, db => put_answer(edit db, boastful))
 }
 
 test "any edit needs fresh approval" {
