@@ -6,7 +6,7 @@ import server/private_rows { Private }
 import ./access { AnswerId, Viewer }
 import ./account
 import ./questions { Asking }
-import ./state { Answer, Request, State, Story, Words }
+import ./state { Answer, AnswerKey, Request, State, Story, Words }
 
 // An answer as someone saw it when they decided about it. The question is part of that, since "Yes,
 // he did" means something else under another.
@@ -112,12 +112,26 @@ export mutation revise(user: User, edit db: State, id: AnswerId, change: Edit<Wo
 }
 
 export mutation approve(user: User, now: Now, edit db: State, seen: Seen<Wording>) {
+  // The book gains just the words that the teller was shown, under the question that they saw.
+  spec key = access.viewer(old db, user).answer_key(seen.value.id)
+  claim if succeeds {
+    user.id == seen.value.id.teller_id
+      and db.stories.row(key)?.words == seen.value.words
+      and is_asked_as(db, key.0, seen.value)
+  }
+
+  claim if succeeds {
+    every other: AnswerKey {
+      other == key or db.stories.row(other) == (old db).stories.row(other)
+    }
+  }
+
   viewer = access.viewer(db, user)
   id = seen.value.id
   answer = as_seen(db, viewer, seen, :decide)
   check_is_witness(db, viewer, id)
   save(edit db, viewer, id, Answer { ..answer, objection: none, last_approved: answer.words })
-  db.stories.put(viewer.answer_key(id), Story { words: answer.words, approved_at: now })
+  db.stories.put(viewer.answer_key(id), Story(answer.words, now))
 }
 
 // Taking words back is always safe, so this doesn't ask whether they're the ones that were shown.
@@ -144,11 +158,25 @@ export mutation discard(user: User, edit db: State, seen: Seen<Wording>) {
 
 // Returns the answer, if the viewer may do `action` to it and it's still as they saw it.
 fn as_seen(db: State, viewer: Viewer, seen: Seen<Wording>, action: access.AnswerAction) -> Answer {
-  claim if succeeds { result.words == seen.value.words }
+  claim if succeeds {
+    result.words == seen.value.words and is_asked_as(db, viewer.family_id, seen.value)
+  }
 
   answer = access.answer(db, viewer, seen.value.id, action)
   seen.check_unchanged(wording_of(db, viewer, seen.value.id, answer))
   answer
+}
+
+// Whether the saved question is the one in `wording`. This doesn't call `asking_of`, which could
+// leave something out.
+spec fn is_asked_as(db: State, family_id: Str, wording: Wording) -> Bool {
+  saved = db.questions.row((family_id, wording.id.question_id)) else return false
+  Asking { text, background, place, first_year, last_year } = wording.asking
+  saved.topic.text == text
+    and saved.topic.background == background
+    and saved.topic.event.place.name == place
+    and saved.topic.event.first_year == first_year
+    and saved.topic.event.last_year == (last_year else first_year)
 }
 
 fn check_is_witness(db: State, viewer: Viewer, id: AnswerId) {

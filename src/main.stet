@@ -13,6 +13,7 @@ import server/http
 import server/private_rows
 import server/saved_state
 import ./access
+import ./answers
 import ./people
 import ./routes
 import ./secrecy
@@ -21,6 +22,9 @@ import ./state { database }
 // Only access.find_answer and the rules can look inside a saved answer. This doesn't cover a copy
 // of its words.
 claim never uses private_rows.read_as except [access.find_answer, state.State.rules]
+
+// The rules can't see what a teller was shown, so nothing else may approve an answer for them.
+claim never uses state.Story.new except [answers.approve]
 
 fn main() {
   system.private_file_modes()  // so that this machine's other users can't read what it saves

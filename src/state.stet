@@ -86,7 +86,12 @@ pub data Answer {
 
 // An answer's approval, which the whole family may see. It has its own copy of the words, so
 // nothing that's shown to the family has to come from the table of answers.
-pub data Story { words: Words, approved_at: Moment }
+pub type Story { pub readonly words: Words, pub readonly approved_at: Moment }
+
+pub Story is store.Row
+
+// Only answers.approve calls this, as main.stet claims.
+pub fn Story.new(words: Words, approved_at: Moment) -> Story { Story { words, approved_at } }
 
 // The ids of the family, the question, the teller and the interviewer. An id of its own would come
 // from a counter, whose gaps would give away how many answers there are.
