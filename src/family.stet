@@ -55,7 +55,7 @@ export mutation ask_to_join(user: User, edit db: State, edit tx: Tx, family_id: 
 export mutation leave(user: User, edit db: State) {
   own = access.membership_to_end(db, user)
   db.relatives.put((own.family_id, user.id), Relative { ..own.relative, standing: :left })
-  visits.call_off_all(edit db, own.family_id, user.id)
+  if own.relative.standing.is_in() { visits.call_off_all(edit db, own.family_id, user.id) }
 }
 
 // Someone's standing as an organizer saw it. Another may have let them in since, and a stale "Turn

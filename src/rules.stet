@@ -4,9 +4,29 @@ part of state
 
 // ## The family
 
+// Someone from outside can only ask to join, or take that back, which is a change to their own row.
+// `organizers_change_families` covers the family's own.
+fn families_stay_apart(before: State, after: State, user_id: Str) -> Bool {
+  only_own_row = after.relatives.all_changes(before.relatives, ((family_id, person_id), _, _) => {
+    person_id == user_id or before.is_in(family_id, user_id)
+  })
+
+  only_own_row
+    and after.questions.all_changes(before.questions, (key, _, _) => before.is_in(key.0, user_id))
+    and after.visits.all_changes(before.visits, (key, _, _) => before.is_in(key.0, user_id))
+    and after.answers.all_changes(before.answers, (key, _, _) => before.is_in(key.0, user_id))
+    and after.stories.all_changes(before.stories, (key, _, _) => before.is_in(key.0, user_id))
+    and after.forgotten.all_changes(before.forgotten, (key, _, _) => before.is_in(key.0, user_id))
+}
+
+fn State.is_in(self, family_id: Str, person_id: Str) -> Bool {
+  @standing(family_id, person_id).is_in()
+}
+
+// A family is never removed, since anyone could then start it again, and have its rows.
 fn organizers_change_families(before: State, after: State, user_id: Str) -> Bool {
-  after.families.all_changes(before.families, (id, old_family, _) => {
-    old_family is none or before.standing(id, user_id) == :organizer
+  after.families.all_changes(before.families, (id, old_family, new_family) => {
+    old_family is none or (new_family is not none and before.standing(id, user_id) == :organizer)
   })
 }
 
@@ -16,7 +36,7 @@ fn joining_takes_consent(before: State, after: State, user_id: Str) -> Bool {
     now = after.standing(family_id, person_id)
     if now == was { return true }
     if person_id == user_id {
-      not now.is_in() or not before.families.has(family_id)
+      not now.is_in() or (after.families.has(family_id) and not before.families.has(family_id))
     } else {
       before.standing(family_id, user_id) == :organizer and was != :left
     }
@@ -75,6 +95,7 @@ fn visits_are_their_volunteers(before: State, after: State, user_id: Str) -> Boo
         and before.standing(family_id, user_id).is_in()
         and before.standing(family_id, teller_id).is_in()
         and before.relatives.get((family_id, user_id))?.is_volunteer == true
+        and before.relatives.get((family_id, teller_id))?.takes_visits == true
       (some(was), some(now)) => was.interviewer_id == user_id and now.interviewer_id == user_id
       (_, none) => old_row?.interviewer_id == user_id
         or teller_id == user_id

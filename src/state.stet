@@ -23,7 +23,12 @@ pub data Family { name: FamilyName, atlas: Atlas = Atlas() }
 // Someone who has left keeps their row, since the family book may still quote them.
 pub type Standing = waiting | member | organizer | left
 
-pub fn Standing.is_in(self) -> Bool { self is :member | :organizer }
+pub fn Standing.is_in(self) -> Bool {
+  // The rules and the code both call this, so only this claim would notice a mistake in it.
+  claim result == (self != :waiting and self != :left)
+
+  self is :member | :organizer
+}
 
 pub type Relation = Text where it.char_count() <= 80, "Keep this to 80 characters."
 
@@ -169,6 +174,12 @@ pub State is saved_state.Stored {
       only_own_name or tx.role >= Role.staff.rank(),
     )
 
+    kept_apart = tx.keeps_rule(
+      "only those who are in a family change what's theirs",
+      families_stay_apart(before, after, user_id),
+    )
+    proved require kept_apart
+
     kept_families = tx.keeps_rule(
       "only an organizer changes a family",
       organizers_change_families(before, after, user_id),
@@ -244,7 +255,7 @@ pub State is saved_state.Stored {
 
 // A stranger stands with a family as someone who has left it does.
 pub fn State.standing(self, family_id: Str, person_id: Str) -> Standing {
-  // The rules and the code both call this, so only this claim would notice a mistake in it.
+  // The rules and the code both call this too.
   claim result == (@relatives.row((family_id, person_id))?.standing else :left)
 
   @relatives.get((family_id, person_id))?.standing else :left

@@ -72,6 +72,7 @@ test "only an organizer changes a family" {
   renamed = Family { name: "The Levins" }
   expect is_allowed("sam", db => db.families.put("lewins", renamed))
   expect not is_allowed(each("rosa", "will", "pat"), db => db.families.put("lewins", renamed))
+  expect not is_allowed("sam", db => db.families.remove("lewins"))
 }
 
 test "nobody gets in unless they ask and are let in" {
@@ -81,6 +82,13 @@ test "nobody gets in unless they ask and are let in" {
   expect not is_allowed(each("sam", "zed"), db => set_standing(edit db, "zed", :member))
   expect not is_allowed("rosa", db => set_standing(edit db, "rosa", :organizer))
   expect not is_allowed("rosa", db => set_standing(edit db, "maya", :left))
+
+  founder = Relative { standing: :organizer }
+  expect not is_allowed("zed", db => db.relatives.insert(("zeds", "zed"), founder))
+  expect is_allowed("zed", db => {
+    db.families.insert("zeds", Family { name: "The Zeds" })
+    db.relatives.insert(("zeds", "zed"), founder)
+  })
 }
 
 test "a family with anyone in it has an organizer" {
@@ -130,6 +138,10 @@ test "a volunteer plans their own visit, which only those concerned can change" 
   for teller_id in ["maya", "will", "pat"] {
     expect not is_allowed("maya", db => set_visit(edit db, teller_id, "maya"))
   }
+
+  var resting = sample_state()
+  resting.relatives.put(("lewins", "leo"), Relative { standing: :member, takes_visits: false })
+  expect not is_allowed_from(resting, "maya", db => set_visit(edit db, "leo", "maya"))
 
   expect is_allowed("maya", db => set_visit(edit db, "rosa", "maya", "2027-03-14"))
   expect not is_allowed("sam", db => set_visit(edit db, "rosa", "sam"))
@@ -295,4 +307,23 @@ test "a question isn't changed while it has an approved answer" {
     "maya",
     db => db.questions.put(("lewins", "shop"), reworded),
   )
+}
+
+// Each of these would be the person's own to change, if they were still in the family.
+test "only those who are in a family change what's theirs" {
+  standing = each(Standing.member, :waiting, :left)
+  var sample = with_story()
+  for id in ["rosa", "maya"] { set_standing(edit sample, id, standing) }
+
+  topic = question_by("maya").topic
+  allowed = [
+    is_allowed_from(sample, "maya", db => set_visit(edit db, "rosa", "maya", "2027-03-14")),
+    is_allowed_from(sample, "rosa", db => db.visits.remove(("lewins", "rosa"))),
+    is_allowed_from(sample, "rosa", db => db.stories.remove(rosas_answer)),
+    is_allowed_from(sample, "rosa", db => delete_answer(edit db)),
+    is_allowed_from(sample, "rosa", db => db.forgotten.put(("lewins", "rosa", "shop"), topic)),
+  ]
+
+  expect allowed == [standing == :member; 5]
+  expect not is_allowed("pat", db => db.forgotten.put(("lewins", "pat", "shop"), topic))
 }
