@@ -1,11 +1,14 @@
 // Who may see and do what. Queries and mutations get their rows from these functions, and don't
 // test the user themselves.
+part family_rows
+
 import calls
 import server/backend { User }
 import server/private_rows
+import server/store { Indexes, InMemory, Table }
 import ./account
 import ./circle { Circle, Told }
-import ./state { Answer, AnswerKey, Family, Question, Relative, State, Visit }
+import ./state { Answer, AnswerKey, Family, Question, Relative, State, Story, Topic, Visit }
 
 // ## Getting in
 
@@ -94,12 +97,8 @@ pub fn newcomers(db: State, viewer: Viewer) -> Map<Text, Relative> {
 }
 
 fn relatives_where(db: State, viewer: Viewer, wanted: fn(Relative) -> Bool) -> Map<Text, Relative> {
-  var found = Map<Text, Relative>()
-  for row in db.relatives.all().under(viewer.family_id) {
-    relative = row.value()
-    if wanted(relative) { found[row.key().1] = relative }
-  }
-
+  var found = by_id(rows_of(db.relatives, viewer.family_id))
+  found.retain((_, relative) => wanted(relative))
   found
 }
 
@@ -126,26 +125,6 @@ pub fn membership_to_end(db: State, user: User) -> Membership {
 }
 
 // ## Questions
-
-pub fn circle(db: State, viewer: Viewer) -> Circle {
-  family_id = viewer.family_id
-  var family = Circle { atlas: family_of(db, family_id).atlas, relatives: relatives(db, viewer) }
-  for row in db.questions.all().under(family_id) { family.questions[row.key().1] = row.value() }
-  for row in db.visits.all().under(family_id) { family.visits[row.key().1] = row.value() }
-  for row in db.stories.all().under(family_id) {
-    (_, question_id, teller_id, interviewer_id) = row.key()
-    told = Told { teller_id, interviewer_id, story: row.value() }
-    family.stories.get_or_insert(question_id, []).push(told)
-  }
-
-  for row in db.forgotten.all().under(family_id) {
-    (_, person_id, question_id) = row.key()
-    is_current = family.questions.get(question_id)?.topic == row.value()
-    if is_current { _ = family.forgotten.add((person_id, question_id)) }
-  }
-
-  family
-}
 
 pub fn question(db: State, viewer: Viewer, id: Str) -> Question {
   db.questions.get(viewer.key(id)) else fail calls.not_found("Your family has no such question.")

@@ -54,13 +54,58 @@ fn Circle.can_be_asked(self, witness_id: Str, question_id: Str) -> Bool {
   @relatives.get(witness_id)?.takes_visits == true and not @has_forgotten(witness_id, question_id)
 }
 
+pub spec fn Circle.is_open(self, question_id: Str) -> Bool {
+  @questions.get(question_id)?.is_set_aside == false and not @stories.has(question_id)
+}
+
+// Whether a visit to this relative would cover this question.
+pub spec fn Circle.covers(self, teller_id: Str, question_id: Str) -> Bool {
+  question = @questions.get(question_id) else return false
+  teller = @relatives.get(teller_id) else return false
+  life = teller.life else return false
+  @is_open(question_id)
+    and witness.is_witness(@atlas, life, question.topic.event)
+    and teller.takes_visits
+    and not @forgotten.has((teller_id, question_id))
+}
+
 // The unanswered questions, each with those who could be asked it.
 pub fn Circle.gaps(self) -> List<Gap> {
+  claim result.map(gap => gap.question_id) == @questions.keys().filter(id => @is_open(id))
+  claim every gap in result {
+    every id: Text { gap.tellers.has(id) == @covers(id, gap.question_id) }
+  }
+
+  claim every id: Text {
+    itinerary.coverage(id, result)
+      == @questions.keys().count(question_id => @covers(id, question_id))
+  }
+
   var gaps = List<Gap>()
   for question_id, question in @questions {
     if @status(question_id, question) != :open { continue }
     tellers = @witnesses(question).filter(id => @can_be_asked(id, question_id))
     gaps.push(Gap { question_id, tellers: Set.of(tellers) })
+  }
+
+  spec open_ids = gaps.map(gap => gap.question_id)
+  prove open_ids == @questions.keys().filter(id => @is_open(id))
+  prove every gap in gaps {
+    every id: Text { gap.tellers.has(id) == @covers(id, gap.question_id) }
+  }
+
+  prove every id: Text {
+    itinerary.coverage(id, gaps) == gaps.count(gap => @covers(id, gap.question_id))
+  }
+
+  prove every id: Text {
+    gaps.count(gap => @covers(id, gap.question_id))
+      == open_ids.count(question_id => @covers(id, question_id))
+  }
+
+  prove every id: Text {
+    open_ids.count(question_id => @covers(id, question_id))
+      == @questions.keys().count(question_id => @covers(id, question_id))
   }
 
   gaps
@@ -69,5 +114,16 @@ pub fn Circle.gaps(self) -> List<Gap> {
 // The relatives' ids. If two visits are as good as each other, the elder's is the one not to put
 // off.
 pub fn Circle.eldest_first(self) -> List<Text> {
+  claim is_permutation(result, @relatives.keys())
+  claim every i in 0..result.size {
+    every j in i..result.size { not @is_older(result[j], result[i]) }
+  }
+
   @relatives.keys().sorted_by(id => @relatives.get(id)?.life?.birth_year else 9999)
+}
+
+pub spec fn Circle.is_older(self, id: Str, other_id: Str) -> Bool {
+  @relatives.get(id)?.life is some(life)
+    and @relatives.get(other_id)?.life is some(other)
+    and life.birth_year < other.birth_year
 }

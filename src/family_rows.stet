@@ -1,0 +1,162 @@
+// Reading a family's Circle from the store.
+part of access
+
+pub fn circle(db: State, viewer: Viewer) -> Circle {
+  // It has what's saved for the viewer's family, and nothing of any other.
+  spec ours = viewer.family_id
+  claim identical(db.families.row(ours)?.atlas, some(result.atlas))
+  claim every id: Text {
+    result.relatives.get(id)
+      == if db.standing(ours, id).is_in() { db.relatives.row((ours, id)) } else { none }
+  }
+
+  claim result.questions.keys() == db.questions.keys_in(:under(ours)).map(key => key.1)
+  claim every id: Text { result.questions.get(id) == db.questions.row((ours, id)) }
+  claim every id: Text { result.visits.get(id) == db.visits.row((ours, id)) }
+  claim every id: Text { result.stories.has(id) == has_story(db, ours, id) }
+  claim every id, all_told in result.stories {
+    every told in all_told {
+      db.stories.row((ours, id, told.teller_id, told.interviewer_id)) == told.story
+    }
+  }
+
+  claim every person_id: Text {
+    every id: Text {
+      result.forgotten.has((person_id, id))
+        == (db.forgotten.row((ours, person_id, id)) is some(topic)
+          and db.questions.row((ours, id))?.topic == topic)
+    }
+  }
+
+  family_id = viewer.family_id
+  questions = by_id(rows_of(db.questions, family_id))
+  proof same_members_sorted(
+    rows_of(db.questions, ours).map(row => row.0),
+    db.questions.keys_in(:under(ours)),
+    (a, b) => a < b,
+  )
+  Circle {
+    atlas: family_of(db, family_id).atlas,
+    relatives: relatives(db, viewer),
+    visits: by_id(rows_of(db.visits, family_id)),
+    stories: by_question(story_rows(db, family_id)),
+    forgotten: still_forgotten(forgotten_rows(db, family_id), questions),
+    questions,
+  }
+}
+
+pub spec fn has_story(db: State, family_id: Str, question_id: Str) -> Bool {
+  any key: AnswerKey {
+    key.0 == family_id and key.1 == question_id and db.stories.row(key) is not none
+  }
+}
+
+// ## Walks
+// Each of these gives all of one family's rows and no others, in the order of their keys.
+
+// For a table whose key is the family's id and one other.
+fn rows_of<V: Copy + Owned, By: Indexes<(Text, Text), V>>(
+  table: Table<(Text, Text), V, InMemory, By>,
+  family_id: Str,
+) -> List<((Text, Text), V)> {
+  claim result.strictly_sorted((a, b) => a.0 < b.0)
+  claim every row in result {
+    row.0.0 == family_id and identical(table.row(row.0), some(row.1))
+  }
+
+  claim every id: Text {
+    table.row((family_id, id)) is none or any row in result { row.0 == (family_id, id) }
+  }
+
+  table.all().under(family_id).to_list()
+}
+
+fn story_rows(db: State, family_id: Str) -> List<(AnswerKey, Story)> {
+  claim result.strictly_sorted((a, b) => a.0 < b.0)
+  claim every row in result {
+    row.0.0 == family_id and identical(db.stories.row(row.0), some(row.1))
+  }
+
+  claim every key: AnswerKey {
+    key.0 != family_id or db.stories.row(key) is none or any row in result { row.0 == key }
+  }
+
+  db.stories.all().under(family_id).to_list()
+}
+
+// The ids of the family, the witness and the question.
+type ForgottenKey = (Text, Text, Text)
+
+fn forgotten_rows(db: State, family_id: Str) -> List<(ForgottenKey, Topic)> {
+  claim result.strictly_sorted((a, b) => a.0 < b.0)
+  claim every row in result {
+    row.0.0 == family_id and identical(db.forgotten.row(row.0), some(row.1))
+  }
+
+  claim every key: ForgottenKey {
+    key.0 != family_id or db.forgotten.row(key) is none or any row in result { row.0 == key }
+  }
+
+  db.forgotten.all().under(family_id).to_list()
+}
+
+// ## From rows to a Circle's fields
+
+fn by_id<V: Copy + Owned>(take rows: List<((Text, Text), V)>) -> Map<Text, V> {
+  claim if (old rows).all_distinct(row => row.0.1) {
+    result.keys() == (old rows).map(row => row.0.1)
+  }
+
+  claim every row in old rows { result.has(row.0.1) }
+  claim every id, value in result {
+    any row in old rows { row.0.1 == id and identical(row.1, value) }
+  }
+
+  var found = Map<Text, V>()
+  for ((_, id), value) in take rows { found[id] = value }
+  found
+}
+
+fn by_question(take rows: List<(AnswerKey, Story)>) -> Map<Text, List<Told>> {
+  claim every id: Text {
+    result.has(id) == any row in old rows { row.0.1 == id }
+  }
+
+  claim every id, all_told in result {
+    every told in all_told {
+      any row in old rows {
+        row.0.1 == id
+          and row.0.2 == told.teller_id
+          and row.0.3 == told.interviewer_id
+          and row.1 == told.story
+      }
+    }
+  }
+
+  var found = Map<Text, List<Told>>()
+  for ((_, question_id, teller_id, interviewer_id), story) in take rows {
+    found.get_or_insert(question_id, []).push(Told { teller_id, interviewer_id, story })
+  }
+
+  found
+}
+
+fn still_forgotten(
+  rows: [(ForgottenKey, Topic)],
+  questions: Map<Text, Question>,
+) -> Set<(Text, Text)> {
+  claim every person_id: Text {
+    every id: Text {
+      result.has((person_id, id)) == any row in rows {
+        row.0.1 == person_id and row.0.2 == id and questions.get(id)?.topic == row.1
+      }
+    }
+  }
+
+  var found = Set<(Text, Text)>()
+  for ((_, person_id, question_id), topic) in rows {
+    if questions.get(question_id)?.topic == topic { _ = found.add((person_id, question_id)) }
+  }
+
+  found
+}
