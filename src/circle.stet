@@ -71,55 +71,41 @@ pub spec fn Circle.covers(self, teller_id: Str, question_id: Str) -> Bool {
 
 // The unanswered questions, each with those who could be asked it.
 pub fn Circle.gaps(self) -> List<Gap> {
-  claim result.map(gap => gap.question_id) == @questions.keys().filter(id => @is_open(id))
-  claim every gap in result {
-    every id: Text { gap.tellers.has(id) == @covers(id, gap.question_id) }
-  }
-
-  claim every id: Text {
-    itinerary.coverage(id, result)
-      == @questions.keys().count(question_id => @covers(id, question_id))
-  }
+  claim @has_gaps(result)
 
   var gaps = List<Gap>()
   for question_id, question in @questions {
+    invariant every gap in gaps {
+      every id: Text { gap.tellers.has(id) == @covers(id, gap.question_id) }
+    }
+
     if @status(question_id, question) != :open { continue }
     tellers = @witnesses(question).filter(id => @can_be_asked(id, question_id))
     gaps.push(Gap { question_id, tellers: Set.of(tellers) })
   }
 
-  spec open_ids = gaps.map(gap => gap.question_id)
-  prove open_ids == @questions.keys().filter(id => @is_open(id))
-  prove every gap in gaps {
-    every id: Text { gap.tellers.has(id) == @covers(id, gap.question_id) }
-  }
-
-  prove every id: Text {
-    itinerary.coverage(id, gaps) == gaps.count(gap => @covers(id, gap.question_id))
-  }
-
-  prove every id: Text {
-    gaps.count(gap => @covers(id, gap.question_id))
-      == open_ids.count(question_id => @covers(id, question_id))
-  }
-
-  prove every id: Text {
-    open_ids.count(question_id => @covers(id, question_id))
-      == @questions.keys().count(question_id => @covers(id, question_id))
-  }
-
   gaps
+}
+
+pub spec fn Circle.has_gaps(self, gaps: [Gap]) -> Bool {
+  gaps.map(gap => gap.question_id) == @questions.keys().filter(id => @is_open(id))
+    and every gap in gaps {
+      every id: Text { gap.tellers.has(id) == @covers(id, gap.question_id) }
+    }
 }
 
 // The relatives' ids. If two visits are as good as each other, the elder's is the one not to put
 // off.
 pub fn Circle.eldest_first(self) -> List<Text> {
-  claim is_permutation(result, @relatives.keys())
-  claim every i in 0..result.size {
-    every j in i..result.size { not @is_older(result[j], result[i]) }
-  }
+  claim @is_eldest_first(result)
 
   @relatives.keys().sorted_by(id => @relatives.get(id)?.life?.birth_year else 9999)
+}
+
+pub spec fn Circle.is_eldest_first(self, ids: [Text]) -> Bool {
+  is_permutation(ids, @relatives.keys()) and every i in 0..ids.size {
+    every j in i..ids.size { not @is_older(ids[j], ids[i]) }
+  }
 }
 
 pub spec fn Circle.is_older(self, id: Str, other_id: Str) -> Bool {

@@ -2,39 +2,13 @@
 part of access
 
 pub fn circle(db: State, viewer: Viewer) -> Circle {
-  // It has what's saved for the viewer's family, and nothing of any other.
-  spec ours = viewer.family_id
-  claim identical(db.families.row(ours)?.atlas, some(result.atlas))
-  claim every id: Text {
-    result.relatives.get(id)
-      == if db.standing(ours, id).is_in() { db.relatives.row((ours, id)) } else { none }
-  }
-
-  claim result.questions.keys() == db.questions.keys_in(:under(ours)).map(key => key.1)
-  claim every id: Text { result.questions.get(id) == db.questions.row((ours, id)) }
-  claim every id: Text { result.visits.get(id) == db.visits.row((ours, id)) }
-  claim every id: Text { result.stories.has(id) == has_story(db, ours, id) }
-  claim every id, all_told in result.stories {
-    every told in all_told {
-      db.stories.row((ours, id, told.teller_id, told.interviewer_id)) == told.story
-    }
-  }
-
-  claim every person_id: Text {
-    every id: Text {
-      result.forgotten.has((person_id, id))
-        == (db.forgotten.row((ours, person_id, id)) is some(topic)
-          and db.questions.row((ours, id))?.topic == topic)
-    }
-  }
+  claim is_circle_of(db, viewer.family_id, result)
 
   family_id = viewer.family_id
   questions = by_id(rows_of(db.questions, family_id))
-  proof same_members_sorted(
-    rows_of(db.questions, ours).map(row => row.0),
-    db.questions.keys_in(:under(ours)),
-    (a, b) => a < b,
-  )
+  spec saved = db.questions.entries().filter(row => row.0.0 == family_id)
+  prove db.questions.entries().strictly_sorted((a, b) => a.0 < b.0)
+  proof same_members_sorted(rows_of(db.questions, family_id), saved, (a, b) => a.0 < b.0)
   Circle {
     atlas: family_of(db, family_id).atlas,
     relatives: relatives(db, viewer),
@@ -43,6 +17,35 @@ pub fn circle(db: State, viewer: Viewer) -> Circle {
     forgotten: still_forgotten(forgotten_rows(db, family_id), questions),
     questions,
   }
+}
+
+// It has what's saved for this family, and nothing of any other.
+pub spec fn is_circle_of(db: State, ours: Str, family: Circle) -> Bool {
+  identical(db.families.row(ours)?.atlas, some(family.atlas))
+    and (every id: Text {
+      family.relatives.get(id)
+        == if db.standing(ours, id).is_in() { db.relatives.row((ours, id)) } else { none }
+    })
+    and family.questions.keys() == question_ids(db, ours)
+    and (every id: Text { family.questions.get(id) == db.questions.row((ours, id)) })
+    and (every id: Text { family.visits.get(id) == db.visits.row((ours, id)) })
+    and (every id: Text { family.stories.has(id) == has_story(db, ours, id) })
+    and (every id, all_told in family.stories {
+      every told in all_told {
+        db.stories.row((ours, id, told.teller_id, told.interviewer_id)) == told.story
+      }
+    })
+    and every person_id: Text {
+      every id: Text {
+        family.forgotten.has((person_id, id))
+          == (db.forgotten.row((ours, person_id, id)) is some(topic)
+            and db.questions.row((ours, id))?.topic == topic)
+      }
+    }
+}
+
+pub spec fn question_ids(db: State, family_id: Str) -> [Text] {
+  db.questions.entries().filter(row => row.0.0 == family_id).map(row => row.0.1)
 }
 
 pub spec fn has_story(db: State, family_id: Str, question_id: Str) -> Bool {

@@ -48,8 +48,7 @@ fn best_teller(tellers: [Text], gaps: [Gap]) -> Size? {
 // Returns the visit that covers the most gaps, then the one that covers the most of those that are
 // left, and so on until none that's left can be covered.
 pub fn suggest(tellers: [Text], gaps: [Gap]) -> List<Stop> {
-  claim starts_with_the_best(result, tellers, gaps)
-  claim every stop in result { is_worthwhile(stop, tellers, gaps) }
+  claim is_best(result, tellers, gaps)
 
   var stops = List<Stop>(), left: List<Gap> = copy gaps
   while best_teller(tellers, left) is some(best) {
@@ -61,6 +60,8 @@ pub fn suggest(tellers: [Text], gaps: [Gap]) -> List<Stop> {
 
     invariant every stop in stops { is_worthwhile(stop, tellers, gaps) }
     invariant every gap in left { gaps.has(gap) }
+    invariant if stops.first() is some(first) { wins_ties(first.teller_id, tellers, gaps) }
+    invariant every gap in gaps { left.has(gap) or is_covered(gap.question_id, stops) }
 
     teller_id = tellers[best]
     stops.push(Stop { teller_id, gaps: covered_by(teller_id, left) })
@@ -68,6 +69,17 @@ pub fn suggest(tellers: [Text], gaps: [Gap]) -> List<Stop> {
   }
 
   stops
+}
+
+pub spec fn is_best(stops: [Stop], tellers: [Text], gaps: [Gap]) -> Bool {
+  starts_with_the_best(stops, tellers, gaps)
+    and (stops.is_empty() or wins_ties(stops[0].teller_id, tellers, gaps))
+    and (every stop in stops { is_worthwhile(stop, tellers, gaps) })
+    and every gap in gaps {
+      every teller in tellers {
+        not gap.tellers.has(teller) or is_covered(gap.question_id, stops)
+      }
+    }
 }
 
 // No visit would cover more gaps than the first does.
@@ -82,4 +94,18 @@ spec fn is_worthwhile(stop: Stop, tellers: [Text], gaps: [Gap]) -> Bool {
   tellers.has(stop.teller_id)
     and not stop.gaps.is_empty()
     and every gap in stop.gaps { gaps.has(gap) and gap.tellers.has(stop.teller_id) }
+}
+
+// Nobody who is listed earlier would cover as many.
+spec fn wins_ties(teller_id: Str, tellers: [Text], gaps: [Gap]) -> Bool {
+  any at in 0..tellers.size {
+    tellers[at] == teller_id
+      and every i in 0..at { coverage(tellers[i], gaps) < coverage(teller_id, gaps) }
+  }
+}
+
+pub spec fn is_covered(question_id: Str, stops: [Stop]) -> Bool {
+  any stop in stops {
+    any gap in stop.gaps { gap.question_id == question_id }
+  }
 }

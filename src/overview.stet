@@ -1,8 +1,11 @@
 // The first screen: how far the family has got, and whom to visit next.
+part best_visit
+
 import time
 import server/backend { Now, User }
 import ./access { Viewer }
-import ./itinerary { Stop }
+import ./circle { Circle }
+import ./itinerary { Gap, Stop }
 import ./questions { Asking }
 import ./state { State }
 import ./visits { Planned, Teller }
@@ -24,6 +27,11 @@ pub data Overview {
 
 // Returns none until the user has been let into a family.
 export query today(user: User, now: Now, db: State) -> Overview? {
+  claim succeeds and match result {
+    none => every id: Text { not db.standing(id, user.id).is_in() }
+    some(shown) => are_the_best(db, access.viewer(db, user).family_id, shown.suggestions)
+  }
+
   if access.membership(db, user)?.relative.standing.is_in() != true { return none }
   viewer = access.viewer(db, user)
   family = access.circle(db, viewer)
@@ -31,13 +39,16 @@ export query today(user: User, now: Now, db: State) -> Overview? {
   gaps = family.gaps()
   planned =
     family.visits.map((teller_id, visit) => visits.planned(db, viewer, now, teller_id, visit))
-  stops = itinerary.suggest(family.eldest_first(), gaps)
+  tellers = family.eldest_first()
+  stops = itinerary.suggest(tellers, gaps)
+  suggestions = stops.map(stop => suggestion(db, viewer, family, planned, stop))
+  proof stops_are_the_best(db, viewer.family_id, family, tellers, gaps, stops, suggestions)
 
   Overview {
     answered: family.stories.size,
     unanswered: gaps.size,
     nobody_to_ask: gaps.count(gap => gap.tellers.size == 0),
-    suggestions: stops.map(stop => suggestion(db, viewer, planned, stop)),
+    suggestions,
     planned: planned.sorted_by(
       visit => (visit.plan.date is none, visit.plan.date else time.date(now))
     ),
@@ -46,13 +57,21 @@ export query today(user: User, now: Now, db: State) -> Overview? {
   }
 }
 
-fn suggestion(db: State, viewer: Viewer, planned: [Planned], stop: Stop) -> Suggestion {
+fn suggestion(
+  db: State,
+  viewer: Viewer,
+  family: Circle,
+  planned: [Planned],
+  stop: Stop,
+) -> Suggestion {
+  claim shows(result, stop)
+
   teller_id = stop.teller_id
   Suggestion {
-    teller: visits.teller_of(db, teller_id, access.relative(db, viewer, teller_id)),
+    teller: visits.teller_of(db, teller_id, family.relatives[teller_id]),
     covers: stop.gaps.map(gap => Covered {
       id: gap.question_id,
-      asking: questions.asking_of(access.question(db, viewer, gap.question_id).topic),
+      asking: questions.asking_of(family.questions[gap.question_id].topic),
     }),
     visit: planned.first_where(visit => visit.plan.teller_id == teller_id),
     may_plan: access.visit_refusal(db, viewer, teller_id) is none,
