@@ -23,9 +23,12 @@ pub fn entries(db: State, family: Circle, question_id: Str) -> List<Entry> {
   unsorted.sorted_by(entry => entry.approved_at)
 }
 
-// The answered questions, in the order that things happened.
 export query chapters(user: User, db: State) -> List<Chapter> {
-  family = access.circle(db, access.viewer(db, user))
+  chapters_of(db, access.circle(db, access.viewer(db, user)))
+}
+
+// The answered questions, in the order that things happened.
+fn chapters_of(db: State, family: Circle) -> List<Chapter> {
   everything = family.questions.map((question_id, question) => Chapter {
     question_id,
     asking: questions.asking_of(question.topic),

@@ -163,3 +163,90 @@ fn still_forgotten(
 
   found
 }
+
+// ## Two stores that hold the same for a family
+
+// Whether all that the whole family may see is the same in both.
+pub spec fn agree_on(a: State, b: State, family_id: Str) -> Bool {
+  identical(a.families.row(family_id), b.families.row(family_id))
+    and (every id: Text {
+      identical(a.relatives.row((family_id, id)), b.relatives.row((family_id, id)))
+    })
+    and (every id: Text {
+      identical(a.questions.row((family_id, id)), b.questions.row((family_id, id)))
+    })
+    and (every id: Text {
+      identical(a.visits.row((family_id, id)), b.visits.row((family_id, id)))
+    })
+    and (every key: AnswerKey {
+      key.0 != family_id or identical(a.stories.row(key), b.stories.row(key))
+    })
+    and every key: ForgottenKey {
+      key.0 != family_id or identical(a.forgotten.row(key), b.forgotten.row(key))
+    }
+}
+
+proof fn same_rows<V: Copy + Owned, By: Indexes<(Text, Text), V>>(
+  a: Table<(Text, Text), V, InMemory, By>,
+  b: Table<(Text, Text), V, InMemory, By>,
+  family_id: Str,
+) {
+  require every id: Text { identical(a.row((family_id, id)), b.row((family_id, id))) }
+
+  claim identical(rows_of(a, family_id), rows_of(b, family_id))
+
+  same_members_sorted(rows_of(a, family_id), rows_of(b, family_id), (x, y) => x.0 < y.0)
+}
+
+proof fn same_stories(a: State, b: State, family_id: Str) {
+  require agree_on(a, b, family_id)
+
+  claim identical(story_rows(a, family_id), story_rows(b, family_id))
+
+  same_members_sorted(story_rows(a, family_id), story_rows(b, family_id), (x, y) => x.0 < y.0)
+}
+
+proof fn same_forgotten(a: State, b: State, family_id: Str) {
+  require agree_on(a, b, family_id)
+
+  claim identical(forgotten_rows(a, family_id), forgotten_rows(b, family_id))
+
+  same_members_sorted(
+    forgotten_rows(a, family_id),
+    forgotten_rows(b, family_id),
+    (x, y) => x.0 < y.0,
+  )
+}
+
+pub proof fn same_people(a: State, b: State, viewer: Viewer) {
+  require agree_on(a, b, viewer.family_id)
+
+  claim identical(relatives(a, viewer), relatives(b, viewer))
+  claim identical(newcomers(a, viewer), newcomers(b, viewer))
+
+  same_rows(a.relatives, b.relatives, viewer.family_id)
+}
+
+pub proof fn same_circle(a: State, b: State, viewer: Viewer) {
+  require agree_on(a, b, viewer.family_id)
+
+  claim if circle(a, viewer) returns x and circle(b, viewer) returns y { identical(x, y) }
+
+  same_people(a, b, viewer)
+  same_rows(a.questions, b.questions, viewer.family_id)
+  same_rows(a.visits, b.visits, viewer.family_id)
+  same_stories(a, b, viewer.family_id)
+  same_forgotten(a, b, viewer.family_id)
+}
+
+pub proof fn same_membership(a: State, b: State, user: User) {
+  require every id: Text {
+    identical(a.relatives.row((id, user.id)), b.relatives.row((id, user.id)))
+  }
+
+  require every id: Text {
+    a.standing(id, user.id) == :left or a.families.row(id)?.name == b.families.row(id)?.name
+  }
+
+  claim if membership(a, user) returns x and membership(b, user) returns y { identical(x, y) }
+}

@@ -2,6 +2,7 @@
 import server/backend { Now, User }
 import ./access
 import ./account
+import ./circle { Circle }
 import ./lives { Stay }
 import ./state { State }
 import ./today
@@ -13,9 +14,13 @@ pub data Lifeline { key id: Text, name: Text, birth_year: Int, stretches: List<S
 
 pub data Lifelines { people: List<Lifeline>, this_year: Int }
 
-// Gives the eldest first, and leaves out those who haven't said where they've lived.
 export query everyone(user: User, now: Now, db: State) -> Lifelines {
   family = access.circle(db, access.viewer(db, user))
+  Lifelines { people: lifelines_of(db, family), this_year: today.latest_year(now) }
+}
+
+// Gives the eldest first, and leaves out those who haven't said where they've lived.
+fn lifelines_of(db: State, family: Circle) -> List<Lifeline> {
   var people = List<Lifeline>(), numbers = Map<Text, Int>()
   for id in family.eldest_first() {
     life = family.relatives.get(id)?.life else continue
@@ -35,5 +40,5 @@ export query everyone(user: User, now: Now, db: State) -> Lifelines {
     })
   }
 
-  Lifelines { people, this_year: today.latest_year(now) }
+  people
 }

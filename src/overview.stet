@@ -33,12 +33,16 @@ export query today(user: User, now: Now, db: State) -> Overview? {
   }
 
   if access.membership(db, user)?.relative.standing.is_in() != true { return none }
-  viewer = access.viewer(db, user)
+  of_family(db, access.viewer(db, user), now)
+}
+
+pub fn of_family(db: State, viewer: Viewer, now: Moment) -> Overview {
+  claim are_the_best(db, viewer.family_id, result.suggestions)
+
   family = access.circle(db, viewer)
   me = access.own_row(db, viewer)
   gaps = family.gaps()
-  planned =
-    family.visits.map((teller_id, visit) => visits.planned(db, viewer, now, teller_id, visit))
+  planned = all_planned(db, viewer, now, family)
   tellers = family.eldest_first()
   stops = itinerary.suggest(tellers, gaps)
   suggestions = stops.map(stop => suggestion(db, viewer, family, planned, stop))
@@ -55,6 +59,10 @@ export query today(user: User, now: Now, db: State) -> Overview? {
     takes_part: me.is_volunteer or (me.life is some(life) and not life.homes.is_empty()),
     newcomers: access.newcomers(db, viewer).size,
   }
+}
+
+fn all_planned(db: State, viewer: Viewer, now: Moment, family: Circle) -> List<Planned> {
+  family.visits.map((teller_id, visit) => visits.planned(db, viewer, now, teller_id, visit))
 }
 
 fn suggestion(

@@ -61,16 +61,17 @@ pub data Listed {
 
 // Gives the newest first.
 export query list(user: User, db: State) -> List<Listed> {
-  family = access.circle(db, access.viewer(db, user))
-  oldest_first = family.questions.map((id, question) => Listed {
+  oldest_first(db, access.circle(db, access.viewer(db, user))).reversed()
+}
+
+fn oldest_first(db: State, family: Circle) -> List<Listed> {
+  family.questions.map((id, question) => Listed {
     id,
     asking: asking_of(question.topic),
     status: family.status(id, question),
     witnesses: family.witnesses(question).map(witness_id => account.name_of(db, witness_id)),
     told_by: book.entries(db, family, id).map(entry => copy entry.teller),
   })
-
-  oldest_first.reversed()
 }
 
 // A relative who has lived in the question's place at some time, and whether that makes them a

@@ -1,11 +1,29 @@
-// Proofs that what's shown to the whole family doesn't depend on anyone's private answers. Nothing
-// calls these. Each makes a reply, replaces or removes any one answer, and makes the reply again.
+// Proofs that a reply depends only on what its caller may see. Nothing calls these. Each sends one
+// query to two stores that may differ in everything else, and compares the replies or refusals.
 import server/backend { Now, User }
-import server/private_rows { Private }
+import ./access { Viewer }
 import ./book
+import ./family
+import ./lifelines
+import ./lives
 import ./overview
+import ./place_names
 import ./questions
-import ./state { Answer, AnswerKey, State }
+import ./state { State }
+
+// The two stores agree on people's names, on the user's own rows, on the name of a family that
+// they're waiting for, and on what's shared in one that they're in. Any other family may differ,
+// and so may every private answer.
+spec fn share_the_same(a: State, b: State, user_id: Str) -> Bool {
+  identical(a.names, b.names) and every family_id: Text {
+    identical(a.relatives.row((family_id, user_id)), b.relatives.row((family_id, user_id)))
+      and match a.standing(family_id, user_id) {
+        :left => true
+        :waiting => a.families.row(family_id)?.name == b.families.row(family_id)?.name
+        :member | :organizer => access.agree_on(a, b, family_id)
+      }
+  }
+}
 
 type Outcome<T, E> = replied(T) | refused(E)
 
@@ -13,55 +31,142 @@ fn outcome<T, E>(query: fn() -> T fails E) -> Outcome<T, E> {
   :replied(query() catch refusal { return :refused(refusal) })
 }
 
-pub data Swap { key: AnswerKey, answer: Private<Answer>? }
+proof fn same_view(a: State, b: State, user: User) {
+  require share_the_same(a, b, user.id)
 
-fn apply(edit db: State, swap: Swap) {
-  if swap.answer is some(answer) {
-    db.answers.put(swap.key, answer)
-  } else {
-    db.answers.remove(swap.key)
+  claim if access.membership(a, user) returns x and access.membership(b, user) returns y {
+    identical(x, y)
+  }
+
+  claim if access.viewer(a, user) returns viewer { access.agree_on(a, b, viewer.family_id) }
+  claim if access.viewer(a, user) returns viewer
+      and access.circle(a, viewer) returns x
+      and access.circle(b, viewer) returns y {
+    identical(x, y)
+  }
+
+  claim if access.viewer(a, user) returns viewer {
+    identical(access.relatives(a, viewer), access.relatives(b, viewer))
+  }
+
+  claim if access.viewer(a, user) returns viewer {
+    identical(access.newcomers(a, viewer), access.newcomers(b, viewer))
+  }
+
+  access.same_membership(a, b, user)
+  if access.viewer(a, user) returns viewer {
+    access.same_people(a, b, viewer)
+    access.same_circle(a, b, viewer)
   }
 }
 
-pub fn book_keeps_secret(edit db: State, user: User, swap: Swap) -> ProofOnly<Bool> fails nothing {
+// ## What the whole family sees
+
+pub fn book_keeps_secret(a: State, b: State, user: User) -> ProofOnly<Bool> fails nothing {
+  proved require share_the_same(a, b, user.id)
   claim result
 
-  before = outcome(() => book.chapters(user, db))
-  apply(edit db, swap)
-  after = outcome(() => book.chapters(user, db))
-  proof_only(identical(before, after))
+  from_a = outcome(() => book.chapters(user, a))
+  from_b = outcome(() => book.chapters(user, b))
+  proof same_view(a, b, user)
+  proof_only(identical(from_a, from_b))
 }
 
-pub fn list_keeps_secret(edit db: State, user: User, swap: Swap) -> ProofOnly<Bool> fails nothing {
+pub fn question_list_keeps_secret(a: State, b: State, user: User) -> ProofOnly<Bool> fails nothing {
+  proved require share_the_same(a, b, user.id)
   claim result
 
-  before = outcome(() => questions.list(user, db))
-  apply(edit db, swap)
-  after = outcome(() => questions.list(user, db))
-  proof_only(identical(before, after))
+  from_a = outcome(() => questions.list(user, a))
+  from_b = outcome(() => questions.list(user, b))
+  proof same_view(a, b, user)
+  proof_only(identical(from_a, from_b))
 }
 
-pub fn question_keeps_secret(
-  edit db: State,
-  user: User,
-  now: Now,
-  id: Text,
-  swap: Swap,
-) -> ProofOnly<Bool> fails nothing {
-  claim result
-
-  before = outcome(() => questions.one(user, now, db, id))
-  apply(edit db, swap)
-  after = outcome(() => questions.one(user, now, db, id))
-  proof_only(identical(before, after))
-}
-
-pub fn overview_keeps_secret(edit db: State, user: User, now: Now, swap: Swap) -> ProofOnly<Bool>
+pub fn question_keeps_secret(a: State, b: State, user: User, now: Now, id: Text) -> ProofOnly<Bool>
     fails nothing {
+  proved require share_the_same(a, b, user.id)
   claim result
 
-  before = outcome(() => overview.today(user, now, db))
-  apply(edit db, swap)
-  after = outcome(() => overview.today(user, now, db))
-  proof_only(identical(before, after))
+  from_a = outcome(() => questions.one(user, now, a, id))
+  from_b = outcome(() => questions.one(user, now, b, id))
+  proof same_view(a, b, user)
+  proof_only(identical(from_a, from_b))
+}
+
+proof fn same_overview(a: State, b: State, viewer: Viewer, now: Moment) {
+  require access.agree_on(a, b, viewer.family_id) and identical(a.names, b.names)
+
+  claim if overview.of_family(a, viewer, now) returns x
+      and overview.of_family(b, viewer, now) returns y {
+    identical(x, y)
+  }
+
+  access.same_people(a, b, viewer)
+  access.same_circle(a, b, viewer)
+}
+
+pub fn overview_keeps_secret(a: State, b: State, user: User, now: Now) -> ProofOnly<Bool>
+    fails nothing {
+  proved require share_the_same(a, b, user.id)
+  claim result
+
+  from_a = outcome(() => overview.today(user, now, a))
+  from_b = outcome(() => overview.today(user, now, b))
+  proof access.same_membership(a, b, user)
+  if outcome(() => access.viewer(a, user)) is :replied(viewer) {
+    proof same_overview(a, b, viewer, now)
+  }
+
+  proof_only(identical(from_a, from_b))
+}
+
+pub fn roster_keeps_secret(a: State, b: State, user: User) -> ProofOnly<Bool> fails nothing {
+  proved require share_the_same(a, b, user.id)
+  claim result
+
+  from_a = outcome(() => family.roster(user, a))
+  from_b = outcome(() => family.roster(user, b))
+  proof same_view(a, b, user)
+  proof_only(identical(from_a, from_b))
+}
+
+pub fn own_life_keeps_secret(a: State, b: State, user: User) -> ProofOnly<Bool> fails nothing {
+  proved require share_the_same(a, b, user.id)
+  claim result
+
+  from_a = outcome(() => lives.mine(user, a))
+  from_b = outcome(() => lives.mine(user, b))
+  proof same_view(a, b, user)
+  proof_only(identical(from_a, from_b))
+}
+
+pub fn lifelines_keeps_secret(a: State, b: State, user: User, now: Now) -> ProofOnly<Bool>
+    fails nothing {
+  proved require share_the_same(a, b, user.id)
+  claim result
+
+  from_a = outcome(() => lifelines.everyone(user, now, a))
+  from_b = outcome(() => lifelines.everyone(user, now, b))
+  proof same_view(a, b, user)
+  proof_only(identical(from_a, from_b))
+}
+
+pub fn known_places_keeps_secret(a: State, b: State, user: User) -> ProofOnly<Bool> fails nothing {
+  proved require share_the_same(a, b, user.id)
+  claim result
+
+  from_a = outcome(() => place_names.known(user, a))
+  from_b = outcome(() => place_names.known(user, b))
+  proof same_view(a, b, user)
+  proof_only(identical(from_a, from_b))
+}
+
+pub fn gazetteer_keeps_secret(a: State, b: State, user: User) -> ProofOnly<Bool> fails nothing {
+  proved require share_the_same(a, b, user.id)
+  claim result
+
+  from_a = outcome(() => place_names.gazetteer(user, a))
+  from_b = outcome(() => place_names.gazetteer(user, b))
+  proof same_view(a, b, user)
+  proof_only(identical(from_a, from_b))
 }
