@@ -194,8 +194,20 @@ pub fn Viewer.answer_key(self, id: AnswerId) -> AnswerKey {
 }
 
 pub fn own_answer_ids(db: State, viewer: Viewer) -> List<AnswerId> {
-  keys = db.answers.all_with_key(it => it.party, viewer.own_key()).keys()
+  keys = own_answer_keys(db, viewer)
   keys.map(key => AnswerId { question_id: key.1, teller_id: key.2, interviewer_id: key.3 })
+}
+
+fn own_answer_keys(db: State, viewer: Viewer) -> List<AnswerKey> {
+  claim result.strictly_sorted((a, b) => a < b)
+  claim every key: AnswerKey {
+    result.has(key)
+      == (key.0 == viewer.family_id
+        and (key.2 == viewer.id or key.3 == viewer.id)
+        and db.answers.row(key) is not none)
+  }
+
+  db.answers.all_with_key(it => it.party, viewer.own_key()).keys()
 }
 
 // This is a query's only way to look inside a saved answer, as main.stet claims. Anyone but its two

@@ -27,8 +27,8 @@ pub data Shown {
 }
 
 fn wording_of(db: State, viewer: Viewer, id: AnswerId, answer: Answer) -> Wording {
-  asking = questions.asking_of(access.question(db, viewer, id.question_id).topic)
-  Wording { id, asking, words: answer.words }
+  question = db.questions.get(viewer.key(id.question_id)) else panic("a question is never removed")
+  Wording { id, asking: questions.asking_of(question.topic), words: answer.words }
 }
 
 fn stage_of(db: State, viewer: Viewer, id: AnswerId, answer: Answer) -> Stage {
@@ -63,8 +63,9 @@ pub fn shown(db: State, viewer: Viewer, id: AnswerId) -> Shown? {
   }
 }
 
-fn own_answers(db: State, viewer: Viewer) -> List<Shown> {
-  access.own_answer_ids(db, viewer).filter_map(id => shown(db, viewer, id))
+pub fn own_answers(db: State, viewer: Viewer) -> List<Shown> {
+  access.own_answer_ids(db, viewer)
+    .map(id => shown(db, viewer, id) else panic("it's the viewer's own"))
 }
 
 pub fn count_waiting_for(db: State, viewer: Viewer) -> Int {

@@ -250,3 +250,20 @@ pub proof fn same_membership(a: State, b: State, user: User) {
 
   claim if membership(a, user) returns x and membership(b, user) returns y { identical(x, y) }
 }
+
+// Whether the answers that this person told or wrote down, in this family, are the same in both.
+pub spec fn agree_on_answers(a: State, b: State, family_id: Str, person_id: Str) -> Bool {
+  every key: AnswerKey {
+    if key.0 == family_id and (key.2 == person_id or key.3 == person_id) {
+      identical(a.answers.row(key), b.answers.row(key))
+    }
+  }
+}
+
+pub proof fn same_answer_ids(a: State, b: State, viewer: Viewer) {
+  require agree_on_answers(a, b, viewer.family_id, viewer.id)
+
+  claim identical(own_answer_ids(a, viewer), own_answer_ids(b, viewer))
+
+  same_members_sorted(own_answer_keys(a, viewer), own_answer_keys(b, viewer), (x, y) => x < y)
+}

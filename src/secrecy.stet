@@ -1,7 +1,8 @@
 // Proofs that a reply depends only on what its caller may see. Nothing calls these. Each sends one
 // query to two stores that may differ in everything else, and compares the replies or refusals.
 import server/backend { Now, User }
-import ./access { Viewer }
+import ./access { AnswerId, Viewer }
+import ./answers
 import ./book
 import ./family
 import ./lifelines
@@ -9,7 +10,8 @@ import ./lives
 import ./overview
 import ./place_names
 import ./questions
-import ./state { State }
+import ./state { Relative, State }
+import ./visits
 
 // The two stores agree on people's names, on the user's own rows, on the name of a family that
 // they're waiting for, and on what's shared in one that they're in. Any other family may differ,
@@ -168,5 +170,121 @@ pub fn gazetteer_keeps_secret(a: State, b: State, user: User) -> ProofOnly<Bool>
   from_a = outcome(() => place_names.gazetteer(user, a))
   from_b = outcome(() => place_names.gazetteer(user, b))
   proof same_view(a, b, user)
+  proof_only(identical(from_a, from_b))
+}
+
+// ## What shows the user's own answers
+
+// The stores also agree on the answers that the user told or wrote down, in the family that they're
+// in. Anyone else's may still be there in one, and different or missing in the other.
+spec fn look_the_same(a: State, b: State, user_id: Str) -> Bool {
+  share_the_same(a, b, user_id) and every family_id: Text {
+    if a.standing(family_id, user_id).is_in() { access.agree_on_answers(a, b, family_id, user_id) }
+  }
+}
+
+spec fn agree_for(a: State, b: State, viewer: Viewer) -> Bool {
+  identical(a.names, b.names)
+    and access.agree_on(a, b, viewer.family_id)
+    and access.agree_on_answers(a, b, viewer.family_id, viewer.id)
+}
+
+proof fn same_answer(a: State, b: State, viewer: Viewer, id: AnswerId) {
+  require agree_for(a, b, viewer)
+
+  claim if answers.shown(a, viewer, id) returns x and answers.shown(b, viewer, id) returns y {
+    identical(x, y)
+  }
+}
+
+proof fn same_own_answers(a: State, b: State, viewer: Viewer) {
+  require agree_for(a, b, viewer)
+
+  claim if answers.own_answers(a, viewer) returns x and answers.own_answers(b, viewer) returns y {
+    identical(x, y)
+  }
+
+  access.same_answer_ids(a, b, viewer)
+  prove every id: AnswerId {
+    if answers.shown(a, viewer, id) returns x and answers.shown(b, viewer, id) returns y {
+      identical(x, y)
+    }
+  } by {
+    same_answer(a, b, viewer, id)
+  }
+}
+
+proof fn same_sheet(
+  a: State,
+  b: State,
+  viewer: Viewer,
+  now: Moment,
+  teller_id: Str,
+  teller: Relative,
+) {
+  require agree_for(a, b, viewer)
+
+  claim if visits.sheet_for(a, viewer, now, teller_id, teller) returns x
+      and visits.sheet_for(b, viewer, now, teller_id, teller) returns y {
+    identical(x, y)
+  }
+
+  access.same_circle(a, b, viewer)
+  prove every id: AnswerId {
+    if answers.shown(a, viewer, id) returns x and answers.shown(b, viewer, id) returns y {
+      identical(x, y)
+    }
+  } by {
+    same_answer(a, b, viewer, id)
+  }
+}
+
+pub fn own_answers_keeps_secret(a: State, b: State, user: User) -> ProofOnly<Bool> fails nothing {
+  proved require look_the_same(a, b, user.id)
+  claim result
+
+  from_a = outcome(() => answers.mine(user, a))
+  from_b = outcome(() => answers.mine(user, b))
+  proof access.same_membership(a, b, user)
+  if outcome(() => access.viewer(a, user)) is :replied(viewer) {
+    proof same_own_answers(a, b, viewer)
+  }
+
+  proof_only(identical(from_a, from_b))
+}
+
+pub fn frame_keeps_secret(a: State, b: State, user: User) -> ProofOnly<Bool> fails nothing {
+  proved require look_the_same(a, b, user.id)
+  claim result
+
+  from_a = outcome(() => family.me(user, a))
+  from_b = outcome(() => family.me(user, b))
+  proof access.same_membership(a, b, user)
+  if outcome(() => access.viewer(a, user)) is :replied(viewer) {
+    proof same_own_answers(a, b, viewer)
+  }
+
+  proof_only(identical(from_a, from_b))
+}
+
+pub fn sheet_keeps_secret(
+  a: State,
+  b: State,
+  user: User,
+  now: Now,
+  teller_id: Text,
+) -> ProofOnly<Bool> fails nothing {
+  proved require look_the_same(a, b, user.id)
+  claim result
+
+  from_a = outcome(() => visits.sheet(user, now, a, teller_id))
+  from_b = outcome(() => visits.sheet(user, now, b, teller_id))
+  proof access.same_membership(a, b, user)
+  if outcome(() => access.viewer(a, user)) is :replied(viewer) {
+    if a.relatives.get(viewer.key(teller_id)) is some(teller) {
+      proof same_sheet(a, b, viewer, now, teller_id, teller)
+    }
+  }
+
   proof_only(identical(from_a, from_b))
 }

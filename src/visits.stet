@@ -5,6 +5,7 @@ import server/backend { Now, User }
 import ./access { AnswerId, Viewer }
 import ./account
 import ./answers { Shown }
+import ./circle { Circle }
 import ./questions { Asking }
 import ./state { Relative, State, Visit }
 import ./today
@@ -73,9 +74,32 @@ pub data Sheet {
 
 export query sheet(user: User, now: Now, db: State, teller_id: Text) -> Sheet {
   viewer = access.viewer(db, user)
-  teller = access.relative(db, viewer, teller_id)
-  family = access.circle(db, viewer)
+  sheet_for(db, viewer, now, teller_id, access.relative(db, viewer, teller_id))
+}
 
+pub fn sheet_for(
+  db: State,
+  viewer: Viewer,
+  now: Moment,
+  teller_id: Str,
+  teller: Relative,
+) -> Sheet {
+  family = access.circle(db, viewer)
+  prompts = blank_prompts(family, teller_id, teller).map(prompt => {
+    id = AnswerId { question_id: prompt.question_id, teller_id, interviewer_id: viewer.id }
+    Prompt { ..prompt, answer: answers.shown(db, viewer, id) }
+  })
+
+  Sheet {
+    teller: teller_of(db, teller_id, teller),
+    is_own: teller_id == viewer.id,
+    visit: family.visits.get(teller_id).map(visit => planned(db, viewer, now, teller_id, visit)),
+    refusal: access.visit_refusal(db, viewer, teller_id),
+    prompts: prompts.sorted_by(prompt => (prompt.is_answered, prompt.age)),
+  }
+}
+
+fn blank_prompts(family: Circle, teller_id: Str, teller: Relative) -> List<Prompt> {
   var prompts = List<Prompt>()
   for question_id, question in family.questions {
     age = family.age_as_witness(teller, question) else continue
@@ -87,21 +111,11 @@ export query sheet(user: User, now: Now, db: State, teller_id: Text) -> Sheet {
       age,
       is_answered: status == :answered,
       is_forgotten: family.has_forgotten(teller_id, question_id),
-      answer: answers.shown(db, viewer, AnswerId {
-        question_id,
-        teller_id,
-        interviewer_id: viewer.id,
-      }),
+      answer: none,
     })
   }
 
-  Sheet {
-    teller: teller_of(db, teller_id, teller),
-    is_own: teller_id == viewer.id,
-    visit: family.visits.get(teller_id).map(visit => planned(db, viewer, now, teller_id, visit)),
-    refusal: access.visit_refusal(db, viewer, teller_id),
-    prompts: prompts.sorted_by(prompt => (prompt.is_answered, prompt.age)),
-  }
+  prompts
 }
 
 export mutation plan(user: User, now: Now, edit db: State, teller_id: Text, date: time.Date?) {
