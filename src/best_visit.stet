@@ -13,7 +13,7 @@ spec fn covers(db: State, family_id: Str, teller_id: Str, question_id: Str) -> B
   question = db.questions.row((family_id, question_id)) else return false
   teller = db.relatives.row((family_id, teller_id)) else return false
   not question.is_set_aside
-    and not access.has_story(db, family_id, question_id)
+    and not db.has_story(family_id, question_id)
     and db.is_witness(family_id, teller_id, question_id)
     and teller.standing.is_in()
     and teller.takes_visits

@@ -29,7 +29,7 @@ pub spec fn is_circle_of(db: State, ours: Str, family: Circle) -> Bool {
     and family.questions.keys() == question_ids(db, ours)
     and (every id: Text { family.questions.get(id) == db.questions.row((ours, id)) })
     and (every id: Text { family.visits.get(id) == db.visits.row((ours, id)) })
-    and (every id: Text { family.stories.has(id) == has_story(db, ours, id) })
+    and (every id: Text { family.stories.has(id) == db.has_story(ours, id) })
     and (every id, all_told in family.stories {
       every told in all_told {
         db.stories.row((ours, id, told.teller_id, told.interviewer_id)) == told.story
@@ -46,12 +46,6 @@ pub spec fn is_circle_of(db: State, ours: Str, family: Circle) -> Bool {
 
 pub spec fn question_ids(db: State, family_id: Str) -> [Text] {
   db.questions.entries().filter(row => row.0.0 == family_id).map(row => row.0.1)
-}
-
-pub spec fn has_story(db: State, family_id: Str, question_id: Str) -> Bool {
-  any key: AnswerKey {
-    key.0 == family_id and key.1 == question_id and db.stories.row(key) is not none
-  }
 }
 
 // ## Walks

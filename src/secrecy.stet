@@ -1,16 +1,19 @@
 // Proofs that a reply depends only on what its caller may see. Nothing calls these. Each sends one
 // query to two stores that may differ in everything else, and compares the replies or refusals.
+part secrecy_of_writes
+
+import calls { Edit, Seen }
 import server/backend { Now, User }
 import ./access { AnswerId, Viewer }
-import ./answers
+import ./answers { Wording }
 import ./book
 import ./family
 import ./lifelines
 import ./lives
 import ./overview
 import ./place_names
-import ./questions
-import ./state { Relative, State }
+import ./questions { Asking }
+import ./state { Relative, Request, State, Words }
 import ./visits
 
 // The two stores agree on people's names, on the user's own rows, on the name of a family that

@@ -276,5 +276,13 @@ pub fn State.is_witness(self, family_id: Str, person_id: Str, question_id: Str) 
 }
 
 pub fn State.is_answered(self, question_key: (Text, Text)) -> Bool {
+  claim result == @has_story(question_key.0, question_key.1)
+
   @stories.count_under(question_key) > 0
+}
+
+pub spec fn State.has_story(self, family_id: Str, question_id: Str) -> Bool {
+  any key: AnswerKey {
+    key.0 == family_id and key.1 == question_id and @stories.row(key) is not none
+  }
 }
