@@ -4,7 +4,7 @@ import ./access
 import ./account
 import ./circle { Circle }
 import ./questions { Asking }
-import ./state { State }
+import ./state { AnswerKey, State, Story }
 
 pub data Entry { teller: Text, interviewer: Text, words: Text, approved_at: Moment }
 
@@ -12,6 +12,8 @@ pub data Chapter { key question_id: Text, asking: Asking, entries: List<Entry> }
 
 // A question's answers, in the order that they were approved.
 pub fn entries(db: State, family: Circle, question_id: Str) -> List<Entry> {
+  claim come_from(db, family, question_id, result)
+
   told = family.stories.get(question_id) else return []
   unsorted = told.map(it => Entry {
     teller: account.name_of(db, it.teller_id),
@@ -24,11 +26,17 @@ pub fn entries(db: State, family: Circle, question_id: Str) -> List<Entry> {
 }
 
 export query chapters(user: User, db: State) -> List<Chapter> {
+  claim if succeeds {
+    has_only_stories(db, access.viewer(db, user).family_id, result)
+  }
+
   chapters_of(db, access.circle(db, access.viewer(db, user)))
 }
 
 // The answered questions, in the order that things happened.
 fn chapters_of(db: State, family: Circle) -> List<Chapter> {
+  claim every chapter in result { come_from(db, family, chapter.question_id, chapter.entries) }
+
   everything = family.questions.map((question_id, question) => Chapter {
     question_id,
     asking: questions.asking_of(question.topic),
@@ -37,4 +45,29 @@ fn chapters_of(db: State, family: Circle) -> List<Chapter> {
 
   answered = everything.filter(chapter => not chapter.entries.is_empty())
   answered.sorted_by(chapter => (chapter.asking.first_year, chapter.asking.last_year else 0))
+}
+
+// Each entry is what its teller approved for that chapter's question, under their name.
+spec fn has_only_stories(db: State, family_id: Str, book: [Chapter]) -> Bool {
+  every chapter in book {
+    every entry in chapter.entries {
+      any key: AnswerKey {
+        key.0 == family_id
+          and key.1 == chapter.question_id
+          and db.stories.row(key) is some(story)
+          and quotes(db, entry, key.2, story)
+      }
+    }
+  }
+}
+
+spec fn come_from(db: State, family: Circle, question_id: Str, listed: [Entry]) -> Bool {
+  every entry in listed {
+    family.stories.get(question_id) is some(all_told)
+      and any told in all_told { quotes(db, entry, told.teller_id, told.story) }
+  }
+}
+
+spec fn quotes(db: State, entry: Entry, teller_id: Str, story: Story) -> Bool {
+  entry.words == story.words and entry.teller == (db.names.row(teller_id) else "")
 }
