@@ -11,7 +11,7 @@ pub fn founder(name: Str, family_name: Str = "The Lewins") -> TestClient {
 }
 
 // Returns someone new, who is waiting for `organizer` to let them in.
-fn asking(organizer: TestClient, name: Str) -> TestClient {
+pub fn asking(organizer: TestClient, name: Str) -> TestClient {
   newcomer = joined(name)
   newcomer.send(Server.family.ask_to_join(organizer.send(Server.family.roster()).family_id))
   newcomer

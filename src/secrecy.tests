@@ -1,0 +1,154 @@
+// Each of these plays a scene twice, changing only a secret, and fails if any route then sends an
+// outsider something different. Copy one for each thing that the app hides.
+import server/scenarios { TestClient, anonymous, checkpoint }
+import server/two_worlds
+import ./account { joined, mailed_code, signed_in }
+import ./answers { approve_first, first_answer, seen_answer }
+import ./family { founder, id_of, let_in, seat_of }
+import ./lewins { asked }
+import ./lives { Stay, lived, was_born }
+import ./main { play }
+import ./people { invited }
+import ./reset
+import ./visits { plan_visit, seen_plan }
+
+test "only staff can tell what a member's email address is" with scenarios {
+  set_time_limit(5m)
+  two_worlds.run(play, worlds => {
+    (admin, (bo, _)) = (signed_in("admin"), invited("bo"))
+    _ = worlds.secretly_either(
+      owner: admin,
+      outsiders: [copy bo, anonymous()],
+      () => admin.post_call(Server.people.invite("Ann", "ann@example.com", :member)),
+      () => admin.post_call(Server.people.invite("Ann", "amy@example.com", :member)),
+    )
+
+    bo.send(Server.family.start("The Parks"))
+    was_born(bo, 1940)
+    try_own_writes(bo)
+  })
+}
+
+// Who in the family is trying to find out.
+type Outsider = organizer | relative | witness
+
+// Maya is visiting Rosa, about a question that the outsider has asked.
+data Small { outsider: TestClient, maya: TestClient, rosa: TestClient, question_id: Text }
+
+fn small_family(who: Outsider) -> Small {
+  sam = founder("Sam")
+  (maya, rosa, outsider) = (let_in(sam, "Maya"), let_in(sam, "Rosa"), let_in(sam, "Leo"))
+  if who == :organizer {
+    sam.send(Server.family.set_standing(seat_of(outsider), :organizer))
+  }
+
+  maya.send(Server.lives.set_volunteering(true))
+  for person in [copy rosa, copy outsider] { was_born(person, 1936) }
+  lived(rosa, "Leeds", 1936)
+  lived(outsider, if who == :witness { "Leeds" } else { "Hull" }, 1936)
+  plan_visit(maya, rosa)
+  question_id = asked(outsider, "Who was the lodger?", "Leeds", 1950, 1953)
+  Small { outsider, maya, rosa, question_id }
+}
+
+// The writes for which two_worlds can't make up arguments.
+fn try_own_writes(outsider: TestClient) {
+  reword_question(outsider, asked(outsider, "Who had the shop?", "Leeds", 1950, 1953))
+  was_born(outsider, 1935)
+  lived(outsider, "York", 1990)
+  homes = copy outsider.send(Server.lives.mine()).homes
+  home = homes.last() else panic("one was just added")
+  stay = outsider.send(Server.lives.change_home(home.id, Edit.of(home.stay, Stay {
+    ..home.stay,
+    place: "Bath",
+  })))
+
+  outsider.send(Server.lives.remove_home(Seen.of(lives.OwnHome { id: home.id, stay })))
+}
+
+fn reword_question(author: TestClient, id: Str) {
+  asking = author.send(Server.questions.one(id)).asking
+  _ = author.send(Server.questions.change(id, Edit.of(asking, Asking { ..asking, text: "Who?" })))
+}
+
+fn reset_a_password() {
+  (_, since) = (joined("ida"), checkpoint())
+  anonymous().send(Server.reset.send_link("ida@example.com"))
+  anonymous().send(Server.reset.set_password(mailed_code("ida", since), "another-password"))
+}
+
+// The outsider guesses the answer exactly, and tries all that could trip over it.
+fn try_guess(family: Small, id: AnswerId, words: Words) {
+  outsider = family.outsider
+  asking = outsider.send(Server.questions.one(id.question_id)).asking
+  guess = Seen.of(Wording { id, asking, words })
+  _ = outsider.post_call(Server.answers.approve(guess))
+  _ = outsider.post_call(Server.answers.request_change(guess, "Who?"))
+  _ = outsider.post_call(Server.answers.make_private(id))
+  _ = outsider.post_call(Server.answers.revise(id, Edit.of(words, "A spy.")))
+  _ = outsider.post_call(Server.answers.discard(guess))
+  reword_question(outsider, id.question_id)
+}
+
+// The outsider gives or takes an answer of their own to the same question. If it stayed, it would
+// hide a leak that only says whether there's any.
+fn try_own_answer(family: Small, who: Outsider) {
+  Small { outsider, maya, rosa, question_id } = family
+  (interviewer, teller) = if who == :witness {
+    (copy maya, copy outsider)
+  } else {
+    (copy outsider, copy rosa)
+  }
+
+  rosa.send(Server.visits.end(seen_plan(rosa)))
+  interviewer.send(Server.lives.set_volunteering(true))
+  plan_visit(interviewer, teller)
+  interviewer.send(Server.answers.write(id_of(teller), question_id, "A teacher."))
+  outsider.send(Server.answers.discard(seen_answer(outsider)))
+}
+
+test "nobody else can tell that an unapproved answer exists" with scenarios {
+  set_time_limit(5m)
+  who = each(Outsider.organizer, :relative, :witness)
+  two_worlds.run(play, worlds => {
+    family = small_family(who)
+    Small { outsider, maya, rosa, question_id } = family
+    id = AnswerId { question_id, teller_id: id_of(rosa), interviewer_id: id_of(maya) }
+    _ = worlds.secretly(
+      owner: rosa,
+      outsiders: if who == :organizer {
+        [copy outsider, signed_in("admin"), anonymous()]
+      } else {
+        [copy outsider, anonymous()]
+      },
+      () => maya.post_call(Server.answers.write(id.teller_id, question_id, "A deserter.")),
+    )
+
+    try_guess(family, id, "A deserter.")
+    try_own_answer(family, who)
+    try_own_writes(outsider)
+    reset_a_password()
+  })
+}
+
+test "nobody else can tell what an approved answer was changed to" with scenarios {
+  set_time_limit(5m)
+  who = each(Outsider.organizer, :relative, :witness)
+  two_worlds.run(play, worlds => {
+    family = small_family(who)
+    Small { outsider, maya, rosa, question_id } = family
+    maya.send(Server.answers.write(id_of(rosa), question_id, "A teacher."))
+    approve_first(rosa)
+    id = first_answer(rosa).wording.id
+    _ = worlds.secretly_either(
+      owner: rosa,
+      outsiders: [copy outsider, anonymous()],
+      () => maya.post_call(Server.answers.revise(id, Edit.of("A teacher.", "A deserter."))),
+      () => maya.post_call(Server.answers.revise(id, Edit.of("A teacher.", "A spy."))),
+    )
+
+    try_guess(family, id, "A deserter.")
+    try_own_writes(outsider)
+    reset_a_password()
+  })
+}
