@@ -1,0 +1,182 @@
+// One answer's life, against a plain model and in races. The proofs say what can't be saved, and
+// these also check that all else is.
+import calls { Edit, Seen }
+import tasks
+import server/scenarios { Reply, TestClient }
+import ./answers { Stage, Wording }
+import ./family { founder, id_of, let_in }
+import ./lewins { asked }
+import ./lives { lived, was_born }
+import ./main { play }
+import ./questions { Asking }
+import ./state { Words }
+import ./visits { plan_visit }
+import ./book
+
+// Maya is visiting Rosa, and has written down `seen`. Sam is the organizer.
+data Interview { sam: TestClient, maya: TestClient, rosa: TestClient, seen: Wording }
+
+fn interview() -> Interview {
+  sam = founder("Sam")
+  (maya, rosa) = (let_in(sam, "Maya"), let_in(sam, "Rosa"))
+  maya.send(Server.lives.set_volunteering(true))
+  was_born(rosa, 1936)
+  lived(rosa, "Leeds", 1936)
+  plan_visit(maya, rosa)
+  question_id = asked(sam, "Who was the lodger?", "Leeds", 1950, 1953)
+  maya.send(Server.answers.write(id_of(rosa), question_id, "A teacher."))
+  Interview { seen: answers.first_answer(rosa).wording, sam, maya, rosa }
+}
+
+fn quoted(reader: TestClient) -> List<Text> {
+  reader.send(Server.book.chapters()).flat_map(chapter => {
+    chapter.entries.map(entry => "{chapter.asking.text} {entry.words}")
+  })
+}
+
+type Actor = teller | interviewer | organizer
+
+table Version | words: Words {
+  teacher     | "A teacher."
+  spy         | "A spy."
+}
+
+// Those that decide say which words were on their screen.
+type Act =
+  | write(Version)
+  | reword(Version)
+  | approve(Version)
+  | request_change(Version)
+  | make_private
+  | discard(Version)
+
+type Steps = List<(Actor, Act)> where it.size <= 12
+
+data Model { version: Version, stage: Stage = :awaiting_approval, was_approved: Bool = false }
+
+// Returns whether NOTES.md allows the step.
+fn follow(edit saved: Model?, actor: Actor, act: Act) -> Bool {
+  edit answer = saved else {
+    :write(version) = act else return false
+    if actor == :interviewer { saved = Model { version } }
+    return actor == :interviewer
+  }
+
+  match (actor, act) {
+    (:teller | :interviewer, :reword(version)) => if version != answer.version {
+      answer = Model { version, was_approved: answer.was_approved }
+    }
+    (:teller, :approve(seen)) if seen == answer.version => answer = Model {
+      version: seen,
+      stage: :approved,
+      was_approved: true,
+    }
+    (:teller, :request_change(seen)) if seen == answer.version =>
+      answer.stage = :change_requested("Who?")
+    (:teller, :make_private) => answer.stage = :kept_private
+    (:teller, :discard(seen)) if seen == answer.version => saved = none
+    (:interviewer, :discard(seen)) if seen == answer.version and not answer.was_approved =>
+      saved = none
+    else => return false
+  }
+
+  true
+}
+
+fn Interview.showing(self, version: Version) -> Seen<Wording> {
+  Seen.of(Wording { ..@seen, words: version.words })
+}
+
+// Returns the reply's status.
+fn Interview.send(self, actor: Actor, act: Act, saved: Version) -> Int {
+  caller = match actor {
+    :teller => @rosa
+    :interviewer => @maya
+    :organizer => @sam
+  }
+
+  id = @seen.id
+  reply = match act {
+    :write(it) => caller.post_call(Server.answers.write(id.teller_id, id.question_id, it.words))
+    :reword(it) => caller.post_call(Server.answers.revise(id, Edit.of(saved.words, it.words)))
+    :approve(it) => caller.post_call(Server.answers.approve(@showing(it)))
+    :request_change(it) => caller.post_call(Server.answers.request_change(@showing(it), "Who?"))
+    :make_private => caller.post_call(Server.answers.make_private(id))
+    :discard(it) => caller.post_call(Server.answers.discard(@showing(it)))
+  }
+
+  reply.status()
+}
+
+test "an answer and the book agree with a plain model" (steps: Steps) with scenarios {
+  set_time_limit(2m)
+  play(() => {
+    family = interview()
+    var model: Model? = Model { version: :teacher }
+    for (actor, act) in steps {
+      status = family.send(actor, act, model?.version else :teacher)
+      expect status / 100 == if follow(edit model, actor, act) { 2 } else { 4 }
+
+      for party in [copy family.rosa, copy family.maya] {
+        own = party.send(Server.answers.mine())
+        expect own.first().map(it => (copy it.wording.words, copy it.stage))
+          == model.map(it => (copy it.version.words, copy it.stage))
+      }
+
+      expect quoted(family.sam)
+        == if model is some(it) and it.stage == :approved {
+          ["Who was the lodger? {it.version.words}"]
+        } else {
+          []
+        }
+    }
+  })
+}
+
+// Sends the approval and a rival call at once, with the approval `head_start` ahead or behind.
+// Returns whether each was accepted.
+fn race(family: Interview, head_start: Duration, rival: fn() -> Reply) -> (Bool, Bool) {
+  (approval, other) = tasks.all(
+    () => {
+      _ = tasks.sleep(5ms - head_start)
+      family.rosa.post_call(Server.answers.approve(Seen.of(family.seen)))
+    },
+    () => {
+      _ = tasks.sleep(5ms)
+      rival()
+    },
+  )
+
+  expect approval.status() < 500 and other.status() < 500
+  is_approved = approval.status() < 300
+  expect head_start == 0ms or is_approved == (head_start > 0ms)
+  (is_approved, other.status() < 300)
+}
+
+test "of an approval and a change to its question, or a delete, just one is saved" with scenarios {
+  (head_start, is_delete) = (each(-1ms, 0ms, 1ms), each(false, true))
+  play(() => {
+    family = interview()
+    Interview { sam, maya, seen, .. } = family
+    change = Edit.of(seen.asking, Asking { ..seen.asking, text: "Who was the thief?" })
+    (is_approved, rival_won) = race(family, head_start, () => if is_delete {
+      maya.post_call(Server.answers.discard(Seen.of(seen)))
+    } else {
+      sam.post_call(Server.questions.change(seen.id.question_id, change))
+    })
+
+    expect is_approved != rival_won
+    expect quoted(sam) == if is_approved { ["Who was the lodger? A teacher."] } else { [] }
+  })
+}
+
+test "an edit keeps an answer out of the book, whether or not it beats the approval"
+    with scenarios {
+  head_start = each(-1ms, 0ms, 1ms)
+  play(() => {
+    family = interview()
+    editing = Server.answers.revise(family.seen.id, Edit.of("A teacher.", "A spy."))
+    expect race(family, head_start, () => family.maya.post_call(editing)).1
+    expect quoted(family.sam).is_empty()
+  })
+}
