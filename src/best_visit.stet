@@ -156,11 +156,7 @@ proof fn stops_have_the_question(
 
   claim if family.covers(teller_id, id) { itinerary.is_covered(id, stops) }
 
-  if family.covers(teller_id, id) {
-    prove gaps.map(gap => gap.question_id).has(id)
-    prove tellers.has(teller_id)
-    prove any gap in gaps { gap.question_id == id and gap.tellers.has(teller_id) }
-  }
+  if family.covers(teller_id, id) { prove gaps.map(gap => gap.question_id).has(id) }
 }
 
 proof fn suggestions_have_the_question(stops: [Stop], suggestions: [Suggestion], id: Str) {

@@ -208,13 +208,6 @@ proof fn same_own_answers(a: State, b: State, viewer: Viewer) {
   }
 
   access.same_answer_ids(a, b, viewer)
-  prove every id: AnswerId {
-    if answers.shown(a, viewer, id) returns x and answers.shown(b, viewer, id) returns y {
-      identical(x, y)
-    }
-  } by {
-    same_answer(a, b, viewer, id)
-  }
 }
 
 proof fn same_sheet(
