@@ -110,6 +110,20 @@ fn Interview.send(self, actor: Actor, act: Act, saved: Version) -> Int {
 
 test "an answer and the book agree with a plain model" (steps: Steps) with scenarios {
   set_time_limit(2m)
+  compare_with_model(steps)
+}
+
+test "an interviewer can't delete an answer by first getting it out of the book" with scenarios {
+  removal: (Actor, Act) = each((:teller, :make_private), (:interviewer, :reword(:spy)))
+  compare_with_model([
+    (:teller, :approve(:teacher)),
+    removal,
+    (:interviewer, :discard(:teacher)),
+    (:interviewer, :discard(:spy)),
+  ])
+}
+
+fn compare_with_model(steps: [(Actor, Act)]) {
   play(() => {
     family = interview()
     var model: Model? = Model { version: :teacher }

@@ -83,6 +83,10 @@ test "nobody gets in unless they ask and are let in" {
   expect not is_allowed("rosa", db => set_standing(edit db, "rosa", :organizer))
   expect not is_allowed("rosa", db => set_standing(edit db, "maya", :left))
 
+  var without_leo = sample_state()
+  set_standing(edit without_leo, "leo", :left)
+  expect not is_allowed_from(without_leo, "sam", db => set_standing(edit db, "leo", :member))
+
   founder = Relative { standing: :organizer }
   expect not is_allowed("zed", db => db.relatives.insert(("zeds", "zed"), founder))
   expect is_allowed("zed", db => {
