@@ -30,6 +30,7 @@ Answers:
 - Until its teller approves an answer, nobody but the teller and the interviewer can read it, change it, or tell that it exists.
 - Only the teller approves an answer, and only in the words that they were shown.
 - The family book has only words that their teller approved. Any edit needs fresh approval.
+- Only the teller takes an answer out of the book without an edit, or deletes one that has ever been approved.
 - A question isn't changed while it has an approved answer.
 
 The family:
@@ -49,7 +50,6 @@ The family:
 - A visit needn't have a day, and can't be put on one that has passed. It lasts until its interviewer, its teller or an organizer ends it, or either of the two leaves the family. Its answers stay.
 - A question can have several answers, but only one from each teller to each interviewer.
 - A teller has to be a witness when they approve, too. An approved answer stays if they later change where they lived.
-- An interviewer can delete an answer only if it has never been approved.
 - A question is never deleted, only set aside. It then isn't suggested and takes no new answers, but one that's already written can still be approved.
 - The only organizer has to hand over before leaving. If nobody else is in the family they can leave, and its link stops working.
 - Signing out erases any typing that wasn't saved from the device.

@@ -24,7 +24,7 @@ spec fn coverage(db: State, family_id: Str, teller_id: Str) -> Int {
   access.question_ids(db, family_id).count(id => covers(db, family_id, teller_id, id))
 }
 
-// No visit would cover more than the first, which lists all that it covers.
+// No visit would cover more than the first, whose count of questions is right.
 spec fn starts_with_the_best(db: State, family_id: Str, suggestions: [Suggestion]) -> Bool {
   most = suggestions.first()?.covers.size else 0
   (every id: Text { coverage(db, family_id, id) <= most })

@@ -1,4 +1,4 @@
-// Reading a family's Circle from the store.
+// Reading a family's Circle from the store, and the lemmas about that which secrecy.stet uses.
 part of access
 
 pub fn circle(db: State, viewer: Viewer) -> Circle {

@@ -1,5 +1,8 @@
 // Proofs that a reply depends only on what its caller may see. Nothing calls these. Each sends one
 // query to two stores that may differ in everything else, and compares the replies or refusals.
+//
+// Two runs of a loop are only known to agree if it's in a function of its own, which reads no table
+// but `names`. So loop over a Circle, and fetch any answers afterward with a list's `map`.
 part secrecy_of_writes
 
 import calls { Edit, Seen }
