@@ -148,3 +148,26 @@ test "a link leads nowhere once everyone has left" with scenarios {
       and e.kind is :not_found
   })
 }
+
+// ## Leaving from a screen that's out of date
+
+test "someone who has just become the last isn't let go without a warning"
+    with scenarios, test_tabs {
+  play(() => {
+    sam = founder("Sam")
+    maya = let_in(sam, "Maya")
+    sam.send(Server.family.set_standing(seat_of(maya), :organizer))
+    tab = sam.open_tab("/family")
+    tab.click("Leave")
+    expect tab.has_text(css("dialog"), "stay in the book")
+    maya.send(Server.family.leave())
+    wait(5s)
+    tab.click("Leave the family")
+    expect sam.send(Server.family.me()).standing == :organizer
+
+    tab.click("Leave")
+    expect tab.has_text(css("dialog"), "You're the only one here")
+    tab.click("Leave the family")
+    expect tab.is_visible("Start our family")
+  })
+}
