@@ -171,3 +171,37 @@ test "someone who has just become the last isn't let go without a warning"
     expect tab.is_visible("Start our family")
   })
 }
+
+// Where Will stands. Each of these follows from the one before.
+type Situation = waiting | with_sam | alone | in_another_family
+
+fn move_on(sam: TestClient, will: TestClient, to: Situation) {
+  match to {
+    :waiting => {}
+    :with_sam => sam.send(Server.family.set_standing(seat_of(will), :organizer))
+    :alone => sam.send(Server.family.leave())
+    :in_another_family => {
+      will.send(Server.family.leave())
+      will.send(Server.family.start("The Lewins"))
+    }
+  }
+}
+
+test "a press that arrives late only leaves what its screen showed" with scenarios, test_tabs {
+  shown = each(0..Situation.all.size)
+  arrived = each(shown..Situation.all.size)
+  play(() => {
+    sam = founder("Sam")
+    will = asking(sam, "Will")
+    for step in 0..=shown { move_on(sam, will, Situation.all[step]) }
+    is_waiting = Situation.all[shown] == :waiting
+    tab = will.open_tab(if is_waiting { "/" } else { "/family" })
+    if not is_waiting { tab.click("Leave") }
+    tab.set_network(:late_request(10s))
+    tab.click(if is_waiting { "Take back my request" } else { "Leave the family" })
+
+    for step in shown + 1..=arrived { move_on(sam, will, Situation.all[step]) }
+    wait(20s)
+    expect (will.send(Server.family.me()).family_name is none) == (arrived == shown)
+  })
+}
