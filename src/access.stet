@@ -113,15 +113,17 @@ pub fn relative_to_manage(db: State, viewer: Viewer, id: Str) -> Relative {
   fail calls.not_found("They're no longer in the family, or asking to join it.")
 }
 
-pub fn membership_to_end(db: State, user: User) -> Membership {
-  own = membership(db, user) else fail calls.not_found("You aren't in a family.")
-  is_only_organizer = own.relative.standing == :organizer
-    and db.relatives.count_by(it => it.organizers, own.family_id) == 1
-  if is_only_organizer and db.relatives.count_by(it => it.members, own.family_id) > 0 {
+pub fn request_to_take_back(db: State, user: User) -> Membership {
+  if membership(db, user) is some(own) and own.relative.standing == :waiting { return own }
+  fail calls.not_found("You're no longer waiting to be let in.")
+}
+
+pub fn check_may_leave(db: State, viewer: Viewer) {
+  is_only_organizer =
+    viewer.is_organizer and db.relatives.count_by(it => it.organizers, viewer.family_id) == 1
+  if is_only_organizer and db.relatives.count_by(it => it.members, viewer.family_id) > 0 {
     fail calls.invalid("Make someone else an organizer before you leave.")
   }
-
-  own
 }
 
 // ## Questions

@@ -4,7 +4,7 @@ import server/access_test { Customer }
 import server/scenarios { TestClient }
 import ./account { joined, signed_in }
 import ./answers { approve_first, first_answer, reword, seen_answer }
-import ./family { Seat, asking, founder, id_of, let_in, seat_of }
+import ./family { Seat, asking, founder, id_of, leaves, let_in, seat_of }
 import ./lewins { asked }
 import ./lives { lived, was_born }
 import ./main { play }
@@ -60,7 +60,8 @@ fn set_up_family(name: Str) -> Customer {
   organizer.send(Server.place_names.link("Old {name}", "Port {name}"))
   interview(organizer, teller, name)
 
-  let_in(organizer, "left-{name}").send(Server.family.leave())
+  leaves(let_in(organizer, "left-{name}"))
+  asking(organizer, "shy-{name}").send(Server.family.take_back_request())
   Customer {
     people: [organizer, teller],
     staff: [admin, copy clerk],
@@ -87,7 +88,7 @@ test "an organizer who is removed can't let anyone in, or remove anyone" with sc
     expect_refused(maya, seats, :forbidden)
 
     // Being an organizer somewhere else is no help.
-    maya.send(Server.family.leave())
+    maya.send(Server.family.take_back_request())
     maya.send(Server.family.start("The Parks"))
     expect_refused(maya, seats[..3], :not_found)
     expect sam.send(Server.family.roster()) == lewins

@@ -1,6 +1,6 @@
 import tasks
 import server/scenarios { TestClient, kill, start }
-import ./family { founder, id_of, seat_of }
+import ./family { founder, id_of, leaves, seat_of }
 import ./lewins { Lewins, lewins }
 import ./lives { lived }
 import ./main { play }
@@ -228,7 +228,7 @@ test "once its teller has left, an approved answer stays as they approved it" wi
   play(() => {
     family = after_the_interview()
     approve_first(family.rosa)
-    family.rosa.send(Server.family.leave())
+    leaves(family.rosa)
     expect not first_answer(family.maya).may_edit
     expect reword(family.maya, "Mama sold it.") fails e and e.kind is :forbidden
     expect is_answered(family)

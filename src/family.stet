@@ -1,7 +1,7 @@
 // Starting a family, and who is in it.
 import calls { Seen }
 import server/backend { Tx, User }
-import ./access
+import ./access { Viewer }
 import ./account
 import ./answers
 import ./state { Family, Relative, State }
@@ -51,11 +51,36 @@ export mutation ask_to_join(user: User, edit db: State, edit tx: Tx, family_id: 
   db.relatives.put((family_id, user.id), Relative { ..earlier, standing: :waiting, email })
 }
 
-// This also takes back a request to join.
-export mutation leave(user: User, edit db: State) {
-  own = access.membership_to_end(db, user)
+export mutation take_back_request(user: User, edit db: State) {
+  own = access.request_to_take_back(db, user)
   db.relatives.put((own.family_id, user.id), Relative { ..own.relative, standing: :left })
-  if own.relative.standing.is_in() { visits.call_off_all(edit db, own.family_id, user.id) }
+}
+
+// What someone was told that leaving would mean. Once the last has gone, nobody can get back in.
+pub data Departure { key family_id: Text, is_last: Bool }
+
+fn departure_of(db: State, viewer: Viewer) -> Departure {
+  claim result.family_id == viewer.family_id
+  claim result.is_last == every id: Text {
+    id == viewer.id or not db.standing(viewer.family_id, id).is_in()
+  }
+
+  is_last = access.relatives(db, viewer).all((id, _) => id == viewer.id)
+  Departure { family_id: viewer.family_id, is_last }
+}
+
+export mutation leave(user: User, edit db: State, seen: Seen<Departure>) {
+  // They only leave the family that they saw, and it's only left empty if they were warned of that.
+  claim if succeeds { (old db).standing(seen.value.family_id, user.id).is_in() }
+  claim if succeeds and not seen.value.is_last {
+    any id: Text { db.standing(seen.value.family_id, id).is_in() }
+  }
+
+  viewer = access.viewer(db, user)
+  seen.check_unchanged(departure_of(db, viewer))
+  access.check_may_leave(db, viewer)
+  db.relatives.put(viewer.own_key(), Relative { ..access.own_row(db, viewer), standing: :left })
+  visits.call_off_all(edit db, viewer.family_id, user.id)
 }
 
 // Someone's standing as an organizer saw it. Another may have let them in since, and a stale "Turn
@@ -70,6 +95,7 @@ pub data Roster {
   may_organize: Bool,
   people: List<Person>,
   newcomers: List<Newcomer>,
+  departure: Departure,
 }
 
 export query roster(user: User, db: State) -> Roster {
@@ -88,7 +114,13 @@ export query roster(user: User, db: State) -> Roster {
     email: relative.email,
   })
 
-  Roster { family_id: viewer.family_id, may_organize: viewer.may_organize(), people, newcomers }
+  Roster {
+    family_id: viewer.family_id,
+    may_organize: viewer.may_organize(),
+    people,
+    newcomers,
+    departure: departure_of(db, viewer),
+  }
 }
 
 export mutation set_standing(user: User, edit db: State, seen: Seen<Seat>, standing: Standing) {

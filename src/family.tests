@@ -31,6 +31,10 @@ pub fn seat_of(person: TestClient) -> Seen<Seat> {
   Seen.of(Seat { id: me.id, standing: me.standing })
 }
 
+pub fn leaves(person: TestClient) {
+  person.send(Server.family.leave(Seen.of(person.send(Server.family.roster()).departure)))
+}
+
 test "a newcomer starts a family" with scenarios, test_tabs {
   play(() => {
     tab = open_tab("/")
@@ -70,7 +74,7 @@ test "nobody is in two families at once" with scenarios {
     parks = pat.send(Server.family.roster()).family_id
     expect sam.send(Server.family.ask_to_join(parks)) fails e and e.message == refusal
 
-    sam.send(Server.family.leave())
+    leaves(sam)
     sam.send(Server.family.ask_to_join(parks))
     expect sam.send(Server.family.me()).family_name == "The Parks"
   })
@@ -108,8 +112,7 @@ test "the only organizer hands over before leaving" with scenarios, test_tabs {
   play(() => {
     sam = founder("Sam")
     maya = let_in(sam, "Maya")
-    expect sam.send(Server.family.leave()) fails e
-      and e.message == "Make someone else an organizer before you leave."
+    expect leaves(sam) fails e and e.message == "Make someone else an organizer before you leave."
     expect sam.send(Server.family.set_standing(seat_of(sam), :member)) fails e
       and e.kind is :forbidden
 
@@ -143,7 +146,7 @@ test "a link leads nowhere once everyone has left" with scenarios {
   play(() => {
     sam = founder("Sam")
     family_id = sam.send(Server.family.roster()).family_id
-    sam.send(Server.family.leave())
+    leaves(sam)
     expect joined("Rosa").send(Server.family.ask_to_join(each(copy family_id, "made-up"))) fails e
       and e.kind is :not_found
   })
@@ -160,7 +163,7 @@ test "someone who has just become the last isn't let go without a warning"
     tab = sam.open_tab("/family")
     tab.click("Leave")
     expect tab.has_text(css("dialog"), "stay in the book")
-    maya.send(Server.family.leave())
+    leaves(maya)
     wait(5s)
     tab.click("Leave the family")
     expect sam.send(Server.family.me()).standing == :organizer
@@ -179,9 +182,9 @@ fn move_on(sam: TestClient, will: TestClient, to: Situation) {
   match to {
     :waiting => {}
     :with_sam => sam.send(Server.family.set_standing(seat_of(will), :organizer))
-    :alone => sam.send(Server.family.leave())
+    :alone => leaves(sam)
     :in_another_family => {
-      will.send(Server.family.leave())
+      leaves(will)
       will.send(Server.family.start("The Lewins"))
     }
   }

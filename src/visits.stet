@@ -159,6 +159,8 @@ export mutation end(user: User, edit db: State, seen: Seen<Plan>) {
 
 // For someone who is leaving the family, whether they were to visit or be visited.
 pub fn call_off_all(edit db: State, family_id: Str, person_id: Str) {
+  claim identical(db.relatives, (old db).relatives)
+
   for key in db.visits.keys_in(:under(family_id)) {
     visit = db.visits.get(key) else continue
     if key.1 == person_id or visit.interviewer_id == person_id { db.visits.remove(key) }

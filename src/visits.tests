@@ -1,7 +1,7 @@
 import tasks
 import test_tabs { css }
 import server/scenarios { TestClient }
-import ./family { id_of, seat_of }
+import ./family { id_of, leaves, seat_of }
 import ./lewins { lewins }
 import ./lives { lived }
 import ./main { play }
@@ -94,7 +94,7 @@ test "someone's visits are called off when they leave or are removed" with scena
     plan_visit(family.maya, family.rosa)
     plan_visit(family.sam, family.leo)
     plan_visit(family.sam, family.ida)
-    family.maya.send(Server.family.leave())
+    leaves(family.maya)
     expect visit_to(family.rosa) is none
 
     family.sam.send(Server.family.set_standing(seat_of(family.leo), :left))

@@ -7,7 +7,7 @@ import router
 import widgets/dialog
 import widgets/menus
 import widgets/toasts
-import ../../src/family { Newcomer, Person, Roster }
+import ../../src/family { Departure, Newcomer, Person, Roster }
 import ../../src/lifelines
 import ./family_timeline { FamilyTimeline }
 import ./layout { Shell }
@@ -82,26 +82,35 @@ view PersonRow(person: Person, roster: Roster) {
       <small>{wording.about(person.teller)}</small>
     </div>
     if person.is_me {
-      <button class="ghost small" on.click={await leave(is_last: roster.people.size == 1)}>
-        "Leave"
-      </button>
+      <LeaveButton departure={roster.departure}/>
     } else if roster.may_organize {
       <PersonMenu person={person}/>
     }
   </li>
 }
 
-fn leave(is_last: Bool) {
-  detail = if is_last {
-    "You're the only one here, so nobody will ever see its questions or its book again."
-  } else {
-    "Your planned visits are called off. Answers that you've approved stay in the book, unless you take them out first."
+view LeaveButton(departure: Departure) {
+  live decision = calls.deciding_on(departure)
+
+  fn leave() {
+    detail = if departure.is_last {
+      "You're the only one here, so nobody will ever see its questions or its book again."
+    } else {
+      "Your planned visits are called off. Answers that you've approved stay in the book, unless you take them out first."
+    }
+
+    if await dialog.confirm(
+      "Leave this family?",
+      detail,
+      "Leave the family",
+      is_destructive: true,
+    ) {
+      await Server.family.leave(@decision.seen)
+      router.push("/")
+    }
   }
 
-  if await dialog.confirm("Leave this family?", detail, "Leave the family", is_destructive: true) {
-    await Server.family.leave()
-    router.push("/")
-  }
+  <button class="ghost small" on.click={await leave()}>"Leave"</button>
 }
 
 view PersonMenu(person: Person) {

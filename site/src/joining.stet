@@ -44,6 +44,6 @@ pub view Waiting(family_name: Str) {
   <div class="card stack notice">
     <h1>"You've asked to join {family_name}"</h1>
     <p>"This page will change as soon as an organizer lets you in."</p>
-    <button on.click={await Server.family.leave()}>"Take back my request"</button>
+    <button on.click={await Server.family.take_back_request()}>"Take back my request"</button>
   </div>
 }
