@@ -96,6 +96,18 @@ test "Approve is refused once if the words changed under the teller" with scenar
   })
 }
 
+test "an approval that was held up doesn't undo a later Keep it private" with scenarios, test_tabs {
+  play(() => {
+    family = after_the_interview()
+    tablet = family.rosa.open_tab("/answers")
+    tablet.set_network(:late_request(10s))
+    tablet.click("Approve and share")
+    family.rosa.send(Server.answers.make_private(first_answer(family.rosa).wording.id))
+    wait(20s)
+    expect first_answer(family.rosa).stage == :kept_private
+  })
+}
+
 test "the teller is shown what changed since they approved" with scenarios, test_tabs {
   play(() => {
     family = after_the_interview()
