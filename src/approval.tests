@@ -147,6 +147,45 @@ fn compare_with_model(steps: [(Actor, Act)]) {
   })
 }
 
+// Each of these leaves the words as they were.
+const detours: List<List<Act>> = [
+  [],
+  [:make_private],
+  [:request_change(:teacher)],
+  [:approve(:teacher)],
+  [:approve(:teacher), :make_private],
+  [:reword(:spy), :reword(:teacher)],
+]
+
+test "a decision that's held up only counts if nothing was done to the answer meanwhile"
+    with scenarios {
+  set_time_limit(2m)
+  (before, meanwhile) = (each(0..2), each(0..detours.size))
+  play(() => {
+    family = interview()
+    family.take_detour(detours[before])
+    seen = answers.seen_answer(family.rosa)
+    family.take_detour(detours[meanwhile])
+    reply = match each(Decision.approve, :request_change, :discard) {
+      :approve => family.rosa.post_call(Server.answers.approve(seen))
+      :request_change => family.rosa.post_call(Server.answers.request_change(seen, "Who?"))
+      :discard => family.rosa.post_call(Server.answers.discard(seen))
+    }
+
+    expect reply.status() / 100 == if detours[meanwhile].is_empty() { 2 } else { 4 }
+  })
+}
+
+type Decision = approve | request_change | discard
+
+fn Interview.take_detour(self, acts: [Act]) {
+  var saved = Version.teacher
+  for act in acts {
+    expect @send(:teller, act, saved) / 100 == 2
+    if act is :reword(version) { saved = version }
+  }
+}
+
 // Sends the approval and a rival call at once, with the approval `head_start` ahead or behind.
 // Returns whether each was accepted.
 fn race(family: Interview, head_start: Duration, rival: fn() -> Reply) -> (Bool, Bool) {
