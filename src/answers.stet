@@ -9,8 +9,9 @@ import ./questions { Asking }
 import ./state { Answer, AnswerKey, Request, State, Story, Words }
 
 // An answer as someone saw it when they decided about it. The question is part of that, since "Yes,
-// he did" means something else under another.
-pub data Wording { key id: AnswerId, asking: Asking, words: Words }
+// he did" means something else under another. So is the revision, since they may have made
+// another decision about the same words while this one was on its way.
+pub data Wording { key id: AnswerId, asking: Asking, words: Words, revision: Int }
 
 pub type Stage = awaiting_approval | change_requested(Request) | kept_private | approved
 
@@ -28,7 +29,12 @@ pub data Shown {
 
 fn wording_of(db: State, viewer: Viewer, id: AnswerId, answer: Answer) -> Wording {
   question = db.questions.get(viewer.key(id.question_id)) else panic("a question is never removed")
-  Wording { id, asking: questions.asking_of(question.topic), words: answer.words }
+  Wording {
+    id,
+    asking: questions.asking_of(question.topic),
+    words: answer.words,
+    revision: answer.revision,
+  }
 }
 
 fn stage_of(db: State, viewer: Viewer, id: AnswerId, answer: Answer) -> Stage {
@@ -121,6 +127,12 @@ export mutation approve(user: User, now: Now, edit db: State, seen: Seen<Wording
       and is_asked_as(db, key.0, seen.value)
   }
 
+  // Nothing has been done to the answer since they saw it, such as to keep it private.
+  claim if succeeds {
+    access.find_answer(old db, access.viewer(old db, user), seen.value.id)?.revision
+      == seen.value.revision
+  }
+
   claim if succeeds {
     every other: AnswerKey {
       other == key or db.stories.row(other) == (old db).stories.row(other)
@@ -160,7 +172,10 @@ export mutation discard(user: User, edit db: State, seen: Seen<Wording>) {
 // Returns the answer, if the viewer may do `action` to it and it's still as they saw it.
 fn as_seen(db: State, viewer: Viewer, seen: Seen<Wording>, action: access.AnswerAction) -> Answer {
   claim if succeeds {
-    result.words == seen.value.words and is_asked_as(db, viewer.family_id, seen.value)
+    access.find_answer(db, viewer, seen.value.id) == result
+      and result.revision == seen.value.revision
+      and result.words == seen.value.words
+      and is_asked_as(db, viewer.family_id, seen.value)
   }
 
   answer = access.answer(db, viewer, seen.value.id, action)
@@ -193,6 +208,6 @@ fn check_is_witness(db: State, viewer: Viewer, id: AnswerId) {
 // Whatever is saved is unapproved.
 fn save(edit db: State, viewer: Viewer, id: AnswerId, answer: Answer) {
   key = viewer.answer_key(id)
-  db.answers.put(key, Private(id.teller_id, answer))
+  db.answers.put(key, Private(id.teller_id, Answer { ..answer, revision: answer.revision + 1 }))
   db.stories.remove(key)
 }

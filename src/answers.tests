@@ -191,10 +191,10 @@ test "a teller can take back an approval, or delete what was approved" with scen
     family.rosa.send(Server.answers.make_private(seen.value.id))
     expect not is_answered(family)
     approve_first(family.rosa)
-    family.rosa.send(Server.answers.request_change(seen, "Leave Papa out."))
+    family.rosa.send(Server.answers.request_change(seen_answer(family.rosa), "Leave Papa out."))
     expect not is_answered(family)
     approve_first(family.rosa)
-    family.rosa.send(Server.answers.discard(seen))
+    family.rosa.send(Server.answers.discard(seen_answer(family.rosa)))
     expect not is_answered(family) and family.maya.send(Server.answers.mine()).is_empty()
   })
 }

@@ -84,7 +84,8 @@ fn follow(edit saved: Model?, actor: Actor, act: Act) -> Bool {
 }
 
 fn Interview.showing(self, version: Version) -> Seen<Wording> {
-  Seen.of(Wording { ..@seen, words: version.words })
+  revision = @rosa.send(Server.answers.mine()).first()?.wording.revision else 0
+  Seen.of(Wording { ..@seen, words: version.words, revision })
 }
 
 // Returns the reply's status.

@@ -162,6 +162,14 @@ fn approvals_are_remembered(before: State, after: State) -> Bool {
   })
 }
 
+// A decision names the revision that it's about, so one that arrives late can't undo a newer one.
+fn revisions_rise(before: State, after: State) -> Bool {
+  after.answers.all_changes(before.answers, (key, _, _) => {
+    (some(was), some(now)) = (answer_at(before, key), answer_at(after, key)) else return true
+    now.revision > was.revision
+  })
+}
+
 fn edits_undo_approval(before: State, after: State) -> Bool {
   after.answers.all_changes(before.answers, (key, _, _) => {
     story = after.stories.get(key) else return true

@@ -78,10 +78,10 @@ fn reset_a_password() {
 }
 
 // The outsider guesses the answer exactly, and tries all that could trip over it.
-fn try_guess(family: Small, id: AnswerId, words: Words) {
+fn try_guess(family: Small, id: AnswerId, words: Words, revision: Int) {
   outsider = family.outsider
   asking = outsider.send(Server.questions.one(id.question_id)).asking
-  guess = Seen.of(Wording { id, asking, words })
+  guess = Seen.of(Wording { id, asking, words, revision })
   _ = outsider.post_call(Server.answers.approve(guess))
   _ = outsider.post_call(Server.answers.request_change(guess, "Who?"))
   _ = outsider.post_call(Server.answers.make_private(id))
@@ -124,7 +124,7 @@ test "nobody else can tell that an unapproved answer exists" with scenarios {
       () => maya.post_call(Server.answers.write(id.teller_id, question_id, "A deserter.")),
     )
 
-    try_guess(family, id, "A deserter.")
+    try_guess(family, id, "A deserter.", 1)
     try_own_answer(family, who)
     try_own_writes(outsider)
     reset_a_password()
@@ -147,7 +147,7 @@ test "nobody else can tell what an approved answer was changed to" with scenario
       () => maya.post_call(Server.answers.revise(id, Edit.of("A teacher.", "A spy."))),
     )
 
-    try_guess(family, id, "A deserter.")
+    try_guess(family, id, "A deserter.", 3)
     try_own_writes(outsider)
     reset_a_password()
   })

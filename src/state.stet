@@ -87,6 +87,7 @@ pub data Answer {
   words: Words,
   objection: Objection? = none,
   last_approved: Words? = none,  // so that the teller can see what has changed since
+  revision: Int = 0,             // Each change raises this, even one that undoes another.
 }
 
 // An answer's approval, which the whole family may see. It has its own copy of the words, so
@@ -241,6 +242,10 @@ pub State is saved_state.Stored {
       approvals_are_remembered(before, after),
     )
     proved require kept_memory
+
+    kept_revisions =
+      tx.keeps_rule("each change to an answer raises its revision", revisions_rise(before, after))
+    proved require kept_revisions
 
     kept_book = tx.keeps_rule("any edit needs fresh approval", edits_undo_approval(before, after))
     proved require kept_book

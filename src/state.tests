@@ -29,11 +29,12 @@ const rosas_answer: AnswerKey = ("lewins", "shop", "rosa", "maya")
 
 fn set_answer(edit db: State, words: Words, key: AnswerKey = rosas_answer) {
   last_approved = answer_at(db, key)?.last_approved
-  db.answers.put(key, Private(key.2, Answer { words, last_approved }))
+  put_answer(edit db, Answer { words, last_approved }, key)
 }
 
-fn put_answer(edit db: State, answer: Answer) {
-  db.answers.put(rosas_answer, Private("rosa", answer))
+fn put_answer(edit db: State, answer: Answer, key: AnswerKey = rosas_answer) {
+  revision = (answer_at(db, key)?.revision else 0) + 1
+  db.answers.put(key, Private(key.2, Answer { ..answer, revision }))
 }
 
 fn set_visit(edit db: State, teller_id: Str, interviewer_id: Str, day: Str = "") {
@@ -282,6 +283,13 @@ test "an answer remembers the words that were last approved" {
     (Answer { words: "A fire." }, Answer { words: "A fire.", last_approved: "A fire." })
   expect not is_allowed_from(once_approved(), editor, db => put_answer(edit db, forgetful))
   expect not is_allowed_from(with_answer(), editor, db => put_answer(edit db, boastful))
+}
+
+test "each change to an answer raises its revision" {
+  revision = each(0, 1, 2)
+  withheld = Private("rosa", Answer { words: "The rent.", objection: :kept_private, revision })
+  expect is_allowed_from(with_answer(), "rosa", db => db.answers.put(rosas_answer, withheld))
+    == (revision == 2)
 }
 
 test "any edit needs fresh approval" {
