@@ -138,6 +138,26 @@ test "what a witness doesn't remember stops counting, until it's reworded"
   })
 }
 
+test "a witness doesn't forget a question that they haven't seen" with scenarios, test_tabs {
+  play(() => {
+    family = lewins()
+    tab = family.rosa.open_tab("/visits/{id_of(family.rosa)}")
+    tab.set_network(:late_request(10s))
+    tab.click(css(".prompt:first-child button", text: "I don't remember this"))
+
+    asking = family.sam.send(Server.questions.one(family.asked.piano)).asking
+    changed = each(
+      Asking { ..asking, text: "What happened to the dog?" },
+      Asking { ..asking, background: "It was a black Bechstein." },
+      Asking { ..asking, place: "Leeds", first_year: 1950, last_year: none },
+      Asking { ..asking, last_year: 1946 },
+    )
+    _ = family.sam.send(Server.questions.change(family.asked.piano, Edit.of(asking, changed)))
+    wait(20s)
+    expect family.maya.open_tab("/").is_visible("4 of 7")
+  })
+}
+
 test "someone who can't have visits isn't suggested, or visited" with scenarios, test_tabs {
   play(() => {
     family = lewins()
