@@ -6,12 +6,13 @@ import ./account { joined, signed_in }
 import ./answers { approve_first, first_answer, reword, seen_answer }
 import ./family { Seat, asking, founder, id_of, leaves, let_in, seat_of }
 import ./lewins { asked }
-import ./lives { lived, was_born }
+import ./lives { Cue, lived, was_born }
 import ./main { play }
 import ./people { invited }
 import ./state { Standing }
 import ./visits { Timing, plan_visit }
 import ./place_names
+import ./questions
 
 // This fails if one family can see or change what's another's, or use what's only for staff. It
 // finds each export by itself, and whatever is meant to be shared is listed here.
@@ -109,7 +110,13 @@ fn interview(interviewer: TestClient, teller: TestClient, name: Str) {
   plan_visit(interviewer, teller)
   timing = Edit.of(Timing { date: none }, Timing { date: time.Date.parse("2027-06-01") })
   _ = interviewer.send(Server.visits.move(id_of(teller), timing))
-  _ = asked(interviewer, "Why {name}?", "Port {name}", 1950, 1951, "About {name}")
+  forgotten_id = asked(interviewer, "Why {name}?", "Port {name}", 1950, 1951, "About {name}")
+  cue = Cue {
+    question_id: forgotten_id,
+    asking: teller.send(Server.questions.one(forgotten_id)).asking,
+  }
+
+  teller.send(Server.lives.set_forgotten(Seen.of(cue), true))
   for number in 1..=3 {
     question_id = asked(interviewer, "Who was {name} {number}?", "Port {name}", 1950, 1951)
     interviewer.send(Server.answers.write(id_of(teller), question_id, "Said {name} {number}"))

@@ -4,6 +4,7 @@ import calls { Edit, Seen }
 import server/backend { Now, Tx, User }
 import ./access
 import ./places { PlaceName }
+import ./questions { Asking }
 import ./state { Relation, Relative, State }
 import ./today
 import ./witness { Home, Life, Year }
@@ -115,10 +116,15 @@ export mutation set_volunteering(user: User, edit db: State, is_volunteer: Bool)
   db.relatives.put(viewer.own_key(), Relative { ..access.own_row(db, viewer), is_volunteer })
 }
 
+// A question as a witness read it, when they said whether they remember.
+pub data Cue { key question_id: Text, asking: Asking }
+
 // They're still a witness, but the question no longer counts toward a visit to them.
-export mutation set_forgotten(user: User, edit db: State, question_id: Text, is_forgotten: Bool) {
+export mutation set_forgotten(user: User, edit db: State, seen: Seen<Cue>, is_forgotten: Bool) {
   viewer = access.viewer(db, user)
+  question_id = seen.value.question_id
   topic = access.question(db, viewer, question_id).topic
+  seen.check_unchanged(Cue { question_id, asking: questions.asking_of(topic) })
   key = (viewer.family_id, viewer.id, question_id)
   if is_forgotten { db.forgotten.put(key, topic) } else { db.forgotten.remove(key) }
 }

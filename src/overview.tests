@@ -1,4 +1,4 @@
-import calls { Edit }
+import calls { Edit, Seen }
 import tasks
 import test_tabs { BrowserTab, css, wait }
 import server/scenarios
@@ -8,7 +8,7 @@ import ./lewins { asked, lewins }
 import ./main { play }
 import ./questions { Asking }
 import ./visits { plan_visit }
-import ./lives
+import ./lives { Cue }
 
 // The names on the first screen, in the order that it suggests visiting them.
 pub fn suggested(tab: BrowserTab) -> List<Text> { tab.texts(css("article h2")) }
@@ -127,12 +127,13 @@ test "what a witness doesn't remember stops counting, until it's reworded"
 
     asking = family.sam.send(Server.questions.one(family.asked.piano)).asking
     change = Edit.of(asking, Asking { ..asking, background: "It was a black Bechstein." })
-    _ = family.sam.send(Server.questions.change(family.asked.piano, change))
+    reworded = family.sam.send(Server.questions.change(family.asked.piano, change))
     wait(5s)
     expect home.is_visible("4 of 7")
 
-    family.rosa.send(Server.lives.set_forgotten(family.asked.piano, true))
-    family.rosa.send(Server.lives.set_forgotten(family.asked.piano, false))
+    seen = Seen.of(Cue { question_id: family.asked.piano, asking: reworded })
+    family.rosa.send(Server.lives.set_forgotten(seen, true))
+    family.rosa.send(Server.lives.set_forgotten(seen, false))
     wait(5s)
     expect home.is_visible("4 of 7")
   })

@@ -12,7 +12,7 @@ import ./layout { Field, Shell }
 import ./question_parts { Background, WhereAndWhen }
 import ./wording
 import ../../src/answers
-import ../../src/lives
+import ../../src/lives { Cue }
 
 view VisitScreen(teller_id: Text) at "/visits/{teller_id}" in Shell {
   live sheet = await Server.visits.sheet(teller_id)
@@ -59,16 +59,18 @@ view PromptCard(prompt: Prompt, sheet: Sheet) {
     } else if sheet.visit?.is_mine == true {
       <AnswerForm question_id={prompt.question_id} teller={sheet.teller}/>
     }
-    if sheet.is_own and not prompt.is_answered {
-      <div>
-        <button
-          on.click={await Server.lives.set_forgotten(prompt.question_id, not prompt.is_forgotten)}
-        >
-          if prompt.is_forgotten { "It's come back to me" } else { "I don't remember this" }
-        </button>
-      </div>
-    }
+    if sheet.is_own and not prompt.is_answered { <ForgottenButton prompt={prompt}/> }
   </article>
+}
+
+view ForgottenButton(prompt: Prompt) {
+  live decision = calls.deciding_on(Cue { question_id: prompt.question_id, asking: prompt.asking })
+
+  <div>
+    <button on.click={await Server.lives.set_forgotten(@decision.seen, not prompt.is_forgotten)}>
+      if prompt.is_forgotten { "It's come back to me" } else { "I don't remember this" }
+    </button>
+  </div>
 }
 
 view AnswerForm(question_id: Text, teller: Teller) {
