@@ -1,6 +1,7 @@
 #!/usr/bin/env python3
 """Fills the built server with a family that has as many questions as are allowed, and compares its
-witnesses and suggested visits with a plain model that goes through every year."""
+witnesses and suggested visits with a plain model that goes through every year. Then it gives one
+teller of another family as many answers, each as long as is allowed."""
 import json
 import os
 import random
@@ -28,7 +29,8 @@ class Person:
             "cookie": self.cookie,
             "idempotency-key": str(uuid.uuid4()),
         }
-        request = urllib.request.Request(f"{URL}/_calls/{export}", json.dumps(arguments).encode(), headers)
+        body = json.dumps(arguments, ensure_ascii=False).encode()
+        request = urllib.request.Request(f"{URL}/_calls/{export}", body, headers)
         try:
             reply = urllib.request.urlopen(request, timeout=30)
         except urllib.error.HTTPError as refusal:
@@ -116,8 +118,7 @@ def timed(person, export):
     return result
 
 
-def check():
-    eventually(lambda: urllib.request.urlopen(f"{URL}/healthz"))
+def check_matching():
     organizer = join("organizer")
     organizer.call("family/start", name="The Manys")
     family_id = organizer.call("family/roster")["family_id"]
@@ -143,10 +144,34 @@ def check():
     assert suggested == list(best_visits([person.name for person in relatives], witnesses))
 
 
+def check_longest_answers():
+    interviewer = join("interviewer")
+    interviewer.call("family/start", name="The Talkers")
+    interviewer.call("lives/set_volunteering", is_volunteer=True)
+    teller = add_relative(interviewer, interviewer.call("family/roster")["family_id"], RELATIVES)
+    place, year, _ = teller.homes[-1]
+    ids = dict(teller_id=teller.call("family/me")["id"], interviewer_id=interviewer.call("family/me")["id"])
+    interviewer.call("visits/plan", teller_id=ids["teller_id"], date=None)
+
+    # This character takes four bytes.
+    words = "\U00020bb7" * 20_000
+    asking = dict(text="Why?", background=words[:5_000], place=place, first_year=year, last_year=None)
+    for number in range(QUESTIONS):
+        question_id = interviewer.call("questions/ask", asking=asking)
+        interviewer.call("answers/write", teller_id=ids["teller_id"], question_id=question_id, words=words)
+        if number > 0:
+            seen = dict(id=dict(ids, question_id=question_id), asking=asking, words=words, revision=1)
+            teller.call("answers/approve", seen=seen)
+
+    assert timed(teller, "family/me")["waiting_answers"] == 1
+
+
 with open("server.log", "w") as log:
     server = subprocess.Popen([os.environ["PROGRAM"]], stdout=log, stderr=log, env={**os.environ, "SMTP": "log"})
 try:
-    check()
+    eventually(lambda: urllib.request.urlopen(f"{URL}/healthz"))
+    check_matching()
+    check_longest_answers()
 finally:
     server.terminate()
     server.wait()
