@@ -15,6 +15,10 @@ import uuid
 URL = os.environ["URL"]
 RELATIVES, HOMES, QUESTIONS, LAST_YEAR = 20, 12, 2000, 2020
 PLACES = [f"Town {number}" for number in range(15)]
+WITHOUT_ANSWERS = """
+    family/me family/roster lifelines/everyone lives/mine overview/today place_names/gazetteer
+    place_names/known questions/list
+""".split()
 chance = random.Random(1)
 
 
@@ -164,6 +168,12 @@ def check_longest_answers():
             teller.call("answers/approve", seen=seen)
 
     assert timed(teller, "family/me")["waiting_answers"] == 1
+
+    # Only a screen that shows all of those words has any reason to run out of room.
+    for person in (teller, interviewer):
+        for export in WITHOUT_ANSWERS:
+            person.call(export)
+        person.call("questions/one", id=question_id)
 
 
 with open("server.log", "w") as log:
