@@ -116,7 +116,10 @@ fn interview(interviewer: TestClient, teller: TestClient, name: Str) {
     asking: teller.send(Server.questions.one(forgotten_id)).asking,
   }
 
-  teller.send(Server.lives.set_forgotten(Seen.of(cue), true))
+  for is_forgotten in [false, true] {
+    teller.send(Server.lives.set_forgotten(Seen.of(cue), is_forgotten))
+  }
+
   for number in 1..=3 {
     question_id = asked(interviewer, "Who was {name} {number}?", "Port {name}", 1950, 1951)
     interviewer.send(Server.answers.write(id_of(teller), question_id, "Said {name} {number}"))

@@ -74,8 +74,10 @@ pub fn own_answers(db: State, viewer: Viewer) -> List<Shown> {
     .map(id => shown(db, viewer, id) else panic("it's the viewer's own"))
 }
 
+// Every screen asks this after every save, so it holds just one answer's words at a time.
 pub fn count_waiting_for(db: State, viewer: Viewer) -> Int {
-  own_answers(db, viewer).count(answer => answer.is_my_turn)
+  turns = access.own_answer_ids(db, viewer).map(id => shown(db, viewer, id)?.is_my_turn == true)
+  turns.count(is_mine => is_mine)
 }
 
 // The answers that the user has given or written down, beginning with those that wait for them.
