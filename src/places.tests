@@ -12,6 +12,9 @@ test are_spelled_alike {
   "ŁÓDŹ", "Łódź"              => true
   " Nowy  Sącz ", "Nowy Sącz" => true
   "Krako\u{301}w", "Kraków"   => true
+  "St John’s", "St John's"    => true
+  "\u{200e}Leeds", "Leeds"    => true
+  "İZMİR", "İzmir"            => true
   "Krakow", "Kraków"          => false
   "York", "New York"          => false
   "Newport", "New Port"       => false
