@@ -20,6 +20,39 @@ test are_spelled_alike {
   "Newport", "New Port"       => false
 }
 
+test "no character's capital, and none that's invisible, makes another place" {
+  for code in 0..0x2_0000 {
+    character = Char.of(code) else continue
+    name = "a{character}b"
+    expect key_of_typed(unicode.upper(name)) == key_of_typed(name)
+    if unicode.is_default_ignorable(character) and not unicode.words("{character}").is_empty() {
+      expect key_of_typed(name) == "ab"
+    }
+  }
+}
+
+fn key_of_typed(typed: Str) -> Text { named(PlaceName.of(typed) else panic("it's short")).key }
+
+// Each row has ways to type what a reader takes for the same thing.
+const spellings: List<List<Text>> = [
+  ["'", "’", "‘", "ʼ", "´", "`"],
+  ["-", "\u{2010}", "\u{2011}", "–", "—"],
+  ["i", "I", "İ", "ı", "I\u{307}"],
+  ["ó", "Ó", "o\u{301}", "o\u{200d}\u{301}"],
+  ["o", "O"],
+  [" ", "  ", "\u{a0}", " \u{200b} "],
+  ["", "\u{200b}", "\u{ad}", "\u{202c}"],
+]
+
+test "two names are one place exactly if they read the same" {
+  typed = spellings.flat_map(row => row.map(spelling => (copy row[0], "a{spelling}b")))
+  for (reading, name) in typed {
+    for (other_reading, other) in typed {
+      expect (key_of_typed(name) == key_of_typed(other)) == (reading == other_reading)
+    }
+  }
+}
+
 test "linking a place brings its other names along, and separating frees just one" {
   (lviv, lwow, lemberg) = (named("Lviv"), named("Lwów"), named("Lemberg"))
   (leopolis, leeds) = (named("Leopolis"), named("Leeds"))
