@@ -42,7 +42,7 @@ The family:
 
 ## Other rules that a user would notice
 - The years of moving in and out both count as years in that place. A home with no last year is where they still live.
-- Capitals and extra spaces make no difference to a place's name, but accents do.
+- Capitals, extra spaces, invisible characters and the shape of an apostrophe or a dash make no difference to a place's name, but accents do. Turkish ı and İ count as i.
 - Linking a place's name brings its other names along, and separating a name frees just that one.
 - No year can be in the future, no home can come before its owner's birth, and nobody is over 125. A year or a day is only future or past once it's so in every time zone.
 - Of two visits that cover as much, the one to the elder relative is suggested. Each later suggestion covers the most of what's left. Planning a visit doesn't change the suggestions.

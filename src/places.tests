@@ -66,3 +66,19 @@ test "linking a place brings its other names along, and separating frees just on
   atlas.separate(lwow)
   expect everywhere.map(place => atlas.main_key(place)) == ["lviv", "lwów", "lviv", "lviv", "leeds"]
 }
+
+test "places that were saved with the earlier keys keep their links" {
+  expect Place.upgrade(PlaceV1 { name: "St John’s", key: "st john’s" }) == named("St John’s")
+
+  links: List<(Text, PlaceName)> = [
+    ("smyrna", "İzmir"),
+    ("i\u{307}zmi\u{307}r", "İzmir"),
+    ("st john’s", "The Rock"),
+    ("st john's", "Town"),
+  ]
+  atlas =
+    Atlas.upgrade(AtlasV1 { main_names: Map.of(links, ((key, main)) => (copy key, named(main))) })
+  names: List<PlaceName> = ["Smyrna", "İZMİR", "St John’s", "The Rock", "Town", "Leeds"]
+  expect names.map(name => atlas.main_key(named(name)))
+    == ["izmir", "izmir", "town", "town", "town", "leeds"]
+}
