@@ -1,5 +1,6 @@
 import test_tabs { css }
 import server/scenarios
+import ./family { leaves }
 import ./lewins { asked, lewins }
 import ./main { play }
 import ./questions
@@ -24,6 +25,19 @@ test "an organizer says that two names are one place, and takes it back" with sc
 
     tab.click("Separate Cracow from Kraków")
     expect family.maya.send(Server.questions.one(id)).residents.is_empty()
+  })
+}
+
+test "a place can still be linked to once nobody mentions its main name" with scenarios, test_tabs {
+  play(() => {
+    family = lewins()
+    family.sam.send(Server.place_names.link("Toronto", "Brighton"))
+    leaves(family.rosa)  // Only she had lived in Brighton.
+    tab = family.sam.open_tab("/places")
+    tab.type("The other name", "Tarnów")
+    tab.type("The main name", "Brighton")
+    tab.click("Count them as one")
+    expect tab.is_visible("Separate Tarnów from Brighton")
   })
 }
 
