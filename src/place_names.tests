@@ -1,7 +1,9 @@
+import calls { Seen }
 import test_tabs { css }
 import server/scenarios
-import ./family { leaves }
+import ./family { founder, leaves }
 import ./lewins { asked, lewins }
+import ./lives { lived, was_born }
 import ./main { play }
 import ./questions
 
@@ -38,6 +40,24 @@ test "a place can still be linked to once nobody mentions its main name" with sc
     tab.type("The main name", "Brighton")
     tab.click("Count them as one")
     expect tab.is_visible("Separate Tarnów from Brighton")
+  })
+}
+
+test "every place that's mentioned is listed under one main name" with scenarios {
+  names: List<PlaceName> = ["Lviv", "Lwów", "Lemberg"]
+  (main, dropped) = (each(0..3), each(0..3))
+  play(() => {
+    sam = founder("Sam")
+    was_born(sam, 1930)
+    for name in names { lived(sam, name, 1930) }
+    for i, name in names {
+      if i != main { sam.send(Server.place_names.link(name, names[main])) }
+    }
+
+    sam.send(Server.lives.remove_home(Seen.of(sam.send(Server.lives.mine()).homes[dropped])))
+    listed = sam.send(Server.place_names.gazetteer()).places
+    expect listed.filter(place => place.same_as is none).map(place => copy place.name)
+      == [names[main]]
   })
 }
 
