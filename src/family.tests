@@ -152,6 +152,22 @@ test "a link leads nowhere once everyone has left" with scenarios {
   })
 }
 
+test "nobody is left waiting for a family that everyone has left" with scenarios, test_tabs {
+  play(() => {
+    sam = founder("Sam")
+    (will, ann) = (asking(sam, "Will"), asking(sam, "Ann"))
+    maya = let_in(sam, "Maya")
+    sam.send(Server.family.set_standing(seat_of(maya), :organizer))
+    leaves(sam)
+    tab = will.open_tab("/")
+    expect tab.is_visible("You've asked to join The Lewins")
+
+    leaves(maya)
+    wait(5s)
+    expect tab.is_visible("Start our family") and ann.send(Server.family.me()).standing == :left
+  })
+}
+
 // ## Leaving from a screen that's out of date
 
 test "someone who has just become the last isn't let go without a warning"
