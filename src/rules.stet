@@ -55,6 +55,17 @@ fn is_organized(db: State, family_id: Str) -> Bool {
     or db.relatives.count_by(it => it.members, family_id) == 0
 }
 
+fn requests_can_be_answered(before: State, after: State) -> Bool {
+  after.relatives.all_changes(before.relatives, ((family_id, _), _, _) => {
+    can_answer_requests(after, family_id) or not can_answer_requests(before, family_id)
+  })
+}
+
+fn can_answer_requests(db: State, family_id: Str) -> Bool {
+  db.relatives.count_by(it => it.organizers, family_id) > 0
+    or db.relatives.count_by(it => it.waiting, family_id) == 0
+}
+
 fn lives_are_own(before: State, after: State, user_id: Str) -> Bool {
   only_own_memory =
     after.forgotten.all_changes(before.forgotten, ((_, person_id, _), _, _) => person_id == user_id)

@@ -48,6 +48,7 @@ pub data RelativeIndexes {
   current: store.Index<Text>,     // Finds the one family that a person is in, or is waiting for.
   organizers: store.Index<Text>,  // by family
   members: store.Index<Text>,     // by family
+  waiting: store.Index<Text>,     // by family
 }
 
 pub RelativeIndexes is store.Indexes<RelativeKey, Relative> {
@@ -55,6 +56,7 @@ pub RelativeIndexes is store.Indexes<RelativeKey, Relative> {
     if relative.standing != :left { @current.add_unique(key.1) }
     if relative.standing == :organizer { @organizers.add(key.0) }
     if relative.standing == :member { @members.add(key.0) }
+    if relative.standing == :waiting { @waiting.add(key.0) }
   }
 }
 
@@ -200,6 +202,12 @@ pub State is saved_state.Stored {
     kept_organizer =
       tx.keeps_rule("a family with anyone in it has an organizer", has_an_organizer(before, after))
     proved require kept_organizer
+
+    kept_requests = tx.keeps_rule(
+      "nobody waits for a family that has no organizer",
+      requests_can_be_answered(before, after),
+    )
+    proved require kept_requests
 
     kept_authors = tx.keeps_rule(
       "only its author or an organizer changes a question",

@@ -98,9 +98,23 @@ test "nobody gets in unless they ask and are let in" {
 
 test "a family with anyone in it has an organizer" {
   expect not is_allowed("sam", db => set_standing(edit db, "sam", each(:left, :waiting)))
+  expect not is_allowed("sam", db => {
+    for id in ["will", "sam"] { set_standing(edit db, id, :left) }
+  })
+
   expect is_allowed("sam", db => {
     set_standing(edit db, "maya", :organizer)
     set_standing(edit db, "sam", :left)
+  })
+}
+
+test "nobody waits for a family that has no organizer" {
+  var with_zed = sample_state()
+  with_zed.relatives.put(("parks", "zed"), Relative { standing: :waiting })
+  gone = Relative { standing: :left }
+  expect not is_allowed_from(with_zed, "pat", db => db.relatives.put(("parks", "pat"), gone))
+  expect is_allowed_from(with_zed, "pat", db => {
+    for id in ["pat", "zed"] { db.relatives.put(("parks", id), gone) }
   })
 }
 
