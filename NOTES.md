@@ -36,7 +36,7 @@ Answers:
 
 The family:
 - Nobody gets into a family unless they ask and an organizer lets them in.
-- A family that has anyone in it has an organizer.
+- A family that has anyone in it, or waiting to be let in, has an organizer.
 - Only you can say when you were born, where you lived, what you don't remember, and whether you volunteer.
 - A question is posted in its author's own name, and only they or an organizer can change it.
 
@@ -52,6 +52,6 @@ The family:
 - A question can have several answers, but only one from each teller to each interviewer.
 - A teller has to be a witness when they approve, too. An approved answer stays if they later change where they lived.
 - A question is never deleted, only set aside. It then isn't suggested and takes no new answers, but one that's already written can still be approved.
-- The only organizer has to hand over before leaving. If nobody else is in the family they can leave, and its link stops working.
+- The only organizer has to hand over before leaving. If nobody else is in the family they can leave, which stops its link working and turns away whoever is asking to join.
 - Signing out erases any typing that wasn't saved from the device.
 - A family can have 2,000 questions, and a relative 100 homes. An answer can have 20,000 characters.

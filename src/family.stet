@@ -4,7 +4,7 @@ import server/backend { Tx, User }
 import ./access { Viewer }
 import ./account
 import ./answers
-import ./state { Family, Relative, State }
+import ./state { Family, Relative, RelativeKey, Relatives, State }
 import ./visits { Teller }
 
 pub type FamilyName = state.FamilyName
@@ -80,7 +80,40 @@ export mutation leave(user: User, edit db: State, seen: Seen<Departure>) {
   seen.check_unchanged(departure_of(db, viewer))
   access.check_may_leave(db, viewer)
   db.relatives.put(viewer.own_key(), Relative { ..access.own_row(db, viewer), standing: :left })
-  visits.call_off_all(edit db, viewer.family_id, user.id)
+  if viewer.may_organize() and db.relatives.count_by(it => it.organizers, viewer.family_id) == 0 {
+    turn_all_away(edit db.relatives, viewer.family_id)
+  }
+
+  visits.call_off_all(edit db.visits, viewer.family_id, user.id)
+}
+
+// For when nobody will be left to let them in.
+fn turn_all_away(edit relatives: Relatives, family_id: Str) {
+  claim only_turns_away(old relatives, relatives, family_id)
+  claim relatives.rows_with(it => it.waiting, family_id).size() == 0
+  claim relatives.rows_with(it => it.members, family_id).size()
+    == (old relatives).rows_with(it => it.members, family_id).size()
+
+  keys = relatives.all_with_key(it => it.waiting, family_id).keys()
+  for done, key in keys {
+    invariant only_turns_away(old relatives, relatives, family_id)
+    invariant relatives.rows_with(it => it.waiting, family_id).size() == keys.size - done
+    invariant relatives.rows_with(it => it.members, family_id).size()
+      == (old relatives).rows_with(it => it.members, family_id).size()
+    invariant every i in done..keys.size { relatives.row(keys[i]) == (old relatives).row(keys[i]) }
+
+    _ = relatives.update(key, relative => { relative.standing = :left })
+  }
+}
+
+spec fn only_turns_away(before: Relatives, after: Relatives, family_id: Str) -> Bool {
+  every key: RelativeKey {
+    identical(after.row(key), before.row(key))
+      or (key.0 == family_id
+        and before.row(key) is some(was)
+        and was.standing == :waiting
+        and after.row(key) == Relative { ..was, standing: :left })
+  }
 }
 
 // Someone's standing as an organizer saw it. Another may have let them in since, and a stale "Turn
@@ -130,5 +163,5 @@ export mutation set_standing(user: User, edit db: State, seen: Seen<Seat>, stand
   seen.check_unchanged(Seat { id, standing: relative.standing })
   if standing == :waiting { fail calls.invalid("Let them in, or turn them away.") }
   db.relatives.put(viewer.key(id), Relative { ..relative, standing })
-  if standing == :left { visits.call_off_all(edit db, viewer.family_id, id) }
+  if standing == :left { visits.call_off_all(edit db.visits, viewer.family_id, id) }
 }

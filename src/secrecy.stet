@@ -210,7 +210,10 @@ proof fn same_own_answers(a: State, b: State, viewer: Viewer) {
     identical(x, y)
   }
 
-  claim if answers.count_waiting_for(a, viewer) returns x and answers.count_waiting_for(b, viewer) returns y { x == y }
+  claim if answers.count_waiting_for(a, viewer) returns x
+      and answers.count_waiting_for(b, viewer) returns y {
+    x == y
+  }
 
   access.same_answer_ids(a, b, viewer)
 }

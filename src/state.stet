@@ -60,6 +60,8 @@ pub RelativeIndexes is store.Indexes<RelativeKey, Relative> {
   }
 }
 
+pub type Relatives = store.Table<RelativeKey, Relative, store.InMemory, RelativeIndexes>
+
 pub type QuestionText = Text
   where not it.is_blank() and it.char_count() <= 300, "Enter a question of up to 300 characters."
 
@@ -120,8 +122,7 @@ pub type State {
   // By user id. Show these to others, and not email addresses.
   pub names: store.Table<Text, UserName> = store.Table(),
   pub families: store.Table<Text, Family> = store.Table(),  // by id
-  pub relatives: store.Table<RelativeKey, Relative, store.InMemory, RelativeIndexes> =
-    store.Table(),
+  pub relatives: Relatives = store.Table(),
   pub questions: store.Table<(Text, Text), Question> = store.Table(),  // by family and id
 
   // By family and teller, so there's no room for two visits to one relative.

@@ -2,6 +2,7 @@
 import calls { Edit, Seen }
 import time
 import server/backend { Now, User }
+import server/store
 import ./access { AnswerId, Viewer }
 import ./account
 import ./answers { Shown }
@@ -158,13 +159,36 @@ export mutation end(user: User, edit db: State, seen: Seen<Plan>) {
 }
 
 // For someone who is leaving the family, whether they were to visit or be visited.
-pub fn call_off_all(edit db: State, family_id: Str, person_id: Str) {
-  claim identical(db.relatives, (old db).relatives)
-
-  for key in db.visits.keys_in(:under(family_id)) {
-    visit = db.visits.get(key) else continue
-    if key.1 == person_id or visit.interviewer_id == person_id { db.visits.remove(key) }
+pub fn call_off_all(edit visits: Visits, family_id: Str, person_id: Str) {
+  claim every key: (Text, Text) {
+    visits.row(key)
+      == if takes_part(old visits, key, family_id, person_id) {
+        none
+      } else {
+        (old visits).row(key)
+      }
   }
+
+  keys = visits.keys_in(:under(family_id))
+  for done, key in keys {
+    invariant every other: (Text, Text) {
+      visits.row(other)
+        == if keys[..done].has(other) and takes_part(old visits, other, family_id, person_id) {
+          none
+        } else {
+          (old visits).row(other)
+        }
+    }
+
+    visit = visits.get(key) else continue
+    if key.1 == person_id or visit.interviewer_id == person_id { visits.remove(key) }
+  }
+}
+
+type Visits = store.Table<(Text, Text), Visit>
+
+spec fn takes_part(visits: Visits, key: (Text, Text), family_id: Str, person_id: Str) -> Bool {
+  key.0 == family_id and (key.1 == person_id or visits.row(key)?.interviewer_id == person_id)
 }
 
 export mutation set_takes_visits(user: User, edit db: State, person_id: Text, takes_visits: Bool) {
