@@ -96,6 +96,17 @@ test "Approve is refused once if the words changed under the teller" with scenar
   })
 }
 
+test "opening the editor doesn't lose a request that's being typed" with scenarios, test_tabs {
+  play(() => {
+    tab = after_the_interview().rosa.open_tab("/answers")
+    tab.click("Ask for a change")
+    tab.type("What should Maya change?", "Leave Papa out.")
+    tab.click("Edit")
+    tab.click(css("form:has(.prose) button", text: "Cancel"))
+    expect tab.value("What should Maya change?") == "Leave Papa out."
+  })
+}
+
 test "an approval that was held up doesn't undo a later Keep it private" with scenarios, test_tabs {
   play(() => {
     family = after_the_interview()
