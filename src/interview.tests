@@ -107,6 +107,25 @@ test "opening the editor doesn't lose a request that's being typed" with scenari
   })
 }
 
+test "whatever the teller has open, the first Approve after another's edit is stopped"
+    with scenarios, test_tabs {
+  opened: Str? = each(none, "Ask for a change", "Edit")
+  play(() => {
+    family = after_the_interview()
+    tab = family.rosa.open_tab("/answers")
+    if opened is some(button) { tab.click(button) }
+    reword(family.maya, "Papa gambled it away.")
+    wait(5s)
+    if opened is not none { tab.click("Cancel") }
+    tab.click("Approve and share")
+    expect first_answer(family.rosa).stage == :awaiting_approval
+
+    wait(1s)
+    tab.click("Approve and share")
+    expect first_answer(family.rosa).stage == :approved
+  })
+}
+
 test "an approval that was held up doesn't undo a later Keep it private" with scenarios, test_tabs {
   play(() => {
     family = after_the_interview()
