@@ -31,8 +31,10 @@ pub view AnswerBody(answer: Shown) {
         />
       </details>
     }
-    <AnswerButtons answer={answer} on.edit={@is_editing = true}/>
   }
+
+  // This stays during an edit, to keep its request and to notice the other person's changes.
+  <AnswerButtons answer={answer} is_editing={@is_editing} on.edit={@is_editing = true}/>
 }
 
 view Privacy(answer: Shown) {
@@ -57,7 +59,7 @@ fn progress(answer: Shown) -> Text {
   }
 }
 
-view AnswerButtons(answer: Shown, on.edit) {
+view AnswerButtons(answer: Shown, is_editing: Bool, on.edit) {
   live decision = calls.deciding_on(answer.wording)
   var is_requesting = false
 
@@ -73,23 +75,25 @@ view AnswerButtons(answer: Shown, on.edit) {
     }
   }
 
-  <div class="row answer-buttons">
-    if answer.is_teller and answer.stage != :approved {
-      <button class="primary" on.click={await approve()}>"Approve and share"</button>
-    }
-    if answer.may_edit { <button on.click={on.edit()}>"Edit"</button> }
-    if answer.is_teller and answer.stage != :approved {
-      <button on.click={@is_requesting = true}>"Ask for a change"</button>
-    }
-    if answer.is_teller and answer.stage != :kept_private {
-      <button on.click={await Server.answers.make_private(answer.wording.id)}>
-        if answer.stage == :approved { "Take it out of the book" } else { "Keep it private" }
-      </button>
-    }
-    if answer.may_discard {
-      <button class="ghost end" on.click={await discard()}>"Delete"</button>
-    }
-  </div>
+  if not is_editing {
+    <div class="row answer-buttons">
+      if answer.is_teller and answer.stage != :approved {
+        <button class="primary" on.click={await approve()}>"Approve and share"</button>
+      }
+      if answer.may_edit { <button on.click={on.edit()}>"Edit"</button> }
+      if answer.is_teller and answer.stage != :approved {
+        <button on.click={@is_requesting = true}>"Ask for a change"</button>
+      }
+      if answer.is_teller and answer.stage != :kept_private {
+        <button on.click={await Server.answers.make_private(answer.wording.id)}>
+          if answer.stage == :approved { "Take it out of the book" } else { "Keep it private" }
+        </button>
+      }
+      if answer.may_discard {
+        <button class="ghost end" on.click={await discard()}>"Delete"</button>
+      }
+    </div>
+  }
   if @is_requesting {
     <RequestForm answer={answer} on.close={@is_requesting = false}/>
   }
