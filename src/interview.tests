@@ -83,6 +83,18 @@ test "notes that aren't saved yet come back after a reload" with scenarios, test
   })
 }
 
+test "signing out asks before it erases an interview's notes" with scenarios, test_tabs {
+  play(() => {
+    family = lewins()
+    plan_visit(family.maya, family.rosa)
+    tab = family.maya.open_tab("/visits/{id_of(family.rosa)}")
+    tab.type(css(".prompt:first-child textarea"), "Papa so")
+    tab.click("Sign out")
+    tab.click("Stay signed in")
+    expect tab.value(css(".prompt:first-child textarea")) == "Papa so"
+  })
+}
+
 test "Approve is refused once if the words changed under the teller" with scenarios, test_tabs {
   play(() => {
     family = after_the_interview()
