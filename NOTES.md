@@ -53,5 +53,5 @@ The family:
 - A teller has to be a witness when they approve, too. An approved answer stays if they later change where they lived.
 - A question is never deleted, only set aside. It then isn't suggested and takes no new answers, but one that's already written can still be approved.
 - The only organizer has to hand over before leaving. If nobody else is in the family they can leave, which stops its link working and turns away whoever is asking to join.
-- Signing out erases any typing that wasn't saved from the device.
+- Signing out erases any typing that wasn't saved from the device, and asks first if that's an answer or a new question. It's also erased, without asking, if the session has expired by the time that the page is next opened.
 - A family can have 2,000 questions, and a relative 100 homes. An answer can have 20,000 characters.

@@ -52,11 +52,22 @@ pub view Shell(children: view()) in Layout {
       }
       <div class="row end">
         <a href="/account" aria-label="Your account"><Avatar name={@me.name}/></a>
-        <button class="ghost small" on.click={Server.sign_out("/")}>"Sign out"</button>
+        <button class="ghost small" on.click={await sign_out()}>"Sign out"</button>
       </div>
     </header>
     <main class="flow">children()</main>
   </div>
+}
+
+// Signing out erases every draft, which may be the only record of an interview.
+fn sign_out() {
+  if not drafts.all.is_empty() {
+    detail = "You've begun an answer or a question, and haven't saved it. Signing out erases it."
+    is_sure = await dialog.confirm("Sign out without saving?", detail, "Erase it and sign out", decline: "Stay signed in", is_destructive: true)
+    if not is_sure { return }
+  }
+
+  Server.sign_out("/")
 }
 
 view NavLink(href: Href, icon: icons.Drawing, label: Str, count: Int = 0) {
