@@ -39,3 +39,12 @@ test "the chart runs from the eldest's decade to this year" with scenarios, test
     expect placement(tab, "[title='York, since 2024']") == "left: 50%; width: 50%;"
   })
 }
+
+test "the years of each home can be read without a mouse" with scenarios, test_tabs {
+  play(() => {
+    tab = lewins().maya.open_tab("/family")
+    tab.press_in(css("summary"), "enter")
+    expect tab.texts(css("details li"))[..4]
+      == ["Kraków, 1936–1948", "Leeds, 1948–1962", "Brighton, since 1962", "Kraków, 1941–1957"]
+  })
+}
