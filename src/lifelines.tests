@@ -1,6 +1,7 @@
 import test_tabs { css }
 import server/scenarios
-import ./family { founder }
+import ./answers
+import ./family { founder, id_of }
 import ./lewins { lewins }
 import ./lives { lived, was_born }
 import ./main { play }
@@ -46,5 +47,22 @@ test "the years of each home can be read without a mouse" with scenarios, test_t
     tab.press_in(css("summary"), "enter")
     expect tab.texts(css("details li"))[..4]
       == ["Kraków, 1936–1948", "Leeds, 1948–1962", "Brighton, since 1962", "Kraków, 1941–1957"]
+  })
+}
+
+test "no screen keeps anything for a mouse to hover over" with scenarios, test_tabs {
+  play(() => {
+    family = answers.after_the_interview()
+    answers.approve_first(family.rosa)
+    tab = family.rosa.open_tab("/")
+    own_screens: List<Text> = ["/questions/{family.asked.piano}", "/visits/{id_of(family.rosa)}"]
+    for path in own_screens
+        + ["/", "/questions", "/ask", "/answers", "/book", "/family", "/places", "/life"] {
+      tab.visit(path)
+      if tab.count(css("summary")) > 0 { tab.press_in(css("summary"), "enter") }
+      shown = Set.of(tab.texts(css("li"))).into_list()
+      explained = shown.sum(text => tab.count(css("[title=\"{text}\"]")))
+      expect explained == tab.count(css("[title]"))
+    }
   })
 }
