@@ -288,6 +288,9 @@ textarea.prose { width: 100%; max-width: none; min-height: 6rem; white-space: pr
 }
 
 .legend .infancy { background-color: var(--stay) }
+.timeline details { margin-top: .75rem }
+.stays { display: grid; grid-template-columns: repeat(auto-fill, minmax(14rem, 1fr)); gap: 1rem }
+.stays ul { margin: .25rem 0 0; padding: 0; list-style: none }
 
 @media (max-width: 40rem) {
   .search { width: 100% }

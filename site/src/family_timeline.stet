@@ -1,5 +1,6 @@
 // A chart of where everyone in the family lived, and when.
 import ../../src/lifelines { Lifeline, Lifelines }
+import ../../src/lives { Stay }
 import ./timeline { Axis, Infancy, Scale, Span }
 import ./wording
 
@@ -12,8 +13,23 @@ pub view FamilyTimeline(lifelines: Lifelines) {
     <Axis scale={scale}/>
     for person in lifelines.people { <LifelineRow person={person} scale={scale}/> }
     <p class="legend"><span><i class="infancy"></i>"Too young to remember"</span></p>
+    <details>
+      <summary>"The same as a list"</summary>
+      <div class="stays">
+        for person in lifelines.people {
+          <div>
+            <h3>{person.name}</h3>
+            <ul>
+              for i, stretch in person.stretches key i { <li>{described(stretch.stay)}</li> }
+            </ul>
+          </div>
+        }
+      </div>
+    </details>
   </div>
 }
+
+fn described(stay: Stay) -> Text { "{stay.place}, {wording.stay(stay.moved_in, stay.moved_out)}" }
 
 view LifelineRow(person: Lifeline, scale: Scale) {
   <div class="lifeline">
@@ -24,7 +40,7 @@ view LifelineRow(person: Lifeline, scale: Scale) {
         <Span
           class="stay place-{stretch.place_number % 8}"
           role="img"
-          title="{stay.place}, {wording.stay(stay.moved_in, stay.moved_out)}"
+          title={described(stay)}
           scale={scale}
           first={stay.moved_in}
           last={stay.moved_out else scale.last}
