@@ -5,7 +5,7 @@ import ./family { id_of }
 import ./lewins { asked }
 import ./main { play }
 import ./state { Words }
-import ./visits { plan_visit }
+import ./visits { plan_visit, seen_plan }
 
 fn tell(interviewer: TestClient, teller: TestClient, question_id: Str, words: Words) {
   interviewer.send(Server.answers.write(id_of(teller), question_id, words))
@@ -57,5 +57,17 @@ test "an edit takes an answer out of a book that's open" with scenarios, test_ta
     reword(family.maya, "Mama sold it.")
     wait(5s)
     expect not tab.screen().contains("sold it")
+  })
+}
+
+test "someone who told two interviewers is named once" with scenarios, test_tabs {
+  play(() => {
+    family = after_the_interview()
+    approve_first(family.rosa)
+    family.rosa.send(Server.visits.end(seen_plan(family.rosa)))
+    plan_visit(family.sam, family.rosa)
+    tell(family.sam, family.rosa, family.asked.piano, "It went for bread.")
+    expect family.leo.open_tab("/questions?show=answered").texts(css(".witnesses"))
+      == ["Told by Rosa"]
   })
 }
