@@ -1,8 +1,10 @@
 import test_tabs { css, wait }
 import server/scenarios { TestClient }
+import ./account { joined_as }
 import ./answers { after_the_interview, approve_first, reword }
-import ./family { id_of }
-import ./lewins { asked }
+import ./family { id_of, seat_of }
+import ./lewins { asked, lewins }
+import ./lives { lived, was_born }
 import ./main { play }
 import ./state { Words }
 import ./visits { plan_visit, seen_plan }
@@ -69,5 +71,28 @@ test "someone who told two interviewers is named once" with scenarios, test_tabs
     tell(family.sam, family.rosa, family.asked.piano, "It went for bread.")
     expect family.leo.open_tab("/questions?show=answered").texts(css(".witnesses"))
       == ["Told by Rosa"]
+  })
+}
+
+test "a question names each of its tellers once, even if two share a name" with scenarios {
+  counts = [each(0..3), each(0..3)]
+  play(() => {
+    family = lewins()
+    namesake = joined_as("Rosa", "young-rosa")
+    namesake.send(Server.family.ask_to_join(family.sam.send(Server.family.roster()).family_id))
+    family.sam.send(Server.family.set_standing(seat_of(namesake), :member))
+    was_born(namesake, 1937)
+    lived(namesake, "Kraków", 1937)
+
+    for i, teller in [copy family.rosa, namesake] {
+      for interviewer in [copy family.sam, copy family.maya][..counts[i]] {
+        plan_visit(interviewer, teller)
+        tell(interviewer, teller, family.asked.piano, "It was sold.")
+        teller.send(Server.visits.end(seen_plan(teller)))
+      }
+    }
+
+    expect family.leo.send(Server.questions.list()).flat_map(question => copy question.told_by)
+      == List.filled(counts.count(it => it > 0), Text("Rosa"))
   })
 }
