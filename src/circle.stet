@@ -39,6 +39,13 @@ pub fn Circle.witnesses(self, question: Question) -> List<Text> {
   found
 }
 
+// The ids of those who have approved an answer, once each, in the order that they did.
+pub fn Circle.tellers(self, question_id: Str) -> List<Text> {
+  all_told = @stories.get(question_id) else return []
+  in_order = all_told.sorted_by(told => told.story.approved_at)
+  Set.of(in_order.map(told => copy told.teller_id)).into_list()
+}
+
 // Returns their age in the first of the question's years that they saw, or none if they aren't a
 // witness.
 pub fn Circle.age_as_witness(self, relative: Relative, question: Question) -> Int? {

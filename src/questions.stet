@@ -70,7 +70,7 @@ fn oldest_first(db: State, family: Circle) -> List<Listed> {
     asking: asking_of(question.topic),
     status: family.status(id, question),
     witnesses: family.witnesses(question).map(witness_id => account.name_of(db, witness_id)),
-    told_by: book.entries(db, family, id).map(entry => copy entry.teller),
+    told_by: family.tellers(id).map(teller_id => account.name_of(db, teller_id)),
   })
 }
 
