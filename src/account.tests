@@ -23,7 +23,8 @@ pub fn joined_as(name: Str, mailbox: Str) -> TestClient {
 }
 
 fn post_join(name: Str, code: Text?, mailbox: Str? = none) -> Reply {
-  anonymous().post_call(Server.account.join(name, "{mailbox else name}@example.com", "a-password", code))
+  anonymous()
+    .post_call(Server.account.join(name, "{mailbox else name}@example.com", "a-password", code))
 }
 
 // Returns the code in the newest mail to them, which starts with that or with a link that ends in

@@ -185,16 +185,10 @@ fn as_seen(db: State, viewer: Viewer, seen: Seen<Wording>, action: access.Answer
   answer
 }
 
-// Whether the saved question is the one in `wording`. This doesn't call `asking_of`, which could
-// leave something out.
+// Whether the saved question is the one in `wording`.
 spec fn is_asked_as(db: State, family_id: Str, wording: Wording) -> Bool {
   saved = db.questions.row((family_id, wording.id.question_id)) else return false
-  Asking { text, background, place, first_year, last_year } = wording.asking
-  saved.topic.text == text
-    and saved.topic.background == background
-    and saved.topic.event.place.name == place
-    and saved.topic.event.first_year == first_year
-    and saved.topic.event.last_year == (last_year else first_year)
+  questions.shows(wording.asking, saved.topic)
 }
 
 fn check_is_witness(db: State, viewer: Viewer, id: AnswerId) {

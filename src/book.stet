@@ -30,12 +30,23 @@ export query chapters(user: User, db: State) -> List<Chapter> {
     has_only_stories(db, access.viewer(db, user).family_id, result)
   }
 
+  claim if succeeds {
+    every chapter in result {
+      db.questions.row((access.viewer(db, user).family_id, chapter.question_id)) is some(saved)
+        and questions.shows(chapter.asking, saved.topic)
+    }
+  }
+
   chapters_of(db, access.circle(db, access.viewer(db, user)))
 }
 
 // The answered questions, in the order that things happened.
 fn chapters_of(db: State, family: Circle) -> List<Chapter> {
   claim every chapter in result { come_from(db, family, chapter.question_id, chapter.entries) }
+  claim every chapter in result {
+    family.questions.get(chapter.question_id) is some(saved)
+      and questions.shows(chapter.asking, saved.topic)
+  }
 
   everything = family.questions.map((question_id, question) => Chapter {
     question_id,

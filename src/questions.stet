@@ -37,6 +37,16 @@ pub fn asking_of(topic: Topic) -> Asking {
   }
 }
 
+// Claims call this, and not `asking_of`, which could leave something out.
+pub spec fn shows(asking: Asking, topic: Topic) -> Bool {
+  Asking { text, background, place, first_year, last_year } = asking
+  topic.text == text
+    and topic.background == background
+    and topic.event.place.name == place
+    and topic.event.first_year == first_year
+    and topic.event.last_year == (last_year else first_year)
+}
+
 fn checked_topic(now: Moment, asking: Asking) -> Topic {
   Asking { text, background, place, first_year, .. } = asking
   last_year = asking.last_year else first_year

@@ -53,6 +53,16 @@ pub data RelativeIndexes {
 
 pub RelativeIndexes is store.Indexes<RelativeKey, Relative> {
   fn add_keys(edit self, key: RelativeKey, relative: Relative) {
+    // The rules and the code both count by these, so only this claim would notice a mistake in one.
+    claim every id: Text {
+      @organizers.has(id)
+          == ((old @organizers).has(id) or (id, relative.standing) == (key.0, :organizer))
+        and @members.has(id)
+          == ((old @members).has(id) or (id, relative.standing) == (key.0, :member))
+        and @waiting.has(id)
+          == ((old @waiting).has(id) or (id, relative.standing) == (key.0, :waiting))
+    }
+
     if relative.standing != :left { @current.add_unique(key.1) }
     if relative.standing == :organizer { @organizers.add(key.0) }
     if relative.standing == :member { @members.add(key.0) }

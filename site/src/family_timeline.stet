@@ -29,7 +29,9 @@ pub view FamilyTimeline(lifelines: Lifelines) {
   </div>
 }
 
-fn described(stay: Stay) -> Text { "{stay.place}, {wording.stay(stay.moved_in, stay.moved_out)}" }
+fn described(stay: Stay) -> Text {
+  "{stay.place}, {wording.stay(stay.moved_in, stay.moved_out)}"
+}
 
 view LifelineRow(person: Lifeline, scale: Scale) {
   <div class="lifeline">

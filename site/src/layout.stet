@@ -63,7 +63,13 @@ pub view Shell(children: view()) in Layout {
 fn sign_out() {
   if not drafts.all.is_empty() {
     detail = "You've begun an answer or a question, and haven't saved it. Signing out erases it."
-    is_sure = await dialog.confirm("Sign out without saving?", detail, "Erase it and sign out", decline: "Stay signed in", is_destructive: true)
+    is_sure = await dialog.confirm(
+      "Sign out without saving?",
+      detail,
+      "Erase it and sign out",
+      decline: "Stay signed in",
+      is_destructive: true,
+    )
     if not is_sure { return }
   }
 
