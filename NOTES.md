@@ -1,6 +1,16 @@
 # Notes
 
 ## Open questions about the spec
+These can each do someone harm, so please decide them before a release:
+- **Should strangers be able to use up the server?** They can. Anyone can create an account, and nothing limits how many families one starts, or how many people a family has. A family that everyone has left is never erased. Three accounts filled a server with 512 MB in about ten seconds, and another family's saves were then refused. A family of 300 witnesses takes 0.8 seconds of a core for each first screen. The alternatives are accounts by invitation only (`anyone_may_join`), or quotas.
+- **Should an interviewer's edit take an approved answer out of the book?** It does, even if they undo it. If the teller has died, or can no longer sign in, it's then out for good. The alternative is to keep the approved words there until new ones are approved, unless it was the teller who edited them.
+- **Should someone who is removed be able to take their words back?** They can't, so an organizer can keep a story in the book against its teller's wishes. The alternative is to leave them their own answers.
+- **Should a question be changeable once an answer to it has been written, or was once approved?** It is, while none is in the book, since a refusal would give away that an answer exists. The teller sees the new question when they approve, but isn't told that it has changed. The alternative is to save the question with the answer, and show what has changed in it.
+- **May an organizer undo a relative's own "no visits"?** They may, and the relative's switch then says that they're happy to be interviewed. The alternative is that only the relative can undo their own.
+- **What if the only organizer dies, or their account is disabled?** Nobody can then be let in or removed, and staff can't help. A relative whose account is disabled is still suggested, though they can't approve. The alternative is for staff, or the other relatives, to name a new organizer.
+- **Should the book, My answers and a visit's screen come in pages?** Each is sent whole. They open with 2,000 answers of 20,000 plain letters, but not with 1,000 such answers in four-byte characters. Past about 250 MB of approved words, most of a family's other screens would fail too.
+
+These are readings of the brief:
 - **When is someone five?** Only a birth year is known, so they count from the year in which they turn five. Someone born in 1940 can witness 1945, even if their birthday was in December.
 - **Does the family keep the old words while an edit waits for approval?** No. An edit takes the answer out of the family book at once, since it may be meant to take something back.
 - **Is a question answered once the interviewer has written something?** No, only once the teller has approved it. Otherwise the list of open questions would give away that a private answer exists.
@@ -52,6 +62,6 @@ The family:
 - A question can have several answers, but only one from each teller to each interviewer.
 - A teller has to be a witness when they approve, too. An approved answer stays if they later change where they lived.
 - A question is never deleted, only set aside. It then isn't suggested and takes no new answers, but one that's already written can still be approved.
-- The only organizer has to hand over before leaving. If nobody else is in the family they can leave, which stops its link working and turns away whoever is asking to join.
+- The only organizer has to hand over before leaving. If nobody else is in the family they can leave, after a warning that nobody will see it again. That stops its link working, and turns away whoever is asking to join.
 - Signing out erases any typing that wasn't saved from the device, and asks first if that's an answer or a new question. It's also erased, without asking, if the session has expired by the time that the page is next opened.
 - A family can have 2,000 questions, and a relative 100 homes. An answer can have 20,000 characters.
