@@ -39,7 +39,7 @@ Answers:
 - An answer is only taken from a witness, by whoever is visiting them.
 - Until its teller approves an answer, nobody but the teller and the interviewer can read it, change it, or tell that it exists.
 - Only the teller approves an answer, and only in the words that they were shown.
-- An approval, a request for a change or a delete is refused if anything has been done to the answer since it was shown, even if that was undone. Keeping it private is never refused.
+- An approval, a request for a change or a delete is refused if anything has been done to the answer since it was shown, even if that was undone. Keeping it private has no such check.
 - The family book has only words that their teller approved. Any edit needs fresh approval.
 - Only the teller takes an answer out of the book without an edit, or deletes one that has ever been approved.
 - A question isn't changed while it has an approved answer.
