@@ -59,14 +59,8 @@ export mutation take_back_request(user: User, edit db: State) {
 // What someone was told that leaving would mean. Once the last has gone, nobody can get back in.
 pub data Departure { key family_id: Text, is_last: Bool }
 
-fn departure_of(db: State, viewer: Viewer) -> Departure {
-  claim result.family_id == viewer.family_id
-  claim result.is_last == every id: Text {
-    id == viewer.id or not db.standing(viewer.family_id, id).is_in()
-  }
-
-  is_last = access.relatives(db, viewer).all((id, _) => id == viewer.id)
-  Departure { family_id: viewer.family_id, is_last }
+fn departure_of(viewer: Viewer, relatives: Map<Text, Relative>) -> Departure {
+  Departure { family_id: viewer.family_id, is_last: relatives.all((id, _) => id == viewer.id) }
 }
 
 export mutation leave(user: User, edit db: State, seen: Seen<Departure>) {
@@ -77,7 +71,7 @@ export mutation leave(user: User, edit db: State, seen: Seen<Departure>) {
   }
 
   viewer = access.viewer(db, user)
-  seen.check_unchanged(departure_of(db, viewer))
+  seen.check_unchanged(departure_of(viewer, access.relatives(db, viewer)))
   access.check_may_leave(db, viewer)
   db.relatives.put(viewer.own_key(), Relative { ..access.own_row(db, viewer), standing: :left })
   if viewer.may_organize() and db.relatives.count_by(it => it.organizers, viewer.family_id) == 0 {
@@ -152,7 +146,7 @@ export query roster(user: User, db: State) -> Roster {
     may_organize: viewer.may_organize(),
     people,
     newcomers,
-    departure: departure_of(db, viewer),
+    departure: departure_of(viewer, access.relatives(db, viewer)),
   }
 }
 
