@@ -128,9 +128,21 @@ fn compare_with_model(steps: [(Actor, Act)]) {
   play(() => {
     family = interview()
     var model: Model? = Model { version: :teacher }
+    var old_screens = List<Wording>()
     for (actor, act) in steps {
+      screen = family.rosa.send(Server.answers.mine()).first().map(it => copy it.wording)
+      changes_nothing = act is :reword(version) and model?.version == version
       status = family.send(actor, act, model?.version else :teacher)
-      expect status / 100 == if follow(edit model, actor, act) { 2 } else { 4 }
+      is_allowed = follow(edit model, actor, act)
+      expect status / 100 == if is_allowed { 2 } else { 4 }
+
+      // Once anything has been done to the answer, no screen from before that can ever decide.
+      if is_allowed and not changes_nothing {
+        if screen is some(wording) { old_screens.push(wording) }
+        for wording in old_screens {
+          for decision in Decision.all { expect family.decide(decision, wording) / 100 == 4 }
+        }
+      }
 
       for party in [copy family.rosa, copy family.maya] {
         own = party.send(Server.answers.mine())
@@ -156,6 +168,9 @@ const detours: List<List<Act>> = [
   [:approve(:teacher)],
   [:approve(:teacher), :make_private],
   [:reword(:spy), :reword(:teacher)],
+  [:discard(:teacher), :write(:teacher)],
+  [:discard(:teacher), :write(:teacher), :make_private],
+  [:discard(:teacher), :write(:teacher), :discard(:teacher), :write(:teacher)],
 ]
 
 test "a decision that's held up only counts if nothing was done to the answer meanwhile"
@@ -165,24 +180,31 @@ test "a decision that's held up only counts if nothing was done to the answer me
   play(() => {
     family = interview()
     family.take_detour(detours[before])
-    seen = answers.seen_answer(family.rosa)
+    shown = answers.first_answer(family.rosa).wording
     family.take_detour(detours[meanwhile])
-    reply = match each(Decision.approve, :request_change, :discard) {
-      :approve => family.rosa.post_call(Server.answers.approve(seen))
-      :request_change => family.rosa.post_call(Server.answers.request_change(seen, "Who?"))
-      :discard => family.rosa.post_call(Server.answers.discard(seen))
-    }
-
-    expect reply.status() / 100 == if detours[meanwhile].is_empty() { 2 } else { 4 }
+    status = family.decide(each(Decision.approve, :request_change, :discard), shown)
+    expect status / 100 == if detours[meanwhile].is_empty() { 2 } else { 4 }
   })
 }
 
 type Decision = approve | request_change | discard
 
+// Has the teller decide from a screen that showed `wording`, and returns the reply's status.
+fn Interview.decide(self, decision: Decision, wording: Wording) -> Int {
+  seen = Seen.of(wording)
+  reply = match decision {
+    :approve => @rosa.post_call(Server.answers.approve(seen))
+    :request_change => @rosa.post_call(Server.answers.request_change(seen, "Who?"))
+    :discard => @rosa.post_call(Server.answers.discard(seen))
+  }
+
+  reply.status()
+}
+
 fn Interview.take_detour(self, acts: [Act]) {
   var saved = Version.teacher
   for act in acts {
-    expect @send(:teller, act, saved) / 100 == 2
+    expect @send(if act is :write(_) { :interviewer } else { :teller }, act, saved) / 100 == 2
     if act is :reword(version) { saved = version }
   }
 }
