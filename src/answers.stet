@@ -106,7 +106,10 @@ export mutation write(
     fail calls.invalid("You've already written down this answer. Edit that one instead.")
   }
 
-  save(edit db, viewer, id, Answer { words })
+  key = viewer.answer_key(id)
+  revision = db.deleted_revisions.get(key) else 0
+  db.deleted_revisions.remove(key)
+  save(edit db, viewer, id, Answer { words, revision })
 }
 
 export mutation revise(user: User, edit db: State, id: AnswerId, change: Edit<Words>) -> Words {
@@ -165,8 +168,9 @@ export mutation request_change(user: User, edit db: State, seen: Seen<Wording>, 
 
 export mutation discard(user: User, edit db: State, seen: Seen<Wording>) {
   viewer = access.viewer(db, user)
-  _ = as_seen(db, viewer, seen, :discard)
+  answer = as_seen(db, viewer, seen, :discard)
   key = viewer.answer_key(seen.value.id)
+  db.deleted_revisions.put(key, answer.revision + 1)
   db.answers.remove(key)
   db.stories.remove(key)
 }

@@ -16,6 +16,10 @@ fn families_stay_apart(before: State, after: State, user_id: Str) -> Bool {
     and after.visits.all_changes(before.visits, (key, _, _) => before.is_in(key.0, user_id))
     and after.answers.all_changes(before.answers, (key, _, _) => before.is_in(key.0, user_id))
     and after.stories.all_changes(before.stories, (key, _, _) => before.is_in(key.0, user_id))
+    and after.deleted_revisions.all_changes(
+      before.deleted_revisions,
+      (key, _, _) => before.is_in(key.0, user_id),
+    )
     and after.forgotten.all_changes(before.forgotten, (key, _, _) => before.is_in(key.0, user_id))
 }
 
@@ -174,11 +178,21 @@ fn approvals_are_remembered(before: State, after: State) -> Bool {
 }
 
 // A decision names the revision that it's about, so one that arrives late can't undo a newer one.
+// Deleting an answer and writing it again are changes too, so no revision ever comes round twice.
 fn revisions_rise(before: State, after: State) -> Bool {
-  after.answers.all_changes(before.answers, (key, _, _) => {
-    (some(was), some(now)) = (answer_at(before, key), answer_at(after, key)) else return true
-    now.revision > was.revision
-  })
+  after.answers.all_changes(before.answers, (key, _, _) => has_risen(before, after, key))
+    and after.deleted_revisions.all_changes(
+      before.deleted_revisions,
+      (key, _, _) => has_risen(before, after, key),
+    )
+}
+
+fn has_risen(before: State, after: State, key: AnswerKey) -> Bool {
+  revision_at(after, key) > revision_at(before, key)
+}
+
+fn revision_at(db: State, key: AnswerKey) -> Int {
+  answer_at(db, key)?.revision else (db.deleted_revisions.get(key) else 0)
 }
 
 fn edits_undo_approval(before: State, after: State) -> Bool {

@@ -141,6 +141,9 @@ pub type State {
     store.Table(),
   pub stories: store.Table<AnswerKey, Story> = store.Table(),
 
+  // The revision that each deleted answer had reached. One that takes its place goes on from there.
+  pub deleted_revisions: store.Table<AnswerKey, Int> = store.Table(),
+
   // What a witness has said that they don't remember, by family, witness and question. It lapses if
   // the question is changed, since new words may jog their memory.
   pub forgotten: store.Table<(Text, Text, Text), Topic> = store.Table(),
@@ -177,6 +180,7 @@ pub State is saved_state.Stored {
       visits: _,
       answers: _,
       stories: _,
+      deleted_revisions: _,
       forgotten: _,
     } = after
 

@@ -33,7 +33,7 @@ fn set_answer(edit db: State, words: Words, key: AnswerKey = rosas_answer) {
 }
 
 fn put_answer(edit db: State, answer: Answer, key: AnswerKey = rosas_answer) {
-  revision = (answer_at(db, key)?.revision else 0) + 1
+  revision = revision_at(db, key) + 1
   db.answers.put(key, Private(key.2, Answer { ..answer, revision }))
 }
 
@@ -177,7 +177,7 @@ fn with_answer() -> State {
 test "only its teller and its interviewer change an answer" {
   expect is_allowed_from(with_answer(), each("rosa", "maya"), db => set_answer(edit db, "A fire."))
   expect not is_allowed_from(with_answer(), "sam", db => set_answer(edit db, "A fire."))
-  expect not is_allowed_from(with_answer(), "sam", db => db.answers.remove(rosas_answer))
+  expect not is_allowed_from(with_answer(), "sam", db => delete_answer(edit db))
 
   var without_maya = with_answer()
   set_standing(edit without_maya, "maya", :left)
@@ -258,6 +258,7 @@ fn once_approved() -> State {
 }
 
 fn delete_answer(edit db: State) {
+  db.deleted_revisions.put(rosas_answer, revision_at(db, rosas_answer) + 1)
   db.answers.remove(rosas_answer)
   db.stories.remove(rosas_answer)
 }
@@ -306,10 +307,27 @@ test "each change to an answer raises its revision" {
     == (revision == 2)
 }
 
+test "deleting an answer doesn't start its revisions again" {
+  expect not is_allowed_from(with_answer(), "rosa", db => db.answers.remove(rosas_answer))
+
+  var deleted = with_answer()
+  delete_answer(edit deleted)
+  expect not is_allowed_from(deleted, "maya", db => db.deleted_revisions.remove(rosas_answer))
+
+  revision = each(1, 2, 3)
+  rewritten = Private("rosa", Answer { words: "The rent.", revision })
+  expect is_allowed_from(deleted, "maya", db => db.answers.put(rosas_answer, rewritten))
+    == (revision == 3)
+}
+
 test "any edit needs fresh approval" {
   editor = each("rosa", "maya")
   expect not is_allowed_from(with_story(), editor, db => set_answer(edit db, "A fire."))
-  expect not is_allowed_from(with_story(), editor, db => db.answers.remove(rosas_answer))
+  expect not is_allowed_from(with_story(), editor, db => {
+    db.deleted_revisions.put(rosas_answer, 3)
+    db.answers.remove(rosas_answer)
+  })
+
   expect not is_allowed_from(with_story(), editor, db => {
     set_answer(edit db, "A fire.")
     set_story(edit db, "A fire.")
