@@ -174,7 +174,8 @@ article .status { white-space: normal }
 .my-turn { border-inline-start: 4px solid var(--primary) }
 .privacy { display: flex; gap: .45em; font-size: .9rem }
 .privacy svg { flex: none; margin-top: .2em }
-.words { font-size: 1.2rem }
+.words, .in-book { font-size: 1.2rem }
+.prompt > h3.eyebrow { margin-block: .3rem -.7rem; font-family: inherit }
 textarea.prose { width: 100%; max-width: none; min-height: 6rem; white-space: pre-wrap }
 
 /* The book */

@@ -8,7 +8,7 @@ import server/private_rows
 import server/store { Indexes, InMemory, Table }
 import ./account
 import ./circle { Circle, Told }
-import ./state { Answer, AnswerKey, Family, Question, Relative, State, Story, Topic, Visit }
+import ./state { Answer, AnswerKey, Family, Question, Relative, State, Story, Topic, Visit, Words }
 
 // ## Getting in
 
@@ -195,6 +195,8 @@ pub fn Viewer.answer_key(self, id: AnswerId) -> AnswerKey {
   (@family_id, id.question_id, id.teller_id, id.interviewer_id)
 }
 
+pub fn Viewer.is_teller_of(self, id: AnswerId) -> Bool { @id == id.teller_id }
+
 pub fn own_answer_ids(db: State, viewer: Viewer) -> List<AnswerId> {
   keys = own_answer_keys(db, viewer)
   keys.map(key => AnswerId { question_id: key.1, teller_id: key.2, interviewer_id: key.3 })
@@ -226,11 +228,11 @@ pub fn find_answer(db: State, viewer: Viewer, id: AnswerId) -> Answer? {
   stored.read(private_rows.read_as(stored.owner))
 }
 
-pub fn is_approved(db: State, viewer: Viewer, id: AnswerId) -> Bool {
-  db.stories.has(viewer.answer_key(id))
+pub fn words_in_book(db: State, viewer: Viewer, id: AnswerId) -> Words? {
+  db.stories.get(viewer.answer_key(id))?.words
 }
 
-// To decide is to approve, to take an approval back, or to ask for a change.
+// To decide is to approve, to keep the old words, to take an approval back, or to ask for a change.
 pub type AnswerAction = change | discard | decide
 
 // Returns why one of an answer's two people may not do `action` to it, or none if they may. The
@@ -242,7 +244,7 @@ pub fn answer_refusal(
   saved: Answer,
   action: AnswerAction,
 ) -> Str? {
-  if viewer.id == id.teller_id { return none }
+  if viewer.is_teller_of(id) { return none }
   match action {
     :decide => "Only the person who told it can decide that."
     :discard if saved.last_approved is not none =>

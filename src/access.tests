@@ -129,5 +129,8 @@ fn interview(interviewer: TestClient, teller: TestClient, name: Str) {
   teller.send(Server.answers.request_change(seen_answer(teller), "Change {name}"))
   reword(interviewer, "Then said {name}")
   approve_first(teller)
+  approve_first(teller)
+  reword(interviewer, "Last said {name}")
+  teller.send(Server.answers.keep_old_words(seen_answer(teller)))
   teller.send(Server.answers.make_private(first_answer(teller).wording.id))
 }

@@ -6,14 +6,20 @@ import server/private_rows { Private }
 import ./access { AnswerId, Viewer }
 import ./account
 import ./questions { Asking }
-import ./state { Answer, AnswerKey, Request, State, Story, Words }
+import ./state { Answer, AnswerKey, Objection, Request, State, Story, Words }
 
 // An answer as someone saw it when they decided about it. The question is part of that, since "Yes,
 // he did" means something else under another. So is the revision, since they may have made
 // another decision about the same words while this one was on its way.
 pub data Wording { key id: AnswerId, asking: Asking, words: Words, revision: Int }
 
-pub type Stage = awaiting_approval | change_requested(Request) | kept_private | approved
+// While an interviewer's edit waits, the book still has the words that were last approved.
+pub type Stage =
+  | awaiting_approval
+  | change_requested(Request)
+  | kept_private
+  | approved
+  | edit_waiting
 
 pub data Shown {
   wording: Wording,
@@ -38,7 +44,10 @@ fn wording_of(db: State, viewer: Viewer, id: AnswerId, answer: Answer) -> Wordin
 }
 
 fn stage_of(db: State, viewer: Viewer, id: AnswerId, answer: Answer) -> Stage {
-  if access.is_approved(db, viewer, id) { return :approved }
+  if access.words_in_book(db, viewer, id) is some(shared) {
+    return if shared == answer.words { :approved } else { :edit_waiting }
+  }
+
   match answer.objection {
     none => :awaiting_approval
     some(:change_requested(request)) => :change_requested(request)
@@ -50,7 +59,7 @@ fn stage_of(db: State, viewer: Viewer, id: AnswerId, answer: Answer) -> Stage {
 pub fn shown(db: State, viewer: Viewer, id: AnswerId) -> Shown? {
   answer = try access.find_answer(db, viewer, id)
   stage = stage_of(db, viewer, id, answer)
-  is_teller = id.teller_id == viewer.id
+  is_teller = viewer.is_teller_of(id)
   may_edit = access.answer_refusal(db, viewer, id, answer, :change) is none
   Shown {
     wording: wording_of(db, viewer, id, answer),
@@ -60,7 +69,7 @@ pub fn shown(db: State, viewer: Viewer, id: AnswerId) -> Shown? {
     interviewer: account.name_of(db, id.interviewer_id),
     is_teller,
     is_my_turn: if is_teller {
-      stage == :awaiting_approval
+      stage is :awaiting_approval | :edit_waiting
     } else {
       may_edit and stage is :change_requested(_)
     },
@@ -109,15 +118,23 @@ export mutation write(
   key = viewer.answer_key(id)
   revision = db.deleted_revisions.get(key) else 0
   db.deleted_revisions.remove(key)
-  save(edit db, viewer, id, Answer { words, revision })
+  save(edit db, key, Answer { words, revision })
 }
 
 export mutation revise(user: User, edit db: State, id: AnswerId, change: Edit<Words>) -> Words {
+  // A teller's own edit takes their story out, even if it goes back to the words in the book.
+  spec was = access.find_answer(old db, access.viewer(old db, user), id)
+  claim if succeeds and user.id == id.teller_id and was?.words != result {
+    db.stories.row(access.viewer(old db, user).answer_key(id)) is none
+  }
+
   viewer = access.viewer(db, user)
   answer = access.answer(db, viewer, id, :change)
   words = change.over(answer.words)
   if words != answer.words {
-    save(edit db, viewer, id, Answer { ..answer, words, objection: none })
+    key = viewer.answer_key(id)
+    save(edit db, key, Answer { ..answer, words, objection: none })
+    if viewer.is_teller_of(id) { db.stories.remove(key) }
   }
 
   words
@@ -148,22 +165,47 @@ export mutation approve(user: User, now: Now, edit db: State, seen: Seen<Wording
   id = seen.value.id
   answer = as_seen(db, viewer, seen, :decide)
   check_is_witness(db, viewer, id)
-  save(edit db, viewer, id, Answer { ..answer, objection: none, last_approved: answer.words })
+  save(edit db, viewer.answer_key(id), Answer {
+    ..answer,
+    objection: none,
+    last_approved: answer.words,
+  })
+
   db.stories.put(viewer.answer_key(id), Story(answer.words, now))
+}
+
+// Drops an interviewer's edit.
+export mutation keep_old_words(user: User, edit db: State, seen: Seen<Wording>) {
+  // Not even a story's date changes, from which the family could tell that there had been an edit.
+  claim identical(db.stories, (old db).stories)
+
+  // It's the teller's choice, about the edit that they saw.
+  claim if succeeds {
+    user.id == seen.value.id.teller_id
+      and access.find_answer(old db, access.viewer(old db, user), seen.value.id)?.revision
+        == seen.value.revision
+  }
+
+  viewer = access.viewer(db, user)
+  id = seen.value.id
+  answer = as_seen(db, viewer, seen, :decide)
+  words = access.words_in_book(db, viewer, id)
+    else fail calls.invalid("This isn't in the book, so there are no old words to keep.")
+  if words == answer.words { fail calls.invalid("No change is waiting.") }
+  save(edit db, viewer.answer_key(id), Answer { ..answer, words, objection: none })
 }
 
 // Taking words back is always safe, so this doesn't ask whether they're the ones that were shown.
 export mutation make_private(user: User, edit db: State, id: AnswerId) {
   viewer = access.viewer(db, user)
   answer = access.answer(db, viewer, id, :decide)
-  save(edit db, viewer, id, Answer { ..answer, objection: :kept_private })
+  object_to(edit db, viewer.answer_key(id), answer, :kept_private)
 }
 
-// Whoever wants an answer changed doesn't approve of it, so this takes it out of the book too.
 export mutation request_change(user: User, edit db: State, seen: Seen<Wording>, request: Request) {
   viewer = access.viewer(db, user)
   answer = as_seen(db, viewer, seen, :decide)
-  save(edit db, viewer, seen.value.id, Answer { ..answer, objection: :change_requested(request) })
+  object_to(edit db, viewer.answer_key(seen.value.id), answer, :change_requested(request))
 }
 
 export mutation discard(user: User, edit db: State, seen: Seen<Wording>) {
@@ -205,9 +247,13 @@ fn check_is_witness(db: State, viewer: Viewer, id: AnswerId) {
   }
 }
 
-// Whatever is saved is unapproved.
-fn save(edit db: State, viewer: Viewer, id: AnswerId, answer: Answer) {
-  key = viewer.answer_key(id)
-  db.answers.put(key, Private(id.teller_id, Answer { ..answer, revision: answer.revision + 1 }))
+// A teller who objects to an answer doesn't approve of it, so this takes it out of the book too.
+fn object_to(edit db: State, key: AnswerKey, answer: Answer, objection: Objection) {
+  save(edit db, key, Answer { ..answer, objection })
   db.stories.remove(key)
+}
+
+fn save(edit db: State, key: AnswerKey, answer: Answer) {
+  (_, _, teller_id, _) = key
+  db.answers.put(key, Private(teller_id, Answer { ..answer, revision: answer.revision + 1 }))
 }

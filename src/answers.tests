@@ -132,18 +132,16 @@ test "a question is answered once the teller approves, and nobody else can" with
   })
 }
 
-test "an edit by either of them needs fresh approval, even if it's undone" with scenarios {
+test "a teller's edit needs fresh approval, even if it's undone" with scenarios {
   play(() => {
     family = after_the_interview()
-    for editor in [copy family.maya, copy family.rosa] {
-      approve_first(family.rosa)
-      reword(editor, "Papa sold it.")
-      expect is_answered(family)  // That changed nothing.
-      reword(editor, "Mama sold it.")
-      expect not is_answered(family)
-      reword(editor, "Papa sold it.")
-      expect not is_answered(family) and first_answer(editor).stage == :awaiting_approval
-    }
+    approve_first(family.rosa)
+    reword(family.rosa, "Papa sold it.")
+    expect is_answered(family)  // That changed nothing.
+    reword(family.rosa, "Mama sold it.")
+    expect not is_answered(family)
+    reword(family.rosa, "Papa sold it.")
+    expect not is_answered(family) and first_answer(family.rosa).stage == :awaiting_approval
   })
 }
 
@@ -169,11 +167,14 @@ test "an edit and an approval at the same time never share the new words" with s
     family = after_the_interview()
     seen = seen_answer(family.rosa)
     editing = Server.answers.revise(seen.value.id, Edit.of(seen.value.words, "Mama sold it."))
-    _ = tasks.all(
+    (approval, _) = tasks.all(
       () => family.rosa.post_call(Server.answers.approve(seen)),
       () => family.maya.post_call(editing),
     )
-    expect first_answer(family.rosa).wording.words == "Mama sold it." and not is_answered(family)
+    expect first_answer(family.rosa).wording.words == "Mama sold it."
+    entries = family.leo.send(Server.questions.one(family.asked.piano)).entries
+    expect entries.map(entry => copy entry.words)
+      == if approval.status() == 200 { ["Papa sold it."] } else { [] }
   }))
 }
 

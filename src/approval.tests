@@ -46,13 +46,19 @@ type Act =
   | write(Version)
   | reword(Version)
   | approve(Version)
+  | keep_old_words(Version)
   | request_change(Version)
   | make_private
   | discard(Version)
 
 type Steps = List<(Actor, Act)> where it.size <= 12
 
-data Model { version: Version, stage: Stage = :awaiting_approval, was_approved: Bool = false }
+data Model {
+  version: Version,
+  stage: Stage = :awaiting_approval,
+  in_book: Version? = none,
+  was_approved: Bool = false,
+}
 
 // Returns whether NOTES.md allows the step.
 fn follow(edit saved: Model?, actor: Actor, act: Act) -> Bool {
@@ -63,17 +69,30 @@ fn follow(edit saved: Model?, actor: Actor, act: Act) -> Bool {
   }
 
   match (actor, act) {
+    (:interviewer, :reword(version)) if answer.in_book is not none => {
+      answer.version = version
+      answer.stage = if answer.in_book == version { :approved } else { :edit_waiting }
+    }
     (:teller | :interviewer, :reword(version)) => if version != answer.version {
       answer = Model { version, was_approved: answer.was_approved }
     }
     (:teller, :approve(seen)) if seen == answer.version => answer = Model {
       version: seen,
       stage: :approved,
+      in_book: seen,
       was_approved: true,
     }
-    (:teller, :request_change(seen)) if seen == answer.version =>
-      answer.stage = :change_requested("Who?")
-    (:teller, :make_private) => answer.stage = :kept_private
+    (:teller, :keep_old_words(seen))
+        if seen == answer.version and answer.stage == :edit_waiting => {
+      answer.version = answer.in_book else panic("an edit only waits beside a story")
+      answer.stage = :approved
+    }
+    (:teller, :request_change(seen)) if seen == answer.version => answer = Model {
+      ..answer,
+      stage: :change_requested("Who?"),
+      in_book: none,
+    }
+    (:teller, :make_private) => answer = Model { ..answer, stage: :kept_private, in_book: none }
     (:teller, :discard(seen)) if seen == answer.version => saved = none
     (:interviewer, :discard(seen)) if seen == answer.version and not answer.was_approved =>
       saved = none
@@ -101,6 +120,7 @@ fn Interview.send(self, actor: Actor, act: Act, saved: Version) -> Int {
     :write(it) => caller.post_call(Server.answers.write(id.teller_id, id.question_id, it.words))
     :reword(it) => caller.post_call(Server.answers.revise(id, Edit.of(saved.words, it.words)))
     :approve(it) => caller.post_call(Server.answers.approve(@showing(it)))
+    :keep_old_words(it) => caller.post_call(Server.answers.keep_old_words(@showing(it)))
     :request_change(it) => caller.post_call(Server.answers.request_change(@showing(it), "Who?"))
     :make_private => caller.post_call(Server.answers.make_private(id))
     :discard(it) => caller.post_call(Server.answers.discard(@showing(it)))
@@ -114,7 +134,30 @@ test "an answer and the book agree with a plain model" (steps: Steps) with scena
   compare_with_model(steps)
 }
 
-test "an interviewer can't delete an answer by first getting it out of the book" with scenarios {
+const edit_waits: List<(Actor, Act)> = [
+  (:teller, :approve(:teacher)), (:interviewer, :reword(:spy)),
+]
+
+test "they agree from the moment that an edit waits" (steps: Steps) with scenarios {
+  set_time_limit(2m)
+  compare_with_model(edit_waits + steps)
+}
+
+test "they agree on each thing that anyone can do while an edit waits" with scenarios {
+  set_time_limit(2m)
+  (actor, it) = (each(Actor.teller, :interviewer, :organizer), each(Version.teacher, :spy))
+  act = each(
+    Act.reword(it),
+    :approve(it),
+    :keep_old_words(it),
+    :request_change(it),
+    :make_private,
+    :discard(it),
+  )
+  compare_with_model(edit_waits + [(actor, act), (:interviewer, :reword(:teacher))])
+}
+
+test "an interviewer can't delete an answer once it's out of the book, or edited" with scenarios {
   removal: (Actor, Act) = each((:teller, :make_private), (:interviewer, :reword(:spy)))
   compare_with_model([
     (:teller, :approve(:teacher)),
@@ -151,8 +194,8 @@ fn compare_with_model(steps: [(Actor, Act)]) {
       }
 
       expect quoted(family.sam)
-        == if model is some(it) and it.stage == :approved {
-          ["Who was the lodger? {it.version.words}"]
+        == if model?.in_book is some(version) {
+          ["Who was the lodger? {version.words}"]
         } else {
           []
         }
@@ -187,13 +230,14 @@ test "a decision that's held up only counts if nothing was done to the answer me
   })
 }
 
-type Decision = approve | request_change | discard
+type Decision = approve | keep_old_words | request_change | discard
 
 // Has the teller decide from a screen that showed `wording`, and returns the reply's status.
 fn Interview.decide(self, decision: Decision, wording: Wording) -> Int {
   seen = Seen.of(wording)
   reply = match decision {
     :approve => @rosa.post_call(Server.answers.approve(seen))
+    :keep_old_words => @rosa.post_call(Server.answers.keep_old_words(seen))
     :request_change => @rosa.post_call(Server.answers.request_change(seen, "Who?"))
     :discard => @rosa.post_call(Server.answers.discard(seen))
   }
@@ -246,13 +290,13 @@ test "of an approval and a change to its question, or a delete, just one is save
   })
 }
 
-test "an edit keeps an answer out of the book, whether or not it beats the approval"
-    with scenarios {
+test "an edit's words stay out of the book, whether or not it beats the approval" with scenarios {
   head_start = each(-1ms, 0ms, 1ms)
   play(() => {
     family = interview()
     editing = Server.answers.revise(family.seen.id, Edit.of("A teacher.", "A spy."))
-    expect race(family, head_start, () => family.maya.post_call(editing)).1
-    expect quoted(family.sam).is_empty()
+    (is_approved, is_edited) = race(family, head_start, () => family.maya.post_call(editing))
+    expect is_edited
+    expect quoted(family.sam) == if is_approved { ["Who was the lodger? A teacher."] } else { [] }
   })
 }

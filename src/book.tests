@@ -48,7 +48,7 @@ test "the book has just the approved answers, in the order of events" with scena
   })
 }
 
-test "an edit takes an answer out of a book that's open" with scenarios, test_tabs {
+test "a teller's edit takes an answer out of a book that's open" with scenarios, test_tabs {
   play(() => {
     family = after_the_interview()
     tab = family.ida.open_tab("/book")
@@ -56,7 +56,7 @@ test "an edit takes an answer out of a book that's open" with scenarios, test_ta
     approve_first(family.rosa)
     wait(5s)
     expect tab.texts(css(".words")) == ["Papa sold it."]
-    reword(family.maya, "Mama sold it.")
+    reword(family.rosa, "Mama sold it.")
     wait(5s)
     expect not tab.screen().contains("sold it")
   })

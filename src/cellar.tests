@@ -1,13 +1,15 @@
 // One answer, and who has the last word on it.
 import calls { Seen }
-import server/scenarios { TestClient }
-import ./answers { approve_first, seen_answer }
+import test_tabs { css, wait }
+import server/scenarios { TestClient, kill, start }
+import ./answers { approve_first, first_answer, reword, seen_answer }
 import ./family { founder, id_of, let_in }
 import ./lewins { asked }
 import ./lives { lived, was_born }
 import ./main { play }
 import ./visits { plan_visit }
 import ./book
+import ./questions { Status }
 
 // Sam is the organizer and Rosa's interviewer, and Ida is another relative.
 pub data Cellar { sam: TestClient, rosa: TestClient, ida: TestClient, question_id: Text }
@@ -30,6 +32,10 @@ pub fn Cellar.book(self) -> List<Text> {
   @sam.send(Server.book.chapters()).flat_map(chapter => chapter.entries.map(it => copy it.words))
 }
 
+pub fn Cellar.status(self) -> Status { @ida.send(Server.questions.one(@question_id)).status }
+
+fn waiting_for(person: TestClient) -> Int { person.send(Server.family.me()).waiting_answers }
+
 test "a late decision is refused if the answer was deleted and written again" with scenarios {
   play(() => {
     family = cellar()
@@ -46,5 +52,119 @@ test "a late decision is refused if the answer was deleted and written again" wi
 
     approve_first(rosa)
     expect family.book() == ["In the celar."]
+  })
+}
+
+// ## An interviewer's edit
+
+fn Cellar.idas_screens(self) -> List<Text> {
+  paths = [
+    "/",
+    "/questions?show=answered",
+    "/questions/{@question_id}",
+    "/answers",
+    "/book",
+    "/family",
+    "/visits/{id_of(@rosa)}",
+  ]
+  paths.map(path => @ida.open_tab(path).screen())
+}
+
+test "the book keeps the approved words until the new ones are approved" with scenarios, test_tabs {
+  play(() => {
+    family = cellar()
+    approve_first(family.rosa)
+    before_the_edit = family.idas_screens()
+    reword(family.sam, "In the cellar.")
+    expect family.book() == ["In the celar."] and family.status() == :answered
+    expect family.idas_screens() == before_the_edit
+    expect waiting_for(family.rosa) == 1 and waiting_for(family.sam) == 0
+
+    kill()
+    start([])
+    tab = family.rosa.open_tab("/answers")
+    tab.click("Approve the new words")
+    expect tab.is_visible("Approved, and in the family book.")
+    expect family.book() == ["In the cellar."] and waiting_for(family.rosa) == 0
+  })
+}
+
+test "each of them is told which words the family sees" with scenarios, test_tabs {
+  play(() => {
+    family = cellar()
+    approve_first(family.rosa)
+    reword(family.sam, "In the attic.")
+    (rosa, sam) =
+      (family.rosa.open_tab("/answers"), family.sam.open_tab("/visits/{id_of(family.rosa)}"))
+    for tab in [copy rosa, copy sam] {
+      expect tab.texts(css(".prompt h3")) == ["The new words", "What the family sees"]
+      expect tab.texts(css(".words, .in-book")) == ["In the attic.", "In the celar."]
+    }
+
+    expect rosa.has_text(css(".privacy"), "Sam has made a change, which is waiting for you.")
+    expect sam.has_text(css(".privacy"), "Your change is waiting for Rosa.")
+    expect sam.texts(css(".answer-buttons button")) == ["Edit"]
+    expect rosa.is_visible("Take it out of the book")
+
+    rosa.click("Ask for a change")
+    rosa.click("Edit")
+    expect rosa.texts(css(".alert")) == [
+      "Saving a change takes this out of the family book until you approve it again.",
+      "Asking takes this out of the family book until you approve it again.",
+    ]
+  })
+}
+
+test "nothing waits once the old words are kept, or the edit is undone" with scenarios, test_tabs {
+  play(() => {
+    family = cellar()
+    Cellar { sam, rosa, ida, .. } = family
+    approve_first(rosa)
+    first_edition = ida.send(Server.book.chapters())
+    reword(sam, "In the attic.")
+    rosa.open_tab("/answers").click("Keep the old words")
+    expect_old_words_stand(family)
+
+    reword(sam, "In the shed.")
+    expect ida.send(Server.book.chapters()) == first_edition
+    reword(sam, "In the celar.")
+    expect_old_words_stand(family)
+    expect ida.send(Server.book.chapters()) == first_edition
+  })
+}
+
+fn expect_old_words_stand(family: Cellar) {
+  for party in [copy family.rosa, copy family.sam] {
+    tab = party.open_tab("/answers")
+    expect tab.texts(css(".words, .in-book")) == ["In the celar."]
+    expect tab.is_visible("Approved, and in the family book.") and waiting_for(party) == 0
+  }
+}
+
+test "neither choice counts if the edit has changed since it was shown" with scenarios, test_tabs {
+  choice = each("Approve the new words", "Keep the old words")
+  play(() => {
+    family = cellar()
+    approve_first(family.rosa)
+    reword(family.sam, "In the attic.")
+    tab = family.rosa.open_tab("/answers")
+    tab.set_network(:late_request(10s))
+    tab.click(choice)
+    reword(family.sam, "In the shed.")
+    reword(family.sam, "In the attic.")
+    wait(20s)
+    expect first_answer(family.rosa).stage == :edit_waiting and family.book() == ["In the celar."]
+  })
+}
+
+test "after the teller's own edit, only her approval puts the story back" with scenarios {
+  play(() => {
+    family = cellar()
+    approve_first(family.rosa)
+    reword(family.rosa, "Upstairs.")
+    expect family.book().is_empty() and family.status() == :open
+
+    reword(family.sam, "In the celar.")
+    expect family.book().is_empty() and waiting_for(family.rosa) == 1
   })
 }

@@ -195,12 +195,14 @@ test "the teller is shown what changed since they approved" with scenarios, test
     maya = family.maya.open_tab("/answers")
     expect not maya.is_visible("Delete")
     maya.click("Edit")
-    expect maya.has_text(css(".alert"), "takes this out of the family book")
+    expect maya.has_text(
+      css(".alert"),
+      "The family will see the approved words until Rosa approves",
+    )
     maya.type("The answer", "Mama sold it.")
     maya.click("Save the change")
 
     rosa = family.rosa.open_tab("/answers")
-    rosa.click(css("summary"))
     expect rosa.texts(css("del")) == ["Papa"] and rosa.texts(css("ins")) == ["Mama"]
   })
 }

@@ -155,8 +155,7 @@ fn interviewers_only_reword(before: State, after: State, user_id: Str) -> Bool {
 fn tellers_approve(before: State, after: State, user_id: Str) -> Bool {
   after.stories.all_changes(before.stories, (key, _, new_row) => {
     (family_id, question_id, teller_id, _) = key
-    story =
-      new_row else return user_id == teller_id or words_of(after, key) != words_of(before, key)
+    story = new_row else return user_id == teller_id
     user_id == teller_id
       and before.is_witness(family_id, teller_id, question_id)
       and words_of(before, key) == story.words
@@ -195,10 +194,14 @@ fn revision_at(db: State, key: AnswerKey) -> Int {
   answer_at(db, key)?.revision else (db.deleted_revisions.get(key) else 0)
 }
 
-fn edits_undo_approval(before: State, after: State) -> Bool {
+// An interviewer's edit waits beside the book. If a teller changes their answer and it stays in the
+// book, then they've settled on the book's words.
+fn book_follows_the_teller(before: State, after: State, user_id: Str) -> Bool {
   after.answers.all_changes(before.answers, (key, _, _) => {
+    (_, _, teller_id, _) = key
     story = after.stories.get(key) else return true
-    words_of(after, key) == story.words
+    answer = answer_at(after, key) else return false
+    answer.objection is none and (user_id != teller_id or answer.words == story.words)
   })
 }
 

@@ -83,11 +83,11 @@ fn try_guess(family: Small, id: AnswerId, words: Words, revision: Int) {
   asking = outsider.send(Server.questions.one(id.question_id)).asking
   guess = Seen.of(Wording { id, asking, words, revision })
   _ = outsider.post_call(Server.answers.approve(guess))
+  _ = outsider.post_call(Server.answers.keep_old_words(guess))
   _ = outsider.post_call(Server.answers.request_change(guess, "Who?"))
   _ = outsider.post_call(Server.answers.make_private(id))
   _ = outsider.post_call(Server.answers.revise(id, Edit.of(words, "A spy.")))
   _ = outsider.post_call(Server.answers.discard(guess))
-  reword_question(outsider, id.question_id)
 }
 
 // The outsider gives or takes an answer of their own to the same question. If it stayed, it would
@@ -125,13 +125,14 @@ test "nobody else can tell that an unapproved answer exists" with scenarios {
     )
 
     try_guess(family, id, "A deserter.", 1)
+    reword_question(outsider, question_id)
     try_own_answer(family, who)
     try_own_writes(outsider)
     reset_a_password()
   })
 }
 
-test "nobody else can tell what an approved answer was changed to" with scenarios {
+test "nobody else can tell what a teller changed an approved answer to" with scenarios {
   set_time_limit(5m)
   who = each(Outsider.organizer, :relative, :witness)
   two_worlds.run(play, worlds => {
@@ -143,11 +144,35 @@ test "nobody else can tell what an approved answer was changed to" with scenario
     _ = worlds.secretly_either(
       owner: rosa,
       outsiders: [copy outsider, anonymous()],
-      () => maya.post_call(Server.answers.revise(id, Edit.of("A teacher.", "A deserter."))),
-      () => maya.post_call(Server.answers.revise(id, Edit.of("A teacher.", "A spy."))),
+      () => rosa.post_call(Server.answers.revise(id, Edit.of("A teacher.", "A deserter."))),
+      () => rosa.post_call(Server.answers.revise(id, Edit.of("A teacher.", "A spy."))),
     )
 
     try_guess(family, id, "A deserter.", 3)
+    reword_question(outsider, question_id)
+    try_own_writes(outsider)
+    reset_a_password()
+  })
+}
+
+test "nobody else can tell that an edit is waiting" with scenarios {
+  set_time_limit(5m)
+  who = each(Outsider.organizer, :relative, :witness)
+  two_worlds.run(play, worlds => {
+    family = small_family(who)
+    Small { outsider, maya, rosa, question_id } = family
+    maya.send(Server.answers.write(id_of(rosa), question_id, "A teacher."))
+    approve_first(rosa)
+    id = first_answer(rosa).wording.id
+    _ = worlds.secretly(
+      owner: rosa,
+      outsiders: [copy outsider, anonymous()],
+      () => maya.post_call(Server.answers.revise(id, Edit.of("A teacher.", "A deserter."))),
+    )
+
+    try_guess(family, id, "A deserter.", 3)
+    expect reword_question(outsider, question_id) fails e
+      and e.message.starts_with("This has been answered")
     try_own_writes(outsider)
     reset_a_password()
   })

@@ -51,6 +51,21 @@ pub fn approving_keeps_secret(
   proof_only(identical(from_a, from_b))
 }
 
+pub fn keeping_old_words_keeps_secret(
+  edit a: State,
+  edit b: State,
+  user: User,
+  seen: Seen<Wording>,
+) -> ProofOnly<Bool> fails nothing {
+  proved require look_the_same(a, b, user.id)
+  claim result
+
+  proof access.same_membership(a, b, user)
+  from_a = outcome(() => answers.keep_old_words(user, edit a, seen))
+  from_b = outcome(() => answers.keep_old_words(user, edit b, seen))
+  proof_only(identical(from_a, from_b))
+}
+
 pub fn making_private_keeps_secret(
   edit a: State,
   edit b: State,

@@ -96,7 +96,8 @@ pub type Request = Text
 // Why a teller who has read an answer isn't approving it.
 pub type Objection = change_requested(Request) | kept_private
 
-// What a teller said, as it now stands. Only they and their interviewer may see it.
+// What a teller said, as it now stands. Only they and their interviewer may see it. If its words
+// aren't its Story's, they're an edit of the interviewer's that waits for the teller.
 pub data Answer {
   words: Words,
   objection: Objection? = none,
@@ -270,7 +271,10 @@ pub State is saved_state.Stored {
       tx.keeps_rule("each change to an answer raises its revision", revisions_rise(before, after))
     proved require kept_revisions
 
-    kept_book = tx.keeps_rule("any edit needs fresh approval", edits_undo_approval(before, after))
+    kept_book = tx.keeps_rule(
+      "a teller's edit, objection or delete takes their story out",
+      book_follows_the_teller(before, after, user_id),
+    )
     proved require kept_book
 
     kept_topics = tx.keeps_rule(

@@ -245,9 +245,14 @@ test "words that were once approved only go back in by the teller, and if they s
   expect not is_allowed_from(edited, "rosa", db => put_story(edit db, "The rent."))
 }
 
-test "only the teller takes an answer out of the book without an edit" {
-  expect is_allowed_from(with_story(), "rosa", db => db.stories.remove(rosas_answer))
-  expect not is_allowed_from(with_story(), "maya", db => db.stories.remove(rosas_answer))
+test "only the teller takes a story out of the book" {
+  (remover, with_an_edit) = (each("rosa", "maya"), each(false, true))
+  allowed = is_allowed_from(with_story(), remover, db => {
+    if with_an_edit { set_answer(edit db, "A fire.") }
+    db.stories.remove(rosas_answer)
+  })
+
+  expect allowed == (remover == "rosa")
 }
 
 // Rosa approved "The rent.", and then took that back.
@@ -320,22 +325,28 @@ test "deleting an answer doesn't start its revisions again" {
     == (revision == 3)
 }
 
-test "any edit needs fresh approval" {
-  editor = each("rosa", "maya")
-  expect not is_allowed_from(with_story(), editor, db => set_answer(edit db, "A fire."))
-  expect not is_allowed_from(with_story(), editor, db => {
-    db.deleted_revisions.put(rosas_answer, 3)
-    db.answers.remove(rosas_answer)
-  })
-
-  expect not is_allowed_from(with_story(), editor, db => {
+test "new words need fresh approval, and only an interviewer's wait beside the book" {
+  expect is_allowed_from(with_story(), "maya", db => set_answer(edit db, "A fire."))
+  expect not is_allowed_from(with_story(), "rosa", db => set_answer(edit db, "A fire."))
+  expect not is_allowed_from(with_story(), each("rosa", "maya"), db => {
     set_answer(edit db, "A fire.")
     set_story(edit db, "A fire.")
   })
 
-  expect is_allowed_from(with_story(), editor, db => {
-    set_answer(edit db, "A fire.")
-    db.stories.remove(rosas_answer)
+  var edited = with_story()
+  set_answer(edit edited, "A fire.")
+  expect is_allowed_from(edited, "rosa", db => set_answer(edit db, "The rent."))
+  expect is_allowed_from(edited, "rosa", db => set_story(edit db, "A fire."))
+  expect not is_allowed_from(edited, "maya", db => set_story(edit db, "A fire."))
+}
+
+test "a story doesn't outlast its teller's objection or delete" {
+  objection = each(Objection.kept_private, :change_requested("Why?"))
+  withheld = Answer { words: "The rent.", objection, last_approved: "The rent." }
+  expect not is_allowed_from(with_story(), "rosa", db => put_answer(edit db, withheld))
+  expect not is_allowed_from(with_story(), each("rosa", "maya"), db => {
+    db.deleted_revisions.put(rosas_answer, 3)
+    db.answers.remove(rosas_answer)
   })
 }
 

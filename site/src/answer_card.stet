@@ -21,9 +21,14 @@ pub view AnswerBody(answer: Shown) {
   if @is_editing {
     <AnswerEditor answer={answer} on.close={@is_editing = false}/>
   } else {
+    if answer.stage == :edit_waiting { <h3 class="eyebrow">"The new words"</h3> }
     <p class="prose words">{answer.wording.words}</p>
     if answer.last_approved is some(earlier) and earlier != answer.wording.words {
-      <details>
+      if answer.stage == :edit_waiting {
+        <h3 class="eyebrow">"What the family sees"</h3>
+        <p class="prose in-book">{earlier}</p>
+      }
+      <details open={answer.stage == :edit_waiting and answer.is_teller}>
         <summary>"What has changed since it was approved"</summary>
         <diff_view.Prose
           before={prose_diff.from_text(earlier)}
@@ -37,11 +42,18 @@ pub view AnswerBody(answer: Shown) {
   <AnswerButtons answer={answer} is_editing={@is_editing} on.edit={@is_editing = true}/>
 }
 
+fn is_in_book(answer: Shown) -> Bool { answer.stage is :approved | :edit_waiting }
+
 view Privacy(answer: Shown) {
   live other = if answer.is_teller { answer.interviewer } else { answer.teller }
 
   if answer.stage == :approved {
     <p class="privacy success"><Icon name={icons.book_open}/>"Approved, and in the family book."</p>
+  } else if answer.stage == :edit_waiting {
+    <p class="privacy muted">
+      <Icon name={icons.lock}/>
+      "{progress(answer)} The book keeps the approved words, and only you and {@other} can see the new ones."
+    </p>
   } else {
     <p class="privacy muted">
       <Icon name={icons.lock}/>"{progress(answer)} Only you and {@other} can see it."
@@ -53,6 +65,8 @@ fn progress(answer: Shown) -> Text {
   match (answer.stage, answer.is_teller) {
     (:awaiting_approval, true) => "Waiting for your approval."
     (:awaiting_approval, false) => "Waiting for {answer.teller} to approve."
+    (:edit_waiting, true) => "{answer.interviewer} has made a change, which is waiting for you."
+    (:edit_waiting, false) => "Your change is waiting for {answer.teller}."
     (:kept_private, true) => "You're keeping this private."
     (:kept_private, false) => "{answer.teller} is keeping this private."
     else => "Not approved."
@@ -78,7 +92,14 @@ view AnswerButtons(answer: Shown, is_editing: Bool, on.edit) {
   if not is_editing {
     <div class="row answer-buttons">
       if answer.is_teller and answer.stage != :approved {
-        <button class="primary" on.click={await approve()}>"Approve and share"</button>
+        <button class="primary" on.click={await approve()}>
+          if is_in_book(answer) { "Approve the new words" } else { "Approve and share" }
+        </button>
+      }
+      if answer.is_teller and answer.stage == :edit_waiting {
+        <button on.click={await Server.answers.keep_old_words(@decision.seen)}>
+          "Keep the old words"
+        </button>
       }
       if answer.may_edit { <button on.click={on.edit()}>"Edit"</button> }
       if answer.is_teller and answer.stage != :approved {
@@ -86,7 +107,7 @@ view AnswerButtons(answer: Shown, is_editing: Bool, on.edit) {
       }
       if answer.is_teller and answer.stage != :kept_private {
         <button on.click={await Server.answers.make_private(answer.wording.id)}>
-          if answer.stage == :approved { "Take it out of the book" } else { "Keep it private" }
+          if is_in_book(answer) { "Take it out of the book" } else { "Keep it private" }
         </button>
       }
       if answer.may_discard {
@@ -114,6 +135,11 @@ view RequestForm(answer: Shown, on.close) {
         <textarea name="request" required autofocus></textarea>
       </label>
     </div>
+    if is_in_book(answer) {
+      <p class="alert warning">
+        "Asking takes this out of the family book until you approve it again."
+      </p>
+    }
     <div class="row">
       <button>"Send"</button>
       <button type="button" class="ghost" on.click={on.close()}>"Cancel"</button>
@@ -143,9 +169,13 @@ view AnswerEditor(answer: Shown, on.close) {
       ></textarea>
     </div>
     <drafts.Autosave name="edit {@id.question_id} {@id.teller_id} {@id.interviewer_id}"/>
-    if answer.stage == :approved {
+    if is_in_book(answer) and answer.is_teller {
       <p class="alert warning">
-        "Saving a change takes this out of the family book until it's approved again."
+        "Saving a change takes this out of the family book until you approve it again."
+      </p>
+    } else if is_in_book(answer) {
+      <p class="alert">
+        "The family will see the approved words until {answer.teller} approves your change."
       </p>
     }
     <div class="row">
