@@ -261,3 +261,55 @@ pub fn answer(db: State, viewer: Viewer, id: AnswerId, action: AnswerAction) -> 
   if answer_refusal(db, viewer, id, saved, action) is some(reason) { fail calls.forbidden(reason) }
   saved
 }
+
+// ## A teller's own stories, whether or not they're still in the family
+
+// It has no room for a teller, so it can only name one of the caller's own.
+pub data StoryId { family_id: Text, question_id: Text, interviewer_id: Text }
+
+pub fn story_key(user: User, id: StoryId) -> AnswerKey {
+  (id.family_id, id.question_id, user.id, id.interviewer_id)
+}
+
+// The user's stories in the families that they aren't in.
+pub fn left_story_ids(db: State, user: User) -> List<StoryId> {
+  keys = left_story_keys(db, user)
+  keys.map(key => StoryId { family_id: key.0, question_id: key.1, interviewer_id: key.3 })
+}
+
+fn left_story_keys(db: State, user: User) -> List<AnswerKey> {
+  claim result.strictly_sorted((a, b) => a < b)
+  claim every key: AnswerKey {
+    result.has(key)
+      == (key.2 == user.id
+        and db.stories.row(key) is not none
+        and not db.standing(key.0, user.id).is_in())
+  }
+
+  keys = db.stories.all_with_key(it => it.teller, user.id).keys()
+  keys.filter(key => not db.standing(key.0, user.id).is_in())
+}
+
+// All that someone who has left may see of a family.
+pub data OwnStory { family_name: Text, topic: Topic, words: Words }
+
+pub fn own_story(db: State, user: User, id: StoryId) -> OwnStory? {
+  story = try db.stories.get(story_key(user, id))
+  asked = db.questions.get((id.family_id, id.question_id)) else panic("a question is never removed")
+  OwnStory { family_name: family_of(db, id.family_id).name, topic: asked.topic, words: story.words }
+}
+
+// The answer may have an edit that waits, so it's only for saving again, and not for showing.
+pub fn answer_to_take_out(db: State, user: User, id: StoryId) -> Answer {
+  spec own_key = (id.family_id, id.question_id, user.id, id.interviewer_id)
+  claim if succeeds {
+    db.stories.row(own_key) is not none
+      and db.answers.row(own_key) is some(row)
+      and row.read(private_rows.read_as(row.owner)) == result
+  }
+
+  key = story_key(user, id)
+  if not db.stories.has(key) { fail calls.not_found("That story is no longer in the book.") }
+  stored = db.answers.get(key) else panic("a story goes when its answer does")
+  stored.read(private_rows.read_as(stored.owner)) else panic("its owner can read it")
+}

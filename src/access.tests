@@ -11,6 +11,7 @@ import ./main { play }
 import ./people { invited }
 import ./state { Standing }
 import ./visits { Timing, plan_visit }
+import ./left_behind
 import ./place_names
 import ./questions
 
@@ -61,10 +62,10 @@ fn set_up_family(name: Str) -> Customer {
   organizer.send(Server.place_names.link("Old {name}", "Port {name}"))
   interview(organizer, teller, name)
 
-  leaves(let_in(organizer, "left-{name}"))
+  former_teller = leave_stories_behind(organizer, name)
   asking(organizer, "shy-{name}").send(Server.family.take_back_request())
   Customer {
-    people: [organizer, teller],
+    people: [organizer, teller, former_teller],
     staff: [admin, copy clerk],
     staff_only: ["/_calls/people/*"],
     refused: [(signed_out, "/_calls/account/my_name"), (clerk, only_for_admins)],
@@ -133,4 +134,21 @@ fn interview(interviewer: TestClient, teller: TestClient, name: Str) {
   reword(interviewer, "Last said {name}")
   teller.send(Server.answers.keep_old_words(seen_answer(teller)))
   teller.send(Server.answers.make_private(first_answer(teller).wording.id))
+}
+
+// Returns someone who has left the family with two stories in its book, and taken out a third.
+fn leave_stories_behind(interviewer: TestClient, name: Str) -> TestClient {
+  teller = let_in(interviewer, "left-{name}")
+  was_born(teller, 1940)
+  lived(teller, "Port {name}", 1940, 1990)
+  plan_visit(interviewer, teller)
+  for number in 1..=3 {
+    question_id = asked(interviewer, "Where was {name} {number}?", "Port {name}", 1960, 1961)
+    interviewer.send(Server.answers.write(id_of(teller), question_id, "Left {name} {number}"))
+    approve_first(teller)
+  }
+
+  leaves(teller)
+  teller.send(Server.left_behind.take_out(teller.send(Server.left_behind.stories())[0].id))
+  teller
 }

@@ -248,7 +248,7 @@ fn check_is_witness(db: State, viewer: Viewer, id: AnswerId) {
 }
 
 // A teller who objects to an answer doesn't approve of it, so this takes it out of the book too.
-fn object_to(edit db: State, key: AnswerKey, answer: Answer, objection: Objection) {
+pub fn object_to(edit db: State, key: AnswerKey, answer: Answer, objection: Objection) {
   save(edit db, key, Answer { ..answer, objection })
   db.stories.remove(key)
 }

@@ -261,3 +261,17 @@ pub proof fn same_answer_ids(a: State, b: State, viewer: Viewer) {
 
   same_members_sorted(own_answer_keys(a, viewer), own_answer_keys(b, viewer), (x, y) => x < y)
 }
+
+pub proof fn same_left_story_ids(a: State, b: State, user: User) {
+  require every id: Text {
+    a.standing(id, user.id).is_in() == b.standing(id, user.id).is_in()
+  }
+
+  require every key: AnswerKey {
+    key.2 != user.id or (a.stories.row(key) is none) == (b.stories.row(key) is none)
+  }
+
+  claim identical(left_story_ids(a, user), left_story_ids(b, user))
+
+  same_members_sorted(left_story_keys(a, user), left_story_keys(b, user), (x, y) => x < y)
+}

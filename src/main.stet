@@ -19,9 +19,12 @@ import ./routes
 import ./secrecy
 import ./state { database }
 
-// Only access.find_answer and the rules can look inside a saved answer. This doesn't cover a copy
-// of its words.
-claim never uses private_rows.read_as except [access.find_answer, state.State.rules]
+// Only these can look inside a saved answer. This doesn't cover a copy of its words.
+claim never uses private_rows.read_as except [
+  access.find_answer,
+  access.answer_to_take_out,
+  state.State.rules,
+]
 
 // The rules can't see what a teller was shown, so nothing else may approve an answer for them.
 claim never uses state.Story.new except [answers.approve]

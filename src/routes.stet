@@ -6,6 +6,7 @@ import ./account_mail
 import ./answers
 import ./book
 import ./family
+import ./left_behind
 import ./lifelines
 import ./lives
 import ./overview
@@ -29,6 +30,7 @@ pub fn add(edit router: backend.Router) {
   answers.add_routes(edit router)
   book.add_routes(edit router)
   family.add_routes(edit router)
+  left_behind.add_routes(edit router)
   lifelines.add_routes(edit router)
   lives.add_routes(edit router)
   overview.add_routes(edit router)

@@ -4,8 +4,8 @@ part of state
 
 // ## The family
 
-// Someone from outside can only ask to join, or take that back, which is a change to their own row.
-// `organizers_change_families` covers the family's own.
+// Someone from outside can only take a story of theirs out, or ask to join or take that back, which
+// is a change to their own row. `organizers_change_families` covers the family's own.
 fn families_stay_apart(before: State, after: State, user_id: Str) -> Bool {
   only_own_row = after.relatives.all_changes(before.relatives, ((family_id, person_id), _, _) => {
     person_id == user_id or before.is_in(family_id, user_id)
@@ -14,13 +14,30 @@ fn families_stay_apart(before: State, after: State, user_id: Str) -> Bool {
   only_own_row
     and after.questions.all_changes(before.questions, (key, _, _) => before.is_in(key.0, user_id))
     and after.visits.all_changes(before.visits, (key, _, _) => before.is_in(key.0, user_id))
-    and after.answers.all_changes(before.answers, (key, _, _) => before.is_in(key.0, user_id))
-    and after.stories.all_changes(before.stories, (key, _, _) => before.is_in(key.0, user_id))
+    and after.answers.all_changes(
+      before.answers,
+      (key, _, _) => has_a_say(before, after, key, user_id),
+    )
+    and after.stories.all_changes(
+      before.stories,
+      (key, _, _) => has_a_say(before, after, key, user_id),
+    )
     and after.deleted_revisions.all_changes(
       before.deleted_revisions,
       (key, _, _) => before.is_in(key.0, user_id),
     )
     and after.forgotten.all_changes(before.forgotten, (key, _, _) => before.is_in(key.0, user_id))
+}
+
+// Whether the user is in the answer's family, or else is only taking their own story out.
+fn has_a_say(before: State, after: State, key: AnswerKey, user_id: Str) -> Bool {
+  (family_id, _, teller_id, _) = key
+  if before.is_in(family_id, user_id) { return true }
+  (some(was), some(now)) = (answer_at(before, key), answer_at(after, key)) else return false
+  user_id == teller_id
+    and before.stories.has(key)
+    and not after.stories.has(key)
+    and now == Answer { ..was, objection: :kept_private, revision: now.revision }
 }
 
 fn State.is_in(self, family_id: Str, person_id: Str) -> Bool {
@@ -122,9 +139,9 @@ fn visits_are_their_volunteers(before: State, after: State, user_id: Str) -> Boo
 // ## Answers
 
 fn answers_stay_with_the_two(before: State, after: State, user_id: Str) -> Bool {
-  after.answers.all_changes(before.answers, ((family_id, _, teller_id, interviewer_id), _, _) => {
-    (user_id == teller_id or user_id == interviewer_id)
-      and before.standing(family_id, user_id).is_in()
+  after.answers.all_changes(before.answers, (key, _, _) => {
+    (_, _, teller_id, interviewer_id) = key
+    (user_id == teller_id or user_id == interviewer_id) and has_a_say(before, after, key, user_id)
   })
 }
 

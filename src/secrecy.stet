@@ -7,16 +7,17 @@ part secrecy_of_writes
 
 import calls { Edit, Seen }
 import server/backend { Now, User }
-import ./access { AnswerId, Viewer }
+import ./access { AnswerId, StoryId, Viewer }
 import ./answers { Wording }
 import ./book
 import ./family
+import ./left_behind
 import ./lifelines
 import ./lives
 import ./overview
 import ./place_names
 import ./questions { Asking }
-import ./state { Relative, Request, State, Words }
+import ./state { AnswerKey, Relative, Request, State, Words }
 import ./visits
 
 // The two stores agree on people's names, on the user's own rows, on the name of a family that
@@ -290,5 +291,35 @@ pub fn sheet_keeps_secret(
     }
   }
 
+  proof_only(identical(from_a, from_b))
+}
+
+// ## What someone who has left still sees
+
+// The two stores agree on which families the user is in, and on the words of the user's own
+// stories, with each one's question and its family's name. All else may differ, including people's
+// names and any edit that waits.
+spec fn have_the_same_stories(a: State, b: State, user_id: Str) -> Bool {
+  (every id: Text {
+    a.standing(id, user_id).is_in() == b.standing(id, user_id).is_in()
+  }) and every key: AnswerKey { key.2 != user_id or tell_the_same(a, b, key) }
+}
+
+spec fn tell_the_same(a: State, b: State, key: AnswerKey) -> Bool {
+  (family_id, question_id, _, _) = key
+  story = a.stories.row(key) else return b.stories.row(key) is none
+  b.stories.row(key)?.words == story.words
+    and a.families.row(family_id)?.name == b.families.row(family_id)?.name
+    and a.questions.row((family_id, question_id))?.topic
+      == b.questions.row((family_id, question_id))?.topic
+}
+
+pub fn left_stories_keep_secret(a: State, b: State, user: User) -> ProofOnly<Bool> fails nothing {
+  proved require have_the_same_stories(a, b, user.id)
+  claim result
+
+  from_a = outcome(() => (left_behind.stories(user, a), left_behind.count(user, a)))
+  from_b = outcome(() => (left_behind.stories(user, b), left_behind.count(user, b)))
+  proof access.same_left_story_ids(a, b, user)
   proof_only(identical(from_a, from_b))
 }

@@ -112,6 +112,20 @@ pub fn discarding_keeps_secret(
   proof_only(identical(from_a, from_b))
 }
 
+pub fn taking_out_keeps_secret(
+  edit a: State,
+  edit b: State,
+  user: User,
+  id: StoryId,
+) -> ProofOnly<Bool> fails nothing {
+  proved require have_the_same_stories(a, b, user.id)
+  claim result
+
+  from_a = outcome(() => left_behind.take_out(user, edit a, id))
+  from_b = outcome(() => left_behind.take_out(user, edit b, id))
+  proof_only(identical(from_a, from_b))
+}
+
 pub fn changing_question_keeps_secret(
   edit a: State,
   edit b: State,

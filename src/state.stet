@@ -129,6 +129,16 @@ pub AnswerIndexes is store.Indexes<AnswerKey, Private<Answer>> {
   }
 }
 
+// `teller` finds someone's stories in every family, including those that they've left.
+pub data StoryIndexes { teller: store.Index<Text> }
+
+pub StoryIndexes is store.Indexes<AnswerKey, Story> {
+  fn add_keys(edit self, key: AnswerKey, _story: Story) {
+    (_, _, teller_id, _) = key
+    @teller.add(teller_id)
+  }
+}
+
 pub type State {
   // By user id. Show these to others, and not email addresses.
   pub names: store.Table<Text, UserName> = store.Table(),
@@ -140,7 +150,7 @@ pub type State {
   pub visits: store.Table<(Text, Text), Visit> = store.Table(),
   pub answers: store.Table<AnswerKey, Private<Answer>, store.InMemory, AnswerIndexes> =
     store.Table(),
-  pub stories: store.Table<AnswerKey, Story> = store.Table(),
+  pub stories: store.Table<AnswerKey, Story, store.InMemory, StoryIndexes> = store.Table(),
 
   // The revision that each deleted answer had reached. One that takes its place goes on from there.
   pub deleted_revisions: store.Table<AnswerKey, Int> = store.Table(),
@@ -194,7 +204,7 @@ pub State is saved_state.Stored {
     )
 
     kept_apart = tx.keeps_rule(
-      "only those who are in a family change what's theirs",
+      "only those who are in a family change what's theirs, apart from taking a story out",
       families_stay_apart(before, after, user_id),
     )
     proved require kept_apart

@@ -382,3 +382,25 @@ test "only those who are in a family change what's theirs" {
   expect allowed == [standing == :member; 5]
   expect not is_allowed("pat", db => db.forgotten.put(("lewins", "pat", "shop"), topic))
 }
+
+fn take_out(edit db: State, words: Words = "The rent.", objection: Objection = :kept_private) {
+  put_answer(edit db, Answer { words, objection, last_approved: "The rent." })
+  db.stories.remove(rosas_answer)
+}
+
+test "a teller who has left can take their story out, and do no more" {
+  var sample = with_story()
+  set_standing(edit sample, "rosa", each(:waiting, :left))
+  expect is_allowed_from(sample, "rosa", db => take_out(edit db))
+  expect not is_allowed_from(sample, each("maya", "sam", "pat"), db => take_out(edit db))
+  expect not is_allowed_from(sample, "rosa", db => take_out(edit db, words: "A fire."))
+  expect not is_allowed_from(
+    sample,
+    "rosa",
+    db => take_out(edit db, objection: :change_requested("Why?")),
+  )
+
+  sample.stories.remove(rosas_answer)
+  expect not is_allowed_from(sample, "rosa", db => take_out(edit db))
+  expect not is_allowed_from(sample, "rosa", db => set_story(edit db, "The rent."))
+}

@@ -2,6 +2,7 @@
 import ../../src/answers { Shown }
 import ./answer_card { AnswerBody }
 import ./layout { Shell }
+import ./left_behind_screen { LeftBehindLink }
 import ./question_parts { Background, WhereAndWhen }
 
 view AnswersScreen() at "/answers" in Shell {
@@ -12,6 +13,7 @@ view AnswersScreen() at "/answers" in Shell {
     <h1>"My answers"</h1>
     <p>"An answer stays between its teller and its interviewer until the teller approves it."</p>
   </hgroup>
+  <LeftBehindLink/>
   if @everything.is_empty() {
     <p class="empty">"Answers that you give, or write down on a visit, will be here."</p>
   }

@@ -8,6 +8,7 @@ import ./book_screen
 import ./family_screen
 import ./home_screen
 import ./joining
+import ./left_behind_screen
 import ./life_screen
 import ./people_screen
 import ./places_screen

@@ -94,9 +94,9 @@ view LeaveButton(departure: Departure) {
 
   fn leave() {
     detail = if departure.is_last {
-      "You're the only one here, so nobody will ever see its questions or its book again."
+      "You're the only one here, so nobody will ever see its questions or its book again, apart from their own stories."
     } else {
-      "Your planned visits are called off. Answers that you've approved stay in the book, unless you take them out first."
+      "Your planned visits are called off. Answers that you've approved stay in the book, and you can still take them out later."
     }
 
     if await dialog.confirm(
@@ -117,7 +117,7 @@ view PersonMenu(person: Person) {
   live decision = calls.deciding_on(person.seat)
 
   fn remove() {
-    detail = "They'll no longer see anything here. Answers that they've approved stay in the book."
+    detail = "They'll no longer see anything here but their own stories, which stay in the book unless they take them out."
     if await dialog.confirm(
       "Remove {person.teller.name}?",
       detail,

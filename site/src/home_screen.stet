@@ -4,6 +4,7 @@ import ../../src/family
 import ../../src/overview { Overview }
 import ./joining { StartFamily, Waiting }
 import ./layout { Shell }
+import ./left_behind_screen { LeftBehindLink }
 import ./suggestions { Suggestions }
 import ./wording
 
@@ -20,6 +21,9 @@ view HomeScreen() at "/" in Shell {
     (some(name), none) => <Waiting family_name={name}/>
     (none, _) => <StartFamily/>
   }
+
+  // Those who are in a family find this under My answers.
+  if @today is none { <LeftBehindLink/> }
 }
 
 view FamilyHome(name: Str, overview: Overview, waiting_answers: Int) {
