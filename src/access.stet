@@ -162,10 +162,27 @@ pub fn visit_refusal(db: State, viewer: Viewer, teller_id: Str) -> Text? {
   none
 }
 
-// Someone whose visits the viewer wants to stop, or to start again.
-pub fn relative_to_rest(db: State, viewer: Viewer, id: Str) -> Relative {
-  if id != viewer.id { viewer.check_organizes() }
-  relative(db, viewer, id)
+// Returns why an organizer can't start this relative's visits again. It's none if they can, and for
+// anyone else.
+pub fn restart_refusal(db: State, viewer: Viewer, id: Str, saved: Relative) -> Text? {
+  if not viewer.is_organizer or id == viewer.id or not saved.has_declined_visits() { return none }
+  "{account.name_of(db, id)} chose to have no visits, so only they can undo that."
+}
+
+// Returns a relative's row as the viewer's stopping or starting their visits leaves it.
+pub fn with_visits(db: State, viewer: Viewer, id: Str, takes_visits: Bool) -> Relative {
+  if id == viewer.id {
+    return Relative { ..own_row(db, viewer), takes_visits, is_rested_by_organizer: false }
+  }
+
+  viewer.check_organizes()
+  saved = relative(db, viewer, id)
+  if restart_refusal(db, viewer, id, saved) is some(reason) {
+    if takes_visits { fail calls.forbidden(reason) }
+    return saved  // An organizer who agrees with them doesn't make it any less theirs.
+  }
+
+  Relative { ..saved, takes_visits, is_rested_by_organizer: not takes_visits }
 }
 
 pub fn own_visit(db: State, viewer: Viewer, teller_id: Str) -> Visit {

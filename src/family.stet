@@ -114,7 +114,16 @@ spec fn only_turns_away(before: Relatives, after: Relatives, family_id: Str) -> 
 // away" mustn't then remove them.
 pub data Seat { key id: Text, standing: Standing }
 
-pub data Person { seat: Seat, teller: Teller, is_me: Bool, is_volunteer: Bool, takes_visits: Bool }
+// `restart_refusal` tells an organizer why they can't undo a "no visits".
+pub data Person {
+  seat: Seat,
+  teller: Teller,
+  is_me: Bool,
+  is_volunteer: Bool,
+  takes_visits: Bool,
+  restart_refusal: Text?,
+}
+
 pub data Newcomer { seat: Seat, name: Text, email: Text }
 
 pub data Roster {
@@ -133,6 +142,7 @@ export query roster(user: User, db: State) -> Roster {
     is_me: id == viewer.id,
     is_volunteer: relative.is_volunteer,
     takes_visits: relative.takes_visits,
+    restart_refusal: access.restart_refusal(db, viewer, id, relative),
   })
 
   newcomers = access.newcomers(db, viewer).map((id, relative) => Newcomer {

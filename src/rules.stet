@@ -100,9 +100,20 @@ fn lives_are_own(before: State, after: State, user_id: Str) -> Bool {
 
         // An organizer can stop the visits to someone who is ill, or has died.
         before.standing(family_id, user_id) == :organizer
-          and now == Relative { ..was, standing: now.standing, takes_visits: now.takes_visits }
+          and now == Relative {
+            ..was,
+            standing: now.standing,
+            takes_visits: now.takes_visits,
+            is_rested_by_organizer: now.is_rested_by_organizer,
+          }
       },
     )
+}
+
+fn declining_visits_is_own(before: State, after: State, user_id: Str) -> Bool {
+  after.relatives.all_changes(before.relatives, ((_, person_id), old_row, new_row) => {
+    person_id == user_id or old_row?.has_declined_visits() == new_row?.has_declined_visits()
+  })
 }
 
 // ## Questions

@@ -39,6 +39,14 @@ pub data Relative {
   life: Life? = none,
   is_volunteer: Bool = false,
   takes_visits: Bool = true,
+  is_rested_by_organizer: Bool = false,  // Otherwise a "no visits" is the relative's own.
+}
+
+pub fn Relative.has_declined_visits(self) -> Bool {
+  // The rules and the code both call this too.
+  claim result == (not @takes_visits and not @is_rested_by_organizer)
+
+  not (@takes_visits or @is_rested_by_organizer)
 }
 
 // The family's id, and then the person's.
@@ -224,6 +232,12 @@ pub State is saved_state.Stored {
     kept_lives =
       tx.keeps_rule("only you can describe your life", lives_are_own(before, after, user_id))
     proved require kept_lives
+
+    kept_refusals = tx.keeps_rule(
+      "only you can decline visits in your own name, or undo that",
+      declining_visits_is_own(before, after, user_id),
+    )
+    proved require kept_refusals
 
     kept_organizer =
       tx.keeps_rule("a family with anyone in it has an organizer", has_an_organizer(before, after))

@@ -127,13 +127,30 @@ test "only you can describe your life" {
   expect is_allowed("leo", db => db.relatives.put(("lewins", "leo"), described))
   expect not is_allowed(each("sam", "rosa"), db => db.relatives.put(("lewins", "leo"), described))
 
-  resting = Relative { standing: :member, takes_visits: false }
+  resting = Relative { standing: :member, takes_visits: false, is_rested_by_organizer: true }
   expect is_allowed("sam", db => db.relatives.put(("lewins", "leo"), resting))
   expect not is_allowed("rosa", db => db.relatives.put(("lewins", "leo"), resting))
 
   topic = question_by("maya").topic
   expect is_allowed("rosa", db => db.forgotten.put(("lewins", "rosa", "shop"), topic))
   expect not is_allowed("maya", db => db.forgotten.put(("lewins", "rosa", "shop"), topic))
+}
+
+test "only you can decline visits in your own name, or undo that" {
+  willing = Relative { standing: :member }
+  declined = Relative { ..willing, takes_visits: false }
+  rested = Relative { ..declined, is_rested_by_organizer: true }
+  expect not is_allowed("sam", db => db.relatives.put(("lewins", "leo"), declined))
+
+  var sample = sample_state()
+  sample.relatives.put(("lewins", "leo"), declined)
+  for row in [copy willing, copy rested] {
+    expect not is_allowed_from(sample, "sam", db => db.relatives.put(("lewins", "leo"), row))
+  }
+
+  expect is_allowed_from(sample, "leo", db => db.relatives.put(("lewins", "leo"), willing))
+  sample.relatives.put(("lewins", "leo"), rested)
+  expect is_allowed_from(sample, "sam", db => db.relatives.put(("lewins", "leo"), willing))
 }
 
 test "only its author or an organizer changes a question" {

@@ -192,7 +192,13 @@ spec fn takes_part(visits: Visits, key: (Text, Text), family_id: Str, person_id:
 }
 
 export mutation set_takes_visits(user: User, edit db: State, person_id: Text, takes_visits: Bool) {
+  // What you say of yourself is your own, even if an organizer had said it first.
+  claim if succeeds {
+    db.relatives.row((access.viewer(old db, user).family_id, person_id)) is some(saved)
+      and saved.takes_visits == takes_visits
+      and (person_id != user.id or saved.has_declined_visits() == (not takes_visits))
+  }
+
   viewer = access.viewer(db, user)
-  relative = access.relative_to_rest(db, viewer, person_id)
-  db.relatives.put(viewer.key(person_id), Relative { ..relative, takes_visits })
+  db.relatives.put(viewer.key(person_id), access.with_visits(db, viewer, person_id, takes_visits))
 }

@@ -1,10 +1,12 @@
 import tasks
 import test_tabs { css }
 import server/scenarios { TestClient }
+import ./cellar { Cellar, cellar }
 import ./family { id_of, leaves, seat_of }
 import ./lewins { lewins }
 import ./lives { lived }
 import ./main { play }
+import ./overview { suggested }
 
 pub fn plan_visit(volunteer: TestClient, teller: TestClient, day: Str = "") {
   volunteer.send(Server.visits.plan(id_of(teller), time.Date.parse(day)))
@@ -101,5 +103,77 @@ test "someone's visits are called off when they leave or are removed" with scena
     family.leo.send(Server.family.ask_to_join(family.sam.send(Server.family.roster()).family_id))
     family.sam.send(Server.family.set_standing(seat_of(family.leo), :member))
     expect visit_to(family.leo) is none and visit_to(family.ida) is not none
+  })
+}
+
+// ## No visits
+
+test "an organizer can't undo a relative's own no visits, and sees why" with scenarios, test_tabs {
+  play(() => {
+    Cellar { sam, rosa, ida, .. } = cellar()
+    rosas_tab = rosa.open_tab("/life")
+    rosas_tab.click("I'm happy to be interviewed")
+    sam.send(Server.visits.set_takes_visits(id_of(rosa), false))
+    reason = "Rosa chose to have no visits, so only they can undo that."
+    expect sam.send(Server.visits.set_takes_visits(id_of(rosa), true)) fails e
+      and e.message == reason
+    expect suggested(sam.open_tab("/")).is_empty()
+    expect not ida.open_tab("/family").is_visible(reason)
+
+    tab = sam.open_tab("/family")
+    for choice in ["Can't have visits", "Can have visits again"] {
+      tab.click("Manage Ida")
+      tab.click(choice)
+    }
+
+    expect tab.is_visible(reason) and tab.count(css(".badge", text: "No visits")) == 1
+    tab.click("Manage Rosa")
+    expect tab.is_disabled("Can have visits again")
+
+    rosas_tab.click("I'm happy to be interviewed")
+    expect suggested(sam.open_tab("/")) == ["Rosa"]
+  })
+}
+
+// Rosa and Sam each turn her visits on or off, and Sam may remove her and bring her back as an
+// organizer.
+type Switch = by_rosa(Bool) | by_sam(Bool) | out_and_in
+
+const switches: List<Switch> = [
+  :by_rosa(true), :by_rosa(false), :by_sam(true), :by_sam(false), :out_and_in,
+]
+
+test "her no visits lasts until she undoes it, whatever organizers do" with scenarios {
+  set_time_limit(2m)
+  steps = [each(0..switches.size), each(0..switches.size), each(0..switches.size)]
+  play(() => {
+    Cellar { sam, rosa, ida, .. } = cellar()
+    sam.send(Server.family.set_standing(seat_of(ida), :organizer))
+    var has_said_no = false, takes_visits = true
+    for step in steps {
+      match switches[step] {
+        :by_rosa(is_on) => {
+          rosa.send(Server.visits.set_takes_visits(id_of(rosa), is_on))
+          has_said_no = not is_on
+          takes_visits = is_on
+        }
+        :by_sam(is_on) => {
+          reply = sam.post_call(Server.visits.set_takes_visits(id_of(rosa), is_on))
+          expect reply.status() == if is_on and has_said_no { 403 } else { 200 }
+          takes_visits = is_on and not has_said_no
+        }
+        :out_and_in => {
+          sam.send(Server.family.set_standing(seat_of(rosa), :left))
+          rosa.send(Server.family.ask_to_join(sam.send(Server.family.roster()).family_id))
+          sam.send(Server.family.set_standing(seat_of(rosa), :organizer))
+        }
+      }
+
+      expect rosa.send(Server.lives.mine()).takes_visits == takes_visits
+    }
+
+    // Ida is another organizer.
+    _ = ida.post_call(Server.visits.set_takes_visits(id_of(rosa), true))
+    expect rosa.send(Server.lives.mine()).takes_visits == not has_said_no
   })
 }

@@ -80,6 +80,7 @@ view PersonRow(person: Person, roster: Roster) {
       if person.is_volunteer { <span class="badge success">"Volunteer"</span> }
       if not person.takes_visits { <span class="badge warning">"No visits"</span> }
       <small>{wording.about(person.teller)}</small>
+      if person.restart_refusal is some(reason) { <small>{reason}</small> }
     </div>
     if person.is_me {
       <LeaveButton departure={roster.departure}/>
@@ -140,6 +141,7 @@ view PersonMenu(person: Person) {
       </menus.MenuItem>
     }
     <menus.MenuItem
+      disabled={person.restart_refusal is not none}
       on.click={await Server.visits.set_takes_visits(person.seat.id, not person.takes_visits)}
     >
       if person.takes_visits { "Can't have visits" } else { "Can have visits again" }
