@@ -176,6 +176,8 @@ article .status { white-space: normal }
 .privacy svg { flex: none; margin-top: .2em }
 .words, .in-book { font-size: 1.2rem }
 .prompt > h3.eyebrow { margin-block: .3rem -.7rem; font-family: inherit }
+.question-changed { --gap: .4rem; display: flex; flex-direction: column }
+.question-changed > * { margin: 0 }
 textarea.prose { width: 100%; max-width: none; min-height: 6rem; white-space: pre-wrap }
 
 /* The book */

@@ -6,7 +6,7 @@ import server/private_rows { Private }
 import ./access { AnswerId, Viewer }
 import ./account
 import ./questions { Asking }
-import ./state { Answer, AnswerKey, Objection, Request, State, Story, Words }
+import ./state { Answer, AnswerKey, Objection, Question, Request, State, Story, Words }
 
 // An answer as someone saw it when they decided about it. The question is part of that, since "Yes,
 // he did" means something else under another. So is the revision, since they may have made
@@ -25,6 +25,7 @@ pub data Shown {
   wording: Wording,
   stage: Stage,
   last_approved: Words?,
+  earlier_asking: Asking?,  // the question as it was, if it has changed under the answer
   teller: Text,
   interviewer: Text,
   is_teller: Bool,
@@ -33,14 +34,28 @@ pub data Shown {
   may_discard: Bool,
 }
 
-fn wording_of(db: State, viewer: Viewer, id: AnswerId, answer: Answer) -> Wording {
-  question = db.questions.get(viewer.key(id.question_id)) else panic("a question is never removed")
+fn question_of(db: State, viewer: Viewer, id: AnswerId) -> Question {
+  db.questions.get(viewer.key(id.question_id)) else panic("a question is never removed")
+}
+
+fn wording_of(id: AnswerId, question: Question, answer: Answer) -> Wording {
   Wording {
     id,
     asking: questions.asking_of(question.topic),
     words: answer.words,
     revision: answer.revision,
   }
+}
+
+fn earlier_asking(question: Question, answer: Answer) -> Asking? {
+  spec was = answer.asked_as else question.first_topic()
+  claim match result {
+    none => questions.shows(questions.asking_of(was), question.topic)
+    some(asking) => questions.shows(asking, was) and not questions.shows(asking, question.topic)
+  }
+
+  earlier = questions.asking_of(answer.asked_as else question.first_topic())
+  if earlier == questions.asking_of(question.topic) { none } else { earlier }
 }
 
 fn stage_of(db: State, viewer: Viewer, id: AnswerId, answer: Answer) -> Stage {
@@ -58,13 +73,15 @@ fn stage_of(db: State, viewer: Viewer, id: AnswerId, answer: Answer) -> Stage {
 // Returns none if there's no such answer, or if it's between two other people.
 pub fn shown(db: State, viewer: Viewer, id: AnswerId) -> Shown? {
   answer = try access.find_answer(db, viewer, id)
+  question = question_of(db, viewer, id)
   stage = stage_of(db, viewer, id, answer)
   is_teller = viewer.is_teller_of(id)
   may_edit = access.answer_refusal(db, viewer, id, answer, :change) is none
   Shown {
-    wording: wording_of(db, viewer, id, answer),
+    wording: wording_of(id, question, answer),
     stage,
     last_approved: answer.last_approved,
+    earlier_asking: earlier_asking(question, answer),
     teller: account.name_of(db, id.teller_id),
     interviewer: account.name_of(db, id.interviewer_id),
     is_teller,
@@ -106,8 +123,8 @@ export mutation write(
   _ = access.own_visit(db, viewer, teller_id)
   id = AnswerId { question_id, teller_id, interviewer_id: viewer.id }
   check_is_witness(db, viewer, id)
-  if access.question(db, viewer, question_id).is_set_aside
-      and not db.is_answered(viewer.key(question_id)) {
+  question = access.question(db, viewer, question_id)
+  if question.is_set_aside and not db.is_answered(viewer.key(question_id)) {
     fail calls.invalid("That question has been set aside. Ask whoever posted it to reopen it.")
   }
 
@@ -118,7 +135,7 @@ export mutation write(
   key = viewer.answer_key(id)
   revision = db.deleted_revisions.get(key) else 0
   db.deleted_revisions.remove(key)
-  save(edit db, key, Answer { words, revision })
+  save(edit db, key, Answer { words, revision, asked_as: question.topic })
 }
 
 export mutation revise(user: User, edit db: State, id: AnswerId, change: Edit<Words>) -> Words {
@@ -169,6 +186,7 @@ export mutation approve(user: User, now: Now, edit db: State, seen: Seen<Wording
     ..answer,
     objection: none,
     last_approved: answer.words,
+    asked_as: question_of(db, viewer, id).topic,
   })
 
   db.stories.put(viewer.answer_key(id), Story(answer.words, now))
@@ -226,8 +244,9 @@ fn as_seen(db: State, viewer: Viewer, seen: Seen<Wording>, action: access.Answer
       and is_asked_as(db, viewer.family_id, seen.value)
   }
 
-  answer = access.answer(db, viewer, seen.value.id, action)
-  seen.check_unchanged(wording_of(db, viewer, seen.value.id, answer))
+  id = seen.value.id
+  answer = access.answer(db, viewer, id, action)
+  seen.check_unchanged(wording_of(id, question_of(db, viewer, id), answer))
   answer
 }
 

@@ -4,8 +4,10 @@ import ./family { founder, id_of, leaves, seat_of }
 import ./lewins { Lewins, lewins }
 import ./lives { lived }
 import ./main { play }
+import ./places
 import ./questions { Detail }
 import ./visits { plan_visit, seen_plan }
+import ./witness
 
 // Maya visits Rosa, and writes down what happened to the piano.
 pub fn after_the_interview() -> Lewins {
@@ -234,4 +236,14 @@ test "once its teller has left, an approved answer stays as they approved it" wi
     expect reword(family.maya, "Mama sold it.") fails e and e.kind is :forbidden
     expect is_answered(family)
   })
+}
+
+test "an answer from before there were notices only gets one for a later change" {
+  event = witness.Event { place: places.named("Leeds"), first_year: 1945, last_year: 1945 }
+  topic = state.Topic { text: "Where did you hide?", background: "", event }
+  (saved, answer) = (Question { author_id: "sam", topic }, Answer { words: "In the celar." })
+  expect earlier_asking(saved, answer) is none
+
+  changed = Question { ..saved, topic: state.Topic { ..topic, text: "Why?" }, changed_from: topic }
+  expect earlier_asking(changed, answer)?.text == "Where did you hide?"
 }

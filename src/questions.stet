@@ -168,7 +168,12 @@ export mutation change(
   question = access.question_to_change(db, viewer, id)
   topic = checked_topic(now, asking.over(asking_of(question.topic)))
   check_is_unanswered(db, viewer, id)
-  db.questions.put(viewer.key(id), Question { ..question, topic })
+  db.questions.put(viewer.key(id), Question {
+    ..question,
+    topic,
+    changed_from: question.first_topic(),
+  })
+
   asking_of(topic)
 }
 

@@ -204,6 +204,30 @@ fn approvals_are_remembered(before: State, after: State) -> Bool {
   })
 }
 
+// An answer's two people are told when its question differs from this, so only an approval may
+// change it, and every approval has to.
+fn questions_are_remembered(before: State, after: State) -> Bool {
+  each_is_noted = after.stories.all_changes(before.stories, (key, _, new_row) => {
+    new_row is none or is_asked_as_now(after, key)
+  })
+
+  firsts_stay = after.questions.all_changes(before.questions, (_, old_row, new_row) => {
+    old_row is none or old_row?.first_topic() == new_row?.first_topic()
+  })
+
+  each_is_noted and firsts_stay and after.answers.all_changes(before.answers, (key, _, _) => {
+    now = answer_at(after, key) else return true
+    was = answer_at(before, key) else return is_asked_as_now(after, key)
+    now.asked_as == was.asked_as or (after.stories.has(key) and is_asked_as_now(after, key))
+  })
+}
+
+fn is_asked_as_now(db: State, key: AnswerKey) -> Bool {
+  (family_id, question_id, _, _) = key
+  question = db.questions.get((family_id, question_id)) else return false
+  answer_at(db, key)?.asked_as == question.topic
+}
+
 // A decision names the revision that it's about, so one that arrives late can't undo a newer one.
 // Deleting an answer and writing it again are changes too, so no revision ever comes round twice.
 fn revisions_rise(before: State, after: State) -> Bool {

@@ -88,7 +88,20 @@ pub type Background = Text where it.char_count() <= 5_000, "Keep this to 5,000 c
 // What's being asked. `background` is the story as far as it's known.
 pub data Topic { text: QuestionText, background: Background, event: Event }
 
-pub data Question { author_id: Text, topic: Topic, is_set_aside: Bool = false }
+pub data Question {
+  author_id: Text,
+  topic: Topic,
+  is_set_aside: Bool = false,
+  changed_from: Topic? = none,  // The first change saves this, and later ones leave it.
+}
+
+// The question as it was asked, or as it stood when answers began to save theirs, if that's later.
+pub fn Question.first_topic(self) -> Topic {
+  // The rules and the code both call this too.
+  claim result == (@changed_from else @topic)
+
+  if @changed_from is some(first) { first } else { @topic }
+}
 
 // `date` is none until the two have agreed on one.
 pub data Visit { interviewer_id: Text, date: time.Date? }
@@ -111,6 +124,10 @@ pub data Answer {
   objection: Objection? = none,
   last_approved: Words? = none,  // so that the teller can see what has changed since
   revision: Int = 0,             // Each change raises this, even one that undoes another.
+
+  // The question when this was first written down, or last approved. An answer from before that was
+  // saved has none, and goes by its question's `first_topic`.
+  asked_as: Topic? = none,
 }
 
 // An answer's approval, which the whole family may see. It has its own copy of the words, so
@@ -290,6 +307,12 @@ pub State is saved_state.Stored {
       approvals_are_remembered(before, after),
     )
     proved require kept_memory
+
+    kept_askings = tx.keeps_rule(
+      "an answer remembers the question that it was written down or last approved under",
+      questions_are_remembered(before, after),
+    )
+    proved require kept_askings
 
     kept_revisions =
       tx.keeps_rule("each change to an answer raises its revision", revisions_rise(before, after))

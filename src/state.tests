@@ -34,7 +34,8 @@ fn set_answer(edit db: State, words: Words, key: AnswerKey = rosas_answer) {
 
 fn put_answer(edit db: State, answer: Answer, key: AnswerKey = rosas_answer) {
   revision = revision_at(db, key) + 1
-  db.answers.put(key, Private(key.2, Answer { ..answer, revision }))
+  asked_as = answer.asked_as else question_by("maya").topic
+  db.answers.put(key, Private(key.2, Answer { ..answer, revision, asked_as }))
 }
 
 fn set_visit(edit db: State, teller_id: Str, interviewer_id: Str, day: Str = "") {
@@ -43,7 +44,8 @@ fn set_visit(edit db: State, teller_id: Str, interviewer_id: Str, day: Str = "")
 
 fn question_by(author_id: Str, text: QuestionText = "Why did the shop close?") -> Question {
   event = Event { place: places.named("Leeds"), first_year: 1960, last_year: 1962 }
-  Question { author_id, topic: Topic { text, background: "", event } }
+  first = Topic { text: "Why did the shop close?", background: "", event }
+  Question { author_id, topic: Topic { ..first, text }, changed_from: first }
 }
 
 fn set_standing(edit db: State, id: Str, standing: Standing) {
@@ -322,9 +324,34 @@ test "an answer remembers the words that were last approved" {
   expect not is_allowed_from(with_answer(), editor, db => put_answer(edit db, boastful))
 }
 
+test "an answer remembers the question that it was written down or last approved under" {
+  reworded = question_by("maya", "Who robbed the shop?")
+  up_to_date = Answer { words: "The rent.", asked_as: reworded.topic }
+  expect not is_allowed("maya", db => put_answer(edit db, up_to_date))
+
+  forgetful = Question { ..reworded, changed_from: none }
+  expect not is_allowed("maya", db => db.questions.put(("lewins", "shop"), forgetful))
+
+  var changed = with_answer()
+  changed.questions.put(("lewins", "shop"), reworded)
+  edited = Answer { ..up_to_date, words: "A fire." }
+  expect not is_allowed_from(changed, each("rosa", "maya"), db => put_answer(edit db, edited))
+  expect not is_allowed_from(changed, "rosa", db => set_story(edit db, "The rent."))
+  expect is_allowed_from(changed, "rosa", db => {
+    put_answer(edit db, up_to_date)
+    set_story(edit db, "The rent.")
+  })
+}
+
 test "each change to an answer raises its revision" {
   revision = each(0, 1, 2)
-  withheld = Private("rosa", Answer { words: "The rent.", objection: :kept_private, revision })
+  withheld = Private("rosa", Answer {
+    words: "The rent.",
+    objection: :kept_private,
+    revision,
+    asked_as: question_by("maya").topic,
+  })
+
   expect is_allowed_from(with_answer(), "rosa", db => db.answers.put(rosas_answer, withheld))
     == (revision == 2)
 }
@@ -337,7 +364,8 @@ test "deleting an answer doesn't start its revisions again" {
   expect not is_allowed_from(deleted, "maya", db => db.deleted_revisions.remove(rosas_answer))
 
   revision = each(1, 2, 3)
-  rewritten = Private("rosa", Answer { words: "The rent.", revision })
+  rewritten =
+    Private("rosa", Answer { words: "The rent.", revision, asked_as: question_by("maya").topic })
   expect is_allowed_from(deleted, "maya", db => db.answers.put(rosas_answer, rewritten))
     == (revision == 3)
 }

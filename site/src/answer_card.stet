@@ -8,11 +8,16 @@ import extra/prose_diff
 import widgets/dialog
 import widgets/toasts
 import ../../src/answers { Shown, Wording }
+import ../../src/questions { Asking }
+import ./question_parts { Background, WhereAndWhen }
 
 pub view AnswerBody(answer: Shown) {
   var is_editing = false
 
   <Privacy answer={answer}/>
+  if answer.earlier_asking is some(asking) {
+    <QuestionChanged earlier={asking} was_approved={answer.last_approved is not none}/>
+  }
   if answer.stage is :change_requested(request) {
     <p class="alert warning request">
       "{if answer.is_teller { "You" } else { answer.teller }} asked for a change: {request}"
@@ -40,6 +45,17 @@ pub view AnswerBody(answer: Shown) {
 
   // This stays during an edit, to keep its request and to notice the other person's changes.
   <AnswerButtons answer={answer} is_editing={@is_editing} on.edit={@is_editing = true}/>
+}
+
+view QuestionChanged(earlier: Asking, was_approved: Bool) {
+  <div class="alert warning stack question-changed" role="note">
+    <p>
+      "The question has changed since this was {if was_approved { "last approved" } else { "written down" }}. It was:"
+    </p>
+    <WhereAndWhen asking={earlier}/>
+    <p class="prose">{earlier.text}</p>
+    <Background asking={earlier}/>
+  </div>
 }
 
 fn is_in_book(answer: Shown) -> Bool { answer.stage is :approved | :edit_waiting }
