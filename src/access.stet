@@ -118,6 +118,11 @@ pub fn request_to_take_back(db: State, user: User) -> Membership {
   fail calls.not_found("You're no longer waiting to be let in.")
 }
 
+// Whether the family has other relatives, who would have no organizer without the viewer.
+pub fn Viewer.organizes_alone(self, family: Map<Text, Relative>) -> Bool {
+  @is_organizer and family.size > 1 and family.count((_, it) => it.standing == :organizer) == 1
+}
+
 pub fn check_may_leave(db: State, viewer: Viewer) {
   is_only_organizer =
     viewer.is_organizer and db.relatives.count_by(it => it.organizers, viewer.family_id) == 1

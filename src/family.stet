@@ -129,6 +129,7 @@ pub data Newcomer { seat: Seat, name: Text, email: Text }
 pub data Roster {
   family_id: Text,
   may_organize: Bool,
+  should_name_organizer: Bool,
   people: List<Person>,
   newcomers: List<Newcomer>,
   departure: Departure,
@@ -136,7 +137,8 @@ pub data Roster {
 
 export query roster(user: User, db: State) -> Roster {
   viewer = access.viewer(db, user)
-  people = access.relatives(db, viewer).map((id, relative) => Person {
+  relatives = access.relatives(db, viewer)
+  people = relatives.map((id, relative) => Person {
     seat: Seat { id, standing: relative.standing },
     teller: visits.teller_of(db, id, relative),
     is_me: id == viewer.id,
@@ -154,9 +156,10 @@ export query roster(user: User, db: State) -> Roster {
   Roster {
     family_id: viewer.family_id,
     may_organize: viewer.may_organize(),
+    should_name_organizer: viewer.organizes_alone(relatives),
     people,
     newcomers,
-    departure: departure_of(viewer, access.relatives(db, viewer)),
+    departure: departure_of(viewer, relatives),
   }
 }
 

@@ -130,6 +130,26 @@ test "the only organizer hands over before leaving" with scenarios, test_tabs {
   })
 }
 
+test "the only organizer is advised to name a second" with scenarios, test_tabs {
+  play(() => {
+    sam = founder("Sam")
+    (ida, tab) = (asking(sam, "Ida"), sam.open_tab("/family"))
+    expect tab.count(css(".advice")) == 0
+
+    tab.click("Let Ida in")
+    _ = let_in(sam, "Rosa")
+    expect tab.has_text(css(".advice"), "Name a second")
+    expect ida.open_tab("/family").count(css(".advice")) == 0
+
+    tab.click("Manage Ida")
+    tab.click("Make an organizer")
+    expect tab.count(css(".advice")) == 0 and ida.open_tab("/family").count(css(".advice")) == 0
+
+    leaves(sam)
+    expect ida.open_tab("/family").has_text(css(".advice"), "Name a second")
+  })
+}
+
 test "someone who is removed has to be let in again" with scenarios, test_tabs {
   play(() => {
     sam = founder("Sam")

@@ -23,6 +23,11 @@ view FamilyScreen() at "/family" in Shell {
     <h1>"Family"</h1>
     <a class="button" href="/places"><Icon name={icons.map_pin}/>"Places"</a>
   </header>
+  if @roster.should_name_organizer {
+    <p class="alert advice">
+      "You're the only organizer. Name a second, so that someone can still let relatives in if you can't. Choose “Make an organizer” in the menu beside their name."
+    </p>
+  }
   if not @roster.newcomers.is_empty() {
     <div class="card my-turn">
       <h2>"Asking to join"</h2>
