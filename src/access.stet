@@ -269,7 +269,7 @@ pub fn answer_refusal(
   if viewer.is_teller_of(id) { return none }
   match action {
     :decide => "Only the person who told it can decide that."
-    :discard if saved.last_approved is not none =>
+    :discard if saved.last_approved is not none or db.stories.has(viewer.answer_key(id)) =>
       "Once an answer has been approved, only its teller can delete it."
     :change if not db.standing(viewer.family_id, id.teller_id).is_in() =>
       "Its teller has left the family, so nobody could approve a change."

@@ -133,6 +133,7 @@ export mutation write(
   }
 
   key = viewer.answer_key(id)
+  if db.stories.has(key) { panic("a story goes when its answer does") }
   revision = db.deleted_revisions.get(key) else 0
   db.deleted_revisions.remove(key)
   save(edit db, key, Answer { words, revision, asked_as: question.topic })
