@@ -12,11 +12,12 @@ pub fn joined(name: Str) -> TestClient {
   if not anyone_may_join { return invited(name).0 }
   since = checkpoint()
   _ = post_join(name, none)
-  as_user(name).with_login(post_join(name, mailed_code(name, since)))
+  as_user(name).with_login(post_join(name, mailed_code(name.lower_ascii(), since)))
 }
 
 // For someone who has the same name as another.
 pub fn joined_as(name: Str, mailbox: Str) -> TestClient {
+  if not anyone_may_join { return invited(name, mailbox: mailbox).0 }
   since = checkpoint()
   _ = post_join(name, none, mailbox)
   as_user(mailbox).with_login(post_join(name, mailed_code(mailbox, since), mailbox))
@@ -28,9 +29,10 @@ fn post_join(name: Str, code: Text?, mailbox: Str? = none) -> Reply {
 }
 
 // Returns the code in the newest mail to them, which starts with that or with a link that ends in
-// it.
+// it. A code to join goes to the address in lower case, and an invitation to the one that was
+// typed.
 pub fn mailed_code(name: Str, since: Checkpoint) -> Text {
-  to_them: Text = "MAIL {name.lower_ascii()}@example.com"
+  to_them: Text = "MAIL {name}@example.com"
   expect becomes_true(20s, () => not since.outgoing_calls(to_them).is_empty())
   line = copy last_as_reply(since.outgoing_calls(to_them)).body.lines()[0]
   Text(line.cut('#').1 else line)
@@ -54,7 +56,7 @@ pub fn join_by_form(tab: BrowserTab, name: Str) {
   tab.type("Password", "a-password")
   since = checkpoint()
   tab.click("Join")
-  tab.type("Code", mailed_code(name, since))
+  tab.type("Code", mailed_code(name.lower_ascii(), since))
   tab.click("Join")
 }
 

@@ -258,23 +258,25 @@ fn Interview.take_detour(self, acts: [Act]) {
 fn race(family: Interview, head_start: Duration, rival: fn() -> Reply) -> (Bool, Bool) {
   (approval, other) = tasks.all(
     () => {
-      _ = tasks.sleep(5ms - head_start)
+      _ = tasks.sleep(50ms - head_start)
       family.rosa.post_call(Server.answers.approve(Seen.of(family.seen)))
     },
     () => {
-      _ = tasks.sleep(5ms)
+      _ = tasks.sleep(50ms)
       rival()
     },
   )
 
   expect approval.status() < 500 and other.status() < 500
   is_approved = approval.status() < 300
-  expect head_start == 0ms or is_approved == (head_start > 0ms)
+
+  // Each simulated step takes 2 ms, so a shorter lead may be lost.
+  expect -2ms < head_start < 2ms or is_approved == (head_start > 0ms)
   (is_approved, other.status() < 300)
 }
 
 test "of an approval and a change to its question, or a delete, just one is saved" with scenarios {
-  (head_start, is_delete) = (each(-1ms, 0ms, 1ms), each(false, true))
+  (head_start, is_delete) = (each(-20ms, -1ms, 0ms, 1ms, 20ms), each(false, true))
   play(() => {
     family = interview()
     Interview { sam, maya, seen, .. } = family
@@ -291,7 +293,7 @@ test "of an approval and a change to its question, or a delete, just one is save
 }
 
 test "an edit's words stay out of the book, whether or not it beats the approval" with scenarios {
-  head_start = each(-1ms, 0ms, 1ms)
+  head_start = each(-20ms, -1ms, 0ms, 1ms, 20ms)
   play(() => {
     family = interview()
     editing = Server.answers.revise(family.seen.id, Edit.of("A teacher.", "A spy."))

@@ -129,7 +129,7 @@ test "signing out asks first exactly when some writing isn't saved" with scenari
     tab.click("Sign out")
     if then != :saves { tab.click("Erase it and sign out") }
     wait(2s)
-    expect tab.is_visible("Create an account")
+    expect tab.is_visible("Forgot your password?")
   })
 }
 

@@ -19,6 +19,7 @@ WITHOUT_ANSWERS = """
     family/me family/roster lifelines/everyone lives/mine overview/today place_names/gazetteer
     place_names/known questions/list
 """.split()
+ADMIN_EMAIL, PASSWORD = "admin@example.com", "a-password"
 chance = random.Random(1)
 
 
@@ -68,14 +69,15 @@ def eventually(attempt):
 
 def mailed_code(email):
     with open("server.log") as log:
-        return re.search(rf'to "{re.escape(email)}".*?mail: +(\w+-\w+-\w+)\n', log.read(), re.S)
+        return re.search(rf'to "{re.escape(email)}".*?/reset#(\w+)', log.read(), re.S)
 
 
+# An invitation works whether or not anyone may join by themselves.
 def join(name):
     person, email = Person(name), f"{name}@example.com"
-    details = dict(name=name, email=email, password="a-password")
-    person.call("account/join", **details)
-    person.call("account/join", **details, code=eventually(lambda: mailed_code(email))[1])
+    admin.call("people/invite", name=name, email=email, role="member")
+    person.call("reset/set_password", code=eventually(lambda: mailed_code(email))[1], password=PASSWORD)
+    person.call("account/sign_in", email=email, password=PASSWORD)
     return person
 
 
@@ -176,10 +178,13 @@ def check_longest_answers():
         person.call("questions/one", id=question_id)
 
 
+admin = Person("admin")
+settings = dict(SMTP="log", ADMIN_EMAIL=ADMIN_EMAIL, ADMIN_PASSWORD=PASSWORD)
 with open("server.log", "w") as log:
-    server = subprocess.Popen([os.environ["PROGRAM"]], stdout=log, stderr=log, env={**os.environ, "SMTP": "log"})
+    server = subprocess.Popen([os.environ["PROGRAM"]], stdout=log, stderr=log, env={**os.environ, **settings})
 try:
     eventually(lambda: urllib.request.urlopen(f"{URL}/healthz"))
+    admin.call("account/sign_in", email=ADMIN_EMAIL, password=PASSWORD)
     check_matching()
     check_longest_answers()
 finally:

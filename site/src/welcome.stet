@@ -1,6 +1,7 @@
 // What a visitor sees: what the app is for, and the form to sign in.
 import icons { Icon }
 import router
+import ../../share/joining { anyone_may_join }
 import ./sign_in { SignInForm }
 
 pub view Welcome() {
@@ -10,7 +11,11 @@ pub view Welcome() {
       <h1>"Every family story has a gap. Somebody was there."</h1>
       if router.segments().first() == "join" {
         <p class="reminder">
-          "A relative has invited you. Choose “Create an account”, or sign in if you have one."
+          if anyone_may_join {
+            "A relative has invited you. Choose “Create an account”, or sign in if you have one."
+          } else {
+            "A relative has invited you. Sign in, or ask them to have an account made for you."
+          }
         </p>
       }
       <ol>
