@@ -1,7 +1,8 @@
 #!/usr/bin/env python3
 """Fills the built server with a family that has as many questions as are allowed, and compares its
 witnesses and suggested visits with a plain model that goes through every year. Then it gives one
-teller of another family as many answers, each as long as is allowed."""
+teller of another family as many answers, each as long as is allowed, and has her
+settle an edit to one, leave, and take it out."""
 import json
 import os
 import random
@@ -176,6 +177,20 @@ def check_longest_answers():
         for export in WITHOUT_ANSWERS:
             person.call(export)
         person.call("questions/one", id=question_id)
+
+    answer_id, edited = seen["id"], words[1:] + "!"
+    for choice, revision in (("keep_old_words", 3), ("approve", 5)):
+        interviewer.call("answers/revise", id=answer_id, change=dict(was=words, now=edited))
+        assert teller.call("family/me")["waiting_answers"] == 2
+        assert [it["words"] for it in teller.call("questions/one", id=question_id)["entries"]] == [words]
+        teller.call(f"answers/{choice}", seen=dict(seen, words=edited, revision=revision))
+    assert [it["words"] for it in teller.call("questions/one", id=question_id)["entries"]] == [edited]
+
+    departure = teller.call("family/roster")["departure"]
+    teller.call("family/leave", seen=departure)
+    story_id = dict(family_id=departure["family_id"], question_id=question_id, interviewer_id=ids["interviewer_id"])
+    teller.call("left_behind/take_out", id=story_id)
+    assert timed(teller, "left_behind/count") == QUESTIONS - 2
 
 
 admin = Person("admin")
