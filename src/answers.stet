@@ -70,13 +70,16 @@ fn stage_of(db: State, viewer: Viewer, id: AnswerId, answer: Answer) -> Stage {
   }
 }
 
+fn is_my_turn(db: State, viewer: Viewer, id: AnswerId, answer: Answer, stage: Stage) -> Bool {
+  if viewer.is_teller_of(id) { return stage is :awaiting_approval | :edit_waiting }
+  stage is :change_requested(_) and access.answer_refusal(db, viewer, id, answer, :change) is none
+}
+
 // Returns none if there's no such answer, or if it's between two other people.
 pub fn shown(db: State, viewer: Viewer, id: AnswerId) -> Shown? {
   answer = try access.find_answer(db, viewer, id)
   question = question_of(db, viewer, id)
   stage = stage_of(db, viewer, id, answer)
-  is_teller = viewer.is_teller_of(id)
-  may_edit = access.answer_refusal(db, viewer, id, answer, :change) is none
   Shown {
     wording: wording_of(id, question, answer),
     stage,
@@ -84,13 +87,9 @@ pub fn shown(db: State, viewer: Viewer, id: AnswerId) -> Shown? {
     earlier_asking: earlier_asking(question, answer),
     teller: account.name_of(db, id.teller_id),
     interviewer: account.name_of(db, id.interviewer_id),
-    is_teller,
-    is_my_turn: if is_teller {
-      stage is :awaiting_approval | :edit_waiting
-    } else {
-      may_edit and stage is :change_requested(_)
-    },
-    may_edit,
+    is_teller: viewer.is_teller_of(id),
+    is_my_turn: is_my_turn(db, viewer, id, answer, stage),
+    may_edit: access.answer_refusal(db, viewer, id, answer, :change) is none,
     may_discard: access.answer_refusal(db, viewer, id, answer, :discard) is none,
   }
 }
@@ -102,8 +101,13 @@ pub fn own_answers(db: State, viewer: Viewer) -> List<Shown> {
 
 // Every screen asks this after every save, so it holds just one answer's words at a time.
 pub fn count_waiting_for(db: State, viewer: Viewer) -> Int {
-  turns = access.own_answer_ids(db, viewer).map(id => shown(db, viewer, id)?.is_my_turn == true)
+  turns = access.own_answer_ids(db, viewer).map(id => waits_for(db, viewer, id))
   turns.count(is_mine => is_mine)
+}
+
+fn waits_for(db: State, viewer: Viewer, id: AnswerId) -> Bool {
+  answer = access.find_answer(db, viewer, id) else panic("it's the viewer's own")
+  is_my_turn(db, viewer, id, answer, stage_of(db, viewer, id, answer))
 }
 
 // The answers that the user has given or written down, beginning with those that wait for them.
