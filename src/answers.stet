@@ -172,10 +172,7 @@ export mutation approve(user: User, now: Now, edit db: State, seen: Seen<Wording
   }
 
   // Nothing has been done to the answer since they saw it, such as to keep it private.
-  claim if succeeds {
-    access.find_answer(old db, access.viewer(old db, user), seen.value.id)?.revision
-      == seen.value.revision
-  }
+  claim if succeeds { is_current(old db, access.viewer(old db, user), seen.value) }
 
   claim if succeeds {
     every other: AnswerKey {
@@ -205,8 +202,7 @@ export mutation keep_old_words(user: User, edit db: State, seen: Seen<Wording>) 
   // It's the teller's choice, about the edit that they saw.
   claim if succeeds {
     user.id == seen.value.id.teller_id
-      and access.find_answer(old db, access.viewer(old db, user), seen.value.id)?.revision
-        == seen.value.revision
+      and is_current(old db, access.viewer(old db, user), seen.value)
   }
 
   viewer = access.viewer(db, user)
@@ -226,12 +222,16 @@ export mutation make_private(user: User, edit db: State, id: AnswerId) {
 }
 
 export mutation request_change(user: User, edit db: State, seen: Seen<Wording>, request: Request) {
+  claim if succeeds { is_current(old db, access.viewer(old db, user), seen.value) }
+
   viewer = access.viewer(db, user)
   answer = as_seen(db, viewer, seen, :decide)
   object_to(edit db, viewer.answer_key(seen.value.id), answer, :change_requested(request))
 }
 
 export mutation discard(user: User, edit db: State, seen: Seen<Wording>) {
+  claim if succeeds { is_current(old db, access.viewer(old db, user), seen.value) }
+
   viewer = access.viewer(db, user)
   answer = as_seen(db, viewer, seen, :discard)
   key = viewer.answer_key(seen.value.id)
@@ -253,6 +253,11 @@ fn as_seen(db: State, viewer: Viewer, seen: Seen<Wording>, action: access.Answer
   answer = access.answer(db, viewer, id, action)
   seen.check_unchanged(wording_of(id, question_of(db, viewer, id), answer))
   answer
+}
+
+// Whether nothing has been done to the answer since `wording` was shown.
+spec fn is_current(db: State, viewer: Viewer, wording: Wording) -> Bool {
+  access.find_answer(db, viewer, wording.id)?.revision == wording.revision
 }
 
 // Whether the saved question is the one in `wording`.
