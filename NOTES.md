@@ -57,10 +57,10 @@ The family:
 - After an interviewer's edit, the book keeps the approved words and their date, and the question stays answered. The teller sees what has changed, and either approves the new words, which replace the old, or keeps the old ones, which drops the edit. An edit back to the words in the book leaves nothing waiting. The screens tell each of them which words the family sees.
 - If the teller takes a story out while an edit waits, the answer keeps the edited words.
 - A teller has to be a witness when they approve, too, though not to keep the old words. An approved answer stays if they later change where they lived.
-- When a teller leaves, their stories stay in the book until they take them out, and nobody can edit them. One that they take out is then kept private.
+- When a teller leaves, their stories stay in the book until they take them out, and nobody can edit them. One that they take out is then kept private. They find them by a link under My answers, or on the first screen while they're in no family.
 - Editing an answer doesn't clear the notice that its question has changed. Approving does, and so does changing the question back. Any respelling of the place counts as a change. An answer that was saved before there were notices only gets one for later changes.
 - A question is never deleted, only set aside. It then isn't suggested and takes no new answers, but one that's already written can still be approved.
 - While a family has other relatives and just one organizer, the Family screen advises that organizer to name a second. Those who are only asking to join don't count.
-- The only organizer has to hand over before leaving. If nobody else is in the family they can leave, after a warning that nobody will see it again. That stops its link working, and turns away whoever is asking to join.
+- The only organizer has to hand over before leaving. If nobody else is in the family they can leave, after a warning that nobody will see it again, apart from their own stories. That stops its link working, and turns away whoever is asking to join.
 - Signing out erases any typing that wasn't saved from the device, and asks first if that's an answer or a new question. It's also erased, without asking, if the session has expired by the time that the page is next opened.
 - A family can have 2,000 questions, and a relative 100 homes. An answer can have 20,000 characters. There are no quotas on accounts, families or relatives, and no screen comes in pages.
