@@ -1,17 +1,19 @@
 # Notes
 
 ## Open questions about the spec
-There are none.
+- Should disabling an organizer's account stop their cards? The ticket's list of what stops a card leaves that out, so today they work until they expire, or another organizer cancels them or removes their maker.
 
 ## Rules that must always hold
 Who may see and do what:
-- **A visitor** can only sign in or create an account.
-- **Someone with an account** can start a family, or ask to join one by its link. Until they're let in, they see only its name. They belong to one family at a time.
-- **A relative** sees their family's people, questions, planned visits and book, and nothing of a family that they were never in. They can post questions, say where they've lived, and volunteer.
+- **A visitor** can only sign in, create an account, or use a card.
+- **Whoever holds a card** learns only its family's name and its entry's. Wrong, used, expired and stopped cards all get the same refusal.
+- **Someone with an account** can start a family, ask to join one by its link, or use a card. Until they're let in, they see only its name. They belong to one family at a time.
+- **A relative** sees their family's people, questions, planned visits and book, and nothing of a family that they were never in. They can post questions, say where they've lived, volunteer, and pencil someone in.
+- **Someone who is pencilled in** is an *entry*, with no account. They're charted, matched, suggested and visited as a relative is, but can't volunteer or organize. Only whoever added them, or an organizer, can correct or remove the entry, or set or undo its "no visits".
 - **Someone who has left a family, or was removed,** learns nothing of it but its name and their own stories in its book, with their questions. They can take each of those out, even from another family, and then no longer see it. To edit, approve or delete one, they have to be let in again.
 - **A volunteer** is a relative who can also plan a visit, and write down the answers as its interviewer.
 - **A teller** is the relative whose answer it is. They can correct it, ask for a change, approve it, take their approval back, or delete it. Nobody can approve on their behalf, so they need an account.
-- **An organizer** is a relative who also lets people in, removes them, makes other organizers, and tidies questions and place names. They see no more of a private answer than anyone else does.
+- **An organizer** is a relative who also lets people in, removes them, makes other organizers, makes and cancels cards, and tidies questions and place names. They see no more of a private answer than anyone else does.
 - **The site's staff and admins** look after accounts. That shows them nothing of any family, and they never name an organizer.
 
 Witnesses and visits:
@@ -23,9 +25,11 @@ Witnesses and visits:
 
 Answers:
 - An answer is only taken from a witness, by whoever is visiting them.
+- An answer that's written down for an entry is a *note*. Nobody but its interviewer can read it, change it, or tell that it exists, until they pass it on. That includes whoever takes the entry over. Nobody can approve a note.
+- Only its interviewer passes a note on, and only to whoever took its entry over, while they're in the family.
 - Until its teller approves an answer, nobody but the teller and the interviewer can read it, change it, or tell that it exists. Nor can anyone else read an edit that waits, or tell that there is one.
-- Only the teller approves an answer, and only in the words that they were shown.
-- An approval, a choice to keep the old words, a request for a change or a delete is refused if anything has been done to the answer since it was shown, even if that was undone, or the answer was deleted and written again. Keeping it private, or taking it out of the book, has no such check.
+- Only the teller approves an answer, signed in as themselves, and only in the words that they were shown.
+- An approval, a choice to keep the old words, a request for a change, a delete or the passing on of a note is refused if anything has been done to the answer since it was shown, even if that was undone, or the answer was deleted and written again. Keeping it private, or taking it out of the book, has no such check.
 - The family book has only words that their teller approved. New words only get there by fresh approval.
 - Only the teller can take a story out of the book, or delete an answer that has ever been approved.
 - The teller's own edit, request for a change, taking out or delete takes the story out at once, and then only their approval puts it back.
@@ -33,9 +37,12 @@ Answers:
 - While a question's words, background, place or years differ from when an answer was first written down, or last approved, its teller and interviewer see a notice on it, with the question as it was.
 
 The family:
-- Nobody gets into a family unless they ask and an organizer lets them in.
+- Nobody gets into a family unless they ask and an organizer lets them in, or they use an organizer's card.
+- A card lets in one person at most, as an ordinary relative, and never someone who is with a family, or has ever been in this one or asked to join it. A refused try doesn't use it up.
+- A card is shown once, and works for 30 days. It stops for good if it's cancelled or replaced, its entry is removed, or its maker stops being an organizer.
+- Nobody can reset the password of an account that has a sign-in name.
 - A family that has anyone in it, or waiting to be let in, has an organizer.
-- Only you can say when you were born, where you lived, what you don't remember, and whether you volunteer.
+- Only you can say when you were born, where you lived, what you don't remember, and whether you volunteer. That holds from the moment that you take an entry over.
 - A question is posted in its author's own name, and only they or an organizer can change it.
 
 ## Other rules that a user would notice
@@ -59,6 +66,16 @@ The family:
 - A teller has to be a witness when they approve, too, though not to keep the old words. An approved answer stays if they later change where they lived.
 - When a teller leaves, their stories stay in the book until they take them out, and nobody can edit them. One that they take out is then kept private. They find them by a link under My answers, or on the first screen while they're in no family.
 - Editing an answer doesn't clear the notice that its question has changed. Approving does, and so does changing the question back. Any respelling of the place counts as a change. An answer that was saved before there were notices only gets one for later changes.
+- A family can have 200 entries at a time. They don't count when somebody leaves, or for the advice to name a second organizer. An entry stays, with its mark, if whoever added it leaves.
+- While visiting an entry, its interviewer can mark or unmark what they don't remember.
+- Removing an entry ends its visit. Its notes stay with their interviewers, who can only read or delete them.
+- Whoever uses a card gets the entry's life, planned visit, "doesn't remember" and "no visits", which counts as an organizer's. Someone who's signed in keeps their own name.
+- Any organizer can cancel or replace an entry's card. Its 30 days are counted from the moment that it's made. Capitals, spaces and hyphens make no difference to its code.
+- A sign-in name has no @, in any width, and is unique whatever its capitals. Spaces at its ends are dropped. Staff see it in place of an email address, and so do the organizers of a family that its owner asks to join.
+- An entry's visit screen goes on taking notes after its card is used, and says so. Only the new relative's own screen takes ordinary answers.
+- A note counts as its interviewer's one answer from that teller to that question.
+- A note that's ready counts among the answers that wait for its interviewer, who is told who made the card, when it was used, and to check with the teller first. Passing it on needs no visit, and works even if the question has since been changed or set aside. It then waits for approval, with any notice that its question has changed since the note was written.
+- While whoever took an entry over is out of the family, its notes can only be read or deleted.
 - A question is never deleted, only set aside. It then isn't suggested and takes no new answers, but one that's already written can still be approved.
 - While a family has other relatives and just one organizer, the Family screen advises that organizer to name a second. Those who are only asking to join don't count.
 - The only organizer has to hand over before leaving. If nobody else is in the family they can leave, after a warning that nobody will see it again, apart from their own stories. That stops its link working, and turns away whoever is asking to join.
