@@ -82,13 +82,13 @@ pub fn own_row(db: State, viewer: Viewer) -> Relative {
 }
 
 pub fn relative(db: State, viewer: Viewer, id: Str) -> Relative {
-  if db.relatives.get(viewer.key(id)) is some(found) and found.standing.is_in() { return found }
+  if db.relatives.get(viewer.key(id)) is some(found) and found.standing.is_charted() { return found }
   fail calls.not_found("There's no such person in your family.")
 }
 
-// Everyone who is in the family, by id.
+// Everyone who is in the family or is pencilled in, by id.
 pub fn relatives(db: State, viewer: Viewer) -> Map<Text, Relative> {
-  relatives_where(db, viewer, relative => relative.standing.is_in())
+  relatives_where(db, viewer, relative => relative.standing.is_charted())
 }
 
 // Those who have asked to join, by id. Only organizers see them.
@@ -109,7 +109,11 @@ pub fn relative_to_manage(db: State, viewer: Viewer, id: Str) -> Relative {
     fail calls.forbidden("Ask another organizer to change your own role.")
   }
 
-  if db.relatives.get(viewer.key(id)) is some(found) and found.standing != :left { return found }
+  if db.relatives.get(viewer.key(id)) is some(found)
+      and found.standing is :waiting | :member | :organizer {
+    return found
+  }
+
   fail calls.not_found("They're no longer in the family, or asking to join it.")
 }
 
@@ -120,7 +124,9 @@ pub fn request_to_take_back(db: State, user: User) -> Membership {
 
 // Whether the family has other relatives, who would have no organizer without the viewer.
 pub fn Viewer.organizes_alone(self, family: Map<Text, Relative>) -> Bool {
-  @is_organizer and family.size > 1 and family.count((_, it) => it.standing == :organizer) == 1
+  @is_organizer
+    and family.any((_, it) => it.standing == :member)
+    and family.count((_, it) => it.standing == :organizer) == 1
 }
 
 pub fn check_may_leave(db: State, viewer: Viewer) {
@@ -129,6 +135,33 @@ pub fn check_may_leave(db: State, viewer: Viewer) {
   if is_only_organizer and db.relatives.count_by(it => it.members, viewer.family_id) > 0 {
     fail calls.invalid("Make someone else an organizer before you leave.")
   }
+}
+
+// ## Entries
+
+// Whether this is an entry that the viewer may correct or remove.
+pub fn Viewer.keeps(self, saved: Relative) -> Bool {
+  saved.standing == :pencilled and (@is_organizer or saved.pencilled_by == @id)
+}
+
+fn entry(db: State, viewer: Viewer, id: Str) -> Relative {
+  if db.relatives.get(viewer.key(id)) is some(found) and found.standing == :pencilled {
+    return found
+  }
+
+  fail calls.not_found("They're no longer pencilled in. They may have joined, or been removed.")
+}
+
+pub fn entry_to_change(db: State, viewer: Viewer, id: Str) -> Relative {
+  saved = entry(db, viewer, id)
+  if viewer.keeps(saved) { return saved }
+  fail calls.forbidden("Only whoever pencilled them in, or an organizer, can change that.")
+}
+
+// The id and the row of an entry, or of the viewer if there's no `entry_id`.
+pub fn life_to_change(db: State, viewer: Viewer, entry_id: Text?) -> (Text, Relative) {
+  id = entry_id else return (viewer.id, own_row(db, viewer))
+  (id, entry_to_change(db, viewer, id))
 }
 
 // ## Questions
@@ -170,7 +203,8 @@ pub fn visit_refusal(db: State, viewer: Viewer, teller_id: Str) -> Text? {
 // Returns why an organizer can't start this relative's visits again. It's none if they can, and for
 // anyone else.
 pub fn restart_refusal(db: State, viewer: Viewer, id: Str, saved: Relative) -> Text? {
-  if not viewer.is_organizer or id == viewer.id or not saved.has_declined_visits() { return none }
+  may_rest = viewer.is_organizer or viewer.keeps(saved)
+  if not may_rest or id == viewer.id or not saved.has_declined_visits() { return none }
   "{account.name_of(db, id)} chose to have no visits, so only they can undo that."
 }
 
@@ -180,8 +214,14 @@ pub fn with_visits(db: State, viewer: Viewer, id: Str, takes_visits: Bool) -> Re
     return Relative { ..own_row(db, viewer), takes_visits, is_rested_by_organizer: false }
   }
 
-  viewer.check_organizes()
-  saved = relative(db, viewer, id)
+  // Whoever added an entry speaks for it as an organizer does.
+  saved = if db.standing(viewer.family_id, id) == :pencilled {
+    entry_to_change(db, viewer, id)
+  } else {
+    viewer.check_organizes()
+    relative(db, viewer, id)
+  }
+
   if restart_refusal(db, viewer, id, saved) is some(reason) {
     if takes_visits { fail calls.forbidden(reason) }
     return saved  // An organizer who agrees with them doesn't make it any less theirs.

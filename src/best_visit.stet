@@ -15,7 +15,7 @@ spec fn covers(db: State, family_id: Str, teller_id: Str, question_id: Str) -> B
   not question.is_set_aside
     and not db.has_story(family_id, question_id)
     and db.is_witness(family_id, teller_id, question_id)
-    and teller.standing.is_in()
+    and teller.standing.is_charted()
     and teller.takes_visits
     and db.forgotten.row((family_id, teller_id, question_id)) != question.topic
 }

@@ -8,7 +8,7 @@ pub data Told { teller_id: Text, interviewer_id: Text, story: Story }
 
 pub data Circle {
   atlas: Atlas,
-  relatives: Map<Text, Relative>,          // those who are in the family, by id
+  relatives: Map<Text, Relative>,          // those in the family, and its entries, by id
   questions: Map<Text, Question> = Map(),  // by id, in the order that they were asked
   visits: Map<Text, Visit> = Map(),        // by the teller's id
   stories: Map<Text, List<Told>> = Map(),  // by the question's id, for those that have any

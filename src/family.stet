@@ -60,7 +60,8 @@ export mutation take_back_request(user: User, edit db: State) {
 pub data Departure { key family_id: Text, is_last: Bool }
 
 fn departure_of(viewer: Viewer, relatives: Map<Text, Relative>) -> Departure {
-  Departure { family_id: viewer.family_id, is_last: relatives.all((id, _) => id == viewer.id) }
+  is_last = relatives.all((id, relative) => id == viewer.id or not relative.standing.is_in())
+  Departure { family_id: viewer.family_id, is_last }
 }
 
 export mutation leave(user: User, edit db: State, seen: Seen<Departure>) {
@@ -119,6 +120,7 @@ pub data Person {
   seat: Seat,
   teller: Teller,
   is_me: Bool,
+  may_correct: Bool,
   is_volunteer: Bool,
   takes_visits: Bool,
   restart_refusal: Text?,
@@ -142,6 +144,7 @@ export query roster(user: User, db: State) -> Roster {
     seat: Seat { id, standing: relative.standing },
     teller: visits.teller_of(db, id, relative),
     is_me: id == viewer.id,
+    may_correct: viewer.keeps(relative),
     is_volunteer: relative.is_volunteer,
     takes_visits: relative.takes_visits,
     restart_refusal: access.restart_refusal(db, viewer, id, relative),
@@ -169,6 +172,10 @@ export mutation set_standing(user: User, edit db: State, seen: Seen<Seat>, stand
   relative = access.relative_to_manage(db, viewer, id)
   seen.check_unchanged(Seat { id, standing: relative.standing })
   if standing == :waiting { fail calls.invalid("Let them in, or turn them away.") }
+  if standing.is_entry() {
+    fail calls.invalid("Someone with an account can't be pencilled in.")
+  }
+
   db.relatives.put(viewer.key(id), Relative { ..relative, standing })
   if standing == :left { visits.call_off_all(edit db.visits, viewer.family_id, id) }
 }

@@ -24,7 +24,7 @@ pub spec fn is_circle_of(db: State, ours: Str, family: Circle) -> Bool {
   identical(db.families.row(ours)?.atlas, some(family.atlas))
     and (every id: Text {
       family.relatives.get(id)
-        == if db.standing(ours, id).is_in() { db.relatives.row((ours, id)) } else { none }
+        == if db.standing(ours, id).is_charted() { db.relatives.row((ours, id)) } else { none }
     })
     and family.questions.keys() == question_ids(db, ours)
     and (every id: Text { family.questions.get(id) == db.questions.row((ours, id)) })

@@ -10,7 +10,13 @@ import ./today
 // Stays in the same place have the same `place_number`, whatever name they give it.
 pub data Stretch { stay: Stay, place_number: Int }
 
-pub data Lifeline { key id: Text, name: Text, birth_year: Int, stretches: List<Stretch> }
+pub data Lifeline {
+  key id: Text,
+  name: Text,
+  pencilled_by: Text?,
+  birth_year: Int,
+  stretches: List<Stretch>,
+}
 
 pub data Lifelines { people: List<Lifeline>, this_year: Int }
 
@@ -23,7 +29,8 @@ export query everyone(user: User, now: Now, db: State) -> Lifelines {
 fn lifelines_of(db: State, family: Circle) -> List<Lifeline> {
   var people = List<Lifeline>(), numbers = Map<Text, Int>()
   for id in family.eldest_first() {
-    life = family.relatives.get(id)?.life else continue
+    relative = family.relatives.get(id) else continue
+    life = relative.life else continue
     if life.homes.is_empty() { continue }
     var stretches = List<Stretch>()
     for home in life.homes.sorted_by(it => it.moved_in) {
@@ -35,6 +42,7 @@ fn lifelines_of(db: State, family: Circle) -> List<Lifeline> {
     people.push(Lifeline {
       id,
       name: account.name_of(db, id),
+      pencilled_by: account.pencilled_by(db, relative),
       birth_year: life.birth_year,
       stretches,
     })

@@ -79,9 +79,14 @@ fn oldest_first(db: State, family: Circle) -> List<Listed> {
     id,
     asking: asking_of(question.topic),
     status: family.status(id, question),
-    witnesses: family.witnesses(question).map(witness_id => account.name_of(db, witness_id)),
+    witnesses: family.witnesses(question).map(witness_id => marked_name(db, family, witness_id)),
     told_by: family.tellers(id).map(teller_id => account.name_of(db, teller_id)),
   })
+}
+
+fn marked_name(db: State, family: Circle, id: Str) -> Text {
+  name = account.name_of(db, id)
+  if family.relatives.get(id)?.standing == :pencilled { "{name} (pencilled in)" } else { name }
 }
 
 // A relative who has lived in the question's place at some time, and whether that makes them a
@@ -89,6 +94,7 @@ fn oldest_first(db: State, family: Circle) -> List<Listed> {
 pub data Resident {
   key id: Text,
   name: Text,
+  pencilled_by: Text?,
   birth_year: Int,
   stays: List<Stay>,
   verdict: Verdict,
@@ -130,6 +136,7 @@ fn residents(db: State, family: Circle, question_id: Str, event: Event) -> List<
     found.push(Resident {
       id,
       name: account.name_of(db, id),
+      pencilled_by: account.pencilled_by(db, relative),
       birth_year: life.birth_year,
       stays: lives.stays_of(homes),
       verdict: witness.verdict(family.atlas, life, event),

@@ -5,6 +5,7 @@ import ./account
 import ./account_mail
 import ./answers
 import ./book
+import ./entries
 import ./family
 import ./left_behind
 import ./lifelines
@@ -29,6 +30,7 @@ pub fn add(edit router: backend.Router) {
   account.add_routes(edit router)
   answers.add_routes(edit router)
   book.add_routes(edit router)
+  entries.add_routes(edit router)
   family.add_routes(edit router)
   left_behind.add_routes(edit router)
   lifelines.add_routes(edit router)

@@ -51,11 +51,12 @@ fn organizers_change_families(before: State, after: State, user_id: Str) -> Bool
   })
 }
 
+// `entries_are_their_keepers` covers an entry's row, here and in `lives_are_own`.
 fn joining_takes_consent(before: State, after: State, user_id: Str) -> Bool {
   after.relatives.all_changes(before.relatives, ((family_id, person_id), _, _) => {
     was = before.standing(family_id, person_id)
     now = after.standing(family_id, person_id)
-    if now == was { return true }
+    if now == was or was.is_entry() or now.is_entry() { return true }
     if person_id == user_id {
       not now.is_in() or (after.families.has(family_id) and not before.families.has(family_id))
     } else {
@@ -95,7 +96,7 @@ fn lives_are_own(before: State, after: State, user_id: Str) -> Bool {
     and after.relatives.all_changes(
       before.relatives,
       ((family_id, person_id), old_row, new_row) => {
-        if person_id == user_id { return true }
+        if person_id == user_id or new_row?.standing.is_entry() == true { return true }
         (some(was), some(now)) = (old_row, new_row) else return false
 
         // An organizer can stop the visits to someone who is ill, or has died.
@@ -112,8 +113,51 @@ fn lives_are_own(before: State, after: State, user_id: Str) -> Bool {
 
 fn declining_visits_is_own(before: State, after: State, user_id: Str) -> Bool {
   after.relatives.all_changes(before.relatives, ((_, person_id), old_row, new_row) => {
-    person_id == user_id or old_row?.has_declined_visits() == new_row?.has_declined_visits()
+    person_id == user_id
+      or (old_row?.has_declined_visits() else false) == (new_row?.has_declined_visits() else false)
   })
+}
+
+// ## Entries
+
+fn entries_are_their_keepers(before: State, after: State, user_id: Str) -> Bool {
+  after.relatives.all_changes(before.relatives, ((family_id, id), old_row, new_row) => {
+    if not before.standing(family_id, id).is_entry()
+        and not after.standing(family_id, id).is_entry() {
+      return true
+    }
+
+    match (old_row, new_row) {
+      (_, none) => false
+      (none, some(now)) => before.is_in(family_id, user_id)
+        and now.standing == :pencilled
+        and now.pencilled_by == user_id
+        and not now.is_volunteer
+      (some(was), some(now)) => keeps_entry(before, family_id, id, user_id)
+        and now.standing.is_entry()
+        and now.pencilled_by == was.pencilled_by
+        and now.is_volunteer == was.is_volunteer
+    }
+  })
+}
+
+// Whether this is an entry that the user added, or whose family they organize.
+fn keeps_entry(db: State, family_id: Str, id: Str, user_id: Str) -> Bool {
+  entry = db.relatives.get((family_id, id)) else return false
+  standing = db.standing(family_id, user_id)
+  entry.standing == :pencilled
+    and (standing == :organizer or (standing == :member and entry.pencilled_by == user_id))
+}
+
+// Whether this change removes the entry.
+fn is_rubbed_out(before: State, after: State, family_id: Str, id: Str) -> Bool {
+  before.standing(family_id, id) == :pencilled and after.standing(family_id, id) == :former_entry
+}
+
+fn may_name(db: State, id: Str, user_id: Str) -> Bool {
+  if id == user_id { return true }
+  ((family_id, _), _) = db.relatives.find(it => it.current, id) else return false
+  keeps_entry(db, family_id, id, user_id)
 }
 
 // ## Questions
@@ -136,13 +180,14 @@ fn visits_are_their_volunteers(before: State, after: State, user_id: Str) -> Boo
       (none, some(visit)) => visit.interviewer_id == user_id
         and teller_id != user_id
         and before.standing(family_id, user_id).is_in()
-        and before.standing(family_id, teller_id).is_in()
+        and before.standing(family_id, teller_id).is_charted()
         and before.relatives.get((family_id, user_id))?.is_volunteer == true
         and before.relatives.get((family_id, teller_id))?.takes_visits == true
       (some(was), some(now)) => was.interviewer_id == user_id and now.interviewer_id == user_id
       (_, none) => old_row?.interviewer_id == user_id
         or teller_id == user_id
         or before.standing(family_id, user_id) == :organizer
+        or is_rubbed_out(before, after, family_id, teller_id)
     }
   })
 }

@@ -20,14 +20,28 @@ pub type FamilyName = Text
 
 pub data Family { name: FamilyName, atlas: Atlas = Atlas() }
 
-// Someone who has left keeps their row, since the family book may still quote them.
-pub type Standing = waiting | member | organizer | left
+// Someone who has left keeps their row, since the family book may still quote them. An entry is a
+// relative with no account, whose id is nobody's. It keeps its row too, for the sake of its notes.
+pub type Standing = waiting | member | organizer | left | pencilled | former_entry
 
 pub fn Standing.is_in(self) -> Bool {
   // The rules and the code both call this, so only this claim would notice a mistake in it.
-  claim result == (self != :waiting and self != :left)
+  claim result == (self == :member or self == :organizer)
 
   self is :member | :organizer
+}
+
+// Whether they're matched with questions, and can be visited.
+pub fn Standing.is_charted(self) -> Bool {
+  claim result == (self != :waiting and self != :left and self != :former_entry)
+
+  self is :member | :organizer | :pencilled
+}
+
+pub fn Standing.is_entry(self) -> Bool {
+  claim result == (not @is_in() and self != :waiting and self != :left)
+
+  self is :pencilled | :former_entry
 }
 
 pub type Relation = Text where it.char_count() <= 80, "Keep this to 80 characters."
@@ -40,6 +54,7 @@ pub data Relative {
   is_volunteer: Bool = false,
   takes_visits: Bool = true,
   is_rested_by_organizer: Bool = false,  // Otherwise a "no visits" is the relative's own.
+  pencilled_by: Text? = none,            // the id of whoever added an entry
 }
 
 pub fn Relative.has_declined_visits(self) -> Bool {
@@ -57,6 +72,7 @@ pub data RelativeIndexes {
   organizers: store.Index<Text>,  // by family
   members: store.Index<Text>,     // by family
   waiting: store.Index<Text>,     // by family
+  pencilled: store.Index<Text>,   // by family
 }
 
 pub RelativeIndexes is store.Indexes<RelativeKey, Relative> {
@@ -75,6 +91,7 @@ pub RelativeIndexes is store.Indexes<RelativeKey, Relative> {
     if relative.standing == :organizer { @organizers.add(key.0) }
     if relative.standing == :member { @members.add(key.0) }
     if relative.standing == :waiting { @waiting.add(key.0) }
+    if relative.standing == :pencilled { @pencilled.add(key.0) }
   }
 }
 
@@ -165,7 +182,7 @@ pub StoryIndexes is store.Indexes<AnswerKey, Story> {
 }
 
 pub type State {
-  // By user id. Show these to others, and not email addresses.
+  // By user id, or an entry's. Show these to others, and not email addresses.
   pub names: store.Table<Text, UserName> = store.Table(),
   pub families: store.Table<Text, Family> = store.Table(),  // by id
   pub relatives: Relatives = store.Table(),
@@ -222,9 +239,9 @@ pub State is saved_state.Stored {
 
     user_id = copy tx.user_id
 
-    only_own_name = names.all_changes(before.names, (id, _, _) => id == user_id)
+    only_own_name = names.all_changes(before.names, (id, _, _) => may_name(after, id, user_id))
     tx.guard_rule(
-      "only staff can set someone else's name",
+      "only staff can set someone else's name, unless it's an entry's that you keep",
       only_own_name or tx.role >= Role.staff.rank(),
     )
 
@@ -249,6 +266,12 @@ pub State is saved_state.Stored {
     kept_lives =
       tx.keeps_rule("only you can describe your life", lives_are_own(before, after, user_id))
     proved require kept_lives
+
+    kept_entries = tx.keeps_rule(
+      "an entry stays an entry, which only whoever added it or an organizer changes",
+      entries_are_their_keepers(before, after, user_id),
+    )
+    proved require kept_entries
 
     kept_refusals = tx.keeps_rule(
       "only you can decline visits in your own name, or undo that",

@@ -449,3 +449,67 @@ test "a teller who has left can take their story out, and do no more" {
   expect not is_allowed_from(sample, "rosa", db => take_out(edit db))
   expect not is_allowed_from(sample, "rosa", db => set_story(edit db, "The rent."))
 }
+
+// ## Entries
+
+const zofias_key = ("lewins", "zofia")
+
+// Leo has pencilled her in. She lived where Rosa did.
+fn zofia() -> Relative {
+  life = sample_state().relatives.get(("lewins", "rosa"))?.life
+  Relative { standing: :pencilled, life, pencilled_by: "leo" }
+}
+
+fn with_entry() -> State {
+  var sample = sample_state()
+  sample.relatives.insert(zofias_key, zofia())
+  sample
+}
+
+test "a relative adds an entry in their own name, and not as a volunteer" {
+  expect is_allowed("leo", db => db.relatives.insert(zofias_key, zofia()))
+  expect not is_allowed("sam", db => db.relatives.insert(zofias_key, zofia()))
+  for id in ["will", "pat"] {
+    expect not is_allowed(id, db => db.relatives.insert(zofias_key, Relative {
+      ..zofia(),
+      pencilled_by: id,
+    }))
+  }
+
+  expect not is_allowed("leo", db => db.relatives.insert(zofias_key, Relative {
+    ..zofia(),
+    is_volunteer: true,
+  }))
+}
+
+test "only whoever added an entry, or an organizer, changes it" {
+  user_id = each("leo", "sam", "maya", "pat")
+  allowed = [
+    is_allowed_from(with_entry(), user_id, db => db.names.put("zofia", "Zosia")),
+    is_allowed_from(with_entry(), user_id, db => db.relatives.put(zofias_key, Relative {
+      ..zofia(),
+      relation: "Aunt",
+    })),
+    is_allowed_from(with_entry(), user_id, db => set_standing(edit db, "zofia", :former_entry)),
+  ]
+
+  expect allowed == [user_id is "leo" | "sam"; 3]
+}
+
+test "an entry stays an entry, and nobody else becomes one" {
+  for row in [
+    Relative { ..zofia(), standing: :member },
+    Relative { ..zofia(), standing: :waiting },
+    Relative { ..zofia(), is_volunteer: true },
+    Relative { ..zofia(), pencilled_by: "maya" },
+  ] {
+    expect not is_allowed_from(with_entry(), "sam", db => db.relatives.put(zofias_key, row))
+  }
+
+  expect not is_allowed_from(with_entry(), "sam", db => db.relatives.remove(zofias_key))
+  expect not is_allowed(each("sam", "leo"), db => set_standing(edit db, "leo", :pencilled))
+
+  var removed = with_entry()
+  set_standing(edit removed, "zofia", :former_entry)
+  expect not is_allowed_from(removed, "sam", db => set_standing(edit db, "zofia", :pencilled))
+}

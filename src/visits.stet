@@ -12,7 +12,14 @@ import ./state { Relative, State, Visit }
 import ./today
 
 // `lives_in` is none unless they've listed a place where they still live.
-pub data Teller { id: Text, name: Text, relation: Text, birth_year: Int?, lives_in: Text? }
+pub data Teller {
+  id: Text,
+  name: Text,
+  relation: Text,
+  birth_year: Int?,
+  lives_in: Text?,
+  pencilled_by: Text?,
+}
 
 pub fn teller_of(db: State, id: Str, relative: Relative) -> Teller {
   homes = relative.life?.homes else []
@@ -23,6 +30,7 @@ pub fn teller_of(db: State, id: Str, relative: Relative) -> Teller {
     relation: relative.relation,
     birth_year: relative.life.map(life => Int(life.birth_year)),
     lives_in: latest.map(home => Text(home.place.name)),
+    pencilled_by: account.pencilled_by(db, relative),
   }
 }
 
