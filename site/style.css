@@ -90,6 +90,17 @@ dialog.roomy { width: 44rem }
 .people .badge { margin-inline-start: .5em; font-size: .8rem }
 .newcomers > li { flex-wrap: wrap }
 .newcomers > li > div { flex: 1 1 12rem }
+.pencil-mark {
+  display: flex;
+  gap: .35em;
+  align-items: center;
+  color: var(--muted-foreground);
+  font-size: .85rem;
+  font-style: italic;
+  white-space: normal;
+}
+
+.pencil-mark svg { flex: none; width: 1em; height: 1em }
 .link-places { align-items: baseline }
 .link-places > div { flex: 0 1 14rem }
 

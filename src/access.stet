@@ -82,7 +82,10 @@ pub fn own_row(db: State, viewer: Viewer) -> Relative {
 }
 
 pub fn relative(db: State, viewer: Viewer, id: Str) -> Relative {
-  if db.relatives.get(viewer.key(id)) is some(found) and found.standing.is_charted() { return found }
+  if db.relatives.get(viewer.key(id)) is some(found) and found.standing.is_charted() {
+    return found
+  }
+
   fail calls.not_found("There's no such person in your family.")
 }
 

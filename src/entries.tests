@@ -1,7 +1,8 @@
+import test_tabs { css }
 import server/scenarios { TestClient }
 import ./family { Seat, founder, id_of, leaves, seat_of }
 import ./krakow { Krakow, krakow }
-import ./lives { Stay }
+import ./lives { Stay, add_by_form }
 import ./main { play }
 import ./questions
 import ./state { Standing }
@@ -142,5 +143,74 @@ test "a family can have 200 entries at a time" with scenarios {
     _ = pencil_in(founder("Pat", "The Parks"), "Leo", 1941)
     remove_rosa(sam, ids[0])
     _ = pencil_in(sam, "Leo", 1941)
+  })
+}
+
+// ## On the page
+
+test "an entry is marked wherever it's charted or suggested" with scenarios, test_tabs {
+  play(() => {
+    Krakow { ida, entry_id, piano, .. } = krakow()
+    for (path, beside) in [
+      ("/", ".best-visit"),
+      ("/family", ".people"),
+      ("/family", ".lifeline"),
+      ("/questions/{piano}", ".witness"),
+      ("/visits/{entry_id}", ".person"),
+    ] {
+      expect ida.open_tab(path).texts(css("{beside} .pencil-mark")) == ["Pencilled in by Maya"]
+    }
+
+    expect not ida.open_tab("/family").is_visible("Manage Rosa")
+    expect ida.open_tab("/pencilled/{entry_id}").texts(css("h1"))
+      == ["Only whoever pencilled them in, or an organizer, can change that."]
+  })
+}
+
+test "a question with no witness offers to pencil one in" with scenarios, test_tabs {
+  play(() => {
+    family = krakow()
+    tab = family.ida.open_tab("/questions/{family.flood}")
+    tab.click("pencil in")
+    tab.type("Their name", "Leo")
+    tab.type("Year of birth", "1930")
+    tab.type("Who they are in the family", "A cousin")
+    tab.click("Next, where they've lived")
+    add_by_form(tab, "Kraków", "1929", "1940")
+    expect tab.is_visible("They weren't born until 1930.")
+    add_by_form(tab, "Kraków", "1930", "1940")
+    add_by_form(tab, "Hull", "1940", "")
+    tab.click("Change Hull, since 1940")
+    tab.type(css("dialog input[placeholder='Still there']"), "1990")
+    tab.click("Save the change")
+    expect tab.texts(css(".homes small")) == ["1930–1940", "1940–1990"]
+    tab.click("Remove Hull, 1940–1990")
+    tab.click("Remove it")
+    expect tab.texts(css(".homes strong")) == ["Kraków"]
+
+    tab.visit("/questions/{family.flood}")
+    expect tab.texts(css(".witness > p > *"))
+      == ["Leo", "There in 1940, aged 10", "Pencilled in by Ida"]
+    tab.visit("/life")
+    expect tab.texts(css(".homes small")) == ["1941–1957"]
+  })
+}
+
+test "the Family screen leads to correcting, resting and removing an entry"
+    with scenarios, test_tabs {
+  play(() => {
+    family = krakow()
+    tab = family.sam.open_tab("/family")
+    expect tab.attribute("Pencil someone in", "href") == "/pencil-in"
+    tab.click("Manage Rosa")
+    tab.type("Year of birth", "1935")
+    tab.click("Save")
+    expect family.suggested() == ["Rosa: The flood? The piano? The leaving?"]
+    tab.click("They can have visits")
+    expect family.suggested() == ["Ida: The leaving?"]
+
+    tab.click("Remove from the family")
+    tab.click("Remove")
+    expect tab.texts(css(".people strong")) == ["Sam", "Maya", "Ida"]
   })
 }

@@ -25,7 +25,9 @@ pub fn krakow() -> Krakow {
   was_born(ida, 1941)
   lived(ida, "Kraków", 1941, 1957)
   entry_id = pencil_in(maya, "Rosa", 1936)
-  maya.send(Server.lives.add_home(Stay { place: "Kraków", moved_in: 1936, moved_out: 1948 }, entry_id))
+  maya.send(
+    Server.lives.add_home(Stay { place: "Kraków", moved_in: 1936, moved_out: 1948 }, entry_id)
+  )
   Krakow {
     flood: asked(sam, "The flood?", "Kraków", 1940, 1940),
     piano: asked(sam, "The piano?", "Kraków", 1943, 1945),

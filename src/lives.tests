@@ -12,7 +12,7 @@ pub fn lived(person: TestClient, place: PlaceName, moved_in: Year, moved_out: Ye
   person.send(Server.lives.add_home(Stay { place, moved_in, moved_out }))
 }
 
-fn add_by_form(tab: BrowserTab, place: Str, moved_in: Str, moved_out: Str) {
+pub fn add_by_form(tab: BrowserTab, place: Str, moved_in: Str, moved_out: Str) {
   tab.type("Place", place)
   tab.type("From", moved_in)
   tab.type("Until", moved_out)

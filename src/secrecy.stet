@@ -28,7 +28,8 @@ spec fn share_the_same(a: State, b: State, user_id: Str) -> Bool {
     identical(a.relatives.row((family_id, user_id)), b.relatives.row((family_id, user_id)))
       and match a.standing(family_id, user_id) {
         :left => true
-        :waiting | :pencilled | :former_entry => a.families.row(family_id)?.name == b.families.row(family_id)?.name
+        :waiting | :pencilled | :former_entry =>
+          a.families.row(family_id)?.name == b.families.row(family_id)?.name
         :member | :organizer => access.agree_on(a, b, family_id)
       }
   }

@@ -11,6 +11,7 @@ import ../../src/family { Departure, Newcomer, Person, Roster }
 import ../../src/lifelines
 import ./family_timeline { FamilyTimeline }
 import ./layout { Shell }
+import ./pencil_mark { PencilMark }
 import ./wording
 import ../../src/visits
 
@@ -21,7 +22,10 @@ view FamilyScreen() at "/family" in Shell {
   <title>"Family"</title>
   <header>
     <h1>"Family"</h1>
-    <a class="button" href="/places"><Icon name={icons.map_pin}/>"Places"</a>
+    <div class="row">
+      <a class="button" href="/pencil-in"><Icon name={icons.pencil}/>"Pencil someone in"</a>
+      <a class="button" href="/places"><Icon name={icons.map_pin}/>"Places"</a>
+    </div>
   </header>
   if @roster.should_name_organizer {
     <p class="alert advice">
@@ -85,10 +89,19 @@ view PersonRow(person: Person, roster: Roster) {
       if person.is_volunteer { <span class="badge success">"Volunteer"</span> }
       if not person.takes_visits { <span class="badge warning">"No visits"</span> }
       <small>{wording.about(person.teller)}</small>
+      <PencilMark by={person.teller.pencilled_by}/>
       if person.restart_refusal is some(reason) { <small>{reason}</small> }
     </div>
     if person.is_me {
       <LeaveButton departure={roster.departure}/>
+    } else if person.may_correct {
+      <a
+        class="button ghost small"
+        href="/pencilled/{person.seat.id}"
+        aria-label="Manage {person.teller.name}"
+      >
+        "Manage"
+      </a>
     } else if roster.may_organize {
       <PersonMenu person={person}/>
     }

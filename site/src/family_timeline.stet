@@ -1,6 +1,7 @@
 // A chart of where everyone in the family lived, and when.
 import ../../src/lifelines { Lifeline, Lifelines }
 import ../../src/lives { Stay }
+import ./pencil_mark { PencilMark }
 import ./timeline { Axis, Infancy, Scale, Span }
 import ./wording
 
@@ -19,6 +20,7 @@ pub view FamilyTimeline(lifelines: Lifelines) {
         for person in lifelines.people {
           <div>
             <h3>{person.name}</h3>
+            <PencilMark by={person.pencilled_by}/>
             <ul>
               for i, stretch in person.stretches key i { <li>{described(stretch.stay)}</li> }
             </ul>
@@ -35,7 +37,11 @@ fn described(stay: Stay) -> Text {
 
 view LifelineRow(person: Lifeline, scale: Scale) {
   <div class="lifeline">
-    <p><strong>{person.name}</strong><small>"Born in {person.birth_year}"</small></p>
+    <p>
+      <strong>{person.name}</strong>
+      <small>"Born in {person.birth_year}"</small>
+      <PencilMark by={person.pencilled_by}/>
+    </p>
     <div class="track">
       for i, stretch in person.stretches key i {
         stay = stretch.stay

@@ -88,21 +88,24 @@ view Helping(life: OwnLife) {
   </div>
 }
 
-view Homes(homes: List<OwnHome>) {
+// These are the user's own, unless there's an `entry_id`.
+pub view Homes(homes: List<OwnHome>, entry_id: Text? = none) {
   var draft = Draft<Stay>.blank()
 
   if homes.is_empty() {
-    <p class="muted">"Begin with where you were born. A year or so out is better than nothing."</p>
+    <p class="muted">
+      "Begin with where {if entry_id is none { "you" } else { "they" }} were born. A year or so out is better than nothing."
+    </p>
   } else {
     <ul class="list homes">
-      for home in homes { <HomeRow home={home}/> }
+      for home in homes { <HomeRow home={home} entry_id={entry_id}/> }
     </ul>
   }
   <form
     edits={edit @draft}
     key={1}
     on.submit={
-      await Server.lives.add_home(form)
+      await Server.lives.add_home(form, entry_id)
       form.reset()
     }
   >
@@ -111,7 +114,7 @@ view Homes(homes: List<OwnHome>) {
   </form>
 }
 
-view HomeRow(home: OwnHome) {
+view HomeRow(home: OwnHome, entry_id: Text?) {
   live decision = calls.deciding_on(home)
   live period = wording.stay(home.stay.moved_in, home.stay.moved_out)
   live label = "{home.stay.place}, {@period}"
@@ -119,7 +122,7 @@ view HomeRow(home: OwnHome) {
 
   fn remove() {
     if await dialog.confirm("Remove {@label}?", accept: "Remove it", is_destructive: true) {
-      await Server.lives.remove_home(@decision.seen)
+      await Server.lives.remove_home(@decision.seen, entry_id)
     }
   }
 
@@ -131,11 +134,13 @@ view HomeRow(home: OwnHome) {
       </button>
       <button class="ghost" aria-label="Remove {@label}" on.click={await remove()}>"Remove"</button>
     </span>
-    if @is_editing { <HomeEditor home={home} on.close={@is_editing = false}/> }
+    if @is_editing {
+      <HomeEditor home={home} entry_id={entry_id} on.close={@is_editing = false}/>
+    }
   </li>
 }
 
-view HomeEditor(home: OwnHome, on.close) {
+view HomeEditor(home: OwnHome, entry_id: Text?, on.close) {
   var draft = Draft.of(home.stay)
 
   <dialog.Dialog class="roomy" aria-label="Change a place" on.close={on.close()}>
@@ -143,7 +148,7 @@ view HomeEditor(home: OwnHome, on.close) {
       edits={edit @draft}
       key={home.id}
       on.submit={
-        await Server.lives.change_home(home.id, form)
+        await Server.lives.change_home(home.id, form, entry_id)
         on.close()
       }
     >

@@ -32,7 +32,9 @@ view QuestionScreen(id: Text) at "/questions/{id}" in Shell {
   if not @question.residents.any(resident => resident.verdict is :witness(_)) {
     <p class="alert warning">
       <span>
-        "Nobody in the family is a witness yet. Widen the years, invite a relative who lived in {@asking.place}, or see whether it's among "
+        "Nobody in the family is a witness yet. Widen the years, "
+        <a href="/pencil-in">"pencil in"</a>
+        " or invite a relative who lived in {@asking.place}, or see whether it's among "
         <a href="/places">"the family's places"</a>
         " under another name."
       </span>

@@ -1,6 +1,7 @@
 // Who lived in a question's place, when, and whether that makes them a witness.
 import ../../share/ages { youngest_witness }
 import ../../src/questions { Detail, Resident }
+import ./pencil_mark { PencilMark }
 import ./timeline { Axis, Infancy, Scale, Span }
 import ./wording
 
@@ -22,6 +23,7 @@ pub view Residents(question: Detail) {
         <p>
           <strong><a href="/visits/{resident.id}">{resident.name}</a></strong>
           <small>{explanation(resident)}</small>
+          <PencilMark by={resident.pencilled_by}/>
         </p>
         <div class="track" aria-hidden="true">
           <Span class="asked-years" scale={@scale} first={@first_year} last={@last_year}/>

@@ -1,6 +1,7 @@
 // The visit that would cover the most unanswered questions, and those that would cover the rest.
 import avatar { Avatar }
 import ../../src/overview { Overview, Suggestion }
+import ./pencil_mark { PencilMark }
 import ./question_parts { WhereAndWhen }
 import ./wording
 
@@ -53,7 +54,11 @@ view Visited(suggestion: Suggestion, is_best: Bool) {
 
   <div class="person">
     <Avatar name={@teller.name}/>
-    <div><h2>{@teller.name}</h2><p class="muted">{wording.about(@teller)}</p></div>
+    <div>
+      <h2>{@teller.name}</h2>
+      <p class="muted">{wording.about(@teller)}</p>
+      <PencilMark by={@teller.pencilled_by}/>
+    </div>
     <a
       class="button"
       class.primary={is_best}

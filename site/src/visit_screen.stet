@@ -9,6 +9,7 @@ import ../../src/state { Words }
 import ../../src/visits { Planned, Prompt, Sheet, Teller, Timing }
 import ./answer_card { AnswerBody }
 import ./layout { Field, Shell }
+import ./pencil_mark { PencilMark }
 import ./question_parts { Background, WhereAndWhen }
 import ./wording
 import ../../src/answers
@@ -21,7 +22,11 @@ view VisitScreen(teller_id: Text) at "/visits/{teller_id}" in Shell {
   <title>"Questions for {@teller.name}"</title>
   <div class="person">
     <Avatar name={@teller.name}/>
-    <div><h1>"Questions for {@teller.name}"</h1><p class="muted">{wording.about(@teller)}</p></div>
+    <div>
+      <h1>"Questions for {@teller.name}"</h1>
+      <p class="muted">{wording.about(@teller)}</p>
+      <PencilMark by={@teller.pencilled_by}/>
+    </div>
   </div>
   <div class="with-aside">
     <div class="stack">
