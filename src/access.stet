@@ -167,6 +167,14 @@ pub fn life_to_change(db: State, viewer: Viewer, entry_id: Text?) -> (Text, Rela
   (id, entry_to_change(db, viewer, id))
 }
 
+// The id of an entry that the viewer is visiting, or their own if there's no `entry_id`.
+pub fn memory_to_change(db: State, viewer: Viewer, entry_id: Text?) -> Text {
+  id = entry_id else return viewer.id
+  _ = entry(db, viewer, id)
+  _ = own_visit(db, viewer, id)
+  id
+}
+
 // ## Questions
 
 pub fn question(db: State, viewer: Viewer, id: Str) -> Question {
@@ -262,6 +270,10 @@ pub fn Viewer.answer_key(self, id: AnswerId) -> AnswerKey {
 
 pub fn Viewer.is_teller_of(self, id: AnswerId) -> Bool { @id == id.teller_id }
 
+pub fn is_note(db: State, viewer: Viewer, id: AnswerId) -> Bool {
+  db.standing(viewer.family_id, id.teller_id).is_entry()
+}
+
 pub fn own_answer_ids(db: State, viewer: Viewer) -> List<AnswerId> {
   keys = own_answer_keys(db, viewer)
   keys.map(key => AnswerId { question_id: key.1, teller_id: key.2, interviewer_id: key.3 })
@@ -314,7 +326,7 @@ pub fn answer_refusal(
     :decide => "Only the person who told it can decide that."
     :discard if saved.last_approved is not none or db.stories.has(viewer.answer_key(id)) =>
       "Once an answer has been approved, only its teller can delete it."
-    :change if not db.standing(viewer.family_id, id.teller_id).is_in() =>
+    :change if not db.standing(viewer.family_id, id.teller_id).is_charted() =>
       "Its teller has left the family, so nobody could approve a change."
     else => none
   }

@@ -1,5 +1,5 @@
 // Writing down an answer, which stays between its teller and its interviewer until the teller
-// approves it.
+// approves it. One that's written down for an entry is a note, which is its interviewer's alone.
 import calls { Edit, Seen }
 import server/backend { Now, User }
 import server/private_rows { Private }
@@ -20,6 +20,8 @@ pub type Stage =
   | kept_private
   | approved
   | edit_waiting
+  | note
+  | stranded_note  // Its entry has been removed.
 
 pub data Shown {
   wording: Wording,
@@ -59,6 +61,11 @@ fn earlier_asking(question: Question, answer: Answer) -> Asking? {
 }
 
 fn stage_of(db: State, viewer: Viewer, id: AnswerId, answer: Answer) -> Stage {
+  if access.is_note(db, viewer, id) {
+    is_pencilled = db.standing(viewer.family_id, id.teller_id) == :pencilled
+    return if is_pencilled { :note } else { :stranded_note }
+  }
+
   if access.words_in_book(db, viewer, id) is some(shared) {
     return if shared == answer.words { :approved } else { :edit_waiting }
   }

@@ -1,10 +1,15 @@
 // The family that the scenes about entries, notes and cards share.
+import calls { Seen }
 import server/scenarios { TestClient }
 import ./entries { pencil_in }
 import ./family { founder, let_in }
 import ./lewins { asked }
-import ./lives { Stay, lived, was_born }
+import ./lives { Cue, Stay, lived, was_born }
+import ./answers
+import ./book
 import ./overview
+import ./questions
+import ./visits
 
 // Sam is the organizer, Maya is a volunteer, and Ida lived in Kraków from her birth in 1941 to
 // 1957. Maya has pencilled in Rosa, who lived there from her birth in 1936 to 1948.
@@ -49,4 +54,41 @@ pub fn Krakow.suggested(self) -> List<Text> {
 
 pub fn Krakow.names(self) -> List<Text> {
   @sam.send(Server.family.roster()).people.map(person => copy person.teller.name).sorted()
+}
+
+// Maya plans a visit to Rosa, and writes down what happened to the piano.
+pub fn Krakow.take_note(self) {
+  @maya.send(Server.visits.plan(@entry_id, none))
+  @maya.send(Server.answers.write(@entry_id, @piano, "Sold for flour."))
+}
+
+// Has `person` say whether the relative with this id has forgotten the leaving.
+pub fn Krakow.mark_leaving(self, person: TestClient, id: Str, is_forgotten: Bool) {
+  asking = @sam.send(Server.questions.one(@leaving)).asking
+  cue = Seen.of(Cue { question_id: @leaving, asking })
+  person.send(Server.lives.set_forgotten(cue, is_forgotten, Text(id)))
+}
+
+pub fn Krakow.screens_of(self, person: TestClient) -> List<Text> {
+  paths = [
+    "/",
+    "/questions",
+    "/questions/{@piano}",
+    "/answers",
+    "/book",
+    "/family",
+    "/visits/{@entry_id}",
+    "/pencilled/{@entry_id}",
+  ]
+  tab = person.open_tab("/")
+  paths.map(path => {
+    tab.visit(path)
+    tab.screen()
+  })
+}
+
+// Each story, as in "Rosa to Maya: Sold for flour."
+pub fn Krakow.book(self) -> List<Text> {
+  told = @sam.send(Server.book.chapters()).flat_map(chapter => copy chapter.entries)
+  told.map(it => "{it.teller} to {it.interviewer}: {it.words}")
 }

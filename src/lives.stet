@@ -1,5 +1,5 @@
 // What a relative says about themselves: when they were born, where they've lived, and whether they
-// volunteer. The calls about homes change an entry's instead, if they're given its id.
+// volunteer. A call that's given an `entry_id` says it of that entry instead.
 import calls { Edit, Seen }
 import server/backend { Now, Tx, User }
 import ./access
@@ -140,12 +140,19 @@ export mutation set_volunteering(user: User, edit db: State, is_volunteer: Bool)
 pub data Cue { key question_id: Text, asking: Asking }
 
 // They're still a witness, but the question no longer counts toward a visit to them.
-export mutation set_forgotten(user: User, edit db: State, seen: Seen<Cue>, is_forgotten: Bool) {
+export mutation set_forgotten(
+  user: User,
+  edit db: State,
+  seen: Seen<Cue>,
+  is_forgotten: Bool,
+  entry_id: Text? = none,
+) {
   viewer = access.viewer(db, user)
+  witness_id = access.memory_to_change(db, viewer, entry_id)
   question_id = seen.value.question_id
   topic = access.question(db, viewer, question_id).topic
   seen.check_unchanged(Cue { question_id, asking: questions.asking_of(topic) })
-  key = (viewer.family_id, viewer.id, question_id)
+  key = (viewer.family_id, witness_id, question_id)
   if is_forgotten { db.forgotten.put(key, topic) } else { db.forgotten.remove(key) }
 }
 

@@ -89,8 +89,14 @@ fn can_answer_requests(db: State, family_id: Str) -> Bool {
 }
 
 fn lives_are_own(before: State, after: State, user_id: Str) -> Bool {
-  only_own_memory =
-    after.forgotten.all_changes(before.forgotten, ((_, person_id, _), _, _) => person_id == user_id)
+  only_own_memory = after.forgotten.all_changes(
+    before.forgotten,
+    ((family_id, person_id, _), _, _) => {
+      person_id == user_id
+        or (before.standing(family_id, person_id) == :pencilled
+          and before.visits.get((family_id, person_id))?.interviewer_id == user_id)
+    },
+  )
 
   only_own_memory
     and after.relatives.all_changes(
@@ -220,7 +226,7 @@ fn interviewers_only_reword(before: State, after: State, user_id: Str) -> Bool {
       (none, some(now)) => now.objection is none
       (some(was), some(now)) => now.words != was.words
         and now.objection is none
-        and before.standing(family_id, teller_id).is_in()
+        and before.standing(family_id, teller_id).is_charted()
     }
   })
 }

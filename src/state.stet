@@ -135,7 +135,8 @@ pub type Request = Text
 pub type Objection = change_requested(Request) | kept_private
 
 // What a teller said, as it now stands. Only they and their interviewer may see it. If its words
-// aren't its Story's, they're an edit of the interviewer's that waits for the teller.
+// aren't its Story's, they're an edit of the interviewer's that waits for the teller. If its
+// teller is an entry, it's a note, and has only its interviewer, since nobody signs in as one.
 pub data Answer {
   words: Words,
   objection: Objection? = none,

@@ -513,3 +513,34 @@ test "an entry stays an entry, and nobody else becomes one" {
   set_standing(edit removed, "zofia", :former_entry)
   expect not is_allowed_from(removed, "sam", db => set_standing(edit db, "zofia", :pencilled))
 }
+
+const zofias_note: AnswerKey = ("lewins", "shop", "zofia", "maya")
+
+// Maya is visiting Zofia, and has taken a note.
+fn with_note() -> State {
+  var sample = with_entry()
+  set_visit(edit sample, "zofia", "maya")
+  set_answer(edit sample, "The rent.", zofias_note)
+  sample
+}
+
+test "only whoever is visiting an entry changes their note, or what they don't remember" {
+  (user_id, topic) = (each("maya", "leo", "sam", "zofia"), question_by("maya").topic)
+  allowed = [
+    is_allowed_from(with_note(), user_id, db => set_answer(edit db, "A fire.", zofias_note)),
+    is_allowed_from(
+      with_note(),
+      user_id,
+      db => db.forgotten.put(("lewins", "zofia", "shop"), topic),
+    ),
+  ]
+
+  expect allowed == [user_id == "maya"; 2]
+}
+
+test "nobody approves a note" {
+  expect not is_allowed_from(with_note(), each("maya", "leo", "sam", "zofia"), db => {
+    put_answer(edit db, Answer { words: "The rent.", last_approved: "The rent." }, zofias_note)
+    db.stories.put(zofias_note, Story { words: "The rent.", approved_at: Moment.epoch() })
+  })
+}

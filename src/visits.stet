@@ -72,9 +72,11 @@ pub data Prompt {
   answer: Shown?,
 }
 
-// `refusal` says why the viewer can't plan a visit, if they can't.
+// `refusal` says why the viewer can't plan a visit, if they can't. What's written down on this
+// sheet is a note if it has an `entry_id`.
 pub data Sheet {
   teller: Teller,
+  entry_id: Text?,
   is_own: Bool,
   visit: Planned?,
   refusal: Text?,
@@ -101,6 +103,7 @@ pub fn sheet_for(
 
   Sheet {
     teller: teller_of(db, teller_id, teller),
+    entry_id: if teller.standing == :pencilled { Text(teller_id) } else { none },
     is_own: teller_id == viewer.id,
     visit: family.visits.get(teller_id).map(visit => planned(db, viewer, now, teller_id, visit)),
     refusal: access.visit_refusal(db, viewer, teller_id),

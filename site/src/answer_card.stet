@@ -60,6 +60,8 @@ view QuestionChanged(earlier: Asking, was_approved: Bool) {
 
 fn is_in_book(answer: Shown) -> Bool { answer.stage is :approved | :edit_waiting }
 
+fn is_note(answer: Shown) -> Bool { answer.stage is :note | :stranded_note }
+
 view Privacy(answer: Shown) {
   live other = if answer.is_teller { answer.interviewer } else { answer.teller }
 
@@ -69,6 +71,10 @@ view Privacy(answer: Shown) {
     <p class="privacy muted">
       <Icon name={icons.lock}/>
       "{progress(answer)} The book keeps the approved words, and only you and {@other} can see the new ones."
+    </p>
+  } else if is_note(answer) {
+    <p class="privacy muted">
+      <Icon name={icons.lock}/>"This is a note, which only you can see. {progress(answer)}"
     </p>
   } else {
     <p class="privacy muted">
@@ -85,6 +91,8 @@ fn progress(answer: Shown) -> Text {
     (:edit_waiting, false) => "Your change is waiting for {answer.teller}."
     (:kept_private, true) => "You're keeping this private."
     (:kept_private, false) => "{answer.teller} is keeping this private."
+    (:note, _) => "You can pass it on once {answer.teller} has joined by a card."
+    (:stranded_note, _) => "It can't be passed on, as {answer.teller} is no longer in the family."
     else => "Not approved."
   }
 }
@@ -99,8 +107,13 @@ view AnswerButtons(answer: Shown, is_editing: Bool, on.edit) {
   }
 
   fn discard() {
-    detail = "It will be gone for both of you, and can't be brought back."
-    if await dialog.confirm("Delete this answer?", detail, "Delete it", is_destructive: true) {
+    (title, detail) = if is_note(answer) {
+      ("Delete this note?", "It can't be brought back.")
+    } else {
+      ("Delete this answer?", "It will be gone for both of you, and can't be brought back.")
+    }
+
+    if await dialog.confirm(title, detail, "Delete it", is_destructive: true) {
       await Server.answers.discard(@decision.seen)
     }
   }

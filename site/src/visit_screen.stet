@@ -62,29 +62,45 @@ view PromptCard(prompt: Prompt, sheet: Sheet) {
     if prompt.answer is some(answer) {
       <AnswerBody answer={answer}/>
     } else if sheet.visit?.is_mine == true {
-      <AnswerForm question_id={prompt.question_id} teller={sheet.teller}/>
+      <AnswerForm question_id={prompt.question_id} teller={sheet.teller} entry_id={sheet.entry_id}/>
     }
-    if sheet.is_own and not prompt.is_answered { <ForgottenButton prompt={prompt}/> }
+    if not prompt.is_answered {
+      if sheet.is_own {
+        <ForgottenButton prompt={prompt}/>
+      } else if sheet.teller.pencilled_by is not none and sheet.visit?.is_mine == true {
+        <ForgottenButton prompt={prompt} entry={sheet.teller}/>
+      }
+    }
   </article>
 }
 
-view ForgottenButton(prompt: Prompt) {
+// It's about the user's own memory, unless there's an `entry`.
+view ForgottenButton(prompt: Prompt, entry: Teller? = none) {
   live decision = calls.deciding_on(Cue { question_id: prompt.question_id, asking: prompt.asking })
 
   <div>
-    <button on.click={await Server.lives.set_forgotten(@decision.seen, not prompt.is_forgotten)}>
-      if prompt.is_forgotten { "It's come back to me" } else { "I don't remember this" }
+    <button
+      on.click={
+        await Server.lives.set_forgotten(@decision.seen, not prompt.is_forgotten, entry?.id)
+      }
+    >
+      match (entry, prompt.is_forgotten) {
+        (none, true) => "It's come back to me"
+        (none, false) => "I don't remember this"
+        (some(teller), true) => "It's come back to {teller.name}"
+        (some(teller), false) => "{teller.name} doesn't remember this"
+      }
     </button>
   </div>
 }
 
-view AnswerForm(question_id: Text, teller: Teller) {
+view AnswerForm(question_id: Text, teller: Teller, entry_id: Text?) {
   var draft = Draft<Words>.blank()
 
   <form
     edits={edit @draft}
     key={question_id}
-    on.submit={await Server.answers.write(teller.id, question_id, form)}
+    on.submit={await Server.answers.write(entry_id else teller.id, question_id, form)}
   >
     <div>
       <textarea
@@ -96,7 +112,9 @@ view AnswerForm(question_id: Text, teller: Teller) {
       ></textarea>
     </div>
     <drafts.Autosave name="answer {question_id}"/>
-    <button>"Save for {teller.name} to approve"</button>
+    <button>
+      if entry_id is none { "Save for {teller.name} to approve" } else { "Save as a note" }
+    </button>
   </form>
 }
 
