@@ -8,7 +8,9 @@ import server/private_rows
 import server/store { Indexes, InMemory, Table }
 import ./account
 import ./circle { Circle, Told }
-import ./state { Answer, AnswerKey, Family, Question, Relative, State, Story, Topic, Visit, Words }
+import ./state {
+  Answer, AnswerKey, Card, Family, Question, Relative, State, Story, Topic, Visit, Words,
+}
 
 // ## Getting in
 
@@ -173,6 +175,53 @@ pub fn memory_to_change(db: State, viewer: Viewer, entry_id: Text?) -> Text {
   _ = entry(db, viewer, id)
   _ = own_visit(db, viewer, id)
   id
+}
+
+// ## Cards
+
+pub fn check_may_make_card(db: State, viewer: Viewer, entry_id: Str) {
+  viewer.check_organizes()
+  _ = entry(db, viewer, entry_id)
+}
+
+// Only organizers see whether an entry has a card.
+pub fn card(db: State, viewer: Viewer, entry_id: Str) -> Card? {
+  if viewer.is_organizer { db.cards.get(viewer.key(entry_id)) } else { none }
+}
+
+pub fn card_to_cancel(db: State, viewer: Viewer, entry_id: Str) -> Card {
+  viewer.check_organizes()
+  card(db, viewer, entry_id)
+    else fail calls.not_found("That card has already been used or stopped.")
+}
+
+// Whoever has a card's code may see these two names, and take its entry over.
+pub check HeldCard {
+  pub readonly family_id: Text,
+  pub readonly entry_id: Text,
+  pub readonly maker_id: Text,
+  pub readonly family_name: Text,
+  pub readonly entry_name: Text,
+}
+
+pub fn held_card(db: State, now: Moment, hash: [u8; 32]) -> HeldCard {
+  refusal = calls.not_found(
+    "That card doesn't work. Check the code, or ask for a new card. If you've used it already, sign in."
+  )
+  ((family_id, entry_id), found) = db.cards.find(it => it.hash, hash) else fail refusal
+  if now >= found.expires_at { fail refusal }
+  if db.standing(family_id, entry_id) != :pencilled
+      or db.standing(family_id, found.maker_id) != :organizer {
+    panic("a card goes when its entry does, or its maker stops being an organizer")
+  }
+
+  HeldCard {
+    family_id,
+    entry_id,
+    maker_id: found.maker_id,
+    family_name: family_of(db, family_id).name,
+    entry_name: account.name_of(db, entry_id),
+  }
 }
 
 // ## Questions

@@ -3,6 +3,7 @@ import calls { Edit, Seen }
 import server/backend { Now, Tx, User }
 import ./access
 import ./account { UserName }
+import ./cards { Issued }
 import ./lives { OwnHome }
 import ./state { Relation, Relative, State }
 import ./witness { Life, Year }
@@ -18,6 +19,8 @@ pub data Kept {
   pencilled_by: Text,
   homes: List<OwnHome>,
   takes_visits: Bool,
+  may_make_card: Bool,
+  card: Issued?,
 }
 
 fn life_of(entry: Relative) -> Life { entry.life else panic("an entry has a year of birth") }
@@ -30,14 +33,17 @@ fn particulars_of(db: State, id: Str, entry: Relative) -> Particulars {
   }
 }
 
-export query one(user: User, db: State, id: Text) -> Kept {
-  entry = access.entry_to_change(db, access.viewer(db, user), id)
+export query one(user: User, now: Now, db: State, id: Text) -> Kept {
+  viewer = access.viewer(db, user)
+  entry = access.entry_to_change(db, viewer, id)
   Kept {
     id,
     particulars: particulars_of(db, id, entry),
     pencilled_by: account.pencilled_by(db, entry) else panic("somebody added it"),
     homes: lives.listed(life_of(entry).homes),
     takes_visits: entry.takes_visits,
+    may_make_card: viewer.may_organize(),
+    card: cards.issued(db, viewer, now, id),
   }
 }
 
@@ -99,4 +105,5 @@ export mutation remove(user: User, edit db: State, seen: Seen<Named>) {
 fn rub_out(edit db: State, key: (Text, Text), entry: Relative) {
   db.relatives.put(key, Relative { ..entry, standing: :former_entry, relation: "", life: none })
   db.visits.remove(key)
+  db.cards.remove(key)
 }

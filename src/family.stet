@@ -4,6 +4,7 @@ import server/backend { Tx, User }
 import ./access { Viewer }
 import ./account
 import ./answers
+import ./cards
 import ./state { Family, Relative, RelativeKey, Relatives, State }
 import ./visits { Teller }
 
@@ -79,6 +80,7 @@ export mutation leave(user: User, edit db: State, seen: Seen<Departure>) {
     turn_all_away(edit db.relatives, viewer.family_id)
   }
 
+  if viewer.may_organize() { cards.stop_all(edit db.cards, viewer.own_key()) }
   visits.call_off_all(edit db.visits, viewer.family_id, user.id)
 }
 
@@ -177,5 +179,6 @@ export mutation set_standing(user: User, edit db: State, seen: Seen<Seat>, stand
   }
 
   db.relatives.put(viewer.key(id), Relative { ..relative, standing })
+  if standing != :organizer { cards.stop_all(edit db.cards, viewer.key(id)) }
   if standing == :left { visits.call_off_all(edit db.visits, viewer.family_id, id) }
 }

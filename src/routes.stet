@@ -5,6 +5,7 @@ import ./account
 import ./account_mail
 import ./answers
 import ./book
+import ./cards
 import ./entries
 import ./family
 import ./left_behind
@@ -30,6 +31,7 @@ pub fn add(edit router: backend.Router) {
   account.add_routes(edit router)
   answers.add_routes(edit router)
   book.add_routes(edit router)
+  cards.add_routes(edit router)
   entries.add_routes(edit router)
   family.add_routes(edit router)
   left_behind.add_routes(edit router)

@@ -27,6 +27,7 @@ fn families_stay_apart(before: State, after: State, user_id: Str) -> Bool {
       (key, _, _) => before.is_in(key.0, user_id),
     )
     and after.forgotten.all_changes(before.forgotten, (key, _, _) => before.is_in(key.0, user_id))
+    and after.cards.all_changes(before.cards, (key, _, _) => before.is_in(key.0, user_id))
 }
 
 // Whether the user is in the answer's family, or else is only taking their own story out.
@@ -164,6 +165,30 @@ fn may_name(db: State, id: Str, user_id: Str) -> Bool {
   if id == user_id { return true }
   ((family_id, _), _) = db.relatives.find(it => it.current, id) else return false
   keeps_entry(db, family_id, id, user_id)
+}
+
+// ## Cards
+
+fn cards_are_the_organizers(before: State, after: State, user_id: Str) -> Bool {
+  after.cards.all_changes(before.cards, ((family_id, entry_id), _, new_row) => {
+    is_organizer = before.standing(family_id, user_id) == :organizer
+    card = new_row else return is_organizer or is_rubbed_out(before, after, family_id, entry_id)
+    is_organizer
+      and card.maker_id == user_id
+      and after.standing(family_id, user_id) == :organizer
+      and after.standing(family_id, entry_id) == :pencilled
+  })
+}
+
+fn cards_stop_for_good(before: State, after: State) -> Bool {
+  after.relatives.all_changes(before.relatives, (key, old_row, new_row) => {
+    match old_row?.standing {
+      some(:pencilled) => new_row?.standing == :pencilled or not after.cards.has(key)
+      some(:organizer) =>
+        new_row?.standing == :organizer or after.cards.count_by(it => it.maker, key) == 0
+      else => true
+    }
+  })
 }
 
 // ## Questions

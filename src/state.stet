@@ -97,6 +97,20 @@ pub RelativeIndexes is store.Indexes<RelativeKey, Relative> {
 
 pub type Relatives = store.Table<RelativeKey, Relative, store.InMemory, RelativeIndexes>
 
+// What lets someone take an entry over. Only its code's hash is saved, so it can't be shown again.
+pub data Card { hash: [u8; 32], maker_id: Text, expires_at: Moment }
+
+pub data CardIndexes { hash: store.Index<[u8; 32]>, maker: store.Index<RelativeKey> }
+
+pub CardIndexes is store.Indexes<RelativeKey, Card> {
+  fn add_keys(edit self, key: RelativeKey, card: Card) {
+    @hash.add_unique(card.hash)
+    @maker.add((key.0, card.maker_id))
+  }
+}
+
+pub type Cards = store.Table<RelativeKey, Card, store.InMemory, CardIndexes>
+
 pub type QuestionText = Text
   where not it.is_blank() and it.char_count() <= 300, "Enter a question of up to 300 characters."
 
@@ -201,6 +215,9 @@ pub type State {
   // What a witness has said that they don't remember, by family, witness and question. It lapses if
   // the question is changed, since new words may jog their memory.
   pub forgotten: store.Table<(Text, Text, Text), Topic> = store.Table(),
+
+  // By family and entry, so a new card replaces the last. One that's used or stopped is removed.
+  pub cards: Cards = store.Table(),
 }
 
 pub State is store.Tables
@@ -236,6 +253,7 @@ pub State is saved_state.Stored {
       stories: _,
       deleted_revisions: _,
       forgotten: _,
+      cards: _,
     } = after
 
     user_id = copy tx.user_id
@@ -273,6 +291,18 @@ pub State is saved_state.Stored {
       entries_are_their_keepers(before, after, user_id),
     )
     proved require kept_entries
+
+    kept_cards = tx.keeps_rule(
+      "only an organizer makes a card, in their own name, or cancels one",
+      cards_are_the_organizers(before, after, user_id),
+    )
+    proved require kept_cards
+
+    kept_stops = tx.keeps_rule(
+      "a card goes when its entry does, or its maker stops being an organizer",
+      cards_stop_for_good(before, after),
+    )
+    proved require kept_stops
 
     kept_refusals = tx.keeps_rule(
       "only you can decline visits in your own name, or undo that",

@@ -544,3 +544,40 @@ test "nobody approves a note" {
     db.stories.put(zofias_note, Story { words: "The rent.", approved_at: Moment.epoch() })
   })
 }
+
+// ## Cards
+
+fn card_by(maker_id: Str) -> Card {
+  Card { hash: [7; 32], maker_id, expires_at: Moment.epoch() + 1h }
+}
+
+// Sam has made a card for Zofia, and made Rosa an organizer too.
+fn with_card() -> State {
+  var sample = with_note()
+  sample.cards.insert(zofias_key, card_by("sam"))
+  set_standing(edit sample, "rosa", :organizer)
+  sample
+}
+
+test "only an organizer makes a card, in their own name and for an entry, or cancels one" {
+  user_id = each("sam", "leo", "pat")
+  allowed = [
+    is_allowed_from(with_entry(), user_id, db => db.cards.put(zofias_key, card_by(user_id))),
+    is_allowed_from(with_card(), user_id, db => db.cards.remove(zofias_key)),
+  ]
+
+  expect allowed == [user_id == "sam"; 2]
+  expect not is_allowed_from(with_entry(), "sam", db => db.cards.put(zofias_key, card_by("leo")))
+  expect not is_allowed("sam", db => db.cards.put(("lewins", "leo"), card_by("sam")))
+}
+
+test "a card goes when its entry does, or its maker stops being an organizer" {
+  (id, standing) = each(("zofia", Standing.former_entry), ("sam", :member), ("sam", :left))
+  is_stopped = each(false, true)
+  allowed = is_allowed_from(with_card(), "rosa", db => {
+    set_standing(edit db, id, standing)
+    if is_stopped { db.cards.remove(zofias_key) }
+  })
+
+  expect allowed == is_stopped
+}
