@@ -17,8 +17,10 @@ import ./state {
 // The user's place in the family that they're in, or are waiting for.
 pub data Membership { family_id: Text, family_name: Text, relative: Relative }
 
-pub fn membership(db: State, user: User) -> Membership? {
-  ((family_id, _), relative) = try db.relatives.find(it => it.current, user.id)
+pub fn membership(db: State, user: User) -> Membership? { membership_of(db, user.id) }
+
+fn membership_of(db: State, user_id: Str) -> Membership? {
+  ((family_id, _), relative) = try db.relatives.find(it => it.current, user_id)
   Membership { family_id, family_name: family_of(db, family_id).name, relative }
 }
 
@@ -26,8 +28,8 @@ fn family_of(db: State, id: Str) -> Family {
   db.families.get(id) else panic("a family is never removed")
 }
 
-pub fn check_has_no_family(db: State, user: User) {
-  if membership(db, user) is some(current) {
+pub fn check_has_no_family(db: State, user_id: Str) {
+  if membership_of(db, user_id) is some(current) {
     fail calls.invalid("You're already with {current.family_name}. Leave that family first.")
   }
 }
@@ -204,10 +206,11 @@ pub check HeldCard {
   pub readonly entry_name: Text,
 }
 
+// It's the same whether the card is wrong, used, expired or stopped.
+const card_refusal = "That card doesn't work. Check the code, or ask for a new card. If you've used it already, sign in."
+
 pub fn held_card(db: State, now: Moment, hash: [u8; 32]) -> HeldCard {
-  refusal = calls.not_found(
-    "That card doesn't work. Check the code, or ask for a new card. If you've used it already, sign in."
-  )
+  refusal = calls.not_found(card_refusal)
   ((family_id, entry_id), found) = db.cards.find(it => it.hash, hash) else fail refusal
   if now >= found.expires_at { fail refusal }
   if db.standing(family_id, entry_id) != :pencilled
@@ -222,6 +225,18 @@ pub fn held_card(db: State, now: Moment, hash: [u8; 32]) -> HeldCard {
     family_name: family_of(db, family_id).name,
     entry_name: account.name_of(db, entry_id),
   }
+}
+
+// Returns the entry that the card is for, if this user may take it over.
+pub fn entry_to_take_over(db: State, held: HeldCard, user_id: Str) -> Relative {
+  check_has_no_family(db, user_id)
+  if db.relatives.has((held.family_id, user_id)) {
+    fail calls.invalid(
+      "You've been in {held.family_name} before, or asked to join it, so you can't use a card. Ask for the family's link instead."
+    )
+  }
+
+  db.relatives.get((held.family_id, held.entry_id)) else panic("an entry keeps its row")
 }
 
 // ## Questions

@@ -1,5 +1,8 @@
 // Joining, signing in, and a user's own account.
 import calls
+import error
+import unicode
+import server/account as logins
 import server/backend { Password, Session, User }
 import ../share/joining { anyone_may_join }
 import ./account_mail
@@ -40,10 +43,36 @@ export mutation join(
   })
 }
 
+// The store takes any name, since some people have no email. So whatever else adds an account calls
+// one of these two, which keep an address and a sign-in name from passing for each other.
+pub fn check_is_address(email: Str) {
+  if not logins.is_email(email) { fail error.bad_request("That isn't a valid email address.") }
+}
+
+pub fn checked_sign_in_name(typed: Str) -> Text {
+  if typed.chars.any(character => character is '@' | '＠' | '﹫') {
+    fail calls.invalid("A sign-in name can't have an @ in it.", field: "sign_in_name")
+  }
+
+  unicode.trim(typed)
+}
+
+// Puts a sign-up's refusal in terms of a sign-in name.
+pub fn reworded(refusal: calls.CallError) -> calls.CallError {
+  reason = match refusal.code else "" {
+    "taken" => "Someone already has that sign-in name. Choose another."
+    "bad-name" => "Choose a short sign-in name, such as your first name and a number."
+    else => return refusal
+  }
+
+  calls.invalid(reason, field: "sign_in_name")
+}
+
+// `email` may be a sign-in name.
 export mutation sign_in(edit session: Session, email: Text, password: Password) by anyone {
   safe to repeat
 
-  backend.sign_in(edit session, email, password, database)
+  backend.sign_in(edit session, unicode.trim(email), password, database)
 }
 
 export mutation change_password(

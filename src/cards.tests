@@ -1,4 +1,4 @@
-import server/scenarios { TestClient, anonymous, kill, start, wait }
+import server/scenarios { Reply, TestClient, anonymous, as_user, kill, start, wait }
 import ./account { signed_in }
 import ./entries { pencil_in, remove_rosa }
 import ./family { founder, leaves, seat_of }
@@ -8,6 +8,14 @@ import ./main { play }
 // Returns its code.
 pub fn make_card(organizer: TestClient, entry_id: Str) -> Text {
   organizer.send(Server.cards.make(entry_id))
+}
+
+pub fn try_card(code: Str, sign_in_name: Str, password: Str = "a-password") -> Reply {
+  anonymous().post_call(Server.cards.join(code, "Rosa", sign_in_name, password))
+}
+
+pub fn joined_by_card(code: Str, sign_in_name: Str) -> TestClient {
+  as_user(sign_in_name).with_login(try_card(code, sign_in_name))
 }
 
 fn seen_card(organizer: TestClient, entry_id: Str) -> Seen<Issued> {
@@ -26,6 +34,10 @@ pub fn expect_refused(code: Str) {
   )
   expect reply.contains("That card doesn't work.")
   expect reply.status() == made_up.status() and reply.body == made_up.body
+
+  // The admin's sign-in name would be refused too, but only to someone whose card works.
+  for name in ["rosa36", "admin@example.com"] { expect try_card(code, name).body == made_up.body }
+  expect signed_in("admin").post_call(Server.cards.use(code)).body == made_up.body
 }
 
 test "a card tells its holder two names, however its code is typed" with scenarios {

@@ -102,7 +102,7 @@ export mutation remove(user: User, edit db: State, seen: Seen<Named>) {
 }
 
 // Its name stays, for any notes.
-fn rub_out(edit db: State, key: (Text, Text), entry: Relative) {
+pub fn rub_out(edit db: State, key: (Text, Text), entry: Relative) {
   db.relatives.put(key, Relative { ..entry, standing: :former_entry, relation: "", life: none })
   db.visits.remove(key)
   db.cards.remove(key)

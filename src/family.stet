@@ -32,7 +32,7 @@ export query me(user: User, db: State) -> Me {
 }
 
 export mutation start(user: User, edit db: State, edit tx: Tx, name: FamilyName) {
-  access.check_has_no_family(db, user)
+  access.check_has_no_family(db, user.id)
   id = tx.new_id()
   db.families.insert(id, Family { name })
   db.relatives.insert((id, user.id), Relative { standing: :organizer })
@@ -44,7 +44,7 @@ export query name_behind_link(_user: User, db: State, family_id: Text) -> Text {
 
 export mutation ask_to_join(user: User, edit db: State, edit tx: Tx, family_id: Text) {
   _ = access.name_behind_link(db, family_id)
-  access.check_has_no_family(db, user)
+  access.check_has_no_family(db, user.id)
   email = tx.members.get(user.id)?.name else ""
 
   // Someone who comes back finds their details as they left them.

@@ -1,6 +1,7 @@
 // The family that the scenes about entries, notes and cards share.
 import calls { Seen }
 import server/scenarios { TestClient }
+import ./cards { joined_by_card, make_card }
 import ./entries { pencil_in }
 import ./family { founder, let_in }
 import ./lewins { asked }
@@ -91,4 +92,9 @@ pub fn Krakow.screens_of(self, person: TestClient) -> List<Text> {
 pub fn Krakow.book(self) -> List<Text> {
   told = @sam.send(Server.book.chapters()).flat_map(chapter => copy chapter.entries)
   told.map(it => "{it.teller} to {it.interviewer}: {it.words}")
+}
+
+// Sam makes a card, and a visitor uses it.
+pub fn Krakow.rosa_joins(self) -> TestClient {
+  joined_by_card(make_card(@sam, @entry_id), "rosa36")
 }

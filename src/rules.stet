@@ -4,16 +4,20 @@ part of state
 
 // ## The family
 
-// Someone from outside can only take a story of theirs out, or ask to join or take that back, which
-// is a change to their own row. `organizers_change_families` covers the family's own.
+// Someone from outside can only take a story of theirs out, take an entry over, or ask to join or
+// take that back, which is a change to their own row. `organizers_change_families` covers the
+// family's own.
 fn families_stay_apart(before: State, after: State, user_id: Str) -> Bool {
   only_own_row = after.relatives.all_changes(before.relatives, ((family_id, person_id), _, _) => {
-    person_id == user_id or before.is_in(family_id, user_id)
+    person_id == user_id or may_touch(before, after, family_id, person_id, user_id)
   })
 
   only_own_row
     and after.questions.all_changes(before.questions, (key, _, _) => before.is_in(key.0, user_id))
-    and after.visits.all_changes(before.visits, (key, _, _) => before.is_in(key.0, user_id))
+    and after.visits.all_changes(
+      before.visits,
+      (key, _, _) => may_touch(before, after, key.0, key.1, user_id),
+    )
     and after.answers.all_changes(
       before.answers,
       (key, _, _) => has_a_say(before, after, key, user_id),
@@ -26,8 +30,21 @@ fn families_stay_apart(before: State, after: State, user_id: Str) -> Bool {
       before.deleted_revisions,
       (key, _, _) => before.is_in(key.0, user_id),
     )
-    and after.forgotten.all_changes(before.forgotten, (key, _, _) => before.is_in(key.0, user_id))
-    and after.cards.all_changes(before.cards, (key, _, _) => before.is_in(key.0, user_id))
+    and after.forgotten.all_changes(
+      before.forgotten,
+      (key, _, _) => may_touch(before, after, key.0, key.1, user_id),
+    )
+    and after.cards.all_changes(
+      before.cards,
+      (key, _, _) => may_touch(before, after, key.0, key.1, user_id),
+    )
+}
+
+// Whether the user is in the family, or else is taking an entry over, and `id` is one of those two.
+fn may_touch(before: State, after: State, family_id: Str, id: Str, user_id: Str) -> Bool {
+  before.is_in(family_id, user_id)
+    or (entry_taken(before, after, family_id, user_id) is some(entry_id)
+      and (id == entry_id or id == user_id))
 }
 
 // Whether the user is in the answer's family, or else is only taking their own story out.
@@ -59,7 +76,9 @@ fn joining_takes_consent(before: State, after: State, user_id: Str) -> Bool {
     now = after.standing(family_id, person_id)
     if now == was or was.is_entry() or now.is_entry() { return true }
     if person_id == user_id {
-      not now.is_in() or (after.families.has(family_id) and not before.families.has(family_id))
+      not now.is_in()
+        or (after.families.has(family_id) and not before.families.has(family_id))
+        or entry_taken(before, after, family_id, user_id) is not none
     } else {
       before.standing(family_id, user_id) == :organizer and was != :left
     }
@@ -94,6 +113,7 @@ fn lives_are_own(before: State, after: State, user_id: Str) -> Bool {
     before.forgotten,
     ((family_id, person_id, _), _, _) => {
       person_id == user_id
+        or entry_taken(before, after, family_id, user_id) == person_id
         or (before.standing(family_id, person_id) == :pencilled
           and before.visits.get((family_id, person_id))?.interviewer_id == user_id)
     },
@@ -140,7 +160,8 @@ fn entries_are_their_keepers(before: State, after: State, user_id: Str) -> Bool 
         and now.standing == :pencilled
         and now.pencilled_by == user_id
         and not now.is_volunteer
-      (some(was), some(now)) => keeps_entry(before, family_id, id, user_id)
+      (some(was), some(now)) => (keeps_entry(before, family_id, id, user_id)
+          or entry_taken(before, after, family_id, user_id) == id)
         and now.standing.is_entry()
         and now.pencilled_by == was.pencilled_by
         and now.is_volunteer == was.is_volunteer
@@ -156,7 +177,7 @@ fn keeps_entry(db: State, family_id: Str, id: Str, user_id: Str) -> Bool {
     and (standing == :organizer or (standing == :member and entry.pencilled_by == user_id))
 }
 
-// Whether this change removes the entry.
+// Whether this change removes the entry, or takes it over.
 fn is_rubbed_out(before: State, after: State, family_id: Str, id: Str) -> Bool {
   before.standing(family_id, id) == :pencilled and after.standing(family_id, id) == :former_entry
 }
@@ -177,6 +198,36 @@ fn cards_are_the_organizers(before: State, after: State, user_id: Str) -> Bool {
       and card.maker_id == user_id
       and after.standing(family_id, user_id) == :organizer
       and after.standing(family_id, entry_id) == :pencilled
+  })
+}
+
+// The id of the entry that the user takes over in this change, if they do. That uses up an
+// organizer's card and ends the entry, and they get its life as an ordinary relative.
+fn entry_taken(before: State, after: State, family_id: Str, user_id: Str) -> Text? {
+  if before.relatives.has((family_id, user_id)) { return none }
+  newcomer = try after.relatives.get((family_id, user_id))
+  takeover = try newcomer.takeover
+  key = (family_id, copy takeover.entry_id)
+  (card, entry) = (try before.cards.get(key), try before.relatives.get(key))
+  is_by_card = before.standing(family_id, card.maker_id) == :organizer
+    and takeover.card_maker_id == card.maker_id
+    and not after.cards.has(key)
+  ends_the_entry = is_rubbed_out(before, after, family_id, takeover.entry_id)
+    and after.relatives.get(key)?.takeover == takeover
+  inherits = takeover.person_id == user_id
+    and newcomer.standing == :member
+    and newcomer.life == entry.life
+    and newcomer.takes_visits == entry.takes_visits
+    and not newcomer.has_declined_visits()
+  if is_by_card and ends_the_entry and inherits { takeover.entry_id } else { none }
+}
+
+// A note's way to its teller is by this record, so nothing else may write it.
+fn takeovers_take_a_card(before: State, after: State, user_id: Str) -> Bool {
+  after.relatives.all_changes(before.relatives, ((family_id, id), old_row, new_row) => {
+    old_row?.takeover == new_row?.takeover
+      or (entry_taken(before, after, family_id, user_id) is some(entry_id)
+        and (id == entry_id or id == user_id))
   })
 }
 
@@ -208,8 +259,10 @@ fn questions_are_their_authors(before: State, after: State, user_id: Str) -> Boo
 fn visits_are_their_volunteers(before: State, after: State, user_id: Str) -> Bool {
   after.visits.all_changes(before.visits, ((family_id, teller_id), old_row, new_row) => {
     match (old_row, new_row) {
+      (none, some(visit)) if teller_id == user_id => entry_taken(before, after, family_id, user_id)
+          is some(entry_id)
+        and before.visits.get((family_id, entry_id)) == visit
       (none, some(visit)) => visit.interviewer_id == user_id
-        and teller_id != user_id
         and before.standing(family_id, user_id).is_in()
         and before.standing(family_id, teller_id).is_charted()
         and before.relatives.get((family_id, user_id))?.is_volunteer == true

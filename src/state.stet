@@ -46,6 +46,9 @@ pub fn Standing.is_entry(self) -> Bool {
 
 pub type Relation = Text where it.char_count() <= 80, "Keep this to 80 characters."
 
+// The use of a card. It's saved on the entry's row, and on that of the person who took it over.
+pub data Takeover { entry_id: Text, person_id: Text, card_maker_id: Text, used_at: Moment }
+
 pub data Relative {
   standing: Standing,
   email: Text = "",         // This lets an organizer tell who is really asking to join.
@@ -55,6 +58,7 @@ pub data Relative {
   takes_visits: Bool = true,
   is_rested_by_organizer: Bool = false,  // Otherwise a "no visits" is the relative's own.
   pencilled_by: Text? = none,            // the id of whoever added an entry
+  takeover: Takeover? = none,
 }
 
 pub fn Relative.has_declined_visits(self) -> Bool {
@@ -224,11 +228,12 @@ pub State is store.Tables
 
 pub const database = saved_state.Database<State>.new()
 
-// Users sign in with an email address that they've shown is theirs. Their session is in a cookie.
+// Users sign in with an email address that they've shown is theirs, or with a sign-in name, which
+// has no @. account.stet tells the two apart. Their session is in a cookie.
 pub const store_options: saved_state.Options = saved_state.Options {
   members: members.Options {
     token_transport: :cookie,
-    names: :confirmed_emails,
+    names: :custom,
     // So that an admin who leaves can be removed by another.
     top_role: Role.admin.rank(),
   },
@@ -291,6 +296,12 @@ pub State is saved_state.Stored {
       entries_are_their_keepers(before, after, user_id),
     )
     proved require kept_entries
+
+    kept_takeovers = tx.keeps_rule(
+      "an entry is only taken over once, by its card",
+      takeovers_take_a_card(before, after, user_id),
+    )
+    proved require kept_takeovers
 
     kept_cards = tx.keeps_rule(
       "only an organizer makes a card, in their own name, or cancels one",

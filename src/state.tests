@@ -581,3 +581,63 @@ test "a card goes when its entry does, or its maker stops being an organizer" {
 
   expect allowed == is_stopped
 }
+
+const zeds_takeover = Takeover {
+  entry_id: "zofia",
+  person_id: "zed",
+  card_maker_id: "sam",
+  used_at: Moment.epoch(),
+}
+
+fn take_over(edit db: State) {
+  db.relatives.put(("lewins", "zed"), Relative {
+    standing: :member,
+    life: zofia().life,
+    takeover: zeds_takeover,
+  })
+
+  db.relatives.put(zofias_key, Relative {
+    ..zofia(),
+    standing: :former_entry,
+    takeover: zeds_takeover,
+  })
+
+  db.cards.remove(zofias_key)
+  db.visits.remove(zofias_key)
+  set_visit(edit db, "zed", "maya")
+}
+
+test "an entry is only taken over by its card, and by someone new to the family" {
+  expect is_allowed_from(with_card(), "zed", db => take_over(edit db))
+  expect not is_allowed_from(with_card(), each("sam", "leo"), db => take_over(edit db))
+  expect not is_allowed_from(with_note(), "zed", db => take_over(edit db))
+
+  for (id, standing) in [("zed", Standing.left), ("sam", :member), ("zofia", :former_entry)] {
+    var sample = with_card()
+    set_standing(edit sample, id, standing)
+    expect not is_allowed_from(sample, "zed", db => take_over(edit db))
+  }
+}
+
+test "taking an entry over uses up its card, and does nothing else" {
+  slip = each(0..7)
+  expect not is_allowed_from(with_card(), "zed", db => {
+    take_over(edit db)
+    match slip {
+      0 => db.cards.put(zofias_key, card_by("sam"))
+      1 => set_standing(edit db, "zofia", :pencilled)
+      2 => set_standing(edit db, "zed", :organizer)
+      3 => set_visit(edit db, "zed", "sam")
+      4 => db.visits.remove(("lewins", "rosa"))
+      5 => db.forgotten.put(("lewins", "rosa", "shop"), question_by("maya").topic)
+      else => db.relatives.put(("lewins", "leo"), Relative { standing: :member, relation: "Thief" })
+    }
+  })
+}
+
+test "nobody else can say who took an entry over" {
+  claimed = Takeover { ..zeds_takeover, person_id: "sam" }
+  expect not is_allowed_from(with_card(), "sam", db => {
+    _ = db.relatives.update(("lewins", each("zofia", "sam")), row => { row.takeover = claimed })
+  })
+}

@@ -1,0 +1,163 @@
+// Using a card.
+import tasks
+import server/scenarios { TestClient, anonymous, as_user, checkpoint, kill, start, wait }
+import ./account { joined, joined_as, signed_in }
+import ./cards { expect_refused, is_working, joined_by_card, make_card, try_card }
+import ./entries { pencil_in, try_keeping }
+import ./family { asking, founder, id_of, leaves, seat_of }
+import ./krakow { Krakow, krakow }
+import ./lives
+import ./main { play }
+import ./people
+import ./questions
+import ./reset
+import ./visits
+import ./overview
+
+fn signed_in_by_name(sign_in_name: Str) -> TestClient {
+  signing_in = Server.account.sign_in(sign_in_name, "a-password")
+  as_user(sign_in_name).with_login(anonymous().post_call(signing_in))
+}
+
+test "a visitor takes over the entry's life, visit and memory, with no mail" with scenarios {
+  play(() => {
+    family = krakow()
+    Krakow { sam, maya, entry_id, .. } = family
+    family.take_note()
+    family.mark_leaving(maya, entry_id, true)
+    home = copy maya.send(Server.entries.one(entry_id)).homes[0]
+    (since, code) = (checkpoint(), make_card(sam, entry_id))
+    _ = joined_by_card(code, "rosa36")
+    wait(1m)
+    expect since.outgoing_calls("MAIL").is_empty()
+    expect_refused(code)
+
+    kill()
+    start([])
+    rosa = signed_in_by_name(" Rosa36 ")
+    expect family.names() == ["Ida", "Maya", "Rosa", "Sam"]
+    expect rosa.send(Server.family.me()).standing == :member
+    sheet = sam.send(Server.visits.sheet(id_of(rosa)))
+    expect sheet.teller.pencilled_by is none and sheet.visit?.interviewer == "Maya"
+    expect sam.send(Server.overview.today())?.planned.size == 1
+
+    for former_keeper in [copy sam, copy maya] {
+      for id in [copy entry_id, id_of(rosa)] {
+        // An organizer can say "no visits" of anyone.
+        may_rest = id != entry_id and id_of(former_keeper) == id_of(sam)
+        expect try_keeping(former_keeper, id, home).count(is_accepted => is_accepted)
+          == if may_rest { 2 } else { 0 }
+        expect family.mark_leaving(former_keeper, id, false) fails e and e.kind is :not_found
+      }
+    }
+
+    life = rosa.send(Server.lives.mine())
+    expect life.homes == [home] and life.about?.birth_year == 1936 and not life.is_volunteer
+    expect family.suggested() == ["Rosa: The piano?", "Ida: The leaving?"]
+  })
+}
+
+test "the entry's no visits counts as an organizer's, whoever said it" with scenarios {
+  play(() => {
+    family = krakow()
+    Krakow { sam, maya, entry_id, .. } = family
+    maya.send(Server.visits.set_takes_visits(entry_id, false))
+    rosa = family.rosa_joins()
+    expect not rosa.send(Server.lives.mine()).takes_visits
+    expect maya.send(Server.visits.set_takes_visits(id_of(rosa), true)) fails e
+      and e.kind is :forbidden
+    sam.send(Server.visits.set_takes_visits(id_of(rosa), true))
+    expect rosa.send(Server.lives.mine()).takes_visits
+  })
+}
+
+test "of two visitors who use a card at once, one gets in and the other has no account"
+    with scenarios {
+  play(() => {
+    family = krakow()
+    code = make_card(family.sam, family.entry_id)
+    names: List<Text> = ["rosa36", "impostor"]
+    replies = tasks.map(names, name => try_card(code, name))
+    loser = replies.find_where(reply => reply.status() != 200) else panic("both got in")
+    expect replies[1 - loser].status() == 200 and replies[loser].body == try_card("wrong", "x").body
+
+    accounts = signed_in("admin").send(Server.people.list()).map(person => copy person.email)
+    expect accounts.filter(name => not name.has('@')) == [names[1 - loser]]
+    expect family.names() == ["Ida", "Maya", "Rosa", "Sam"]
+  })
+}
+
+test "of a visitor and an account that use a card at once, one gets in" with scenarios {
+  play(() => {
+    family = krakow()
+    (code, other) = (make_card(family.sam, family.entry_id), joined("Zofia"))
+    replies = tasks.map([false, true], is_visitor => {
+      if is_visitor { try_card(code, "rosa36") } else { other.post_call(Server.cards.use(code)) }
+    })
+
+    expect replies.map(reply => reply.status()).sorted() == [200, 404] and family.names().size == 4
+  })
+}
+
+test "a card is only for someone new to the family, and a refusal doesn't use it up"
+    with scenarios {
+  play(() => {
+    family = krakow()
+    Krakow { sam, maya, ida, entry_id, .. } = family
+    (code, pat, will, shy) = (
+      make_card(sam, entry_id),
+      founder("Pat", "The Parks"),
+      asking(sam, "Will"),
+      asking(sam, "Shy"),
+    )
+    for person in [copy ida, copy pat, copy will, asking(pat, "Kim")] {
+      expect person.send(Server.cards.use(code)) fails e
+        and e.message.starts_with("You're already with")
+    }
+
+    leaves(maya)
+    shy.send(Server.family.take_back_request())
+    sam.send(Server.family.set_standing(seat_of(will), :left))
+    for person in [maya, shy, will] {
+      expect person.send(Server.cards.use(code)) fails e
+        and e.message.starts_with("You've been in The Lewins")
+    }
+
+    _ = joined_by_card(make_card(pat, pencil_in(pat, "Róża", 1930)), "róża")
+    for (sign_in_name, reason) in [
+      ("rosa@example.com", "can't have an @"),
+      ("rosa＠example.com", "can't have an @"),
+      (" RÓŻA", "Someone already has"),
+      (" ", "Choose a short"),
+    ] {
+      expect try_card(code, sign_in_name).contains(reason)
+    }
+
+    expect try_card(code, "rosa36", "short").contains("too short") and is_working(code)
+
+    rosa = joined_as("Rosa Lewin", "rosa")
+    rosa.send(Server.cards.use(code))
+    expect family.names() == ["Ida", "Rosa Lewin", "Sam"]
+    expect sam.send(Server.questions.list()).map(question => question.witnesses.sorted())
+      == [["Ida", "Rosa Lewin"], ["Rosa Lewin"], []]
+  })
+}
+
+test "nobody can reset a sign-in name's password, but staff can disable it" with scenarios {
+  play(() => {
+    (rosa, admin) = (krakow().rosa_joins(), signed_in("admin"))
+    since = checkpoint()
+    anonymous().send(Server.reset.send_link("rosa36"))
+    for name in ["rosa36", "leo41", "leo@home"] {
+      expect admin.send(Server.people.invite("Someone", name, :member)) fails e
+        and e.message == "That isn't a valid email address."
+    }
+
+    wait(1m)
+    expect since.outgoing_calls("MAIL").is_empty()
+
+    admin.send(Server.people.set_disabled(id_of(rosa), true))
+    expect rosa.send(Server.family.me()) fails e and e.kind is :signed_out
+    expect anonymous().send(Server.account.sign_in("rosa36", "a-password")) fails _
+  })
+}
