@@ -9,7 +9,7 @@ import server/store { Indexes, InMemory, Table }
 import ./account
 import ./circle { Circle, Told }
 import ./state {
-  Answer, AnswerKey, Card, Family, Question, Relative, State, Story, Topic, Visit, Words,
+  Answer, AnswerKey, Card, Family, Question, Relative, State, Story, Takeover, Topic, Visit, Words,
 }
 
 // ## Getting in
@@ -338,6 +338,22 @@ pub fn is_note(db: State, viewer: Viewer, id: AnswerId) -> Bool {
   db.standing(viewer.family_id, id.teller_id).is_entry()
 }
 
+// A note counts as the answer from whoever took its entry over. Given the id of either, this
+// returns the other's.
+pub fn counterpart(db: State, viewer: Viewer, id: AnswerId) -> AnswerId? {
+  takeover = try db.relatives.get(viewer.key(id.teller_id))?.takeover
+  teller_id = if is_note(db, viewer, id) { takeover.person_id } else { takeover.entry_id }
+  AnswerId { ..id, teller_id }
+}
+
+// Returns how a note's teller joined, if they have and are still in the family.
+pub fn takeover_for_note(db: State, viewer: Viewer, id: AnswerId) -> Takeover? {
+  if not is_note(db, viewer, id) { return none }
+  teller = try db.relatives.get(viewer.key(db.current_id(viewer.family_id, id.teller_id)))
+  takeover = try teller.takeover
+  if teller.standing.is_in() and takeover.entry_id == id.teller_id { takeover } else { none }
+}
+
 pub fn own_answer_ids(db: State, viewer: Viewer) -> List<AnswerId> {
   keys = own_answer_keys(db, viewer)
   keys.map(key => AnswerId { question_id: key.1, teller_id: key.2, interviewer_id: key.3 })
@@ -390,8 +406,9 @@ pub fn answer_refusal(
     :decide => "Only the person who told it can decide that."
     :discard if saved.last_approved is not none or db.stories.has(viewer.answer_key(id)) =>
       "Once an answer has been approved, only its teller can delete it."
-    :change if not db.standing(viewer.family_id, id.teller_id).is_charted() =>
-      "Its teller has left the family, so nobody could approve a change."
+    :change
+      if not db.standing(viewer.family_id, db.current_id(viewer.family_id, id.teller_id))
+        .is_charted() => "Its teller has left the family, so nobody could approve a change."
     else => none
   }
 }

@@ -6,12 +6,15 @@ import server/private_rows { Private }
 import ./access { AnswerId, Viewer }
 import ./account
 import ./questions { Asking }
-import ./state { Answer, AnswerKey, Objection, Question, Request, State, Story, Words }
+import ./state { Answer, AnswerKey, Objection, Question, Request, State, Story, Topic, Words }
 
 // An answer as someone saw it when they decided about it. The question is part of that, since "Yes,
 // he did" means something else under another. So is the revision, since they may have made
 // another decision about the same words while this one was on its way.
 pub data Wording { key id: AnswerId, asking: Asking, words: Words, revision: Int }
+
+// What an interviewer needs in order to check that it's really the teller who has joined.
+pub data Arrival { name: Text, card_maker: Text, used_at: Moment }
 
 // While an interviewer's edit waits, the book still has the words that were last approved.
 pub type Stage =
@@ -21,7 +24,8 @@ pub type Stage =
   | approved
   | edit_waiting
   | note
-  | stranded_note  // Its entry has been removed.
+  | ready_note(Arrival)
+  | stranded_note  // Its entry has been removed, or whoever took that over has left.
 
 pub data Shown {
   wording: Wording,
@@ -61,6 +65,14 @@ fn earlier_asking(question: Question, answer: Answer) -> Asking? {
 }
 
 fn stage_of(db: State, viewer: Viewer, id: AnswerId, answer: Answer) -> Stage {
+  if access.takeover_for_note(db, viewer, id) is some(takeover) {
+    return :ready_note(Arrival {
+      name: account.name_of(db, takeover.person_id),
+      card_maker: account.name_of(db, takeover.card_maker_id),
+      used_at: takeover.used_at,
+    })
+  }
+
   if access.is_note(db, viewer, id) {
     is_pencilled = db.standing(viewer.family_id, id.teller_id) == :pencilled
     return if is_pencilled { :note } else { :stranded_note }
@@ -79,7 +91,8 @@ fn stage_of(db: State, viewer: Viewer, id: AnswerId, answer: Answer) -> Stage {
 
 fn is_my_turn(db: State, viewer: Viewer, id: AnswerId, answer: Answer, stage: Stage) -> Bool {
   if viewer.is_teller_of(id) { return stage is :awaiting_approval | :edit_waiting }
-  stage is :change_requested(_) and access.answer_refusal(db, viewer, id, answer, :change) is none
+  stage is :change_requested(_) | :ready_note(_)
+    and access.answer_refusal(db, viewer, id, answer, :change) is none
 }
 
 // Returns none if there's no such answer, or if it's between two other people.
@@ -99,6 +112,12 @@ pub fn shown(db: State, viewer: Viewer, id: AnswerId) -> Shown? {
     may_edit: access.answer_refusal(db, viewer, id, answer, :change) is none,
     may_discard: access.answer_refusal(db, viewer, id, answer, :discard) is none,
   }
+}
+
+// The same, or else the note that counts as that answer.
+pub fn shown_or_noted(db: State, viewer: Viewer, id: AnswerId) -> Shown? {
+  if shown(db, viewer, id) is some(answer) { return answer }
+  shown(db, viewer, try access.counterpart(db, viewer, id))
 }
 
 pub fn own_answers(db: State, viewer: Viewer) -> List<Shown> {
@@ -123,6 +142,8 @@ export query mine(user: User, db: State) -> List<Shown> {
   answers.sorted_by(answer => (not answer.is_my_turn, answer.stage == :approved))
 }
 
+// Words that are sent under an entry's id are a note, even if it has been taken over since. Their
+// interviewer may not know that, and whoever used the card could be anyone.
 export mutation write(
   user: User,
   edit db: State,
@@ -131,23 +152,39 @@ export mutation write(
   words: Words,
 ) {
   viewer = access.viewer(db, user)
-  _ = access.own_visit(db, viewer, teller_id)
+  witness_id = db.current_id(viewer.family_id, teller_id)
+  _ = access.own_visit(db, viewer, witness_id)
   id = AnswerId { question_id, teller_id, interviewer_id: viewer.id }
-  check_is_witness(db, viewer, id)
+  check_is_witness(db, viewer, AnswerId { ..id, teller_id: witness_id })
   question = access.question(db, viewer, question_id)
   if question.is_set_aside and not db.is_answered(viewer.key(question_id)) {
     fail calls.invalid("That question has been set aside. Ask whoever posted it to reopen it.")
   }
 
+  check_is_unwritten(db, viewer, id)
+  if access.counterpart(db, viewer, id) is some(other) { check_is_unwritten(db, viewer, other) }
+  begin(edit db, viewer.answer_key(id), words, question.topic)
+}
+
+fn check_is_unwritten(db: State, viewer: Viewer, id: AnswerId) {
   if access.find_answer(db, viewer, id) is not none {
     fail calls.invalid("You've already written down this answer. Edit that one instead.")
   }
+}
 
-  key = viewer.answer_key(id)
-  if db.stories.has(key) { panic("a story goes when its answer does") }
-  revision = db.deleted_revisions.get(key) else 0
-  db.deleted_revisions.remove(key)
-  save(edit db, key, Answer { words, revision, asked_as: question.topic })
+// Makes a note an answer that waits for its teller's approval.
+export mutation pass_on(user: User, edit db: State, seen: Seen<Wording>) {
+  viewer = access.viewer(db, user)
+  note_id = seen.value.id
+  note = as_seen(db, viewer, seen, :discard)
+  if access.takeover_for_note(db, viewer, note_id) is none {
+    fail calls.invalid("Only a note can be passed on, and only while its teller is in the family.")
+  }
+
+  id = AnswerId { ..note_id, teller_id: db.current_id(viewer.family_id, note_id.teller_id) }
+  check_is_unwritten(db, viewer, id)
+  delete(edit db, viewer.answer_key(note_id), note)
+  begin(edit db, viewer.answer_key(id), note.words, note.asked_as)
 }
 
 export mutation revise(user: User, edit db: State, id: AnswerId, change: Edit<Words>) -> Words {
@@ -241,10 +278,7 @@ export mutation discard(user: User, edit db: State, seen: Seen<Wording>) {
 
   viewer = access.viewer(db, user)
   answer = as_seen(db, viewer, seen, :discard)
-  key = viewer.answer_key(seen.value.id)
-  db.deleted_revisions.put(key, answer.revision + 1)
-  db.answers.remove(key)
-  db.stories.remove(key)
+  delete(edit db, viewer.answer_key(seen.value.id), answer)
 }
 
 // Returns the answer, if the viewer may do `action` to it and it's still as they saw it.
@@ -286,6 +320,19 @@ fn check_is_witness(db: State, viewer: Viewer, id: AnswerId) {
 // A teller who objects to an answer doesn't approve of it, so this takes it out of the book too.
 pub fn object_to(edit db: State, key: AnswerKey, answer: Answer, objection: Objection) {
   save(edit db, key, Answer { ..answer, objection })
+  db.stories.remove(key)
+}
+
+fn begin(edit db: State, key: AnswerKey, words: Words, asked_as: Topic?) {
+  if db.stories.has(key) { panic("a story goes when its answer does") }
+  revision = db.deleted_revisions.get(key) else 0
+  db.deleted_revisions.remove(key)
+  save(edit db, key, Answer { words, revision, asked_as })
+}
+
+fn delete(edit db: State, key: AnswerKey, answer: Answer) {
+  db.deleted_revisions.put(key, answer.revision + 1)
+  db.answers.remove(key)
   db.stories.remove(key)
 }
 

@@ -1,14 +1,19 @@
 // What's written down for someone who is only pencilled in.
-import calls { Edit }
-import test_tabs { css }
-import server/scenarios
-import ./answers { first_answer, reword, seen_answer }
+import calls { Edit, Seen }
+import tasks
+import test_tabs { css, wait }
+import server/scenarios { TestClient }
+import ./answers { approve_first, first_answer, reword, seen_answer }
 import ./entries { remove_rosa }
-import ./family { id_of }
+import ./family { id_of, leaves, seat_of }
 import ./krakow { Krakow, krakow }
 import ./main { play }
-import ./questions
-import ./visits
+import ./questions { Asking }
+import ./visits { seen_plan }
+
+pub fn pass_first_on(interviewer: TestClient) {
+  interviewer.send(Server.answers.pass_on(seen_answer(interviewer)))
+}
 
 test "a note changes nobody else's screens" with scenarios, test_tabs {
   play(() => {
@@ -100,6 +105,7 @@ test "a removed entry's note can only be read or deleted" with scenarios, test_t
     family.take_note()
     remove_rosa(sam, entry_id)
     expect reword(maya, "Sold for bread.") fails e and e.kind is :forbidden
+    expect pass_first_on(maya) fails e and e.kind is :invalid
 
     tab = maya.open_tab("/answers")
     expect tab.is_visible("Rosa told you") and tab.texts(css(".words")) == ["Sold for flour."]
@@ -111,5 +117,167 @@ test "a removed entry's note can only be read or deleted" with scenarios, test_t
     tab.click("Delete")
     tab.click("Delete it")
     expect maya.send(Server.answers.mine()).is_empty()
+  })
+}
+
+// ## Once the entry has been taken over
+
+test "a note stays with its interviewer until she passes it on" with scenarios, test_tabs {
+  play(() => {
+    family = krakow()
+    maya = family.maya
+    family.take_note()
+    expect pass_first_on(maya) fails e and e.kind is :invalid
+    rosa = family.rosa_joins()
+    maya.send(Server.visits.end(seen_plan(rosa)))
+    with_the_note = family.screens_of(rosa)
+    expect with_the_note.all(screen => not screen.contains("flour"))
+    expect rosa.send(Server.family.me()).waiting_answers == 0
+    expect rosa.send(Server.answers.pass_on(seen_answer(maya))) fails e and e.kind is :not_found
+    expect rosa.send(Server.answers.approve(seen_answer(maya))) fails e and e.kind is :not_found
+
+    tab = maya.open_tab("/")
+    tab.click("Read now")
+    expect tab.has_text(css(".privacy"), "It's ready to pass on.")
+    for fact in ["Sam made the card", "used on Mar 1, 2027", "check with Rosa"] {
+      expect tab.has_text(css(".check-first"), fact)
+    }
+
+    tab.click("Pass it on")
+    tab.click("Yes, pass it on")
+    expect tab.texts(css(".privacy"))
+      == ["Waiting for Rosa to approve. Only you and Rosa can see it."]
+    expect family.book().is_empty() and pass_first_on(maya) fails _
+
+    hers = rosa.open_tab("/")
+    expect hers.is_visible("1 answer is waiting for you.")
+    hers.click("Read now")
+    hers.click("Approve and share")
+    expect family.book() == ["Rosa to Maya: Sold for flour."]
+  })
+}
+
+test "an organizer who uses his own card reads nothing from a screen that was left open"
+    with scenarios, test_tabs {
+  is_stale = each(true, false)
+  play(() => {
+    family = krakow()
+    Krakow { sam, maya, entry_id, .. } = family
+    family.take_note()
+    tab = maya.open_tab("/visits/{entry_id}")
+    tab.type("What Rosa said", "By night.")
+    if is_stale { tab.set_network(:offline) }
+    impostor = family.rosa_joins()
+    before_the_words = (family.screens_of(sam), family.screens_of(impostor))
+    wait(5s)
+    expect tab.is_visible("Pencilled in by Maya") == is_stale
+    expect tab.count(css(".taken-over")) == if is_stale { 0 } else { 1 }
+
+    tab.click("Save as a note")
+    tab.set_network(:ok)
+    wait(40s)
+    expect tab.texts(css(".words")) == ["Sold for flour.", "By night."]
+    expect tab.texts(css(".check-first")).count(text => text.starts_with("Sam made the card")) == 2
+    expect (family.screens_of(sam), family.screens_of(impostor)) == before_the_words
+    for account in [sam, impostor] { expect account.send(Server.answers.mine()).is_empty() }
+
+    for _ in 0..2 { maya.send(Server.answers.discard(seen_answer(maya))) }
+    expect maya.send(Server.answers.mine()).is_empty()
+  })
+}
+
+test "an old screen can still end the visit" with scenarios {
+  play(() => {
+    family = krakow()
+    family.take_note()
+    visit = family.maya.send(Server.visits.sheet(family.entry_id)).visit else panic("it's planned")
+    rosa = family.rosa_joins()
+    family.maya.send(Server.visits.end(Seen.of(visit.plan)))
+    expect rosa.send(Server.visits.sheet(id_of(rosa))).visit is none
+  })
+}
+
+test "a note counts as its interviewer's one answer" with scenarios {
+  play(() => {
+    family = krakow()
+    Krakow { maya, entry_id, piano, leaving, .. } = family
+    family.take_note()
+    rosa_id = id_of(family.rosa_joins())
+    maya.send(Server.answers.write(rosa_id, leaving, "By night."))
+    for teller_id in [rosa_id, entry_id] {
+      for question_id in [copy piano, copy leaving] {
+        expect maya.send(Server.answers.write(teller_id, question_id, "Again.")) fails e
+          and e.message.starts_with("You've already written")
+      }
+
+      expect maya.send(Server.visits.sheet(teller_id)).prompts
+          .map(it => it.answer?.wording.words else "-")
+        == ["Sold for flour.", "By night."]
+    }
+  })
+}
+
+test "a note is only passed on while its teller is in the family" with scenarios {
+  play(() => {
+    family = krakow()
+    Krakow { sam, maya, .. } = family
+    family.take_note()
+    rosa = family.rosa_joins()
+    leaves(rosa)
+    rosa.send(Server.family.ask_to_join(sam.send(Server.family.roster()).family_id))
+    expect first_answer(maya).stage == :stranded_note and pass_first_on(maya) fails _
+
+    sam.send(Server.family.set_standing(seat_of(rosa), :member))
+    reword(maya, "Sold for bread.")
+    pass_first_on(maya)
+    approve_first(rosa)
+    expect family.book() == ["Rosa to Maya: Sold for bread."]
+  })
+}
+
+test "a note is passed on with the notice that its question has changed" with scenarios {
+  play(() => {
+    family = krakow()
+    Krakow { sam, maya, piano, .. } = family
+    family.take_note()
+    asking = sam.send(Server.questions.one(piano)).asking
+    _ = sam.send(Server.questions.change(piano, Edit.of(asking, Asking {
+      ..asking,
+      place: "Hull",
+    })))
+
+    sam.send(Server.questions.set_aside(piano, true))
+    rosa = family.rosa_joins()
+    expect first_answer(maya).earlier_asking == asking
+
+    pass_first_on(maya)
+    expect first_answer(rosa).earlier_asking == asking
+    expect approve_first(rosa) fails e and e.message.ends_with("isn't a witness to this.")
+  })
+}
+
+test "a late press doesn't pass on a note that has been written again" with scenarios {
+  play(() => {
+    family = krakow()
+    Krakow { maya, entry_id, piano, .. } = family
+    family.take_note()
+    rosa = family.rosa_joins()
+    seen = seen_answer(maya)
+    maya.send(Server.answers.discard(seen))
+    maya.send(Server.answers.write(entry_id, piano, "Sold for flour."))
+    expect maya.send(Server.answers.pass_on(seen)) fails e and e.kind is :invalid
+
+    // Of passing it on and deleting it at once, just one is done.
+    latest = seen_answer(maya)
+    replies = tasks.map([true, false], passes => {
+      if passes {
+        maya.post_call(Server.answers.pass_on(latest))
+      } else {
+        maya.post_call(Server.answers.discard(latest))
+      }
+    })
+
+    expect replies.map(reply => reply.status()).sorted() == [200, 404]
+    expect rosa.send(Server.answers.mine()).size == if replies[0].status() == 200 { 1 } else { 0 }
   })
 }

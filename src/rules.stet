@@ -289,10 +289,24 @@ fn answers_come_from_witnesses(before: State, after: State, user_id: Str) -> Boo
   after.answers.all_changes(before.answers, (key, old_row, _) => {
     if old_row is not none { return true }
     (family_id, question_id, teller_id, interviewer_id) = key
-    interviewer_id == user_id
-      and before.visits.get((family_id, teller_id))?.interviewer_id == user_id
-      and before.is_witness(family_id, teller_id, question_id)
+    witness_id = before.current_id(family_id, teller_id)
+    is_taken_down = before.visits.get((family_id, witness_id))?.interviewer_id == user_id
+      and before.is_witness(family_id, witness_id, question_id)
+    interviewer_id == user_id and (is_taken_down or is_passed_on(before, after, key))
   })
+}
+
+// Whether this new answer was a note from the entry that its teller took over, and has its words
+// and its question.
+fn is_passed_on(before: State, after: State, key: AnswerKey) -> Bool {
+  (family_id, question_id, teller_id, interviewer_id) = key
+  takeover = before.relatives.get((family_id, teller_id))?.takeover else return false
+  note_key = (copy family_id, copy question_id, copy takeover.entry_id, copy interviewer_id)
+  (some(note), some(now)) = (answer_at(before, note_key), answer_at(after, key)) else return false
+  before.is_in(family_id, teller_id)
+    and not after.answers.has(note_key)
+    and now.words == note.words
+    and now.asked_as == note.asked_as
 }
 
 fn interviewers_only_reword(before: State, after: State, user_id: Str) -> Bool {
@@ -304,7 +318,7 @@ fn interviewers_only_reword(before: State, after: State, user_id: Str) -> Bool {
       (none, some(now)) => now.objection is none
       (some(was), some(now)) => now.words != was.words
         and now.objection is none
-        and before.standing(family_id, teller_id).is_charted()
+        and before.standing(family_id, before.current_id(family_id, teller_id)).is_charted()
     }
   })
 }
@@ -346,7 +360,8 @@ fn questions_are_remembered(before: State, after: State) -> Bool {
 
   each_is_noted and firsts_stay and after.answers.all_changes(before.answers, (key, _, _) => {
     now = answer_at(after, key) else return true
-    was = answer_at(before, key) else return is_asked_as_now(after, key)
+    was = answer_at(before, key)
+      else return is_asked_as_now(after, key) or is_passed_on(before, after, key)
     now.asked_as == was.asked_as or (after.stories.has(key) and is_asked_as_now(after, key))
   })
 }

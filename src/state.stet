@@ -350,7 +350,7 @@ pub State is saved_state.Stored {
     proved require kept_parties
 
     kept_witnesses = tx.keeps_rule(
-      "an answer is only taken from a witness, by whoever is visiting them",
+      "an answer is only taken from a witness by whoever is visiting them, or passed on as a note",
       answers_come_from_witnesses(before, after, user_id),
     )
     proved require kept_witnesses
@@ -403,6 +403,21 @@ pub fn State.standing(self, family_id: Str, person_id: Str) -> Standing {
   claim result == (@relatives.row((family_id, person_id))?.standing else :left)
 
   @relatives.get((family_id, person_id))?.standing else :left
+}
+
+// The id of whoever has taken this entry over. Any other id is returned as it is.
+pub fn State.current_id(self, family_id: Str, id: Str) -> Text {
+  // The rules and the code both call this too.
+  claim if @relatives.row((family_id, id)) is some(entry)
+      and entry.standing == :former_entry
+      and entry.takeover is some(takeover) {
+    result == takeover.person_id
+  } else {
+    result == id
+  }
+
+  if @standing(family_id, id) != :former_entry { return id }
+  @relatives.get((family_id, id))?.takeover?.person_id else id
 }
 
 pub fn State.is_witness(self, family_id: Str, person_id: Str, question_id: Str) -> Bool {

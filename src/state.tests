@@ -641,3 +641,42 @@ test "nobody else can say who took an entry over" {
     _ = db.relatives.update(("lewins", each("zofia", "sam")), row => { row.takeover = claimed })
   })
 }
+
+const zeds_answer: AnswerKey = ("lewins", "shop", "zed", "maya")
+
+fn pass_on(
+  edit db: State,
+  answer: Answer = Answer { words: "The rent." },
+  key: AnswerKey = zeds_answer,
+) {
+  db.deleted_revisions.put(zofias_note, revision_at(db, zofias_note) + 1)
+  db.answers.remove(zofias_note)
+  put_answer(edit db, answer, key)
+}
+
+test "only its interviewer passes a note on, as it stood, to whoever took its entry over" {
+  var sample = with_card()
+  take_over(edit sample)
+  sample.visits.remove(("lewins", "zed"))
+  sample.questions.put(("lewins", "shop"), question_by("maya", "Who robbed the shop?"))
+  expect is_allowed_from(sample, "maya", db => pass_on(edit db))
+  expect not is_allowed_from(sample, each("zed", "sam"), db => pass_on(edit db))
+  expect not is_allowed_from(
+    sample,
+    "maya",
+    db => pass_on(edit db, key: ("lewins", "shop", "leo", "maya")),
+  )
+  expect not is_allowed_from(sample, "maya", db => set_answer(edit db, "The rent.", zeds_answer))
+
+  up_to_date = Answer {
+    words: "The rent.",
+    asked_as: question_by("maya", "Who robbed the shop?").topic,
+  }
+
+  for answer in [Answer { words: "A fire." }, up_to_date] {
+    expect not is_allowed_from(sample, "maya", db => pass_on(edit db, answer))
+  }
+
+  set_standing(edit sample, "zed", :left)
+  expect not is_allowed_from(sample, "maya", db => pass_on(edit db))
+}

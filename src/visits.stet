@@ -76,16 +76,24 @@ pub data Prompt {
 // sheet is a note if it has an `entry_id`.
 pub data Sheet {
   teller: Teller,
-  entry_id: Text?,
+  entry_id: Text? = none,
   is_own: Bool,
   visit: Planned?,
   refusal: Text?,
   prompts: List<Prompt>,
 }
 
+// An entry's sheet goes on taking notes once it's been taken over. Otherwise words that were begun
+// as a note would go straight to whoever used the card.
 export query sheet(user: User, now: Now, db: State, teller_id: Text) -> Sheet {
   viewer = access.viewer(db, user)
-  sheet_for(db, viewer, now, teller_id, access.relative(db, viewer, teller_id))
+  current_id = db.current_id(viewer.family_id, teller_id)
+  current = sheet_for(db, viewer, now, current_id, access.relative(db, viewer, current_id))
+  if db.standing(viewer.family_id, teller_id).is_entry() {
+    Sheet { ..current, entry_id: teller_id }
+  } else {
+    current
+  }
 }
 
 pub fn sheet_for(
@@ -98,12 +106,11 @@ pub fn sheet_for(
   family = access.circle(db, viewer)
   prompts = blank_prompts(family, teller_id, teller).map(prompt => {
     id = AnswerId { question_id: prompt.question_id, teller_id, interviewer_id: viewer.id }
-    Prompt { ..prompt, answer: answers.shown(db, viewer, id) }
+    Prompt { ..prompt, answer: answers.shown_or_noted(db, viewer, id) }
   })
 
   Sheet {
     teller: teller_of(db, teller_id, teller),
-    entry_id: if teller.standing == :pencilled { Text(teller_id) } else { none },
     is_own: teller_id == viewer.id,
     visit: family.visits.get(teller_id).map(visit => planned(db, viewer, now, teller_id, visit)),
     refusal: access.visit_refusal(db, viewer, teller_id),
@@ -148,10 +155,11 @@ export mutation move(
   timing: Edit<Timing>,
 ) -> Timing {
   viewer = access.viewer(db, user)
-  visit = access.own_visit(db, viewer, teller_id)
+  current_id = db.current_id(viewer.family_id, teller_id)
+  visit = access.own_visit(db, viewer, current_id)
   Timing { date } = timing.over(Timing { date: visit.date })
   check_date(now, date)
-  db.visits.put(viewer.key(teller_id), Visit { ..visit, date })
+  db.visits.put(viewer.key(current_id), Visit { ..visit, date })
   Timing { date }
 }
 
@@ -165,8 +173,9 @@ fn check_date(now: Moment, date: time.Date?) {
 export mutation end(user: User, edit db: State, seen: Seen<Plan>) {
   viewer = access.viewer(db, user)
   teller_id = seen.value.teller_id
-  seen.check_unchanged(plan_of(teller_id, access.visit_to_end(db, viewer, teller_id)))
-  db.visits.remove(viewer.key(teller_id))
+  current_id = db.current_id(viewer.family_id, teller_id)
+  seen.check_unchanged(plan_of(teller_id, access.visit_to_end(db, viewer, current_id)))
+  db.visits.remove(viewer.key(current_id))
 }
 
 // For someone who is leaving the family, whether they were to visit or be visited.

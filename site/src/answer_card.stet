@@ -3,11 +3,12 @@ import calls
 import drafts
 import editing { Draft }
 import icons { Icon }
+import locale
 import extra/diff_view
 import extra/prose_diff
 import widgets/dialog
 import widgets/toasts
-import ../../src/answers { Shown, Wording }
+import ../../src/answers { Arrival, Shown, Wording }
 import ../../src/questions { Asking }
 import ./question_parts { Background, WhereAndWhen }
 
@@ -18,6 +19,7 @@ pub view AnswerBody(answer: Shown) {
   if answer.earlier_asking is some(asking) {
     <QuestionChanged earlier={asking} was_approved={answer.last_approved is not none}/>
   }
+  if answer.stage is :ready_note(arrival) { <CheckFirst teller={answer.teller} arrival={arrival}/> }
   if answer.stage is :change_requested(request) {
     <p class="alert warning request">
       "{if answer.is_teller { "You" } else { answer.teller }} asked for a change: {request}"
@@ -58,9 +60,15 @@ view QuestionChanged(earlier: Asking, was_approved: Bool) {
   </div>
 }
 
+view CheckFirst(teller: Str, arrival: Arrival) {
+  <p class="alert warning check-first">
+    "{arrival.card_maker} made the card, which was used on {locale.date_time(arrival.used_at)} by someone who goes by {arrival.name}. Whoever holds a card could pose as {teller}, so check with {teller} before you pass this on."
+  </p>
+}
+
 fn is_in_book(answer: Shown) -> Bool { answer.stage is :approved | :edit_waiting }
 
-fn is_note(answer: Shown) -> Bool { answer.stage is :note | :stranded_note }
+fn is_note(answer: Shown) -> Bool { answer.stage is :note | :ready_note(_) | :stranded_note }
 
 view Privacy(answer: Shown) {
   live other = if answer.is_teller { answer.interviewer } else { answer.teller }
@@ -92,6 +100,7 @@ fn progress(answer: Shown) -> Text {
     (:kept_private, true) => "You're keeping this private."
     (:kept_private, false) => "{answer.teller} is keeping this private."
     (:note, _) => "You can pass it on once {answer.teller} has joined by a card."
+    (:ready_note(_), _) => "It's ready to pass on."
     (:stranded_note, _) => "It can't be passed on, as {answer.teller} is no longer in the family."
     else => "Not approved."
   }
@@ -104,6 +113,15 @@ view AnswerButtons(answer: Shown, is_editing: Bool, on.edit) {
   fn approve() {
     await Server.answers.approve(@decision.seen)
     toasts.show("Thank you. It's in the family book.", kind: :success)
+  }
+
+  fn pass_on(to: Str) {
+    title = "Have you checked with {answer.teller}?"
+    detail = "Whoever used the card will be able to read this, and approve it as {to}."
+    if await dialog.confirm(title, detail, "Yes, pass it on", decline: "Not yet") {
+      await Server.answers.pass_on(@decision.seen)
+      toasts.show("It's now waiting for {to} to approve.", kind: :success)
+    }
   }
 
   fn discard() {
@@ -129,6 +147,9 @@ view AnswerButtons(answer: Shown, is_editing: Bool, on.edit) {
         <button on.click={await Server.answers.keep_old_words(@decision.seen)}>
           "Keep the old words"
         </button>
+      }
+      if answer.stage is :ready_note(arrival) {
+        <button class="primary" on.click={await pass_on(arrival.name)}>"Pass it on"</button>
       }
       if answer.may_edit { <button on.click={on.edit()}>"Edit"</button> }
       if answer.is_teller and answer.stage != :approved {

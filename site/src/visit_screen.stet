@@ -28,6 +28,17 @@ view VisitScreen(teller_id: Text) at "/visits/{teller_id}" in Shell {
       <PencilMark by={@teller.pencilled_by}/>
     </div>
   </div>
+  if @sheet.entry_id is some(entry_id)
+      and entry_id != @teller.id
+      and @sheet.visit?.is_mine == true {
+    <p class="alert warning taken-over">
+      <span>
+        "Someone has used the card, and joined as {@teller.name}. What you write on this screen is still a note, which only you can see. Once you've checked that it's really them, use "
+        <a href="/visits/{@teller.id}">"their own screen"</a>
+        "."
+      </span>
+    </p>
+  }
   <div class="with-aside">
     <div class="stack">
       if @sheet.prompts.is_empty() {
