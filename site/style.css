@@ -317,6 +317,11 @@ textarea.prose { width: 100%; max-width: none; min-height: 6rem; white-space: pr
   .axis span:nth-child(even) { display: none }
 }
 
+/* A card to join by */
+.joining-card > * { margin: 0; overflow-wrap: anywhere }
+.card-code { font: 600 clamp(1rem, 4.6vw, 2rem) ui-monospace, monospace; user-select: all }
+.card-link { user-select: all }
+
 /* Signing in */
 
 .sign-in { width: 100%; max-width: 24rem; margin-inline: auto }

@@ -20,6 +20,11 @@ pub fn pencilled_by(db: State, relative: Relative) -> Text? {
 
 export query my_name(user: User, db: State) -> Text { name_of(db, user.id) }
 
+// Returns none for a visitor.
+export query name_if_signed_in(user: User?, db: State) -> Text? by anyone {
+  user.map(it => name_of(db, it.id))
+}
+
 export query is_staff(user: User) -> Bool { user.role >= Role.staff.rank() }
 export query is_admin(user: User) -> Bool { user.role >= Role.admin.rank() }
 

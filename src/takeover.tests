@@ -1,7 +1,8 @@
 // Using a card.
 import tasks
+import test_tabs { BrowserTab, css, open_tab }
 import server/scenarios { TestClient, anonymous, as_user, checkpoint, kill, start, wait }
-import ./account { joined, joined_as, signed_in }
+import ./account { joined, joined_as, sign_in_by_form, signed_in }
 import ./cards { expect_refused, is_working, joined_by_card, make_card, try_card }
 import ./entries { pencil_in, try_keeping }
 import ./family { asking, founder, id_of, leaves, seat_of }
@@ -159,5 +160,109 @@ test "nobody can reset a sign-in name's password, but staff can disable it" with
     admin.send(Server.people.set_disabled(id_of(rosa), true))
     expect rosa.send(Server.family.me()) fails e and e.kind is :signed_out
     expect anonymous().send(Server.account.sign_in("rosa36", "a-password")) fails _
+  })
+}
+
+// ## On the page
+
+fn join_as(tab: BrowserTab, sign_in_name: Str) {
+  tab.type("Choose a sign-in name", sign_in_name)
+  tab.type("Choose a password", "a-password")
+  tab.click("Join")
+}
+
+test "a card is shown once, and its code lets a visitor join and sign in again"
+    with scenarios, test_tabs {
+  play(() => {
+    family = krakow()
+    expect not family.maya.open_tab("/pencilled/{family.entry_id}").is_visible("Make a card")
+    sams = family.sam.open_tab("/pencilled/{family.entry_id}")
+    sams.click("Make a card")
+    code = copy sams.texts(css(".card-code"))[0]
+    expect sams.texts(css(".card-link"))[0].ends_with("/card#{code}")
+    expect sams.has_text(css(".joining-card"), "It works once, until Mar 31, 2027")
+    sams.click("Done")
+    expect not sams.screen().contains(code) and sams.has_text(css(".issued"), "Sam has made a card")
+
+    tab = open_tab("/", browser: "Rosa's")
+    tab.click("I have a card")
+    tab.type("The code on your card", "1234")
+    tab.click("Continue")
+    expect tab.has_text(css(".alert"), "That card doesn't work.")
+    tab.type("The code on your card", code.upper_ascii().replace("-", " "))
+    tab.click("Continue")
+    expect tab.texts(css("hgroup > *")) == ["Join The Lewins", "This card is for Rosa."]
+    expect tab.value("Your name") == "Rosa"
+      and tab.has_text(css(".alert"), "Nobody can reset this password")
+
+    tab.type("Your name", "Róża")
+    join_as(tab, "rosa@example.com")
+    expect tab.is_visible("A sign-in name can't have an @ in it.")
+    join_as(tab, "rosa36")
+    expect tab.texts(css("h1")) == ["The Lewins"] and tab.address() == "/"
+    expect family.names() == ["Ida", "Maya", "Róża", "Sam"]
+
+    tab.click("Sign out")
+    tab.click("Use a sign-in name instead")
+    tab.type("Sign-in name", "rosa36")
+    tab.type("Password", "a-password")
+    tab.click("Sign in")
+    tab.click("Family")
+    expect tab.texts(css(".people strong")).has("Róża") and tab.count(css(".pencil-mark")) == 0
+  })
+}
+
+test "a card's link lets someone sign in, and join with their own account"
+    with scenarios, test_tabs {
+  play(() => {
+    family = krakow()
+    (_, code) = (joined_as("Rosa Lewin", "rosa"), make_card(family.sam, family.entry_id))
+    tab = open_tab("/card#{code}", browser: "Rosa's")
+    tab.click("I already have an account")
+    sign_in_by_form(tab, "rosa", "a-password")
+    tab.click("Join as Rosa Lewin")
+    expect tab.texts(css("h1")) == ["The Lewins"]
+    expect family.suggested() == ["Rosa Lewin: The piano? The leaving?"]
+  })
+}
+
+test "on a relative's device, a card is refused until they sign out" with scenarios, test_tabs {
+  play(() => {
+    family = krakow()
+    tab = family.ida.open_tab("/card#{make_card(family.sam, family.entry_id)}")
+    tab.click("Join as Ida")
+    expect tab.screen().contains("You're already with The Lewins.")
+    tab.click("Sign out")
+    join_as(tab, "rosa36")
+    expect family.names() == ["Ida", "Maya", "Rosa", "Sam"] and family.suggested().size == 1
+    expect tab.texts(css("h1")) == ["The Lewins"]
+  })
+}
+
+test "a visitor whose reply is lost has joined once, and is told to sign in"
+    with scenarios, test_tabs {
+  play(() => {
+    family = krakow()
+    tab = open_tab("/card#{make_card(family.sam, family.entry_id)}", browser: "Rosa's")
+    tab.set_network(:lost_reply(1))
+    join_as(tab, "rosa36")
+    wait(40s)
+    expect tab.screen().contains("You may have joined.")
+    expect signed_in_by_name("rosa36").send(Server.family.me()).family_name == "The Lewins"
+  })
+}
+
+test "an organizer replaces a card, and cancels it" with scenarios, test_tabs {
+  play(() => {
+    family = krakow()
+    first = make_card(family.sam, family.entry_id)
+    tab = family.sam.open_tab("/pencilled/{family.entry_id}")
+    tab.click("Make a new card")
+    tab.click("Replace it")
+    second = copy tab.texts(css(".card-code"))[0]
+    expect is_working(second) and not is_working(first)
+    tab.click("Done")
+    tab.click("Cancel the card")
+    expect not is_working(second) and tab.is_visible("Make a card")
   })
 }

@@ -5,6 +5,7 @@ import ./layout { Layout }
 import ./account_screen
 import ./answers_screen
 import ./book_screen
+import ./card_screen
 import ./entry_screens
 import ./family_screen
 import ./home_screen

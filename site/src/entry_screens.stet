@@ -6,6 +6,7 @@ import widgets/dialog
 import widgets/toasts
 import ../../src/entries { Kept, Named, Particulars }
 import ../../src/visits
+import ./card_making { CardPanel }
 import ./layout { Field, Shell }
 import ./life_screen { Homes }
 import ./pencil_mark { PencilMark }
@@ -60,9 +61,12 @@ view EntryScreen(id: Text) at "/pencilled/{id}" in Shell {
       <ParticularsForm entry={@entry}/>
       <Visiting entry={@entry}/>
     </div>
-    <div class="card stack">
-      <h2>"Where they've lived"</h2>
-      <Homes homes={@entry.homes} entry_id={id}/>
+    <div class="stack">
+      <div class="card stack">
+        <h2>"Where they've lived"</h2>
+        <Homes homes={@entry.homes} entry_id={id}/>
+      </div>
+      <CardPanel entry={@entry}/>
     </div>
   </div>
 }
@@ -108,7 +112,7 @@ view RemoveButton(entry: Kept) {
   live decision = calls.deciding_on(Named { id: entry.id, name: entry.particulars.name })
 
   fn remove() {
-    detail = "They come off the chart for good, and any visit to them is called off."
+    detail = "They come off the chart for good, any visit to them is called off, and any card stops working."
     if await dialog.confirm(
       "Remove {entry.particulars.name}?",
       detail,

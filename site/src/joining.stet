@@ -17,6 +17,7 @@ pub view StartFamily() {
       <p class="muted">
         "If a relative has already started, don't start again. Open the link that they sent you, or ask them for it."
       </p>
+      <a href="/card">"I have a card"</a>
     </div>
   </div>
 }
@@ -27,7 +28,9 @@ view JoinScreen(family_id: Text) at "/join/{family_id}" in Shell {
   <title>"Join {@name}"</title>
   <div class="card stack notice">
     <h1>"Join {@name}"</h1>
-    <p>"The family's organizers will see your name and email address, and can then let you in."</p>
+    <p>
+      "The family's organizers will see your name, and your email address or sign-in name, and can then let you in."
+    </p>
     <button
       class="primary"
       on.click={

@@ -17,6 +17,7 @@ view ForgotPassword() at "/forgot-password" in Plain {
     }
   >
     <Field label="Email" name="email" type="email" required autocomplete="email" autofocus/>
+    <p class="muted">"If you have a sign-in name and no email, nobody can reset your password."</p>
     <button class="primary">"Send a link"</button>
     <p role="status">
       if @is_sent {

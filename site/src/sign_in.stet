@@ -6,6 +6,7 @@ import ./layout { Field }
 
 pub view SignInForm() {
   var is_joining = false
+  var has_email = true
 
   <div class="card stack sign-in">
     <h2>"Welcome"</h2>
@@ -13,7 +14,23 @@ pub view SignInForm() {
       <JoinForm/>
     } else {
       <form on.submit={await Server.account.sign_in(form)}>
-        <Field label="Email" name="email" type="email" required autocomplete="username"/>
+        // A browser tidies what's typed in an email field, as it did when they joined.
+        if @has_email {
+          <Field label="Email" name="email" type="email" required autocomplete="username"/>
+        } else {
+          <Field
+            label="Sign-in name"
+            name="email"
+            required
+            autocomplete="username"
+            autocapitalize="none"
+            spellcheck="false"
+            autofocus
+          />
+        }
+        <button type="button" class="link" on.click={@has_email = not @has_email}>
+          if @has_email { "Use a sign-in name instead" } else { "Use an email address instead" }
+        </button>
         <Field
           label="Password"
           name="password"

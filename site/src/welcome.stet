@@ -23,6 +23,7 @@ pub view Welcome() {
         <li><strong>"Visit."</strong>" See who lived there, and was old enough to remember."</li>
         <li><strong>"Keep."</strong>" Write down their answer. It's shared once they approve."</li>
       </ol>
+      <div><a class="button" href="/card">"I have a card"</a></div>
     </div>
     <SignInForm/>
   </main>
