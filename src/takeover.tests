@@ -203,7 +203,7 @@ test "a card is shown once, and its code lets a visitor join and sign in again"
     expect family.names() == ["Ida", "Maya", "Róża", "Sam"]
 
     tab.click("Sign out")
-    tab.click("Use a sign-in name instead")
+    tab.click("No email? Use a sign-in name")
     tab.type("Sign-in name", "rosa36")
     tab.type("Password", "a-password")
     tab.click("Sign in")

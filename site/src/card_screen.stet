@@ -60,7 +60,7 @@ view CardScreen() at "/card" in Plain {
       <button class="primary">"Continue"</button>
     </form>
   }
-  <a href="/">"Go to the first page"</a>
+  <p><a href="/">"Go to the first page"</a></p>
 }
 
 view WithOwnAccount(code: Text, name: Str) {

@@ -14,6 +14,10 @@ pub view SignInForm() {
       <JoinForm/>
     } else {
       <form on.submit={await Server.account.sign_in(form)}>
+        <button type="button" class="link" on.click={@has_email = not @has_email}>
+          if @has_email { "No email? Use a sign-in name" } else { "Use an email address instead" }
+        </button>
+
         // A browser tidies what's typed in an email field, as it did when they joined.
         if @has_email {
           <Field label="Email" name="email" type="email" required autocomplete="username"/>
@@ -28,9 +32,6 @@ pub view SignInForm() {
             autofocus
           />
         }
-        <button type="button" class="link" on.click={@has_email = not @has_email}>
-          if @has_email { "Use a sign-in name instead" } else { "Use an email address instead" }
-        </button>
         <Field
           label="Password"
           name="password"
