@@ -4,14 +4,17 @@ import server/access_test { Customer }
 import server/scenarios { TestClient }
 import ./account { joined, signed_in }
 import ./answers { approve_first, first_answer, reword, seen_answer }
+import ./cards { joined_by_card, make_card, seen_card }
+import ./entries { Named, Particulars, pencil_in }
 import ./family { Seat, asking, founder, id_of, leaves, let_in, seat_of }
 import ./lewins { asked }
-import ./lives { Cue, lived, was_born }
+import ./lives { Cue, OwnHome, Stay, lived, was_born }
 import ./main { play }
 import ./people { invited }
 import ./state { Standing }
 import ./visits { Timing, plan_visit }
 import ./left_behind
+import ./notes { pass_first_on }
 import ./place_names
 import ./questions
 
@@ -25,6 +28,10 @@ test "each route keeps families apart" with scenarios {
     // A family's link works for whoever has it.
     :shared("/_calls/family/name_behind_link"),
     :shared("/_calls/family/ask_to_join"),
+    // So does a card.
+    :shared("/_calls/cards/face"),
+    :shared("/_calls/cards/join"),
+    :shared("/_calls/cards/use"),
   ])
 }
 
@@ -62,6 +69,7 @@ fn set_up_family(name: Str) -> Customer {
   organizer.send(Server.place_names.link("Old {name}", "Port {name}"))
   interview(organizer, teller, name)
 
+  pencil_in_and_hand_over(organizer, name)
   former_teller = leave_stories_behind(organizer, name)
   asking(organizer, "shy-{name}").send(Server.family.take_back_request())
   Customer {
@@ -151,4 +159,43 @@ fn leave_stories_behind(interviewer: TestClient, name: Str) -> TestClient {
   leaves(teller)
   teller.send(Server.left_behind.take_out(teller.send(Server.left_behind.stories())[0].id))
   teller
+}
+
+// Leaves an entry that has a card, and a note that's ready, by way of each call about those.
+fn pencil_in_and_hand_over(organizer: TestClient, name: Str) {
+  stay = Stay { place: "Port {name}", moved_in: 1930, moved_out: 1939 }
+  question_ids = List.filled_by(
+    2,
+    number => asked(organizer, "When was {name} {number}?", stay.place, 1938, 1938),
+  )
+  ids = List.filled_by(4, _ => pencil_in(organizer, "Old {name}", 1930))
+  for id in ids[..2] {
+    organizer.send(Server.lives.add_home(stay, id))
+    organizer.send(Server.visits.plan(id, none))
+    for question_id in question_ids {
+      organizer.send(Server.answers.write(id, question_id, "Noted {name}"))
+    }
+  }
+
+  kept = organizer.send(Server.entries.one(ids[0]))
+  corrected = Particulars { ..kept.particulars, relation: "Elder of {name}" }
+  _ = organizer.send(Server.entries.correct(kept.id, Edit.of(kept.particulars, corrected)))
+  home = OwnHome { ..kept.homes[0], stay: Stay { ..stay, moved_out: 1940 } }
+  _ = organizer.send(Server.lives.change_home(home.id, Edit.of(stay, home.stay), kept.id))
+  organizer.send(Server.lives.add_home(stay, kept.id))
+  organizer.send(Server.lives.remove_home(Seen.of(home), kept.id))
+  cue = Cue {
+    question_id: question_ids[0],
+    asking: organizer.send(Server.questions.one(question_ids[0])).asking,
+  }
+
+  organizer.send(Server.lives.set_forgotten(Seen.of(cue), true, kept.id))
+
+  _ = make_card(organizer, kept.id)
+  organizer.send(Server.cards.cancel(seen_card(organizer, kept.id)))
+  _ = organizer.send(Server.cards.face(make_card(organizer, kept.id)))
+  _ = joined_by_card(make_card(organizer, ids[1]), "card-{name}")
+  pass_first_on(organizer)
+  joined("holder-{name}").send(Server.cards.use(make_card(organizer, ids[2])))
+  organizer.send(Server.entries.remove(Seen.of(Named { id: ids[3], name: "Old {name}" })))
 }

@@ -18,7 +18,7 @@ pub fn joined_by_card(code: Str, sign_in_name: Str) -> TestClient {
   as_user(sign_in_name).with_login(try_card(code, sign_in_name))
 }
 
-fn seen_card(organizer: TestClient, entry_id: Str) -> Seen<Issued> {
+pub fn seen_card(organizer: TestClient, entry_id: Str) -> Seen<Issued> {
   Seen.of(organizer.send(Server.entries.one(entry_id)).card else panic("it has no card"))
 }
 

@@ -4,13 +4,16 @@ import server/scenarios { TestClient, anonymous, checkpoint }
 import server/two_worlds
 import ./account { joined, mailed_code, signed_in }
 import ./answers { approve_first, first_answer, seen_answer }
-import ./family { founder, id_of, let_in, seat_of }
+import ./cards { make_card }
+import ./family { founder, id_of, leaves, let_in, seat_of }
+import ./krakow { Krakow, krakow }
 import ./lewins { asked }
 import ./lives { Stay, lived, was_born }
 import ./main { play }
 import ./people { invited }
 import ./reset
 import ./visits { plan_visit, seen_plan }
+import ./entries
 
 test "only staff can tell what a member's email address is" with scenarios {
   set_time_limit(5m)
@@ -23,6 +26,9 @@ test "only staff can tell what a member's email address is" with scenarios {
       () => admin.post_call(Server.people.invite("Ann", "amy@example.com", :member)),
     )
 
+    sam = founder("Sam")
+    bo.send(Server.cards.use(make_card(sam, entries.pencil_in(sam, "Bo", 1930))))
+    leaves(bo)
     bo.send(Server.family.start("The Parks"))
     was_born(bo, 1940)
     try_own_writes(bo)
@@ -72,14 +78,13 @@ fn reword_question(author: TestClient, id: Str) {
 }
 
 fn reset_a_password() {
-  (_, since) = (joined("ida"), checkpoint())
-  anonymous().send(Server.reset.send_link("ida@example.com"))
-  anonymous().send(Server.reset.set_password(mailed_code("ida", since), "another-password"))
+  (_, since) = (joined("kim"), checkpoint())
+  anonymous().send(Server.reset.send_link("kim@example.com"))
+  anonymous().send(Server.reset.set_password(mailed_code("kim", since), "another-password"))
 }
 
 // The outsider guesses the answer exactly, and tries all that could trip over it.
-fn try_guess(family: Small, id: AnswerId, words: Words, revision: Int) {
-  outsider = family.outsider
+fn try_guess(outsider: TestClient, id: AnswerId, words: Words, revision: Int) {
   asking = outsider.send(Server.questions.one(id.question_id)).asking
   guess = Seen.of(Wording { id, asking, words, revision })
   _ = outsider.post_call(Server.answers.approve(guess))
@@ -87,6 +92,7 @@ fn try_guess(family: Small, id: AnswerId, words: Words, revision: Int) {
   _ = outsider.post_call(Server.answers.request_change(guess, "Who?"))
   _ = outsider.post_call(Server.answers.make_private(id))
   _ = outsider.post_call(Server.answers.revise(id, Edit.of(words, "A spy.")))
+  _ = outsider.post_call(Server.answers.pass_on(guess))
   _ = outsider.post_call(Server.answers.discard(guess))
 }
 
@@ -124,7 +130,7 @@ test "nobody else can tell that an unapproved answer exists" with scenarios {
       () => maya.post_call(Server.answers.write(id.teller_id, question_id, "A deserter.")),
     )
 
-    try_guess(family, id, "A deserter.", 1)
+    try_guess(outsider, id, "A deserter.", 1)
     reword_question(outsider, question_id)
     try_own_answer(family, who)
     try_own_writes(outsider)
@@ -148,7 +154,7 @@ test "nobody else can tell what a teller changed an approved answer to" with sce
       () => rosa.post_call(Server.answers.revise(id, Edit.of("A teacher.", "A spy."))),
     )
 
-    try_guess(family, id, "A deserter.", 3)
+    try_guess(outsider, id, "A deserter.", 3)
     reword_question(outsider, question_id)
     try_own_writes(outsider)
     reset_a_password()
@@ -170,9 +176,45 @@ test "nobody else can tell that an edit is waiting" with scenarios {
       () => maya.post_call(Server.answers.revise(id, Edit.of("A teacher.", "A deserter."))),
     )
 
-    try_guess(family, id, "A deserter.", 3)
+    try_guess(outsider, id, "A deserter.", 3)
     expect reword_question(outsider, question_id) fails e
       and e.message.starts_with("This has been answered")
+    try_own_writes(outsider)
+    reset_a_password()
+  })
+}
+
+// What becomes of an entry after a note may have been taken.
+type Fate = kept | removed | taken_over
+
+test "nobody else can tell that a note exists, not even whoever uses the card" with scenarios {
+  set_time_limit(10m)
+  fate = each(Fate.kept, :removed, :taken_over)
+  two_worlds.run(play, worlds => {
+    Krakow { sam, maya, ida, entry_id, piano, .. } = krakow()
+    sam.send(Server.family.set_standing(seat_of(ida), :organizer))  // so that he can try leaving
+    maya.send(Server.visits.plan(entry_id, none))
+    holder = joined("Zofia")
+    _ = worlds.secretly(
+      owner: maya,
+      outsiders: if fate == :taken_over { [copy holder] } else { [copy sam] },
+      () => maya.post_call(Server.answers.write(entry_id, piano, "Sold for flour.")),
+    )
+
+    code = make_card(sam, entry_id)
+    _ = holder.send(Server.cards.face(code))
+    match fate {
+      :kept => {}
+      :removed => entries.remove_rosa(sam, entry_id)
+      :taken_over => holder.send(Server.cards.use(code))
+    }
+
+    outsider = if fate == :taken_over { holder } else { sam }
+    for teller_id in [entry_id, id_of(outsider)] {
+      id = AnswerId { question_id: piano, teller_id, interviewer_id: id_of(maya) }
+      try_guess(outsider, id, "Sold for flour.", 1)
+    }
+
     try_own_writes(outsider)
     reset_a_password()
   })
