@@ -2,7 +2,8 @@
 """Fills the built server with a family that has as many questions as are allowed, and compares its
 witnesses and suggested visits with a plain model that goes through every year. Then it gives one
 teller of another family as many answers, each as long as is allowed, and has her
-settle an edit to one, leave, and take it out."""
+settle an edit to one, leave, and take it out. Last, it pencils in as many relatives as are allowed,
+and has one of them take over an entry that has as many homes, notes and forgotten questions."""
 import json
 import os
 import random
@@ -14,7 +15,7 @@ import urllib.request
 import uuid
 
 URL = os.environ["URL"]
-RELATIVES, HOMES, QUESTIONS, LAST_YEAR = 20, 12, 2000, 2020
+RELATIVES, ENTRIES, HOMES, QUESTIONS, LAST_YEAR = 20, 200, 12, 2000, 2020
 PLACES = [f"Town {number}" for number in range(15)]
 WITHOUT_ANSWERS = """
     family/me family/roster lifelines/everyone lives/mine overview/today place_names/gazetteer
@@ -193,6 +194,50 @@ def check_longest_answers():
     assert timed(teller, "left_behind/count") == QUESTIONS - 2
 
 
+def check_most_entries():
+    keeper = join("keeper")
+    keeper.call("family/start", name="The Elders")
+    keeper.call("lives/set_volunteering", is_volunteer=True)
+    ids = []
+    for number in range(ENTRIES):
+        ids.append(keeper.call("entries/add", particulars=dict(name=f"{number:0100}", birth_year=1930)))
+        for home in range(100 if number < 10 else 1):
+            stay = dict(place=f"Town {home}", moved_in=1930, moved_out=None)
+            keeper.call("lives/add_home", stay=stay, entry_id=ids[-1])
+
+    # Every entry is a witness to every question.
+    words = "\U00020bb7" * 20_000
+    asking = dict(text="Why?", background="", place="Town 0", first_year=1950, last_year=None)
+    keeper.call("visits/plan", teller_id=ids[0], date=None)
+    for _ in range(QUESTIONS):
+        question_id = keeper.call("questions/ask", asking=asking)
+        keeper.call("answers/write", teller_id=ids[0], question_id=question_id, words=words)
+        cue = dict(question_id=question_id, asking=asking)
+        keeper.call("lives/set_forgotten", seen=cue, is_forgotten=True, entry_id=ids[0])
+    for export in WITHOUT_ANSWERS:
+        keeper.call(export)
+    codes = [keeper.call("cards/make", entry_id=entry_id) for entry_id in ids]
+
+    teller = Person("teller")
+    teller.call("cards/join", code=codes[0], name="Rosa", sign_in_name="rosa36", password=PASSWORD)
+    assert len(teller.call("lives/mine")["homes"]) == 100
+    prompts = teller.call("visits/sheet", teller_id=teller.call("family/me")["id"])["prompts"]
+    assert [(it["is_forgotten"], it.get("answer")) for it in prompts] == [(True, None)] * QUESTIONS
+    assert timed(keeper, "family/me")["waiting_answers"] == QUESTIONS
+
+    note_id = dict(question_id=question_id, teller_id=ids[0], interviewer_id=keeper.call("family/me")["id"])
+    keeper.call("answers/pass_on", seen=dict(id=note_id, asking=asking, words=words, revision=1))
+    [answer] = teller.call("answers/mine")
+    teller.call("answers/approve", seen=answer["wording"])
+    assert [it["words"] for it in keeper.call("questions/one", id=question_id)["entries"]] == [words]
+
+    # All the other cards stop with their maker.
+    seat = dict(id=answer["wording"]["id"]["teller_id"], standing="member")
+    keeper.call("family/set_standing", seen=seat, standing="organizer")
+    keeper.call("family/leave", seen=keeper.call("family/roster")["departure"])
+    assert all(teller.call("entries/one", id=entry_id).get("card") is None for entry_id in ids[1:])
+
+
 admin = Person("admin")
 settings = dict(SMTP="log", ADMIN_EMAIL=ADMIN_EMAIL, ADMIN_PASSWORD=PASSWORD)
 with open("server.log", "w") as log:
@@ -202,6 +247,7 @@ try:
     admin.call("account/sign_in", email=ADMIN_EMAIL, password=PASSWORD)
     check_matching()
     check_longest_answers()
+    check_most_entries()
 finally:
     server.terminate()
     server.wait()
