@@ -210,6 +210,13 @@ pub check HeldCard {
 const card_refusal = "That card doesn't work. Check the code, or ask for a new card. If you've used it already, sign in."
 
 pub fn held_card(db: State, now: Moment, hash: [u8; 32]) -> HeldCard {
+  claim if succeeds {
+    db.cards.row((result.family_id, result.entry_id)) is some(saved)
+      and saved.hash == hash
+      and now < saved.expires_at
+      and saved.maker_id == result.maker_id
+  }
+
   refusal = calls.not_found(card_refusal)
   ((family_id, entry_id), found) = db.cards.find(it => it.hash, hash) else fail refusal
   if now >= found.expires_at { fail refusal }
@@ -348,10 +355,22 @@ pub fn counterpart(db: State, viewer: Viewer, id: AnswerId) -> AnswerId? {
 
 // Returns how a note's teller joined, if they have and are still in the family.
 pub fn takeover_for_note(db: State, viewer: Viewer, id: AnswerId) -> Takeover? {
-  if not is_note(db, viewer, id) { return none }
-  teller = try db.relatives.get(viewer.key(db.current_id(viewer.family_id, id.teller_id)))
-  takeover = try teller.takeover
-  if teller.standing.is_in() and takeover.entry_id == id.teller_id { takeover } else { none }
+  claim if result is some(found) {
+    found.entry_id == id.teller_id
+      and db.standing(viewer.family_id, found.entry_id) == :former_entry
+      and db.standing(viewer.family_id, found.person_id).is_in()
+      and db.relatives.row((viewer.family_id, found.person_id))?.takeover == found
+  }
+
+  former = try db.relatives.get(viewer.key(id.teller_id))
+  takeover = try former.takeover
+  if former.standing != :former_entry { return none }
+  teller = try db.relatives.get(viewer.key(takeover.person_id))
+  if takeover.entry_id != id.teller_id or teller.takeover != takeover {
+    panic("a takeover is saved on both of its rows")
+  }
+
+  if teller.standing.is_in() { takeover } else { none }
 }
 
 pub fn own_answer_ids(db: State, viewer: Viewer) -> List<AnswerId> {

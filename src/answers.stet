@@ -151,6 +151,20 @@ export mutation write(
   question_id: Text,
   words: Words,
 ) {
+  // The words are saved under the id that they were sent with, and nowhere else.
+  spec asker = access.viewer(old db, user)
+  claim if succeeds {
+    db.answers.differs_only_at((old db).answers, (asker.family_id, question_id, teller_id, user.id))
+  }
+
+  // A note and an answer count as one.
+  claim if succeeds
+      and (old db).relatives.row((asker.family_id, teller_id)) is some(teller)
+      and teller.takeover is some(takeover) {
+    other_id = if teller.standing.is_entry() { takeover.person_id } else { takeover.entry_id }
+    (old db).answers.row((asker.family_id, question_id, other_id, user.id)) is none
+  }
+
   viewer = access.viewer(db, user)
   witness_id = db.current_id(viewer.family_id, teller_id)
   _ = access.own_visit(db, viewer, witness_id)
@@ -174,17 +188,25 @@ fn check_is_unwritten(db: State, viewer: Viewer, id: AnswerId) {
 
 // Makes a note an answer that waits for its teller's approval.
 export mutation pass_on(user: User, edit db: State, seen: Seen<Wording>) {
+  // It's the interviewer's choice, about the note that they saw, and it adds nothing to the book.
+  claim if succeeds {
+    user.id == seen.value.id.interviewer_id
+      and is_current(old db, access.viewer(old db, user), seen.value)
+  }
+
+  claim every key: AnswerKey { db.stories.row(key) == (old db).stories.row(key) }
+
   viewer = access.viewer(db, user)
   note_id = seen.value.id
   note = as_seen(db, viewer, seen, :discard)
-  if access.takeover_for_note(db, viewer, note_id) is none {
-    fail calls.invalid("Only a note can be passed on, and only while its teller is in the family.")
-  }
-
-  id = AnswerId { ..note_id, teller_id: db.current_id(viewer.family_id, note_id.teller_id) }
+  takeover = access.takeover_for_note(db, viewer, note_id) else fail calls.invalid(
+    "Only a note can be passed on, and only while its teller is in the family."
+  )
+  id = AnswerId { ..note_id, teller_id: takeover.person_id }
   check_is_unwritten(db, viewer, id)
-  delete(edit db, viewer.answer_key(note_id), note)
-  begin(edit db, viewer.answer_key(id), note.words, note.asked_as)
+  (note_key, key) = (viewer.answer_key(note_id), viewer.answer_key(id))
+  delete(edit db, note_key, note)
+  begin(edit db, key, note.words, note.asked_as)
 }
 
 export mutation revise(user: User, edit db: State, id: AnswerId, change: Edit<Words>) -> Words {
@@ -324,6 +346,13 @@ pub fn object_to(edit db: State, key: AnswerKey, answer: Answer, objection: Obje
 }
 
 fn begin(edit db: State, key: AnswerKey, words: Words, asked_as: Topic?) {
+  spec reached = (old db).deleted_revisions.row(key) else 0
+  claim db.answers.differs_only_at((old db).answers, key)
+  claim db.deleted_revisions.differs_only_at((old db).deleted_revisions, key)
+  claim db.answers.row(key) is some(row)
+    and row.read(private_rows.read_as(row.owner))
+      == Answer { words, revision: reached + 1, asked_as }
+
   if db.stories.has(key) { panic("a story goes when its answer does") }
   revision = db.deleted_revisions.get(key) else 0
   db.deleted_revisions.remove(key)
@@ -331,6 +360,9 @@ fn begin(edit db: State, key: AnswerKey, words: Words, asked_as: Topic?) {
 }
 
 fn delete(edit db: State, key: AnswerKey, answer: Answer) {
+  claim db.answers.differs_only_at((old db).answers, key) and db.answers.row(key) is none
+  claim db.deleted_revisions.differs_only_at((old db).deleted_revisions, key)
+
   db.deleted_revisions.put(key, answer.revision + 1)
   db.answers.remove(key)
   db.stories.remove(key)

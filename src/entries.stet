@@ -94,6 +94,8 @@ export mutation correct(
 pub data Named { key id: Text, name: Text }
 
 export mutation remove(user: User, edit db: State, seen: Seen<Named>) {
+  claim identical(db.answers, (old db).answers)
+
   viewer = access.viewer(db, user)
   id = seen.value.id
   entry = access.entry_to_change(db, viewer, id)

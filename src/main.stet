@@ -14,6 +14,7 @@ import server/private_rows
 import server/saved_state
 import ./access
 import ./answers
+import ./cards
 import ./people
 import ./routes
 import ./secrecy
@@ -28,6 +29,9 @@ claim never uses private_rows.read_as except [
 
 // The rules can't see what a teller was shown, so nothing else may approve an answer for them.
 claim never uses state.Story.new except [answers.approve]
+
+// Nor can they see a card's code, so nothing else may hand an entry over.
+claim never uses state.Takeover.new except [cards.take_over]
 
 fn main() {
   system.private_file_modes()  // so that this machine's other users can't read what it saves

@@ -292,6 +292,7 @@ fn answers_come_from_witnesses(before: State, after: State, user_id: Str) -> Boo
     witness_id = before.current_id(family_id, teller_id)
     is_taken_down = before.visits.get((family_id, witness_id))?.interviewer_id == user_id
       and before.is_witness(family_id, witness_id, question_id)
+      and is_asked_as_now(after, key)
     interviewer_id == user_id and (is_taken_down or is_passed_on(before, after, key))
   })
 }
@@ -347,21 +348,21 @@ fn approvals_are_remembered(before: State, after: State) -> Bool {
   })
 }
 
-// An answer's two people are told when its question differs from this, so only an approval may
-// change it, and every approval has to.
-fn questions_are_remembered(before: State, after: State) -> Bool {
-  each_is_noted = after.stories.all_changes(before.stories, (key, _, new_row) => {
+// An answer's two people are told when its question differs from this, so every approval has to
+// save it, and nothing else may. `answers_come_from_witnesses` says what it begins as.
+fn approvals_save_the_question(before: State, after: State) -> Bool {
+  after.stories.all_changes(before.stories, (key, _, new_row) => {
     new_row is none or is_asked_as_now(after, key)
   })
+}
 
+fn questions_are_remembered(before: State, after: State) -> Bool {
   firsts_stay = after.questions.all_changes(before.questions, (_, old_row, new_row) => {
     old_row is none or old_row?.first_topic() == new_row?.first_topic()
   })
 
-  each_is_noted and firsts_stay and after.answers.all_changes(before.answers, (key, _, _) => {
-    now = answer_at(after, key) else return true
-    was = answer_at(before, key)
-      else return is_asked_as_now(after, key) or is_passed_on(before, after, key)
+  firsts_stay and after.answers.all_changes(before.answers, (key, _, _) => {
+    (some(was), some(now)) = (answer_at(before, key), answer_at(after, key)) else return true
     now.asked_as == was.asked_as or (after.stories.has(key) and is_asked_as_now(after, key))
   })
 }

@@ -8,8 +8,11 @@ part secrecy_of_writes
 import calls { Edit, Seen }
 import server/backend { Now, User }
 import ./access { AnswerId, StoryId, Viewer }
+import ./account
 import ./answers { Wording }
 import ./book
+import ./cards
+import ./entries { Named }
 import ./family
 import ./left_behind
 import ./lifelines
@@ -17,7 +20,7 @@ import ./lives
 import ./overview
 import ./place_names
 import ./questions { Asking }
-import ./state { AnswerKey, Relative, Request, State, Words }
+import ./state { AnswerKey, Relative, RelativeKey, Request, State, Words }
 import ./visits
 
 // The two stores agree on people's names, on the user's own rows, on the name of a family that
@@ -181,6 +184,63 @@ pub fn gazetteer_keeps_secret(a: State, b: State, user: User) -> ProofOnly<Bool>
   proof_only(identical(from_a, from_b))
 }
 
+// Only for an organizer do the stores have to agree on the entry's card.
+pub fn entry_keeps_secret(a: State, b: State, user: User, now: Now, id: Text) -> ProofOnly<Bool>
+    fails nothing {
+  proved require share_the_same(a, b, user.id)
+  proved require every family_id: Text {
+    a.standing(family_id, user.id) != :organizer
+      or a.cards.row((family_id, id)) == b.cards.row((family_id, id))
+  }
+
+  claim result
+
+  from_a = outcome(() => entries.one(user, now, a, id))
+  from_b = outcome(() => entries.one(user, now, b, id))
+  proof access.same_membership(a, b, user)
+  proof_only(identical(from_a, from_b))
+}
+
+// ## What a card's holder sees
+
+// The stores agree on which entry the code opens, if any, and on its name and its family's. So a
+// card that has been used or stopped in one may never have been made in the other.
+spec fn open_the_same(a: State, b: State, now: Moment, code: Str) -> Bool {
+  every key: RelativeKey {
+    cards.opens(a, now, code, key) == cards.opens(b, now, code, key)
+      and if cards.opens(a, now, code, key) {
+        a.families.row(key.0)?.name == b.families.row(key.0)?.name
+          and a.names.row(key.1) == b.names.row(key.1)
+      }
+  }
+}
+
+proof fn same_card(a: State, b: State, now: Moment, code: Str) {
+  require open_the_same(a, b, now, code)
+
+  spec hash = cards.hash_of(code)
+  claim if access.held_card(a, now, hash) returns x and access.held_card(b, now, hash) returns y {
+    x.family_id == y.family_id and x.entry_id == y.entry_id and x.family_name == y.family_name
+  }
+}
+
+pub fn card_keeps_secret(a: State, b: State, user: User?, now: Now, code: Text) -> ProofOnly<Bool>
+    fails nothing {
+  proved require open_the_same(a, b, now, code)
+  claim result
+
+  from_a = outcome(() => cards.face(user, now, a, code))
+  from_b = outcome(() => cards.face(user, now, b, code))
+  proof_only(identical(from_a, from_b))
+}
+
+pub fn own_name_keeps_secret(a: State, b: State, user: User?) -> ProofOnly<Bool> fails nothing {
+  proved require if user is some(own) { a.names.row(own.id) == b.names.row(own.id) }
+  claim result
+
+  proof_only(account.name_if_signed_in(user, a) == account.name_if_signed_in(user, b))
+}
+
 // ## What shows the user's own answers
 
 // The stores also agree on the answers that the user told or wrote down, in the family that they're
@@ -189,6 +249,17 @@ spec fn look_the_same(a: State, b: State, user_id: Str) -> Bool {
   share_the_same(a, b, user_id) and every family_id: Text {
     if a.standing(family_id, user_id).is_in() { access.agree_on_answers(a, b, family_id, user_id) }
   }
+}
+
+// So these proofs cover every note but the user's own, even if they've taken its entry over.
+pub proof fn notes_may_differ(a: State, b: State, user_id: Str) {
+  require share_the_same(a, b, user_id)
+  require every key: AnswerKey {
+    (a.standing(key.0, key.2).is_entry() and key.3 != user_id)
+      or identical(a.answers.row(key), b.answers.row(key))
+  }
+
+  claim look_the_same(a, b, user_id)
 }
 
 spec fn agree_for(a: State, b: State, viewer: Viewer) -> Bool {
@@ -200,7 +271,8 @@ spec fn agree_for(a: State, b: State, viewer: Viewer) -> Bool {
 proof fn same_answer(a: State, b: State, viewer: Viewer, id: AnswerId) {
   require agree_for(a, b, viewer)
 
-  claim if answers.shown(a, viewer, id) returns x and answers.shown(b, viewer, id) returns y {
+  claim if answers.shown_or_noted(a, viewer, id) returns x
+      and answers.shown_or_noted(b, viewer, id) returns y {
     identical(x, y)
   }
 }
@@ -237,7 +309,8 @@ proof fn same_sheet(
 
   access.same_circle(a, b, viewer)
   prove every id: AnswerId {
-    if answers.shown(a, viewer, id) returns x and answers.shown(b, viewer, id) returns y {
+    if answers.shown_or_noted(a, viewer, id) returns x
+        and answers.shown_or_noted(b, viewer, id) returns y {
       identical(x, y)
     }
   } by {
@@ -287,8 +360,9 @@ pub fn sheet_keeps_secret(
   from_b = outcome(() => visits.sheet(user, now, b, teller_id))
   proof access.same_membership(a, b, user)
   if outcome(() => access.viewer(a, user)) is :replied(viewer) {
-    if a.relatives.get(viewer.key(teller_id)) is some(teller) {
-      proof same_sheet(a, b, viewer, now, teller_id, teller)
+    current_id = a.current_id(viewer.family_id, teller_id)
+    if a.relatives.get(viewer.key(current_id)) is some(teller) {
+      proof same_sheet(a, b, viewer, now, current_id, teller)
     }
   }
 

@@ -1,5 +1,5 @@
-// The same proofs for each call that changes an answer, or its question. Even an exact guess at
-// someone else's answer gets the same reply as if there were none.
+// The same proofs for each call that changes an answer or its question, or ends an entry. Even an
+// exact guess at someone else's answer gets the same reply as if there were none.
 part of secrecy
 
 pub fn writing_keeps_secret(
@@ -109,6 +109,53 @@ pub fn discarding_keeps_secret(
   proof access.same_membership(a, b, user)
   from_a = outcome(() => answers.discard(user, edit a, seen))
   from_b = outcome(() => answers.discard(user, edit b, seen))
+  proof_only(identical(from_a, from_b))
+}
+
+pub fn passing_on_keeps_secret(
+  edit a: State,
+  edit b: State,
+  user: User,
+  seen: Seen<Wording>,
+) -> ProofOnly<Bool> fails nothing {
+  proved require look_the_same(a, b, user.id)
+  claim result
+
+  proof access.same_membership(a, b, user)
+  from_a = outcome(() => answers.pass_on(user, edit a, seen))
+  from_b = outcome(() => answers.pass_on(user, edit b, seen))
+  proof_only(identical(from_a, from_b))
+}
+
+pub fn removing_entry_keeps_secret(
+  edit a: State,
+  edit b: State,
+  user: User,
+  seen: Seen<Named>,
+) -> ProofOnly<Bool> fails nothing {
+  proved require share_the_same(a, b, user.id)
+  claim result
+
+  proof access.same_membership(a, b, user)
+  from_a = outcome(() => entries.remove(user, edit a, seen))
+  from_b = outcome(() => entries.remove(user, edit b, seen))
+  proof_only(identical(from_a, from_b))
+}
+
+pub fn using_card_keeps_secret(
+  edit a: State,
+  edit b: State,
+  user: User,
+  now: Now,
+  code: Text,
+) -> ProofOnly<Bool> fails nothing {
+  proved require share_the_same(a, b, user.id) and open_the_same(a, b, now, code)
+  claim result
+
+  proof access.same_membership(a, b, user)
+  proof same_card(a, b, now, code)
+  from_a = outcome(() => cards.use(user, now, edit a, code))
+  from_b = outcome(() => cards.use(user, now, edit b, code))
   proof_only(identical(from_a, from_b))
 }
 

@@ -47,7 +47,24 @@ pub fn Standing.is_entry(self) -> Bool {
 pub type Relation = Text where it.char_count() <= 80, "Keep this to 80 characters."
 
 // The use of a card. It's saved on the entry's row, and on that of the person who took it over.
-pub data Takeover { entry_id: Text, person_id: Text, card_maker_id: Text, used_at: Moment }
+pub type Takeover {
+  pub readonly entry_id: Text,
+  pub readonly person_id: Text,
+  pub readonly card_maker_id: Text,
+  pub readonly used_at: Moment,
+}
+
+pub Takeover is store.Row
+
+// Only cards.take_over calls this, as main.stet claims.
+pub fn Takeover.new(
+  entry_id: Str,
+  person_id: Str,
+  card_maker_id: Str,
+  used_at: Moment,
+) -> Takeover {
+  Takeover { entry_id, person_id, card_maker_id, used_at }
+}
 
 pub data Relative {
   standing: Standing,
@@ -372,6 +389,12 @@ pub State is saved_state.Stored {
       approvals_are_remembered(before, after),
     )
     proved require kept_memory
+
+    kept_approved_askings = tx.keeps_rule(
+      "an approval saves the question that it was given under",
+      approvals_save_the_question(before, after),
+    )
+    proved require kept_approved_askings
 
     kept_askings = tx.keeps_rule(
       "an answer remembers the question that it was written down or last approved under",
