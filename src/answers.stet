@@ -195,6 +195,9 @@ export mutation pass_on(user: User, edit db: State, seen: Seen<Wording>) {
   }
 
   claim every key: AnswerKey { db.stories.row(key) == (old db).stories.row(key) }
+  claim if succeeds {
+    is_handed_over(old db, db, access.viewer(old db, user), seen.value.id)
+  }
 
   viewer = access.viewer(db, user)
   note_id = seen.value.id
@@ -207,6 +210,17 @@ export mutation pass_on(user: User, edit db: State, seen: Seen<Wording>) {
   (note_key, key) = (viewer.answer_key(note_id), viewer.answer_key(id))
   delete(edit db, note_key, note)
   begin(edit db, key, note.words, note.asked_as)
+}
+
+// Whether the note's words and question are now an answer from whoever took its entry over.
+spec fn is_handed_over(before: State, after: State, viewer: Viewer, id: AnswerId) -> Bool {
+  note = access.find_answer(before, viewer, id) else return false
+  teller_id = before.current_id(viewer.family_id, id.teller_id)
+  answer = access.find_answer(after, viewer, AnswerId { ..id, teller_id }) else return false
+  before.standing(viewer.family_id, id.teller_id) == :former_entry
+    and before.standing(viewer.family_id, teller_id).is_in()
+    and answer.words == note.words
+    and answer.asked_as == note.asked_as
 }
 
 export mutation revise(user: User, edit db: State, id: AnswerId, change: Edit<Words>) -> Words {
