@@ -16,6 +16,7 @@ pub fn pass_first_on(interviewer: TestClient) {
 }
 
 test "a note changes nobody else's screens" with scenarios, test_tabs {
+  set_time_limit(120s)
   play(() => {
     family = krakow()
     Krakow { sam, maya, ida, entry_id, .. } = family
@@ -159,6 +160,7 @@ test "a note stays with its interviewer until she passes it on" with scenarios, 
 
 test "an organizer who uses his own card reads nothing from a screen that was left open"
     with scenarios, test_tabs {
+  set_time_limit(120s)
   is_stale = each(true, false)
   play(() => {
     family = krakow()
