@@ -71,7 +71,7 @@ The family:
 - Removing an entry ends its visit. Its notes stay with their interviewers, who can only read or delete them.
 - Whoever uses a card gets the entry's life, planned visit, "doesn't remember" and "no visits", which counts as an organizer's. Someone who's signed in keeps their own name.
 - Any organizer can cancel or replace an entry's card. Its 30 days are counted from the moment that it's made. Capitals, spaces and hyphens make no difference to its code.
-- A sign-in name has no @, in any width, and is unique whatever its capitals. Spaces at its ends are dropped. Staff see it in place of an email address, and so do the organizers of a family that its owner asks to join.
+- A sign-in name has no @, in any width, and is unique whatever its capitals. Spaces at its ends are dropped. Neither it nor a new account's email address can have a slash. Staff see it in place of an email address, and so do the organizers of a family that its owner asks to join.
 - An entry's visit screen goes on taking notes after its card is used, and says so. Only the new relative's own screen takes ordinary answers.
 - A note counts as its interviewer's one answer from that teller to that question.
 - A note that's ready counts among the answers that wait for its interviewer, who is told who made the card, when it was used, and to check with the teller first. Passing it on needs no visit, and works even if the question has since been changed or set aside. It then waits for approval, with any notice that its question has changed since the note was written.
