@@ -1,11 +1,11 @@
 # Notes
 
 ## Open questions about the spec
-- Should disabling an organizer's account stop their cards? The ticket's list of what stops a card leaves that out, so today they work until they expire, or another organizer cancels them or removes their maker.
+- Should one volunteer's unapproved answers change another's suggestions? The ticket on what's written down doesn't say whose answers count, but counting everyone's would give away that a private answer or a note exists. So each person's first screen counts only those that they told or wrote down, and a second volunteer can still be sent to ask the same questions.
 
 ## Rules that must always hold
 Who may see and do what:
-- **A visitor** can only sign in, create an account, or use a card.
+- **A visitor** can only sign in, create an account, or use a card. No way of signing up takes an email address that hasn't been confirmed.
 - **Whoever holds a card** learns only its family's name and its entry's. Wrong, used, expired and stopped cards all get the same refusal.
 - **Someone with an account** can start a family, ask to join one by its link, or use a card. Until they're let in, they see only its name. They belong to one family at a time.
 - **A relative** sees their family's people, questions, planned visits and book, and nothing of a family that they were never in. They can post questions, say where they've lived, volunteer, and pencil someone in.
@@ -18,7 +18,8 @@ Who may see and do what:
 
 Witnesses and visits:
 - Someone is a witness only if, in one and the same year of the question's, they lived in its place and were at least five.
-- No visit would cover more unanswered questions than the first that's suggested.
+- No visit would cover more of the questions that still count than the first that's suggested.
+- A volunteer is never sent back to a teller for an answer that she already has from them, even as a note.
 - Only a volunteer plans a visit, in their own name, and never to themselves.
 - Two volunteers never have a visit planned to the same relative.
 - Only a relative can undo their own "no visits", whatever an organizer does in between.
@@ -54,10 +55,15 @@ The family:
 - No year can be in the future, no home can come before its owner's birth, and nobody is over 125. A year or a day is only future or past once it's so in every time zone.
 - A visit is to one person, and not to a household.
 - Of two visits that cover as much, the one to the elder relative is suggested. Each later suggestion covers the most of what's left. Planning a visit doesn't change the suggestions.
+- An unanswered question is *written down* while it has a note, or an answer that waits for approval or for a change, from someone who is still a witness and can have visits. It then doesn't count toward a visit to anyone. A note counts as coming from whoever took its entry over.
+- An answer that's kept private, or taken out of the book, stops its question from counting toward a visit to that teller. It still counts for other witnesses.
+- Those two rules go by the answers and notes that the person who is looking told or wrote down, so two relatives can get different suggestions and tallies.
+- A question stays written down if it's reworded, or its teller says that they don't remember it.
+- A question that's written down is tallied as unanswered, and never as having nobody to ask. If there are some, and nothing is left to suggest, the first screen says that all that can be asked is written down.
 - A witness can say that they don't remember something. The family can see that, and the question then doesn't count toward a visit to them, until it's changed.
 - A relative, or an organizer, can say that they can't have visits. They're still a witness, but aren't suggested, and no new visit to them can be planned.
 - A "no visits" that an organizer set can be undone by the relative or by any organizer. It's the relative's own if they've said it too, or if it was saved before the app recorded who said it. The Family screen tells an organizer why they can't undo one.
-- A disabled account changes no suggestion, since an organizer can say "no visits".
+- A disabled account changes no suggestion, since an organizer can say "no visits". Nor does it stop its cards, since staff have no say in a family.
 - A visit needn't have a day, and can't be put on one that has passed. It lasts until its interviewer, its teller or an organizer ends it, or either of the two leaves the family. Its answers stay.
 - A question is only answered once a teller has approved an answer. Otherwise the list of open questions would give away that a private one exists.
 - A question can have several answers, but only one from each teller to each interviewer.
@@ -71,6 +77,7 @@ The family:
 - Removing an entry ends its visit. Its notes stay with their interviewers, who can only read or delete them.
 - Whoever uses a card gets the entry's life, planned visit, "doesn't remember" and "no visits", which counts as an organizer's. Someone who's signed in keeps their own name.
 - Any organizer can cancel or replace an entry's card. Its 30 days are counted from the moment that it's made. Capitals, spaces and hyphens make no difference to its code.
+- A card's form has the new password typed twice. If the two differ, no account is made, and the card still works.
 - A sign-in name has no @, in any width, and is unique whatever its capitals. Spaces at its ends are dropped. Neither it nor a new account's email address can have a slash. Staff see it in place of an email address, and so do the organizers of a family that its owner asks to join.
 - An entry's visit screen goes on taking notes after its card is used, and says so. Only the new relative's own screen takes ordinary answers.
 - A note counts as its interviewer's one answer from that teller to that question.
