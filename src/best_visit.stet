@@ -1,57 +1,75 @@
 // What `today` claims of its suggestions, in terms of the saved rows, and the proof of that.
 part of overview
 
-spec fn are_the_best(db: State, family_id: Str, suggestions: [Suggestion]) -> Bool {
-  starts_with_the_best(db, family_id, suggestions)
-    and ties_go_to_the_eldest(db, family_id, suggestions)
-    and (every it in suggestions { is_worthwhile(db, family_id, it) })
-    and leaves_nothing_out(db, family_id, suggestions)
+spec fn are_the_best(db: State, viewer: Viewer, suggestions: [Suggestion]) -> Bool {
+  starts_with_the_best(db, viewer, suggestions)
+    and ties_go_to_the_eldest(db, viewer, suggestions)
+    and (every it in suggestions { is_worthwhile(db, viewer, it) })
+    and leaves_nothing_out(db, viewer, suggestions)
 }
 
-// Whether a visit to this relative would cover this question.
-spec fn covers(db: State, family_id: Str, teller_id: Str, question_id: Str) -> Bool {
-  question = db.questions.row((family_id, question_id)) else return false
-  teller = db.relatives.row((family_id, teller_id)) else return false
-  not question.is_set_aside
-    and not db.has_story(family_id, question_id)
-    and db.is_witness(family_id, teller_id, question_id)
+// Whether a visit to this relative would cover this question, of those that still count.
+spec fn covers(db: State, viewer: Viewer, teller_id: Str, question_id: Str) -> Bool {
+  question = db.questions.row((viewer.family_id, question_id)) else return false
+  is_unanswered(db, viewer, question_id)
+    and is_within_reach(db, viewer, teller_id, question_id)
+    and db.forgotten.row((viewer.family_id, teller_id, question_id)) != question.topic
+    and not is_written_down(db, viewer, question_id)
+    and not collected.has_answer(db, viewer, teller_id, question_id, true)
+}
+
+spec fn is_unanswered(db: State, viewer: Viewer, question_id: Str) -> Bool {
+  db.questions.row((viewer.family_id, question_id))?.is_set_aside == false
+    and not db.has_story(viewer.family_id, question_id)
+}
+
+// Whether this is a witness who can still have visits.
+spec fn is_within_reach(db: State, viewer: Viewer, teller_id: Str, question_id: Str) -> Bool {
+  teller = db.relatives.row((viewer.family_id, teller_id)) else return false
+  db.is_witness(viewer.family_id, teller_id, question_id)
     and teller.standing.is_charted()
     and teller.takes_visits
-    and db.forgotten.row((family_id, teller_id, question_id)) != question.topic
 }
 
-spec fn coverage(db: State, family_id: Str, teller_id: Str) -> Int {
-  access.question_ids(db, family_id).count(id => covers(db, family_id, teller_id, id))
+spec fn is_written_down(db: State, viewer: Viewer, question_id: Str) -> Bool {
+  any teller_id: Text {
+    is_within_reach(db, viewer, teller_id, question_id)
+      and collected.has_answer(db, viewer, teller_id, question_id, false)
+  }
+}
+
+spec fn coverage(db: State, viewer: Viewer, teller_id: Str) -> Int {
+  access.question_ids(db, viewer.family_id).count(id => covers(db, viewer, teller_id, id))
 }
 
 // No visit would cover more than the first, whose count of questions is right.
-spec fn starts_with_the_best(db: State, family_id: Str, suggestions: [Suggestion]) -> Bool {
+spec fn starts_with_the_best(db: State, viewer: Viewer, suggestions: [Suggestion]) -> Bool {
   most = suggestions.first()?.covers.size else 0
-  (every id: Text { coverage(db, family_id, id) <= most })
-    and (suggestions.is_empty() or coverage(db, family_id, suggestions[0].teller.id) == most)
+  (every id: Text { coverage(db, viewer, id) <= most })
+    and (suggestions.is_empty() or coverage(db, viewer, suggestions[0].teller.id) == most)
 }
 
-spec fn ties_go_to_the_eldest(db: State, family_id: Str, suggestions: [Suggestion]) -> Bool {
+spec fn ties_go_to_the_eldest(db: State, viewer: Viewer, suggestions: [Suggestion]) -> Bool {
   first = suggestions.first() else return true
   every id: Text {
-    if db.relatives.row((family_id, id))?.life is some(life)
-        and db.relatives.row((family_id, first.teller.id))?.life is some(chosen)
+    if db.relatives.row((viewer.family_id, id))?.life is some(life)
+        and db.relatives.row((viewer.family_id, first.teller.id))?.life is some(chosen)
         and life.birth_year < chosen.birth_year {
-      coverage(db, family_id, id) < first.covers.size
+      coverage(db, viewer, id) < first.covers.size
     }
   }
 }
 
 // Nobody is sent on a wasted visit, or with a question for the wrong person.
-spec fn is_worthwhile(db: State, family_id: Str, suggestion: Suggestion) -> Bool {
+spec fn is_worthwhile(db: State, viewer: Viewer, suggestion: Suggestion) -> Bool {
   not suggestion.covers.is_empty()
-    and every it in suggestion.covers { covers(db, family_id, suggestion.teller.id, it.id) }
+    and every it in suggestion.covers { covers(db, viewer, suggestion.teller.id, it.id) }
 }
 
-spec fn leaves_nothing_out(db: State, family_id: Str, suggestions: [Suggestion]) -> Bool {
+spec fn leaves_nothing_out(db: State, viewer: Viewer, suggestions: [Suggestion]) -> Bool {
   every teller_id: Text {
     every id: Text {
-      if covers(db, family_id, teller_id, id) { is_suggested(id, suggestions) }
+      if covers(db, viewer, teller_id, id) { is_suggested(id, suggestions) }
     }
   }
 }
@@ -74,89 +92,95 @@ spec fn show_all(suggestions: [Suggestion], stops: [Stop]) -> Bool {
   suggestions.size == stops.size and every i, stop in stops { shows(suggestions[i], stop) }
 }
 
-proof fn circle_covers_the_same(db: State, family_id: Str, family: Circle) {
-  require access.is_circle_of(db, family_id, family)
+proof fn circle_covers_the_same(db: State, viewer: Viewer, family: Circle, own: Collected) {
+  require access.is_circle_of(db, viewer.family_id, family)
+  require collected.is_collected_by(db, viewer, own)
 
   claim every teller_id: Text {
     every id: Text {
-      family.covers(teller_id, id) == covers(db, family_id, teller_id, id)
+      family.covers(own, teller_id, id) == covers(db, viewer, teller_id, id)
     }
   }
 }
 
 proof fn gaps_count_the_same(
   db: State,
-  family_id: Str,
+  viewer: Viewer,
   family: Circle,
+  own: Collected,
   gaps: [Gap],
   teller_id: Str,
 ) {
-  require access.is_circle_of(db, family_id, family) and family.has_gaps(gaps)
+  require access.is_circle_of(db, viewer.family_id, family) and family.has_gaps(own, gaps)
+  require collected.is_collected_by(db, viewer, own)
 
-  claim itinerary.coverage(teller_id, gaps) == coverage(db, family_id, teller_id)
+  claim itinerary.coverage(teller_id, gaps) == coverage(db, viewer, teller_id)
 
-  circle_covers_the_same(db, family_id, family)
+  circle_covers_the_same(db, viewer, family, own)
   prove itinerary.coverage(teller_id, gaps)
-    == gaps.count(gap => family.covers(teller_id, gap.question_id))
+    == gaps.count(gap => family.covers(own, teller_id, gap.question_id))
   prove itinerary.coverage(teller_id, gaps)
-    == gaps.map(gap => gap.question_id).count(id => family.covers(teller_id, id))
+    == gaps.map(gap => gap.question_id).count(id => family.covers(own, teller_id, id))
   prove itinerary.coverage(teller_id, gaps)
-    == family.questions.keys().count(id => family.covers(teller_id, id))
+    == family.questions.keys().count(id => family.covers(own, teller_id, id))
 }
 
 proof fn stops_are_the_best(
   db: State,
-  family_id: Str,
+  viewer: Viewer,
   family: Circle,
+  own: Collected,
   tellers: [Text],
   gaps: [Gap],
   stops: [Stop],
   suggestions: [Suggestion],
 ) {
-  require access.is_circle_of(db, family_id, family)
-  require family.is_eldest_first(tellers) and family.has_gaps(gaps)
+  require access.is_circle_of(db, viewer.family_id, family)
+  require collected.is_collected_by(db, viewer, own)
+  require family.is_eldest_first(tellers) and family.has_gaps(own, gaps)
   require itinerary.is_best(stops, tellers, gaps)
   require show_all(suggestions, stops)
 
-  claim are_the_best(db, family_id, suggestions)
+  claim are_the_best(db, viewer, suggestions)
 
-  circle_covers_the_same(db, family_id, family)
-  prove every id: Text { itinerary.coverage(id, gaps) == coverage(db, family_id, id) } by {
-    gaps_count_the_same(db, family_id, family, gaps, id)
+  circle_covers_the_same(db, viewer, family, own)
+  prove every id: Text { itinerary.coverage(id, gaps) == coverage(db, viewer, id) } by {
+    gaps_count_the_same(db, viewer, family, own, gaps, id)
   }
 
   prove every id: Text { itinerary.coverage(id, gaps) == 0 or tellers.has(id) }
-  prove starts_with_the_best(db, family_id, suggestions)
+  prove starts_with_the_best(db, viewer, suggestions)
   prove every stop in stops {
-    every gap in stop.gaps { covers(db, family_id, stop.teller_id, gap.question_id) }
+    every gap in stop.gaps { covers(db, viewer, stop.teller_id, gap.question_id) }
   }
 
-  prove every it in suggestions { is_worthwhile(db, family_id, it) }
-  prove ties_go_to_the_eldest(db, family_id, suggestions)
+  prove every it in suggestions { is_worthwhile(db, viewer, it) }
+  prove ties_go_to_the_eldest(db, viewer, suggestions)
   prove every teller_id: Text {
     every id: Text {
-      if family.covers(teller_id, id) { is_suggested(id, suggestions) }
+      if family.covers(own, teller_id, id) { is_suggested(id, suggestions) }
     }
   } by {
-    stops_have_the_question(family, tellers, gaps, stops, teller_id, id)
+    stops_have_the_question(family, own, tellers, gaps, stops, teller_id, id)
     suggestions_have_the_question(stops, suggestions, id)
   }
 }
 
 proof fn stops_have_the_question(
   family: Circle,
+  own: Collected,
   tellers: [Text],
   gaps: [Gap],
   stops: [Stop],
   teller_id: Str,
   id: Str,
 ) {
-  require family.is_eldest_first(tellers) and family.has_gaps(gaps)
+  require family.is_eldest_first(tellers) and family.has_gaps(own, gaps)
   require itinerary.is_best(stops, tellers, gaps)
 
-  claim if family.covers(teller_id, id) { itinerary.is_covered(id, stops) }
+  claim if family.covers(own, teller_id, id) { itinerary.is_covered(id, stops) }
 
-  if family.covers(teller_id, id) { prove gaps.map(gap => gap.question_id).has(id) }
+  if family.covers(own, teller_id, id) { prove gaps.map(gap => gap.question_id).has(id) }
 }
 
 proof fn suggestions_have_the_question(stops: [Stop], suggestions: [Suggestion], id: Str) {

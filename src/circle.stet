@@ -1,4 +1,5 @@
 // Everything that a whole family may see, and what follows from it. access.circle reads it.
+import ./collected { Collected }
 import ./itinerary { Gap }
 import ./places { Atlas }
 import ./state { Question, Relative, Story, Visit }
@@ -57,48 +58,66 @@ pub fn Circle.has_forgotten(self, witness_id: Str, question_id: Str) -> Bool {
   @forgotten.has((witness_id, question_id))
 }
 
-fn Circle.can_be_asked(self, witness_id: Str, question_id: Str) -> Bool {
-  @relatives.get(witness_id)?.takes_visits == true and not @has_forgotten(witness_id, question_id)
+fn Circle.can_be_asked(self, own: Collected, witness_id: Str, question_id: Str) -> Bool {
+  not @has_forgotten(witness_id, question_id) and not own.kept_private.has((witness_id, question_id))
 }
 
 pub spec fn Circle.is_open(self, question_id: Str) -> Bool {
   @questions.get(question_id)?.is_set_aside == false and not @stories.has(question_id)
 }
 
-// Whether a visit to this relative would cover this question.
-pub spec fn Circle.covers(self, teller_id: Str, question_id: Str) -> Bool {
+// Whether this relative witnessed it, and can have visits.
+pub spec fn Circle.is_within_reach(self, teller_id: Str, question_id: Str) -> Bool {
   question = @questions.get(question_id) else return false
   teller = @relatives.get(teller_id) else return false
   life = teller.life else return false
-  @is_open(question_id)
-    and witness.is_witness(@atlas, life, question.topic.event)
-    and teller.takes_visits
-    and not @forgotten.has((teller_id, question_id))
+  witness.is_witness(@atlas, life, question.topic.event) and teller.takes_visits
 }
 
-// The unanswered questions, each with those who could be asked it.
-pub fn Circle.gaps(self) -> List<Gap> {
-  claim @has_gaps(result)
+pub spec fn Circle.is_written_down(self, own: Collected, question_id: Str) -> Bool {
+  any id: Text { @is_within_reach(id, question_id) and own.offered.has((id, question_id)) }
+}
+
+// Whether a visit to this relative would cover this question.
+pub spec fn Circle.covers(self, own: Collected, teller_id: Str, question_id: Str) -> Bool {
+  @is_open(question_id)
+    and @is_within_reach(teller_id, question_id)
+    and not @forgotten.has((teller_id, question_id))
+    and not @is_written_down(own, question_id)
+    and not own.kept_private.has((teller_id, question_id))
+}
+
+// The unanswered questions, as they stand for whoever has collected `own`.
+pub fn Circle.gaps(self, own: Collected) -> List<Gap> {
+  claim @has_gaps(own, result)
 
   var gaps = List<Gap>()
   for question_id, question in @questions {
-    invariant every gap in gaps {
-      every id: Text { gap.tellers.has(id) == @covers(id, gap.question_id) }
-    }
+    invariant every gap in gaps { @has_gap(own, gap) }
 
-    if @status(question_id, question) != :open { continue }
-    tellers = @witnesses(question).filter(id => @can_be_asked(id, question_id))
-    gaps.push(Gap { question_id, tellers: Set.of(tellers) })
+    if @status(question_id, question) == :open { gaps.push(@gap(own, question_id, question)) }
   }
 
   gaps
 }
 
-pub spec fn Circle.has_gaps(self, gaps: [Gap]) -> Bool {
+fn Circle.gap(self, own: Collected, question_id: Str, question: Question) -> Gap {
+  in_reach = @witnesses(question).filter(id => @relatives.get(id)?.takes_visits == true)
+  if in_reach.any(id => own.offered.has((id, question_id))) {
+    return Gap { question_id, tellers: Set(), is_written_down: true }
+  }
+
+  Gap { question_id, tellers: Set.of(in_reach.filter(id => @can_be_asked(own, id, question_id))) }
+}
+
+pub spec fn Circle.has_gaps(self, own: Collected, gaps: [Gap]) -> Bool {
   gaps.map(gap => gap.question_id) == @questions.keys().filter(id => @is_open(id))
-    and every gap in gaps {
-      every id: Text { gap.tellers.has(id) == @covers(id, gap.question_id) }
-    }
+    and every gap in gaps { @has_gap(own, gap) }
+}
+
+spec fn Circle.has_gap(self, own: Collected, gap: Gap) -> Bool {
+  gap.is_written_down == @is_written_down(own, gap.question_id)
+    and every id: Text { gap.tellers.has(id) == @covers(own, id, gap.question_id) }
 }
 
 // The relatives' ids. If two visits are as good as each other, the elder's is the one not to put

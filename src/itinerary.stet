@@ -1,7 +1,8 @@
 // Choosing whom to visit.
 
-// An unanswered question, and the ids of the relatives who could be asked it.
-pub data Gap { question_id: Text, tellers: Set<Text> }
+// An unanswered question, and the ids of the relatives who could be asked it. Nobody is asked one
+// that's written down.
+pub data Gap { question_id: Text, tellers: Set<Text>, is_written_down: Bool = false }
 
 // A visit, and the gaps that it would cover which no earlier one does.
 pub data Stop { teller_id: Text, gaps: List<Gap> }

@@ -5,6 +5,7 @@ import time
 import server/backend { Now, User }
 import ./access { Viewer }
 import ./circle { Circle }
+import ./collected { Collected }
 import ./itinerary { Gap, Stop }
 import ./questions { Asking }
 import ./state { State }
@@ -18,6 +19,7 @@ pub data Suggestion { teller: Teller, covers: List<Covered>, visit: Planned?, ma
 pub data Overview {
   answered: Int,
   unanswered: Int,
+  written_down: Int,
   nobody_to_ask: Int,
   suggestions: List<Suggestion>,
   planned: List<Planned>,
@@ -29,7 +31,7 @@ pub data Overview {
 export query today(user: User, now: Now, db: State) -> Overview? {
   claim succeeds and match result {
     none => every id: Text { not db.standing(id, user.id).is_in() }
-    some(shown) => are_the_best(db, access.viewer(db, user).family_id, shown.suggestions)
+    some(shown) => are_the_best(db, access.viewer(db, user), shown.suggestions)
   }
 
   if access.membership(db, user)?.relative.standing.is_in() != true { return none }
@@ -37,21 +39,23 @@ export query today(user: User, now: Now, db: State) -> Overview? {
 }
 
 pub fn of_family(db: State, viewer: Viewer, now: Moment) -> Overview {
-  claim are_the_best(db, viewer.family_id, result.suggestions)
+  claim are_the_best(db, viewer, result.suggestions)
 
   family = access.circle(db, viewer)
   me = access.own_row(db, viewer)
-  gaps = family.gaps()
+  own = collected.by(db, viewer)
+  gaps = family.gaps(own)
   planned = all_planned(db, viewer, now, family)
   tellers = family.eldest_first()
   stops = itinerary.suggest(tellers, gaps)
   suggestions = stops.map(stop => suggestion(db, viewer, family, planned, stop))
-  proof stops_are_the_best(db, viewer.family_id, family, tellers, gaps, stops, suggestions)
+  proof stops_are_the_best(db, viewer, family, own, tellers, gaps, stops, suggestions)
 
   Overview {
     answered: family.stories.size,
     unanswered: gaps.size,
-    nobody_to_ask: gaps.count(gap => gap.tellers.size == 0),
+    written_down: gaps.count(gap => gap.is_written_down),
+    nobody_to_ask: gaps.count(gap => gap.tellers.size == 0 and not gap.is_written_down),
     suggestions,
     planned: planned.sorted_by(
       visit => (visit.plan.date is none, visit.plan.date else time.date(now))

@@ -106,33 +106,6 @@ pub fn question_keeps_secret(a: State, b: State, user: User, now: Now, id: Text)
   proof_only(identical(from_a, from_b))
 }
 
-proof fn same_overview(a: State, b: State, viewer: Viewer, now: Moment) {
-  require access.agree_on(a, b, viewer.family_id) and identical(a.names, b.names)
-
-  claim if overview.of_family(a, viewer, now) returns x
-      and overview.of_family(b, viewer, now) returns y {
-    identical(x, y)
-  }
-
-  access.same_people(a, b, viewer)
-  access.same_circle(a, b, viewer)
-}
-
-pub fn overview_keeps_secret(a: State, b: State, user: User, now: Now) -> ProofOnly<Bool>
-    fails nothing {
-  proved require share_the_same(a, b, user.id)
-  claim result
-
-  from_a = outcome(() => overview.today(user, now, a))
-  from_b = outcome(() => overview.today(user, now, b))
-  proof access.same_membership(a, b, user)
-  if outcome(() => access.viewer(a, user)) is :replied(viewer) {
-    proof same_overview(a, b, viewer, now)
-  }
-
-  proof_only(identical(from_a, from_b))
-}
-
 pub fn roster_keeps_secret(a: State, b: State, user: User) -> ProofOnly<Bool> fails nothing {
   proved require share_the_same(a, b, user.id)
   claim result
@@ -364,6 +337,34 @@ pub fn sheet_keeps_secret(
     if a.relatives.get(viewer.key(current_id)) is some(teller) {
       proof same_sheet(a, b, viewer, now, current_id, teller)
     }
+  }
+
+  proof_only(identical(from_a, from_b))
+}
+
+proof fn same_overview(a: State, b: State, viewer: Viewer, now: Moment) {
+  require agree_for(a, b, viewer)
+
+  claim if overview.of_family(a, viewer, now) returns x
+      and overview.of_family(b, viewer, now) returns y {
+    identical(x, y)
+  }
+
+  access.same_people(a, b, viewer)
+  access.same_circle(a, b, viewer)
+  access.same_answer_ids(a, b, viewer)
+}
+
+pub fn overview_keeps_secret(a: State, b: State, user: User, now: Now) -> ProofOnly<Bool>
+    fails nothing {
+  proved require look_the_same(a, b, user.id)
+  claim result
+
+  from_a = outcome(() => overview.today(user, now, a))
+  from_b = outcome(() => overview.today(user, now, b))
+  proof access.same_membership(a, b, user)
+  if outcome(() => access.viewer(a, user)) is :replied(viewer) {
+    proof same_overview(a, b, viewer, now)
   }
 
   proof_only(identical(from_a, from_b))

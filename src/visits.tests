@@ -117,7 +117,7 @@ test "an organizer can't undo a relative's own no visits, and sees why" with sce
     reason = "Rosa chose to have no visits, so only they can undo that."
     expect sam.send(Server.visits.set_takes_visits(id_of(rosa), true)) fails e
       and e.message == reason
-    expect suggested(sam.open_tab("/")).is_empty()
+    expect suggested(ida.open_tab("/")).is_empty()
     expect not ida.open_tab("/family").is_visible(reason)
 
     tab = sam.open_tab("/family")
@@ -131,7 +131,7 @@ test "an organizer can't undo a relative's own no visits, and sees why" with sce
     expect tab.is_disabled("Can have visits again")
 
     rosas_tab.click("I'm happy to be interviewed")
-    expect suggested(sam.open_tab("/")) == ["Rosa"]
+    expect suggested(ida.open_tab("/")) == ["Rosa"]
   })
 }
 
