@@ -44,7 +44,7 @@ test "the book has just the approved answers, in the order of events" with scena
     tab.click("Answered (3)")
     expect tab.texts(css(".witnesses")) == ["Told by Leo", "Told by Leo and Rosa", "Told by Rosa"]
     tab.click("Home")
-    expect tab.texts(css(".tally dd")) == ["3", "5", "1"]
+    expect tab.texts(css(".tally dd")) == ["3", "5", "0", "1"]
   })
 }
 

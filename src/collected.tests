@@ -1,5 +1,6 @@
 // What's already written down, as a volunteer's first screen counts it.
 import calls { Edit, Seen }
+import test_tabs { BrowserTab, css, wait }
 import server/scenarios { TestClient, kill, start }
 import ./answers { Wording }
 import ./cards { joined_by_card, make_card }
@@ -199,4 +200,43 @@ test "only an answer's two people count it, and not an organizer or another volu
 
     expect suggested(rosa) == ["Ida: leaving", "Leo: shop"] and tallies(rosa) == (0, 4, 2, 0)
   })
+}
+
+// ## On the page
+
+test "the first screen follows what's written down, and says when that's all"
+    with scenarios, test_tabs {
+  play(() => {
+    round = after_the_visit()
+    Round { sam, maya, leo_id, shop, .. } = round
+    tab = maya.open_tab("/")
+    expect tab.texts(css("article h2")) == ["Leo"] and tab.is_visible("1 of 4")
+    expect tab.texts(css(".tally dt")) == [
+      "Questions answered",
+      "Still unanswered",
+      "Of those, written down",
+      "Of those, with nobody to ask",
+    ]
+    expect tab.texts(css(".tally dd")) == ["0", "4", "3", "0"]
+    expect not tab.is_visible("All that can be asked is written down")
+
+    round.take_note()
+    expect_all_written_down(tab, ["0", "4", "4", "0"])
+    _ = joined_by_card(make_card(sam, leo_id), "leo45")
+    expect_all_written_down(tab, ["0", "4", "4", "0"])
+    maya.send(Server.answers.pass_on(seen(maya, shop)))
+    expect_all_written_down(tab, ["0", "4", "4", "0"])
+    _ = asked(sam, "ferry", "Hull", 1950, 1950)
+    expect_all_written_down(tab, ["0", "5", "4", "1"])
+
+    tab.click("My answers")
+    expect tab.texts(css("h1")) == ["My answers"]
+  })
+}
+
+fn expect_all_written_down(tab: BrowserTab, tallied: [Text]) {
+  wait(5s)
+  expect tab.count(css("article")) == 0 and tab.texts(css(".tally dd")) == tallied
+  expect tab.is_visible("All that can be asked is written down")
+  expect not tab.is_visible("There's nobody to ask yet")
 }

@@ -30,7 +30,7 @@ test "the best visit comes first, and later ones cover what's left" with scenari
     expect tab.is_visible("After that, 2 more")
     expect tab.texts(css(".later-visit li a"))
       == ["Why did the shop close?", "Who kept Grandpa's letters?"]
-    expect tab.texts(css(".tally dd")) == ["0", "7", "1"]
+    expect tab.texts(css(".tally dd")) == ["0", "7", "0", "1"]
     expect not tab.is_visible("Fill in my life")  // Maya has no homes, but has volunteered.
   })
 }
@@ -121,7 +121,7 @@ test "what a witness doesn't remember stops counting, until it's reworded"
     rosa.click("Questions that you could answer")
     rosa.click(css(".prompt:first-child button", text: "I don't remember this"))
     wait(5s)
-    expect home.is_visible("3 of 7") and home.texts(css(".tally dd")) == ["0", "7", "2"]
+    expect home.is_visible("3 of 7") and home.texts(css(".tally dd")) == ["0", "7", "0", "2"]
     rosa.click("What happened to the piano?")
     expect rosa.is_visible("There in 1943, but doesn't remember")
 
@@ -169,7 +169,7 @@ test "someone who can't have visits isn't suggested, or visited" with scenarios,
     sam.click("Manage Rosa")
     sam.click("Can't have visits")
     sam.click("Home")
-    expect suggested(sam) == ["Leo", "Ida"] and sam.texts(css(".tally dd")) == ["0", "7", "3"]
+    expect suggested(sam) == ["Leo", "Ida"] and sam.texts(css(".tally dd")) == ["0", "7", "0", "3"]
     expect plan_visit(family.sam, family.rosa) fails e
       and e.message == "They aren't able to have visits."
 

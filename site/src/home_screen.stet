@@ -52,6 +52,7 @@ view FamilyHome(name: Str, overview: Overview, waiting_answers: Int) {
       <dl class="card tally">
         <div><dt>"Questions answered"</dt><dd>"{overview.answered}"</dd></div>
         <div><dt>"Still unanswered"</dt><dd>"{overview.unanswered}"</dd></div>
+        <div><dt>"Of those, written down"</dt><dd>"{overview.written_down}"</dd></div>
         <div><dt>"Of those, with nobody to ask"</dt><dd>"{overview.nobody_to_ask}"</dd></div>
       </dl>
       <PlannedVisits overview={overview}/>

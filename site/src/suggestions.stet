@@ -22,7 +22,7 @@ pub view Suggestions(overview: Overview) {
         <CoveredQuestions suggestion={best}/>
       </article>
     } else {
-      <NoSuggestion unanswered={overview.unanswered}/>
+      <NoSuggestion overview={overview}/>
     }
     for i, later in overview.suggestions if i > 0 key later.teller.id {
       <article class="card stack later-visit">
@@ -34,12 +34,15 @@ pub view Suggestions(overview: Overview) {
   </div>
 }
 
-view NoSuggestion(unanswered: Int) {
+view NoSuggestion(overview: Overview) {
   <div class="card stack">
     <p class="eyebrow">"The best next visit"</p>
-    if unanswered == 0 {
+    if overview.unanswered == 0 {
       <h2>"What have you always wondered?"</h2>
       <p>"No question is waiting. " <a href="/ask">"Ask one"</a> ", and see who was there."</p>
+    } else if overview.written_down > 0 {
+      <h2>"All that can be asked is written down"</h2>
+      <p>"See what's still waiting under " <a href="/answers">"My answers"</a> "."</p>
     } else {
       <h2>"There's nobody to ask yet"</h2>
       <p>
