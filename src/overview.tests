@@ -72,6 +72,8 @@ test "a new family is told what to do next" with scenarios, test_tabs {
     wait(5s)
     expect tab.is_visible("There's nobody to ask yet")
     expect tab.is_visible("1 person is asking to join.")
+    tab.click("pencil someone in")
+    expect tab.texts(css("h1")) == ["Pencil someone in"]
   })
 }
 

@@ -46,7 +46,10 @@ view NoSuggestion(overview: Overview) {
     } else {
       <h2>"There's nobody to ask yet"</h2>
       <p>
-        <a href="/family">"Invite older relatives"</a> ", and have them say where they've lived."
+        <a href="/family">"Invite older relatives"</a>
+        ", and have them say where they've lived. Or "
+        <a href="/pencil-in">"pencil someone in"</a>
+        ", and say it for them."
       </p>
     }
   </div>
