@@ -165,9 +165,10 @@ test "nobody can reset a sign-in name's password, but staff can disable it" with
 
 // ## On the page
 
-fn join_as(tab: BrowserTab, sign_in_name: Str) {
+fn join_as(tab: BrowserTab, sign_in_name: Str, password: Str = "a-password") {
   tab.type("Choose a sign-in name", sign_in_name)
-  tab.type("Choose a password", "a-password")
+  tab.type("Choose a password", password)
+  tab.type("Type the password again", "a-password")
   tab.click("Join")
 }
 
@@ -209,6 +210,25 @@ test "a card is shown once, and its code lets a visitor join and sign in again"
     tab.click("Sign in")
     tab.click("Family")
     expect tab.texts(css(".people strong")).has("Róża") and tab.count(css(".pencil-mark")) == 0
+  })
+}
+
+test "two passwords that differ make no account, and leave the card working"
+    with scenarios, test_tabs {
+  mistyped = each("a-pasword", "A-password", "a-password ")
+  play(() => {
+    Krakow { sam, entry_id, .. } = krakow()
+    code = make_card(sam, entry_id)
+    tab = open_tab("/card#{code}", browser: "Rosa's")
+    join_as(tab, "rosa36", mistyped)
+    expect tab.is_visible("The two passwords differ. Type them again.") and is_working(code)
+    expect signed_in("admin").send(Server.people.list()).all(person => person.email != "rosa36")
+
+    // Correcting just the first is enough.
+    tab.type("Choose a password", "a-password")
+    tab.click("Join")
+    expect tab.texts(css("h1")) == ["The Lewins"]
+    expect signed_in_by_name("rosa36").send(Server.family.me()).standing == :member
   })
 }
 

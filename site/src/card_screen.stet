@@ -86,23 +86,28 @@ view WithOwnAccount(code: Text, name: Str) {
 view AsVisitor(code: Text, face: Face) {
   var has_account = false
 
+  action join(name: account.UserName, sign_in_name: Text, password: Text, password_again: Text) {
+    skip if running
+
+    // Nobody could reset a password that was mistyped.
+    if password != password_again {
+      fail calls.invalid("The two passwords differ. Type them again.", field: "password_again")
+    }
+
+    await Server.cards.join(code, name, sign_in_name, password) catch error {
+      if error.kind is not :uncertain { fail error }
+      fail calls.invalid(
+        "You may have joined. Go to the first page, and if you can't sign in, try again."
+      )
+    }
+
+    router.replace("/")
+  }
+
   if @has_account {
     <SignInForm/>
   } else {
-    // allow(unchecked-edit): the entry's name is only a suggestion for a new account's.
-    <form
-      class="card"
-      on.submit={
-        await Server.cards.join(code, form) catch error {
-          if error.kind is not :uncertain { fail error }
-          fail calls.invalid(
-            "You may have joined. Go to the first page, and if you can't sign in, try again."
-          )
-        }
-
-        router.replace("/")
-      }
-    >
+    <form class="card" on.submit={join(form)}>
       <Field label="Your name" name="name" value={face.name} required autocomplete="name"/>
       <Field
         label="Choose a sign-in name"
@@ -118,6 +123,13 @@ view AsVisitor(code: Text, face: Face) {
       <Field
         label="Choose a password"
         name="password"
+        type="password"
+        required
+        autocomplete="new-password"
+      />
+      <Field
+        label="Type the password again"
+        name="password_again"
         type="password"
         required
         autocomplete="new-password"
