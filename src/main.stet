@@ -10,6 +10,7 @@ import server/compression
 import server/config
 import server/earlier_pages
 import server/http
+import server/members
 import server/private_rows
 import server/saved_state
 import ./access
@@ -32,6 +33,11 @@ claim never uses state.Story.new except [answers.approve]
 
 // Nor can they see a card's code, so nothing else may hand an entry over.
 claim never uses state.Takeover.new except [cards.take_over]
+
+// The rules refuse a sign-up whose address isn't confirmed, but wouldn't see an account that one of
+// these made. The first doesn't run them, and the second's change isn't its new member's.
+claim never uses members.sign_up_by_name
+claim never uses members.add_account
 
 fn main() {
   system.private_file_modes()  // so that this machine's other users can't read what it saves

@@ -246,7 +246,8 @@ pub State is store.Tables
 pub const database = saved_state.Database<State>.new()
 
 // Users sign in with an email address that they've shown is theirs, or with a sign-in name, which
-// has no @. account.stet tells the two apart. Their session is in a cookie.
+// has no @. account.stet tells the two apart, and `rules` refuses an address that isn't confirmed.
+// Their session is in a cookie.
 pub const store_options: saved_state.Options = saved_state.Options {
   members: members.Options {
     token_transport: :cookie,
@@ -279,6 +280,11 @@ pub State is saved_state.Stored {
     } = after
 
     user_id = copy tx.user_id
+
+    // The store only checks this by itself where every account has an address. A sign-up's change
+    // is made for its new member.
+    is_confirmed = tx.members.get(user_id)?.unconfirmed != true
+    tx.guard_rule("nobody takes an email address without confirming it", is_confirmed)
 
     only_own_name = names.all_changes(before.names, (id, _, _) => may_name(after, id, user_id))
     tx.guard_rule(
