@@ -1,9 +1,10 @@
 #!/usr/bin/env python3
 """Fills the built server with a family that has as many questions as are allowed, and compares its
-witnesses and suggested visits with a plain model that goes through every year. Then it gives one
-teller of another family as many answers, each as long as is allowed, and has her
-settle an edit to one, leave, and take it out. Last, it pencils in as many relatives as are allowed,
-and has one of them take over an entry that has as many homes, notes and forgotten questions."""
+witnesses and suggested visits with a plain model that goes through every year, also as a volunteer
+follows them. Then it gives one teller of another family as many answers, each as long as is
+allowed, and has her settle an edit to one, leave, and take it out. Last, it pencils in as many
+relatives as are allowed, and has one of them take over an entry that has as many homes, notes and
+forgotten questions."""
 import json
 import os
 import random
@@ -119,6 +120,13 @@ def best_visits(eldest_first, witnesses):
         left = {text: names for text, names in left.items() if name not in names}
 
 
+def visits_in(today):
+    return [
+        (visit["teller"]["name"], [it["asking"]["text"] for it in visit["covers"]])
+        for visit in today["suggestions"]
+    ]
+
+
 def timed(person, export):
     start = time.monotonic()
     result = person.call(export)
@@ -144,12 +152,62 @@ def check_matching():
     listed = timed(organizer, "questions/list")
     assert {it["asking"]["text"]: set(it["witnesses"]) for it in listed} == witnesses
 
-    suggested = [
-        (visit["teller"]["name"], [it["asking"]["text"] for it in visit["covers"]])
-        for visit in timed(organizer, "overview/today")["suggestions"]
-    ]
+    suggested = visits_in(timed(organizer, "overview/today"))
     assert len(suggested) > 1
     assert suggested == list(best_visits([person.name for person in relatives], witnesses))
+    check_written_down(organizer, relatives, witnesses)
+
+
+# A volunteer follows the first suggestion until there's none. Each teller keeps some answers private
+# and asks for changes to others, and the second then stops having visits.
+def check_written_down(volunteer, relatives, witnesses):
+    by_name = {person.name: person for person in relatives}
+    onlooker = join("onlooker")
+    onlooker.call("family/ask_to_join", family_id=volunteer.call("family/roster")["family_id"])
+    volunteer.call("family/set_standing", seen=volunteer.call("family/roster")["newcomers"][0]["seat"], standing="member")
+    volunteer.call("lives/set_volunteering", is_volunteer=True)
+    before, my_id = onlooker.call("overview/today"), volunteer.call("family/me")["id"]
+    waiting, private, resting, visited = set(), set(), set(), []
+
+    while True:
+        today = volunteer.call("overview/today")
+        in_reach = {text: names - resting for text, names in witnesses.items()}
+        written = {text for name, text in waiting if name not in resting}
+        left = {
+            text: {name for name in names if (name, text) not in private}
+            for text, names in in_reach.items()
+            if text not in written
+        }
+        assert visits_in(today) == list(best_visits(list(by_name), left))
+        assert (today["unanswered"], today["written_down"]) == (QUESTIONS, len(written))
+        assert today["nobody_to_ask"] == sum(not names for names in left.values())
+        if not today["suggestions"]:
+            break
+
+        visit = today["suggestions"][0]
+        teller, teller_id = by_name[visit["teller"]["name"]], visit["teller"]["id"]
+        if teller not in visited:
+            volunteer.call("visits/plan", teller_id=teller_id, date=None)
+            visited.append(teller)
+        for it in visit["covers"]:
+            # This is refused if she has been sent back for an answer that she already has.
+            volunteer.call("answers/write", teller_id=teller_id, question_id=it["id"], words="Yes.")
+            answer_id = dict(question_id=it["id"], teller_id=teller_id, interviewer_id=my_id)
+            fate = chance.randrange(10)
+            (private if fate == 0 else waiting).add((teller.name, it["asking"]["text"]))
+            if fate == 0:
+                teller.call("answers/make_private", id=answer_id)
+            elif fate == 1:
+                seen = dict(id=answer_id, asking=it["asking"], words="Yes.", revision=1)
+                teller.call("answers/request_change", seen=seen, request="Say more.")
+
+        if len(visited) == 1:
+            assert visits_in(onlooker.call("overview/today")) == visits_in(before)
+        if len(visited) == 2 and not resting:
+            teller.call("visits/set_takes_visits", person_id=teller_id, takes_visits=False)
+            resting.add(teller.name)
+
+    assert written and private and resting
 
 
 def check_longest_answers():
@@ -172,6 +230,7 @@ def check_longest_answers():
             teller.call("answers/approve", seen=seen)
 
     assert timed(teller, "family/me")["waiting_answers"] == 1
+    assert timed(interviewer, "overview/today")["written_down"] == 1
 
     # Only a screen that shows all of those words has any reason to run out of room.
     for person in (teller, interviewer):
@@ -224,6 +283,10 @@ def check_most_entries():
     prompts = teller.call("visits/sheet", teller_id=teller.call("family/me")["id"])["prompts"]
     assert [(it["is_forgotten"], it.get("answer")) for it in prompts] == [(True, None)] * QUESTIONS
     assert timed(keeper, "family/me")["waiting_answers"] == QUESTIONS
+    today = timed(keeper, "overview/today")
+    assert (today["written_down"], today["suggestions"]) == (QUESTIONS, [])
+    today = timed(teller, "overview/today")
+    assert (today["written_down"], len(today["suggestions"][0]["covers"])) == (0, QUESTIONS)
 
     note_id = dict(question_id=question_id, teller_id=ids[0], interviewer_id=keeper.call("family/me")["id"])
     keeper.call("answers/pass_on", seen=dict(id=note_id, asking=asking, words=words, revision=1))
