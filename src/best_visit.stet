@@ -80,6 +80,34 @@ spec fn is_suggested(question_id: Str, suggestions: [Suggestion]) -> Bool {
   }
 }
 
+// The harm that must never happen, said without `covers`. The viewer has nothing saved from a
+// suggested teller for a suggested question, at any stage, under the teller's id or their entry's.
+spec fn sends_nobody_back(db: State, viewer: Viewer, suggestions: [Suggestion]) -> Bool {
+  every suggestion in suggestions {
+    every it in suggestion.covers { has_nothing_from(db, viewer, suggestion.teller.id, it.id) }
+  }
+}
+
+spec fn has_nothing_from(db: State, viewer: Viewer, teller_id: Str, question_id: Str) -> Bool {
+  every id: Text {
+    if id == teller_id or db.current_id(viewer.family_id, id) == teller_id {
+      db.answers.row((viewer.family_id, question_id, id, viewer.id)) is none
+    }
+  }
+}
+
+spec fn are_tallied(db: State, viewer: Viewer, shown: Overview) -> Bool {
+  unanswered = access.question_ids(db, viewer.family_id).filter(id => is_unanswered(db, viewer, id))
+  shown.unanswered == unanswered.size
+    and shown.written_down == unanswered.count(id => is_written_down(db, viewer, id))
+    and shown.nobody_to_ask == unanswered.count(id => has_nobody_to_ask(db, viewer, id))
+}
+
+spec fn has_nobody_to_ask(db: State, viewer: Viewer, question_id: Str) -> Bool {
+  not is_written_down(db, viewer, question_id)
+    and every teller_id: Text { not covers(db, viewer, teller_id, question_id) }
+}
+
 // ## The proof
 
 spec fn shows(suggestion: Suggestion, stop: Stop) -> Bool {
@@ -187,4 +215,76 @@ proof fn suggestions_have_the_question(stops: [Stop], suggestions: [Suggestion],
   require show_all(suggestions, stops)
 
   claim if itinerary.is_covered(id, stops) { is_suggested(id, suggestions) }
+}
+
+proof fn covers_nothing_twice(db: State, viewer: Viewer, teller_id: Str, question_id: Str) {
+  claim if covers(db, viewer, teller_id, question_id) {
+    has_nothing_from(db, viewer, teller_id, question_id)
+  }
+
+  prove every id: Text {
+    if db.answers.row((viewer.family_id, question_id, id, viewer.id)) is not none {
+      access.find_answer(db, viewer, access.AnswerId {
+        question_id,
+        teller_id: id,
+        interviewer_id: viewer.id,
+      }) is not none
+    }
+  }
+}
+
+proof fn best_send_nobody_back(db: State, viewer: Viewer, suggestions: [Suggestion]) {
+  require are_the_best(db, viewer, suggestions)
+
+  claim sends_nobody_back(db, viewer, suggestions)
+
+  prove every teller_id: Text {
+    every id: Text {
+      if covers(db, viewer, teller_id, id) { has_nothing_from(db, viewer, teller_id, id) }
+    }
+  } by {
+    covers_nothing_twice(db, viewer, teller_id, id)
+  }
+}
+
+proof fn gaps_tally_the_same(
+  db: State,
+  viewer: Viewer,
+  family: Circle,
+  own: Collected,
+  gaps: [Gap],
+) {
+  require access.is_circle_of(db, viewer.family_id, family) and family.has_gaps(own, gaps)
+  require collected.is_collected_by(db, viewer, own)
+
+  spec unanswered =
+    access.question_ids(db, viewer.family_id).filter(id => is_unanswered(db, viewer, id))
+  claim gaps.size == unanswered.size
+  claim gaps.count(gap => gap.is_written_down)
+    == unanswered.count(id => is_written_down(db, viewer, id))
+  claim gaps.count(gap => gap.tellers.size == 0 and not gap.is_written_down)
+    == unanswered.count(id => has_nobody_to_ask(db, viewer, id))
+
+  circle_covers_the_same(db, viewer, family, own)
+  prove every id: Text { family.is_open(id) == is_unanswered(db, viewer, id) }
+  prove every id: Text {
+    family.is_written_down(own, id) == is_written_down(db, viewer, id)
+  }
+
+  prove gaps.map(gap => gap.question_id) == unanswered
+  prove every gap in gaps {
+    gap.is_written_down == is_written_down(db, viewer, gap.question_id)
+  }
+
+  prove every gap in gaps {
+    (gap.tellers.size == 0 and not gap.is_written_down)
+      == has_nobody_to_ask(db, viewer, gap.question_id)
+  } by {
+    if gap.tellers.size > 0 { prove gap.tellers.has(gap.tellers.into_list()[0]) }
+  }
+
+  prove gaps.count(gap => gap.is_written_down)
+    == gaps.count(gap => is_written_down(db, viewer, gap.question_id))
+  prove gaps.count(gap => gap.tellers.size == 0 and not gap.is_written_down)
+    == gaps.count(gap => has_nobody_to_ask(db, viewer, gap.question_id))
 }

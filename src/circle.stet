@@ -59,7 +59,8 @@ pub fn Circle.has_forgotten(self, witness_id: Str, question_id: Str) -> Bool {
 }
 
 fn Circle.can_be_asked(self, own: Collected, witness_id: Str, question_id: Str) -> Bool {
-  not @has_forgotten(witness_id, question_id) and not own.kept_private.has((witness_id, question_id))
+  not @has_forgotten(witness_id, question_id)
+    and not own.kept_private.has((witness_id, question_id))
 }
 
 pub spec fn Circle.is_open(self, question_id: Str) -> Bool {
@@ -75,7 +76,9 @@ pub spec fn Circle.is_within_reach(self, teller_id: Str, question_id: Str) -> Bo
 }
 
 pub spec fn Circle.is_written_down(self, own: Collected, question_id: Str) -> Bool {
-  any id: Text { @is_within_reach(id, question_id) and own.offered.has((id, question_id)) }
+  any id: Text {
+    @is_within_reach(id, question_id) and own.offered.has((id, question_id))
+  }
 }
 
 // Whether a visit to this relative would cover this question.

@@ -15,7 +15,13 @@ data Trace { teller_id: Text, question_id: Text, is_kept_private: Bool }
 pub fn by(db: State, viewer: Viewer) -> Collected {
   claim is_collected_by(db, viewer, result)
 
-  gathered(access.own_answer_ids(db, viewer).map(id => trace_of(db, viewer, id)))
+  ids = access.own_answer_ids(db, viewer)
+  traces = ids.map(id => trace_of(db, viewer, id))
+  prove every id: AnswerId {
+    ids.has(id) == (access.find_answer(db, viewer, id) is not none)
+  }
+
+  gathered(traces)
 }
 
 fn trace_of(db: State, viewer: Viewer, id: AnswerId) -> Trace {
@@ -28,13 +34,22 @@ fn trace_of(db: State, viewer: Viewer, id: AnswerId) -> Trace {
 }
 
 fn gathered(traces: [Trace]) -> Collected {
-  var found = Collected {}
-  for trace in traces {
-    edit pairs = if trace.is_kept_private { found.kept_private } else { found.offered }
-    _ = pairs.add((trace.teller_id, trace.question_id))
+  claim every teller_id: Text {
+    every question_id: Text {
+      result.offered.has((teller_id, question_id))
+          == traces.has(Trace { teller_id, question_id, is_kept_private: false })
+        and result.kept_private.has((teller_id, question_id))
+          == traces.has(Trace { teller_id, question_id, is_kept_private: true })
+    }
   }
 
-  found
+  var offered = Set<(Text, Text)>(), kept_private = Set<(Text, Text)>()
+  for trace in traces {
+    pair = (copy trace.teller_id, copy trace.question_id)
+    _ = if trace.is_kept_private { kept_private.add(pair) } else { offered.add(pair) }
+  }
+
+  Collected { offered, kept_private }
 }
 
 pub spec fn is_collected_by(db: State, viewer: Viewer, own: Collected) -> Bool {

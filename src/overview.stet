@@ -34,12 +34,19 @@ export query today(user: User, now: Now, db: State) -> Overview? {
     some(shown) => are_the_best(db, access.viewer(db, user), shown.suggestions)
   }
 
+  claim if succeeds and result is some(shown) {
+    are_tallied(db, access.viewer(db, user), shown)
+      and sends_nobody_back(db, access.viewer(db, user), shown.suggestions)
+  }
+
   if access.membership(db, user)?.relative.standing.is_in() != true { return none }
   of_family(db, access.viewer(db, user), now)
 }
 
 pub fn of_family(db: State, viewer: Viewer, now: Moment) -> Overview {
   claim are_the_best(db, viewer, result.suggestions)
+  claim sends_nobody_back(db, viewer, result.suggestions)
+  claim are_tallied(db, viewer, result)
 
   family = access.circle(db, viewer)
   me = access.own_row(db, viewer)
@@ -50,6 +57,8 @@ pub fn of_family(db: State, viewer: Viewer, now: Moment) -> Overview {
   stops = itinerary.suggest(tellers, gaps)
   suggestions = stops.map(stop => suggestion(db, viewer, family, planned, stop))
   proof stops_are_the_best(db, viewer, family, own, tellers, gaps, stops, suggestions)
+  proof best_send_nobody_back(db, viewer, suggestions)
+  proof gaps_tally_the_same(db, viewer, family, own, gaps)
 
   Overview {
     answered: family.stories.size,

@@ -12,6 +12,7 @@ import ./account
 import ./answers { Wording }
 import ./book
 import ./cards
+import ./collected
 import ./entries { Named }
 import ./family
 import ./left_behind
@@ -342,6 +343,16 @@ pub fn sheet_keeps_secret(
   proof_only(identical(from_a, from_b))
 }
 
+proof fn same_collected(a: State, b: State, viewer: Viewer) {
+  require agree_for(a, b, viewer)
+
+  claim if collected.by(a, viewer) returns x and collected.by(b, viewer) returns y {
+    identical(x, y)
+  }
+
+  access.same_answer_ids(a, b, viewer)
+}
+
 proof fn same_overview(a: State, b: State, viewer: Viewer, now: Moment) {
   require agree_for(a, b, viewer)
 
@@ -352,7 +363,7 @@ proof fn same_overview(a: State, b: State, viewer: Viewer, now: Moment) {
 
   access.same_people(a, b, viewer)
   access.same_circle(a, b, viewer)
-  access.same_answer_ids(a, b, viewer)
+  same_collected(a, b, viewer)
 }
 
 pub fn overview_keeps_secret(a: State, b: State, user: User, now: Now) -> ProofOnly<Bool>

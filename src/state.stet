@@ -281,11 +281,6 @@ pub State is saved_state.Stored {
 
     user_id = copy tx.user_id
 
-    // The store only checks this by itself where every account has an address. A sign-up's change
-    // is made for its new member.
-    is_confirmed = tx.members.get(user_id)?.unconfirmed != true
-    tx.guard_rule("nobody takes an email address without confirming it", is_confirmed)
-
     only_own_name = names.all_changes(before.names, (id, _, _) => may_name(after, id, user_id))
     tx.guard_rule(
       "only staff can set someone else's name, unless it's an entry's that you keep",
@@ -423,6 +418,11 @@ pub State is saved_state.Stored {
       answered_questions_stay(before, after),
     )
     proved require kept_topics
+
+    // The store only checks this by itself where every account has an address. A sign-up's change
+    // is made for its new member.
+    is_confirmed = tx.members.get(user_id)?.unconfirmed != true
+    tx.guard_rule("nobody takes an email address without confirming it", is_confirmed)
   }
 }
 
