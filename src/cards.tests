@@ -1,9 +1,10 @@
 import server/scenarios { Reply, TestClient, anonymous, as_user, kill, start, wait }
 import ./account { signed_in }
 import ./entries { pencil_in, remove_rosa }
-import ./family { founder, leaves, seat_of }
+import ./family { founder, id_of, leaves, seat_of }
 import ./krakow { Krakow, krakow }
 import ./main { play }
+import ./people
 
 // Returns its code.
 pub fn make_card(organizer: TestClient, entry_id: Str) -> Text {
@@ -127,6 +128,15 @@ test "a card that's stopped stays so, and another organizer's goes on" with scen
     ida.send(Server.family.set_standing(seat_of(sam), :organizer))
     expect_refused(code)
     expect is_working(idas)
+  })
+}
+
+test "a card goes on working when its maker's account is disabled" with scenarios {
+  play(() => {
+    Krakow { sam, entry_id, .. } = krakow()
+    code = make_card(sam, entry_id)
+    signed_in("admin").send(Server.people.set_disabled(id_of(sam), true))
+    expect joined_by_card(code, "rosa36").send(Server.family.me()).family_name == "The Lewins"
   })
 }
 
