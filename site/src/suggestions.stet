@@ -1,4 +1,4 @@
-// The visit that would cover the most unanswered questions, and those that would cover the rest.
+// The visit that would cover the most questions that still count, and those that cover the rest.
 import avatar { Avatar }
 import ../../src/overview { Overview, Suggestion }
 import ./pencil_mark { PencilMark }
