@@ -1,7 +1,7 @@
 # Notes
 
 ## Open questions about the spec
-- Should one volunteer's unapproved answers change another's suggestions? The ticket on what's written down doesn't say whose answers count, but counting everyone's would give away that a private answer or a note exists. So each person's first screen counts only those that they told or wrote down, and a second volunteer can still be sent to ask the same questions.
+None.
 
 ## Rules that must always hold
 Who may see and do what:
@@ -20,6 +20,7 @@ Witnesses and visits:
 - Someone is a witness only if, in one and the same year of the question's, they lived in its place and were at least five.
 - No visit would cover more of the questions that still count than the first that's suggested.
 - A volunteer is never sent back to a teller for an answer that she already has from them, even as a note.
+- One volunteer's unapproved answers never change another's suggestions, since that would give away that they exist.
 - Only a volunteer plans a visit, in their own name, and never to themselves.
 - Two volunteers never have a visit planned to the same relative.
 - Only a relative can undo their own "no visits", whatever an organizer does in between.
