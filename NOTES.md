@@ -32,6 +32,7 @@ Answers:
 - Until its teller approves an answer, nobody but the teller and the interviewer can read it, change it, or tell that it exists. Nor can anyone else read an edit that waits, or tell that there is one.
 - Only the teller approves an answer, signed in as themselves, and only in the words that they were shown.
 - An approval, a choice to keep the old words, a request for a change, a delete or the passing on of a note is refused if anything has been done to the answer since it was shown, even if that was undone, or the answer was deleted and written again. Keeping it private, or taking it out of the book, has no such check.
+- One decision on an answer or a request to join, pressed twice within two seconds, does just what it does when pressed once.
 - The family book has only words that their teller approved. New words only get there by fresh approval.
 - Only the teller can take a story out of the book, or delete an answer that has ever been approved.
 - The teller's own edit, request for a change, taking out or delete takes the story out at once, and then only their approval puts it back.
@@ -69,6 +70,7 @@ The family:
 - A question is only answered once a teller has approved an answer. Otherwise the list of open questions would give away that a private one exists.
 - A question can have several answers, but only one from each teller to each interviewer.
 - After an interviewer's edit, the book keeps the approved words and their date, and the question stays answered. The teller sees what has changed, and either approves the new words, which replace the old, or keeps the old ones, which drops the edit. An edit back to the words in the book leaves nothing waiting. The screens tell each of them which words the family sees.
+- README.md gives the limit on a second press. It also follows a refusal, saving a change to an answer, asking to join and taking that back, and a button that asks before it deletes an answer, passes a note on or takes a story out. A press that's dropped gets no notice, and doesn't make the wait any longer.
 - If the teller takes a story out while an edit waits, the answer keeps the edited words.
 - A teller has to be a witness when they approve, too, though not to keep the old words. An approved answer stays if they later change where they lived.
 - When a teller leaves, their stories stay in the book until they take them out, and nobody can edit them. One that they take out is then kept private. They find them by a link under My answers, or on the first screen while they're in no family.

@@ -170,7 +170,7 @@ test "whatever the teller has open, the first Approve after another's edit is st
     tab.click("Approve and share")
     expect first_answer(family.rosa).stage == :awaiting_approval
 
-    wait(1s)
+    wait(3s)
     tab.click("Approve and share")
     expect first_answer(family.rosa).stage == :approved
   })
@@ -214,6 +214,7 @@ test "a teller who keeps an answer private is no longer reminded of it" with sce
     tab.click("Keep it private")
     expect tab.count(css(".count")) == 0 and first_answer(family.maya).stage == :kept_private
     tab.click("Approve and share")
+    wait(3s)
     tab.click("Take it out of the book")
     expect tab.is_visible("You're keeping this private. Only you and Maya can see it.")
     tab.click("Delete")

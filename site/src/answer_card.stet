@@ -11,6 +11,7 @@ import widgets/toasts
 import ../../src/answers { Arrival, Shown, Wording }
 import ../../src/questions { Asking }
 import ./question_parts { Background, WhereAndWhen }
+import ./second_press { hold_for_question, hold_spot }
 
 pub view AnswerBody(answer: Shown) {
   var is_editing = false
@@ -111,14 +112,27 @@ view AnswerButtons(answer: Shown, is_editing: Bool, on.edit) {
   var is_requesting = false
 
   fn approve() {
+    _held = hold_spot()
     await Server.answers.approve(@decision.seen)
     toasts.show("Thank you. It's in the family book.", kind: :success)
+  }
+
+  fn keep_old_words() {
+    _held = hold_spot()
+    await Server.answers.keep_old_words(@decision.seen)
+  }
+
+  fn make_private() {
+    _held = hold_spot()
+    await Server.answers.make_private(answer.wording.id)
   }
 
   fn pass_on(to: Str) {
     title = "Have you checked with {answer.teller}?"
     detail = "Whoever used the card will be able to read this, and approve it as {to}."
+    hold_for_question()
     if await dialog.confirm(title, detail, "Yes, pass it on", decline: "Not yet") {
+      _held = hold_spot()
       await Server.answers.pass_on(@decision.seen)
       toasts.show("It's now waiting for {to} to approve.", kind: :success)
     }
@@ -131,7 +145,9 @@ view AnswerButtons(answer: Shown, is_editing: Bool, on.edit) {
       ("Delete this answer?", "It will be gone for both of you, and can't be brought back.")
     }
 
+    hold_for_question()
     if await dialog.confirm(title, detail, "Delete it", is_destructive: true) {
+      _held = hold_spot()
       await Server.answers.discard(@decision.seen)
     }
   }
@@ -144,9 +160,7 @@ view AnswerButtons(answer: Shown, is_editing: Bool, on.edit) {
         </button>
       }
       if answer.is_teller and answer.stage == :edit_waiting {
-        <button on.click={await Server.answers.keep_old_words(@decision.seen)}>
-          "Keep the old words"
-        </button>
+        <button on.click={await keep_old_words()}>"Keep the old words"</button>
       }
       if answer.stage is :ready_note(arrival) {
         <button class="primary" on.click={await pass_on(arrival.name)}>"Pass it on"</button>
@@ -156,7 +170,7 @@ view AnswerButtons(answer: Shown, is_editing: Bool, on.edit) {
         <button on.click={@is_requesting = true}>"Ask for a change"</button>
       }
       if answer.is_teller and answer.stage != :kept_private {
-        <button on.click={await Server.answers.make_private(answer.wording.id)}>
+        <button on.click={await make_private()}>
           if is_in_book(answer) { "Take it out of the book" } else { "Keep it private" }
         </button>
       }
@@ -175,6 +189,7 @@ view RequestForm(answer: Shown, on.close) {
 
   <form
     on.submit={
+      _held = hold_spot()
       await Server.answers.request_change(@decision.seen, form)
       on.close()
     }
@@ -205,6 +220,7 @@ view AnswerEditor(answer: Shown, on.close) {
     edits={edit @draft}
     key={@id}
     on.submit={
+      _held = hold_spot()
       await Server.answers.revise(@id, form)
       on.close()
     }

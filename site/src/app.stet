@@ -17,11 +17,27 @@ import ./places_screen
 import ./question_screen
 import ./questions_screen
 import ./reset_screens
+import ./second_press { hold_spot }
 import ./visit_screen
 import ./welcome { Welcome }
+import ../../src/answers
+import ../../src/family
+import ../../src/left_behind
 
 // Relatives often share a tablet, so a half-written answer mustn't stay on it after a sign-out.
 const config = site.Config { erase_unsent_at_sign_out: true }
+
+// No button sends one of these without guarding against a second press.
+claim before Server.answers.approve { hold_spot called }
+claim before Server.answers.keep_old_words { hold_spot called }
+claim before Server.answers.make_private { hold_spot called }
+claim before Server.answers.request_change { hold_spot called }
+claim before Server.answers.revise { hold_spot called }
+claim before Server.answers.pass_on { hold_spot called }
+claim before Server.answers.discard { hold_spot called }
+claim before Server.left_behind.take_out { hold_spot called }
+claim before Server.family.ask_to_join { hold_spot called }
+claim before Server.family.take_back_request { hold_spot called }
 
 // This takes a screen's place if there's no such address, or if a query that the screen awaits is
 // refused.

@@ -7,11 +7,12 @@ import router
 import widgets/dialog
 import widgets/menus
 import widgets/toasts
-import ../../src/family { Departure, Newcomer, Person, Roster }
+import ../../src/family { Departure, Newcomer, Person, Roster, Standing }
 import ../../src/lifelines
 import ./family_timeline { FamilyTimeline }
 import ./layout { Shell }
 import ./pencil_mark { PencilMark }
+import ./second_press { hold_spot }
 import ./wording
 import ../../src/visits
 
@@ -59,21 +60,19 @@ view FamilyScreen() at "/family" in Shell {
 view NewcomerRow(newcomer: Newcomer) {
   live decision = calls.deciding_on(newcomer.seat)
 
+  fn decide(standing: Standing) {
+    _held = hold_spot()
+    await Server.family.set_standing(@decision.seen, standing)
+  }
+
   <li tabindex="-1">
     <Avatar name={newcomer.name}/>
     <div>{newcomer.name}<small>{newcomer.email}</small></div>
     <span class="buttons">
-      <button
-        aria-label="Turn {newcomer.name} away"
-        on.click={await Server.family.set_standing(@decision.seen, :left)}
-      >
+      <button aria-label="Turn {newcomer.name} away" on.click={await decide(:left)}>
         "Turn away"
       </button>
-      <button
-        class="primary"
-        aria-label="Let {newcomer.name} in"
-        on.click={await Server.family.set_standing(@decision.seen, :member)}
-      >
+      <button class="primary" aria-label="Let {newcomer.name} in" on.click={await decide(:member)}>
         "Let in"
       </button>
     </span>

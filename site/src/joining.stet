@@ -2,6 +2,7 @@
 import router
 import ../../src/family
 import ./layout { Field, Shell }
+import ./second_press { hold_spot }
 
 pub view StartFamily() {
   <h1>"Whose stories are you collecting?"</h1>
@@ -34,6 +35,7 @@ view JoinScreen(family_id: Text) at "/join/{family_id}" in Shell {
     <button
       class="primary"
       on.click={
+        _held = hold_spot()
         await Server.family.ask_to_join(family_id)
         router.push("/")
       }
@@ -44,9 +46,14 @@ view JoinScreen(family_id: Text) at "/join/{family_id}" in Shell {
 }
 
 pub view Waiting(family_name: Str) {
+  fn take_back() {
+    _held = hold_spot()
+    await Server.family.take_back_request()
+  }
+
   <div class="card stack notice">
     <h1>"You've asked to join {family_name}"</h1>
     <p>"This page will change as soon as an organizer lets you in."</p>
-    <button on.click={await Server.family.take_back_request()}>"Take back my request"</button>
+    <button on.click={await take_back()}>"Take back my request"</button>
   </div>
 }

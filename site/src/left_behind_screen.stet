@@ -4,6 +4,7 @@ import widgets/toasts
 import ../../src/left_behind { LeftStory }
 import ./layout { Shell }
 import ./question_parts { Background, WhereAndWhen }
+import ./second_press { hold_for_question, hold_spot }
 
 view LeftBehindScreen() at "/left-behind" in Shell {
   live stories = await Server.left_behind.stories()
@@ -24,12 +25,14 @@ view LeftBehindScreen() at "/left-behind" in Shell {
 view StoryCard(story: LeftStory) {
   fn take_out() {
     detail = "To put it back, you'd have to be let into {story.family_name} again."
+    hold_for_question()
     if await dialog.confirm(
       "Take this out of the book?",
       detail,
       "Take it out",
       is_destructive: true,
     ) {
+      _held = hold_spot()
       await Server.left_behind.take_out(story.id)
       toasts.show("It's no longer in their book.", kind: :success)
     }
