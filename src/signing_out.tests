@@ -1,0 +1,62 @@
+// Signing out erases what isn't saved, so each button that does it has to ask first.
+import test_tabs { BrowserTab, css, wait }
+import server/scenarios { anonymous, checkpoint }
+import ./account { mailed_code }
+import ./cards { make_card }
+import ./krakow { Krakow, krakow }
+import ./main { play }
+import ./reset
+import ./visits
+
+const piano_field = ".prompt:first-child textarea"
+
+// Maya is visiting Rosa, and has that screen open.
+fn on_the_visit(family: Krakow) -> BrowserTab {
+  family.maya.send(Server.visits.plan(family.entry_id, none))
+  family.maya.open_tab("/visits/{family.entry_id}")
+}
+
+fn open_card(tab: BrowserTab, family: Krakow) {
+  tab.visit("/card#{make_card(family.sam, family.entry_id)}")
+}
+
+fn set_password_by_link(tab: BrowserTab, name: Str) {
+  since = checkpoint()
+  anonymous().send(Server.reset.send_link("{name}@example.com"))
+  tab.visit("/reset#{mailed_code(name, since)}")
+  tab.type("Password", "another-password")
+  tab.click("Set password")
+}
+
+test "a card's Sign out asks before it erases an answer" with scenarios, test_tabs {
+  play(() => {
+    family = krakow()
+    tab = on_the_visit(family)
+    tab.type(css(piano_field), "Sold for flour.")
+    open_card(tab, family)
+    tab.click("Sign out")
+    expect tab.is_visible("Sign out without saving?")
+    tab.click("Stay signed in")
+    tab.visit("/visits/{family.entry_id}")
+    expect tab.value(css(piano_field)) == "Sold for flour."
+
+    open_card(tab, family)
+    tab.click("Sign out")
+    tab.click("Erase it and sign out")
+    expect tab.is_visible("This card is for Rosa.") and tab.is_visible("Choose a sign-in name")
+  })
+}
+
+test "Sign in with it asks before it erases someone else's answer" with scenarios, test_tabs {
+  play(() => {
+    family = krakow()
+    tab = on_the_visit(family)
+    tab.type(css(piano_field), "Sold for flour.")
+    set_password_by_link(tab, "Ida")
+    tab.click("Sign in with it")
+    expect tab.is_visible("Sign out without saving?")
+    tab.click("Stay signed in")
+    tab.visit("/visits/{family.entry_id}")
+    expect tab.value(css(piano_field)) == "Sold for flour."
+  })
+}
