@@ -4,6 +4,7 @@ import server/scenarios { anonymous, checkpoint }
 import ./account { mailed_code }
 import ./cards { make_card }
 import ./krakow { Krakow, krakow }
+import ./lewins { asked }
 import ./main { play }
 import ./reset
 import ./visits
@@ -58,5 +59,44 @@ test "Sign in with it asks before it erases someone else's answer" with scenario
     tab.click("Stay signed in")
     tab.visit("/visits/{family.entry_id}")
     expect tab.value(css(piano_field)) == "Sold for flour."
+  })
+}
+
+table Way | button: Str {
+  header | "Sign out"
+  card | "Sign out"
+  mailed_link | "Sign in with it"
+}
+
+type Unsaved = nothing | answer | question | reworded_question
+
+test "every way of signing out asks exactly when something isn't saved, in any tab"
+    with scenarios, test_tabs {
+  set_time_limit(3m)
+  way = each(Way.header, :card, :mailed_link)
+  unsaved = each(Unsaved.nothing, :answer, :question, :reworded_question)
+  play(() => {
+    family = krakow()
+    first = on_the_visit(family)
+    match unsaved {
+      :nothing => {}
+      :answer => first.type(css(piano_field), "Sold for flour.")
+      :question => first.visit("/ask")
+      :reworded_question => {
+        first.visit("/questions/{asked(family.maya, "The shop?", "Kraków", 1950, 1950)}")
+        first.click("Edit")
+      }
+    }
+
+    if unsaved is :question | :reworded_question { first.type("What do you want to know?", "Who?") }
+    wait(2s)
+    tab = family.maya.open_tab("/")
+    if way == :card { open_card(tab, family) }
+    if way == :mailed_link { set_password_by_link(tab, "Ida") }
+    tab.click(way.button)
+    if unsaved != :nothing { tab.click("Erase it and sign out") }
+    wait(2s)
+    tab.visit("/")
+    expect tab.is_visible("Forgot your password?")
   })
 }

@@ -27,6 +27,9 @@ import ../../src/left_behind
 // Relatives often share a tablet, so a half-written answer mustn't stay on it after a sign-out.
 const config = site.Config { erase_unsent_at_sign_out: true }
 
+// Only this asks before it erases what isn't saved.
+claim never uses Server.sign_out except [layout.sign_out]
+
 // No button sends one of these without guarding against a second press.
 claim before Server.answers.approve { hold_spot called }
 claim before Server.answers.keep_old_words { hold_spot called }
