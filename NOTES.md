@@ -33,6 +33,7 @@ Answers:
 - Only the teller approves an answer, signed in as themselves, and only in the words that they were shown.
 - An approval, a choice to keep the old words, a request for a change, a delete or the passing on of a note is refused if anything has been done to the answer since it was shown, even if that was undone, or the answer was deleted and written again. Keeping it private, or taking it out of the book, has no such check.
 - One decision on an answer or a request to join, pressed twice within two seconds, does just what it does when pressed once.
+- No button signs someone out over an unsaved answer or question, or a change to either, without asking first.
 - The family book has only words that their teller approved. New words only get there by fresh approval.
 - Only the teller can take a story out of the book, or delete an answer that has ever been approved.
 - The teller's own edit, request for a change, taking out or delete takes the story out at once, and then only their approval puts it back.
@@ -89,5 +90,5 @@ The family:
 - A question is never deleted, only set aside. It then isn't suggested and takes no new answers, but one that's already written can still be approved.
 - While a family has other relatives and just one organizer, the Family screen advises that organizer to name a second. Those who are only asking to join don't count.
 - The only organizer has to hand over before leaving. If nobody else is in the family they can leave, after a warning that nobody will see it again, apart from their own stories. That stops its link working, and turns away whoever is asking to join.
-- Signing out erases any typing that wasn't saved from the device, and asks first if that's an answer or a new question. It's also erased, without asking, if the session has expired by the time that the page is next opened.
+- Signing out erases any typing that wasn't saved from the device. It's also erased, without asking, if the session has expired by the time that the page is next opened. An account's sessions expire when its password is set by a mailed link.
 - A family can have 2,000 questions, and a relative 100 homes. An answer can have 20,000 characters. There are no quotas on accounts, families or relatives, and no screen comes in pages.

@@ -62,9 +62,9 @@ test "Sign in with it asks before it erases someone else's answer" with scenario
   })
 }
 
-table Way | button: Str {
-  header | "Sign out"
-  card | "Sign out"
+table Way     | button: Str {
+  header      | "Sign out"
+  card        | "Sign out"
   mailed_link | "Sign in with it"
 }
 
@@ -97,6 +97,21 @@ test "every way of signing out asks exactly when something isn't saved, in any t
     if unsaved != :nothing { tab.click("Erase it and sign out") }
     wait(2s)
     tab.visit("/")
+    expect tab.is_visible("Forgot your password?")
+  })
+}
+
+test "a rewording that's saved or given up leaves nothing to ask about" with scenarios, test_tabs {
+  ending: Str? = each(none, "Cancel", "Save")
+  play(() => {
+    family = krakow()
+    tab = family.sam.open_tab("/questions/{family.piano}")
+    tab.click("Edit")
+    tab.type("What do you want to know?", "Who?")
+    wait(2s)
+    if ending is some(button) { tab.click(button) } else { tab.press("escape") }
+    expect tab.screen().contains("Who?") == (ending == "Save")
+    tab.click("Sign out")
     expect tab.is_visible("Forgot your password?")
   })
 }

@@ -3,7 +3,7 @@ import calls
 import router
 import ../../src/account
 import ../../src/cards { Face }
-import ./layout { Field, Plain }
+import ./layout { Field, Plain, sign_out }
 import ./sign_in { SignInForm }
 
 view CardScreen() at "/card" in Plain {
@@ -78,7 +78,7 @@ view WithOwnAccount(code: Text, name: Str) {
       >
         "Join as {name}"
       </button>
-      <button on.click={Server.sign_out("/card#{code}")}>"Sign out"</button>
+      <button on.click={await sign_out("/card#{code}")}>"Sign out"</button>
     </div>
   </div>
 }

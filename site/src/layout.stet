@@ -52,7 +52,7 @@ pub view Shell(children: view()) in Layout {
       }
       <div class="row end">
         <a href="/account" aria-label="Your account"><Avatar name={@me.name}/></a>
-        <button class="ghost small" on.click={await sign_out()}>"Sign out"</button>
+        <button class="ghost small" on.click={await sign_out("/")}>"Sign out"</button>
       </div>
     </header>
     <main class="flow">children()</main>
@@ -60,7 +60,7 @@ pub view Shell(children: view()) in Layout {
 }
 
 // Signing out erases every draft, which may be the only record of an interview.
-fn sign_out() {
+pub fn sign_out(then: Href) {
   if not drafts.all.is_empty() {
     detail = "You've begun an answer or a question, and haven't saved it. Signing out erases it."
     is_sure = await dialog.confirm(
@@ -73,7 +73,7 @@ fn sign_out() {
     if not is_sure { return }
   }
 
-  Server.sign_out("/")
+  Server.sign_out(then)
 }
 
 view NavLink(href: Href, icon: icons.Drawing, label: Str, count: Int = 0) {

@@ -1,4 +1,5 @@
 // One question, with those who could answer it.
+import drafts
 import editing { Draft }
 import widgets/dialog
 import ../../src/questions { Asking, Detail }
@@ -61,7 +62,12 @@ view AuthorButtons(id: Str, question: Detail) {
 view QuestionEditor(id: Str, asking: Asking, on.close) {
   var draft = Draft.of(asking)
 
-  <dialog.Dialog class="roomy" aria-label="Edit the question" on.close={on.close()}>
+  fn cancel() {
+    @draft.set(asking)  // Otherwise the draft would be kept.
+    on.close()
+  }
+
+  <dialog.Dialog class="roomy" aria-label="Edit the question" on.close={cancel()}>
     <form
       edits={edit @draft}
       key={id}
@@ -72,8 +78,9 @@ view QuestionEditor(id: Str, asking: Asking, on.close) {
     >
       <h2>"Edit the question"</h2>
       <AskingFields asking={edit @draft}/>
+      <drafts.Autosave name="rewording"/>
       <footer>
-        <button type="button" on.click={on.close()}>"Cancel"</button>
+        <button type="button" on.click={cancel()}>"Cancel"</button>
         <button class="primary">"Save"</button>
       </footer>
     </form>

@@ -1,7 +1,7 @@
 // A form that asks for a link by email, and the form that a reset link or an invitation opens.
 import router
 import ../../src/reset
-import ./layout { Field, Plain }
+import ./layout { Field, Plain, sign_out }
 
 view ForgotPassword() at "/forgot-password" in Plain {
   var is_sent = false
@@ -37,7 +37,7 @@ view ChoosePassword() at "/reset" in Plain {
   if @is_set and router.fragment().is_empty() {
     <p role="status">"Your password has been set."</p>
     // Someone else may be signed in on this browser.
-    <button class="primary" autofocus on.click={Server.sign_out("/")}>"Sign in with it"</button>
+    <button class="primary" autofocus on.click={await sign_out("/")}>"Sign in with it"</button>
   } else {
     <form
       class="card"
