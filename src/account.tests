@@ -3,6 +3,7 @@ import test_tabs { BrowserTab, open_tab }
 import server/scenarios {
   Checkpoint, Reply, TestClient, anonymous, as_user, becomes_true, checkpoint, last_as_reply,
 }
+import ./krakow { krakow }
 import ./main { play }
 import ./people { invited }
 
@@ -88,5 +89,36 @@ test "nobody joins without the code that was mailed to their address" with scena
     refusal = if anyone_may_join { "That code is wrong" } else { "You need an invitation" }
     expect post_join("bo", code).contains(refusal)
     expect anonymous().send(Server.account.sign_in("bo@example.com", "a-password")) fails _
+  })
+}
+
+fn change_by_form(tab: BrowserTab, new: Str, again: Str) {
+  tab.type("Current password", "a-password")
+  tab.type("New password", new)
+  tab.type("Type the new password again", again)
+  tab.click("Change password")
+}
+
+// Those of `passwords` that sign this account in.
+fn working(login: Str, passwords: List<Text>) -> List<Text> {
+  passwords.filter(it => anonymous().post_call(Server.account.sign_in(login, it)).status() == 200)
+}
+
+test "a slip in a new password doesn't lock out someone who joined by a card"
+    with scenarios, test_tabs {
+  play(() => {
+    family = krakow()
+    tab = family.rosa_joins().open_tab("/account")
+    warning = "nobody can reset your password"
+    expect tab.screen().contains(warning)
+    expect not family.ida.open_tab("/account").screen().contains(warning)
+
+    tried: List<Text> = ["a-password", "the-new-oen", "the-new-one"]
+    change_by_form(tab, "the-new-oen", "the-new-one")
+    expect tab.is_visible("The two passwords differ. Type them again.")
+    expect working("rosa36", tried) == ["a-password"]
+
+    change_by_form(tab, "the-new-one", "the-new-one")
+    expect working("rosa36", tried) == ["the-new-one"]
   })
 }
