@@ -12,6 +12,7 @@ import ./home_screen
 import ./joining
 import ./left_behind_screen
 import ./life_screen
+import ./passwords { check_typed_twice }
 import ./people_screen
 import ./places_screen
 import ./question_screen
@@ -20,7 +21,9 @@ import ./reset_screens
 import ./second_press { hold_spot }
 import ./visit_screen
 import ./welcome { Welcome }
+import ../../src/account
 import ../../src/answers
+import ../../src/cards
 import ../../src/family
 import ../../src/left_behind
 
@@ -29,6 +32,13 @@ const config = site.Config { erase_unsent_at_sign_out: true }
 
 // Only this asks before it erases what isn't saved.
 claim never uses Server.sign_out except [layout.sign_out]
+
+// These are the calls that can set a password which nobody can reset.
+claim before Server.cards.join(password: chosen) { check_typed_twice(chosen) returned _ }
+
+claim before Server.account.change_password(new_password: chosen) {
+  check_typed_twice(chosen) returned _
+}
 
 // No button sends one of these without guarding against a second press.
 claim before Server.answers.approve { hold_spot called }

@@ -4,6 +4,7 @@ import router
 import ../../src/account
 import ../../src/cards { Face }
 import ./layout { Field, Plain, sign_out }
+import ./passwords
 import ./sign_in { SignInForm }
 
 view CardScreen() at "/card" in Plain {
@@ -89,11 +90,7 @@ view AsVisitor(code: Text, face: Face) {
   action join(name: account.UserName, sign_in_name: Text, password: Text, password_again: Text) {
     skip if running
 
-    // Nobody could reset a password that was mistyped.
-    if password != password_again {
-      fail calls.invalid("The two passwords differ. Type them again.", field: "password_again")
-    }
-
+    passwords.check_typed_twice(password, password_again)
     await Server.cards.join(code, name, sign_in_name, password) catch error {
       if error.kind is not :uncertain { fail error }
       fail calls.invalid(
