@@ -82,6 +82,7 @@ The family:
 - Whoever uses a card gets the entry's life, planned visit, "doesn't remember" and "no visits", which counts as an organizer's. Someone who's signed in keeps their own name.
 - Any organizer can cancel or replace an entry's card. Its 30 days are counted from the moment that it's made. Capitals, spaces and hyphens make no difference to its code.
 - A card's form has the new password typed twice. If the two differ, no account is made, and the card still works.
+- "Change password" has everyone type the new one twice, and changes nothing if the two differ. It tells someone who has a sign-in name that nobody can reset theirs.
 - A sign-in name has no @, in any width, and is unique whatever its capitals. Spaces at its ends are dropped. Neither it nor a new account's email address can have a slash. Staff see it in place of an email address, and so do the organizers of a family that its owner asks to join.
 - An entry's visit screen goes on taking notes after its card is used, and says so. Only the new relative's own screen takes ordinary answers.
 - A note counts as its interviewer's one answer from that teller to that question.

@@ -25,6 +25,12 @@ export query name_if_signed_in(user: User?, db: State) -> Text? by anyone {
   user.map(it => name_of(db, it.id))
 }
 
+// Returns none for someone who signs in with an email address.
+export query my_sign_in_name(user: User) -> Text? {
+  login = copy (database.members().get(user.id) else fail calls.not_found()).name
+  if login.has('@') { none } else { login }
+}
+
 export query is_staff(user: User) -> Bool { user.role >= Role.staff.rank() }
 export query is_admin(user: User) -> Bool { user.role >= Role.admin.rank() }
 

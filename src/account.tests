@@ -1,5 +1,5 @@
 // Scenes get their users from `joined`, `signed_in` and `join_by_form`, and from people.tests.
-import test_tabs { BrowserTab, open_tab }
+import test_tabs { BrowserTab, css, open_tab }
 import server/scenarios {
   Checkpoint, Reply, TestClient, anonymous, as_user, becomes_true, checkpoint, last_as_reply,
 }
@@ -74,9 +74,11 @@ test "signing in takes the right password, which its owner can change" with scen
     expect tab.is_visible("Those details don't match an account.")
     sign_in_by_form(tab, "ann", "a-password")
     tab.visit("/account")
-    tab.type("Current password", "a-password")
-    tab.type("New password", "another-password")
-    tab.click("Change password")
+    change_by_form(tab, "another-password", "Another-password")
+    expect working("ann@example.com", ["a-password", "another-password"]) == ["a-password"]
+    change_by_form(tab, "short", "short")
+    expect tab.has_text(css("form"), "too short")
+    change_by_form(tab, "another-password", "another-password")
     expect tab.is_visible("Your password has been changed.")
   })
 }

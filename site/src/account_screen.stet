@@ -1,10 +1,17 @@
 // A user's own account.
 import ../../src/account
 import ./layout { Field, Shell }
+import ./passwords
 
 view AccountScreen() at "/account" in Shell {
   live is_staff = await Server.account.is_staff()
+  live sign_in_name = await Server.account.my_sign_in_name()
   var is_changed = false
+
+  fn change(old_password: Text, new_password: Text, password_again: Text) {
+    passwords.check_typed_twice(new_password, password_again)
+    await Server.account.change_password(old_password, new_password)
+  }
 
   <title>"Your account"</title>
   <nav class="row">
@@ -16,7 +23,7 @@ view AccountScreen() at "/account" in Shell {
     class="card reading"
     on.submit={
       @is_changed = false
-      await Server.account.change_password(form)
+      await change(form)
       form.reset()
       @is_changed = true
     }
@@ -28,9 +35,21 @@ view AccountScreen() at "/account" in Shell {
       required
       autocomplete="current-password"
     />
+    if @sign_in_name is some(name) {
+      <p class="alert warning">
+        "You sign in as {name}, with no email, so nobody can reset your password. Write the new one down, and keep it safe."
+      </p>
+    }
     <Field
       label="New password"
       name="new_password"
+      type="password"
+      required
+      autocomplete="new-password"
+    />
+    <Field
+      label="Type the new password again"
+      name="password_again"
       type="password"
       required
       autocomplete="new-password"
