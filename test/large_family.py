@@ -5,83 +5,26 @@ follows them. Then it gives one teller of another family as many answers, each a
 allowed, and has her settle an edit to one, leave, and take it out. Last, it pencils in as many
 relatives as are allowed, and has one of them take over an entry that has as many homes, notes and
 forgotten questions."""
-import json
-import os
 import random
-import re
-import subprocess
 import time
-import urllib.error
-import urllib.request
-import uuid
 
-URL = os.environ["URL"]
+from built_server import PASSWORD, Person, Refused, join, running
+
 RELATIVES, ENTRIES, HOMES, QUESTIONS, LAST_YEAR = 20, 200, 12, 2000, 2020
 PLACES = [f"Town {number}" for number in range(15)]
 WITHOUT_ANSWERS = """
     family/me family/roster lifelines/everyone lives/mine overview/today place_names/gazetteer
     place_names/known questions/list
 """.split()
-ADMIN_EMAIL, PASSWORD = "admin@example.com", "a-password"
 chance = random.Random(1)
 
 
-class Person:
-    def __init__(self, name):
-        self.name, self.cookie, self.homes = name, "", []
-
-    def call(self, export, **arguments):
-        headers = {
-            "content-type": "application/json",
-            "origin": URL,
-            "cookie": self.cookie,
-            "idempotency-key": str(uuid.uuid4()),
-        }
-        body = json.dumps(arguments, ensure_ascii=False).encode()
-        request = urllib.request.Request(f"{URL}/_calls/{export}", body, headers)
-        try:
-            reply = urllib.request.urlopen(request, timeout=30)
-        except urllib.error.HTTPError as refusal:
-            raise Refused(f"{export}: {refusal.code} {refusal.read().decode()}") from None
-        if cookies := reply.headers.get_all("set-cookie"):
-            self.cookie = "; ".join(cookie.split(";")[0] for cookie in cookies)
-        return json.loads(reply.read() or "null")
-
-    def witnessed(self, question):
-        return any(
-            year - self.birth_year >= 5 and place == question["place"] and moved_in <= year <= moved_out
-            for year in range(question["first_year"], question["last_year"] + 1)
-            for place, moved_in, moved_out in self.homes
-        )
-
-
-class Refused(Exception):
-    pass
-
-
-def eventually(attempt):
-    for _ in range(300):
-        try:
-            if result := attempt():
-                return result
-        except OSError:
-            pass
-        time.sleep(0.1)
-    raise TimeoutError("the server didn't get there in 30 seconds")
-
-
-def mailed_code(email):
-    with open("server.log") as log:
-        return re.search(rf'to "{re.escape(email)}".*?/reset#(\w+)', log.read(), re.S)
-
-
-# An invitation works whether or not anyone may join by themselves.
-def join(name):
-    person, email = Person(name), f"{name}@example.com"
-    admin.call("people/invite", name=name, email=email, role="member")
-    person.call("reset/set_password", code=eventually(lambda: mailed_code(email))[1], password=PASSWORD)
-    person.call("account/sign_in", email=email, password=PASSWORD)
-    return person
+def witnessed(person, question):
+    return any(
+        year - person.birth_year >= 5 and place == question["place"] and moved_in <= year <= moved_out
+        for year in range(question["first_year"], question["last_year"] + 1)
+        for place, moved_in, moved_out in person.homes
+    )
 
 
 def add_relative(organizer, family_id, number):
@@ -91,7 +34,7 @@ def add_relative(organizer, family_id, number):
     organizer.call("family/set_standing", seen=seat, standing="member")
 
     # No two are the same age, so that the model needn't break a tie between them.
-    person.birth_year = 1925 + 2 * number
+    person.birth_year, person.homes = 1925 + 2 * number, []
     person.call("lives/set_about", change={"was": None, "now": {"birth_year": person.birth_year}})
     moves = [person.birth_year] + sorted(chance.sample(range(person.birth_year, LAST_YEAR), HOMES))
     for moved_in, moved_out in zip(moves, moves[1:]):
@@ -148,7 +91,7 @@ def check_matching():
     except Refused as refusal:
         assert "up to 2,000 questions" in str(refusal), refusal
 
-    witnesses = {it["text"]: {person.name for person in relatives if person.witnessed(it)} for it in questions}
+    witnesses = {it["text"]: {person.name for person in relatives if witnessed(person, it)} for it in questions}
     listed = timed(organizer, "questions/list")
     assert {it["asking"]["text"]: set(it["witnesses"]) for it in listed} == witnesses
 
@@ -301,16 +244,7 @@ def check_most_entries():
     assert all(teller.call("entries/one", id=entry_id).get("card") is None for entry_id in ids[1:])
 
 
-admin = Person("admin")
-settings = dict(SMTP="log", ADMIN_EMAIL=ADMIN_EMAIL, ADMIN_PASSWORD=PASSWORD)
-with open("server.log", "w") as log:
-    server = subprocess.Popen([os.environ["PROGRAM"]], stdout=log, stderr=log, env={**os.environ, **settings})
-try:
-    eventually(lambda: urllib.request.urlopen(f"{URL}/healthz"))
-    admin.call("account/sign_in", email=ADMIN_EMAIL, password=PASSWORD)
+with running():
     check_matching()
     check_longest_answers()
     check_most_entries()
-finally:
-    server.terminate()
-    server.wait()
