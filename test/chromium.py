@@ -52,3 +52,11 @@ class Tab:
 
     def wait_for(self, selector):
         eventually(lambda: self.run("selector => document.querySelector(selector)?.checkVisibility()", selector))
+
+    def click(self, label):
+        self.run("label => [...document.querySelectorAll('button')].find(it => it.innerText == label).click()", label)
+
+    def type(self, selector, text):
+        self.wait_for(selector)
+        self.run("selector => document.querySelector(selector).focus()", selector)
+        self.send("Input.insertText", text=text)

@@ -4,7 +4,7 @@ import os
 import sys
 
 import chromium
-from built_server import join, running
+from built_server import eventually, join, running
 
 HEBREW = "סבא מכר את הפסנתר ב-1943 ל-Kowalski, ואז עזבנו. למה? כי לא היה לחם!"
 ENGLISH = "We never went back!"
@@ -80,6 +80,65 @@ def check_approved_answer(tab, maya, ida):
     assert ida.call("book/chapters")[0]["entries"][0]["words"] == words
 
 
+# Letters can't be measured in a field, so this asks whether it goes by what's typed.
+FOLLOWS_TYPING = """selector => {
+  const field = document.querySelector(selector);
+  return field.matches("input") ? field.dir == "auto" : getComputedStyle(field).unicodeBidi == "plaintext";
+}"""
+
+
+def check_fields(tab, *selectors):
+    for selector in selectors:
+        tab.wait_for(selector)
+        assert tab.run(FOLLOWS_TYPING, selector), f"{selector} has one direction, whatever is typed"
+
+
+# Wherever these show, on any screen, they have to run the right way.
+def check_every_text(tab, maya, ida):
+    def two_paragraphs(number):
+        return {f"שלום Kowalski {number} ואז!": "right", f"Then שלום {number} again!": "left"}
+
+    old_background, background, words, request, draft = map(two_paragraphs, range(5))
+    old_question, question = {"מי Kowalski היה?": "right"}, {"למה Kowalski עזב?": "right"}
+    edited = {"ערב Nowak טוב!": "right"}
+    joined = "\n".join
+
+    was, now = asking(joined(old_question), joined(old_background)), asking(joined(question), joined(background))
+    question_id = maya.call("questions/ask", asking=was)
+    check_screen(tab, maya, "/", old_question)
+    check_screen(tab, maya, "/questions", old_question)
+    tab.open(maya, "/ask")
+    check_fields(tab, "main input", "textarea")
+
+    # A draft whose form has gone is shown to be copied.
+    visit = f"/visits/{ida.id}"
+    tab.open(maya, visit)
+    check_fields(tab, "textarea")
+    tab.type("textarea", joined(draft))
+    maya.call("answers/write", teller_id=ida.id, question_id=question_id, words=joined(words))
+    eventually(lambda: tab.run(SIDES, next(iter(draft))))
+    expect_sides(tab, "a draft", draft)
+
+    maya.call("questions/change", id=question_id, asking=dict(was=was, now=now))
+    ida.call("answers/request_change", seen=ida.call("answers/mine")[0]["wording"], request=joined(request))
+    for person, path in ((maya, visit), (ida, "/answers")):
+        check_screen(tab, person, path, old_question | old_background | question | background | words | request)
+    for button, field in (("Ask for a change", "textarea[name=request]"), ("Edit", "textarea.prose")):
+        tab.click(button)
+        check_fields(tab, field)
+
+    wording = ida.call("answers/mine")[0]["wording"]
+    ida.call("answers/approve", seen=wording)
+    maya.call("answers/revise", id=wording["id"], change=dict(was=joined(words), now=joined(words | edited)))
+    check_screen(tab, ida, "/answers", words | edited)
+    assert len(tab.run(SIDES, joined(edited))) == 2, "it's in the new words, and in what has changed"
+
+    for path in ("/book", f"/questions/{question_id}"):
+        check_screen(tab, ida, path, question | background | words)
+    ida.call("family/leave", seen=ida.call("family/roster")["departure"])
+    check_screen(tab, ida, "/left-behind", question | background | words)
+
+
 if not chromium.PROGRAM:
     with open(os.environ["SKIP_FILE"], "w") as reason:
         reason.write("Chromium isn't installed.")
@@ -88,3 +147,4 @@ if not chromium.PROGRAM:
 with running(), chromium.Tab() as tab:
     maya, ida = visiting_ida()
     check_approved_answer(tab, maya, ida)
+    check_every_text(tab, maya, ida)
