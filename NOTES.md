@@ -92,4 +92,5 @@ The family:
 - While a family has other relatives and just one organizer, the Family screen advises that organizer to name a second. Those who are only asking to join don't count.
 - The only organizer has to hand over before leaving. If nobody else is in the family they can leave, after a warning that nobody will see it again, apart from their own stories. That stops its link working, and turns away whoever is asking to join.
 - Signing out erases any typing that wasn't saved from the device. It's also erased, without asking, if the session has expired by the time that the page is next opened. An account's sessions expire when its password is set by a mailed link.
+- README.md gives the rule on a paragraph's direction. A request for a change keeps its line breaks.
 - A family can have 2,000 questions, and a relative 100 homes. An answer can have 20,000 characters. There are no quotas on accounts, families or relatives, and no screen comes in pages.

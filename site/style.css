@@ -56,6 +56,10 @@ dialog.roomy { width: 44rem }
   overflow-wrap: anywhere;
 }
 
+/* dir="auto" goes by a text's first letter, and this has each of its paragraphs go by its own. */
+.prose, textarea, .request span, .draft dd { unicode-bidi: plaintext }
+.prose:dir(rtl) { max-width: none }  /* so that it begins under its heading */
+
 .background { border-inline-start: 3px solid var(--primary); font-style: italic }
 
 .where-and-when {
@@ -185,6 +189,8 @@ article .status { white-space: normal }
 .my-turn { border-inline-start: 4px solid var(--primary) }
 .privacy { display: flex; gap: .45em; font-size: .9rem }
 .privacy svg { flex: none; margin-top: .2em }
+.request { display: block }
+.request span { display: inline-block; vertical-align: top; white-space: pre-line }
 .words, .in-book { font-size: 1.2rem }
 .prompt > h3.eyebrow { margin-block: .3rem -.7rem; font-family: inherit }
 .question-changed { --gap: .4rem; display: flex; flex-direction: column }

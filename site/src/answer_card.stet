@@ -23,18 +23,19 @@ pub view AnswerBody(answer: Shown) {
   if answer.stage is :ready_note(arrival) { <CheckFirst teller={answer.teller} arrival={arrival}/> }
   if answer.stage is :change_requested(request) {
     <p class="alert warning request">
-      "{if answer.is_teller { "You" } else { answer.teller }} asked for a change: {request}"
+      "{if answer.is_teller { "You" } else { answer.teller }} asked for a change: "
+      <span>{request}</span>
     </p>
   }
   if @is_editing {
     <AnswerEditor answer={answer} on.close={@is_editing = false}/>
   } else {
     if answer.stage == :edit_waiting { <h3 class="eyebrow">"The new words"</h3> }
-    <p class="prose words">{answer.wording.words}</p>
+    <p class="prose words" dir="auto">{answer.wording.words}</p>
     if answer.last_approved is some(earlier) and earlier != answer.wording.words {
       if answer.stage == :edit_waiting {
         <h3 class="eyebrow">"What the family sees"</h3>
-        <p class="prose in-book">{earlier}</p>
+        <p class="prose in-book" dir="auto">{earlier}</p>
       }
       <details open={answer.stage == :edit_waiting and answer.is_teller}>
         <summary>"What has changed since it was approved"</summary>
@@ -56,7 +57,7 @@ view QuestionChanged(earlier: Asking, was_approved: Bool) {
       "The question has changed since this was {if was_approved { "last approved" } else { "written down" }}. It was:"
     </p>
     <WhereAndWhen asking={earlier}/>
-    <p class="prose">{earlier.text}</p>
+    <p class="prose" dir="auto">{earlier.text}</p>
     <Background asking={earlier}/>
   </div>
 }

@@ -32,7 +32,7 @@ view AnswerCard(answer: Shown) {
         if answer.is_teller { "You told {answer.interviewer}" } else { "{answer.teller} told you" }
       </span>
     </p>
-    <h2><a href="/questions/{answer.wording.id.question_id}">{@asking.text}</a></h2>
+    <h2 dir="auto"><a href="/questions/{answer.wording.id.question_id}">{@asking.text}</a></h2>
     <Background asking={@asking}/>
     <AnswerBody answer={answer}/>
   </article>

@@ -45,7 +45,7 @@ view BookChapter(chapter: Chapter) {
       <span>{@asking.place}</span>
     </p>
     <div class="stack">
-      <h2><a href="/questions/{chapter.question_id}">{@asking.text}</a></h2>
+      <h2 dir="auto"><a href="/questions/{chapter.question_id}">{@asking.text}</a></h2>
       <Background asking={@asking}/>
       <Entries entries={chapter.entries}/>
     </div>
@@ -55,7 +55,7 @@ view BookChapter(chapter: Chapter) {
 pub view Entries(entries: List<Entry>) {
   for i, entry in entries key i {
     <figure class="entry">
-      <p class="prose words">{entry.words}</p>
+      <p class="prose words" dir="auto">{entry.words}</p>
       <figcaption>
         <strong>{entry.teller}</strong>
         ", to {entry.interviewer}. Approved {locale.moment_date(entry.approved_at, :long)}."

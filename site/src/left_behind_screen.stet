@@ -43,9 +43,9 @@ view StoryCard(story: LeftStory) {
       <WhereAndWhen asking={story.asking}/>
       <span class="muted">"In the book of {story.family_name}"</span>
     </p>
-    <h2>{story.asking.text}</h2>
+    <h2 dir="auto">{story.asking.text}</h2>
     <Background asking={story.asking}/>
-    <p class="prose words">{story.words}</p>
+    <p class="prose words" dir="auto">{story.words}</p>
     <div><button on.click={await take_out()}>"Take it out of the book"</button></div>
   </article>
 }

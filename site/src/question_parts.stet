@@ -12,7 +12,7 @@ pub view WhereAndWhen(asking: Asking) {
 
 pub view Background(asking: Asking) {
   if not asking.background.is_blank() {
-    <blockquote class="prose background">{asking.background}</blockquote>
+    <blockquote class="prose background" dir="auto">{asking.background}</blockquote>
   }
 }
 
@@ -20,6 +20,7 @@ pub view AskingFields(edit asking: Draft<Asking>) {
   <Field
     label="What do you want to know?"
     placeholder="What happened to the piano?"
+    dir="auto"
     value={edit @asking.text}
     required
   />

@@ -16,7 +16,7 @@ view QuestionScreen(id: Text) at "/questions/{id}" in Shell {
   <title>{@asking.text}</title>
   <header>
     <hgroup>
-      <h1>{@asking.text}</h1>
+      <h1 dir="auto">{@asking.text}</h1>
       <p class="row">
         <WhereAndWhen asking={@asking}/>
         <span>"Asked by {@question.author}"</span>

@@ -62,7 +62,7 @@ fn matches(question: Listed, search: Str) -> Bool {
 view QuestionCard(question: Listed) {
   <li class="card">
     <WhereAndWhen asking={question.asking}/>
-    <h2><a href="/questions/{question.id}">{question.asking.text}</a></h2>
+    <h2 dir="auto"><a href="/questions/{question.id}">{question.asking.text}</a></h2>
     if question.status == :answered {
       <p class="witnesses success">"Told by {wording.all_of(question.told_by)}"</p>
     } else if question.witnesses.is_empty() {

@@ -85,7 +85,7 @@ view CoveredQuestions(suggestion: Suggestion) {
   <ul class="covered">
     for i, question in suggestion.covers if i < max_listed {
       <li>
-        <a href="/questions/{question.id}">{question.asking.text}</a>
+        <a href="/questions/{question.id}" dir="auto">{question.asking.text}</a>
         <WhereAndWhen asking={question.asking}/>
       </li>
     }

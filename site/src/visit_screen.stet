@@ -68,7 +68,7 @@ view PromptCard(prompt: Prompt, sheet: Sheet) {
         <span class="badge end">"Doesn't remember"</span>
       }
     </p>
-    <h2><a href="/questions/{prompt.question_id}">{prompt.asking.text}</a></h2>
+    <h2 dir="auto"><a href="/questions/{prompt.question_id}">{prompt.asking.text}</a></h2>
     <Background asking={prompt.asking}/>
     if prompt.answer is some(answer) {
       <AnswerBody answer={answer}/>
