@@ -283,3 +283,36 @@ test "a late press doesn't pass on a note that has been written again" with scen
     expect rosa.send(Server.answers.mine()).size == if replies[0].status() == 200 { 1 } else { 0 }
   })
 }
+
+// ## A note that isn't saved yet
+
+const piano_field = ".prompt:first-child textarea"
+
+test "an unsaved note can be found once its teller has joined, and is still a note"
+    with scenarios, test_tabs {
+  set_time_limit(120s)
+  play(() => {
+    family = krakow()
+    Krakow { maya, entry_id, .. } = family
+    maya.send(Server.visits.plan(entry_id, none))
+    tab = maya.open_tab("/visits/{entry_id}")
+    tab.type(css(piano_field), "Sold for flour.")
+    tab.click("Home")
+    rosa = family.rosa_joins()
+    before_the_words = family.screens_of(rosa)
+    wait(5s)
+
+    tab.click("You're visiting Rosa")
+    expect tab.screen().contains("Someone has used the card, and joined as Rosa.")
+    tab.click("Go to what you typed")
+    expect tab.value(css(piano_field)) == "Sold for flour."
+    tab.click(css(".prompt:first-child button", text: "Save as a note"))
+    expect first_answer(maya).stage is :ready_note(_)
+    expect family.screens_of(rosa) == before_the_words
+
+    tab.click("their own screen")
+    expect not tab.screen().contains("used the card, and joined")
+    pass_first_on(maya)
+    expect first_answer(rosa).wording.words == "Sold for flour."
+  })
+}
