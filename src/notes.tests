@@ -316,3 +316,40 @@ test "an unsaved note can be found once its teller has joined, and is still a no
     expect first_answer(rosa).wording.words == "Sold for flour."
   })
 }
+
+// What Maya does between typing and looking for her words.
+type Meanwhile = only_waits | reloads | opens_another_tab | ends_the_visit | writes_an_answer
+
+test "whatever was typed for an entry is offered on its teller's screen, and only to its typist"
+    with scenarios, test_tabs {
+  set_time_limit(3m)
+  is_edit = each(false, true)
+  meanwhile =
+    each(Meanwhile.only_waits, :reloads, :opens_another_tab, :ends_the_visit, :writes_an_answer)
+  play(() => {
+    family = krakow()
+    Krakow { sam, maya, entry_id, leaving, .. } = family
+    family.take_note()
+    var tab = maya.open_tab("/visits/{entry_id}")
+    if is_edit { tab.click("Edit") }
+    tab.type(if is_edit { "The answer" } else { "What Rosa said" }, "By night.")
+    tab.click("Home")
+    rosa = family.rosa_joins()
+    match meanwhile {
+      :only_waits => {}
+      :reloads => tab.reload()
+      :opens_another_tab => tab = maya.open_tab("/")
+      :ends_the_visit => maya.send(Server.visits.end(seen_plan(rosa)))
+      :writes_an_answer => maya.send(Server.answers.write(id_of(rosa), leaving, "By day."))
+    }
+
+    wait(5s)
+    tab.click("Family")
+    tab.click(css(".people a", text: "Rosa"))
+    tab.click("Go to what you typed")
+    expect tab.screen().contains("By night.")
+    for other in [sam, copy rosa] {
+      expect not other.open_tab("/visits/{id_of(rosa)}").is_visible("Go to what you typed")
+    }
+  })
+}
