@@ -27,7 +27,7 @@ Witnesses and visits:
 
 Answers:
 - An answer is only taken from a witness, by whoever is visiting them.
-- An answer that's written down for an entry is a *note*. Nobody but its interviewer can read it, change it, or tell that it exists, until they pass it on. That includes whoever takes the entry over. Nobody can approve a note.
+- An answer that's written down for an entry is a *note*. Nobody but its interviewer can read it, change it, or tell that it exists, until they pass it on. That includes whoever takes the entry over, and a note that was typed before the card was used, and saved after. Nobody can approve a note.
 - Only its interviewer passes a note on, and only to whoever took its entry over, while they're in the family.
 - Until its teller approves an answer, nobody but the teller and the interviewer can read it, change it, or tell that it exists. Nor can anyone else read an edit that waits, or tell that there is one.
 - Only the teller approves an answer, signed in as themselves, and only in the words that they were shown.
@@ -84,7 +84,7 @@ The family:
 - A card's form has the new password typed twice. If the two differ, no account is made, and the card still works.
 - "Change password" has everyone type the new one twice, and changes nothing if the two differ. It tells someone who has a sign-in name that nobody can reset theirs.
 - A sign-in name has no @, in any width, and is unique whatever its capitals. Spaces at its ends are dropped. Neither it nor a new account's email address can have a slash. Staff see it in place of an email address, and so do the organizers of a family that its owner asks to join.
-- An entry's visit screen goes on taking notes after its card is used, and says so. Only the new relative's own screen takes ordinary answers.
+- An entry's visit screen goes on taking notes after its card is used, and says so. Only the new relative's own screen takes ordinary answers. While the device has unsaved typing of yours from the entry's screen, theirs says that the card was used, and links to it.
 - A note counts as its interviewer's one answer from that teller to that question.
 - A note that's ready counts among the answers that wait for its interviewer, who is told who made the card, when it was used, and to check with the teller first. Passing it on needs no visit, and works even if the question has since been changed or set aside. It then waits for approval, with any notice that its question has changed since the note was written.
 - While whoever took an entry over is out of the family, its notes can only be read or deleted.

@@ -73,10 +73,11 @@ pub data Prompt {
 }
 
 // `refusal` says why the viewer can't plan a visit, if they can't. What's written down on this
-// sheet is a note if it has an `entry_id`.
+// sheet is a note if it has an `entry_id`. `former_id` is the entry that the teller took over.
 pub data Sheet {
   teller: Teller,
   entry_id: Text? = none,
+  former_id: Text?,
   is_own: Bool,
   visit: Planned?,
   refusal: Text?,
@@ -111,6 +112,7 @@ pub fn sheet_for(
 
   Sheet {
     teller: teller_of(db, teller_id, teller),
+    former_id: teller.takeover?.entry_id,
     is_own: teller_id == viewer.id,
     visit: family.visits.get(teller_id).map(visit => planned(db, viewer, now, teller_id, visit)),
     refusal: access.visit_refusal(db, viewer, teller_id),

@@ -39,6 +39,7 @@ view VisitScreen(teller_id: Text) at "/visits/{teller_id}" in Shell {
       </span>
     </p>
   }
+  if @sheet.former_id is some(former_id) { <UnsavedNote entry_id={former_id} name={@teller.name}/> }
   <div class="with-aside">
     <div class="stack">
       if @sheet.prompts.is_empty() {
@@ -56,6 +57,19 @@ view VisitScreen(teller_id: Text) at "/visits/{teller_id}" in Shell {
       }
     </aside>
   </div>
+}
+
+// What was typed before the card was used is kept on the entry's screen, which saves it as a note.
+view UnsavedNote(entry_id: Text, name: Str) {
+  if drafts.on_other_screens().any(draft => draft.path == "/visits/{entry_id}") {
+    <p class="alert warning">
+      <span>
+        "Someone has used the card, and joined as {name}. You began a note, and haven't saved it. It will still be a note, which only you can see. "
+        <a href="/visits/{entry_id}">"Go to what you typed"</a>
+        "."
+      </span>
+    </p>
+  }
 }
 
 view PromptCard(prompt: Prompt, sheet: Sheet) {
