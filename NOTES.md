@@ -42,6 +42,7 @@ Answers:
 
 The family:
 - Nobody gets into a family unless they ask and an organizer lets them in, or they use an organizer's card.
+- Letting someone in, turning them away, removing them or changing their role is refused if their standing has changed since it was shown, even if it has changed back. So is leaving, or taking a request back.
 - A card lets in one person at most, as an ordinary relative, and never someone who is with a family, or has ever been in this one or asked to join it. A refused try doesn't use it up.
 - A card is shown once, and works for 30 days. It stops for good if it's cancelled or replaced, its entry is removed, or its maker stops being an organizer.
 - Nobody can reset the password of an account that has a sign-in name.

@@ -52,12 +52,9 @@ fn set_up_family(name: Str) -> Customer {
 
   // The test can't have a leaver repeat set_standing, so the scene below does that.
   removed = asking(organizer, "gone-{name}")
-  seat = seat_of(removed)
   organizer.send(Server.family.set_standing(seat_of(asking(organizer, "out-{name}")), :left))
-  organizer.send(Server.family.set_standing(seat, :organizer))
-  removal = organizer.new_call(
-    Server.family.set_standing(Seen.of(Seat { ..seat.value, standing: :organizer }), :left)
-  )
+  organizer.send(Server.family.set_standing(seat_of(removed), :organizer))
+  removal = organizer.new_call(Server.family.set_standing(seat_of(removed), :left))
 
   teller = let_in(organizer, "aunt-{name}")
   for person in [copy organizer, copy teller] {

@@ -160,6 +160,7 @@ pub fn take_over(edit db: State, now: Moment, person_id: Str, code: Str) {
     is_rested_by_organizer: not entry.takes_visits,
     pencilled_by: none,
     takeover,
+    revision: 0,
   })
 
   if db.visits.get((family_id, entry_id)) is some(visit) {

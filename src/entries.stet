@@ -105,7 +105,7 @@ export mutation remove(user: User, edit db: State, seen: Seen<Named>) {
 
 // Its name stays, for any notes.
 pub fn rub_out(edit db: State, key: (Text, Text), entry: Relative) {
-  db.relatives.put(key, Relative { ..entry, standing: :former_entry, relation: "", life: none })
+  db.relatives.put(key, Relative { ..entry.with_standing(:former_entry), relation: "", life: none })
   db.visits.remove(key)
   db.cards.remove(key)
 }

@@ -104,7 +104,7 @@ test "an entry with no visits isn't suggested, and removing one ends its visit" 
 test "an entry never organizes, and a relative never becomes an entry" with scenarios {
   play(() => {
     Krakow { sam, ida, entry_id, .. } = krakow()
-    seat = Seen.of(Seat { id: entry_id, standing: :pencilled })
+    seat = Seen.of(Seat { ..seat_of(sam).value, id: entry_id, standing: :pencilled })
     for standing in Standing.all {
       expect sam.send(Server.family.set_standing(seat, standing)) fails e and e.kind is :not_found
     }

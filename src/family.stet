@@ -11,9 +11,29 @@ import ./visits { Teller }
 pub type FamilyName = state.FamilyName
 pub type Standing = state.Standing
 
-// What the frame around every screen shows. `family_name` is none until they start or ask to join
-// one.
-pub data Me { id: Text, name: Text, family_name: Text?, standing: Standing, waiting_answers: Int }
+// Someone's standing as it was shown. They may have been let in since, or have been turned away and
+// asked again, and a late press mustn't then decide that.
+pub data Seat { key id: Text, family_id: Text, standing: Standing, revision: Int }
+
+fn seat_in(family_id: Str, id: Str, relative: Relative) -> Seat {
+  Seat { id, family_id, standing: relative.standing, revision: relative.revision }
+}
+
+// Whether this standing is still the one that's saved, and hasn't changed in between.
+spec fn is_current(db: State, seat: Seat) -> Bool {
+  db.relatives.row((seat.family_id, seat.id))?.revision == seat.revision
+}
+
+// What the frame around every screen shows. `family_name` and `seat` are none until they start or
+// ask to join one.
+pub data Me {
+  id: Text,
+  name: Text,
+  family_name: Text?,
+  seat: Seat?,
+  standing: Standing,
+  waiting_answers: Int,
+}
 
 export query me(user: User, db: State) -> Me {
   membership = access.membership(db, user)
@@ -22,6 +42,7 @@ export query me(user: User, db: State) -> Me {
     id: user.id,
     name: account.name_of(db, user.id),
     family_name: membership?.family_name,
+    seat: membership.map(own => seat_in(own.family_id, user.id, own.relative)),
     standing,
     waiting_answers: if standing.is_in() {
       answers.count_waiting_for(db, access.viewer(db, user))
@@ -49,20 +70,30 @@ export mutation ask_to_join(user: User, edit db: State, edit tx: Tx, family_id: 
 
   // Someone who comes back finds their details as they left them.
   earlier = db.relatives.get((family_id, user.id)) else Relative { standing: :left }
-  db.relatives.put((family_id, user.id), Relative { ..earlier, standing: :waiting, email })
+  db.relatives.put((family_id, user.id), Relative { ..earlier.with_standing(:waiting), email })
 }
 
-export mutation take_back_request(user: User, edit db: State) {
+// allow(unchecked-edit): a page of an earlier release names no request, and means whichever waits
+export mutation take_back_request(user: User, edit db: State, seen: Seen<Seat?> = Seen.of(none)) {
+  claim if succeeds and seen.value is some(seat) {
+    is_current(old db, seat)
+      and db.relatives.differs_only_at((old db).relatives, (seat.family_id, seat.id))
+  }
+
   own = access.request_to_take_back(db, user)
-  db.relatives.put((own.family_id, user.id), Relative { ..own.relative, standing: :left })
+  if seen.value is not none {
+    seen.check_unchanged(seat_in(own.family_id, user.id, own.relative))
+  }
+
+  db.relatives.put((own.family_id, user.id), own.relative.with_standing(:left))
 }
 
 // What someone was told that leaving would mean. Once the last has gone, nobody can get back in.
-pub data Departure { key family_id: Text, is_last: Bool }
+pub data Departure { key family_id: Text, revision: Int, is_last: Bool }
 
-fn departure_of(viewer: Viewer, relatives: Map<Text, Relative>) -> Departure {
+fn departure_of(db: State, viewer: Viewer, relatives: Map<Text, Relative>) -> Departure {
   is_last = relatives.all((id, relative) => id == viewer.id or not relative.standing.is_in())
-  Departure { family_id: viewer.family_id, is_last }
+  Departure { family_id: viewer.family_id, revision: access.own_row(db, viewer).revision, is_last }
 }
 
 export mutation leave(user: User, edit db: State, seen: Seen<Departure>) {
@@ -72,10 +103,15 @@ export mutation leave(user: User, edit db: State, seen: Seen<Departure>) {
     any id: Text { db.standing(seen.value.family_id, id).is_in() }
   }
 
+  // They haven't left and come back since.
+  claim if succeeds {
+    (old db).relatives.row((seen.value.family_id, user.id))?.revision == seen.value.revision
+  }
+
   viewer = access.viewer(db, user)
-  seen.check_unchanged(departure_of(viewer, access.relatives(db, viewer)))
+  seen.check_unchanged(departure_of(db, viewer, access.relatives(db, viewer)))
   access.check_may_leave(db, viewer)
-  db.relatives.put(viewer.own_key(), Relative { ..access.own_row(db, viewer), standing: :left })
+  db.relatives.put(viewer.own_key(), access.own_row(db, viewer).with_standing(:left))
   if viewer.may_organize() and db.relatives.count_by(it => it.organizers, viewer.family_id) == 0 {
     turn_all_away(edit db.relatives, viewer.family_id)
   }
@@ -99,7 +135,7 @@ fn turn_all_away(edit relatives: Relatives, family_id: Str) {
       == (old relatives).rows_with(it => it.members, family_id).size()
     invariant every i in done..keys.size { relatives.row(keys[i]) == (old relatives).row(keys[i]) }
 
-    _ = relatives.update(key, relative => { relative.standing = :left })
+    _ = relatives.update(key, relative => { relative = relative.with_standing(:left) })
   }
 }
 
@@ -109,13 +145,9 @@ spec fn only_turns_away(before: Relatives, after: Relatives, family_id: Str) -> 
       or (key.0 == family_id
         and before.row(key) is some(was)
         and was.standing == :waiting
-        and after.row(key) == Relative { ..was, standing: :left })
+        and after.row(key) == Relative { ..was, standing: :left, revision: was.revision + 1 })
   }
 }
-
-// Someone's standing as an organizer saw it. Another may have let them in since, and a stale "Turn
-// away" mustn't then remove them.
-pub data Seat { key id: Text, standing: Standing }
 
 // `restart_refusal` tells an organizer why they can't undo a "no visits".
 pub data Person {
@@ -143,7 +175,7 @@ export query roster(user: User, db: State) -> Roster {
   viewer = access.viewer(db, user)
   relatives = access.relatives(db, viewer)
   people = relatives.map((id, relative) => Person {
-    seat: Seat { id, standing: relative.standing },
+    seat: seat_in(viewer.family_id, id, relative),
     teller: visits.teller_of(db, id, relative),
     is_me: id == viewer.id,
     may_correct: viewer.keeps(relative),
@@ -153,7 +185,7 @@ export query roster(user: User, db: State) -> Roster {
   })
 
   newcomers = access.newcomers(db, viewer).map((id, relative) => Newcomer {
-    seat: Seat { id, standing: relative.standing },
+    seat: seat_in(viewer.family_id, id, relative),
     name: account.name_of(db, id),
     email: relative.email,
   })
@@ -164,21 +196,29 @@ export query roster(user: User, db: State) -> Roster {
     should_name_organizer: viewer.organizes_alone(relatives),
     people,
     newcomers,
-    departure: departure_of(viewer, relatives),
+    departure: departure_of(db, viewer, relatives),
   }
 }
 
 export mutation set_standing(user: User, edit db: State, seen: Seen<Seat>, standing: Standing) {
+  // It decides just the request, or changes just the standing, that the organizer saw.
+  spec key = (seen.value.family_id, seen.value.id)
+  claim if succeeds {
+    is_current(old db, seen.value)
+      and db.relatives.differs_only_at((old db).relatives, key)
+      and db.relatives.row(key)?.standing == standing
+  }
+
   viewer = access.viewer(db, user)
   id = seen.value.id
   relative = access.relative_to_manage(db, viewer, id)
-  seen.check_unchanged(Seat { id, standing: relative.standing })
+  seen.check_unchanged(seat_in(viewer.family_id, id, relative))
   if standing == :waiting { fail calls.invalid("Let them in, or turn them away.") }
   if standing.is_entry() {
     fail calls.invalid("Someone with an account can't be pencilled in.")
   }
 
-  db.relatives.put(viewer.key(id), Relative { ..relative, standing })
+  db.relatives.put(viewer.key(id), relative.with_standing(standing))
   if standing != :organizer { cards.stop_all(edit db.cards, viewer.key(id)) }
   if standing == :left { visits.call_off_all(edit db.visits, viewer.family_id, id) }
 }

@@ -28,7 +28,7 @@ pub fn id_of(person: TestClient) -> Text { copy person.send(Server.family.me()).
 
 pub fn seat_of(person: TestClient) -> Seen<Seat> {
   me = person.send(Server.family.me())
-  Seen.of(Seat { id: me.id, standing: me.standing })
+  Seen.of(me.seat else Seat { id: me.id, family_id: "", standing: :left, revision: 0 })
 }
 
 pub fn leaves(person: TestClient) {

@@ -78,15 +78,19 @@ fn turns_from(standing: Standing) -> List<Turn> {
 }
 
 // What Sam's screen and Max's showed of Max.
-data Screens { seat: Seen<Seat>?, departure: Seen<Departure>? }
+data Screens { seat: Seen<Seat>?, own_seat: Seen<Seat?>, departure: Seen<Departure>? }
 
 fn screens_of(sam: TestClient, max: TestClient) -> Screens {
-  (roster, id) = (sam.send(Server.family.roster()), id_of(max))
+  (roster, me) = (sam.send(Server.family.roster()), max.send(Server.family.me()))
   seats = roster.newcomers.map(it => copy it.seat) + roster.people.map(it => copy it.seat)
-  is_in = max.send(Server.family.me()).standing.is_in()
   Screens {
-    seat: seats.first_where(seat => seat.id == id).map(seat => Seen.of(copy seat)),
-    departure: if is_in { Seen.of(max.send(Server.family.roster()).departure) } else { none },
+    seat: seats.first_where(seat => seat.id == me.id).map(seat => Seen.of(copy seat)),
+    own_seat: Seen.of(me.seat),
+    departure: if me.standing.is_in() {
+      Seen.of(max.send(Server.family.roster()).departure)
+    } else {
+      none
+    },
   }
 }
 
@@ -94,7 +98,7 @@ fn screens_of(sam: TestClient, max: TestClient) -> Screens {
 fn try_turn(sam: TestClient, max: TestClient, screens: Screens, turn: Turn) -> Bool {
   reply = match turn {
     :asks => max.post_call(Server.family.ask_to_join(sam.send(Server.family.roster()).family_id))
-    :takes_back => max.post_call(Server.family.take_back_request())
+    :takes_back => max.post_call(Server.family.take_back_request(screens.own_seat))
     :goes => max.post_call(Server.family.leave(screens.departure else return false))
     else => sam.post_call(Server.family.set_standing(screens.seat else return false, turn.leads_to))
   }

@@ -85,6 +85,16 @@ fn joining_takes_consent(before: State, after: State, user_id: Str) -> Bool {
   })
 }
 
+// A decision about someone names their revision, so one that arrives late can't decide a newer
+// request. A row is never removed, since its count would then start again.
+fn standings_never_come_round(before: State, after: State) -> Bool {
+  after.relatives.all_changes(before.relatives, (_, old_row, new_row) => {
+    was = old_row else return true
+    now = new_row else return false
+    now.revision > was.revision or (now.revision == was.revision and now.standing == was.standing)
+  })
+}
+
 fn has_an_organizer(before: State, after: State) -> Bool {
   after.relatives.all_changes(before.relatives, ((family_id, _), _, _) => {
     is_organized(after, family_id) or not is_organized(before, family_id)
@@ -131,6 +141,7 @@ fn lives_are_own(before: State, after: State, user_id: Str) -> Bool {
           and now == Relative {
             ..was,
             standing: now.standing,
+            revision: now.revision,
             takes_visits: now.takes_visits,
             is_rested_by_organizer: now.is_rested_by_organizer,
           }

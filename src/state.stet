@@ -76,6 +76,11 @@ pub data Relative {
   is_rested_by_organizer: Bool = false,  // Otherwise a "no visits" is the relative's own.
   pencilled_by: Text? = none,            // the id of whoever added an entry
   takeover: Takeover? = none,
+  revision: Int = 0,  // Each change of standing raises this, even one that undoes another.
+}
+
+pub fn Relative.with_standing(take self, standing: Standing) -> Relative {
+  Relative { ..self, standing, revision: @revision + 1 }
 }
 
 pub fn Relative.has_declined_visits(self) -> Bool {
@@ -304,6 +309,12 @@ pub State is saved_state.Stored {
       joining_takes_consent(before, after, user_id),
     )
     proved require kept_consent
+
+    kept_standings = tx.keeps_rule(
+      "each change of standing raises its revision",
+      standings_never_come_round(before, after),
+    )
+    proved require kept_standings
 
     kept_lives =
       tx.keeps_rule("only you can describe your life", lives_are_own(before, after, user_id))

@@ -58,9 +58,22 @@ fn is_allowed(user_id: Str, role: Int = 0, make_edit: fn(edit State)) -> Bool {
   is_allowed_from(sample_state(), user_id, role, make_edit)
 }
 
+// This raises the revision of each standing that changes, so that no other rule's test passes just
+// for the lack of that.
 fn is_allowed_from(before: State, user_id: Str, role: Int = 0, make_edit: fn(edit State)) -> Bool {
-  var after = copy before, tx = saved_state.fake_tx(user_id, Moment.epoch(), role)
+  var after = copy before
   make_edit(edit after)
+  for key in before.relatives.all().keys() {
+    if after.standing(key.0, key.1) != before.standing(key.0, key.1) {
+      _ = after.relatives.update(key, relative => { relative.revision += 1 })
+    }
+  }
+
+  keeps_the_rules(before, after, user_id, role)
+}
+
+fn keeps_the_rules(before: State, after: State, user_id: Str, role: Int = 0) -> Bool {
+  var tx = saved_state.fake_tx(user_id, Moment.epoch(), role)
   saved_state.run_rules(before, after, edit tx)
   tx.broken_rule is none
 }
@@ -96,6 +109,20 @@ test "nobody gets in unless they ask and are let in" {
     db.families.insert("zeds", Family { name: "The Zeds" })
     db.relatives.insert(("zeds", "zed"), founder)
   })
+}
+
+test "a standing can't change without its revision rising, nor a revision fall" {
+  for (standing, revision, is_kept) in [
+    (Standing.member, 1, true),
+    (Standing.member, 0, false),
+    (Standing.waiting, -1, false),
+  ] {
+    var after = sample_state()
+    after.relatives.put(("lewins", "will"), Relative { standing, revision, is_volunteer: true })
+    expect keeps_the_rules(sample_state(), after, "sam") == is_kept
+  }
+
+  expect not is_allowed("will", db => db.relatives.remove(("lewins", "will")))
 }
 
 test "a family with anyone in it has an organizer" {

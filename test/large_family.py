@@ -238,8 +238,7 @@ def check_most_entries():
     assert [it["words"] for it in keeper.call("questions/one", id=question_id)["entries"]] == [words]
 
     # All the other cards stop with their maker.
-    seat = dict(id=answer["wording"]["id"]["teller_id"], standing="member")
-    keeper.call("family/set_standing", seen=seat, standing="organizer")
+    keeper.call("family/set_standing", seen=teller.call("family/me")["seat"], standing="organizer")
     keeper.call("family/leave", seen=keeper.call("family/roster")["departure"])
     assert all(teller.call("entries/one", id=entry_id).get("card") is None for entry_id in ids[1:])
 

@@ -18,7 +18,7 @@ view HomeScreen() at "/" in Shell {
       overview={overview}
       waiting_answers={@me.waiting_answers}
     />
-    (some(name), none) => <Waiting family_name={name}/>
+    (some(name), none) => <Waiting family_name={name} seat={@me.seat}/>
     (none, _) => <StartFamily/>
   }
 

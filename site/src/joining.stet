@@ -1,6 +1,7 @@
 // What someone sees until they're in a family.
+import calls
 import router
-import ../../src/family
+import ../../src/family { Seat }
 import ./layout { Field, Shell }
 import ./second_press { hold_spot }
 
@@ -45,10 +46,12 @@ view JoinScreen(family_id: Text) at "/join/{family_id}" in Shell {
   </div>
 }
 
-pub view Waiting(family_name: Str) {
+pub view Waiting(family_name: Str, seat: Seat?) {
+  live decision = calls.deciding_on(seat)
+
   fn take_back() {
     _held = hold_spot()
-    await Server.family.take_back_request()
+    await Server.family.take_back_request(@decision.seen)
   }
 
   <div class="card stack notice">
