@@ -23,6 +23,7 @@ Witnesses and visits:
 - One volunteer's unapproved answers never change another's suggestions, since that would give away that they exist.
 - Only a volunteer plans a visit, in their own name, and never to themselves.
 - Two volunteers never have a visit planned to the same relative.
+- Ending a visit, or calling it off, only ends the one that was shown, and never one that has been planned since.
 - Only a relative can undo their own "no visits", whatever an organizer does in between.
 
 Answers:

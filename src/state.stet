@@ -160,8 +160,9 @@ pub fn Question.first_topic(self) -> Topic {
   if @changed_from is some(first) { first } else { @topic }
 }
 
-// `date` is none until the two have agreed on one.
-pub data Visit { interviewer_id: Text, date: time.Date? }
+// `date` is none until the two have agreed on one. `id` tells a visit from any later one that's just
+// like it, and is blank if it was planned before visits had one.
+pub data Visit { interviewer_id: Text, date: time.Date?, id: Text = "" }
 
 pub type Words = Text
   where not it.is_blank() and it.char_count() <= 20_000,

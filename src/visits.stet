@@ -1,7 +1,7 @@
 // Planning a visit to a relative, and what there is to ask them.
 import calls { Edit, Seen }
 import time
-import server/backend { Now, User }
+import server/backend { Now, Tx, User }
 import server/store
 import ./access { AnswerId, Viewer }
 import ./account
@@ -35,7 +35,7 @@ pub fn teller_of(db: State, id: Str, relative: Relative) -> Teller {
 }
 
 // A visit as someone saw it when they chose to end it.
-pub data Plan { key teller_id: Text, interviewer_id: Text, date: time.Date? }
+pub data Plan { key teller_id: Text, visit_id: Text, interviewer_id: Text, date: time.Date? }
 
 pub data Planned {
   plan: Plan,
@@ -47,7 +47,7 @@ pub data Planned {
 }
 
 fn plan_of(teller_id: Str, visit: Visit) -> Plan {
-  Plan { teller_id, interviewer_id: visit.interviewer_id, date: visit.date }
+  Plan { teller_id, visit_id: visit.id, interviewer_id: visit.interviewer_id, date: visit.date }
 }
 
 pub fn planned(db: State, viewer: Viewer, now: Moment, teller_id: Str, visit: Visit) -> Planned {
@@ -139,12 +139,19 @@ fn blank_prompts(family: Circle, teller_id: Str, teller: Relative) -> List<Promp
   prompts
 }
 
-export mutation plan(user: User, now: Now, edit db: State, teller_id: Text, date: time.Date?) {
+export mutation plan(
+  user: User,
+  now: Now,
+  edit db: State,
+  edit tx: Tx,
+  teller_id: Text,
+  date: time.Date?,
+) {
   viewer = access.viewer(db, user)
   _ = access.relative(db, viewer, teller_id)
   if access.visit_refusal(db, viewer, teller_id) is some(reason) { fail calls.forbidden(reason) }
   check_date(now, date)
-  db.visits.insert(viewer.key(teller_id), Visit { interviewer_id: user.id, date })
+  db.visits.insert(viewer.key(teller_id), Visit { interviewer_id: user.id, date, id: tx.new_id() })
 }
 
 pub data Timing { date: time.Date? }
@@ -173,6 +180,14 @@ fn check_date(now: Moment, date: time.Date?) {
 
 // Finishes a visit or calls it off, which frees the teller for another. Its answers stay.
 export mutation end(user: User, edit db: State, seen: Seen<Plan>) {
+  // It ends no visit but the one that was shown.
+  claim if succeeds {
+    every key: (Text, Text) {
+      db.visits.row(key) == (old db).visits.row(key)
+        or (old db).visits.row(key)?.id == seen.value.visit_id
+    }
+  }
+
   viewer = access.viewer(db, user)
   teller_id = seen.value.teller_id
   current_id = db.current_id(viewer.family_id, teller_id)
