@@ -160,8 +160,8 @@ pub fn Question.first_topic(self) -> Topic {
   if @changed_from is some(first) { first } else { @topic }
 }
 
-// `date` is none until the two have agreed on one. `id` tells a visit from any later one that's just
-// like it, and is blank if it was planned before visits had one.
+// `date` is none until the two have agreed on one. `id` tells a visit from any later one that's
+// just like it, and is blank if it was planned before visits had one.
 pub data Visit { interviewer_id: Text, date: time.Date?, id: Text = "" }
 
 pub type Words = Text
