@@ -210,7 +210,7 @@ textarea.prose { width: 100%; max-width: none; min-height: 6rem; white-space: pr
 .chapter h2 { font-size: 1.65rem; line-height: 1.2 }
 .when { display: grid; align-content: start; margin: 0; color: var(--muted-foreground) }
 .when strong { color: var(--primary-text); font: 600 1.65rem/1.2 var(--font-heading) }
-.entry { display: grid; gap: .4rem; margin: 0 }
+.entry { display: grid; grid-template-columns: minmax(0, 1fr); gap: .4rem; margin: 0 }
 .entry > * { margin: 0 }
 .entry figcaption { color: var(--muted-foreground); font-size: .9rem }
 
