@@ -6,8 +6,9 @@ import ./account { joined, signed_in }
 import ./answers { approve_first, first_answer, reword, seen_answer }
 import ./cards { joined_by_card, make_card, seen_card }
 import ./entries { Named, Particulars, pencil_in }
-import ./family { Seat, asking, founder, id_of, leaves, let_in, seat_of }
-import ./lewins { asked }
+import ./family {
+  Seat, asking, asks_to_join, change_standing, founder, id_of, leaves, let_in, seat_of,
+}
 import ./lives { Cue, OwnHome, Stay, lived, was_born }
 import ./main { play }
 import ./people { invited }
@@ -16,7 +17,7 @@ import ./visits { Timing, plan_visit }
 import ./left_behind
 import ./notes { pass_first_on }
 import ./place_names
-import ./questions
+import ./questions { asked, saved_asking }
 
 // This fails if one family can see or change what's another's, or use what's only for staff. It
 // finds each export by itself, and whatever is meant to be shared is listed here.
@@ -53,7 +54,7 @@ fn set_up_family(name: Str) -> Customer {
   // The test can't have a leaver repeat set_standing, so the scene below does that.
   removed = asking(organizer, "gone-{name}")
   organizer.send(Server.family.set_standing(seat_of(asking(organizer, "out-{name}")), :left))
-  organizer.send(Server.family.set_standing(seat_of(removed), :organizer))
+  change_standing(organizer, removed, :organizer)
   removal = organizer.new_call(Server.family.set_standing(seat_of(removed), :left))
 
   teller = let_in(organizer, "aunt-{name}")
@@ -82,15 +83,13 @@ test "an organizer who is removed can't let anyone in, or remove anyone" with sc
   play(() => {
     sam = founder("Sam")
     (maya, rosa, will) = (let_in(sam, "Maya"), let_in(sam, "Rosa"), asking(sam, "Will"))
-    for standing in [Standing.organizer, :left] {
-      sam.send(Server.family.set_standing(seat_of(maya), standing))
-    }
+    for standing in [Standing.organizer, :left] { change_standing(sam, maya, standing) }
 
     var seats = [seat_of(sam), seat_of(rosa), seat_of(will), seat_of(maya)]
     lewins = sam.send(Server.family.roster())
     expect_refused(maya, seats, :forbidden)
 
-    maya.send(Server.family.ask_to_join(lewins.family_id))
+    asks_to_join(maya, sam)
     seats[3] = seat_of(maya)
     expect_refused(maya, seats, :forbidden)
 
@@ -117,10 +116,7 @@ fn interview(interviewer: TestClient, teller: TestClient, name: Str) {
   timing = Edit.of(Timing { date: none }, Timing { date: time.Date.parse("2027-06-01") })
   _ = interviewer.send(Server.visits.move(id_of(teller), timing))
   forgotten_id = asked(interviewer, "Why {name}?", "Port {name}", 1950, 1951, "About {name}")
-  cue = Cue {
-    question_id: forgotten_id,
-    asking: teller.send(Server.questions.one(forgotten_id)).asking,
-  }
+  cue = Cue { question_id: forgotten_id, asking: saved_asking(teller, forgotten_id) }
 
   for is_forgotten in [false, true] {
     teller.send(Server.lives.set_forgotten(Seen.of(cue), is_forgotten))
@@ -181,10 +177,7 @@ fn pencil_in_and_hand_over(organizer: TestClient, name: Str) {
   _ = organizer.send(Server.lives.change_home(home.id, Edit.of(stay, home.stay), kept.id))
   organizer.send(Server.lives.add_home(stay, kept.id))
   organizer.send(Server.lives.remove_home(Seen.of(home), kept.id))
-  cue = Cue {
-    question_id: question_ids[0],
-    asking: organizer.send(Server.questions.one(question_ids[0])).asking,
-  }
+  cue = Cue { question_id: question_ids[0], asking: saved_asking(organizer, question_ids[0]) }
 
   organizer.send(Server.lives.set_forgotten(Seen.of(cue), true, kept.id))
 

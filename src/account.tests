@@ -9,19 +9,12 @@ import ./people { invited }
 
 // `Server.FILE.NAME(…)` makes the call that the page would. A client's `send` sends it and returns
 // the result, or fails as it would on the page. `post_call` returns the whole reply.
-pub fn joined(name: Str) -> TestClient {
-  if not anyone_may_join { return invited(name).0 }
-  since = checkpoint()
-  _ = post_join(name, none)
-  as_user(name).with_login(post_join(name, mailed_code(name.lower_ascii(), since)))
-}
-
-// For someone who has the same name as another.
-pub fn joined_as(name: Str, mailbox: Str) -> TestClient {
+// `mailbox` is for a name that's taken, or wouldn't do in an email address.
+pub fn joined(name: Str, mailbox: Str? = none) -> TestClient {
   if not anyone_may_join { return invited(name, mailbox: mailbox).0 }
-  since = checkpoint()
-  _ = post_join(name, none, mailbox)
-  as_user(mailbox).with_login(post_join(name, mailed_code(mailbox, since), mailbox))
+  (login, since) = (mailbox else name, checkpoint())
+  _ = post_join(name, none, login)
+  as_user(login).with_login(post_join(name, mailed_code(login.lower_ascii(), since), login))
 }
 
 fn post_join(name: Str, code: Text?, mailbox: Str? = none) -> Reply {

@@ -1,11 +1,11 @@
 import tasks
 import server/scenarios { TestClient, kill, start }
-import ./family { founder, id_of, leaves, seat_of }
+import ./family { change_standing, founder, id_of, leaves }
 import ./lewins { Lewins, lewins }
 import ./lives { lived }
 import ./main { play }
 import ./places
-import ./questions { Detail }
+import ./questions { reword_question }
 import ./visits { plan_visit, seen_plan }
 import ./witness
 
@@ -100,7 +100,7 @@ test "a save from an old screen doesn't undo the other's correction" with scenar
 test "an interviewer who is removed can no longer read the answer" with scenarios {
   play(() => {
     family = after_the_interview()
-    family.sam.send(Server.family.set_standing(seat_of(family.maya), :left))
+    change_standing(family.sam, family.maya, :left)
     expect family.maya.send(Server.answers.mine()) fails e and e.kind is :forbidden
     family.maya.send(Server.family.start("The Others"))
     expect family.maya.send(Server.answers.mine()).is_empty()
@@ -155,9 +155,7 @@ test "a teller doesn't approve words or a question that they haven't seen" with 
     expect family.rosa.send(Server.answers.approve(before_the_edit)) fails e and e.kind is :invalid
 
     before_the_rewording = seen_answer(family.rosa)
-    asking = before_the_rewording.value.asking
-    change = Edit.of(asking, Asking { ..asking, text: "What happened to the house?" })
-    _ = family.sam.send(Server.questions.change(family.asked.piano, change))
+    reword_question(family.sam, family.asked.piano, "What happened to the house?")
     expect family.rosa.send(Server.answers.approve(before_the_rewording)) fails e
       and e.kind is :invalid
     expect not is_answered(family)
@@ -207,10 +205,8 @@ test "an answered question stays as it is" with scenarios {
     family = after_the_interview()
     approve_first(family.rosa)
     id = family.asked.piano
-    Detail { asking, may_change, .. } = family.sam.send(Server.questions.one(id))
-    change = Edit.of(asking, Asking { ..asking, text: "What happened to the house?" })
-    expect not may_change
-    expect family.sam.send(Server.questions.change(id, change)) fails e
+    expect not family.sam.send(Server.questions.one(id)).may_change
+    expect reword_question(family.sam, id, "What happened to the house?") fails e
       and e.message.starts_with("This has been answered")
     expect family.sam.send(Server.questions.set_aside(id, true)) fails e and e.kind is :invalid
   })

@@ -5,10 +5,9 @@ import tasks
 import server/scenarios { Reply, TestClient }
 import ./answers { Stage, Wording }
 import ./family { founder, id_of, let_in }
-import ./lewins { asked }
 import ./lives { lived, was_born }
 import ./main { play }
-import ./questions { Asking }
+import ./questions { Asking, asked }
 import ./state { Words }
 import ./visits { plan_visit }
 import ./book

@@ -1,11 +1,12 @@
 import test_tabs { css, wait }
 import server/scenarios { TestClient }
-import ./account { joined_as }
+import ./account { joined }
 import ./answers { after_the_interview, approve_first, reword }
-import ./family { id_of, seat_of }
-import ./lewins { asked, lewins }
+import ./family { admit, id_of }
+import ./lewins { lewins }
 import ./lives { lived, was_born }
 import ./main { play }
+import ./questions { asked }
 import ./state { Words }
 import ./visits { plan_visit, seen_plan }
 
@@ -78,9 +79,8 @@ test "a question names each of its tellers once, even if two share a name" with 
   counts = [each(0..3), each(0..3)]
   play(() => {
     family = lewins()
-    namesake = joined_as("Rosa", "young-rosa")
-    namesake.send(Server.family.ask_to_join(family.sam.send(Server.family.roster()).family_id))
-    family.sam.send(Server.family.set_standing(seat_of(namesake), :member))
+    namesake = joined("Rosa", mailbox: "young-rosa")
+    admit(family.sam, namesake)
     was_born(namesake, 1937)
     lived(namesake, "Kraków", 1937)
 

@@ -1,7 +1,7 @@
 import server/scenarios { Reply, TestClient, anonymous, as_user, kill, start, wait }
 import ./account { signed_in }
 import ./entries { pencil_in, remove_rosa }
-import ./family { founder, id_of, leaves, seat_of }
+import ./family { asks_to_join, change_standing, founder, id_of, leaves, seat_of }
 import ./krakow { Krakow, krakow }
 import ./main { play }
 import ./people
@@ -110,22 +110,20 @@ test "a card that's stopped stays so, and another organizer's goes on" with scen
   stop = each(Stop.cancelled, :entry_removed, :maker_demoted, :maker_removed, :maker_left)
   play(() => {
     Krakow { sam, maya, ida, entry_id, .. } = krakow()
-    sam.send(Server.family.set_standing(seat_of(ida), :organizer))
+    change_standing(sam, ida, :organizer)
     (code, idas) = (make_card(sam, entry_id), make_card(ida, pencil_in(ida, "Leo", 1930)))
     match stop {
       :cancelled => ida.send(Server.cards.cancel(seen_card(ida, entry_id)))
       :entry_removed => remove_rosa(maya, entry_id)
-      :maker_demoted => ida.send(Server.family.set_standing(seat_of(sam), :member))
-      :maker_removed => ida.send(Server.family.set_standing(seat_of(sam), :left))
+      :maker_demoted => change_standing(ida, sam, :member)
+      :maker_removed => change_standing(ida, sam, :left)
       :maker_left => leaves(sam)
     }
 
     expect_refused(code)
-    if stop is :maker_removed | :maker_left {
-      sam.send(Server.family.ask_to_join(ida.send(Server.family.roster()).family_id))
-    }
+    if stop is :maker_removed | :maker_left { asks_to_join(sam, ida) }
 
-    ida.send(Server.family.set_standing(seat_of(sam), :organizer))
+    change_standing(ida, sam, :organizer)
     expect_refused(code)
     expect is_working(idas)
   })

@@ -1,15 +1,14 @@
 // One answer, and who has the last word on it.
-import calls { Edit, Seen }
+import calls { Edit }
 import test_tabs { css, wait }
 import server/scenarios { TestClient, kill, start }
 import ./answers { approve_first, first_answer, reword, seen_answer }
 import ./family { founder, id_of, let_in }
-import ./lewins { asked }
 import ./lives { lived, was_born }
 import ./main { play }
 import ./visits { plan_visit }
 import ./book
-import ./questions { Asking, Status }
+import ./questions { Asking, Status, asked, change_question }
 
 // Sam is the organizer and Rosa's interviewer, and Ida is another relative.
 pub data Cellar { sam: TestClient, rosa: TestClient, ida: TestClient, question_id: Text }
@@ -180,10 +179,7 @@ const where_to_hide = Asking {
 
 const the_money = Asking { ..where_to_hide, text: "Where did he hide the money?" }
 
-fn Cellar.ask_instead(self, asking: Asking) {
-  saved = @sam.send(Server.questions.one(@question_id)).asking
-  _ = @sam.send(Server.questions.change(@question_id, Edit.of(saved, asking)))
-}
+fn Cellar.ask_instead(self, asking: Asking) { _ = change_question(@sam, @question_id, _ => asking) }
 
 fn Cellar.notice(self) -> Asking? {
   expect first_answer(@sam).earlier_asking == first_answer(@rosa).earlier_asking

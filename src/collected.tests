@@ -1,16 +1,15 @@
 // What's already written down, as a volunteer's first screen counts it.
-import calls { Edit, Seen }
+import calls { Seen }
 import test_tabs { BrowserTab, css, wait }
 import server/scenarios { TestClient, kill, start }
 import ./answers { Wording }
 import ./cards { joined_by_card, make_card }
 import ./entries { pencil_in }
-import ./family { founder, id_of, leaves, let_in, seat_of }
-import ./lewins { asked }
+import ./family { founder, id_of, leaves, let_in }
 import ./lives { Cue, Stay, lived, was_born }
 import ./main { play }
 import ./overview
-import ./questions { Asking }
+import ./questions { Asking, asked, change_question }
 import ./visits { plan_visit, seen_plan }
 
 // Sam is the organizer, Maya is a volunteer, and Leo is pencilled in.
@@ -175,8 +174,7 @@ test "a question stays written down if it's reworded or forgotten, but not if it
     with scenarios {
   play(() => {
     Round { sam, maya, rosa, piano, .. } = after_the_visit()
-    was = sam.send(Server.questions.one(piano)).asking
-    asking = sam.send(Server.questions.change(piano, Edit.of(was, Asking { ..was, text: "organ" })))
+    asking = change_question(sam, piano, saved => Asking { ..saved, text: "organ" })
     rosa.send(Server.lives.set_forgotten(Seen.of(Cue { question_id: piano, asking }), true))
     expect suggested(maya) == ["Leo: shop"] and tallies(maya) == (0, 4, 3, 0)
 

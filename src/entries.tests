@@ -1,6 +1,6 @@
 import test_tabs { css }
 import server/scenarios { TestClient }
-import ./family { Seat, founder, id_of, leaves, seat_of }
+import ./family { Seat, change_standing, founder, id_of, leaves, seat_of }
 import ./krakow { Krakow, krakow }
 import ./lives { Stay, add_by_form }
 import ./main { play }
@@ -110,8 +110,7 @@ test "an entry never organizes, and a relative never becomes an entry" with scen
     }
 
     for standing in [Standing.pencilled, :former_entry] {
-      expect sam.send(Server.family.set_standing(seat_of(ida), standing)) fails e
-        and e.kind is :invalid
+      expect change_standing(sam, ida, standing) fails e and e.kind is :invalid
     }
 
     expect sam.send(Server.entries.one(id_of(ida))) fails e and e.kind is :not_found

@@ -13,15 +13,34 @@ pub fn founder(name: Str, family_name: Str = "The Lewins") -> TestClient {
 // Returns someone new, who is waiting for `organizer` to let them in.
 pub fn asking(organizer: TestClient, name: Str) -> TestClient {
   newcomer = joined(name)
-  newcomer.send(Server.family.ask_to_join(organizer.send(Server.family.roster()).family_id))
+  asks_to_join(newcomer, organizer)
   newcomer
 }
 
 // Returns someone new, whom `organizer` has let in.
 pub fn let_in(organizer: TestClient, name: Str) -> TestClient {
-  newcomer = asking(organizer, name)
-  organizer.send(Server.family.set_standing(seat_of(newcomer), :member))
+  newcomer = joined(name)
+  admit(organizer, newcomer)
   newcomer
+}
+
+// `person` follows the link to the family that `relative` is in.
+pub fn asks_to_join(person: TestClient, relative: TestClient) {
+  person.send(Server.family.ask_to_join(family_id_of(relative)))
+}
+
+pub fn change_standing(organizer: TestClient, person: TestClient, standing: Standing) {
+  organizer.send(Server.family.set_standing(seat_of(person), standing))
+}
+
+// `person` asks to join, and is let in.
+pub fn admit(organizer: TestClient, person: TestClient) {
+  asks_to_join(person, organizer)
+  change_standing(organizer, person, :member)
+}
+
+pub fn family_id_of(relative: TestClient) -> Text {
+  copy relative.send(Server.family.roster()).family_id
 }
 
 pub fn id_of(person: TestClient) -> Text { copy person.send(Server.family.me()).id }
@@ -48,7 +67,7 @@ test "a newcomer starts a family" with scenarios, test_tabs {
 test "a relative follows the link, and waits to be let in" with scenarios, test_tabs {
   play(() => {
     sam = founder("Sam")
-    (sams_tab, family_id) = (sam.open_tab("/family"), sam.send(Server.family.roster()).family_id)
+    (sams_tab, family_id) = (sam.open_tab("/family"), family_id_of(sam))
     expect sams_tab.value("Invitation link").ends_with("/join/{family_id}")
 
     rosas_tab = open_tab("/join/{family_id}", browser: "Rosa's")
@@ -71,11 +90,10 @@ test "nobody is in two families at once" with scenarios {
     (sam, pat) = (founder("Sam"), founder("Pat", "The Parks"))
     refusal = "You're already with The Lewins. Leave that family first."
     expect sam.send(Server.family.start("The Others")) fails e and e.message == refusal
-    parks = pat.send(Server.family.roster()).family_id
-    expect sam.send(Server.family.ask_to_join(parks)) fails e and e.message == refusal
+    expect asks_to_join(sam, pat) fails e and e.message == refusal
 
     leaves(sam)
-    sam.send(Server.family.ask_to_join(parks))
+    asks_to_join(sam, pat)
     expect sam.send(Server.family.me()).family_name == "The Parks"
   })
 }
@@ -89,8 +107,7 @@ test "only those who are let in see the family, and only organizers its newcomer
     expect will.send(Server.family.roster()) fails e
       and e.message == "You're still waiting to be let into The Lewins."
     for caller in [copy rosa, copy will] {
-      expect caller.send(Server.family.set_standing(seat_of(will), :member)) fails e
-        and e.kind is :forbidden
+      expect change_standing(caller, will, :member) fails e and e.kind is :forbidden
     }
   })
 }
@@ -103,8 +120,7 @@ test "turning someone away doesn't remove them if they've just been let in" with
     sam.send(Server.family.set_standing(while_waiting, :member))
     expect sam.send(Server.family.set_standing(while_waiting, :left)) fails e
       and e.message.contains("changed since you saw it")
-    expect sam.send(Server.family.set_standing(seat_of(will), :waiting)) fails e
-      and e.kind is :invalid
+    expect change_standing(sam, will, :waiting) fails e and e.kind is :invalid
   })
 }
 
@@ -113,8 +129,7 @@ test "the only organizer hands over before leaving" with scenarios, test_tabs {
     sam = founder("Sam")
     maya = let_in(sam, "Maya")
     expect leaves(sam) fails e and e.message == "Make someone else an organizer before you leave."
-    expect sam.send(Server.family.set_standing(seat_of(sam), :member)) fails e
-      and e.kind is :forbidden
+    expect change_standing(sam, sam, :member) fails e and e.kind is :forbidden
 
     tab = sam.open_tab("/family")
     tab.click("Manage Maya")
@@ -157,7 +172,7 @@ test "someone who is removed has to be let in again" with scenarios, test_tabs {
     tab.click("Manage Maya")
     tab.click("Remove from the family")
     tab.click("Remove")
-    maya.send(Server.family.ask_to_join(sam.send(Server.family.roster()).family_id))
+    asks_to_join(maya, sam)
     expect maya.send(Server.family.roster()) fails e and e.kind is :forbidden
   })
 }
@@ -165,7 +180,7 @@ test "someone who is removed has to be let in again" with scenarios, test_tabs {
 test "a link leads nowhere once everyone has left" with scenarios {
   play(() => {
     sam = founder("Sam")
-    family_id = sam.send(Server.family.roster()).family_id
+    family_id = family_id_of(sam)
     leaves(sam)
     expect joined("Rosa").send(Server.family.ask_to_join(each(copy family_id, "made-up"))) fails e
       and e.kind is :not_found
@@ -177,7 +192,7 @@ test "nobody is left waiting for a family that everyone has left" with scenarios
     sam = founder("Sam")
     (will, ann) = (asking(sam, "Will"), asking(sam, "Ann"))
     maya = let_in(sam, "Maya")
-    sam.send(Server.family.set_standing(seat_of(maya), :organizer))
+    change_standing(sam, maya, :organizer)
     leaves(sam)
     tab = will.open_tab("/")
     expect tab.is_visible("You've asked to join The Lewins")
@@ -195,7 +210,7 @@ test "someone who has just become the last isn't let go without a warning"
   play(() => {
     sam = founder("Sam")
     maya = let_in(sam, "Maya")
-    sam.send(Server.family.set_standing(seat_of(maya), :organizer))
+    change_standing(sam, maya, :organizer)
     tab = sam.open_tab("/family")
     tab.click("Leave")
     expect tab.has_text(css("dialog"), "stay in the book")
@@ -217,7 +232,7 @@ type Situation = waiting | with_sam | alone | in_another_family
 fn move_on(sam: TestClient, will: TestClient, to: Situation) {
   match to {
     :waiting => {}
-    :with_sam => sam.send(Server.family.set_standing(seat_of(will), :organizer))
+    :with_sam => change_standing(sam, will, :organizer)
     :alone => leaves(sam)
     :in_another_family => {
       leaves(will)

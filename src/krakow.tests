@@ -4,12 +4,11 @@ import server/scenarios { TestClient }
 import ./cards { joined_by_card, make_card }
 import ./entries { pencil_in }
 import ./family { founder, let_in }
-import ./lewins { asked }
 import ./lives { Cue, Stay, lived, was_born }
 import ./answers
 import ./book
 import ./overview
-import ./questions
+import ./questions { asked, saved_asking }
 import ./visits
 
 // Sam is the organizer, Maya is a volunteer, and Ida lived in Kraków from her birth in 1941 to
@@ -65,7 +64,7 @@ pub fn Krakow.take_note(self) {
 
 // Has `person` say whether the relative with this id has forgotten the leaving.
 pub fn Krakow.mark_leaving(self, person: TestClient, id: Str, is_forgotten: Bool) {
-  asking = @sam.send(Server.questions.one(@leaving)).asking
+  asking = saved_asking(@sam, @leaving)
   cue = Seen.of(Cue { question_id: @leaving, asking })
   person.send(Server.lives.set_forgotten(cue, is_forgotten, Text(id)))
 }

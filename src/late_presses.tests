@@ -2,7 +2,10 @@
 import calls { Seen }
 import test_tabs { wait }
 import server/scenarios { TestClient, kill, start }
-import ./family { Departure, Seat, Standing, asking, founder, id_of, leaves, seat_of }
+import ./family {
+  Departure, Seat, Standing, admit, asking, asks_to_join, change_standing, family_id_of, founder,
+  id_of, leaves,
+}
 import ./krakow { Krakow, krakow }
 import ./main { play }
 import ./visits { plan_visit, seen_plan }
@@ -12,18 +15,18 @@ test "a late Let in or Turn away doesn't decide a newer request" with scenarios,
   restarts = each(false, true)
   play(() => {
     Krakow { sam, ida, .. } = krakow()
-    sam.send(Server.family.set_standing(seat_of(ida), :organizer))
+    change_standing(sam, ida, :organizer)
     (max, tab) = (asking(sam, "Max"), sam.open_tab("/family"))
     tab.set_network(:offline)
     tab.click(button)
 
-    ida.send(Server.family.set_standing(seat_of(max), :left))
+    change_standing(ida, max, :left)
     if restarts {
       kill()
       start([])
     }
 
-    max.send(Server.family.ask_to_join(sam.send(Server.family.roster()).family_id))
+    asks_to_join(max, sam)
     tab.set_network(:ok)
     wait(20s)
     expect max.send(Server.family.me()).standing == :waiting
@@ -97,7 +100,7 @@ fn screens_of(sam: TestClient, max: TestClient) -> Screens {
 // Returns whether it was accepted.
 fn try_turn(sam: TestClient, max: TestClient, screens: Screens, turn: Turn) -> Bool {
   reply = match turn {
-    :asks => max.post_call(Server.family.ask_to_join(sam.send(Server.family.roster()).family_id))
+    :asks => max.post_call(Server.family.ask_to_join(family_id_of(sam)))
     :takes_back => max.post_call(Server.family.take_back_request(screens.own_seat))
     :goes => max.post_call(Server.family.leave(screens.departure else return false))
     else => sam.post_call(Server.family.set_standing(screens.seat else return false, turn.leads_to))
@@ -139,8 +142,7 @@ type Ending = ended | interviewer_leaves | teller_leaves | ended_after_takeover
 
 fn leave_and_return(sam: TestClient, person: TestClient) {
   leaves(person)
-  person.send(Server.family.ask_to_join(sam.send(Server.family.roster()).family_id))
-  sam.send(Server.family.set_standing(seat_of(person), :member))
+  admit(sam, person)
 }
 
 test "however a visit ended, nobody's old screen can end the next" with scenarios {

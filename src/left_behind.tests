@@ -1,24 +1,14 @@
 import calls { Edit }
 import tasks
-import test_tabs { css, wait }
+import test_tabs { css }
 import server/scenarios { TestClient, kill, start }
 import ./answers { approve_first, first_answer, reword, seen_answer }
 import ./cellar { Cellar, cellar }
-import ./family { founder, id_of, leaves, seat_of }
-import ./lewins { asked }
+import ./family { admit, asks_to_join, change_standing, founder, id_of, leaves }
 import ./lives { lived, was_born }
 import ./main { play }
+import ./questions { asked }
 import ./visits { plan_visit, seen_plan }
-
-fn Cellar.remove_rosa(self) { @sam.send(Server.family.set_standing(seat_of(@rosa), :left)) }
-
-fn Cellar.rosa_asks_back(self) {
-  @rosa.send(Server.family.ask_to_join(@sam.send(Server.family.roster()).family_id))
-}
-
-fn Cellar.let_rosa_in(self) {
-  @sam.send(Server.family.set_standing(seat_of(@rosa), :member))
-}
 
 fn left_words(person: TestClient) -> List<Text> {
   listed = person.send(Server.left_behind.stories())
@@ -43,7 +33,7 @@ test "a teller who was removed finds her story from another family, and takes it
     sam.send(Server.answers.write(id_of(ida), asked(sam, "Who came?", "Hull", 1950, 1950), "Max."))
     approve_first(ida)
 
-    family.remove_rosa()
+    change_standing(family.sam, family.rosa, :left)
     rosa.send(Server.family.start("The Parks"))
     kill()
     start([])
@@ -69,7 +59,7 @@ test "the first screen leads there for someone who is in no family" with scenari
     expect not family.rosa.open_tab("/answers").screen().contains("you've left")
 
     leaves(family.rosa)
-    if is_waiting { family.rosa_asks_back() }
+    if is_waiting { asks_to_join(family.rosa, family.sam) }
     tab = family.rosa.open_tab("/")
     tab.click("1 story in the book of a family that you've left")
     tab.click("Take it out of the book")
@@ -84,7 +74,7 @@ test "she has to be let in again to do anything else" with scenarios {
     rosa = family.rosa
     approve_first(rosa)
     seen = seen_answer(rosa)
-    family.remove_rosa()
+    change_standing(family.sam, family.rosa, :left)
     editing = Server.answers.revise(seen.value.id, Edit.of("In the celar.", "Upstairs."))
     expect rosa.send(editing) fails e and e.kind is :forbidden
     expect rosa.send(Server.answers.discard(seen)) fails e and e.kind is :forbidden
@@ -95,8 +85,7 @@ test "she has to be let in again to do anything else" with scenarios {
     expect rosa.send(Server.answers.approve(seen)) fails e and e.kind is :forbidden
 
     // An approval that was held up all this while doesn't put it back.
-    family.rosa_asks_back()
-    family.let_rosa_in()
+    admit(family.sam, rosa)
     expect rosa.send(Server.answers.approve(seen)) fails e and e.kind is :invalid
     approve_first(rosa)
     expect family.book() == ["In the celar."]
@@ -107,7 +96,7 @@ test "nobody else sees her story there, or can take it out" with scenarios {
   play(() => {
     family = cellar()
     approve_first(family.rosa)
-    family.remove_rosa()
+    change_standing(family.sam, family.rosa, :left)
     leaves(family.ida)
     for other in [copy family.sam, copy family.ida, founder("Pat", "The Parks")] {
       expect left_words(other).is_empty()
@@ -134,8 +123,7 @@ test "each story is listed by itself, from every family that she has left" with 
 
     // Everyone leaves this one.
     pat = founder("Pat", "The Parks")
-    rosa.send(Server.family.ask_to_join(pat.send(Server.family.roster()).family_id))
-    pat.send(Server.family.set_standing(seat_of(rosa), :member))
+    admit(pat, rosa)
     was_born(rosa, 1936)
     lived(rosa, "York", 1950)
     pat.send(Server.lives.set_volunteering(true))
@@ -155,13 +143,13 @@ test "a story comes out even if she's let in, and it's edited, at that moment" w
   simulate(only: [], () => play(() => {
     family = cellar()
     approve_first(family.rosa)
-    family.remove_rosa()
-    family.rosa_asks_back()
+    change_standing(family.sam, family.rosa, :left)
+    asks_to_join(family.rosa, family.sam)
     id = first_id(family.rosa)
     _ = tasks.all(
       () => family.rosa.send(Server.left_behind.take_out(id)),
       () => {
-        family.let_rosa_in()
+        change_standing(family.sam, family.rosa, :member)
         reword(family.sam, "In the attic.")
       },
     )

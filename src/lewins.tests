@@ -2,10 +2,7 @@
 import server/scenarios { TestClient }
 import ./family { founder, let_in }
 import ./lives { lived, was_born }
-import ./places { PlaceName }
-import ./questions { Asking }
-import ./state { Background, QuestionText }
-import ./witness { Year }
+import ./questions { asked }
 
 pub data Lewins {
   sam: TestClient,   // the organizer, and a volunteer
@@ -60,16 +57,4 @@ fn ask_all(sam: TestClient) -> Questions {
     letters: asked(sam, "Who kept Grandpa's letters?", "Toronto", 1975, 1980),
     farm: asked(sam, "Whose farm is in the photograph?", "Tarnów", 1938, 1939),
   }
-}
-
-// Posts a question, and returns its id.
-pub fn asked(
-  author: TestClient,
-  text: QuestionText,
-  place: PlaceName,
-  first_year: Year,
-  last_year: Year,
-  background: Background = "",
-) -> Text {
-  author.send(Server.questions.ask(Asking { text, background, place, first_year, last_year }))
 }

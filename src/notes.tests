@@ -5,10 +5,10 @@ import test_tabs { css, wait }
 import server/scenarios { TestClient }
 import ./answers { approve_first, first_answer, reword, seen_answer }
 import ./entries { remove_rosa }
-import ./family { id_of, leaves, seat_of }
+import ./family { asks_to_join, change_standing, id_of, leaves }
 import ./krakow { Krakow, krakow }
 import ./main { play }
-import ./questions { Asking }
+import ./questions { Asking, change_question, saved_asking }
 import ./visits { seen_plan }
 
 pub fn pass_first_on(interviewer: TestClient) {
@@ -226,10 +226,10 @@ test "a note is only passed on while its teller is in the family" with scenarios
     family.take_note()
     rosa = family.rosa_joins()
     leaves(rosa)
-    rosa.send(Server.family.ask_to_join(sam.send(Server.family.roster()).family_id))
+    asks_to_join(rosa, sam)
     expect first_answer(maya).stage == :stranded_note and pass_first_on(maya) fails _
 
-    sam.send(Server.family.set_standing(seat_of(rosa), :member))
+    change_standing(sam, rosa, :member)
     reword(maya, "Sold for bread.")
     pass_first_on(maya)
     approve_first(rosa)
@@ -242,12 +242,8 @@ test "a note is passed on with the notice that its question has changed" with sc
     family = krakow()
     Krakow { sam, maya, piano, .. } = family
     family.take_note()
-    asking = sam.send(Server.questions.one(piano)).asking
-    _ = sam.send(Server.questions.change(piano, Edit.of(asking, Asking {
-      ..asking,
-      place: "Hull",
-    })))
-
+    asking = saved_asking(sam, piano)
+    _ = change_question(sam, piano, saved => Asking { ..saved, place: "Hull" })
     sam.send(Server.questions.set_aside(piano, true))
     rosa = family.rosa_joins()
     expect first_answer(maya).earlier_asking == asking

@@ -1,12 +1,12 @@
-import calls { Edit, Seen }
+import calls { Seen }
 import tasks
 import test_tabs { BrowserTab, css, wait }
 import server/scenarios
-import ./account { joined }
-import ./family { founder, id_of }
-import ./lewins { asked, lewins }
+import ./family { asking, founder, id_of }
+import ./lewins { lewins }
 import ./main { play }
-import ./questions { Asking }
+import ./questions { Asking, asked, change_question, saved_asking }
+import ./state { Background }
 import ./visits { plan_visit }
 import ./lives { Cue }
 
@@ -68,7 +68,7 @@ test "a new family is told what to do next" with scenarios, test_tabs {
     tab = sam.open_tab("/")
     expect tab.is_visible("What have you always wondered?") and tab.is_visible("Fill in my life")
     _ = asked(sam, "Who had the shop?", "Hull", 1950, 1950)
-    joined("Will").send(Server.family.ask_to_join(sam.send(Server.family.roster()).family_id))
+    _ = asking(sam, "Will")
     wait(5s)
     expect tab.is_visible("There's nobody to ask yet")
     expect tab.is_visible("1 person is asking to join.")
@@ -127,9 +127,9 @@ test "what a witness doesn't remember stops counting, until it's reworded"
     rosa.click("What happened to the piano?")
     expect rosa.is_visible("There in 1943, but doesn't remember")
 
-    asking = family.sam.send(Server.questions.one(family.asked.piano)).asking
-    change = Edit.of(asking, Asking { ..asking, background: "It was a black Bechstein." })
-    reworded = family.sam.send(Server.questions.change(family.asked.piano, change))
+    background: Background = "It was a black Bechstein."
+    reworded =
+      change_question(family.sam, family.asked.piano, saved => Asking { ..saved, background })
     wait(5s)
     expect home.is_visible("4 of 7")
 
@@ -148,14 +148,14 @@ test "a witness doesn't forget a question that they haven't seen" with scenarios
     tab.set_network(:late_request(10s))
     tab.click(css(".prompt:first-child button", text: "I don't remember this"))
 
-    asking = family.sam.send(Server.questions.one(family.asked.piano)).asking
+    asking = saved_asking(family.sam, family.asked.piano)
     changed = each(
       Asking { ..asking, text: "What happened to the dog?" },
       Asking { ..asking, background: "It was a black Bechstein." },
       Asking { ..asking, place: "Leeds", first_year: 1950, last_year: none },
       Asking { ..asking, last_year: 1946 },
     )
-    _ = family.sam.send(Server.questions.change(family.asked.piano, Edit.of(asking, changed)))
+    _ = change_question(family.sam, family.asked.piano, _ => changed)
     wait(20s)
     expect family.maya.open_tab("/").is_visible("4 of 7")
   })

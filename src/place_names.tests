@@ -2,10 +2,10 @@ import calls { Seen }
 import test_tabs { css }
 import server/scenarios
 import ./family { founder, leaves }
-import ./lewins { asked, lewins }
+import ./lewins { lewins }
 import ./lives { lived, was_born }
 import ./main { play }
-import ./questions
+import ./questions { asked }
 
 test "an organizer says that two names are one place, and takes it back" with scenarios, test_tabs {
   play(() => {

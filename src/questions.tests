@@ -1,9 +1,35 @@
 import test_tabs { BrowserTab, css }
 import server/scenarios { TestClient, kill, start }
 import ./family { founder, let_in }
-import ./lewins { asked, lewins }
+import ./lewins { lewins }
 import ./lives { lived, was_born }
 import ./main { play }
+
+// Posts a question, and returns its id.
+pub fn asked(
+  author: TestClient,
+  text: QuestionText,
+  place: PlaceName,
+  first_year: Year,
+  last_year: Year,
+  background: Background = "",
+) -> Text {
+  author.send(Server.questions.ask(Asking { text, background, place, first_year, last_year }))
+}
+
+pub fn saved_asking(reader: TestClient, id: Str) -> Asking {
+  copy reader.send(Server.questions.one(id)).asking
+}
+
+// Saves what `changed` makes of the question as it now stands, and returns that.
+pub fn change_question(editor: TestClient, id: Str, changed: fn(Asking) -> Asking) -> Asking {
+  saved = saved_asking(editor, id)
+  editor.send(Server.questions.change(id, Edit.of(saved, changed(saved))))
+}
+
+pub fn reword_question(editor: TestClient, id: Str, text: QuestionText) {
+  _ = change_question(editor, id, saved => Asking { ..saved, text })
+}
 
 fn witnesses(person: TestClient) -> List<List<Text>> {
   person.send(Server.questions.list()).map(question => copy question.witnesses)
@@ -27,8 +53,7 @@ test "the witnesses follow a change to a life or to the question" with scenarios
     was_born(rosa, 1940)
     expect witnesses(sam) == [["Rosa"]]
 
-    asking = sam.send(Server.questions.one(id)).asking
-    _ = sam.send(Server.questions.change(id, Edit.of(asking, Asking { ..asking, last_year: none })))
+    _ = change_question(sam, id, saved => Asking { ..saved, last_year: none })
     expect witnesses(sam) == [[]]
   })
 }
@@ -49,7 +74,7 @@ test "only its author or an organizer changes a question" with scenarios {
     sam = founder("Sam")
     (maya, rosa, pat) = (let_in(sam, "Maya"), let_in(sam, "Rosa"), founder("Pat", "The Parks"))
     id = asked(maya, "Why?", "Hull", 1950, 1951)
-    asking = sam.send(Server.questions.one(id)).asking
+    asking = saved_asking(sam, id)
     rewording = Server.questions.change(id, Edit.of(asking, Asking { ..asking, text: "How?" }))
 
     expect not rosa.send(Server.questions.one(id)).may_change

@@ -4,10 +4,10 @@ import test_tabs { BoundingBox, BrowserTab, becomes_true, css, wait }
 import server/scenarios
 import ./account { joined }
 import ./answers { approve_first, first_answer, reword }
-import ./family { asking, id_of, leaves }
+import ./family { asking, family_id_of, id_of, leaves }
 import ./krakow { Krakow, krakow }
-import ./lewins { asked }
 import ./main { play }
+import ./questions { asked }
 import ./visits { plan_visit }
 
 // A point of the window, whatever is drawn there.
@@ -122,7 +122,7 @@ fn screen_for(decision: Decision) -> BrowserTab {
       for name in ["Max", "Zoe"] { _ = asking(sam, name) }
       sam.open_tab("/family")
     }
-    :asking_to_join => joined("Max").open_tab("/join/{sam.send(Server.family.roster()).family_id}")
+    :asking_to_join => joined("Max").open_tab("/join/{family_id_of(sam)}")
     :taking_back => asking(sam, "Max").open_tab("/")
     :passing_on => {
       family.take_note()

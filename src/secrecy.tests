@@ -5,12 +5,12 @@ import server/two_worlds
 import ./account { joined, mailed_code, signed_in }
 import ./answers { approve_first, first_answer, seen_answer }
 import ./cards { make_card }
-import ./family { founder, id_of, leaves, let_in, seat_of }
+import ./family { change_standing, founder, id_of, leaves, let_in }
 import ./krakow { Krakow, krakow }
-import ./lewins { asked }
 import ./lives { Stay, lived, was_born }
 import ./main { play }
 import ./people { invited }
+import ./questions { asked, reword_question, saved_asking }
 import ./reset
 import ./visits { plan_visit, seen_plan }
 import ./entries
@@ -44,9 +44,7 @@ data Small { outsider: TestClient, maya: TestClient, rosa: TestClient, question_
 fn small_family(who: Outsider) -> Small {
   sam = founder("Sam")
   (maya, rosa, outsider) = (let_in(sam, "Maya"), let_in(sam, "Rosa"), let_in(sam, "Leo"))
-  if who == :organizer {
-    sam.send(Server.family.set_standing(seat_of(outsider), :organizer))
-  }
+  if who == :organizer { change_standing(sam, outsider, :organizer) }
 
   maya.send(Server.lives.set_volunteering(true))
   for person in [copy rosa, copy outsider] { was_born(person, 1936) }
@@ -59,7 +57,7 @@ fn small_family(who: Outsider) -> Small {
 
 // The writes for which two_worlds can't make up arguments.
 fn try_own_writes(outsider: TestClient) {
-  reword_question(outsider, asked(outsider, "Who had the shop?", "Leeds", 1950, 1953))
+  reword_question(outsider, asked(outsider, "Who had the shop?", "Leeds", 1950, 1953), "Who?")
   was_born(outsider, 1935)
   lived(outsider, "York", 1990)
   homes = copy outsider.send(Server.lives.mine()).homes
@@ -72,11 +70,6 @@ fn try_own_writes(outsider: TestClient) {
   outsider.send(Server.lives.remove_home(Seen.of(lives.OwnHome { id: home.id, stay })))
 }
 
-fn reword_question(author: TestClient, id: Str) {
-  asking = author.send(Server.questions.one(id)).asking
-  _ = author.send(Server.questions.change(id, Edit.of(asking, Asking { ..asking, text: "Who?" })))
-}
-
 fn reset_a_password() {
   (_, since) = (joined("kim"), checkpoint())
   anonymous().send(Server.reset.send_link("kim@example.com"))
@@ -85,7 +78,7 @@ fn reset_a_password() {
 
 // The outsider guesses the answer exactly, and tries all that could trip over it.
 fn try_guess(outsider: TestClient, id: AnswerId, words: Words, revision: Int) {
-  asking = outsider.send(Server.questions.one(id.question_id)).asking
+  asking = saved_asking(outsider, id.question_id)
   guess = Seen.of(Wording { id, asking, words, revision })
   _ = outsider.post_call(Server.answers.approve(guess))
   _ = outsider.post_call(Server.answers.keep_old_words(guess))
@@ -131,7 +124,7 @@ test "nobody else can tell that an unapproved answer exists" with scenarios {
     )
 
     try_guess(outsider, id, "A deserter.", 1)
-    reword_question(outsider, question_id)
+    reword_question(outsider, question_id, "Who?")
     try_own_answer(family, who)
     try_own_writes(outsider)
     reset_a_password()
@@ -155,7 +148,7 @@ test "nobody else can tell what a teller changed an approved answer to" with sce
     )
 
     try_guess(outsider, id, "A deserter.", 3)
-    reword_question(outsider, question_id)
+    reword_question(outsider, question_id, "Who?")
     try_own_writes(outsider)
     reset_a_password()
   })
@@ -177,7 +170,7 @@ test "nobody else can tell that an edit is waiting" with scenarios {
     )
 
     try_guess(outsider, id, "A deserter.", 3)
-    expect reword_question(outsider, question_id) fails e
+    expect reword_question(outsider, question_id, "Who?") fails e
       and e.message.starts_with("This has been answered")
     try_own_writes(outsider)
     reset_a_password()
@@ -192,7 +185,7 @@ test "nobody else can tell that a note exists, not even whoever uses the card" w
   fate = each(Fate.kept, :removed, :taken_over)
   two_worlds.run(play, worlds => {
     Krakow { sam, maya, ida, entry_id, piano, .. } = krakow()
-    sam.send(Server.family.set_standing(seat_of(ida), :organizer))  // so that he can try leaving
+    change_standing(sam, ida, :organizer)  // so that he can try leaving
     maya.send(Server.visits.plan(entry_id, none))
     holder = joined("Zofia")
     _ = worlds.secretly(

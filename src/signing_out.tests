@@ -4,8 +4,8 @@ import server/scenarios { anonymous, checkpoint }
 import ./account { mailed_code }
 import ./cards { make_card }
 import ./krakow { Krakow, krakow }
-import ./lewins { asked }
 import ./main { play }
+import ./questions { asked }
 import ./reset
 import ./visits
 

@@ -2,10 +2,10 @@
 import tasks
 import test_tabs { BrowserTab, css, open_tab }
 import server/scenarios { TestClient, anonymous, as_user, checkpoint, kill, start, wait }
-import ./account { joined, joined_as, sign_in_by_form, signed_in }
+import ./account { joined, sign_in_by_form, signed_in }
 import ./cards { expect_refused, is_working, joined_by_card, make_card, try_card }
 import ./entries { pencil_in, try_keeping }
-import ./family { asking, founder, id_of, leaves, seat_of }
+import ./family { asking, change_standing, founder, id_of, leaves }
 import ./krakow { Krakow, krakow }
 import ./lives
 import ./main { play }
@@ -118,7 +118,7 @@ test "a card is only for someone new to the family, and a refusal doesn't use it
 
     leaves(maya)
     shy.send(Server.family.take_back_request())
-    sam.send(Server.family.set_standing(seat_of(will), :left))
+    change_standing(sam, will, :left)
     for person in [maya, shy, will] {
       expect person.send(Server.cards.use(code)) fails e
         and e.message.starts_with("You've been in The Lewins")
@@ -136,7 +136,7 @@ test "a card is only for someone new to the family, and a refusal doesn't use it
 
     expect try_card(code, "rosa36", "short").contains("too short") and is_working(code)
 
-    rosa = joined_as("Rosa Lewin", "rosa")
+    rosa = joined("Rosa Lewin", mailbox: "rosa")
     rosa.send(Server.cards.use(code))
     expect family.names() == ["Ida", "Rosa Lewin", "Sam"]
     expect sam.send(Server.questions.list()).map(question => question.witnesses.sorted())
@@ -236,7 +236,7 @@ test "a card's link lets someone sign in, and join with their own account"
     with scenarios, test_tabs {
   play(() => {
     family = krakow()
-    (_, code) = (joined_as("Rosa Lewin", "rosa"), make_card(family.sam, family.entry_id))
+    (_, code) = (joined("Rosa Lewin", mailbox: "rosa"), make_card(family.sam, family.entry_id))
     tab = open_tab("/card#{code}", browser: "Rosa's")
     tab.click("I already have an account")
     sign_in_by_form(tab, "rosa", "a-password")

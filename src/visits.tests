@@ -2,7 +2,7 @@ import tasks
 import test_tabs { css }
 import server/scenarios { TestClient }
 import ./cellar { Cellar, cellar }
-import ./family { id_of, leaves, seat_of }
+import ./family { admit, asks_to_join, change_standing, id_of, leaves }
 import ./lewins { lewins }
 import ./lives { lived }
 import ./main { play }
@@ -99,9 +99,8 @@ test "someone's visits are called off when they leave or are removed" with scena
     leaves(family.maya)
     expect visit_to(family.rosa) is none
 
-    family.sam.send(Server.family.set_standing(seat_of(family.leo), :left))
-    family.leo.send(Server.family.ask_to_join(family.sam.send(Server.family.roster()).family_id))
-    family.sam.send(Server.family.set_standing(seat_of(family.leo), :member))
+    change_standing(family.sam, family.leo, :left)
+    admit(family.sam, family.leo)
     expect visit_to(family.leo) is none and visit_to(family.ida) is not none
   })
 }
@@ -148,7 +147,7 @@ test "her no visits lasts until she undoes it, whatever organizers do" with scen
   steps = [each(0..switches.size), each(0..switches.size), each(0..switches.size)]
   play(() => {
     Cellar { sam, rosa, ida, .. } = cellar()
-    sam.send(Server.family.set_standing(seat_of(ida), :organizer))
+    change_standing(sam, ida, :organizer)
     var has_said_no = false, takes_visits = true
     for step in steps {
       match switches[step] {
@@ -163,9 +162,9 @@ test "her no visits lasts until she undoes it, whatever organizers do" with scen
           takes_visits = is_on and not has_said_no
         }
         :out_and_in => {
-          sam.send(Server.family.set_standing(seat_of(rosa), :left))
-          rosa.send(Server.family.ask_to_join(sam.send(Server.family.roster()).family_id))
-          sam.send(Server.family.set_standing(seat_of(rosa), :organizer))
+          change_standing(sam, rosa, :left)
+          asks_to_join(rosa, sam)
+          change_standing(sam, rosa, :organizer)
         }
       }
 
