@@ -10,7 +10,7 @@ import ./main { play }
 import ./questions { Asking, asked }
 import ./state { Words }
 import ./visits { plan_visit }
-import ./book
+import ./book { read_book }
 
 // Maya is visiting Rosa, and has written down `seen`. Sam is the organizer.
 data Interview { sam: TestClient, maya: TestClient, rosa: TestClient, seen: Wording }
@@ -25,12 +25,6 @@ fn interview() -> Interview {
   question_id = asked(sam, "Who was the lodger?", "Leeds", 1950, 1953)
   maya.send(Server.answers.write(id_of(rosa), question_id, "A teacher."))
   Interview { seen: answers.first_answer(rosa).wording, sam, maya, rosa }
-}
-
-fn quoted(reader: TestClient) -> List<Text> {
-  reader.send(Server.book.chapters()).flat_map(chapter => {
-    chapter.entries.map(entry => "{chapter.asking.text} {entry.words}")
-  })
 }
 
 type Actor = teller | interviewer | organizer
@@ -192,9 +186,9 @@ fn compare_with_model(steps: [(Actor, Act)]) {
           == model.map(it => (copy it.version.words, copy it.stage))
       }
 
-      expect quoted(family.sam)
+      expect read_book(family.sam)
         == if model?.in_book is some(version) {
-          ["Who was the lodger? {version.words}"]
+          ["Who was the lodger? Rosa to Maya: {version.words}"]
         } else {
           []
         }
@@ -287,7 +281,8 @@ test "of an approval and a change to its question, or a delete, just one is save
     })
 
     expect is_approved != rival_won
-    expect quoted(sam) == if is_approved { ["Who was the lodger? A teacher."] } else { [] }
+    expect read_book(sam)
+      == if is_approved { ["Who was the lodger? Rosa to Maya: A teacher."] } else { [] }
   })
 }
 
@@ -298,6 +293,7 @@ test "an edit's words stay out of the book, whether or not it beats the approval
     editing = Server.answers.revise(family.seen.id, Edit.of("A teacher.", "A spy."))
     (is_approved, is_edited) = race(family, head_start, () => family.maya.post_call(editing))
     expect is_edited
-    expect quoted(family.sam) == if is_approved { ["Who was the lodger? A teacher."] } else { [] }
+    expect read_book(family.sam)
+      == if is_approved { ["Who was the lodger? Rosa to Maya: A teacher."] } else { [] }
   })
 }

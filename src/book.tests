@@ -10,6 +10,13 @@ import ./questions { asked }
 import ./state { Words }
 import ./visits { plan_visit, seen_plan }
 
+// Each story in the book, as in "The piano? Rosa to Maya: Sold for flour."
+pub fn read_book(reader: TestClient) -> List<Text> {
+  reader.send(Server.book.chapters()).flat_map(chapter => {
+    chapter.entries.map(it => "{chapter.asking.text} {it.teller} to {it.interviewer}: {it.words}")
+  })
+}
+
 fn tell(interviewer: TestClient, teller: TestClient, question_id: Str, words: Words) {
   interviewer.send(Server.answers.write(id_of(teller), question_id, words))
   approve_first(teller)

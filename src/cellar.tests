@@ -6,8 +6,9 @@ import ./answers { approve_first, first_answer, reword, seen_answer }
 import ./family { founder, id_of, let_in }
 import ./lives { lived, was_born }
 import ./main { play }
+import ./screens { screens_of }
 import ./visits { plan_visit }
-import ./book
+import ./book { read_book }
 import ./questions { Asking, Status, asked, change_question }
 
 // Sam is the organizer and Rosa's interviewer, and Ida is another relative.
@@ -26,11 +27,6 @@ pub fn cellar() -> Cellar {
   Cellar { sam, rosa, ida, question_id }
 }
 
-// The words that the family sees.
-pub fn Cellar.book(self) -> List<Text> {
-  @sam.send(Server.book.chapters()).flat_map(chapter => chapter.entries.map(it => copy it.words))
-}
-
 pub fn Cellar.status(self) -> Status { @ida.send(Server.questions.one(@question_id)).status }
 
 fn waiting_for(person: TestClient) -> Int { person.send(Server.family.me()).waiting_answers }
@@ -47,36 +43,24 @@ test "a late decision is refused if the answer was deleted and written again" wi
     expect rosa.send(Server.answers.discard(first_screen)) fails e and e.kind is :invalid
     expect rosa.send(Server.answers.request_change(first_screen, "Which?")) fails e
       and e.kind is :invalid
-    expect family.book().is_empty()
+    expect read_book(family.sam).is_empty()
 
     approve_first(rosa)
-    expect family.book() == ["In the celar."]
+    expect read_book(family.sam) == ["Where did you hide? Rosa to Sam: In the celar."]
   })
 }
 
 // ## An interviewer's edit
 
-fn Cellar.idas_screens(self) -> List<Text> {
-  paths = [
-    "/",
-    "/questions?show=answered",
-    "/questions/{@question_id}",
-    "/answers",
-    "/book",
-    "/family",
-    "/visits/{id_of(@rosa)}",
-  ]
-  paths.map(path => @ida.open_tab(path).screen())
-}
-
 test "the book keeps the approved words until the new ones are approved" with scenarios, test_tabs {
   play(() => {
     family = cellar()
     approve_first(family.rosa)
-    before_the_edit = family.idas_screens()
+    before_the_edit = screens_of(family.ida, id_of(family.rosa), family.question_id)
     reword(family.sam, "In the cellar.")
-    expect family.book() == ["In the celar."] and family.status() == :answered
-    expect family.idas_screens() == before_the_edit
+    expect read_book(family.sam) == ["Where did you hide? Rosa to Sam: In the celar."]
+      and family.status() == :answered
+    expect screens_of(family.ida, id_of(family.rosa), family.question_id) == before_the_edit
     expect waiting_for(family.rosa) == 1 and waiting_for(family.sam) == 0
 
     kill()
@@ -84,7 +68,8 @@ test "the book keeps the approved words until the new ones are approved" with sc
     tab = family.rosa.open_tab("/answers")
     tab.click("Approve the new words")
     expect tab.is_visible("Approved, and in the family book.")
-    expect family.book() == ["In the cellar."] and waiting_for(family.rosa) == 0
+    expect read_book(family.sam) == ["Where did you hide? Rosa to Sam: In the cellar."]
+      and waiting_for(family.rosa) == 0
   })
 }
 
@@ -152,7 +137,8 @@ test "neither choice counts if the edit has changed since it was shown" with sce
     reword(family.sam, "In the shed.")
     reword(family.sam, "In the attic.")
     wait(20s)
-    expect first_answer(family.rosa).stage == :edit_waiting and family.book() == ["In the celar."]
+    expect first_answer(family.rosa).stage == :edit_waiting
+      and read_book(family.sam) == ["Where did you hide? Rosa to Sam: In the celar."]
   })
 }
 
@@ -161,10 +147,10 @@ test "after the teller's own edit, only her approval puts the story back" with s
     family = cellar()
     approve_first(family.rosa)
     reword(family.rosa, "Upstairs.")
-    expect family.book().is_empty() and family.status() == :open
+    expect read_book(family.sam).is_empty() and family.status() == :open
 
     reword(family.sam, "In the celar.")
-    expect family.book().is_empty() and waiting_for(family.rosa) == 1
+    expect read_book(family.sam).is_empty() and waiting_for(family.rosa) == 1
   })
 }
 
@@ -201,7 +187,7 @@ test "both are told that the question has changed, until she approves" with scen
       ]
     }
 
-    for screen in family.idas_screens() {
+    for screen in screens_of(family.ida, id_of(family.rosa), family.question_id) {
       expect not screen.contains("Where did you hide?") and not screen.contains("In the cel")
     }
 

@@ -8,7 +8,7 @@ import ./entries { pencil_in }
 import ./family { founder, id_of, leaves, let_in }
 import ./lives { Cue, Stay, lived, was_born }
 import ./main { play }
-import ./overview
+import ./overview { suggested }
 import ./questions { Asking, asked, change_question }
 import ./visits { plan_visit, seen_plan }
 
@@ -70,14 +70,6 @@ fn seen(person: TestClient, question_id: Str) -> Seen<Wording> {
   own = person.send(Server.answers.mine())
     .first_where(it => it.wording.id.question_id == question_id)
   Seen.of(own?.wording else panic("they have no such answer"))
-}
-
-// Each suggested visit, as in "Rosa: piano school".
-fn suggested(person: TestClient) -> List<Text> {
-  today = person.send(Server.overview.today()) else panic("they're in the family")
-  today.suggestions.map(visit => {
-    "{visit.teller.name}: {visit.covers.map(it => Text(it.asking.text)).join(" ")}"
-  })
 }
 
 // How many are answered, unanswered, written down, and with nobody to ask.

@@ -7,7 +7,7 @@ import ./main { play }
 import ./questions
 import ./state { Standing }
 import ./visits
-import ./overview
+import ./overview { suggested }
 
 // Returns the new entry's id.
 pub fn pencil_in(person: TestClient, name: UserName, birth_year: Year) -> Text {
@@ -28,7 +28,7 @@ test "an entry is matched and suggested as anyone is, and can be corrected" with
   play(() => {
     family = krakow()
     Krakow { sam, maya, entry_id, .. } = family
-    expect family.suggested() == ["Rosa: The piano? The leaving?"]
+    expect suggested(family.sam) == ["Rosa: The piano? The leaving?"]
     expect sam.send(Server.questions.list()).map(question => question.witnesses.sorted())
       == [["Ida", "Rosa (pencilled in)"], ["Rosa (pencilled in)"], []]
 
@@ -42,7 +42,7 @@ test "an entry is matched and suggested as anyone is, and can be corrected" with
 
     // Her home still begins in 1936, but she's now five in 1940.
     change_to(sam, entry_id, Particulars { ..rosa, birth_year: 1935 })
-    expect family.suggested() == ["Rosa: The flood? The piano? The leaving?"]
+    expect suggested(family.sam) == ["Rosa: The flood? The piano? The leaving?"]
   })
 }
 
@@ -80,7 +80,8 @@ test "only whoever added an entry, or an organizer, can change or remove it" wit
     expect maya.send(Server.entries.one(entry_id)) == kept
     person = if keeper == "Maya" { maya } else { sam }
     expect try_keeping(person, entry_id, kept.homes[0]) == [true; 8]
-    expect family.names() == ["Ida", "Maya", "Sam"] and family.suggested() == ["Ida: The leaving?"]
+    expect family.names() == ["Ida", "Maya", "Sam"]
+      and suggested(family.sam) == ["Ida: The leaving?"]
     expect try_keeping(person, entry_id, kept.homes[0]) == [false; 8]
   })
 }
@@ -90,7 +91,7 @@ test "an entry with no visits isn't suggested, and removing one ends its visit" 
     family = krakow()
     Krakow { sam, maya, ida, entry_id, .. } = family
     sam.send(Server.visits.set_takes_visits(entry_id, false))
-    expect family.suggested() == ["Ida: The leaving?"]
+    expect suggested(family.sam) == ["Ida: The leaving?"]
     expect maya.send(Server.visits.plan(entry_id, none)) fails e and e.kind is :forbidden
 
     maya.send(Server.visits.set_takes_visits(entry_id, true))
@@ -125,7 +126,7 @@ test "an entry outlasts whoever added it, and doesn't count as company" with sce
     leaves(ida)
     expect change_to(maya, entry_id, rosa) fails e and e.kind is :forbidden
     change_to(sam, entry_id, Particulars { ..rosa, name: "Róża" })
-    expect family.suggested() == ["Róża: The piano? The leaving?"]
+    expect suggested(family.sam) == ["Róża: The piano? The leaving?"]
 
     roster = sam.send(Server.family.roster())
     expect not roster.should_name_organizer and roster.departure.is_last
@@ -204,9 +205,9 @@ test "the Family screen leads to correcting, resting and removing an entry"
     tab.click("Manage Rosa")
     tab.type("Year of birth", "1935")
     tab.click("Save")
-    expect family.suggested() == ["Rosa: The flood? The piano? The leaving?"]
+    expect suggested(family.sam) == ["Rosa: The flood? The piano? The leaving?"]
     tab.click("They can have visits")
-    expect family.suggested() == ["Ida: The leaving?"]
+    expect suggested(family.sam) == ["Ida: The leaving?"]
 
     tab.click("Remove from the family")
     tab.click("Remove")

@@ -5,11 +5,12 @@ import ./answers { after_the_interview, approve_first, first_answer, reword }
 import ./family { id_of }
 import ./lewins { lewins }
 import ./main { play }
-import ./overview { suggested }
+import ./overview { suggested_names }
+import ./screens { first_field }
 import ./visits { plan_visit }
 
 fn write_first(tab: BrowserTab, words: Str) {
-  tab.type(css(".prompt:first-child textarea"), words)
+  tab.type(css(first_field), words)
   tab.click(css(".prompt:first-child button"))
 }
 
@@ -50,11 +51,11 @@ test "the suggestion moves on once an answer is approved, and not before"
     family = after_the_interview()
     family.maya.send(Server.answers.write(id_of(family.rosa), family.asked.lodger, "Mr. Pike."))
     tab = family.sam.open_tab("/")
-    expect suggested(tab) == ["Rosa", "Ida"] and tab.is_visible("4 of 7")
+    expect suggested_names(tab) == ["Rosa", "Ida"] and tab.is_visible("4 of 7")
 
     for _ in 0..2 { approve_first(family.rosa) }
     wait(5s)
-    expect suggested(tab) == ["Leo", "Ida"] and tab.is_visible("3 of 5")
+    expect suggested_names(tab) == ["Leo", "Ida"] and tab.is_visible("3 of 5")
   })
 }
 
@@ -76,10 +77,10 @@ test "notes that aren't saved yet come back after a reload" with scenarios, test
     family = lewins()
     plan_visit(family.maya, family.rosa)
     tab = family.maya.open_tab("/visits/{id_of(family.rosa)}")
-    tab.type(css(".prompt:first-child textarea"), "Papa so")
+    tab.type(css(first_field), "Papa so")
     wait(2s)
     tab.reload()
-    expect tab.value(css(".prompt:first-child textarea")) == "Papa so"
+    expect tab.value(css(first_field)) == "Papa so"
   })
 }
 
@@ -88,10 +89,10 @@ test "signing out asks before it erases an interview's notes" with scenarios, te
     family = lewins()
     plan_visit(family.maya, family.rosa)
     tab = family.maya.open_tab("/visits/{id_of(family.rosa)}")
-    tab.type(css(".prompt:first-child textarea"), "Papa so")
+    tab.type(css(first_field), "Papa so")
     tab.click("Sign out")
     tab.click("Stay signed in")
-    expect tab.value(css(".prompt:first-child textarea")) == "Papa so"
+    expect tab.value(css(first_field)) == "Papa so"
   })
 }
 

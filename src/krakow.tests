@@ -6,8 +6,6 @@ import ./entries { pencil_in }
 import ./family { founder, let_in }
 import ./lives { Cue, Stay, lived, was_born }
 import ./answers
-import ./book
-import ./overview
 import ./questions { asked, saved_asking }
 import ./visits
 
@@ -44,14 +42,6 @@ pub fn krakow() -> Krakow {
   }
 }
 
-// Each suggested visit, as in "Rosa: The piano? The leaving?".
-pub fn Krakow.suggested(self) -> List<Text> {
-  today = @sam.send(Server.overview.today()) else panic("Sam is in the family")
-  today.suggestions.map(visit => {
-    "{visit.teller.name}: {visit.covers.map(it => Text(it.asking.text)).join(" ")}"
-  })
-}
-
 pub fn Krakow.names(self) -> List<Text> {
   @sam.send(Server.family.roster()).people.map(person => copy person.teller.name).sorted()
 }
@@ -67,30 +57,6 @@ pub fn Krakow.mark_leaving(self, person: TestClient, id: Str, is_forgotten: Bool
   asking = saved_asking(@sam, @leaving)
   cue = Seen.of(Cue { question_id: @leaving, asking })
   person.send(Server.lives.set_forgotten(cue, is_forgotten, Text(id)))
-}
-
-pub fn Krakow.screens_of(self, person: TestClient) -> List<Text> {
-  paths = [
-    "/",
-    "/questions",
-    "/questions/{@piano}",
-    "/answers",
-    "/book",
-    "/family",
-    "/visits/{@entry_id}",
-    "/pencilled/{@entry_id}",
-  ]
-  tab = person.open_tab("/")
-  paths.map(path => {
-    tab.visit(path)
-    tab.screen()
-  })
-}
-
-// Each story, as in "Rosa to Maya: Sold for flour."
-pub fn Krakow.book(self) -> List<Text> {
-  told = @sam.send(Server.book.chapters()).flat_map(chapter => copy chapter.entries)
-  told.map(it => "{it.teller} to {it.interviewer}: {it.words}")
 }
 
 // Sam makes a card, and a visitor uses it.

@@ -83,7 +83,7 @@ fn turns_from(standing: Standing) -> List<Turn> {
 // What Sam's screen and Max's showed of Max.
 data Screens { seat: Seen<Seat>?, own_seat: Seen<Seat?>, departure: Seen<Departure>? }
 
-fn screens_of(sam: TestClient, max: TestClient) -> Screens {
+fn seats_shown(sam: TestClient, max: TestClient) -> Screens {
   (roster, me) = (sam.send(Server.family.roster()), max.send(Server.family.me()))
   seats = roster.newcomers.map(it => copy it.seat) + roster.people.map(it => copy it.seat)
   Screens {
@@ -123,7 +123,7 @@ test "once someone's standing has changed, no earlier screen can change it, even
     max = asking(sam, "Max")
     var earlier = List<(Standing, Screens)>()
     for turn in turns {
-      screens = screens_of(sam, max)
+      screens = seats_shown(sam, max)
       earlier.push((max.send(Server.family.me()).standing, screens))
       expect try_turn(sam, max, screens, turn)
       for (shown, stale) in earlier {

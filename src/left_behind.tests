@@ -3,6 +3,7 @@ import tasks
 import test_tabs { css }
 import server/scenarios { TestClient, kill, start }
 import ./answers { approve_first, first_answer, reword, seen_answer }
+import ./book { read_book }
 import ./cellar { Cellar, cellar }
 import ./family { admit, asks_to_join, change_standing, founder, id_of, leaves }
 import ./lives { lived, was_born }
@@ -45,7 +46,7 @@ test "a teller who was removed finds her story from another family, and takes it
     tab.click("Take it out of the book")
     tab.click("Take it out")
     expect tab.is_visible("You have none in the book of a family that you've left.")
-    expect family.book() == ["Max."] and family.status() == :open
+    expect read_book(family.sam) == ["Who came? Ida to Sam: Max."] and family.status() == :open
     expect rosa.send(Server.answers.approve(old_screen)) fails e and e.kind is :not_found
   })
 }
@@ -64,7 +65,7 @@ test "the first screen leads there for someone who is in no family" with scenari
     tab.click("1 story in the book of a family that you've left")
     tab.click("Take it out of the book")
     tab.click("Take it out")
-    expect family.book().is_empty() and first_answer(family.sam).stage == :kept_private
+    expect read_book(family.sam).is_empty() and first_answer(family.sam).stage == :kept_private
   })
 }
 
@@ -88,7 +89,7 @@ test "she has to be let in again to do anything else" with scenarios {
     admit(family.sam, rosa)
     expect rosa.send(Server.answers.approve(seen)) fails e and e.kind is :invalid
     approve_first(rosa)
-    expect family.book() == ["In the celar."]
+    expect read_book(family.sam) == ["Where did you hide? Rosa to Sam: In the celar."]
   })
 }
 
@@ -104,7 +105,7 @@ test "nobody else sees her story there, or can take it out" with scenarios {
         and e.kind is :not_found
     }
 
-    expect family.book() == ["In the celar."]
+    expect read_book(family.sam) == ["Where did you hide? Rosa to Sam: In the celar."]
   })
 }
 
@@ -135,7 +136,7 @@ test "each story is listed by itself, from every family that she has left" with 
 
     rosa.send(Server.left_behind.take_out(first_id(rosa)))
     expect left_words(rosa) == ["The Lewins: Downstairs.", "The Parks: Max."]
-    expect family.book() == ["Downstairs."]
+    expect read_book(family.sam) == ["Where did you hide? Rosa to Ida: Downstairs."]
   })
 }
 
@@ -153,6 +154,6 @@ test "a story comes out even if she's let in, and it's edited, at that moment" w
         reword(family.sam, "In the attic.")
       },
     )
-    expect family.book().is_empty()
+    expect read_book(family.sam).is_empty()
   }))
 }

@@ -4,11 +4,14 @@ import tasks
 import test_tabs { css, wait }
 import server/scenarios { TestClient }
 import ./answers { approve_first, first_answer, reword, seen_answer }
+import ./book { read_book }
 import ./entries { remove_rosa }
 import ./family { asks_to_join, change_standing, id_of, leaves }
 import ./krakow { Krakow, krakow }
 import ./main { play }
+import ./overview { suggested }
 import ./questions { Asking, change_question, saved_asking }
+import ./screens { first_field, screens_of }
 import ./visits { seen_plan }
 
 pub fn pass_first_on(interviewer: TestClient) {
@@ -19,20 +22,20 @@ test "a note changes nobody else's screens" with scenarios, test_tabs {
   set_time_limit(120s)
   play(() => {
     family = krakow()
-    Krakow { sam, maya, ida, entry_id, .. } = family
+    Krakow { sam, maya, ida, entry_id, piano, .. } = family
     tab = maya.open_tab("/visits/{entry_id}")
     tab.click("I'll make this visit")
-    before_the_note = (family.screens_of(sam), family.screens_of(ida))
+    before_the_note = [copy sam, copy ida].map(it => screens_of(it, entry_id, piano))
 
-    tab.type(css(".prompt:first-child textarea"), "Sold for flour.")
+    tab.type(css(first_field), "Sold for flour.")
     tab.click(css(".prompt:first-child button", text: "Save as a note"))
     expect tab.texts(css(".words")) == ["Sold for flour."]
     expect tab.texts(css(".privacy")) == [
       "This is a note, which only you can see. You can pass it on once Rosa has joined by a card.",
     ]
     expect tab.texts(css(".answer-buttons button")) == ["Edit", "Delete"]
-    expect (family.screens_of(sam), family.screens_of(ida)) == before_the_note
-    expect sam.send(Server.questions.one(family.piano)).status == :open
+    expect [copy sam, copy ida].map(it => screens_of(it, entry_id, piano)) == before_the_note
+    expect sam.send(Server.questions.one(piano)).status == :open
   })
 }
 
@@ -52,7 +55,8 @@ test "only its interviewer can edit or delete a note, and nobody can approve it"
     }
 
     reword(maya, "Sold for bread.")
-    expect first_answer(maya).wording.words == "Sold for bread." and family.book().is_empty()
+    expect first_answer(maya).wording.words == "Sold for bread."
+      and read_book(family.sam).is_empty()
     expect maya.send(Server.answers.discard(seen)) fails e and e.kind is :invalid
     maya.send(Server.answers.discard(seen_answer(maya)))
     expect maya.send(Server.answers.mine()).is_empty()
@@ -89,9 +93,9 @@ test "only whoever is visiting an entry says what they don't remember" with scen
       expect other.open_tab("/visits/{entry_id}").count(css(".prompt button")) == 0
     }
 
-    expect family.suggested() == ["Rosa: The piano?", "Ida: The leaving?"]
+    expect suggested(family.sam) == ["Rosa: The piano?", "Ida: The leaving?"]
     tab.click("It's come back to Rosa")
-    expect family.suggested() == ["Rosa: The piano? The leaving?"]
+    expect suggested(family.sam) == ["Rosa: The piano? The leaving?"]
 
     // Someone who has an account speaks for themselves.
     maya.send(Server.visits.plan(id_of(ida), none))
@@ -131,7 +135,7 @@ test "a note stays with its interviewer until she passes it on" with scenarios, 
     expect pass_first_on(maya) fails e and e.kind is :invalid
     rosa = family.rosa_joins()
     maya.send(Server.visits.end(seen_plan(rosa)))
-    with_the_note = family.screens_of(rosa)
+    with_the_note = screens_of(rosa, family.entry_id, family.piano)
     expect with_the_note.all(screen => not screen.contains("flour"))
     expect rosa.send(Server.family.me()).waiting_answers == 0
     expect rosa.send(Server.answers.pass_on(seen_answer(maya))) fails e and e.kind is :not_found
@@ -148,13 +152,13 @@ test "a note stays with its interviewer until she passes it on" with scenarios, 
     tab.click("Yes, pass it on")
     expect tab.texts(css(".privacy"))
       == ["Waiting for Rosa to approve. Only you and Rosa can see it."]
-    expect family.book().is_empty() and pass_first_on(maya) fails _
+    expect read_book(family.sam).is_empty() and pass_first_on(maya) fails _
 
     hers = rosa.open_tab("/")
     expect hers.is_visible("1 answer is waiting for you.")
     hers.click("Read now")
     hers.click("Approve and share")
-    expect family.book() == ["Rosa to Maya: Sold for flour."]
+    expect read_book(family.sam) == ["The piano? Rosa to Maya: Sold for flour."]
   })
 }
 
@@ -164,13 +168,13 @@ test "an organizer who uses his own card reads nothing from a screen that was le
   is_stale = each(true, false)
   play(() => {
     family = krakow()
-    Krakow { sam, maya, entry_id, .. } = family
+    Krakow { sam, maya, entry_id, piano, .. } = family
     family.take_note()
     tab = maya.open_tab("/visits/{entry_id}")
     tab.type("What Rosa said", "By night.")
     if is_stale { tab.set_network(:offline) }
     impostor = family.rosa_joins()
-    before_the_words = (family.screens_of(sam), family.screens_of(impostor))
+    before_the_words = [copy sam, copy impostor].map(it => screens_of(it, entry_id, piano))
     wait(5s)
     expect tab.is_visible("Pencilled in by Maya") == is_stale
     expect tab.count(css(".taken-over")) == if is_stale { 0 } else { 1 }
@@ -180,7 +184,7 @@ test "an organizer who uses his own card reads nothing from a screen that was le
     wait(40s)
     expect tab.texts(css(".words")) == ["Sold for flour.", "By night."]
     expect tab.texts(css(".check-first")).count(text => text.starts_with("Sam made the card")) == 2
-    expect (family.screens_of(sam), family.screens_of(impostor)) == before_the_words
+    expect [copy sam, copy impostor].map(it => screens_of(it, entry_id, piano)) == before_the_words
     for account in [sam, impostor] { expect account.send(Server.answers.mine()).is_empty() }
 
     for _ in 0..2 { maya.send(Server.answers.discard(seen_answer(maya))) }
@@ -233,7 +237,7 @@ test "a note is only passed on while its teller is in the family" with scenarios
     reword(maya, "Sold for bread.")
     pass_first_on(maya)
     approve_first(rosa)
-    expect family.book() == ["Rosa to Maya: Sold for bread."]
+    expect read_book(family.sam) == ["The piano? Rosa to Maya: Sold for bread."]
   })
 }
 
@@ -282,29 +286,27 @@ test "a late press doesn't pass on a note that has been written again" with scen
 
 // ## A note that isn't saved yet
 
-const piano_field = ".prompt:first-child textarea"
-
 test "an unsaved note can be found once its teller has joined, and is still a note"
     with scenarios, test_tabs {
   set_time_limit(120s)
   play(() => {
     family = krakow()
-    Krakow { maya, entry_id, .. } = family
+    Krakow { maya, entry_id, piano, .. } = family
     maya.send(Server.visits.plan(entry_id, none))
     tab = maya.open_tab("/visits/{entry_id}")
-    tab.type(css(piano_field), "Sold for flour.")
+    tab.type(css(first_field), "Sold for flour.")
     tab.click("Home")
     rosa = family.rosa_joins()
-    before_the_words = family.screens_of(rosa)
+    before_the_words = screens_of(rosa, entry_id, piano)
     wait(5s)
 
     tab.click("You're visiting Rosa")
     expect tab.screen().contains("Someone has used the card, and joined as Rosa.")
     tab.click("Go to what you typed")
-    expect tab.value(css(piano_field)) == "Sold for flour."
+    expect tab.value(css(first_field)) == "Sold for flour."
     tab.click(css(".prompt:first-child button", text: "Save as a note"))
     expect first_answer(maya).stage is :ready_note(_)
-    expect family.screens_of(rosa) == before_the_words
+    expect screens_of(rosa, entry_id, piano) == before_the_words
 
     tab.click("their own screen")
     expect not tab.screen().contains("used the card, and joined")

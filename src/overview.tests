@@ -1,7 +1,7 @@
 import calls { Seen }
 import tasks
 import test_tabs { BrowserTab, css, wait }
-import server/scenarios
+import server/scenarios { TestClient }
 import ./family { asking, founder, id_of }
 import ./lewins { lewins }
 import ./main { play }
@@ -10,15 +10,23 @@ import ./state { Background }
 import ./visits { plan_visit }
 import ./lives { Cue }
 
+// Each visit that's suggested to this relative, as in "Rosa: The piano? The leaving?".
+pub fn suggested(person: TestClient) -> List<Text> {
+  today = person.send(Server.overview.today()) else panic("they're in the family")
+  today.suggestions.map(visit => {
+    "{visit.teller.name}: {visit.covers.map(it => Text(it.asking.text)).join(" ")}"
+  })
+}
+
 // The names on the first screen, in the order that it suggests visiting them.
-pub fn suggested(tab: BrowserTab) -> List<Text> { tab.texts(css("article h2")) }
+pub fn suggested_names(tab: BrowserTab) -> List<Text> { tab.texts(css("article h2")) }
 
 test "the best visit comes first, and later ones cover what's left" with scenarios, test_tabs {
   play(() => {
     tab = lewins().maya.open_tab("/")
 
     // Leo and Ida could each answer three, but after Rosa, Ida adds two and Leo only one.
-    expect suggested(tab) == ["Rosa", "Ida"]
+    expect suggested_names(tab) == ["Rosa", "Ida"]
     expect tab.texts(css(".coverage")) == ["Could answer 4 of 7 unanswered questions"]
     expect tab.is_visible("Grandma's older sister · Born in 1936 · Lives in Brighton")
     expect tab.texts(css(".best-visit li a")) == [
@@ -41,11 +49,11 @@ test "a question that's set aside isn't counted, and a tie goes to the eldest"
     family = lewins()
     family.sam.send(Server.questions.set_aside(family.asked.piano, true))
     tab = family.maya.open_tab("/")
-    expect suggested(tab) == ["Rosa", "Ida"] and tab.is_visible("3 of 6")
+    expect suggested_names(tab) == ["Rosa", "Ida"] and tab.is_visible("3 of 6")
 
     family.sam.send(Server.questions.set_aside(family.asked.lodger, true))
     wait(5s)
-    expect suggested(tab) == ["Leo", "Ida"] and tab.is_visible("3 of 5")
+    expect suggested_names(tab) == ["Leo", "Ida"] and tab.is_visible("3 of 5")
   })
 }
 
@@ -171,12 +179,13 @@ test "someone who can't have visits isn't suggested, or visited" with scenarios,
     sam.click("Manage Rosa")
     sam.click("Can't have visits")
     sam.click("Home")
-    expect suggested(sam) == ["Leo", "Ida"] and sam.texts(css(".tally dd")) == ["0", "7", "0", "3"]
+    expect suggested_names(sam) == ["Leo", "Ida"]
+      and sam.texts(css(".tally dd")) == ["0", "7", "0", "3"]
     expect plan_visit(family.sam, family.rosa) fails e
       and e.message == "They aren't able to have visits."
 
     family.rosa.open_tab("/life").click("I'm happy to be interviewed")
     wait(5s)
-    expect suggested(sam) == ["Rosa", "Ida"]
+    expect suggested_names(sam) == ["Rosa", "Ida"]
   })
 }

@@ -4,6 +4,7 @@ import test_tabs { BoundingBox, BrowserTab, becomes_true, css, wait }
 import server/scenarios
 import ./account { joined }
 import ./answers { approve_first, first_answer, reword }
+import ./book { read_book }
 import ./family { asking, family_id_of, id_of, leaves }
 import ./krakow { Krakow, krakow }
 import ./main { play }
@@ -61,11 +62,12 @@ test "a second tap doesn't approve the next answer" with scenarios, test_tabs {
     wait(pause)
     tap_at(tab, point)
     wait(3s)
-    expect family.book() == ["Ida to Maya: By night."]
+    expect read_book(family.sam) == ["The leaving? Ida to Maya: By night."]
     expect first_answer(ida).stage == :awaiting_approval
 
     tap_at(tab, point)
-    expect family.book() == ["Ida to Maya: By night.", "Ida to Maya: Nuns."]
+    expect read_book(family.sam)
+      == ["The leaving? Ida to Maya: By night.", "The school? Ida to Maya: Nuns."]
   })
 }
 
@@ -74,11 +76,11 @@ test "a second tap doesn't undo an approval, or put a story back" with scenarios
     family = with_idas_answer()
     tab = family.ida.open_tab("/answers")
     tap_twice(tab, point_in(tab, "Approve and share", 0.95))
-    expect family.book() == ["Ida to Maya: By night."]
+    expect read_book(family.sam) == ["The leaving? Ida to Maya: By night."]
 
     wait(1m)
     tap_twice(tab, point_in(tab, "Take it out of the book", 0.05))
-    expect family.book().is_empty() and first_answer(family.ida).stage == :kept_private
+    expect read_book(family.sam).is_empty() and first_answer(family.ida).stage == :kept_private
   })
 }
 
@@ -223,7 +225,7 @@ test "a refusal isn't got past by a second press, even of a key" with scenarios,
     reword(family.maya, "By day.")
     wait(5s)
     for pause in [1.5s, 1s, 0s] {
-      expect family.book().is_empty()
+      expect read_book(family.sam).is_empty()
       if by_key {
         tab.press_in("Approve and share", "enter")
       } else {
@@ -233,7 +235,7 @@ test "a refusal isn't got past by a second press, even of a key" with scenarios,
       wait(pause)
     }
 
-    expect family.book() == ["Ida to Maya: By day."]
+    expect read_book(family.sam) == ["The leaving? Ida to Maya: By day."]
   })
 }
 

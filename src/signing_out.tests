@@ -7,9 +7,8 @@ import ./krakow { Krakow, krakow }
 import ./main { play }
 import ./questions { asked }
 import ./reset
+import ./screens { first_field }
 import ./visits
-
-const piano_field = ".prompt:first-child textarea"
 
 // Maya is visiting Rosa, and has that screen open.
 fn on_the_visit(family: Krakow) -> BrowserTab {
@@ -33,13 +32,13 @@ test "a card's Sign out asks before it erases an answer" with scenarios, test_ta
   play(() => {
     family = krakow()
     tab = on_the_visit(family)
-    tab.type(css(piano_field), "Sold for flour.")
+    tab.type(css(first_field), "Sold for flour.")
     open_card(tab, family)
     tab.click("Sign out")
     expect tab.is_visible("Sign out without saving?")
     tab.click("Stay signed in")
     tab.visit("/visits/{family.entry_id}")
-    expect tab.value(css(piano_field)) == "Sold for flour."
+    expect tab.value(css(first_field)) == "Sold for flour."
 
     open_card(tab, family)
     tab.click("Sign out")
@@ -52,13 +51,13 @@ test "Sign in with it asks before it erases someone else's answer" with scenario
   play(() => {
     family = krakow()
     tab = on_the_visit(family)
-    tab.type(css(piano_field), "Sold for flour.")
+    tab.type(css(first_field), "Sold for flour.")
     set_password_by_link(tab, "Ida")
     tab.click("Sign in with it")
     expect tab.is_visible("Sign out without saving?")
     tab.click("Stay signed in")
     tab.visit("/visits/{family.entry_id}")
-    expect tab.value(css(piano_field)) == "Sold for flour."
+    expect tab.value(css(first_field)) == "Sold for flour."
   })
 }
 
@@ -80,7 +79,7 @@ test "every way of signing out asks exactly when something isn't saved, in any t
     first = on_the_visit(family)
     match unsaved {
       :nothing => {}
-      :answer => first.type(css(piano_field), "Sold for flour.")
+      :answer => first.type(css(first_field), "Sold for flour.")
       :question => first.visit("/ask")
       :reworded_question => {
         first.visit("/questions/{asked(family.maya, "The shop?", "Kraków", 1950, 1950)}")

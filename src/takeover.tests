@@ -13,7 +13,7 @@ import ./people
 import ./questions
 import ./reset
 import ./visits
-import ./overview
+import ./overview { suggested }
 
 fn signed_in_by_name(sign_in_name: Str) -> TestClient {
   signing_in = Server.account.sign_in(sign_in_name, "a-password")
@@ -54,7 +54,7 @@ test "a visitor takes over the entry's life, visit and memory, with no mail" wit
 
     life = rosa.send(Server.lives.mine())
     expect life.homes == [home] and life.about?.birth_year == 1936 and not life.is_volunteer
-    expect family.suggested() == ["Rosa: The piano?", "Ida: The leaving?"]
+    expect suggested(family.sam) == ["Rosa: The piano?", "Ida: The leaving?"]
   })
 }
 
@@ -242,7 +242,7 @@ test "a card's link lets someone sign in, and join with their own account"
     sign_in_by_form(tab, "rosa", "a-password")
     tab.click("Join as Rosa Lewin")
     expect tab.texts(css("h1")) == ["The Lewins"]
-    expect family.suggested() == ["Rosa Lewin: The piano? The leaving?"]
+    expect suggested(family.sam) == ["Rosa Lewin: The piano? The leaving?"]
   })
 }
 
@@ -254,7 +254,7 @@ test "on a relative's device, a card is refused until they sign out" with scenar
     expect tab.screen().contains("You're already with The Lewins.")
     tab.click("Sign out")
     join_as(tab, "rosa36")
-    expect family.names() == ["Ida", "Maya", "Rosa", "Sam"] and family.suggested().size == 1
+    expect family.names() == ["Ida", "Maya", "Rosa", "Sam"] and suggested(family.sam).size == 1
     expect tab.texts(css("h1")) == ["The Lewins"]
   })
 }

@@ -6,7 +6,7 @@ import ./family { admit, asks_to_join, change_standing, id_of, leaves }
 import ./lewins { lewins }
 import ./lives { lived }
 import ./main { play }
-import ./overview { suggested }
+import ./overview { suggested_names }
 
 pub fn plan_visit(volunteer: TestClient, teller: TestClient, day: Str = "") {
   volunteer.send(Server.visits.plan(id_of(teller), time.Date.parse(day)))
@@ -116,7 +116,7 @@ test "an organizer can't undo a relative's own no visits, and sees why" with sce
     reason = "Rosa chose to have no visits, so only they can undo that."
     expect sam.send(Server.visits.set_takes_visits(id_of(rosa), true)) fails e
       and e.message == reason
-    expect suggested(ida.open_tab("/")).is_empty()
+    expect suggested_names(ida.open_tab("/")).is_empty()
     expect not ida.open_tab("/family").is_visible(reason)
 
     tab = sam.open_tab("/family")
@@ -130,7 +130,7 @@ test "an organizer can't undo a relative's own no visits, and sees why" with sce
     expect tab.is_disabled("Can have visits again")
 
     rosas_tab.click("I'm happy to be interviewed")
-    expect suggested(ida.open_tab("/")) == ["Rosa"]
+    expect suggested_names(ida.open_tab("/")) == ["Rosa"]
   })
 }
 
