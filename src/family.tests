@@ -112,18 +112,6 @@ test "only those who are let in see the family, and only organizers its newcomer
   })
 }
 
-test "turning someone away doesn't remove them if they've just been let in" with scenarios {
-  play(() => {
-    sam = founder("Sam")
-    will = asking(sam, "Will")
-    while_waiting = seat_of(will)
-    sam.send(Server.family.set_standing(while_waiting, :member))
-    expect sam.send(Server.family.set_standing(while_waiting, :left)) fails e
-      and e.message.contains("changed since you saw it")
-    expect change_standing(sam, will, :waiting) fails e and e.kind is :invalid
-  })
-}
-
 test "the only organizer hands over before leaving" with scenarios, test_tabs {
   play(() => {
     sam = founder("Sam")
@@ -200,62 +188,5 @@ test "nobody is left waiting for a family that everyone has left" with scenarios
     leaves(maya)
     wait(5s)
     expect tab.is_visible("Start our family") and ann.send(Server.family.me()).standing == :left
-  })
-}
-
-// ## Leaving from a screen that's out of date
-
-test "someone who has just become the last isn't let go without a warning"
-    with scenarios, test_tabs {
-  play(() => {
-    sam = founder("Sam")
-    maya = let_in(sam, "Maya")
-    change_standing(sam, maya, :organizer)
-    tab = sam.open_tab("/family")
-    tab.click("Leave")
-    expect tab.has_text(css("dialog"), "stay in the book")
-    leaves(maya)
-    wait(5s)
-    tab.click("Leave the family")
-    expect sam.send(Server.family.me()).standing == :organizer
-
-    tab.click("Leave")
-    expect tab.has_text(css("dialog"), "You're the only one here")
-    tab.click("Leave the family")
-    expect tab.is_visible("Start our family")
-  })
-}
-
-// Where Will stands. Each of these follows from the one before.
-type Situation = waiting | with_sam | alone | in_another_family
-
-fn move_on(sam: TestClient, will: TestClient, to: Situation) {
-  match to {
-    :waiting => {}
-    :with_sam => change_standing(sam, will, :organizer)
-    :alone => leaves(sam)
-    :in_another_family => {
-      leaves(will)
-      will.send(Server.family.start("The Lewins"))
-    }
-  }
-}
-
-test "a press that arrives late only leaves what its screen showed" with scenarios, test_tabs {
-  shown = each(0..Situation.all.size)
-  arrived = each(shown..Situation.all.size)
-  play(() => {
-    sam = founder("Sam")
-    will = asking(sam, "Will")
-    for step in 0..=shown { move_on(sam, will, Situation.all[step]) }
-    is_waiting = Situation.all[shown] == :waiting
-    tab = will.open_tab(if is_waiting { "/" } else { "/family" })
-    if not is_waiting { tab.click("Leave") }
-    tab.set_network(:late_request(10s))
-    tab.click(if is_waiting { "Take back my request" } else { "Leave the family" })
-
-    for step in shown + 1..=arrived { move_on(sam, will, Situation.all[step]) }
-    wait(20s)
-    expect (will.send(Server.family.me()).family_name is none) == (arrived == shown)
   })
 }

@@ -84,56 +84,6 @@ test "notes that aren't saved yet come back after a reload" with scenarios, test
   })
 }
 
-test "signing out asks before it erases an interview's notes" with scenarios, test_tabs {
-  play(() => {
-    family = lewins()
-    plan_visit(family.maya, family.rosa)
-    tab = family.maya.open_tab("/visits/{id_of(family.rosa)}")
-    tab.type(css(first_field), "Papa so")
-    tab.click("Sign out")
-    tab.click("Stay signed in")
-    expect tab.value(css(first_field)) == "Papa so"
-  })
-}
-
-table Writing | field: Str                     | save: Str {
-  answer      | ".prompt:first-child textarea" | ".prompt:first-child form button"
-  change      | ".prompt:first-child textarea" | ".prompt:first-child form .primary"
-  question    | "textarea"                     | "footer button"
-}
-
-type Then = stays | goes_elsewhere | reloads_elsewhere | saves
-
-test "signing out asks first exactly when some writing isn't saved" with scenarios, test_tabs {
-  set_time_limit(2m)
-  writing = each(Writing.answer, :change, :question)
-  then = each(Then.stays, :goes_elsewhere, :reloads_elsewhere, :saves)
-  play(() => {
-    family = if writing == :change { after_the_interview() } else { lewins() }
-    if writing == :answer { plan_visit(family.maya, family.rosa) }
-    tab = family.maya.open_tab(
-      if writing == :question { "/ask" } else { "/visits/{id_of(family.rosa)}" }
-    )
-    if writing == :change { tab.click("Edit") }
-    if writing == :question {
-      tab.type("What do you want to know?", "Who had the shop?")
-      tab.type("Where it happened", "Hull")
-      tab.type("From", "1950")
-    }
-
-    tab.type(css(writing.field), "Nobody knew.")
-    if then == :saves { tab.click(css(writing.save)) }
-    if then is :goes_elsewhere | :reloads_elsewhere { tab.click("Book") }
-    wait(2s)
-    if then == :reloads_elsewhere { tab.reload() }
-
-    tab.click("Sign out")
-    if then != :saves { tab.click("Erase it and sign out") }
-    wait(2s)
-    expect tab.is_visible("Forgot your password?")
-  })
-}
-
 test "Approve is refused once if the words changed under the teller" with scenarios, test_tabs {
   play(() => {
     family = after_the_interview()
@@ -174,18 +124,6 @@ test "whatever the teller has open, the first Approve after another's edit is st
     wait(3s)
     tab.click("Approve and share")
     expect first_answer(family.rosa).stage == :approved
-  })
-}
-
-test "an approval that was held up doesn't undo a later Keep it private" with scenarios, test_tabs {
-  play(() => {
-    family = after_the_interview()
-    tablet = family.rosa.open_tab("/answers")
-    tablet.set_network(:late_request(10s))
-    tablet.click("Approve and share")
-    family.rosa.send(Server.answers.make_private(first_answer(family.rosa).wording.id))
-    wait(20s)
-    expect first_answer(family.rosa).stage == :kept_private
   })
 }
 

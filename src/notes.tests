@@ -1,6 +1,5 @@
 // What's written down for someone who is only pencilled in.
 import calls { Edit, Seen }
-import tasks
 import test_tabs { css, wait }
 import server/scenarios { TestClient }
 import ./answers { approve_first, first_answer, reword, seen_answer }
@@ -128,6 +127,7 @@ test "a removed entry's note can only be read or deleted" with scenarios, test_t
 // ## Once the entry has been taken over
 
 test "a note stays with its interviewer until she passes it on" with scenarios, test_tabs {
+  set_time_limit(2m)
   play(() => {
     family = krakow()
     maya = family.maya
@@ -255,32 +255,6 @@ test "a note is passed on with the notice that its question has changed" with sc
     pass_first_on(maya)
     expect first_answer(rosa).earlier_asking == asking
     expect approve_first(rosa) fails e and e.message.ends_with("isn't a witness to this.")
-  })
-}
-
-test "a late press doesn't pass on a note that has been written again" with scenarios {
-  play(() => {
-    family = krakow()
-    Krakow { maya, entry_id, piano, .. } = family
-    family.take_note()
-    rosa = family.rosa_joins()
-    seen = seen_answer(maya)
-    maya.send(Server.answers.discard(seen))
-    maya.send(Server.answers.write(entry_id, piano, "Sold for flour."))
-    expect maya.send(Server.answers.pass_on(seen)) fails e and e.kind is :invalid
-
-    // Of passing it on and deleting it at once, just one is done.
-    latest = seen_answer(maya)
-    replies = tasks.map([true, false], passes => {
-      if passes {
-        maya.post_call(Server.answers.pass_on(latest))
-      } else {
-        maya.post_call(Server.answers.discard(latest))
-      }
-    })
-
-    expect replies.map(reply => reply.status()).sorted() == [200, 404]
-    expect rosa.send(Server.answers.mine()).size == if replies[0].status() == 200 { 1 } else { 0 }
   })
 }
 

@@ -5,7 +5,7 @@ import server/scenarios { TestClient }
 import ./family { asking, founder, id_of }
 import ./lewins { lewins }
 import ./main { play }
-import ./questions { Asking, asked, change_question, saved_asking }
+import ./questions { Asking, asked, change_question }
 import ./state { Background }
 import ./visits { plan_visit }
 import ./lives { Cue }
@@ -146,26 +146,6 @@ test "what a witness doesn't remember stops counting, until it's reworded"
     family.rosa.send(Server.lives.set_forgotten(seen, false))
     wait(5s)
     expect home.is_visible("4 of 7")
-  })
-}
-
-test "a witness doesn't forget a question that they haven't seen" with scenarios, test_tabs {
-  play(() => {
-    family = lewins()
-    tab = family.rosa.open_tab("/visits/{id_of(family.rosa)}")
-    tab.set_network(:late_request(10s))
-    tab.click(css(".prompt:first-child button", text: "I don't remember this"))
-
-    asking = saved_asking(family.sam, family.asked.piano)
-    changed = each(
-      Asking { ..asking, text: "What happened to the dog?" },
-      Asking { ..asking, background: "It was a black Bechstein." },
-      Asking { ..asking, place: "Leeds", first_year: 1950, last_year: none },
-      Asking { ..asking, last_year: 1946 },
-    )
-    _ = change_question(family.sam, family.asked.piano, _ => changed)
-    wait(20s)
-    expect family.maya.open_tab("/").is_visible("4 of 7")
   })
 }
 

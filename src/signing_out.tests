@@ -2,13 +2,16 @@
 import test_tabs { BrowserTab, css, wait }
 import server/scenarios { anonymous, checkpoint }
 import ./account { mailed_code }
+import ./answers { after_the_interview }
 import ./cards { make_card }
+import ./family { id_of }
 import ./krakow { Krakow, krakow }
+import ./lewins { lewins }
 import ./main { play }
 import ./questions { asked }
 import ./reset
 import ./screens { first_field }
-import ./visits
+import ./visits { plan_visit }
 
 // Maya is visiting Rosa, and has that screen open.
 fn on_the_visit(family: Krakow) -> BrowserTab {
@@ -26,6 +29,56 @@ fn set_password_by_link(tab: BrowserTab, name: Str) {
   tab.visit("/reset#{mailed_code(name, since)}")
   tab.type("Password", "another-password")
   tab.click("Set password")
+}
+
+test "signing out asks before it erases an interview's notes" with scenarios, test_tabs {
+  play(() => {
+    family = lewins()
+    plan_visit(family.maya, family.rosa)
+    tab = family.maya.open_tab("/visits/{id_of(family.rosa)}")
+    tab.type(css(first_field), "Papa so")
+    tab.click("Sign out")
+    tab.click("Stay signed in")
+    expect tab.value(css(first_field)) == "Papa so"
+  })
+}
+
+table Writing | field: Str                     | save: Str {
+  answer      | ".prompt:first-child textarea" | ".prompt:first-child form button"
+  change      | ".prompt:first-child textarea" | ".prompt:first-child form .primary"
+  question    | "textarea"                     | "footer button"
+}
+
+type Then = stays | goes_elsewhere | reloads_elsewhere | saves
+
+test "signing out asks first exactly when some writing isn't saved" with scenarios, test_tabs {
+  set_time_limit(2m)
+  writing = each(Writing.answer, :change, :question)
+  then = each(Then.stays, :goes_elsewhere, :reloads_elsewhere, :saves)
+  play(() => {
+    family = if writing == :change { after_the_interview() } else { lewins() }
+    if writing == :answer { plan_visit(family.maya, family.rosa) }
+    tab = family.maya.open_tab(
+      if writing == :question { "/ask" } else { "/visits/{id_of(family.rosa)}" }
+    )
+    if writing == :change { tab.click("Edit") }
+    if writing == :question {
+      tab.type("What do you want to know?", "Who had the shop?")
+      tab.type("Where it happened", "Hull")
+      tab.type("From", "1950")
+    }
+
+    tab.type(css(writing.field), "Nobody knew.")
+    if then == :saves { tab.click(css(writing.save)) }
+    if then is :goes_elsewhere | :reloads_elsewhere { tab.click("Book") }
+    wait(2s)
+    if then == :reloads_elsewhere { tab.reload() }
+
+    tab.click("Sign out")
+    if then != :saves { tab.click("Erase it and sign out") }
+    wait(2s)
+    expect tab.is_visible("Forgot your password?")
+  })
 }
 
 test "a card's Sign out asks before it erases an answer" with scenarios, test_tabs {
