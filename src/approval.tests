@@ -2,36 +2,20 @@
 // these also check that all else is.
 import calls { Edit, Seen }
 import tasks
-import server/scenarios { Reply, TestClient }
-import ./answers { Stage, Wording }
-import ./family { founder, id_of, let_in }
-import ./lives { lived, was_born }
+import server/scenarios { Reply }
+import ./access { AnswerId }
+import ./answers { Stage, Wording, seen_answer }
+import ./cellar { Cellar, cellar, where_to_hide }
 import ./main { play }
-import ./questions { Asking, asked }
+import ./questions { Asking }
 import ./state { Words }
-import ./visits { plan_visit }
 import ./book { read_book }
-
-// Maya is visiting Rosa, and has written down `seen`. Sam is the organizer.
-data Interview { sam: TestClient, maya: TestClient, rosa: TestClient, seen: Wording }
-
-fn interview() -> Interview {
-  sam = founder("Sam")
-  (maya, rosa) = (let_in(sam, "Maya"), let_in(sam, "Rosa"))
-  maya.send(Server.lives.set_volunteering(true))
-  was_born(rosa, 1936)
-  lived(rosa, "Leeds", 1936)
-  plan_visit(maya, rosa)
-  question_id = asked(sam, "Who was the lodger?", "Leeds", 1950, 1953)
-  maya.send(Server.answers.write(id_of(rosa), question_id, "A teacher."))
-  Interview { seen: answers.first_answer(rosa).wording, sam, maya, rosa }
-}
 
 type Actor = teller | interviewer | organizer
 
 table Version | words: Words {
-  teacher     | "A teacher."
-  spy         | "A spy."
+  cellar      | "In the celar."
+  attic       | "In the attic."
 }
 
 // Those that decide say which words were on their screen.
@@ -95,28 +79,28 @@ fn follow(edit saved: Model?, actor: Actor, act: Act) -> Bool {
   true
 }
 
-fn Interview.showing(self, version: Version) -> Seen<Wording> {
+fn Cellar.showing(self, id: AnswerId, version: Version) -> Seen<Wording> {
   revision = @rosa.send(Server.answers.mine()).first()?.wording.revision else 0
-  Seen.of(Wording { ..@seen, words: version.words, revision })
+  Seen.of(Wording { id, asking: where_to_hide, words: version.words, revision })
 }
 
 // Returns the reply's status.
-fn Interview.send(self, actor: Actor, act: Act, saved: Version) -> Int {
+fn Cellar.send(self, actor: Actor, act: Act, saved: Version) -> Int {
   caller = match actor {
     :teller => @rosa
-    :interviewer => @maya
+    :interviewer => @interviewer
     :organizer => @sam
   }
 
-  id = @seen.id
+  id = @answer_id()
   reply = match act {
     :write(it) => caller.post_call(Server.answers.write(id.teller_id, id.question_id, it.words))
     :reword(it) => caller.post_call(Server.answers.revise(id, Edit.of(saved.words, it.words)))
-    :approve(it) => caller.post_call(Server.answers.approve(@showing(it)))
-    :keep_old_words(it) => caller.post_call(Server.answers.keep_old_words(@showing(it)))
-    :request_change(it) => caller.post_call(Server.answers.request_change(@showing(it), "Who?"))
+    :approve(it) => caller.post_call(Server.answers.approve(@showing(id, it)))
+    :keep_old_words(it) => caller.post_call(Server.answers.keep_old_words(@showing(id, it)))
+    :request_change(it) => caller.post_call(Server.answers.request_change(@showing(id, it), "Who?"))
     :make_private => caller.post_call(Server.answers.make_private(id))
-    :discard(it) => caller.post_call(Server.answers.discard(@showing(it)))
+    :discard(it) => caller.post_call(Server.answers.discard(@showing(id, it)))
   }
 
   reply.status()
@@ -128,7 +112,7 @@ test "an answer and the book agree with a plain model" (steps: Steps) with scena
 }
 
 const edit_waits: List<(Actor, Act)> = [
-  (:teller, :approve(:teacher)), (:interviewer, :reword(:spy)),
+  (:teller, :approve(:cellar)), (:interviewer, :reword(:attic)),
 ]
 
 test "they agree from the moment that an edit waits" (steps: Steps) with scenarios {
@@ -138,7 +122,7 @@ test "they agree from the moment that an edit waits" (steps: Steps) with scenari
 
 test "they agree on each thing that anyone can do while an edit waits" with scenarios {
   set_time_limit(2m)
-  (actor, it) = (each(Actor.teller, :interviewer, :organizer), each(Version.teacher, :spy))
+  (actor, it) = (each(Actor.teller, :interviewer, :organizer), each(Version.cellar, :attic))
   act = each(
     Act.reword(it),
     :approve(it),
@@ -147,28 +131,28 @@ test "they agree on each thing that anyone can do while an edit waits" with scen
     :make_private,
     :discard(it),
   )
-  compare_with_model(edit_waits + [(actor, act), (:interviewer, :reword(:teacher))])
+  compare_with_model(edit_waits + [(actor, act), (:interviewer, :reword(:cellar))])
 }
 
 test "an interviewer can't delete an answer once it's out of the book, or edited" with scenarios {
-  removal: (Actor, Act) = each((:teller, :make_private), (:interviewer, :reword(:spy)))
+  removal: (Actor, Act) = each((:teller, :make_private), (:interviewer, :reword(:attic)))
   compare_with_model([
-    (:teller, :approve(:teacher)),
+    (:teller, :approve(:cellar)),
     removal,
-    (:interviewer, :discard(:teacher)),
-    (:interviewer, :discard(:spy)),
+    (:interviewer, :discard(:cellar)),
+    (:interviewer, :discard(:attic)),
   ])
 }
 
 fn compare_with_model(steps: [(Actor, Act)]) {
   play(() => {
-    family = interview()
-    var model: Model? = Model { version: :teacher }
+    family = cellar(:maya)
+    var model: Model? = Model { version: :cellar }
     var old_screens = List<Wording>()
     for (actor, act) in steps {
       screen = family.rosa.send(Server.answers.mine()).first().map(it => copy it.wording)
       changes_nothing = act is :reword(version) and model?.version == version
-      status = family.send(actor, act, model?.version else :teacher)
+      status = family.send(actor, act, model?.version else :cellar)
       is_allowed = follow(edit model, actor, act)
       expect status / 100 == if is_allowed { 2 } else { 4 }
 
@@ -180,7 +164,7 @@ fn compare_with_model(steps: [(Actor, Act)]) {
         }
       }
 
-      for party in [copy family.rosa, copy family.maya] {
+      for party in [copy family.rosa, copy family.interviewer] {
         own = party.send(Server.answers.mine())
         expect own.first().map(it => (copy it.wording.words, copy it.stage))
           == model.map(it => (copy it.version.words, copy it.stage))
@@ -188,7 +172,7 @@ fn compare_with_model(steps: [(Actor, Act)]) {
 
       expect read_book(family.sam)
         == if model?.in_book is some(version) {
-          ["Who was the lodger? Rosa to Maya: {version.words}"]
+          ["Where did you hide? Rosa to Maya: {version.words}"]
         } else {
           []
         }
@@ -200,13 +184,13 @@ fn compare_with_model(steps: [(Actor, Act)]) {
 const detours: List<List<Act>> = [
   [],
   [:make_private],
-  [:request_change(:teacher)],
-  [:approve(:teacher)],
-  [:approve(:teacher), :make_private],
-  [:reword(:spy), :reword(:teacher)],
-  [:discard(:teacher), :write(:teacher)],
-  [:discard(:teacher), :write(:teacher), :make_private],
-  [:discard(:teacher), :write(:teacher), :discard(:teacher), :write(:teacher)],
+  [:request_change(:cellar)],
+  [:approve(:cellar)],
+  [:approve(:cellar), :make_private],
+  [:reword(:attic), :reword(:cellar)],
+  [:discard(:cellar), :write(:cellar)],
+  [:discard(:cellar), :write(:cellar), :make_private],
+  [:discard(:cellar), :write(:cellar), :discard(:cellar), :write(:cellar)],
 ]
 
 test "a decision that's held up only counts if nothing was done to the answer meanwhile"
@@ -214,7 +198,7 @@ test "a decision that's held up only counts if nothing was done to the answer me
   set_time_limit(2m)
   (before, meanwhile) = (each(0..2), each(0..detours.size))
   play(() => {
-    family = interview()
+    family = cellar(:maya)
     family.take_detour(detours[before])
     shown = answers.first_answer(family.rosa).wording
     family.take_detour(detours[meanwhile])
@@ -226,7 +210,7 @@ test "a decision that's held up only counts if nothing was done to the answer me
 type Decision = approve | keep_old_words | request_change | discard
 
 // Has the teller decide from a screen that showed `wording`, and returns the reply's status.
-fn Interview.decide(self, decision: Decision, wording: Wording) -> Int {
+fn Cellar.decide(self, decision: Decision, wording: Wording) -> Int {
   seen = Seen.of(wording)
   reply = match decision {
     :approve => @rosa.post_call(Server.answers.approve(seen))
@@ -238,8 +222,8 @@ fn Interview.decide(self, decision: Decision, wording: Wording) -> Int {
   reply.status()
 }
 
-fn Interview.take_detour(self, acts: [Act]) {
-  var saved = Version.teacher
+fn Cellar.take_detour(self, acts: [Act]) {
+  var saved = Version.cellar
   for act in acts {
     expect @send(if act is :write(_) { :interviewer } else { :teller }, act, saved) / 100 == 2
     if act is :reword(version) { saved = version }
@@ -248,11 +232,12 @@ fn Interview.take_detour(self, acts: [Act]) {
 
 // Sends the approval and a rival call at once, with the approval `head_start` ahead or behind.
 // Returns whether each was accepted.
-fn race(family: Interview, head_start: Duration, rival: fn() -> Reply) -> (Bool, Bool) {
+fn race(family: Cellar, head_start: Duration, rival: fn() -> Reply) -> (Bool, Bool) {
+  seen = seen_answer(family.rosa)
   (approval, other) = tasks.all(
     () => {
       _ = tasks.sleep(50ms - head_start)
-      family.rosa.post_call(Server.answers.approve(Seen.of(family.seen)))
+      family.rosa.post_call(Server.answers.approve(seen))
     },
     () => {
       _ = tasks.sleep(50ms)
@@ -271,29 +256,30 @@ fn race(family: Interview, head_start: Duration, rival: fn() -> Reply) -> (Bool,
 test "of an approval and a change to its question, or a delete, just one is saved" with scenarios {
   (head_start, is_delete) = (each(-20ms, -1ms, 0ms, 1ms, 20ms), each(false, true))
   play(() => {
-    family = interview()
-    Interview { sam, maya, seen, .. } = family
-    change = Edit.of(seen.asking, Asking { ..seen.asking, text: "Who was the thief?" })
+    family = cellar(:maya)
+    Cellar { sam, interviewer, question_id, .. } = family
+    seen = seen_answer(interviewer)
+    change = Edit.of(where_to_hide, Asking { ..where_to_hide, text: "Where was the money?" })
     (is_approved, rival_won) = race(family, head_start, () => if is_delete {
-      maya.post_call(Server.answers.discard(Seen.of(seen)))
+      interviewer.post_call(Server.answers.discard(seen))
     } else {
-      sam.post_call(Server.questions.change(seen.id.question_id, change))
+      sam.post_call(Server.questions.change(question_id, change))
     })
 
     expect is_approved != rival_won
     expect read_book(sam)
-      == if is_approved { ["Who was the lodger? Rosa to Maya: A teacher."] } else { [] }
+      == if is_approved { ["Where did you hide? Rosa to Maya: In the celar."] } else { [] }
   })
 }
 
 test "an edit's words stay out of the book, whether or not it beats the approval" with scenarios {
   head_start = each(-20ms, -1ms, 0ms, 1ms, 20ms)
   play(() => {
-    family = interview()
-    editing = Server.answers.revise(family.seen.id, Edit.of("A teacher.", "A spy."))
-    (is_approved, is_edited) = race(family, head_start, () => family.maya.post_call(editing))
+    family = cellar(:maya)
+    editing = Server.answers.revise(family.answer_id(), Edit.of("In the celar.", "In the attic."))
+    (is_approved, is_edited) = race(family, head_start, () => family.interviewer.post_call(editing))
     expect is_edited
     expect read_book(family.sam)
-      == if is_approved { ["Who was the lodger? Rosa to Maya: A teacher."] } else { [] }
+      == if is_approved { ["Where did you hide? Rosa to Maya: In the celar."] } else { [] }
   })
 }

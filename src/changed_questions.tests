@@ -2,18 +2,11 @@
 import test_tabs { css, wait }
 import server/scenarios
 import ./answers { first_answer, reword, seen_answer }
-import ./cellar { Cellar, cellar }
+import ./cellar { Cellar, cellar, where_to_hide }
 import ./family { id_of }
 import ./main { play }
 import ./questions { Asking, change_question }
 import ./screens { screens_of }
-
-const where_to_hide = Asking {
-  text: "Where did you hide?",
-  place: "Leeds",
-  first_year: 1945,
-  last_year: none,
-}
 
 const the_money = Asking { ..where_to_hide, text: "Where did he hide the money?" }
 
@@ -88,7 +81,7 @@ test "an answer that's written after a change has no notice" with scenarios {
     family = cellar()
     family.ask_instead(the_money)
     family.rosa.send(Server.answers.discard(seen_answer(family.rosa)))
-    family.sam.send(Server.answers.write(id_of(family.rosa), family.question_id, "In the celar."))
+    family.write("In the celar.")
     expect family.notice() is none
   })
 }

@@ -5,7 +5,7 @@ import test_tabs { css, wait }
 import server/scenarios { TestClient, kill, start }
 import ./answers { after_the_interview, approve_first, first_answer, reword, seen_answer }
 import ./book { read_book }
-import ./cellar { Cellar, cellar }
+import ./cellar { cellar }
 import ./family {
   Departure, Seat, Standing, admit, asking, asks_to_join, change_standing, family_id_of, founder,
   id_of, leaves, let_in, seat_of,
@@ -253,10 +253,10 @@ test "however a visit ended, nobody's old screen can end the next" with scenario
 test "a late decision is refused if the answer was deleted and written again" with scenarios {
   play(() => {
     family = cellar()
-    Cellar { sam, rosa, question_id, .. } = family
+    rosa = family.rosa
     first_screen = seen_answer(rosa)
     rosa.send(Server.answers.discard(seen_answer(rosa)))
-    sam.send(Server.answers.write(id_of(rosa), question_id, "In the celar."))
+    family.write("In the celar.")
 
     expect rosa.send(Server.answers.approve(first_screen)) fails e and e.kind is :invalid
     expect rosa.send(Server.answers.discard(first_screen)) fails e and e.kind is :invalid

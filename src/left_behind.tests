@@ -112,7 +112,7 @@ test "nobody else sees her story there, or can take it out" with scenarios {
 test "each story is listed by itself, from every family that she has left" with scenarios {
   play(() => {
     family = cellar()
-    Cellar { sam, rosa, ida, question_id } = family
+    Cellar { sam, rosa, ida, question_id, .. } = family
     approve_first(rosa)
     rosa.send(Server.visits.end(seen_plan(rosa)))
     ida.send(Server.lives.set_volunteering(true))

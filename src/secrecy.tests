@@ -3,9 +3,10 @@
 import server/scenarios { TestClient, anonymous, checkpoint }
 import server/two_worlds
 import ./account { joined, mailed_code, signed_in }
-import ./answers { approve_first, first_answer, seen_answer }
+import ./answers { approve_first, seen_answer }
 import ./cards { make_card }
-import ./family { change_standing, founder, id_of, leaves, let_in }
+import ./cellar { Cellar, before_the_answer }
+import ./family { change_standing, founder, id_of, leaves }
 import ./krakow { Krakow, krakow }
 import ./lives { Stay, lived, was_born }
 import ./main { play }
@@ -35,24 +36,15 @@ test "only staff can tell what a member's email address is" with scenarios {
   })
 }
 
-// Who in the family is trying to find out.
+// What Ida is, while she tries to find out what Rosa told Maya.
 type Outsider = organizer | relative | witness
 
-// Maya is visiting Rosa, about a question that the outsider has asked.
-data Small { outsider: TestClient, maya: TestClient, rosa: TestClient, question_id: Text }
-
-fn small_family(who: Outsider) -> Small {
-  sam = founder("Sam")
-  (maya, rosa, outsider) = (let_in(sam, "Maya"), let_in(sam, "Rosa"), let_in(sam, "Leo"))
-  if who == :organizer { change_standing(sam, outsider, :organizer) }
-
-  maya.send(Server.lives.set_volunteering(true))
-  for person in [copy rosa, copy outsider] { was_born(person, 1936) }
-  lived(rosa, "Leeds", 1936)
-  lived(outsider, if who == :witness { "Leeds" } else { "Hull" }, 1936)
-  plan_visit(maya, rosa)
-  question_id = asked(outsider, "Who was the lodger?", "Leeds", 1950, 1953)
-  Small { outsider, maya, rosa, question_id }
+fn with_ida_as(who: Outsider) -> Cellar {
+  family = before_the_answer(:maya)
+  if who == :organizer { change_standing(family.sam, family.ida, :organizer) }
+  was_born(family.ida, 1936)
+  lived(family.ida, if who == :witness { "Leeds" } else { "Hull" }, 1936)
+  family
 }
 
 // The writes for which two_worlds can't make up arguments.
@@ -84,15 +76,15 @@ fn try_guess(outsider: TestClient, id: AnswerId, words: Words, revision: Int) {
   _ = outsider.post_call(Server.answers.keep_old_words(guess))
   _ = outsider.post_call(Server.answers.request_change(guess, "Who?"))
   _ = outsider.post_call(Server.answers.make_private(id))
-  _ = outsider.post_call(Server.answers.revise(id, Edit.of(words, "A spy.")))
+  _ = outsider.post_call(Server.answers.revise(id, Edit.of(words, "In the attic.")))
   _ = outsider.post_call(Server.answers.pass_on(guess))
   _ = outsider.post_call(Server.answers.discard(guess))
 }
 
 // The outsider gives or takes an answer of their own to the same question. If it stayed, it would
 // hide a leak that only says whether there's any.
-fn try_own_answer(family: Small, who: Outsider) {
-  Small { outsider, maya, rosa, question_id } = family
+fn try_own_answer(family: Cellar, who: Outsider) {
+  Cellar { ida: outsider, interviewer: maya, rosa, question_id, .. } = family
   (interviewer, teller) = if who == :witness {
     (copy maya, copy outsider)
   } else {
@@ -102,7 +94,7 @@ fn try_own_answer(family: Small, who: Outsider) {
   rosa.send(Server.visits.end(seen_plan(rosa)))
   interviewer.send(Server.lives.set_volunteering(true))
   plan_visit(interviewer, teller)
-  interviewer.send(Server.answers.write(id_of(teller), question_id, "A teacher."))
+  interviewer.send(Server.answers.write(id_of(teller), question_id, "In the celar."))
   outsider.send(Server.answers.discard(seen_answer(outsider)))
 }
 
@@ -110,9 +102,9 @@ test "nobody else can tell that an unapproved answer exists" with scenarios {
   set_time_limit(5m)
   who = each(Outsider.organizer, :relative, :witness)
   two_worlds.run(play, worlds => {
-    family = small_family(who)
-    Small { outsider, maya, rosa, question_id } = family
-    id = AnswerId { question_id, teller_id: id_of(rosa), interviewer_id: id_of(maya) }
+    family = with_ida_as(who)
+    Cellar { ida: outsider, interviewer: maya, rosa, question_id, .. } = family
+    id = family.answer_id()
     _ = worlds.secretly(
       owner: rosa,
       outsiders: if who == :organizer {
@@ -120,10 +112,10 @@ test "nobody else can tell that an unapproved answer exists" with scenarios {
       } else {
         [copy outsider, anonymous()]
       },
-      () => maya.post_call(Server.answers.write(id.teller_id, question_id, "A deserter.")),
+      () => maya.post_call(Server.answers.write(id.teller_id, question_id, "Under the floor.")),
     )
 
-    try_guess(outsider, id, "A deserter.", 1)
+    try_guess(outsider, id, "Under the floor.", 1)
     reword_question(outsider, question_id, "Who?")
     try_own_answer(family, who)
     try_own_writes(outsider)
@@ -135,19 +127,19 @@ test "nobody else can tell what a teller changed an approved answer to" with sce
   set_time_limit(5m)
   who = each(Outsider.organizer, :relative, :witness)
   two_worlds.run(play, worlds => {
-    family = small_family(who)
-    Small { outsider, maya, rosa, question_id } = family
-    maya.send(Server.answers.write(id_of(rosa), question_id, "A teacher."))
+    family = with_ida_as(who)
+    Cellar { ida: outsider, rosa, question_id, .. } = family
+    family.write("In the celar.")
     approve_first(rosa)
-    id = first_answer(rosa).wording.id
+    id = family.answer_id()
     _ = worlds.secretly_either(
       owner: rosa,
       outsiders: [copy outsider, anonymous()],
-      () => rosa.post_call(Server.answers.revise(id, Edit.of("A teacher.", "A deserter."))),
-      () => rosa.post_call(Server.answers.revise(id, Edit.of("A teacher.", "A spy."))),
+      () => rosa.post_call(Server.answers.revise(id, Edit.of("In the celar.", "Under the floor."))),
+      () => rosa.post_call(Server.answers.revise(id, Edit.of("In the celar.", "In the attic."))),
     )
 
-    try_guess(outsider, id, "A deserter.", 3)
+    try_guess(outsider, id, "Under the floor.", 3)
     reword_question(outsider, question_id, "Who?")
     try_own_writes(outsider)
     reset_a_password()
@@ -158,18 +150,18 @@ test "nobody else can tell that an edit is waiting" with scenarios {
   set_time_limit(5m)
   who = each(Outsider.organizer, :relative, :witness)
   two_worlds.run(play, worlds => {
-    family = small_family(who)
-    Small { outsider, maya, rosa, question_id } = family
-    maya.send(Server.answers.write(id_of(rosa), question_id, "A teacher."))
+    family = with_ida_as(who)
+    Cellar { ida: outsider, interviewer: maya, rosa, question_id, .. } = family
+    family.write("In the celar.")
     approve_first(rosa)
-    id = first_answer(rosa).wording.id
+    id = family.answer_id()
     _ = worlds.secretly(
       owner: rosa,
       outsiders: [copy outsider, anonymous()],
-      () => maya.post_call(Server.answers.revise(id, Edit.of("A teacher.", "A deserter."))),
+      () => maya.post_call(Server.answers.revise(id, Edit.of("In the celar.", "Under the floor."))),
     )
 
-    try_guess(outsider, id, "A deserter.", 3)
+    try_guess(outsider, id, "Under the floor.", 3)
     expect reword_question(outsider, question_id, "Who?") fails e
       and e.message.starts_with("This has been answered")
     try_own_writes(outsider)
