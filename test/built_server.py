@@ -64,6 +64,23 @@ def join(name):
     return person
 
 
+# Returns the organizer of a new family, who is a volunteer too.
+def founder(name, family_name):
+    organizer = join(name)
+    organizer.call("family/start", name=family_name)
+    organizer.call("lives/set_volunteering", is_volunteer=True)
+    return organizer
+
+
+# Returns someone new, whom `organizer` has let in.
+def let_in(organizer, name):
+    person = join(name)
+    person.call("family/ask_to_join", family_id=organizer.call("family/roster")["family_id"])
+    seat = organizer.call("family/roster")["newcomers"][0]["seat"]
+    organizer.call("family/set_standing", seen=seat, standing="member")
+    return person
+
+
 admin = Person("admin")
 
 

@@ -4,7 +4,7 @@ import os
 import sys
 
 import chromium
-from built_server import eventually, join, running
+from built_server import eventually, founder, let_in, running
 
 HEBREW = "סבא מכר את הפסנתר ב-1943 ל-Kowalski, ואז עזבנו. למה? כי לא היה לחם!"
 ENGLISH = "We never went back!"
@@ -54,11 +54,8 @@ def check_screen(tab, person, path, sides):
 
 
 def visiting_ida():
-    maya, ida = join("maya"), join("ida")
-    maya.call("family/start", name="The Lewins")
-    maya.call("lives/set_volunteering", is_volunteer=True)
-    ida.call("family/ask_to_join", family_id=maya.call("family/roster")["family_id"])
-    maya.call("family/set_standing", seen=maya.call("family/roster")["newcomers"][0]["seat"], standing="member")
+    maya = founder("maya", "The Lewins")
+    ida = let_in(maya, "ida")
     ida.call("lives/set_about", change={"was": None, "now": {"birth_year": 1941}})
     ida.call("lives/add_home", stay=dict(place="Kraków", moved_in=1941, moved_out=1957))
     ida.id = ida.call("family/me")["id"]

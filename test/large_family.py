@@ -8,7 +8,7 @@ forgotten questions."""
 import random
 import time
 
-from built_server import PASSWORD, Person, Refused, join, running
+from built_server import PASSWORD, Person, Refused, founder, let_in, running
 
 RELATIVES, ENTRIES, HOMES, QUESTIONS, LAST_YEAR = 20, 200, 12, 2000, 2020
 PLACES = [f"Town {number}" for number in range(15)]
@@ -27,11 +27,8 @@ def witnessed(person, question):
     )
 
 
-def add_relative(organizer, family_id, number):
-    person = join(f"relative{number}")
-    person.call("family/ask_to_join", family_id=family_id)
-    seat = organizer.call("family/roster")["newcomers"][0]["seat"]
-    organizer.call("family/set_standing", seen=seat, standing="member")
+def add_relative(organizer, number):
+    person = let_in(organizer, f"relative{number}")
 
     # No two are the same age, so that the model needn't break a tie between them.
     person.birth_year, person.homes = 1925 + 2 * number, []
@@ -78,10 +75,8 @@ def timed(person, export):
 
 
 def check_matching():
-    organizer = join("organizer")
-    organizer.call("family/start", name="The Manys")
-    family_id = organizer.call("family/roster")["family_id"]
-    relatives = [add_relative(organizer, family_id, number) for number in range(RELATIVES)]
+    organizer = founder("organizer", "The Manys")
+    relatives = [add_relative(organizer, number) for number in range(RELATIVES)]
     questions = [made_up_question(number) for number in range(QUESTIONS)]
     for number, question in enumerate(questions):
         relatives[number % RELATIVES].call("questions/ask", asking=question)
@@ -105,10 +100,7 @@ def check_matching():
 # and asks for changes to others, and the second then stops having visits.
 def check_written_down(volunteer, relatives, witnesses):
     by_name = {person.name: person for person in relatives}
-    onlooker = join("onlooker")
-    onlooker.call("family/ask_to_join", family_id=volunteer.call("family/roster")["family_id"])
-    volunteer.call("family/set_standing", seen=volunteer.call("family/roster")["newcomers"][0]["seat"], standing="member")
-    volunteer.call("lives/set_volunteering", is_volunteer=True)
+    onlooker = let_in(volunteer, "onlooker")
     before, my_id = onlooker.call("overview/today"), volunteer.call("family/me")["id"]
     waiting, private, resting, visited = set(), set(), set(), []
 
@@ -154,10 +146,8 @@ def check_written_down(volunteer, relatives, witnesses):
 
 
 def check_longest_answers():
-    interviewer = join("interviewer")
-    interviewer.call("family/start", name="The Talkers")
-    interviewer.call("lives/set_volunteering", is_volunteer=True)
-    teller = add_relative(interviewer, interviewer.call("family/roster")["family_id"], RELATIVES)
+    interviewer = founder("interviewer", "The Talkers")
+    teller = add_relative(interviewer, RELATIVES)
     place, year, _ = teller.homes[-1]
     ids = dict(teller_id=teller.call("family/me")["id"], interviewer_id=interviewer.call("family/me")["id"])
     interviewer.call("visits/plan", teller_id=ids["teller_id"], date=None)
@@ -197,9 +187,7 @@ def check_longest_answers():
 
 
 def check_most_entries():
-    keeper = join("keeper")
-    keeper.call("family/start", name="The Elders")
-    keeper.call("lives/set_volunteering", is_volunteer=True)
+    keeper = founder("keeper", "The Elders")
     ids = []
     for number in range(ENTRIES):
         ids.append(keeper.call("entries/add", particulars=dict(name=f"{number:0100}", birth_year=1930)))
