@@ -3,6 +3,7 @@ import server/scenarios { TestClient }
 import ./account { joined }
 import ./answers { after_the_interview, approve_first, reword }
 import ./family { admit, id_of }
+import ./krakow { Krakow, krakow }
 import ./lewins { lewins }
 import ./lives { lived, was_born }
 import ./main { play }
@@ -53,6 +54,17 @@ test "the book has just the approved answers, in the order of events" with scena
     expect tab.texts(css(".witnesses")) == ["Told by Leo", "Told by Leo and Rosa", "Told by Rosa"]
     tab.click("Home")
     expect tab.texts(css(".tally dd")) == ["3", "5", "0", "1"]
+  })
+}
+
+test "chapters go by their first year, and then by their last" with scenarios, test_tabs {
+  play(() => {
+    Krakow { sam, maya, ida, leaving, .. } = krakow()
+    school = asked(sam, "The school?", "Kraków", 1947, 1947)
+    shop = asked(sam, "The shop?", "Kraków", 1946, 1950)
+    plan_visit(maya, ida)
+    for question_id in [leaving, school, shop] { tell(maya, ida, question_id, "Yes.") }
+    expect sam.open_tab("/book").texts(css(".when strong")) == ["1946–1950", "1947", "1947–1948"]
   })
 }
 

@@ -16,7 +16,7 @@ pub fn pencil_in(person: TestClient, name: UserName, birth_year: Year) -> Text {
 
 const rosa = Particulars { name: "Rosa", birth_year: 1936 }
 
-fn change_to(person: TestClient, id: Str, corrected: Particulars) {
+pub fn correct_rosa(person: TestClient, id: Str, corrected: Particulars) {
   _ = person.send(Server.entries.correct(id, Edit.of(rosa, corrected)))
 }
 
@@ -35,13 +35,13 @@ test "an entry is matched and suggested as anyone is, and can be corrected" with
     too_early = Stay { place: "Lwów", moved_in: 1930, moved_out: 1936 }
     expect maya.send(Server.lives.add_home(too_early, entry_id)) fails e
       and e.message == "They weren't born until 1936."
-    expect change_to(maya, entry_id, Particulars { ..rosa, birth_year: 1937 }) fails e
+    expect correct_rosa(maya, entry_id, Particulars { ..rosa, birth_year: 1937 }) fails e
       and e.message == "You've said that they lived in Kraków in 1936. Change that first."
     expect pencil_in(maya, "Leo", 1042) fails e and e.message.contains("make them over 125")
     expect pencil_in(maya, "Leo", 2028) fails e and e.message == "2028 hasn't happened yet."
 
     // Her home still begins in 1936, but she's now five in 1940.
-    change_to(sam, entry_id, Particulars { ..rosa, birth_year: 1935 })
+    correct_rosa(sam, entry_id, Particulars { ..rosa, birth_year: 1935 })
     expect suggested(family.sam) == ["Rosa: The flood? The piano? The leaving?"]
   })
 }
@@ -124,8 +124,8 @@ test "an entry outlasts whoever added it, and doesn't count as company" with sce
     Krakow { sam, maya, ida, entry_id, .. } = family
     leaves(maya)
     leaves(ida)
-    expect change_to(maya, entry_id, rosa) fails e and e.kind is :forbidden
-    change_to(sam, entry_id, Particulars { ..rosa, name: "Róża" })
+    expect correct_rosa(maya, entry_id, rosa) fails e and e.kind is :forbidden
+    correct_rosa(sam, entry_id, Particulars { ..rosa, name: "Róża" })
     expect suggested(family.sam) == ["Róża: The piano? The leaving?"]
 
     roster = sam.send(Server.family.roster())

@@ -1,7 +1,12 @@
 import test_tabs { css, open_tab }
 import server/scenarios { TestClient, anonymous, wait }
 import ./account { join_by_form, joined }
+import ./answers { first_answer }
+import ./krakow { Krakow, krakow }
+import ./left_behind
+import ./lives
 import ./main { play }
+import ./visits { plan_visit }
 
 // Returns the organizer of a new family.
 pub fn founder(name: Str, family_name: Str = "The Lewins") -> TestClient {
@@ -162,6 +167,26 @@ test "someone who is removed has to be let in again" with scenarios, test_tabs {
     tab.click("Remove")
     asks_to_join(maya, sam)
     expect maya.send(Server.family.roster()) fails e and e.kind is :forbidden
+  })
+}
+
+test "someone who is let in again has her life and her private answer, but not her visit"
+    with scenarios {
+  play(() => {
+    Krakow { sam, maya, ida, leaving, .. } = krakow()
+    plan_visit(maya, ida)
+    maya.send(Server.answers.write(id_of(ida), leaving, "By night."))
+    ida.send(Server.answers.make_private(first_answer(ida).wording.id))
+    life = ida.send(Server.lives.mine())
+    change_standing(sam, ida, :left)
+    expect ida.send(Server.left_behind.stories()).is_empty()
+    expect first_answer(maya).wording.words == "By night."
+
+    admit(sam, ida)
+    expect ida.send(Server.lives.mine()) == life
+    expect first_answer(ida).wording.words == "By night."
+      and first_answer(ida).stage == :kept_private
+    expect ida.send(Server.visits.sheet(id_of(ida))).visit is none
   })
 }
 

@@ -3,6 +3,7 @@ import test_tabs { BrowserTab, css, wait }
 import server/scenarios
 import ./answers { after_the_interview, approve_first, first_answer, reword }
 import ./family { id_of }
+import ./krakow { Krakow, krakow }
 import ./lewins { lewins }
 import ./main { play }
 import ./overview { suggested_names }
@@ -181,5 +182,42 @@ test "what's still to do comes first, on a visit and among one's answers"
     expect sam.texts(css(".age")) == ["Aged 11", "Aged 14", "Aged 25", "Aged 7"]
     expect sam.texts(css(".prompt .badge")) == ["Answered"]
     expect sam.count(css(".words")) == 0 and sam.count(css("textarea")) == 0
+  })
+}
+
+// Fills the field with a character that takes four bytes, first with one too many.
+fn fill_to_the_limit(tab: BrowserTab, field: Str, limit: Int, button: Str) -> Text {
+  tab.type(field, "")
+  tab.paste(field, "𠮷".repeat(limit + 1))
+  tab.click(button)
+  expect tab.screen().contains("{limit.with_commas()} characters.")
+  tab.press_in(field, "backspace")
+  wait(3s)
+  tab.click(button)
+  "𠮷".repeat(limit)
+}
+
+test "each kind of text is saved up to its limit in characters, and refused past it"
+    with scenarios, test_tabs {
+  set_time_limit(2m)
+  play(() => {
+    Krakow { sam, maya, ida, leaving, .. } = krakow()
+    editor = sam.open_tab("/questions/{leaving}")
+    editor.click("Edit")
+    text = fill_to_the_limit(editor, "What do you want to know?", 300, "Save")
+    editor.click("Edit")
+    background = fill_to_the_limit(editor, "The story so far", 5_000, "Save")
+
+    plan_visit(maya, ida)
+    visit = maya.open_tab("/visits/{id_of(ida)}")
+    words = fill_to_the_limit(visit, "What Ida said", 20_000, "Save for Ida to approve")
+    hers = ida.open_tab("/answers")
+    hers.click("Ask for a change")
+    request = fill_to_the_limit(hers, "What should Maya change?", 1_000, "Send")
+
+    saved = first_answer(maya)
+    expect saved.wording.asking.text == text and saved.wording.asking.background == background
+    expect saved.wording.words == words
+    expect saved.stage is :change_requested(sent) and sent == request
   })
 }

@@ -6,6 +6,7 @@ import server/scenarios { TestClient, kill, start }
 import ./answers { after_the_interview, approve_first, first_answer, reword, seen_answer }
 import ./book { read_book }
 import ./cellar { cellar }
+import ./entries { Particulars, correct_rosa }
 import ./family {
   Departure, Seat, Standing, admit, asking, asks_to_join, change_standing, family_id_of, founder,
   id_of, leaves, let_in, seat_of,
@@ -185,6 +186,22 @@ test "once someone's standing has changed, no earlier screen can change it, even
 
       expect max.send(Server.family.me()).standing == turn.leads_to
     }
+  })
+}
+
+test "an entry isn't removed if its name was corrected meanwhile" with scenarios, test_tabs {
+  play(() => {
+    family = krakow()
+    Krakow { sam, maya, entry_id, .. } = family
+    family.take_note()
+    tab = sam.open_tab("/pencilled/{entry_id}")
+    tab.click("Remove from the family")
+    correct_rosa(maya, entry_id, Particulars { name: "Róża", birth_year: 1936 })
+    wait(each(0s, 5s))
+    tab.click("Remove")
+    expect tab.screen().contains("has changed since")
+    expect sam.send(Server.entries.one(entry_id)).particulars.name == "Róża"
+    expect maya.open_tab("/answers").is_visible("Róża told you")
   })
 }
 

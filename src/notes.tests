@@ -203,6 +203,20 @@ test "an old screen can still end the visit" with scenarios {
   })
 }
 
+test "an entry's screen that was left open can still set the day" with scenarios, test_tabs {
+  play(() => {
+    family = krakow()
+    family.maya.send(Server.visits.plan(family.entry_id, none))
+    tab = family.maya.open_tab("/visits/{family.entry_id}")
+    rosa = family.rosa_joins()
+    wait(each(0s, 5s))
+    tab.type("Day", "2028-04-02")
+    tab.click("Set the day")
+    expect rosa.open_tab("/").texts(css(".planned :is(a, small)"))
+      == ["Maya is visiting Rosa", "On April 2, 2028"]
+  })
+}
+
 test "a note counts as its interviewer's one answer" with scenarios {
   play(() => {
     family = krakow()

@@ -1,10 +1,14 @@
 import test_tabs
 import server/scenarios { TestClient, anonymous, checkpoint }
 import ./account { mailed_code, signed_in }
+import ./answers
+import ./family
+import ./krakow { Krakow, krakow }
 import ./main { play }
 import ./people
 import ./reset
 import ./roles { Role }
+import ./visits { plan_visit }
 
 // Returns someone whom the admin has invited, and their account's id.
 pub fn invited(name: Str, role: Role = :member, mailbox: Str? = none) -> (TestClient, Text) {
@@ -37,6 +41,34 @@ test "an admin invites someone as staff, demotes them, and disables them"
     expect ann.send(Server.people.list()) fails e and e.kind is :forbidden
     office.click("Disable ann@example.com")
     expect ann.send(Server.people.list()) fails e and e.kind is :signed_out
+  })
+}
+
+test "deleting an invitation ends its link" with scenarios, test_tabs {
+  play(() => {
+    (admin, since) = (signed_in("admin"), checkpoint())
+    admin.send(Server.people.invite("Ann", "ann@example.com", :member))
+    (code, office) = (mailed_code("ann", since), admin.open_tab("/people"))
+    office.click("Delete ann@example.com")
+    expect not office.screen().contains("ann@example.com")
+    expect anonymous().send(Server.reset.set_password(code, "a-password")) fails _
+  })
+}
+
+test "someone who is disabled and enabled again finds everything as it was"
+    with scenarios, test_tabs {
+  play(() => {
+    Krakow { maya, ida, leaving, .. } = krakow()
+    plan_visit(maya, ida)
+    maya.send(Server.answers.write(family.id_of(ida), leaving, "By night."))
+    before = (ida.send(Server.family.me()), ida.send(Server.answers.mine()))
+    office = signed_in("admin").open_tab("/people")
+    office.click("Disable Ida@example.com")
+    expect anonymous().send(Server.account.sign_in("Ida@example.com", "a-password")) fails _
+
+    office.click("Enable Ida@example.com")
+    back = signed_in("Ida")
+    expect (back.send(Server.family.me()), back.send(Server.answers.mine())) == before
   })
 }
 

@@ -1,6 +1,7 @@
 import test_tabs { BrowserTab, css }
 import server/scenarios { TestClient, kill, start }
-import ./family { founder, let_in }
+import ./family { founder, id_of, let_in }
+import ./krakow { Krakow, krakow }
 import ./lewins { lewins }
 import ./lives { lived, was_born }
 import ./main { play }
@@ -55,6 +56,20 @@ test "the witnesses follow a change to a life or to the question" with scenarios
 
     _ = change_question(sam, id, saved => Asking { ..saved, last_year: none })
     expect witnesses(sam) == [[]]
+  })
+}
+
+test "someone who gives no last year for two homes still lives in both" with scenarios, test_tabs {
+  play(() => {
+    sam = krakow().sam
+    zofia = let_in(sam, "Zofia")
+    was_born(zofia, 1930)
+    lived(zofia, "Leeds", 1948)
+    lived(zofia, "Tarnów", 1930)
+    _ = asked(sam, "The shop?", "Leeds", 1990, 1990)
+    _ = asked(sam, "The farm?", "Tarnów", 1990, 1990)
+    expect witnesses(sam)[..2] == [["Zofia"], ["Zofia"]]
+    expect sam.open_tab("/visits/{id_of(zofia)}").is_visible("Born in 1930 · Lives in Leeds")
   })
 }
 
@@ -126,6 +141,28 @@ test "a question is asked, edited, set aside and reopened" with scenarios, test_
     tab.click("Reopen")
     expect tab.texts(css(".badge")) == ["Unanswered"]
   })
+}
+
+test "an unsaved rewording stays with its own question, until it's cancelled"
+    with scenarios, test_tabs {
+  play(() => {
+    Krakow { sam, piano, leaving, .. } = krakow()
+    tab = sam.open_tab("/questions/{piano}")
+    tab.click("Edit")
+    tab.type("What do you want to know?", "Who had the piano?")
+    tab.visit("/questions/{leaving}")
+    expect_in_editor(tab, "The leaving?")
+    tab.visit("/questions/{piano}")
+    expect_in_editor(tab, "Who had the piano?")
+    expect_in_editor(tab, "The piano?")
+  })
+}
+
+// Opens the question's editor, and cancels it.
+fn expect_in_editor(tab: BrowserTab, text: Str) {
+  tab.click("Edit")
+  expect tab.value("What do you want to know?") == text
+  tab.click("Cancel")
 }
 
 test "the list names each question's witnesses, and can be searched" with scenarios, test_tabs {
