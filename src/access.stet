@@ -8,9 +8,7 @@ import server/private_rows
 import server/store { Indexes, InMemory, Table }
 import ./account
 import ./circle { Circle, Told }
-import ./state {
-  Answer, AnswerKey, Card, Family, Question, Relative, State, Story, Takeover, Topic, Visit, Words,
-}
+import ./state { Answer, AnswerKey, Card, Family, ForgottenKey, Question, Relative, State, Story, Takeover, Topic, Visit, Words }
 
 // ## Getting in
 

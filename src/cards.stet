@@ -5,11 +5,10 @@ import sha256
 import unicode
 import server/auth
 import server/backend { Now, Password, Session, ShownOnce, User }
-import server/store
 import ./access { Viewer }
 import ./account { UserName }
 import ./entries
-import ./state { Card, Cards, Relative, RelativeKey, State, Takeover, Topic, database }
+import ./state { Card, Cards, Forgotten, ForgottenKey, Relative, RelativeKey, State, Takeover, database }
 
 const lifetime = 720h  // 30 days
 
@@ -171,9 +170,6 @@ pub fn take_over(edit db: State, now: Moment, person_id: Str, code: Str) {
   entries.rub_out(edit db, (family_id, entry_id), Relative { ..entry, takeover })
 }
 
-// By family, witness and question.
-type Forgotten = store.Table<(Text, Text, Text), Topic>
-
 fn move_forgotten(edit forgotten: Forgotten, family_id: Str, from_id: Str, to_id: Str) {
   claim only_differs_for(old forgotten, forgotten, family_id, from_id, to_id)
 
@@ -193,7 +189,7 @@ spec fn only_differs_for(
   id: Str,
   other_id: Str,
 ) -> Bool {
-  every key: (Text, Text, Text) {
+  every key: ForgottenKey {
     (key.0 == family_id and (key.1 == id or key.1 == other_id))
       or identical(after.row(key), before.row(key))
   }

@@ -81,9 +81,6 @@ fn story_rows(db: State, family_id: Str) -> List<(AnswerKey, Story)> {
   db.stories.all().under(family_id).to_list()
 }
 
-// The ids of the family, the witness and the question.
-type ForgottenKey = (Text, Text, Text)
-
 fn forgotten_rows(db: State, family_id: Str) -> List<(ForgottenKey, Topic)> {
   claim result.strictly_sorted((a, b) => a.0 < b.0)
   claim every row in result {

@@ -135,6 +135,7 @@ pub CardIndexes is store.Indexes<RelativeKey, Card> {
   }
 }
 
+// By family and entry, so a new card replaces the last. One that's used or stopped is removed.
 pub type Cards = store.Table<RelativeKey, Card, store.InMemory, CardIndexes>
 
 pub type QuestionText = Text
@@ -163,6 +164,16 @@ pub fn Question.first_topic(self) -> Topic {
 // `date` is none until the two have agreed on one. `id` tells a visit from any later one that's
 // just like it, and is blank if it was planned before visits had one.
 pub data Visit { interviewer_id: Text, date: time.Date?, id: Text = "" }
+
+// By family and teller, so there's no room for two visits to one relative.
+pub type Visits = store.Table<RelativeKey, Visit>
+
+// The ids of the family, the witness and the question.
+pub type ForgottenKey = (Text, Text, Text)
+
+// What a witness has said that they don't remember. It lapses if the question is changed, since new
+// words may jog their memory.
+pub type Forgotten = store.Table<ForgottenKey, Topic>
 
 pub type Words = Text
   where not it.is_blank() and it.char_count() <= 20_000,
@@ -229,21 +240,14 @@ pub type State {
   pub families: store.Table<Text, Family> = store.Table(),  // by id
   pub relatives: Relatives = store.Table(),
   pub questions: store.Table<(Text, Text), Question> = store.Table(),  // by family and id
-
-  // By family and teller, so there's no room for two visits to one relative.
-  pub visits: store.Table<(Text, Text), Visit> = store.Table(),
+  pub visits: Visits = store.Table(),
   pub answers: store.Table<AnswerKey, Private<Answer>, store.InMemory, AnswerIndexes> =
     store.Table(),
   pub stories: store.Table<AnswerKey, Story, store.InMemory, StoryIndexes> = store.Table(),
 
   // The revision that each deleted answer had reached. One that takes its place goes on from there.
   pub deleted_revisions: store.Table<AnswerKey, Int> = store.Table(),
-
-  // What a witness has said that they don't remember, by family, witness and question. It lapses if
-  // the question is changed, since new words may jog their memory.
-  pub forgotten: store.Table<(Text, Text, Text), Topic> = store.Table(),
-
-  // By family and entry, so a new card replaces the last. One that's used or stopped is removed.
+  pub forgotten: Forgotten = store.Table(),
   pub cards: Cards = store.Table(),
 }
 

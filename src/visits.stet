@@ -2,13 +2,12 @@
 import calls { Edit, Seen }
 import time
 import server/backend { Now, Tx, User }
-import server/store
 import ./access { AnswerId, Viewer }
 import ./account
 import ./answers { Shown }
 import ./circle { Circle }
 import ./questions { Asking }
-import ./state { Relative, State, Visit }
+import ./state { Relative, RelativeKey, State, Visit, Visits }
 import ./today
 
 // `lives_in` is none unless they've listed a place where they still live.
@@ -182,7 +181,7 @@ fn check_date(now: Moment, date: time.Date?) {
 export mutation end(user: User, edit db: State, seen: Seen<Plan>) {
   // It ends no visit but the one that was shown.
   claim if succeeds {
-    every key: (Text, Text) {
+    every key: RelativeKey {
       db.visits.row(key) == (old db).visits.row(key)
         or (old db).visits.row(key)?.id == seen.value.visit_id
     }
@@ -197,7 +196,7 @@ export mutation end(user: User, edit db: State, seen: Seen<Plan>) {
 
 // For someone who is leaving the family, whether they were to visit or be visited.
 pub fn call_off_all(edit visits: Visits, family_id: Str, person_id: Str) {
-  claim every key: (Text, Text) {
+  claim every key: RelativeKey {
     visits.row(key)
       == if takes_part(old visits, key, family_id, person_id) {
         none
@@ -208,7 +207,7 @@ pub fn call_off_all(edit visits: Visits, family_id: Str, person_id: Str) {
 
   keys = visits.keys_in(:under(family_id))
   for done, key in keys {
-    invariant every other: (Text, Text) {
+    invariant every other: RelativeKey {
       visits.row(other)
         == if keys[..done].has(other) and takes_part(old visits, other, family_id, person_id) {
           none
@@ -222,9 +221,7 @@ pub fn call_off_all(edit visits: Visits, family_id: Str, person_id: Str) {
   }
 }
 
-type Visits = store.Table<(Text, Text), Visit>
-
-spec fn takes_part(visits: Visits, key: (Text, Text), family_id: Str, person_id: Str) -> Bool {
+spec fn takes_part(visits: Visits, key: RelativeKey, family_id: Str, person_id: Str) -> Bool {
   key.0 == family_id and (key.1 == person_id or visits.row(key)?.interviewer_id == person_id)
 }
 
