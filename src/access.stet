@@ -8,7 +8,10 @@ import server/private_rows
 import server/store { Indexes, InMemory, Table }
 import ./account
 import ./circle { Circle, Told }
-import ./state { Answer, AnswerKey, Card, Family, ForgottenKey, Question, Relative, State, Story, Takeover, Topic, Visit, Words }
+import ./state {
+  Answer, AnswerKey, Card, Family, ForgottenKey, Question, Relative, RelativeKey, Standing, State,
+  Story, Takeover, Topic, Visit, Words,
+}
 
 // ## Getting in
 
@@ -128,16 +131,14 @@ pub fn request_to_take_back(db: State, user: User) -> Membership {
 }
 
 // Whether the family has other relatives, who would have no organizer without the viewer.
-pub fn Viewer.organizes_alone(self, family: Map<Text, Relative>) -> Bool {
-  @is_organizer
-    and family.any((_, it) => it.standing == :member)
-    and family.count((_, it) => it.standing == :organizer) == 1
+pub fn organizes_alone(db: State, viewer: Viewer) -> Bool {
+  viewer.is_organizer
+    and db.relatives.count_by(it => it.organizers, viewer.family_id) == 1
+    and db.relatives.count_by(it => it.members, viewer.family_id) > 0
 }
 
 pub fn check_may_leave(db: State, viewer: Viewer) {
-  is_only_organizer =
-    viewer.is_organizer and db.relatives.count_by(it => it.organizers, viewer.family_id) == 1
-  if is_only_organizer and db.relatives.count_by(it => it.members, viewer.family_id) > 0 {
+  if organizes_alone(db, viewer) {
     fail calls.invalid("Make someone else an organizer before you leave.")
   }
 }

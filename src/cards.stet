@@ -8,7 +8,9 @@ import server/backend { Now, Password, Session, ShownOnce, User }
 import ./access { Viewer }
 import ./account { UserName }
 import ./entries
-import ./state { Card, Cards, Forgotten, ForgottenKey, Relative, RelativeKey, State, Takeover, database }
+import ./state {
+  Card, Cards, Forgotten, ForgottenKey, Relative, RelativeKey, State, Takeover, database,
+}
 
 const lifetime = 720h  // 30 days
 

@@ -52,6 +52,8 @@ export query me(user: User, db: State) -> Me {
   }
 }
 
+// ## Starting one, and asking to join
+
 export mutation start(user: User, edit db: State, edit tx: Tx, name: FamilyName) {
   access.check_has_no_family(db, user.id)
   id = tx.new_id()
@@ -88,6 +90,39 @@ export mutation take_back_request(user: User, edit db: State, seen: Seen<Seat?> 
   db.relatives.put((own.family_id, user.id), own.relative.with_standing(:left))
 }
 
+// ## Changing someone's standing, and leaving
+
+export mutation set_standing(user: User, edit db: State, seen: Seen<Seat>, standing: Standing) {
+  // It decides just the request, or changes just the standing, that the organizer saw.
+  spec key = (seen.value.family_id, seen.value.id)
+  claim if succeeds {
+    is_current(old db, seen.value)
+      and db.relatives.differs_only_at((old db).relatives, key)
+      and db.relatives.row(key)?.standing == standing
+  }
+
+  viewer = access.viewer(db, user)
+  id = seen.value.id
+  relative = access.relative_to_manage(db, viewer, id)
+  seen.check_unchanged(seat_in(viewer.family_id, id, relative))
+  if standing == :waiting { fail calls.invalid("Let them in, or turn them away.") }
+  if standing.is_entry() {
+    fail calls.invalid("Someone with an account can't be pencilled in.")
+  }
+
+  give_standing(edit db, viewer.key(id), relative, standing)
+}
+
+// Also ends whatever they could only have in their old standing.
+fn give_standing(edit db: State, key: RelativeKey, relative: Relative, standing: Standing) {
+  db.relatives.put(key, relative.with_standing(standing))
+  if relative.standing == :organizer and standing != :organizer {
+    cards.stop_all(edit db.cards, key)
+  }
+
+  if standing == :left { visits.call_off_all(edit db.visits, key.0, key.1) }
+}
+
 // What someone was told that leaving would mean. Once the last has gone, nobody can get back in.
 pub data Departure { key family_id: Text, revision: Int, is_last: Bool }
 
@@ -111,13 +146,10 @@ export mutation leave(user: User, edit db: State, seen: Seen<Departure>) {
   viewer = access.viewer(db, user)
   seen.check_unchanged(departure_of(db, viewer, access.relatives(db, viewer)))
   access.check_may_leave(db, viewer)
-  db.relatives.put(viewer.own_key(), access.own_row(db, viewer).with_standing(:left))
+  give_standing(edit db, viewer.own_key(), access.own_row(db, viewer), :left)
   if viewer.may_organize() and db.relatives.count_by(it => it.organizers, viewer.family_id) == 0 {
     turn_all_away(edit db.relatives, viewer.family_id)
   }
-
-  if viewer.may_organize() { cards.stop_all(edit db.cards, viewer.own_key()) }
-  visits.call_off_all(edit db.visits, viewer.family_id, user.id)
 }
 
 // For when nobody will be left to let them in.
@@ -148,6 +180,8 @@ spec fn only_turns_away(before: Relatives, after: Relatives, family_id: Str) -> 
         and after.row(key) == Relative { ..was, standing: :left, revision: was.revision + 1 })
   }
 }
+
+// ## The roster
 
 // `restart_refusal` tells an organizer why they can't undo a "no visits".
 pub data Person {
@@ -193,32 +227,9 @@ export query roster(user: User, db: State) -> Roster {
   Roster {
     family_id: viewer.family_id,
     may_organize: viewer.may_organize(),
-    should_name_organizer: viewer.organizes_alone(relatives),
+    should_name_organizer: access.organizes_alone(db, viewer),
     people,
     newcomers,
     departure: departure_of(db, viewer, relatives),
   }
-}
-
-export mutation set_standing(user: User, edit db: State, seen: Seen<Seat>, standing: Standing) {
-  // It decides just the request, or changes just the standing, that the organizer saw.
-  spec key = (seen.value.family_id, seen.value.id)
-  claim if succeeds {
-    is_current(old db, seen.value)
-      and db.relatives.differs_only_at((old db).relatives, key)
-      and db.relatives.row(key)?.standing == standing
-  }
-
-  viewer = access.viewer(db, user)
-  id = seen.value.id
-  relative = access.relative_to_manage(db, viewer, id)
-  seen.check_unchanged(seat_in(viewer.family_id, id, relative))
-  if standing == :waiting { fail calls.invalid("Let them in, or turn them away.") }
-  if standing.is_entry() {
-    fail calls.invalid("Someone with an account can't be pencilled in.")
-  }
-
-  db.relatives.put(viewer.key(id), relative.with_standing(standing))
-  if standing != :organizer { cards.stop_all(edit db.cards, viewer.key(id)) }
-  if standing == :left { visits.call_off_all(edit db.visits, viewer.family_id, id) }
 }

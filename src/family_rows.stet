@@ -218,6 +218,39 @@ pub proof fn same_people(a: State, b: State, viewer: Viewer) {
   same_rows(a.relatives, b.relatives, viewer.family_id)
 }
 
+pub proof fn same_organizers(a: State, b: State, viewer: Viewer) {
+  require agree_on(a, b, viewer.family_id)
+
+  claim organizes_alone(a, viewer) == organizes_alone(b, viewer)
+
+  spec ours = viewer.family_id
+  same_members_sorted(counted(a, ours, :organizer), counted(b, ours, :organizer), (x, y) => x < y)
+  same_members_sorted(counted(a, ours, :member), counted(b, ours, :member), (x, y) => x < y)
+}
+
+// The rows that `organizes_alone` counts. Only the lemma above calls this, since two counts are
+// only known to agree if two lists do.
+fn counted(db: State, family_id: Str, standing: Standing) -> List<RelativeKey> {
+  proved require standing.is_in()
+  claim result.strictly_sorted((a, b) => a < b)
+  claim every key: RelativeKey {
+    result.has(key) == (key.0 == family_id and db.relatives.row(key)?.standing == standing)
+  }
+
+  claim result.size
+    == if standing == :organizer {
+      db.relatives.rows_with(it => it.organizers, family_id).size()
+    } else {
+      db.relatives.rows_with(it => it.members, family_id).size()
+    }
+
+  if standing == :organizer {
+    db.relatives.all_with_key(it => it.organizers, family_id).keys()
+  } else {
+    db.relatives.all_with_key(it => it.members, family_id).keys()
+  }
+}
+
 pub proof fn same_circle(a: State, b: State, viewer: Viewer) {
   require agree_on(a, b, viewer.family_id)
 

@@ -113,7 +113,12 @@ pub fn roster_keeps_secret(a: State, b: State, user: User) -> ProofOnly<Bool> fa
 
   from_a = outcome(() => family.roster(user, a))
   from_b = outcome(() => family.roster(user, b))
-  proof same_view(a, b, user)
+  proof access.same_membership(a, b, user)
+  if outcome(() => access.viewer(a, user)) is :replied(viewer) {
+    proof access.same_people(a, b, viewer)
+    proof access.same_organizers(a, b, viewer)
+  }
+
   proof_only(identical(from_a, from_b))
 }
 
