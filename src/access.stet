@@ -340,16 +340,14 @@ pub fn Viewer.answer_key(self, id: AnswerId) -> AnswerKey {
 
 pub fn Viewer.is_teller_of(self, id: AnswerId) -> Bool { @id == id.teller_id }
 
-pub fn is_note(db: State, viewer: Viewer, id: AnswerId) -> Bool {
-  db.standing(viewer.family_id, id.teller_id).is_entry()
-}
-
 // A note counts as the answer from whoever took its entry over. Given the id of either, this
 // returns the other's.
 pub fn counterpart(db: State, viewer: Viewer, id: AnswerId) -> AnswerId? {
-  takeover = try db.relatives.get(viewer.key(id.teller_id))?.takeover
-  teller_id = if is_note(db, viewer, id) { takeover.person_id } else { takeover.entry_id }
-  AnswerId { ..id, teller_id }
+  match db.identity(viewer.family_id, id.teller_id) {
+    :taken_over_entry(takeover) => AnswerId { ..id, teller_id: takeover.person_id }
+    :joined_by_card(takeover) => AnswerId { ..id, teller_id: takeover.entry_id }
+    :entry | :removed_entry | :other => none
+  }
 }
 
 // Returns how a note's teller joined, if they have and are still in the family.
@@ -361,15 +359,13 @@ pub fn takeover_for_note(db: State, viewer: Viewer, id: AnswerId) -> Takeover? {
       and db.relatives.row((viewer.family_id, found.person_id))?.takeover == found
   }
 
-  former = try db.relatives.get(viewer.key(id.teller_id))
-  takeover = try former.takeover
-  if former.standing != :former_entry { return none }
-  teller = try db.relatives.get(viewer.key(takeover.person_id))
-  if takeover.entry_id != id.teller_id or teller.takeover != takeover {
+  :taken_over_entry(takeover) = db.identity(viewer.family_id, id.teller_id) else return none
+  if takeover.entry_id != id.teller_id
+      or db.identity(viewer.family_id, takeover.person_id) != :joined_by_card(takeover) {
     panic("a takeover is saved on both of its rows")
   }
 
-  if teller.standing.is_in() { takeover } else { none }
+  if db.standing(viewer.family_id, takeover.person_id).is_in() { takeover } else { none }
 }
 
 pub fn own_answer_ids(db: State, viewer: Viewer) -> List<AnswerId> {

@@ -65,19 +65,24 @@ fn earlier_asking(question: Question, answer: Answer) -> Asking? {
 }
 
 fn stage_of(db: State, viewer: Viewer, id: AnswerId, answer: Answer) -> Stage {
-  if access.takeover_for_note(db, viewer, id) is some(takeover) {
-    return :ready_note(Arrival {
-      name: account.name_of(db, takeover.person_id),
-      card_maker: account.name_of(db, takeover.card_maker_id),
-      used_at: takeover.used_at,
-    })
+  match db.identity(viewer.family_id, id.teller_id) {
+    :entry => :note
+    :removed_entry => :stranded_note
+    :taken_over_entry(_) => stage_after_takeover(db, viewer, id)
+    :joined_by_card(_) | :other => stage_of_approval(db, viewer, id, answer)
   }
+}
 
-  if access.is_note(db, viewer, id) {
-    is_pencilled = db.standing(viewer.family_id, id.teller_id) == :pencilled
-    return if is_pencilled { :note } else { :stranded_note }
-  }
+fn stage_after_takeover(db: State, viewer: Viewer, id: AnswerId) -> Stage {
+  takeover = access.takeover_for_note(db, viewer, id) else return :stranded_note
+  :ready_note(Arrival {
+    name: account.name_of(db, takeover.person_id),
+    card_maker: account.name_of(db, takeover.card_maker_id),
+    used_at: takeover.used_at,
+  })
+}
 
+fn stage_of_approval(db: State, viewer: Viewer, id: AnswerId, answer: Answer) -> Stage {
   if access.words_in_book(db, viewer, id) is some(shared) {
     return if shared == answer.words { :approved } else { :edit_waiting }
   }

@@ -12,6 +12,7 @@ import ./account
 import ./answers { Wording }
 import ./book
 import ./cards
+import ./circle { Circle }
 import ./collected
 import ./entries { Named }
 import ./family
@@ -271,22 +272,21 @@ proof fn same_own_answers(a: State, b: State, viewer: Viewer) {
   access.same_answer_ids(a, b, viewer)
 }
 
-proof fn same_sheet(
+proof fn same_prompts(
   a: State,
   b: State,
   viewer: Viewer,
-  now: Moment,
+  shared: Circle,
   teller_id: Str,
   teller: Relative,
 ) {
   require agree_for(a, b, viewer)
 
-  claim if visits.sheet_for(a, viewer, now, teller_id, teller) returns x
-      and visits.sheet_for(b, viewer, now, teller_id, teller) returns y {
+  claim if visits.prompts_for(a, viewer, shared, teller_id, teller) returns x
+      and visits.prompts_for(b, viewer, shared, teller_id, teller) returns y {
     identical(x, y)
   }
 
-  access.same_circle(a, b, viewer)
   prove every id: AnswerId {
     if answers.shown_or_noted(a, viewer, id) returns x
         and answers.shown_or_noted(b, viewer, id) returns y {
@@ -340,8 +340,10 @@ pub fn sheet_keeps_secret(
   proof access.same_membership(a, b, user)
   if outcome(() => access.viewer(a, user)) is :replied(viewer) {
     current_id = a.current_id(viewer.family_id, teller_id)
+    shared = access.circle(a, viewer)
+    proof access.same_circle(a, b, viewer)
     if a.relatives.get(viewer.key(current_id)) is some(teller) {
-      proof same_sheet(a, b, viewer, now, current_id, teller)
+      proof same_prompts(a, b, viewer, shared, current_id, teller)
     }
   }
 

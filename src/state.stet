@@ -450,6 +450,33 @@ pub fn State.standing(self, family_id: Str, person_id: Str) -> Standing {
   @relatives.get((family_id, person_id))?.standing else :left
 }
 
+// Whom an id stands for. An entry and whoever takes it over are one relative with two ids. What's
+// written under the entry's is a note, and stays one after the card is used.
+pub type Identity =
+  | entry
+  | removed_entry
+  | taken_over_entry(Takeover)
+  | joined_by_card(Takeover)
+  | other  // anyone else, including a stranger
+
+// All code follows the link between those ids by way of this. The rules and claims that check it
+// read the rows for themselves.
+pub fn State.identity(self, family_id: Str, id: Str) -> Identity {
+  @relatives.read((family_id, id), relative => relative.identity()) else :other
+}
+
+fn Relative.identity(self) -> Identity {
+  match @standing {
+    :pencilled => :entry
+    :former_entry => if @takeover is some(takeover) {
+      :taken_over_entry(takeover)
+    } else {
+      :removed_entry
+    }
+    else => if @takeover is some(takeover) { :joined_by_card(takeover) } else { :other }
+  }
+}
+
 // The id of whoever has taken this entry over. Any other id is returned as it is.
 pub fn State.current_id(self, family_id: Str, id: Str) -> Text {
   // The rules and the code both call this too.
@@ -461,8 +488,7 @@ pub fn State.current_id(self, family_id: Str, id: Str) -> Text {
     result == id
   }
 
-  if @standing(family_id, id) != :former_entry { return id }
-  @relatives.get((family_id, id))?.takeover?.person_id else id
+  if @identity(family_id, id) is :taken_over_entry(takeover) { takeover.person_id } else { id }
 }
 
 pub fn State.is_witness(self, family_id: Str, person_id: Str, question_id: Str) -> Bool {

@@ -71,15 +71,14 @@ pub data Prompt {
   answer: Shown?,
 }
 
-// `refusal` says why the viewer can't plan a visit, if they can't. What's written down on this
-// sheet is a note if it has an `entry_id`. `former_id` is the entry that the teller took over.
+// `teller` is whoever has taken the entry over, if the sheet was asked for by an entry's id.
 pub data Sheet {
   teller: Teller,
-  entry_id: Text? = none,
-  former_id: Text?,
+  entry_id: Text? = none,  // the id that was asked for, if it's an entry's, whose sheet takes notes
+  former_id: Text?,        // the entry that `teller` took over, whichever id was asked for
   is_own: Bool,
   visit: Planned?,
-  refusal: Text?,
+  refusal: Text?,  // why the viewer can't plan a visit
   prompts: List<Prompt>,
 }
 
@@ -87,36 +86,40 @@ pub data Sheet {
 // as a note would go straight to whoever used the card.
 export query sheet(user: User, now: Now, db: State, teller_id: Text) -> Sheet {
   viewer = access.viewer(db, user)
+  (entry_id, former_id): (Text?, Text?) = match db.identity(viewer.family_id, teller_id) {
+    :entry | :removed_entry => (copy teller_id, none)
+    :taken_over_entry(takeover) => (copy teller_id, copy takeover.entry_id)
+    :joined_by_card(takeover) => (none, copy takeover.entry_id)
+    :other => (none, none)
+  }
+
   current_id = db.current_id(viewer.family_id, teller_id)
-  current = sheet_for(db, viewer, now, current_id, access.relative(db, viewer, current_id))
-  if db.standing(viewer.family_id, teller_id).is_entry() {
-    Sheet { ..current, entry_id: teller_id }
-  } else {
-    current
+  teller = access.relative(db, viewer, current_id)
+  family = access.circle(db, viewer)
+  Sheet {
+    teller: teller_of(db, current_id, teller),
+    entry_id,
+    former_id,
+    is_own: current_id == viewer.id,
+    visit: family.visits.get(current_id).map(visit => planned(db, viewer, now, current_id, visit)),
+    refusal: access.visit_refusal(db, viewer, current_id),
+    prompts: prompts_for(db, viewer, family, current_id, teller),
   }
 }
 
-pub fn sheet_for(
+pub fn prompts_for(
   db: State,
   viewer: Viewer,
-  now: Moment,
+  family: Circle,
   teller_id: Str,
   teller: Relative,
-) -> Sheet {
-  family = access.circle(db, viewer)
+) -> List<Prompt> {
   prompts = blank_prompts(family, teller_id, teller).map(prompt => {
     id = AnswerId { question_id: prompt.question_id, teller_id, interviewer_id: viewer.id }
     Prompt { ..prompt, answer: answers.shown_or_noted(db, viewer, id) }
   })
 
-  Sheet {
-    teller: teller_of(db, teller_id, teller),
-    former_id: teller.takeover?.entry_id,
-    is_own: teller_id == viewer.id,
-    visit: family.visits.get(teller_id).map(visit => planned(db, viewer, now, teller_id, visit)),
-    refusal: access.visit_refusal(db, viewer, teller_id),
-    prompts: prompts.sorted_by(prompt => (prompt.is_answered, prompt.age)),
-  }
+  prompts.sorted_by(prompt => (prompt.is_answered, prompt.age))
 }
 
 fn blank_prompts(family: Circle, teller_id: Str, teller: Relative) -> List<Prompt> {

@@ -15,6 +15,19 @@ import ./wording
 import ../../src/answers
 import ../../src/lives { Cue }
 
+// Whose id is in the screen's address. Once a card is used, one relative has two screens, and the
+// entry's goes on taking notes.
+type Addressee = relative | joined_by_card(entry_id: Text) | entry | taken_over_entry
+
+fn addressee_of(sheet: Sheet) -> Addressee {
+  match (sheet.entry_id, sheet.former_id) {
+    (none, none) => :relative
+    (none, some(entry_id)) => :joined_by_card(entry_id)
+    (some(_), none) => :entry
+    (some(_), some(_)) => :taken_over_entry
+  }
+}
+
 view VisitScreen(teller_id: Text) at "/visits/{teller_id}" in Shell {
   live sheet = await Server.visits.sheet(teller_id)
   live teller = @sheet.teller
@@ -28,25 +41,18 @@ view VisitScreen(teller_id: Text) at "/visits/{teller_id}" in Shell {
       <PencilMark by={@teller.pencilled_by}/>
     </div>
   </div>
-  if @sheet.entry_id is some(entry_id)
-      and entry_id != @teller.id
-      and @sheet.visit?.is_mine == true {
-    <p class="alert warning taken-over">
-      <span>
-        "Someone has used the card, and joined as {@teller.name}. What you write on this screen is still a note, which only you can see. Once you've checked that it's really them, use "
-        <a href="/visits/{@teller.id}">"their own screen"</a>
-        "."
-      </span>
-    </p>
+  match addressee_of(@sheet) {
+    :taken_over_entry if @sheet.visit?.is_mine == true => <StillNotes teller={@teller}/>
+    :joined_by_card(entry_id) => <UnsavedNote entry_id={entry_id} name={@teller.name}/>
+    else => {}
   }
-  if @sheet.former_id is some(former_id) { <UnsavedNote entry_id={former_id} name={@teller.name}/> }
   <div class="with-aside">
     <div class="stack">
       if @sheet.prompts.is_empty() {
         <p class="empty">"{@teller.name} isn't a witness to any of the family's questions yet."</p>
       }
       for prompt in @sheet.prompts {
-        <PromptCard prompt={prompt} sheet={@sheet}/>
+        <PromptCard prompt={prompt} sheet={@sheet} addressed_id={teller_id}/>
       }
     </div>
     <aside class="card stack planning">
@@ -57,6 +63,16 @@ view VisitScreen(teller_id: Text) at "/visits/{teller_id}" in Shell {
       }
     </aside>
   </div>
+}
+
+view StillNotes(teller: Teller) {
+  <p class="alert warning taken-over">
+    <span>
+      "Someone has used the card, and joined as {teller.name}. What you write on this screen is still a note, which only you can see. Once you've checked that it's really them, use "
+      <a href="/visits/{teller.id}">"their own screen"</a>
+      "."
+    </span>
+  </p>
 }
 
 // What was typed before the card was used is kept on the entry's screen, which saves it as a note.
@@ -72,7 +88,10 @@ view UnsavedNote(entry_id: Text, name: Str) {
   }
 }
 
-view PromptCard(prompt: Prompt, sheet: Sheet) {
+view PromptCard(prompt: Prompt, sheet: Sheet, addressed_id: Text) {
+  live addressee = addressee_of(sheet)
+  live is_visiting = sheet.visit?.is_mine == true
+
   <article class="card stack prompt">
     <p class="row">
       <WhereAndWhen asking={prompt.asking}/><span class="muted age">"Aged {prompt.age}"</span>
@@ -86,13 +105,13 @@ view PromptCard(prompt: Prompt, sheet: Sheet) {
     <Background asking={prompt.asking}/>
     if prompt.answer is some(answer) {
       <AnswerBody answer={answer}/>
-    } else if sheet.visit?.is_mine == true {
-      <AnswerForm question_id={prompt.question_id} teller={sheet.teller} entry_id={sheet.entry_id}/>
+    } else if @is_visiting {
+      <AnswerForm question_id={prompt.question_id} addressed_id={addressed_id} name={sheet.teller.name} is_note={@addressee is :entry | :taken_over_entry}/>
     }
     if not prompt.is_answered {
       if sheet.is_own {
         <ForgottenButton prompt={prompt}/>
-      } else if sheet.teller.pencilled_by is not none and sheet.visit?.is_mine == true {
+      } else if @addressee == :entry and @is_visiting {
         <ForgottenButton prompt={prompt} entry={sheet.teller}/>
       }
     }
@@ -119,26 +138,28 @@ view ForgottenButton(prompt: Prompt, entry: Teller? = none) {
   </div>
 }
 
-view AnswerForm(question_id: Text, teller: Teller, entry_id: Text?) {
+// The words are sent under the id in the address, which stays the same whoever uses a card. That's
+// what keeps a note from going to them.
+view AnswerForm(question_id: Text, addressed_id: Text, name: Str, is_note: Bool) {
   var draft = Draft<Words>.blank()
 
   <form
     edits={edit @draft}
     key={question_id}
-    on.submit={await Server.answers.write(entry_id else teller.id, question_id, form)}
+    on.submit={await Server.answers.write(addressed_id, question_id, form)}
   >
     <div>
       <textarea
         class="prose"
-        aria-label="What {teller.name} said"
-        placeholder="What {teller.name} said, in their own words"
+        aria-label="What {name} said"
+        placeholder="What {name} said, in their own words"
         value={edit @draft}
         required
       ></textarea>
     </div>
     <drafts.Autosave name="answer {question_id}"/>
     <button>
-      if entry_id is none { "Save for {teller.name} to approve" } else { "Save as a note" }
+      if is_note { "Save as a note" } else { "Save for {name} to approve" }
     </button>
   </form>
 }
