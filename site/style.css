@@ -210,9 +210,9 @@ textarea.prose { width: 100%; max-width: none; min-height: 6rem; white-space: pr
 .chapter h2 { font-size: 1.65rem; line-height: 1.2 }
 .when { display: grid; align-content: start; margin: 0; color: var(--muted-foreground) }
 .when strong { color: var(--primary-text); font: 600 1.65rem/1.2 var(--font-heading) }
-.entry { display: grid; grid-template-columns: minmax(0, 1fr); gap: .4rem; margin: 0 }
-.entry > * { margin: 0 }
-.entry figcaption { color: var(--muted-foreground); font-size: .9rem }
+.quote { display: grid; grid-template-columns: minmax(0, 1fr); gap: .4rem; margin: 0 }
+.quote > * { margin: 0 }
+.quote figcaption { color: var(--muted-foreground); font-size: .9rem }
 
 @media (max-width: 44rem) {
   .chapter { grid-template-columns: minmax(0, 1fr) }

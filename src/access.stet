@@ -292,7 +292,7 @@ pub fn restart_refusal(db: State, viewer: Viewer, id: Str, saved: Relative) -> T
 // Returns a relative's row as the viewer's stopping or starting their visits leaves it.
 pub fn with_visits(db: State, viewer: Viewer, id: Str, takes_visits: Bool) -> Relative {
   if id == viewer.id {
-    return Relative { ..own_row(db, viewer), takes_visits, is_rested_by_organizer: false }
+    return Relative { ..own_row(db, viewer), takes_visits, is_rested_by_another: false }
   }
 
   // Whoever added an entry speaks for it as an organizer does.
@@ -308,7 +308,7 @@ pub fn with_visits(db: State, viewer: Viewer, id: Str, takes_visits: Bool) -> Re
     return saved  // An organizer who agrees with them doesn't make it any less theirs.
   }
 
-  Relative { ..saved, takes_visits, is_rested_by_organizer: not takes_visits }
+  Relative { ..saved, takes_visits, is_rested_by_another: not takes_visits }
 }
 
 pub fn own_visit(db: State, viewer: Viewer, teller_id: Str) -> Visit {
@@ -404,7 +404,7 @@ pub fn words_in_book(db: State, viewer: Viewer, id: AnswerId) -> Words? {
 }
 
 // To decide is to approve, to keep the old words, to take an approval back, or to ask for a change.
-pub type AnswerAction = change | discard | decide
+pub type AnswerAction = change | discard | pass_on | decide
 
 // Returns why one of an answer's two people may not do `action` to it, or none if they may. The
 // page asks this too, so it offers only what the server would allow.
@@ -418,8 +418,11 @@ pub fn answer_refusal(
   if viewer.is_teller_of(id) { return none }
   match action {
     :decide => "Only the person who told it can decide that."
-    :discard if saved.last_approved is not none or db.stories.has(viewer.answer_key(id)) =>
-      "Once an answer has been approved, only its teller can delete it."
+
+    // Passing a note on deletes it from under its entry's id, so it takes the same right.
+    :discard | :pass_on
+      if saved.last_approved is not none or db.stories.has(viewer.answer_key(id)) =>
+        "Once an answer has been approved, only its teller can delete it."
     :change
       if not db.standing(viewer.family_id, db.current_id(viewer.family_id, id.teller_id))
         .is_charted() => "Its teller has left the family, so nobody could approve a change."

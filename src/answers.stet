@@ -206,7 +206,7 @@ export mutation pass_on(user: User, edit db: State, seen: Seen<Wording>) {
 
   viewer = access.viewer(db, user)
   note_id = seen.value.id
-  note = as_seen(db, viewer, seen, :discard)
+  note = as_seen(db, viewer, seen, :pass_on)
   takeover = access.takeover_for_note(db, viewer, note_id) else fail calls.invalid(
     "Only a note can be passed on, and only while its teller is in the family."
   )

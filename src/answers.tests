@@ -172,8 +172,8 @@ test "an edit and an approval at the same time never share the new words" with s
       () => family.maya.post_call(editing),
     )
     expect first_answer(family.rosa).wording.words == "Mama sold it."
-    entries = family.leo.send(Server.questions.one(family.asked.piano)).entries
-    expect entries.map(entry => copy entry.words)
+    quotes = family.leo.send(Server.questions.one(family.asked.piano)).quotes
+    expect quotes.map(quote => copy quote.words)
       == if approval.status() == 200 { ["Papa sold it."] } else { [] }
   }))
 }

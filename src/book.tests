@@ -14,7 +14,7 @@ import ./visits { plan_visit, seen_plan }
 // Each story in the book, as in "The piano? Rosa to Maya: Sold for flour."
 pub fn read_book(reader: TestClient) -> List<Text> {
   reader.send(Server.book.chapters()).flat_map(chapter => {
-    chapter.entries.map(it => "{chapter.asking.text} {it.teller} to {it.interviewer}: {it.words}")
+    chapter.quotes.map(it => "{chapter.asking.text} {it.teller} to {it.interviewer}: {it.words}")
   })
 }
 

@@ -158,7 +158,7 @@ pub fn take_over(edit db: State, now: Moment, person_id: Str, code: Str) {
     relation: entry.relation,
     life: entry.life,
     takes_visits: entry.takes_visits,
-    is_rested_by_organizer: not entry.takes_visits,
+    is_rested_by_another: not entry.takes_visits,
     pencilled_by: none,
     takeover,
     revision: 0,

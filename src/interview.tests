@@ -73,7 +73,7 @@ test "an answer is saved once, even if the reply is lost" with scenarios, test_t
   })
 }
 
-test "notes that aren't saved yet come back after a reload" with scenarios, test_tabs {
+test "typing that isn't saved yet comes back after a reload" with scenarios, test_tabs {
   play(() => {
     family = lewins()
     plan_visit(family.maya, family.rosa)

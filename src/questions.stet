@@ -1,9 +1,10 @@
 // Posting questions, and finding who could answer each.
 import calls { Edit }
+import json { Json }
 import server/backend { Now, Tx, User }
 import ./access
 import ./account
-import ./book { Entry }
+import ./book { Quote }
 import ./circle { Circle }
 import ./lives { Stay }
 import ./places { PlaceName }
@@ -106,10 +107,13 @@ pub data Detail {
   author: Text,
   status: Status,
   may_change: Bool,
-  entries: List<Entry>,
+  quotes: List<Quote>,
   residents: List<Resident>,
   this_year: Int,
 }
+
+// Pages that are already open know this field by its earlier name.
+pub Detail is Json { quotes as "entries" }
 
 export query one(user: User, now: Now, db: State, id: Text) -> Detail {
   viewer = access.viewer(db, user)
@@ -120,7 +124,7 @@ export query one(user: User, now: Now, db: State, id: Text) -> Detail {
     author: account.name_of(db, question.author_id),
     status: family.status(id, question),
     may_change: access.may_change_question(viewer, question) and not family.stories.has(id),
-    entries: book.entries(db, family, id),
+    quotes: book.quotes(db, family, id),
     residents: residents(db, family, id, question.topic.event),
     this_year: today.latest_year(now),
   }

@@ -143,7 +143,7 @@ fn lives_are_own(before: State, after: State, user_id: Str) -> Bool {
             standing: now.standing,
             revision: now.revision,
             takes_visits: now.takes_visits,
-            is_rested_by_organizer: now.is_rested_by_organizer,
+            is_rested_by_another: now.is_rested_by_another,
           }
       },
     )

@@ -31,7 +31,7 @@ fn set_password_by_link(tab: BrowserTab, name: Str) {
   tab.click("Set password")
 }
 
-test "signing out asks before it erases an interview's notes" with scenarios, test_tabs {
+test "signing out asks before it erases an answer that's being typed" with scenarios, test_tabs {
   play(() => {
     family = lewins()
     plan_visit(family.maya, family.rosa)

@@ -73,11 +73,16 @@ pub data Relative {
   life: Life? = none,
   is_volunteer: Bool = false,
   takes_visits: Bool = true,
-  is_rested_by_organizer: Bool = false,  // Otherwise a "no visits" is the relative's own.
-  pencilled_by: Text? = none,            // the id of whoever added an entry
+
+  // Whether a "no visits" was set by an organizer, or by whoever added the entry. Otherwise it's
+  // the relative's own.
+  is_rested_by_another: Bool = false,
+  pencilled_by: Text? = none,  // the id of whoever added an entry
   takeover: Takeover? = none,
   revision: Int = 0,  // Each change of standing raises this, even one that undoes another.
 }
+
+pub Relative is store.Row { is_rested_by_another as "is_rested_by_organizer" }
 
 pub fn Relative.with_standing(take self, standing: Standing) -> Relative {
   Relative { ..self, standing, revision: @revision + 1 }
@@ -85,9 +90,9 @@ pub fn Relative.with_standing(take self, standing: Standing) -> Relative {
 
 pub fn Relative.has_declined_visits(self) -> Bool {
   // The rules and the code both call this too.
-  claim result == (not @takes_visits and not @is_rested_by_organizer)
+  claim result == (not @takes_visits and not @is_rested_by_another)
 
-  not (@takes_visits or @is_rested_by_organizer)
+  not (@takes_visits or @is_rested_by_another)
 }
 
 // The family's id, and then the person's.

@@ -156,7 +156,7 @@ test "only you can describe your life" {
   expect is_allowed("leo", db => db.relatives.put(("lewins", "leo"), described))
   expect not is_allowed(each("sam", "rosa"), db => db.relatives.put(("lewins", "leo"), described))
 
-  resting = Relative { standing: :member, takes_visits: false, is_rested_by_organizer: true }
+  resting = Relative { standing: :member, takes_visits: false, is_rested_by_another: true }
   expect is_allowed("sam", db => db.relatives.put(("lewins", "leo"), resting))
   expect not is_allowed("rosa", db => db.relatives.put(("lewins", "leo"), resting))
 
@@ -168,7 +168,7 @@ test "only you can describe your life" {
 test "only you can decline visits in your own name, or undo that" {
   willing = Relative { standing: :member }
   declined = Relative { ..willing, takes_visits: false }
-  rested = Relative { ..declined, is_rested_by_organizer: true }
+  rested = Relative { ..declined, is_rested_by_another: true }
   expect not is_allowed("sam", db => db.relatives.put(("lewins", "leo"), declined))
 
   var sample = sample_state()

@@ -2,7 +2,7 @@
 import browser
 import icons { Icon }
 import locale
-import ../../src/book { Chapter, Entry }
+import ../../src/book { Chapter, Quote }
 import ../../src/family
 import ./layout { Shell }
 import ./question_parts { Background }
@@ -11,7 +11,7 @@ import ./wording
 view BookScreen() at "/book" in Shell {
   live me = await Server.family.me()
   live chapters = await Server.book.chapters()
-  live story_count = @chapters.sum(chapter => chapter.entries.size)
+  live story_count = @chapters.sum(chapter => chapter.quotes.size)
 
   <title>"Family book"</title>
   <header>
@@ -47,18 +47,18 @@ view BookChapter(chapter: Chapter) {
     <div class="stack">
       <h2 dir="auto"><a href="/questions/{chapter.question_id}">{@asking.text}</a></h2>
       <Background asking={@asking}/>
-      <Entries entries={chapter.entries}/>
+      <Quotes quotes={chapter.quotes}/>
     </div>
   </article>
 }
 
-pub view Entries(entries: List<Entry>) {
-  for i, entry in entries key i {
-    <figure class="entry">
-      <p class="prose words" dir="auto">{entry.words}</p>
+pub view Quotes(quotes: List<Quote>) {
+  for i, quote in quotes key i {
+    <figure class="quote">
+      <p class="prose words" dir="auto">{quote.words}</p>
       <figcaption>
-        <strong>{entry.teller}</strong>
-        ", to {entry.interviewer}. Approved {locale.moment_date(entry.approved_at, :long)}."
+        <strong>{quote.teller}</strong>
+        ", to {quote.interviewer}. Approved {locale.moment_date(quote.approved_at, :long)}."
       </figcaption>
     </figure>
   }

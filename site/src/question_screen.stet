@@ -3,7 +3,7 @@ import drafts
 import editing { Draft }
 import widgets/dialog
 import ../../src/questions { Asking, Detail }
-import ./book_screen { Entries }
+import ./book_screen { Quotes }
 import ./layout { Shell }
 import ./question_parts { AskingFields, Background, WhereAndWhen }
 import ./residents { Residents }
@@ -26,8 +26,8 @@ view QuestionScreen(id: Text) at "/questions/{id}" in Shell {
     if @question.may_change { <AuthorButtons id={id} question={@question}/> }
   </header>
   <Background asking={@asking}/>
-  if not @question.entries.is_empty() {
-    <div class="card stack"><Entries entries={@question.entries}/></div>
+  if not @question.quotes.is_empty() {
+    <div class="card stack"><Quotes quotes={@question.quotes}/></div>
   }
   <h2>"Who would remember that?"</h2>
   if not @question.residents.any(resident => resident.verdict is :witness(_)) {

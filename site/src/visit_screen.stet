@@ -106,7 +106,12 @@ view PromptCard(prompt: Prompt, sheet: Sheet, addressed_id: Text) {
     if prompt.answer is some(answer) {
       <AnswerBody answer={answer}/>
     } else if @is_visiting {
-      <AnswerForm question_id={prompt.question_id} addressed_id={addressed_id} name={sheet.teller.name} is_note={@addressee is :entry | :taken_over_entry}/>
+      <AnswerForm
+        question_id={prompt.question_id}
+        addressed_id={addressed_id}
+        name={sheet.teller.name}
+        is_note={@addressee is :entry | :taken_over_entry}
+      />
     }
     if not prompt.is_answered {
       if sheet.is_own {
