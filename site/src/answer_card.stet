@@ -6,12 +6,11 @@ import icons { Icon }
 import locale
 import extra/diff_view
 import extra/prose_diff
-import widgets/dialog
 import widgets/toasts
 import ../../src/answers { Arrival, Shown, Wording }
 import ../../src/questions { Asking }
 import ./question_parts { Background, WhereAndWhen }
-import ./second_press { hold_for_question, hold_spot }
+import ./second_press { confirm_and_hold, hold_spot }
 
 pub view AnswerBody(answer: Shown) {
   var is_editing = false
@@ -113,27 +112,25 @@ view AnswerButtons(answer: Shown, is_editing: Bool, on.edit) {
   var is_requesting = false
 
   fn approve() {
-    _held = hold_spot()
+    hold_spot()
     await Server.answers.approve(@decision.seen)
     toasts.show("Thank you. It's in the family book.", kind: :success)
   }
 
   fn keep_old_words() {
-    _held = hold_spot()
+    hold_spot()
     await Server.answers.keep_old_words(@decision.seen)
   }
 
   fn make_private() {
-    _held = hold_spot()
+    hold_spot()
     await Server.answers.make_private(answer.wording.id)
   }
 
   fn pass_on(to: Str) {
     title = "Have you checked with {answer.teller}?"
     detail = "Whoever used the card will be able to read this, and approve it as {to}."
-    hold_for_question()
-    if await dialog.confirm(title, detail, "Yes, pass it on", decline: "Not yet") {
-      _held = hold_spot()
+    if await confirm_and_hold(title, detail, "Yes, pass it on", decline: "Not yet") {
       await Server.answers.pass_on(@decision.seen)
       toasts.show("It's now waiting for {to} to approve.", kind: :success)
     }
@@ -146,9 +143,7 @@ view AnswerButtons(answer: Shown, is_editing: Bool, on.edit) {
       ("Delete this answer?", "It will be gone for both of you, and can't be brought back.")
     }
 
-    hold_for_question()
-    if await dialog.confirm(title, detail, "Delete it", is_destructive: true) {
-      _held = hold_spot()
+    if await confirm_and_hold(title, detail, "Delete it", is_destructive: true) {
       await Server.answers.discard(@decision.seen)
     }
   }
@@ -190,7 +185,7 @@ view RequestForm(answer: Shown, on.close) {
 
   <form
     on.submit={
-      _held = hold_spot()
+      hold_spot()
       await Server.answers.request_change(@decision.seen, form)
       on.close()
     }
@@ -221,7 +216,7 @@ view AnswerEditor(answer: Shown, on.close) {
     edits={edit @draft}
     key={@id}
     on.submit={
-      _held = hold_spot()
+      hold_spot()
       await Server.answers.revise(@id, form)
       on.close()
     }

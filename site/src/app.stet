@@ -40,7 +40,8 @@ claim before Server.account.change_password(new_password: chosen) {
   check_typed_twice(chosen) returned _
 }
 
-// No button sends one of these without guarding against a second press.
+// No button sends one of these without guarding against a second press. `confirm_and_hold` only
+// calls `hold_spot` after a yes, so holding the button that asked doesn't count.
 claim before Server.answers.approve { hold_spot called }
 claim before Server.answers.keep_old_words { hold_spot called }
 claim before Server.answers.make_private { hold_spot called }

@@ -61,7 +61,7 @@ view NewcomerRow(newcomer: Newcomer) {
   live decision = calls.deciding_on(newcomer.seat)
 
   fn decide(standing: Standing) {
-    _held = hold_spot()
+    hold_spot()
     await Server.family.set_standing(@decision.seen, standing)
   }
 

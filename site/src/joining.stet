@@ -36,7 +36,7 @@ view JoinScreen(family_id: Text) at "/join/{family_id}" in Shell {
     <button
       class="primary"
       on.click={
-        _held = hold_spot()
+        hold_spot()
         await Server.family.ask_to_join(family_id)
         router.push("/")
       }
@@ -50,7 +50,7 @@ pub view Waiting(family_name: Str, seat: Seat?) {
   live decision = calls.deciding_on(seat)
 
   fn take_back() {
-    _held = hold_spot()
+    hold_spot()
     await Server.family.take_back_request(@decision.seen)
   }
 

@@ -1,10 +1,9 @@
 // Someone's stories in the books of families that they've left.
-import widgets/dialog
 import widgets/toasts
 import ../../src/left_behind { LeftStory }
 import ./layout { Shell }
 import ./question_parts { Background, WhereAndWhen }
-import ./second_press { hold_for_question, hold_spot }
+import ./second_press { confirm_and_hold }
 
 view LeftBehindScreen() at "/left-behind" in Shell {
   live stories = await Server.left_behind.stories()
@@ -25,14 +24,12 @@ view LeftBehindScreen() at "/left-behind" in Shell {
 view StoryCard(story: LeftStory) {
   fn take_out() {
     detail = "To put it back, you'd have to be let into {story.family_name} again."
-    hold_for_question()
-    if await dialog.confirm(
+    if await confirm_and_hold(
       "Take this out of the book?",
       detail,
       "Take it out",
       is_destructive: true,
     ) {
-      _held = hold_spot()
       await Server.left_behind.take_out(story.id)
       toasts.show("It's no longer in their book.", kind: :success)
     }

@@ -4,6 +4,7 @@
 import browser
 import router
 import runs
+import widgets/dialog
 
 const rest = 2s
 
@@ -43,24 +44,31 @@ fn middle_of(element: Element) -> (F64, F64) {
   (box.left + box.width / 2.0, box.top + box.height / 2.0)
 }
 
-// Holds the spot that has just been pressed for as long as the caller keeps what this returns, and
-// for `rest` after that. So a second press can't get past a refusal either.
-pub fn hold_spot() -> runs.OnExit? {
-  spot = try @last_pressed
-  @held.push(spot)
-  on_exit(() => release(spot))
+// Holds the spot that has just been pressed until the handler that calls this has ended, and for
+// `rest` after that. So a second press can't get past a refusal either.
+pub fn hold_spot() { hold(runs.current() else panic("a handler is a run")) }
+
+// Asks before a decision, and holds the spot of a yes as `hold_spot` does.
+pub fn confirm_and_hold(
+  title: Str,
+  detail: Str,
+  accept: Str,
+  decline: Str? = none,
+  is_destructive: Bool = false,
+) -> Bool {
+  hold(none)  // The dialog's own buttons may be drawn where the one that opened it was.
+  is_sure =
+    await dialog.confirm(title, detail, accept, decline: decline, is_destructive: is_destructive)
+  if is_sure { hold_spot() }
+  is_sure
 }
 
-// For a button that asks before it decides, since the dialog's own may be drawn where it was.
-pub fn hold_for_question() {
-  spot = @last_pressed else return
-  @held.push(spot)
-  release(spot)
-}
-
-action release(spot: Spot) {
+action hold(handler: runs.Run?) {
   overlap if running
 
+  spot = @last_pressed else return
+  @held.push(spot)
+  if handler is some(run) { await run.wait() }
   await until router.shown_url() == router.url  // The result may be on another screen.
   _ = await Window.next_frame()
   await sleep(rest)
