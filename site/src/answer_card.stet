@@ -9,7 +9,7 @@ import extra/prose_diff
 import widgets/toasts
 import ../../src/answers { Arrival, Shown, Wording }
 import ../../src/questions { Asking }
-import ./question_parts { Background, WhereAndWhen }
+import ./question_parts { Background, Prose, WhereAndWhen }
 import ./second_press { confirm_and_hold, hold_spot }
 
 pub view AnswerBody(answer: Shown) {
@@ -30,11 +30,11 @@ pub view AnswerBody(answer: Shown) {
     <AnswerEditor answer={answer} on.close={@is_editing = false}/>
   } else {
     if answer.stage == :edit_waiting { <h3 class="eyebrow">"The new words"</h3> }
-    <p class="prose words" dir="auto">{answer.wording.words}</p>
+    <Prose class="words" text={answer.wording.words}/>
     if answer.last_approved is some(earlier) and earlier != answer.wording.words {
       if answer.stage == :edit_waiting {
         <h3 class="eyebrow">"What the family sees"</h3>
-        <p class="prose in-book" dir="auto">{earlier}</p>
+        <Prose class="in-book" text={earlier}/>
       }
       <details open={answer.stage == :edit_waiting and answer.is_teller}>
         <summary>"What has changed since it was approved"</summary>
@@ -56,7 +56,7 @@ view QuestionChanged(earlier: Asking, was_approved: Bool) {
       "The question has changed since this was {if was_approved { "last approved" } else { "written down" }}. It was:"
     </p>
     <WhereAndWhen asking={earlier}/>
-    <p class="prose" dir="auto">{earlier.text}</p>
+    <Prose text={earlier.text}/>
     <Background asking={earlier}/>
   </div>
 }

@@ -3,7 +3,7 @@ import ../../src/answers { Shown }
 import ./answer_card { AnswerBody }
 import ./layout { Shell }
 import ./left_behind_screen { LeftBehindLink }
-import ./question_parts { Background, WhereAndWhen }
+import ./question_parts { QuestionIntro }
 
 view AnswersScreen() at "/answers" in Shell {
   live everything = await Server.answers.mine()
@@ -23,17 +23,12 @@ view AnswersScreen() at "/answers" in Shell {
 }
 
 view AnswerCard(answer: Shown) {
-  live asking = answer.wording.asking
-
   <article class="card stack prompt" class.my-turn={answer.is_my_turn} tabindex="-1">
-    <p class="row">
-      <WhereAndWhen asking={@asking}/>
+    <QuestionIntro asking={answer.wording.asking} link_id={answer.wording.id.question_id}>
       <span class="muted">
         if answer.is_teller { "You told {answer.interviewer}" } else { "{answer.teller} told you" }
       </span>
-    </p>
-    <h2 dir="auto"><a href="/questions/{answer.wording.id.question_id}">{@asking.text}</a></h2>
-    <Background asking={@asking}/>
+    </QuestionIntro>
     <AnswerBody answer={answer}/>
   </article>
 }

@@ -5,7 +5,7 @@ import locale
 import ../../src/book { Chapter, Quote }
 import ../../src/family
 import ./layout { Shell }
-import ./question_parts { Background }
+import ./question_parts { Background, Prose, QuestionHeading }
 import ./wording
 
 view BookScreen() at "/book" in Shell {
@@ -45,7 +45,7 @@ view BookChapter(chapter: Chapter) {
       <span>{@asking.place}</span>
     </p>
     <div class="stack">
-      <h2 dir="auto"><a href="/questions/{chapter.question_id}">{@asking.text}</a></h2>
+      <QuestionHeading asking={@asking} link_id={chapter.question_id}/>
       <Background asking={@asking}/>
       <Quotes quotes={chapter.quotes}/>
     </div>
@@ -55,7 +55,7 @@ view BookChapter(chapter: Chapter) {
 pub view Quotes(quotes: List<Quote>) {
   for i, quote in quotes key i {
     <figure class="quote">
-      <p class="prose words" dir="auto">{quote.words}</p>
+      <Prose class="words" text={quote.words}/>
       <figcaption>
         <strong>{quote.teller}</strong>
         ", to {quote.interviewer}. Approved {locale.moment_date(quote.approved_at, :long)}."

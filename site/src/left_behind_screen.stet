@@ -2,7 +2,7 @@
 import widgets/toasts
 import ../../src/left_behind { LeftStory }
 import ./layout { Shell }
-import ./question_parts { Background, WhereAndWhen }
+import ./question_parts { Prose, QuestionIntro }
 import ./second_press { confirm_and_hold }
 
 view LeftBehindScreen() at "/left-behind" in Shell {
@@ -36,13 +36,10 @@ view StoryCard(story: LeftStory) {
   }
 
   <article class="card stack prompt" tabindex="-1">
-    <p class="row">
-      <WhereAndWhen asking={story.asking}/>
+    <QuestionIntro asking={story.asking}>
       <span class="muted">"In the book of {story.family_name}"</span>
-    </p>
-    <h2 dir="auto">{story.asking.text}</h2>
-    <Background asking={story.asking}/>
-    <p class="prose words" dir="auto">{story.words}</p>
+    </QuestionIntro>
+    <Prose class="words" text={story.words}/>
     <div><button on.click={await take_out()}>"Take it out of the book"</button></div>
   </article>
 }

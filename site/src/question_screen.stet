@@ -5,7 +5,7 @@ import widgets/dialog
 import ../../src/questions { Asking, Detail }
 import ./book_screen { Quotes }
 import ./layout { Shell }
-import ./question_parts { AskingFields, Background, WhereAndWhen }
+import ./question_parts { AskingFields, Background, QuestionTitle, WhereAndWhen }
 import ./residents { Residents }
 import ./wording
 
@@ -16,7 +16,7 @@ view QuestionScreen(id: Text) at "/questions/{id}" in Shell {
   <title>{@asking.text}</title>
   <header>
     <hgroup>
-      <h1 dir="auto">{@asking.text}</h1>
+      <QuestionTitle asking={@asking}/>
       <p class="row">
         <WhereAndWhen asking={@asking}/>
         <span>"Asked by {@question.author}"</span>

@@ -7,7 +7,7 @@ import text_search
 import widgets/tabs
 import ../../src/questions { Asking, Listed, Status }
 import ./layout { Shell }
-import ./question_parts { AskingFields, WhereAndWhen }
+import ./question_parts { AskingFields, QuestionHeading, WhereAndWhen }
 import ./wording
 
 view QuestionsScreen(edit show: Status = :open, edit search: Text = "") at "/questions" in Shell {
@@ -62,7 +62,7 @@ fn matches(question: Listed, search: Str) -> Bool {
 view QuestionCard(question: Listed) {
   <li class="card">
     <WhereAndWhen asking={question.asking}/>
-    <h2 dir="auto"><a href="/questions/{question.id}">{question.asking.text}</a></h2>
+    <QuestionHeading asking={question.asking} link_id={question.id}/>
     if question.status == :answered {
       <p class="witnesses success">"Told by {wording.all_of(question.told_by)}"</p>
     } else if question.witnesses.is_empty() {

@@ -2,7 +2,7 @@
 import avatar { Avatar }
 import ../../src/overview { Overview, Suggestion }
 import ./pencil_mark { PencilMark }
-import ./question_parts { WhereAndWhen }
+import ./question_parts { QuestionLink, WhereAndWhen }
 import ./wording
 
 // A card lists this many questions. The visit's own screen has them all.
@@ -85,7 +85,7 @@ view CoveredQuestions(suggestion: Suggestion) {
   <ul class="covered">
     for i, question in suggestion.covers if i < max_listed {
       <li>
-        <a href="/questions/{question.id}" dir="auto">{question.asking.text}</a>
+        <QuestionLink asking={question.asking} id={question.id}/>
         <WhereAndWhen asking={question.asking}/>
       </li>
     }

@@ -10,7 +10,7 @@ import ../../src/visits { Planned, Prompt, Sheet, Teller, Timing }
 import ./answer_card { AnswerBody }
 import ./layout { Field, Shell }
 import ./pencil_mark { PencilMark }
-import ./question_parts { Background, WhereAndWhen }
+import ./question_parts { QuestionIntro }
 import ./wording
 import ../../src/answers
 import ../../src/lives { Cue }
@@ -93,16 +93,14 @@ view PromptCard(prompt: Prompt, sheet: Sheet, addressed_id: Text) {
   live is_visiting = sheet.visit?.is_mine == true
 
   <article class="card stack prompt">
-    <p class="row">
-      <WhereAndWhen asking={prompt.asking}/><span class="muted age">"Aged {prompt.age}"</span>
+    <QuestionIntro asking={prompt.asking} link_id={prompt.question_id}>
+      <span class="muted age">"Aged {prompt.age}"</span>
       if prompt.is_answered {
         <span class="badge success end">"Answered"</span>
       } else if prompt.is_forgotten {
         <span class="badge end">"Doesn't remember"</span>
       }
-    </p>
-    <h2 dir="auto"><a href="/questions/{prompt.question_id}">{prompt.asking.text}</a></h2>
-    <Background asking={prompt.asking}/>
+    </QuestionIntro>
     if prompt.answer is some(answer) {
       <AnswerBody answer={answer}/>
     } else if @is_visiting {
