@@ -1,7 +1,7 @@
 // A user's own account.
 import ../../src/account
 import ./layout { Field, Shell }
-import ./passwords
+import ./passwords { NewPasswordFields }
 
 view AccountScreen() at "/account" in Shell {
   live is_staff = await Server.account.is_staff()
@@ -40,20 +40,7 @@ view AccountScreen() at "/account" in Shell {
         "You sign in as {name}, with no email, so nobody can reset your password. Write the new one down, and keep it safe."
       </p>
     }
-    <Field
-      label="New password"
-      name="new_password"
-      type="password"
-      required
-      autocomplete="new-password"
-    />
-    <Field
-      label="Type the new password again"
-      name="password_again"
-      type="password"
-      required
-      autocomplete="new-password"
-    />
+    <NewPasswordFields name="new_password" label="New password" again_label="Type the new password again"/>
     <button class="primary">"Change password"</button>
     <p role="status">
       if @is_changed { "Your password has been changed." }

@@ -4,7 +4,7 @@ import router
 import ../../src/account
 import ../../src/cards { Face }
 import ./layout { Field, Plain, sign_out }
-import ./passwords
+import ./passwords { NewPasswordFields }
 import ./sign_in { SignInForm }
 
 view CardScreen() at "/card" in Plain {
@@ -117,20 +117,7 @@ view AsVisitor(code: Text, face: Face) {
       <p class="alert warning">
         "Nobody can reset this password if you forget it, as you're joining without email. Write it down, with your sign-in name, and keep them safe."
       </p>
-      <Field
-        label="Choose a password"
-        name="password"
-        type="password"
-        required
-        autocomplete="new-password"
-      />
-      <Field
-        label="Type the password again"
-        name="password_again"
-        type="password"
-        required
-        autocomplete="new-password"
-      />
+      <NewPasswordFields name="password" label="Choose a password" again_label="Type the password again"/>
       <button class="primary">"Join"</button>
     </form>
   }
