@@ -361,8 +361,9 @@ pub fn takeover_for_note(db: State, viewer: Viewer, id: AnswerId) -> Takeover? {
 
   :taken_over_entry(takeover) = db.identity(viewer.family_id, id.teller_id) else return none
   if takeover.entry_id != id.teller_id
+      or db.standing(viewer.family_id, id.teller_id) != :former_entry
       or db.identity(viewer.family_id, takeover.person_id) != :joined_by_card(takeover) {
-    panic("a takeover is saved on both of its rows")
+    panic("a takeover ends its entry, and is saved on both of their rows")
   }
 
   if db.standing(viewer.family_id, takeover.person_id).is_in() { takeover } else { none }

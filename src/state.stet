@@ -471,14 +471,18 @@ pub fn State.identity(self, family_id: Str, id: Str) -> Identity {
 }
 
 fn Relative.identity(self) -> Identity {
-  match @standing {
-    :pencilled => :entry
-    :former_entry => if @takeover is some(takeover) {
+  if @takeover is some(takeover) {
+    return if @standing.is_entry() {
       :taken_over_entry(takeover)
     } else {
-      :removed_entry
+      :joined_by_card(takeover)
     }
-    else => if @takeover is some(takeover) { :joined_by_card(takeover) } else { :other }
+  }
+
+  match @standing {
+    :pencilled => :entry
+    :former_entry => :removed_entry
+    else => :other
   }
 }
 
@@ -493,6 +497,8 @@ pub fn State.current_id(self, family_id: Str, id: Str) -> Text {
     result == id
   }
 
+  // A takeover always ends its entry, but the proofs about suggestions have to hold for any rows.
+  if @standing(family_id, id) != :former_entry { return id }
   if @identity(family_id, id) is :taken_over_entry(takeover) { takeover.person_id } else { id }
 }
 

@@ -40,7 +40,11 @@ view AccountScreen() at "/account" in Shell {
         "You sign in as {name}, with no email, so nobody can reset your password. Write the new one down, and keep it safe."
       </p>
     }
-    <NewPasswordFields name="new_password" label="New password" again_label="Type the new password again"/>
+    <NewPasswordFields
+      name="new_password"
+      label="New password"
+      again_label="Type the new password again"
+    />
     <button class="primary">"Change password"</button>
     <p role="status">
       if @is_changed { "Your password has been changed." }

@@ -117,7 +117,11 @@ view AsVisitor(code: Text, face: Face) {
       <p class="alert warning">
         "Nobody can reset this password if you forget it, as you're joining without email. Write it down, with your sign-in name, and keep them safe."
       </p>
-      <NewPasswordFields name="password" label="Choose a password" again_label="Type the password again"/>
+      <NewPasswordFields
+        name="password"
+        label="Choose a password"
+        again_label="Type the password again"
+      />
       <button class="primary">"Join"</button>
     </form>
   }

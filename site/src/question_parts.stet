@@ -1,5 +1,5 @@
-// What the screens show of a question and its answers. Such text may run from the right, so a screen
-// draws it with these views, which are the only ones that have to say so.
+// What the screens show of a question and its answers. Such text may run from the right, so a
+// screen draws it with these views, which are the only ones that have to say so.
 import editing { Draft }
 import icons { Icon }
 import ../../src/questions { Asking }
@@ -32,7 +32,7 @@ pub view QuestionLink(asking: Asking, id: Text) {
   <a href="/questions/{id}" dir="auto">{asking.text}</a>
 }
 
-pub view Prose(text: Str, ...p) { <p class="prose" dir="auto" ...>{text}</p> }
+pub view Prose(text: Str, ...p) {<p class="prose" dir="auto" ...>{text}</p>}
 
 pub view Background(asking: Asking) {
   if not asking.background.is_blank() {
