@@ -366,7 +366,9 @@ pub fn takeover_for_note(db: State, viewer: Viewer, id: AnswerId) -> Takeover? {
     panic("a takeover ends its entry, and is saved on both of their rows")
   }
 
-  if db.standing(viewer.family_id, takeover.person_id).is_in() { takeover } else { none }
+  // Every screen asks this of each note, so it doesn't copy the teller's homes.
+  standing = try db.relatives.read(viewer.key(takeover.person_id), teller => teller.standing)
+  if standing.is_in() { takeover } else { none }
 }
 
 pub fn own_answer_ids(db: State, viewer: Viewer) -> List<AnswerId> {
