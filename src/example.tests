@@ -8,6 +8,7 @@ import ./overview { suggested_names }
 
 test "README.md's example leads to a suggested visit, and a story in the book"
     with scenarios, test_tabs {
+  set_time_limit(2m)
   play(() => {
     sam = open_tab("/")
     join_by_form(sam, "Sam")
